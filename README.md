@@ -1,0 +1,3 @@
+# Two Marbles, One Tilt
+
+Finds the tilts that roll every marble of a wooden maze to its goal.

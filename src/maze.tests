@@ -1,0 +1,45 @@
+import ./samples { Sample }
+
+test "a drawing gives the tiles, the starts and the goals" {
+  maze = Maze.parse("// A swap.\r\n\r\nbA . #\r\nO\t. aB  // The second row.\r\n")
+  expect maze.rows == 2 and maze.columns == 3
+  expect maze.tiles == [:floor, :floor, :wall, :hole, :floor, :floor]
+  expect maze.starts() == [Cell { row: 1, column: 2 }, Cell { row: 0, column: 0 }]
+  expect maze.goals() == [Cell { row: 0, column: 0 }, Cell { row: 1, column: 2 }]
+  expect maze.draw(maze.goals()) == "aA .  #\nO  .  bB\n"
+}
+
+test "everything outside the drawing is wall" {
+  (row, column) = each((-1, 0), (0, -1), (2, 0), (0, 2))
+  expect Maze.parse("a .\n. A").tile(Cell { row, column }) == :wall
+}
+
+test "a bad drawing is refused" {
+  expect Maze.parse("a A\n. x") fails :unknown_symbol(Cell { row: 1, column: 1 })
+  expect Maze.parse("a..A") fails :unknown_symbol(Cell { row: 0, column: 0 })
+  expect Maze.parse("ab A B") fails :unknown_symbol(Cell { row: 0, column: 0 })
+  expect Maze.parse("a A\n.") fails :uneven_row(1)
+  expect Maze.parse("a A a") fails :repeated_letter('a')
+  expect Maze.parse("a A b") fails :no_goal('b')
+  expect Maze.parse("a A C") fails :no_marble('C')
+  expect Maze.parse(each("", ". #")) fails :no_marbles
+}
+
+test "a side can be 255 cells long, and no longer" {
+  expect Maze.parse("aA" + " .".repeat(254)).columns == 255
+  expect Maze.parse("aA" + "\n.".repeat(254)).rows == 255
+  expect Maze.parse("aA" + each(" .", "\n.").repeat(255)) fails :too_large
+}
+
+test "a maze that's drawn reads back the same" (sample: Sample) {
+  maze = sample.maze()
+  expect Maze.parse(maze.draw(maze.starts())) == maze
+}
+
+test "a damaged drawing is read or refused" (sample: Sample, position: u8, new_byte: u8?) {
+  var drawing = sample.drawing().into_bytes()
+  index = Int(position) % drawing.size
+  if new_byte is some(byte) { drawing[index] = byte } else { drawing.truncate(index) }
+  maze = Maze.parse(drawing.utf8_lossy()) catch _ { return }
+  expect (maze.starts() + maze.goals()).all(cell => maze.tile(cell) == :floor)
+}

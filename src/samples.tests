@@ -1,0 +1,34 @@
+// Mazes for the tests of every module.
+import random
+import ./maze { Maze }
+
+pub type Span = Int where 2 <= it <= 6
+pub type MarbleCount = Int where 1 <= it <= 4
+
+// The recipe for a small random maze.
+pub data Sample { seed: u32, rows: Span, columns: Span, marbles: MarbleCount }
+
+pub fn Sample.drawing(self) -> Text {
+  var rng = random.new(@seed)
+  count = @rows * @columns
+  var words: List<Text> = List.filled_by(count, _ => match rng.below(12) {
+    0 => "O"
+    1..=3 => "#"
+    else => "."
+  })
+
+  // Starts and goals come from the same few cells, so that they often share one.
+  var order = List.filled_by(count, index => index)
+  rng.shuffle(edit order)
+  goals = rng.sample(order.first_items(2 * @marbles), @marbles)
+  for index in order.first_items(2 * @marbles) { words[index] = "" }
+  for marble in 0..@marbles { words[order[marble]].add("abcd"[marble..marble + 1]) }
+  for marble in 0..@marbles { words[goals[marble]].add("ABCD"[marble..marble + 1]) }
+  for edit word in words {
+    if word.is_empty() { word = "." }
+  }
+
+  words.chunks(@columns).map(row => row.join(" ")).join("\n")
+}
+
+pub fn Sample.maze(self) -> Maze { Maze.parse(@drawing()) }
