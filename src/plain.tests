@@ -25,3 +25,19 @@ pub fn after_tilt(maze: Maze, cells: [Cell], tilt: Tilt) -> List<Cell>? {
 
   places
 }
+
+// Returns the fewest tilts that reach each arrangement, using only the moves that are allowed.
+pub fn distances(maze: Maze, is_allowed: fn([Cell], Tilt) -> Bool) -> Map<List<Cell>, Int> {
+  var found = Map.of_pairs([(maze.starts(), 0)]), queue = Deque<(List<Cell>, Int)>()
+  queue.push_back((maze.starts(), 0))
+  while queue.pop_front() is some((cells, distance)) {
+    for tilt in Tilt.all {
+      next = after_tilt(maze, cells, tilt) else continue
+      if found.has(next) or not is_allowed(cells, tilt) { continue }
+      found[next] = distance + 1
+      queue.push_back((next, distance + 1))
+    }
+  }
+
+  found
+}

@@ -1,0 +1,69 @@
+import ./maze { Cell, Maze }
+import ./plain
+import ./samples { Sample }
+
+fn outcome_of(drawing: Str, max_arrangements: Int? = none) -> Outcome {
+  maze = Maze.parse(drawing)
+  grid = Grid.new(maze)
+  (start, goal) = (grid.pack(maze.starts()), grid.pack(maze.goals()))
+  shortest_path(grid, Request { start, goal, max_arrangements }).0
+}
+
+test "one marble can be another's stop" {
+  :found(path) = outcome_of("a . .\nb . .\n# A B\n") else panic("there's a path")
+  expect path.map(move => move.tilt) == [:east, :south, :west, :north, :east, :south]
+}
+
+test "a maze that starts solved needs no tilts" { expect outcome_of("aA . bB") == :found([]) }
+
+test "marbles can't swap places in a lane, or cross a hole" {
+  expect outcome_of(each("aB . bA", "a O A")) == :no_path
+}
+
+test "it gives up once it has visited more than the limit" {
+  expect outcome_of("a .\n. A", max_arrangements: 2) == :gave_up
+  expect outcome_of("a .\n. A", max_arrangements: 3) is :found(_)
+}
+
+// Random goals can seldom be reached, so this also picks one that can.
+test "it agrees with the plain search" (
+  sample: Sample,
+  pick: u16,
+  bans: List<(u16, Tilt)>,
+  has_small_batches: Bool,
+) {
+  set_time_limit(120s)
+  maze = sample.maze()
+  grid = Grid.new(maze)
+  reachable = plain.distances(maze, (_, _) => true).keys()
+  banned = Set.of(bans.map(((at, tilt)) => {
+    Move { from: grid.pack(reachable[Int(at) % reachable.size]), tilt }
+  }))
+
+  expected = plain.distances(maze, (cells, tilt) => {
+    not banned.has(Move { from: grid.pack(cells), tilt })
+  })
+
+  for goal in [maze.goals(), reachable[Int(pick) % reachable.size]] {
+    request = Request { start: grid.pack(maze.starts()), goal: grid.pack(goal), banned }
+    (outcome, effort) = shortest_path(grid, request, if has_small_batches { 1 } else { 1000 })
+    distance = expected.get(goal) else {
+      expect outcome == :no_path and effort.arrangements == expected.size
+      continue
+    }
+
+    :found(path) = outcome else panic("the plain search found a path")
+    expect path.size == distance and not path.any(move => banned.has(move))
+    expect end_of(maze, grid, path) == goal
+  }
+}
+
+fn end_of(maze: Maze, grid: Grid, path: [Move]) -> List<Cell> {
+  var cells = maze.starts()
+  for move in path {
+    expect grid.unpack(move.from) == cells
+    cells = plain.after_tilt(maze, cells, move.tilt) else panic("a marble was lost")
+  }
+
+  cells
+}
