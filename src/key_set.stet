@@ -21,51 +21,51 @@ pub fn KeySet.add_all(edit self, take keys: List<u64>) -> List<u64> {
     return keys
   }
 
-  var fresh = List<u64>(), merged = List<u64>(), end = keys.size
-
   // Going backward, a run that splits doesn't move those that are still to come.
+  var is_new = List.filled(keys.size, true), end = keys.size
   while end > 0 {
     // A key that's below every run joins the first.
     index = @runs[1..].partition_point(run => run.first <= keys[end - 1])
-    start = if index == 0 {
-      0
-    } else {
-      keys[..end].partition_point(key => key < @runs[index].first)
-    }
-
-    known = fresh.size
-    merge(@runs[index], keys[start..end], edit merged, edit fresh)
-    if fresh.size > known {
+    lowest = if index == 0 { 0 } else { @runs[index].first }
+    start = keys[..end].partition_point(key => key < lowest)
+    merged = merge(@runs[index].keys(), keys[start..end], edit is_new[start..end])
+    if merged.size > @runs[index].size {
       @runs.replace_range(index, index + 1, split_into_runs(merged))
     }
 
-    fresh[known..].reverse()
     end = start
   }
 
-  fresh.reverse()
-  fresh
+  var kept = 0
+  for i in 0..keys.size {
+    keys[kept] = keys[i]
+    kept += Int(is_new[i])
+  }
+
+  keys.truncate(kept)
+  keys
 }
 
-// Sets `merged` to the run's keys and the given ones, and appends those that are new to `fresh`.
-fn merge(run: Run, keys: [u64], edit merged: List<u64>, edit fresh: List<u64>) {
-  merged.clear()
-  var next = 0
-  run.each_key(known => {
-    while next < keys.size and keys[next] <= known {
-      if keys[next] < known {
-        merged.push(keys[next])
-        fresh.push(keys[next])
-      }
+// Returns the keys that are in either list, and clears `is_new` for those that are in both. Which
+// list comes next can't be predicted, so the loop doesn't branch on it.
+fn merge(known: [u64], keys: [u64], edit is_new: [Bool]) -> List<u64> {
+  require is_new.size == keys.size
 
-      next += 1
-    }
+  var merged = List.filled(known.size + keys.size, u64(0))
+  var known_at: Size = 0, key_at: Size = 0, count = 0
+  while known_at < known.size and key_at < keys.size {
+    (old_key, key) = (known[known_at], keys[key_at])
+    merged[count] = min(old_key, key)
+    is_new[key_at] = key != old_key
+    count += 1
+    known_at += Int(old_key <= key)
+    key_at += Int(key <= old_key)
+  }
 
-    merged.push(known)
-  })
-
-  merged.extend(keys[next..])
-  fresh.extend(keys[next..])
+  merged.truncate(count)
+  merged.extend(known[known_at..])
+  merged.extend(keys[key_at..])
+  merged
 }
 
 // Makes as few runs as it can, of about equal size.

@@ -8,9 +8,7 @@ fn expect_same_as_set(batches: [List<u64>]) {
     model.extend(batch)
   }
 
-  var held = List<u64>()
-  for run in set.runs { run.each_key(key => held.push(key)) }
-  expect held == model.keys().sorted()
+  expect set.runs.flat_map(run => run.keys()) == model.keys().sorted()
   expect set.runs.all(run => run.size <= max_run_size)
 }
 

@@ -94,9 +94,9 @@ fn first_runs(runs: [Run], wanted: Int) -> [Run] {
 // Returns where a run's arrangements lead, in a list for each shard.
 simd fn expand(grid: Grid, banned: Set<Move>, run: Run) -> List<List<Arrangement>> {
   var outbox = List.filled_by(shard_count, _ => List<Arrangement>())
-  run.each_key(from => {
+  for from in run.keys() {
     each_move(grid, banned, from, (_, next) => outbox[shard_of(grid, next)].push(next))
-  })
+  }
 
   outbox
 }
@@ -156,11 +156,11 @@ fn trace_back(grid: Grid, request: Request, layers: [Layer]) -> List<Move> {
 
 simd fn move_into(grid: Grid, banned: Set<Move>, run: Run, target: Arrangement) -> Move? {
   var found: Move? = none
-  run.each_key(from => {
+  for from in run.keys() {
     each_move(grid, banned, from, (tilt, next) => {
       if next == target { found = Move { from, tilt } }
     })
-  })
+  }
 
   found
 }
