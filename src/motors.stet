@@ -15,6 +15,9 @@ pub data Angle { east: Slope, south: Slope }
 
 pub const level = Angle { east: 0, south: 0 }
 
+// The motors are given a target, and then left alone for some ticks.
+pub data Command { target: Angle, ticks: Size }
+
 // Returns the angle one tick later.
 pub fn Angle.turned_toward(self, target: Angle, speed: MotorSpeed) -> Angle {
   Angle { east: turn(@east, target.east, speed), south: turn(@south, target.south, speed) }

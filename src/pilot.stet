@@ -1,0 +1,130 @@
+// Carries out planned moves on the simulated board, as a controller would. It knows where its own
+// motors are, but it sees the marbles only through the sensors, so it holds each angle until they
+// show that the marbles have stopped.
+import ./board { Board, Fall }
+import ./geometry { cell_at }
+import ./grid { Tilt }
+import ./maze { Cell, Maze }
+import ./motors { Angle, Command, MotorSpeed, Slope, degree, level }
+import ./sensors { Delay, Reading, Sensors }
+
+// The marbles have stopped once none has moved by more than this for that many ticks.
+const stillness_tolerance = 2 * sensors.resolution
+const stillness_ticks = 200
+
+// This is several times what the slowest marble needs to cross the largest board.
+const max_hold_ticks = 300_000
+
+// It's just enough to roll a marble out of a dimple.
+const gentle_slope = 3 * degree
+
+// The slope is that of a full tilt.
+pub data Hardware { slope: Slope, motor_speed: MotorSpeed, sensor_delay: Delay }
+
+// The ways to make a move, quickest first. Swinging straight from one tilt to the next takes the
+// board through a diagonal, and starts the marbles from wherever the last tilt pressed them.
+pub table Style | levels_first: Bool | is_gentle: Bool {
+  swing         | false              | false
+  from_level    | true               | false
+  gentle        | true               | true
+}
+
+// Why a move didn't go as it does on the grid. A marble is given by its index.
+pub type Fault = fell(Fall) | strayed(marble: Int, cell: Cell) | restless
+
+// It holds every command that has been given since the start.
+pub type Pilot {
+  board: Board,
+  sensors: Sensors,
+  slope: Slope,
+  now: Int = 0,
+  pub readonly commands: List<Command> = [],
+}
+
+pub fn Pilot.new(maze: Maze, hardware: Hardware) -> Pilot {
+  Pilot {
+    board: Board.new(maze, hardware.motor_speed),
+    sensors: Sensors.new(hardware.sensor_delay),
+    slope: hardware.slope,
+  }
+}
+
+// Makes a move in the quickest style that leaves the marbles in the planned cells. If none does, it
+// fails with the last style's fault, and the pilot is as it was.
+pub fn Pilot.make_move(edit self, tilt: Tilt, planned: [Cell]) -> Style {
+  for style in [Style.swing, Style.from_level] {
+    self = @rehearsed(tilt, style, planned) catch _ { continue }
+    return style
+  }
+
+  self = @rehearsed(tilt, :gentle, planned)
+  :gentle
+}
+
+// Returns the pilot as it would be after the move.
+fn Pilot.rehearsed(self, tilt: Tilt, style: Style, planned: [Cell]) -> Pilot {
+  var next = self
+  if style.levels_first and @board.angle != level { _ = next.hold(level) }
+  slope = if style.is_gentle { min(@slope, gentle_slope) } else { @slope }
+  seen = next.hold(Angle { east: slope * tilt.column_step, south: slope * tilt.row_step })
+  compare(seen, planned)
+
+  // A marble that's wedged between others may leave its cell as soon as the tilt ends. That's this
+  // move's fault, so it mustn't be left for the next one to find.
+  var leveled = copy next
+  leveled.come_to_rest()
+  compare(leveled.board.cells(), planned)
+  next
+}
+
+// Levels the board, and runs on until nothing moves.
+pub fn Pilot.come_to_rest(edit self) {
+  _ = @hold(level)
+
+  // The controller has no more to decide, so this may look at the board itself.
+  while not @board.is_at_rest() { _ = @tick() }
+}
+
+fn compare(cells: [Cell], planned: [Cell]) {
+  for marble, cell in cells {
+    if cell != planned[marble] { fail Fault.strayed(marble, cell) }
+  }
+}
+
+// Commands an angle, and returns the cells in which the sensors show the marbles stopping.
+fn Pilot.hold(edit self, target: Angle) -> List<Cell> {
+  @commands.push(Command { target, ticks: 0 })
+  while @board.angle != target { _ = @tick() }
+
+  // Readings that are still on their way show marbles that hadn't felt this angle yet.
+  arrived_at = @now
+  var still_since: Reading? = none
+  loop {
+    reading = @tick() else continue
+    if reading.taken_at < arrived_at { continue }
+    if still_since is some(first) and is_unmoved(first, reading) {
+      if reading.taken_at - first.taken_at >= stillness_ticks {
+        return reading.positions.map(position => cell_at(position))
+      }
+    } else {
+      still_since = reading
+    }
+  }
+}
+
+fn is_unmoved(before: Reading, after: Reading) -> Bool {
+  before.positions.size.all_below(marble => {
+    after.positions[marble].minus(before.positions[marble]).length() <= stillness_tolerance
+  })
+}
+
+// Keeps to the last command for one more tick, and returns the reading that arrives.
+fn Pilot.tick(edit self) -> Reading? {
+  edit command = @commands[@commands.size - 1]
+  if command.ticks == max_hold_ticks { fail Fault.restless }
+  command.ticks += 1
+  @now += 1
+  @board.tick(command.target)
+  if @board.fall() is some(fall) { fail Fault.fell(fall) }
+  @sensors.sense(@now, @board.balls)
+}
