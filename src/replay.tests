@@ -1,0 +1,49 @@
+import ./motors { Angle, degree, level }
+import ./vector { millimeter }
+
+fn tilt(east: Int, south: Int, ticks: Size) -> Command {
+  Command { target: Angle { east: east * degree, south: south * degree }, ticks }
+}
+
+const rest = Command { target: level, ticks: 1500 }
+
+fn replay_of(drawing: Str, commands: [Command]) -> Replay {
+  Replay.run(Maze.parse(drawing), 100, commands)
+}
+
+test "commands that solve the maze make a replay" {
+  replay = replay_of("a . .\n. . A", [tilt(8, 0, 900), tilt(0, 8, 800), rest])
+  expect replay.duration() == 3200 and replay.escapes().is_empty()
+  expect replay.scenes.map(scene => (scene.starts_at, scene.cells[0].row, scene.cells[0].column))
+    == [(0, 0, 2), (900, 1, 2), (1700, 1, 2)]
+}
+
+test "a run that loses a marble is rejected, though it would have ended in the goal" {
+  expect replay_of("a O A", [tilt(15, 0, 900), rest]) fails :fell(Fall {
+    marble: 0,
+    hole: Cell { row: 0, column: 1 },
+  })
+}
+
+test "a run is rejected if it ends tilted, or while a marble is moving" {
+  expect replay_of("a . A", [tilt(8, 0, 900)]) fails :not_at_rest
+  expect replay_of("a . A", [tilt(8, 0, 900), tilt(0, 0, 90)]) fails :not_at_rest
+}
+
+test "a run is rejected unless every marble ends in its own goal" {
+  drawing = each("a A .", "a . B\nb . A", "a . A\nb B .")
+  expect replay_of(drawing, [tilt(8, 0, 900), rest]) fails :not_in_goals
+}
+
+// The middle of a lane is 10 mm from the rim of a hole in the next. A slight lean to the south
+// brings both marbles nearer.
+test "the narrowest escapes come first" {
+  drawing = "a . . A\n. . O .\n# # # #\nb . . B\n# O # #"
+  straight = replay_of(drawing, [tilt(8, 0, 1200), rest]).escapes()
+  expect straight.map(escape => (escape.marble, escape.hole.column, escape.gap / 10_000)).sorted()
+    == [(0, 2, 1000), (1, 1, 1000)]
+
+  nudged = replay_of(drawing, [tilt(8, 1, 1200), rest]).escapes()
+  expect nudged.map(escape => escape.gap).is_sorted()
+  expect nudged.size == 2 and nudged.all(escape => 9 * millimeter < escape.gap < 9_800_000)
+}
