@@ -1,0 +1,75 @@
+// Puts the search and the simulation together. A plan that the grid allows may still fail on the
+// board, and then the move that failed is banned and the search starts again.
+import ./grid { Grid }
+import ./maze { Maze }
+import ./pilot { Fault, Hardware, Pilot }
+import ./replay { Replay }
+import ./search { Effort, Move, Request }
+
+// A move that failed on the board. Its number is its place in its plan, from 1.
+pub data Setback { move: Move, number: Int, fault: Fault }
+
+pub type Verdict =
+  | solved(Replay)
+  | unsolvable  // The grid allows no plan at all.
+  | unflyable   // Every plan has a move that failed on the board.
+  | gave_up     // The search reached its limit.
+
+// The effort is that of the last search.
+pub data Answer { verdict: Verdict, effort: Effort, setbacks: List<Setback> }
+
+pub fn solve(maze: Maze, hardware: Hardware, max_arrangements: Int? = none) -> Answer {
+  grid = Grid.new(maze)
+  request = Request {
+    start: grid.pack(maze.starts()),
+    goal: grid.pack(maze.goals()),
+    max_arrangements,
+  }
+
+  try_plans(grid, request, plan => fly(maze, grid, hardware, plan))
+}
+
+// Each plan that fails bans a move that the next can't use, so this ends.
+fn try_plans(
+  grid: Grid,
+  take request: Request,
+  attempt: fn([Move]) -> Replay fails Setback,
+) -> Answer {
+  var setbacks = List<Setback>()
+  loop {
+    (outcome, effort) = search.shortest_path(grid, request)
+    verdict: Verdict = match outcome {
+      :no_path => if setbacks.is_empty() { :unsolvable } else { :unflyable }
+      :gave_up => :gave_up
+      :found(plan) => {
+        replay = attempt(plan) catch setback {
+          request.banned.add(setback.move)
+          setbacks.push(setback)
+          continue
+        }
+
+        :solved(replay)
+      }
+    }
+
+    return Answer { verdict, effort, setbacks }
+  }
+}
+
+fn fly(maze: Maze, grid: Grid, hardware: Hardware, plan: [Move]) -> Replay {
+  var pilot = Pilot.new(maze, hardware)
+  for index, move in plan {
+    planned = grid.after(move.from, move.tilt) else panic("a plan loses no marbles on the grid")
+    _ = pilot.make_move(move.tilt, grid.unpack(planned)) catch fault {
+      fail Setback { move, number: index + 1, fault }
+    }
+  }
+
+  if not plan.is_empty() {
+    pilot.come_to_rest() catch _ { panic("this was rehearsed with the last move") }
+  }
+
+  Replay.run(maze, hardware.motor_speed, pilot.commands) catch _ {
+    panic("the same commands always give the same run")
+  }
+}

@@ -1,0 +1,77 @@
+import ./grid { Tilt }
+import ./motors { MotorSpeed, degree, level }
+import ./plain
+import ./samples { Sample }
+
+const usual = Hardware { slope: 8 * degree, motor_speed: 10, sensor_delay: 80 }
+
+fn tilt_count(replay: Replay) -> Int { replay.commands.count(command => command.target != level) }
+
+test "a maze that starts solved needs no commands" {
+  expect solve(Maze.parse("aA O"), usual).verdict is :solved(replay) and replay.commands.is_empty()
+}
+
+test "a maze that the board can't solve isn't called unsolvable" {
+  answer = solve(Maze.parse("a .\n. A"), Hardware { ..usual, slope: 2 * degree })
+  expect answer.verdict is :unflyable
+  expect Set.of(answer.setbacks.map(setback => setback.move.tilt)) == Set.of([Tilt.east, :south])
+}
+
+test "a search that reaches its limit isn't called unsolvable" {
+  expect solve(Maze.parse("a .\n. A"), usual, max_arrangements: 1).verdict is :gave_up
+}
+
+// Moves seldom fail in every style, so this one is made to.
+test "after a move fails, it takes the next shortest way" {
+  maze = Maze.parse("a . A\n. # .\n. . .")
+  grid = Grid.new(maze)
+  request = Request { start: grid.pack(maze.starts()), goal: grid.pack(maze.goals()) }
+  shortcut = Move { from: request.start, tilt: :east }
+  answer = try_plans(grid, request, plan => {
+    if plan.has(shortcut) { fail Setback { move: shortcut, number: 1, fault: :restless } }
+    fly(maze, grid, usual, plan)
+  })
+
+  expect answer.setbacks.size == 1 and answer.verdict is :solved(replay) and tilt_count(replay) == 3
+}
+
+type Degrees = Int where 3 <= it <= 15
+type QuickSpeed = MotorSpeed where it >= 30
+
+// Returns the maze with its goals moved to an arrangement that's at most three tilts away.
+fn with_nearby_goals(maze: Maze) -> Maze {
+  nearby = plain.distances(maze, (_, _) => true).filter((_, distance) => distance <= 3).keys()
+  var rows = maze.draw(maze.starts())
+    .lines()
+    .map(line => {
+      line.words().map(word => word.trim_chars(ascii_set("ABCD.")))
+    })
+    .map(row => row.map(word => "{word}"))
+
+  for marble, goal in nearby[nearby.size - 1] {
+    rows[goal.row][goal.column].push_char(maze.marbles[marble].name.upper_ascii())
+  }
+
+  Maze.parse(
+    rows.map(row => row.map(word => if word == "" { "." } else { word }).join(" ")).join("\n")
+  )
+}
+
+test "a maze that can be solved is, in the fewest tilts" (
+  sample: Sample,
+  degrees: Degrees,
+  motor_speed: QuickSpeed,
+  sensor_delay: u8,
+) {
+  set_time_limit(300s)
+  maze = with_nearby_goals(sample.maze())
+  answer = solve(maze, Hardware { slope: degrees * degree, motor_speed, sensor_delay })
+  :solved(replay) = answer.verdict else panic("it wasn't solved")
+  expect tilt_count(replay) == plain.distances(maze, (_, _) => true).get(maze.goals())
+}
+
+test "a maze that can't be solved is called unsolvable" (sample: Sample) {
+  maze = sample.maze()
+  if plain.distances(maze, (_, _) => true).has(maze.goals()) { return }
+  expect solve(maze, usual).verdict is :unsolvable
+}
