@@ -1,29 +1,69 @@
-// tilt [FILE]
+// tilt [OPTIONS] [FILE]
 //
-// Reads a maze, and draws it.
+// Reads a maze, solves it, and prints a replay of the solution.
 import cli
 import io
 import system
 import ./maze { Maze }
+import ./motors { MotorSpeed, degree, max_slope }
+import ./pilot { Hardware }
+import ./report
+import ./sensors { Delay }
+import ./solver { Verdict }
 
-// Finds the tilts that roll every marble of a maze to its goal.
+type Degrees = Int where 1 <= it <= max_slope / degree
+type Limit = Int where it >= 1
+
+// Finds the tilts that roll every marble of a maze to its goal, and checks them by simulation.
 data Options {
-  file: cli.File?,  // the maze's drawing, or standard input if it's left out
+  file: cli.File?,               // the maze's drawing, or standard input if it's left out
+  tilt: Degrees = 8,             // the angle of a full tilt
+  motor_speed: MotorSpeed = 10,  // how many degrees a motor turns in a second
+  sensor_delay: Delay = 80,      // how many milliseconds late a position arrives
+  max_arrangements: Limit?,      // give up once the search has visited more than this
+  draw: Bool,                    // draw the maze after each tilt
 }
 
-Options is cli.Cli { file as "FILE" }
+Options is cli.Cli {
+  file as "FILE",
+  tilt as "--tilt DEGREES",
+  motor_speed as "--motor-speed DEGREES",
+  sensor_delay as "--sensor-delay MS"
+}
+
+const bad_input = 2
+const lost_output = 4
+
+table exit_code(verdict: Verdict) -> u8 {
+  :solved(_)             => 0
+  :unsolvable            => 1
+  :unflyable or :gave_up => 3
+}
 
 fn read_maze(file: cli.File?) -> Maze {
   Maze.parse(io.reader_or_stdin(file?.path()).read_all().utf8_lossy())
 }
 
-fn complain(exit_code: u8, message: Str) -> u8 {
-  io.report(exit_code, "tilt: {system.unquoted_line(message)}")
+fn complain(code: u8, message: Str) -> u8 {
+  io.report(code, "tilt: {system.unquoted_line(message)}")
 }
 
 fn main() -> u8 {
   options = cli.read<Options>("tilt") catch e { return cli.report(e) }
-  maze = read_maze(options.file) catch e { return complain(2, "{e}") }
-  io.write_stdout(maze.draw(maze.starts())) catch e { return complain(4, "output was lost: {e}") }
-  0
+  maze = read_maze(options.file) catch e { return complain(bad_input, "{e}") }
+  hardware = Hardware {
+    slope: options.tilt * degree,
+    motor_speed: options.motor_speed,
+    sensor_delay: options.sensor_delay,
+  }
+
+  answer = solver.solve(maze, hardware, options.max_arrangements) catch e {
+    return complain(bad_input, "{e}")
+  }
+
+  io.write_stdout(report.describe(maze, hardware, answer, options.draw)) catch e {
+    return complain(lost_output, "output was lost: {e}")
+  }
+
+  exit_code(answer.verdict)
 }

@@ -1,14 +1,73 @@
 // These tests run the real main on a simulated machine.
-import server/scenarios { CommandResult, run_command }
+import server/scenarios { CommandResult, run_command, start_command }
+import ./board { Board }
+import ./motors { Angle }
+
+const two: [u8] = embed "../mazes/two.txt"
+const two_replay: [u8] = embed "../mazes/two.replay"
+const five: [u8] = embed "../mazes/five.txt"
 
 fn with_tool(scene: fn()) {
-  scenarios.run(main, autostart: false, files: [("lane", "a . A\n")], scene)
+  scenarios.run(main, autostart: false, files: [("two", two), ("five", five)], scene)
 }
 
 test "a maze comes from a file or from standard input" with scenarios {
   with_tool(() => {
-    expect run_command("lane") == CommandResult { stdout: "a  .  A\n" }
-    expect run_command("", input: "a . A") == run_command("lane")
+    expect run_command("two") == CommandResult { stdout: two_replay.utf8_lossy() }
+    expect run_command("", input: two.utf8_lossy()) == run_command("two")
+  })
+}
+
+// Reads the time and the two angles from each row of the printed table.
+fn printed_commands(output: Str) -> List<(Int, Angle)> {
+  output.lines().filter_map(line => {
+    [time, _, east, south, ..] = line.words().list() else return none
+    at = try time.replace(".", "").to_int()
+    (at, Angle { east: try east.to_int() * degree, south: try south.to_int() * degree })
+  })
+}
+
+test "the commands solve the maze just as they're printed" with scenarios {
+  (tilt, speed, delay) = each((8, 10, 80), (15, 20, 0), (3, 200, 400))
+  with_tool(() => {
+    output = run_command("five --tilt {tilt} --motor-speed {speed} --sensor-delay {delay}").stdout
+    ["Solved", "in", "20", "tilts", "and", seconds, ..] =
+      output.words().list() else panic("{output}")
+    commands = printed_commands(output)
+    var board = Board.new(Maze.parse(five.utf8_lossy()), speed)
+    for now in 0..(seconds.replace(".", "").to_int() else panic("{output}")) {
+      (_, target) = commands.last_where(((at, _)) => at <= now) else panic("{output}")
+      board.tick(target)
+      expect board.fall() is none
+    }
+
+    expect board.is_at_rest() and board.cells() == board.maze.goals()
+  })
+}
+
+test "--draw shows the maze after each tilt" with scenarios {
+  with_tool(() => {
+    output = run_command("--draw", input: "a #\n. A").stdout
+    expect output.contains("After tilt 1, south:\n.  #\na  A\n\nAfter tilt 2, east:\n.  #\n.  aA\n")
+    expect output.contains("No marble came next to a hole.")
+  })
+}
+
+test "a maze with no solution exits with 1" with scenarios {
+  with_tool(() => {
+    stdout = "Unsolvable: no sequence of tilts puts every marble in its goal.\n\n"
+      + "The search kept 1 arrangement in 96 bytes.\n"
+    expect run_command("", input: "a O A") == CommandResult { exit_code: 1, stdout }
+  })
+}
+
+test "a maze that may yet have a solution exits with 3" with scenarios {
+  with_tool(() => {
+    limited = run_command("two --max-arrangements 3")
+    expect limited.exit_code == 3 and limited.stdout.starts_with("Not solved: the search reached")
+    weak = run_command("--tilt 1", input: "a . A")
+    expect weak.exit_code == 3 and weak.stdout.starts_with("Not solved: the grid has a solution")
+    expect weak.stdout.contains("tilt 1, east: marble a stopped off its plan, at row 1, column 1\n")
   })
 }
 
@@ -18,5 +77,20 @@ test "input that can't be used exits with 2" with scenarios {
       == CommandResult { exit_code: 2, stderr: "tilt: \"x\": no such file or folder\n" }
     expect run_command("", input: "a . B A")
       == CommandResult { exit_code: 2, stderr: "tilt: goal B has no marble\n" }
+    crowded = "aA bB cC dD eE fF gG hH\n" + ". . . . . . . .\n".repeat(32)
+    stderr =
+      "tilt: a maze with 8 marbles can have at most 256 cells of floor, and this one has 264\n"
+    expect run_command("", input: crowded) == CommandResult { exit_code: 2, stderr }
+    for option in ["--tilt 16", "--motor-speed 0", "--sensor-delay -1", "--max-arrangements 0"] {
+      expect run_command("two {option}").exit_code == 2
+    }
+  })
+}
+
+test "output that's lost exits with 4" with scenarios {
+  with_tool(() => {
+    process = start_command("two")
+    process.close_output()
+    expect process.wait_for_exit(1m) == 4
   })
 }

@@ -63,7 +63,7 @@ pub fn Pilot.make_move(edit self, tilt: Tilt, planned: [Cell]) -> Style {
 
 // Returns the pilot as it would be after the move.
 fn Pilot.rehearsed(self, tilt: Tilt, style: Style, planned: [Cell]) -> Pilot {
-  var next = self
+  var next = copy self
   if style.levels_first and @board.angle != level { _ = next.hold(level) }
   slope = if style.is_gentle { min(@slope, gentle_slope) } else { @slope }
   seen = next.hold(Angle { east: slope * tilt.column_step, south: slope * tilt.row_step })

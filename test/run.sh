@@ -1,6 +1,10 @@
 #!/bin/sh
-# Runs the built program, $PROGRAM.
+# Runs the built program, $PROGRAM, on the sample mazes.
 set -eu
+mazes=$(dirname "$0")/../mazes
 
-echo 'a . A' | "$PROGRAM" > out
-grep -qF 'a  .  A' out
+"$PROGRAM" "$mazes/two.txt" > out
+diff "$mazes/two.replay" out
+
+"$PROGRAM" < "$mazes/five.txt" > out
+grep -q '^Solved in 20 tilts' out

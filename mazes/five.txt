@@ -1,0 +1,9 @@
+// Five marbles, which use each other as stops.
+D  .  C  .  c  #  #  .
+B  b  A  .  .  .  .  #
+.  .  .  .  .  #  a  .
+.  #  .  .  .  .  .  .
+.  E  .  d  .  #  #  O
+.  .  .  .  .  .  .  .
+e  .  .  .  .  .  .  #
+.  .  .  .  .  O  .  .

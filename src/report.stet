@@ -1,0 +1,156 @@
+// Words the solver's answer for the puzzle maker.
+import ./maze { Cell, Maze }
+import ./motors { Angle, Slope, degree, level }
+import ./pilot { Fault, Hardware }
+import ./replay { Replay, Scene }
+import ./search { Effort }
+import ./solver { Answer, Setback }
+import ./vector { millimeter }
+
+const listed_escapes = 5
+
+pub fn describe(maze: Maze, hardware: Hardware, answer: Answer, draws_each_tilt: Bool) -> Text {
+  var sections: List<Text> = match answer.verdict {
+    :solved(replay) => replay_sections(replay, hardware, draws_each_tilt)
+    :unsolvable => ["Unsolvable: no sequence of tilts puts every marble in its goal.\n"]
+    :unflyable => ["Not solved: the grid has a solution, but none worked on the simulated board.\n"]
+    :gave_up => ["Not solved: the search reached its limit, so there may still be a solution.\n"]
+  }
+
+  if not answer.setbacks.is_empty() {
+    lines = answer.setbacks.map(setback => setback_line(maze, setback))
+    sections.push("Moves that failed on the board:\n{lines.join("")}")
+  }
+
+  sections.push(effort_line(answer.effort))
+  sections.join("\n")
+}
+
+fn replay_sections(replay: Replay, hardware: Hardware, draws_each_tilt: Bool) -> List<Text> {
+  maze = replay.maze
+  tilts = replay.commands.count(command => command.target != level)
+  var sections: List<Text> = [
+    "Solved in {tilts.with_noun("tilt")} and {seconds(replay.duration())} s, with motors that turn "
+      + "{replay.motor_speed}°/s and sensors {hardware.sensor_delay} ms late.\n",
+    maze.draw(maze.starts()),
+  ]
+
+  if replay.commands.is_empty() { return sections }
+  sections.push(command_table(replay))
+  if draws_each_tilt { sections.append(drawings(replay)) }
+  sections.push(escape_list(replay))
+  sections
+}
+
+// Has a row for each motor command: when it's given, the two angles, the narrowest escape while it
+// holds, and where each marble ends up.
+fn command_table(replay: Replay) -> Text {
+  names = replay.maze.marbles.map(marble => "{marble.name}")
+  var rows: List<List<Text>> = [["time (s)", "tilt", "east (°)", "south (°)", "gap (mm)"] + names]
+  var before = replay.maze.starts()
+  for index, scene in replay.scenes {
+    target = replay.commands[index].target
+    gap = scene.escapes.map(escape => escape.gap).min().map(least => millimeters(least)) else "-"
+    var row: List<Text> = [
+      seconds(scene.starts_at),
+      direction(target),
+      degrees(target.east),
+      degrees(target.south),
+      gap,
+    ]
+    if target != level { row.append(destinations(before, scene)) }
+    rows.push(row)
+    before = scene.cells
+  }
+
+  aligned(rows)
+}
+
+fn destinations(before: [Cell], scene: Scene) -> List<Text> {
+  List.filled_by(before.size, marble => {
+    cell = scene.cells[marble]
+    if cell == before[marble] { "parked" } else { "{cell.row + 1},{cell.column + 1}" }
+  })
+}
+
+// The first row has every column, and the others may stop short.
+fn aligned(rows: [List<Text>]) -> Text {
+  var widths = List.filled(rows[0].size, 0), text = ""
+  for row in rows {
+    for column, entry in row { widths[column] = max(widths[column], entry.char_count()) }
+  }
+
+  for row in rows {
+    padded = List.filled_by(row.size, column => {
+      " ".repeat(widths[column] - row[column].char_count()) + row[column]
+    })
+
+    text.add("{padded.join("  ")}\n")
+  }
+
+  text
+}
+
+fn drawings(replay: Replay) -> List<Text> {
+  var sections = List<Text>()
+  for index, scene in replay.scenes {
+    target = replay.commands[index].target
+    if target == level { continue }
+    title = "After tilt {sections.size + 1}, {direction(target)}:"
+    sections.push("{title}\n{replay.maze.draw(scene.cells)}")
+  }
+
+  sections
+}
+
+fn escape_list(replay: Replay) -> Text {
+  escapes = replay.escapes()
+  if escapes.is_empty() { return "No marble came next to a hole.\n" }
+  var text = "Narrowest escapes, from a marble's center to a hole's rim:\n"
+  for escape in escapes.first_items(listed_escapes) {
+    name = replay.maze.marbles[escape.marble].name
+    text.add("{millimeters(escape.gap).pad_start(7)} mm  marble {name} at {seconds(escape.at)} s, ")
+    text.add("by the hole at {escape.hole}\n")
+  }
+
+  text
+}
+
+fn setback_line(maze: Maze, setback: Setback) -> Text {
+  "  tilt {setback.number}, {setback.move.tilt.name}: {fault_text(maze, setback.fault)}\n"
+}
+
+fn fault_text(maze: Maze, fault: Fault) -> Text {
+  match fault {
+    :fell(fall) => "marble {maze.marbles[fall.marble].name} fell into the hole at {fall.hole}"
+    :strayed(marble, cell) => "marble {maze.marbles[marble].name} stopped off its plan, at {cell}"
+    :restless => "the marbles didn't come to rest"
+  }
+}
+
+fn effort_line(effort: Effort) -> Text {
+  noun = if effort.arrangements == 1 { "arrangement" } else { "arrangements" }
+  "The search kept {effort.arrangements.with_commas()} {noun} in {effort.bytes.with_commas()} bytes.\n"
+}
+
+// The pilot only commands one slope at a time.
+fn direction(angle: Angle) -> Text {
+  match (angle.east.sign(), angle.south.sign()) {
+    (0, 0) => "level"
+    (0, -1) => "north"
+    (1, 0) => "east"
+    (0, 1) => "south"
+    (-1, 0) => "west"
+    else => "diagonal"
+  }
+}
+
+fn seconds(ticks: Int) -> Text { "{ticks / 1000}.{(ticks % 1000).zero_pad(3)}" }
+
+fn degrees(slope: Slope) -> Text { "{F64(slope) / F64(degree)}" }
+
+// It rounds down, so that no escape looks wider than it was.
+fn millimeters(length: Int) -> Text {
+  hundredths = length / (millimeter / 100)
+  "{hundredths / 100}.{(hundredths % 100).zero_pad(2)}"
+}
