@@ -29,6 +29,9 @@ pub fn center_of(cell: Cell) -> Vector {
 
 // Moves a marble by one tick's velocity, bouncing it off any wall that's in the way.
 pub fn roll(maze: Maze, ball: Ball) -> Ball {
+  claim is_clear(maze, result.position)
+  claim is_open_between(maze, ball.position, result.position)
+
   // In a corner, a marble can meet two walls.
   var next = Ball { ..ball, position: ball.position.plus(ball.velocity) }, bounces = 0
   while overlapped_wall(maze, next.position) is some(away) {
@@ -39,6 +42,7 @@ pub fn roll(maze: Maze, ball: Ball) -> Ball {
 
   step = next.position.minus(ball.position)
   if step.x.abs() > max_step or step.y.abs() > max_step { panic("drag limits a marble's speed") }
+  proof short_step_crosses_no_wall(maze, ball.position, next.position)
   next
 }
 
@@ -57,16 +61,27 @@ fn bounce(ball: Ball, away: Vector) -> Ball {
 
 // If a marble here would overlap a wall, returns the vector to it from the nearest point of wall.
 fn overlapped_wall(maze: Maze, point: Vector) -> Vector? {
+  claim if result is none { is_clear(maze, point) }
+
   // A marble is smaller than a cell, so it's within this cell and the three to its south and east.
   Cell { row, column } = cell_at(point.minus(Vector { x: marble_radius, y: marble_radius }))
   var nearest: Vector? = none
   nearest = nearer_wall(maze, point, Cell { row, column }, nearest)
   nearest = nearer_wall(maze, point, Cell { row, column: column + 1 }, nearest)
   nearest = nearer_wall(maze, point, Cell { row: row + 1, column }, nearest)
-  nearer_wall(maze, point, Cell { row: row + 1, column: column + 1 }, nearest)
+  nearest = nearer_wall(maze, point, Cell { row: row + 1, column: column + 1 }, nearest)
+  if nearest is none {
+    proof four_cells_are_enough(maze, point, Cell { row, column })
+  }
+
+  nearest
 }
 
 fn nearer_wall(maze: Maze, point: Vector, cell: Cell, nearest: Vector?) -> Vector? {
+  claim if result is none {
+    nearest is none and misses_wall(maze, point, cell.row, cell.column)
+  }
+
   if maze.tile(cell) != :wall { return nearest }
   away = Vector { x: past_span(point.x, cell.column), y: past_span(point.y, cell.row) }
   limit = if nearest is some(other) { other.dot(other) } else { marble_radius * marble_radius }
@@ -75,6 +90,8 @@ fn nearer_wall(maze: Maze, point: Vector, cell: Cell, nearest: Vector?) -> Vecto
 
 // Returns how far a coordinate is past a row's or a column's edge, or 0 if it's between the edges.
 fn past_span(coordinate: Int, index: Int) -> Int {
+  claim result == span_gap(coordinate, index)
+
   coordinate - coordinate.clamp(index * cell_size, (index + 1) * cell_size)
 }
 
@@ -104,4 +121,78 @@ pub fn hole_under(maze: Maze, point: Vector) -> Cell? {
   } else {
     none
   }
+}
+
+spec fn is_in_wall(maze: Maze, point: Vector) -> Bool {
+  maze.tile(Cell { row: point.y.floor_div(cell_size), column: point.x.floor_div(cell_size) })
+    == :wall
+}
+
+// No point of any wall is inside a marble with this center.
+pub spec fn is_clear(maze: Maze, center: Vector) -> Bool {
+  every point: Vector {
+    if is_in_wall(maze, point) {
+      squared_distance(point, center) >= marble_radius * marble_radius
+    }
+  }
+}
+
+// There's no wall anywhere in the rectangle that has these two corners.
+pub spec fn is_open_between(maze: Maze, from: Vector, to: Vector) -> Bool {
+  every point: Vector {
+    if min(from.x, to.x) <= point.x <= max(from.x, to.x)
+        and min(from.y, to.y) <= point.y <= max(from.y, to.y) {
+      not is_in_wall(maze, point)
+    }
+  }
+}
+
+spec fn squared_distance(a: Vector, b: Vector) -> Int {
+  (a.x - b.x) * (a.x - b.x) + (a.y - b.y) * (a.y - b.y)
+}
+
+spec fn span_gap(coordinate: Int, index: Int) -> Int {
+  max(coordinate - (index + 1) * cell_size, 0) + min(coordinate - index * cell_size, 0)
+}
+
+// A marble with this center doesn't overlap a wall in this cell.
+spec fn misses_wall(maze: Maze, center: Vector, row: Int, column: Int) -> Bool {
+  (across, down) = (span_gap(center.x, column), span_gap(center.y, row))
+  maze.tile(Cell { row, column }) != :wall
+    or across * across + down * down >= marble_radius * marble_radius
+}
+
+proof fn four_cells_are_enough(maze: Maze, center: Vector, first: Cell) {
+  require first.row == (center.y - marble_radius).floor_div(cell_size)
+  require first.column == (center.x - marble_radius).floor_div(cell_size)
+  require every row in first.row..=first.row + 1 {
+    every column in first.column..=first.column + 1 { misses_wall(maze, center, row, column) }
+  }
+
+  claim is_clear(maze, center)
+
+  prove every point: Vector {
+    if is_in_wall(maze, point) {
+      squared_distance(point, center) >= marble_radius * marble_radius
+    }
+  } by {
+    (row, column) = (point.y.floor_div(cell_size), point.x.floor_div(cell_size))
+    (across, down) = (point.x - center.x, point.y - center.y)
+    if across.abs() < marble_radius and down.abs() < marble_radius {
+      prove misses_wall(maze, center, row, column)
+      squares_keep_order(span_gap(center.x, column), across)
+      squares_keep_order(span_gap(center.y, row), down)
+    }
+  }
+}
+
+proof fn squares_keep_order(small: Int, large: Int) {
+  require small.abs() <= large.abs()
+  claim small * small <= large * large
+}
+
+proof fn short_step_crosses_no_wall(maze: Maze, from: Vector, to: Vector) {
+  require is_clear(maze, to)
+  require -max_step <= to.x - from.x <= max_step, -max_step <= to.y - from.y <= max_step
+  claim is_open_between(maze, from, to)
 }

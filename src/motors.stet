@@ -20,11 +20,20 @@ pub data Command { target: Angle, ticks: Size }
 
 // Returns the angle one tick later.
 pub fn Angle.turned_toward(self, target: Angle, speed: MotorSpeed) -> Angle {
+  claim is_one_turn(@east, result.east, target.east, speed)
+  claim is_one_turn(@south, result.south, target.south, speed)
+
   Angle { east: turn(@east, target.east, speed), south: turn(@south, target.south, speed) }
 }
 
 fn turn(slope: Slope, target: Slope, speed: MotorSpeed) -> Slope {
   if target > slope { min(slope + speed, target) } else { max(slope - speed, target) }
+}
+
+// A motor turns by no more than its speed, and gets as near to its target as that allows.
+spec fn is_one_turn(before: Int, after: Int, target: Int, speed: Int) -> Bool {
+  (after - before).abs() <= speed
+    and (target - after).abs() == max((target - before).abs() - speed, 0)
 }
 
 test "both motors turn at once, and each stops at its target" {
