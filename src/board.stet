@@ -1,9 +1,9 @@
 // The simulated board: its angle and its marbles, a tick at a time.
 import ./forces
-import ./geometry { Ball, cell_at, center_of }
+import ./geometry { Ball, cell_at, center_of, is_clear, is_open_between, is_over_hole }
 import ./maze { Cell, Maze }
 import ./motors { Angle, MotorSpeed, level }
-import ./vector { zero }
+import ./vector { Vector, zero }
 
 // A marble, by its index, that fell into a hole.
 pub data Fall { marble: Int, hole: Cell }
@@ -23,6 +23,21 @@ pub fn Board.new(maze: Maze, motor_speed: MotorSpeed) -> Board {
 
 // Lets a millisecond pass, with the motors turning toward the target.
 pub fn Board.tick(edit self, target: Angle) {
+  claim self == (old self).after_tick(target)
+  claim @angle == (old @angle).turned_toward(target, @motor_speed)
+  claim @balls.size == old @balls.size
+
+  // Every marble feels the board's one angle.
+  claim every i, ball in old @balls {
+    @balls[i] == moved(@maze, forces.gravity(@angle), ball, old @balls)
+  }
+
+  // No marble ends up in a wall, or passes through one on its way.
+  claim every i, ball in @balls {
+    is_clear(@maze, ball.position)
+      and is_open_between(@maze, (old @balls)[i].position, ball.position)
+  }
+
   @angle = @angle.turned_toward(target, @motor_speed)
   @balls = rolled(@maze, @angle, @balls)
 }
@@ -30,13 +45,17 @@ pub fn Board.tick(edit self, target: Angle) {
 // Each marble's move depends only on where they all were before, so their order doesn't matter.
 fn rolled(maze: Maze, angle: Angle, balls: [Ball]) -> List<Ball> {
   pull = forces.gravity(angle)
-  balls.map(ball => {
-    geometry.roll(maze, Ball { ..ball, velocity: forces.next_velocity(ball, pull, balls) })
-  })
+  balls.map(ball => moved(maze, pull, ball, balls))
+}
+
+fn moved(maze: Maze, pull: Vector, ball: Ball, balls: [Ball]) -> Ball {
+  geometry.roll(maze, Ball { ..ball, velocity: forces.next_velocity(ball, pull, balls) })
 }
 
 // Returns the first marble that's falling into a hole. A run has to ask after every tick.
 pub fn Board.fall(self) -> Fall? {
+  claim (result is none) == @is_safe()
+
   for marble, ball in @balls {
     if geometry.hole_under(@maze, ball.position) is some(hole) { return Fall { marble, hole } }
   }
@@ -51,4 +70,15 @@ pub fn Board.is_at_rest(self) -> Bool {
   @angle == level
     and @balls.all(ball => ball.velocity == zero)
     and rolled(@maze, level, @balls) == @balls
+}
+
+// No marble is over a hole.
+pub spec fn Board.is_safe(self) -> Bool {
+  every ball in @balls { not is_over_hole(@maze, ball.position) }
+}
+
+// Claims can't edit a board, so they use this in place of `tick`.
+pub fn Board.after_tick(self, target: Angle) -> Board {
+  angle = @angle.turned_toward(target, @motor_speed)
+  Board { ..self, angle, balls: rolled(@maze, angle, @balls) }
 }

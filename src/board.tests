@@ -1,7 +1,7 @@
 import ./geometry { cell_size, marble_radius }
 import ./motors { degree, max_slope }
 import ./samples { Sample }
-import ./vector { Vector, millimeter }
+import ./vector { millimeter }
 
 fn east(degrees: Int) -> Angle { Angle { east: degrees * degree, south: 0 } }
 

@@ -114,13 +114,21 @@ pub fn nearest_hole(maze: Maze, point: Vector) -> Approach? {
 
 // Returns the hole that a marble here would fall into. However fast it's going, it can't skip one.
 pub fn hole_under(maze: Maze, point: Vector) -> Cell? {
+  claim (result is not none) == is_over_hole(maze, point)
+
   cell = cell_at(point)
+  proof only_own_hole_is_near(point)
   offset = point.minus(center_of(cell))
   if maze.tile(cell) == :hole and offset.dot(offset) < hole_radius * hole_radius {
     cell
   } else {
     none
   }
+}
+
+pub spec fn is_in_cell(point: Vector, cell: Cell) -> Bool {
+  cell.column * cell_size <= point.x < (cell.column + 1) * cell_size
+    and cell.row * cell_size <= point.y < (cell.row + 1) * cell_size
 }
 
 spec fn is_in_wall(maze: Maze, point: Vector) -> Bool {
@@ -145,6 +153,16 @@ pub spec fn is_open_between(maze: Maze, from: Vector, to: Vector) -> Bool {
       not is_in_wall(maze, point)
     }
   }
+}
+
+pub spec fn is_over_hole(maze: Maze, point: Vector) -> Bool {
+  any hole: Cell { maze.tile(hole) == :hole and is_inside_rim(point, hole) }
+}
+
+spec fn is_inside_rim(point: Vector, hole: Cell) -> Bool {
+  across = point.x - (hole.column * cell_size + cell_size / 2)
+  down = point.y - (hole.row * cell_size + cell_size / 2)
+  across * across + down * down < hole_radius * hole_radius
 }
 
 spec fn squared_distance(a: Vector, b: Vector) -> Int {
@@ -183,6 +201,17 @@ proof fn four_cells_are_enough(maze: Maze, center: Vector, first: Cell) {
       squares_keep_order(span_gap(center.x, column), across)
       squares_keep_order(span_gap(center.y, row), down)
     }
+  }
+}
+
+proof fn only_own_hole_is_near(point: Vector) {
+  claim every hole: Cell {
+    if is_inside_rim(point, hole) { is_in_cell(point, hole) }
+  } by {
+    across = point.x - (hole.column * cell_size + cell_size / 2)
+    down = point.y - (hole.row * cell_size + cell_size / 2)
+    if across.abs() >= hole_radius { squares_keep_order(hole_radius, across) }
+    if down.abs() >= hole_radius { squares_keep_order(hole_radius, down) }
   }
 }
 

@@ -1,9 +1,10 @@
 // The last word on a solution: a fresh board is run from the start on the motor commands alone.
 // Only this module can make a Replay, so nothing can be announced without that run.
 import ./board { Board, Fall }
-import ./geometry
+import ./geometry { is_in_cell }
 import ./maze { Cell, Maze }
-import ./motors { Command, MotorSpeed }
+import ./motors { Angle, Command, MotorSpeed, level }
+import ./vector { zero }
 
 // How near a marble, given by its index, came to a hole, and at which tick.
 pub data Escape { marble: Int, hole: Cell, gap: Int, at: Int }
@@ -23,8 +24,17 @@ pub type Replay {
 pub type Rejection = fell(Fall) | not_at_rest | not_in_goals
 
 pub fn Replay.run(maze: Maze, motor_speed: MotorSpeed, commands: [Command]) -> Replay {
+  claim if succeeds {
+    result.maze == maze and result.motor_speed == motor_speed and result.commands == commands
+  }
+
+  claim if succeeds { solves(Board.new(maze, motor_speed), commands) }
+
   var board = Board.new(maze, motor_speed), scenes = List<Scene>(), now = 0
-  for command in commands {
+  spec start = board
+  for index, command in commands {
+    invariant board == after(start, commands[..index]) and loses_none(start, commands[..index])
+
     scenes.push(play(edit board, command, now))
     now += command.ticks
   }
@@ -35,8 +45,14 @@ pub fn Replay.run(maze: Maze, motor_speed: MotorSpeed, commands: [Command]) -> R
 }
 
 fn play(edit board: Board, command: Command, starts_at: Int) -> Scene {
+  claim if succeeds { board == held(old board, command.target, command.ticks) }
+  claim if succeeds { stays_safe(old board, command.target, command.ticks) }
+
   var escapes = List<Escape>()
   for tick in 0..command.ticks {
+    invariant board == held(old board, command.target, tick)
+    invariant stays_safe(old board, command.target, tick)
+
     board.tick(command.target)
     if board.fall() is some(fall) { fail Rejection.fell(fall) }
     note_escapes(edit escapes, board, starts_at + tick + 1)
@@ -71,4 +87,34 @@ pub fn Replay.escapes(self) -> List<Escape> {
   }
 
   escapes.sorted_by(escape => (escape.gap, escape.at))
+}
+
+// The commands lose no marble on any tick, and leave each at rest in its goal on a level board.
+spec fn solves(start: Board, commands: [Command]) -> Bool {
+  end = after(start, commands)
+  loses_none(start, commands)
+    and end.angle == level
+    and end.balls.size == start.maze.marbles.size
+    and every i, ball in end.balls {
+      ball.velocity == zero and is_in_cell(ball.position, start.maze.marbles[i].goal)
+    }
+}
+
+spec fn after(start: Board, commands: [Command]) -> Board {
+  last = commands.last() else return start
+  held(after(start, commands[..commands.size - 1]), last.target, last.ticks)
+}
+
+spec fn held(start: Board, target: Angle, ticks: Int) -> Board {
+  if ticks <= 0 { start } else { held(start, target, ticks - 1).after_tick(target) }
+}
+
+spec fn loses_none(start: Board, commands: [Command]) -> Bool {
+  last = commands.last() else return true
+  earlier = commands[..commands.size - 1]
+  loses_none(start, earlier) and stays_safe(after(start, earlier), last.target, last.ticks)
+}
+
+spec fn stays_safe(start: Board, target: Angle, ticks: Int) -> Bool {
+  every tick in 1..=ticks { held(start, target, tick).is_safe() }
 }
