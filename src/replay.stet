@@ -20,6 +20,7 @@ pub type Replay {
   pub readonly commands: List<Command>,
   pub readonly scenes: List<Scene>,
 }
+  claim solves(Board.new(@maze, @motor_speed), @commands)
 
 pub type Rejection = fell(Fall) | not_at_rest | not_in_goals
 
@@ -27,8 +28,6 @@ pub fn Replay.run(maze: Maze, motor_speed: MotorSpeed, commands: [Command]) -> R
   claim if succeeds {
     result.maze == maze and result.motor_speed == motor_speed and result.commands == commands
   }
-
-  claim if succeeds { solves(Board.new(maze, motor_speed), commands) }
 
   var board = Board.new(maze, motor_speed), scenes = List<Scene>(), now = 0
   spec start = board

@@ -16,6 +16,8 @@ pub fn Sensors.new(delay: Delay) -> Sensors { Sensors { delay, on_the_way: Deque
 
 // Takes this tick's reading, and returns the earlier one that arrives now, if there is one yet.
 pub fn Sensors.sense(edit self, now: Int, balls: [Ball]) -> Reading? {
+  claim if result is some(reading) { reading.taken_at + @delay <= now }
+
   positions = balls.map(ball => Vector { x: rounded(ball.position.x), y: rounded(ball.position.y) })
   @on_the_way.push_back(Reading { taken_at: now, positions })
   if @on_the_way[0].taken_at + @delay > now { return none }
