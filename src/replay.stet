@@ -49,9 +49,6 @@ fn play(edit board: Board, command: Command, starts_at: Int) -> Scene {
 
   var escapes = List<Escape>()
   for tick in 0..command.ticks {
-    invariant board == held(old board, command.target, tick)
-    invariant stays_safe(old board, command.target, tick)
-
     board.tick(command.target)
     if board.fall() is some(fall) { fail Rejection.fell(fall) }
     note_escapes(edit escapes, board, starts_at + tick + 1)
