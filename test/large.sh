@@ -1,0 +1,30 @@
+#!/bin/sh
+# Runs the built program, $PROGRAM, on a large search and on the largest board.
+set -eu
+mazes=$(dirname "$0")/../mazes
+
+# A plain search in another language gave the same count. Each arrangement gets under 6 bytes.
+code=0
+"$PROGRAM" "$mazes/unsolvable.txt" > out || code=$?
+[ "$code" = 1 ]
+bytes=$(sed -n 's/^The search kept 10,908,168 arrangements in \(.*\) bytes\.$/\1/p' out | tr -d ,)
+[ "$bytes" -lt $((6 * 10908168)) ]
+
+# Four marbles cross an open board of 255 by 255 cells, at the gentlest tilt and the steepest.
+awk 'BEGIN {
+  for (row = 1; row <= 255; row++) {
+    for (column = 1; column <= 255; column++) {
+      word = "."
+      if (row == 1 && column <= 4) word = substr("abcd", column, 1)
+      if (row == 255 && column >= 252) word = substr("ABCD", column - 251, 1)
+      if (row == 2 && column == 128) word = "O"
+      printf "%s ", word
+    }
+    print ""
+  }
+}' > wide
+
+for tilt in 3 15; do
+  "$PROGRAM" --tilt "$tilt" --motor-speed 1 --sensor-delay 10000 wide > out
+  grep -q '^Solved in 2 tilts' out
+done
