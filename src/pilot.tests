@@ -44,6 +44,13 @@ test "it levels the board first when a swing would lose a marble" {
   expect styles == [:swing, :from_level] and pilot.targets() == [(15, 0), (0, 0), (0, 15)]
 }
 
+test "it tilts gently when a full tilt would jostle a marble out of its lane" {
+  drawing = "fF D A . d\nB C . . .\n. E b . .\n# . c a .\nG g . . e"
+  hardware = Hardware { ..usual, slope: 15 * degree, motor_speed: 500 }
+  (pilot, styles) = flown(drawing, hardware, [:west, :north])
+  expect styles == [:swing, :gentle] and pilot.targets() == [(-15, 0), (0, 0), (0, -3)]
+}
+
 test "a move that fails in every style leaves the pilot as it was" {
   maze = Maze.parse("a . A")
   var pilot = Pilot.new(maze, Hardware { ..usual, slope: degree })

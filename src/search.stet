@@ -28,7 +28,7 @@ pub data Request {
   start: Arrangement,
   goal: Arrangement,
   banned: Set<Move> = Set(),
-  max_arrangements: Int? = none,  // This is looked at after each batch.
+  max_arrangements: Int? = none,  // This is only looked at between batches.
 }
 
 pub type Outcome = found(List<Move>) | no_path | gave_up
