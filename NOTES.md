@@ -16,3 +16,18 @@
    the sensors' delay allows.
 5. A maze is called unsolvable only if no sequence of tilts solves it on the grid.
 6. The visited set never forgets or invents an arrangement, and takes only a few bytes for each.
+
+## Other rules
+- "Unsolvable" is about whole tilts along one axis, held until the marbles stop. A diagonal or a
+  timed flick might still solve such a maze.
+- A marble is lost as soon as its center is inside a hole's rim, however fast it's going.
+- A move counts only if the marbles would stay in their cells were the board leveled after it.
+- A move that fails in every style is banned from that arrangement for the rest of the run.
+- A move fails if one command is held for five simulated minutes and the marbles haven't stopped.
+- The marbles count as stopped once the sensors, which read to 0.1 mm, show none moving more than
+  0.2 mm in 200 ms.
+- An escape is from the nearest hole in the eight cells around a marble, even if the marble is parked.
+  The five narrowest are listed, one for each marble and hole, and gaps are rounded down.
+- "parked" means that a marble ended a tilt in the cell where it began.
+- The search looks at `--max-arrangements` between batches, so it may visit more than that.
+- The same maze and options always give the same output.
