@@ -91,7 +91,8 @@ These hold for every run that doesn't panic.
   level and each marble still in its goal. This is checked on every solution by running it, and the
   proof is that the check can't be skipped or miss a tick.
 - A motor turns toward its target, and never faster than its speed.
-- No sensor reading arrives sooner than its delay.
+- No sensor reading arrives until the delay has passed since its timestamp. That it shows the marbles
+  as they were at that time is only tested.
 
 ## What's only tested
 - That the search finds a shortest solution whenever there is one, and that the visited set is exact

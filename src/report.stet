@@ -130,7 +130,8 @@ fn fault_text(maze: Maze, fault: Fault) -> Text {
 
 fn effort_line(effort: Effort) -> Text {
   noun = if effort.arrangements == 1 { "arrangement" } else { "arrangements" }
-  "The search kept {effort.arrangements.with_commas()} {noun} in {effort.bytes.with_commas()} bytes.\n"
+  count = effort.arrangements.with_commas()
+  "The search kept {count} {noun} in {effort.bytes.with_commas()} bytes.\n"
 }
 
 // The pilot only commands one slope at a time.
