@@ -1,6 +1,7 @@
 // Slow and obvious versions of the fast code, for tests to compare it with.
 import ./grid { Tilt }
 import ./maze { Cell, Maze }
+import ./order { Order }
 
 // Moves any marble that can move by one cell, until none can. Returns none if a marble is lost.
 pub fn after_tilt(maze: Maze, cells: [Cell], tilt: Tilt) -> List<Cell>? {
@@ -36,6 +37,19 @@ pub fn distances(maze: Maze, is_allowed: fn([Cell], Tilt) -> Bool) -> Map<List<C
       if found.has(next) or not is_allowed(cells, tilt) { continue }
       found[next] = distance + 1
       queue.push_back((next, distance + 1))
+    }
+  }
+
+  found
+}
+
+// Returns every order that can be made from the first ones, by composing them with the generators.
+pub fn closure(first: [Order], generators: [Order]) -> Set<Order> {
+  var found = Set.of(first), waiting = copy first
+  while waiting.pop() is some(known) {
+    for generator in generators {
+      next = order.compose(known, generator)
+      if found.add(next) { waiting.push(next) }
     }
   }
 

@@ -1,6 +1,7 @@
 // Mazes for the tests of every module.
 import random
-import ./maze { Maze }
+import ./maze { Maze, max_marbles }
+import ./order { Order }
 
 pub type Span = Int where 2 <= it <= 6
 pub type MarbleCount = Int where 1 <= it <= 4
@@ -32,3 +33,12 @@ pub fn Sample.drawing(self) -> Text {
 }
 
 pub fn Sample.maze(self) -> Maze { Maze.parse(@drawing()) }
+
+// Returns an order that shuffles some of the first few places.
+pub fn some_order(seed: u16, places: Int) -> Order {
+  var rng = random.new(seed), items = List.filled_by(max_marbles, place => u32(place))
+  for _ in 0..rng.below(3) + 1 { items.swap(rng.below(places), rng.below(places)) }
+  var shuffled: Order = 0
+  for place, item in items { shuffled |= item << (4 * place) }
+  shuffled
+}
