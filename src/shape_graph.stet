@@ -1,0 +1,142 @@
+// The shapes that tilts can reach from the start, found by breadth-first search, and the tilts that
+// lead to each. Two tilts in a row along one axis do no more than the second alone, so each tilt
+// leads from a shape on one axis to a shape on the other.
+import parallel
+import ./maze { Cell }
+import ./numbering { Numbering }
+import ./shapes { Axis, End, Shape, Shapes, no_shape }
+
+// It's twice a shape's number on its axis, plus the axis. The start's shapes are nodes 0 and 1.
+pub type Node = Size
+
+pub inline fn axis_of(node: Node) -> Axis { node & 1 }
+
+// A tilt that leads to some node. It's twice the number of the shape that it starts from, plus the
+// end that it's toward.
+pub type Edge = u32
+pub const no_edge: Edge = u32.max_value()
+
+// One axis's shapes, nearest to the start first. `ends[n]` of them are at most n tilts away. The
+// edges into each are a linked list, which starts in `last_edges` and goes on in `earlier_edges`.
+type Side {
+  shapes: Numbering,
+  ends: List<Int> = [1],
+  last_edges: List<Edge> = [no_edge],
+  earlier_edges: List<Edge> = [],
+}
+
+pub type Graph { pub readonly shapes: Shapes, sides: List<Side> } where sides.size == 2
+
+// A smaller layer is done sooner than other cores could be told about it.
+const min_shared_layer = 2048
+const shapes_per_job = 1024
+const lookahead = 24
+
+pub fn Graph.new(take shapes: Shapes, start: [Cell]) -> Graph {
+  sides = List.filled_by(2, axis => {
+    var numbering = Numbering.new()
+    _ = numbering.add(shapes.lineup(axis, start).shape)
+    Side { shapes: numbering }
+  })
+
+  Graph { shapes, sides }
+}
+
+// The graph has every shape on every path of this many tilts from the start, and those tilts.
+pub fn Graph.radius(self) -> Int { @sides[0].ends.size - 1 }
+
+// Returns whether it has all that can be reached.
+pub fn Graph.is_complete(self) -> Bool { @sides.all(side => side.frontier().is_empty()) }
+
+pub fn Graph.size(self) -> Int { @sides.sum(side => side.shapes.size()) }
+
+// Every node is below this, though not every number below it is a node.
+pub fn Graph.node_limit(self) -> Int { 2 * max(@sides[0].shapes.size(), @sides[1].shapes.size()) }
+
+pub fn Graph.has(self, node: Node) -> Bool { node >> 1 < @sides[axis_of(node)].shapes.size() }
+
+pub fn Graph.byte_count(self) -> Int {
+  @sides.sum(
+    side => side.shapes.byte_count() + 4 * (side.last_edges.size + side.earlier_edges.size)
+  )
+}
+
+pub inline fn Graph.find(self, axis: Axis, shape: Shape) -> Node? {
+  2 * (try @sides[axis].shapes.find(shape)) + axis
+}
+
+pub inline fn Graph.shape(self, node: Node) -> Shape {
+  @sides[axis_of(node)].shapes.keys[node >> 1]
+}
+
+// Returns whether the node is at most this many tilts from the start.
+pub inline fn Graph.is_within(self, node: Node, tilts: Int) -> Bool {
+  ends = @sides[axis_of(node)].ends
+  tilts >= ends.size or (tilts >= 0 and node >> 1 < ends[tilts])
+}
+
+pub inline fn Graph.last_edge(self, node: Node) -> Edge {
+  @sides[axis_of(node)].last_edges[node >> 1]
+}
+
+pub inline fn Graph.edge_before(self, node: Node, edge: Edge) -> Edge {
+  @sides[axis_of(node)].earlier_edges[Int(edge)]
+}
+
+// Returns the node that an edge into `node` starts from.
+pub inline fn source_of(node: Node, edge: Edge) -> Node { Int(edge | 1) - axis_of(node) }
+
+// Visits each tilt that leads to the node. Two from the same source come one after the other.
+pub inline fn Graph.each_source(self, node: Node, visit: fn(Node, End)) {
+  var edge = @last_edge(node)
+  while edge != no_edge {
+    visit(source_of(node, edge), Int(edge & 1))
+    edge = @edge_before(node, edge)
+  }
+}
+
+// Goes one tilt farther.
+pub fn Graph.grow(edit self) {
+  if @sides.sum(side => side.frontier().size) < min_shared_layer {
+    arrivals = [@successors(1), @successors(0)]
+    for axis in 0..2 { @sides[axis].take_in(arrivals[axis]) }
+  } else {
+    arrivals = parallel.filled_by(2, axis => @successors(1 - axis))
+    @sides.parallel_each((axis, edit side) => side.take_in(arrivals[axis]))
+  }
+}
+
+fn Graph.successors(self, axis: Axis) -> List<Shape> {
+  frontier = @sides[axis].frontier()
+  var next = List.filled(2 * frontier.size, u64(0))
+  if frontier.size < min_shared_layer {
+    @shapes.all_after(axis, frontier, edit next)
+  } else {
+    next.parallel_chunks(2 * shapes_per_job, (start, edit part) => {
+      @shapes.all_after(axis, frontier[start / 2..(start + part.size) / 2], edit part)
+    })
+  }
+
+  next
+}
+
+// Returns the shapes that haven't been tilted yet.
+fn Side.frontier(self) -> [Shape] { @shapes.keys[(@ends.get(@ends.size - 2) else 0)..] }
+
+// There's an arrival for each of the next edges, in order.
+fn Side.take_in(edit self, arrivals: [Shape]) {
+  first_edge = @earlier_edges.size
+  @earlier_edges.grow_by(arrivals.size, no_edge)
+  for at, shape in arrivals {
+    if arrivals.get(at + lookahead) is some(coming) { @shapes.prefetch(coming) }
+    if shape == no_shape { continue }
+    (edge, number) = (u32(first_edge + at), @shapes.add(shape))
+    if number == @last_edges.size {
+      @last_edges.push(edge)
+    } else {
+      @earlier_edges[first_edge + at] = replace(edit @last_edges[number], edge)
+    }
+  }
+
+  @ends.push(@shapes.size())
+}
