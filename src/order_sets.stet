@@ -5,7 +5,7 @@ import ./group { Group }
 import ./order { Order, compose, identity, inverse }
 
 // It stands for `compose(member, shift)`, for each member of a stored set.
-pub type OrderSet { stored: u32, shift: Order }
+pub type OrderSet { stored: u32, pub readonly shift: Order }
 
 // The set of all orders is so common that it has no list.
 const everything: u32 = 0
@@ -67,7 +67,9 @@ pub fn OrderSets.union(edit self, one: OrderSet, other: OrderSet) -> OrderSet {
   stored = @unions.get(key) else {
     shift = inverse(unshift)
     added = @stored.key_at(small.stored).map(member => compose(member, shift))
-    joined = @store(added + @stored.key_at(large.stored))
+    known = @stored.key_at(large.stored)
+    is_inside = added.all(member => is_among(known, member))
+    joined = if is_inside { large.stored } else { @store(added + known) }
     @unions[key] = joined
     joined
   }

@@ -34,6 +34,27 @@ pub fn Sample.drawing(self) -> Text {
 
 pub fn Sample.maze(self) -> Maze { Maze.parse(@drawing()) }
 
+// A small board with many marbles, which can reach some of their orders and not others.
+pub type Crowd = Int where 4 <= it <= 8
+pub data Crowded { seed: u32, marbles: Crowd }
+
+pub fn Crowded.maze(self) -> Maze {
+  var rng = random.new(@seed)
+  (rows, columns) = if @marbles > 5 { (3, 4) } else { (4, 4) }
+  var words: List<Text> = List.filled_by(rows * columns, index => {
+    if index < @marbles {
+      "abcdefgh"[index..index + 1] + "ABCDEFGH"[index..index + 1]
+    } else if index < @marbles + 2 {
+      ["#", "#", "#", ".", "O"][rng.below(5)]
+    } else {
+      "."
+    }
+  })
+
+  rng.shuffle(edit words)
+  Maze.parse(words.chunks(columns).map(row => row.join(" ")).join("\n"))
+}
+
 // Returns an order that shuffles some of the first few places.
 pub fn some_order(seed: u16, places: Int) -> Order {
   var rng = random.new(seed), items = List.filled_by(max_marbles, place => u32(place))

@@ -4,6 +4,7 @@
 import parallel
 import ./maze { Cell }
 import ./numbering { Numbering }
+import ./order { Order }
 import ./shapes { Axis, End, Shape, Shapes, no_shape }
 
 // It's twice a shape's number on its axis, plus the axis. The start's shapes are nodes 0 and 1.
@@ -93,6 +94,18 @@ pub inline fn Graph.each_source(self, node: Node, visit: fn(Node, End)) {
     visit(source_of(node, edge), Int(edge & 1))
     edge = @edge_before(node, edge)
   }
+}
+
+pub inline fn Graph.has_edge(self, source: Node, node: Node) -> Bool {
+  var edge = @last_edge(node)
+  while edge != no_edge and source_of(node, edge) != source { edge = @edge_before(node, edge) }
+  edge != no_edge
+}
+
+// Returns the slot that an edge takes each of its source's marbles to.
+pub inline fn Graph.slots_after(self, source: Node, end: End) -> Order {
+  step = @shapes.after(axis_of(source), @shape(source), end) else panic("an edge loses no marble")
+  step.slots
 }
 
 // Goes one tilt farther.

@@ -119,6 +119,19 @@ pub fn Shapes.lineup(self, axis: Axis, cells: [Cell]) -> Lineup {
   Lineup { shape: step.shape, marbles: order.inverse(step.slots) }
 }
 
+// Returns the lineups that some tilt turns into this arrangement, with their axes.
+pub fn Shapes.resting_lineups(self, cells: [Cell]) -> List<(Axis, Lineup)> {
+  var lineups = List<(Axis, Lineup)>()
+  for axis in 0..2 {
+    lineup = @lineup(axis, cells)
+    if [0, 1].any(end => @cells_after(axis, lineup, end) is some(next) and next == cells) {
+      lineups.push((axis, lineup))
+    }
+  }
+
+  lineups
+}
+
 // Returns the cell that each marble stops in, or none if one would be lost.
 pub fn Shapes.cells_after(self, axis: Axis, lineup: Lineup, end: End) -> List<Cell>? {
   landings = @landings(axis, lineup.shape, end)
