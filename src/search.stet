@@ -154,6 +154,12 @@ fn trace_back(grid: Grid, request: Request, layers: [Layer]) -> List<Move> {
   path
 }
 
+// Returns the position of the arrangement that `trace_back` would pick, if they all led to its
+// target from a layer that was found in one batch.
+pub fn favorite(grid: Grid, candidates: [Arrangement]) -> Int {
+  candidates.find_min_by(key => (shard_of(grid, key), ~key)) else panic("there's a candidate")
+}
+
 simd fn move_into(grid: Grid, banned: Set<Move>, run: Run, target: Arrangement) -> Move? {
   var found: Move? = none
   for from in run.keys() {

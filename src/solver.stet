@@ -4,7 +4,8 @@ import ./grid { Grid }
 import ./maze { Maze }
 import ./pilot { Fault, Hardware, Pilot }
 import ./replay { Replay }
-import ./search { Effort, Move, Request }
+import ./search { Effort, Move, Outcome, Request }
+import ./shape_search
 
 // A move that failed on the board. Its number is its place in its plan, from 1.
 pub data Setback { move: Move, number: Int, fault: Fault }
@@ -26,18 +27,19 @@ pub fn solve(maze: Maze, hardware: Hardware, max_arrangements: Int? = none) -> A
     max_arrangements,
   }
 
-  try_plans(grid, request, plan => fly(maze, grid, hardware, plan))
+  try_plans(maze, grid, request, plan => fly(maze, grid, hardware, plan))
 }
 
 // Each plan that fails bans a move that the next can't use, so this ends.
 fn try_plans(
+  maze: Maze,
   grid: Grid,
   take request: Request,
   attempt: fn([Move]) -> Replay fails Setback,
 ) -> Answer {
   var setbacks = List<Setback>()
   loop {
-    (outcome, effort) = search.shortest_path(grid, request)
+    (outcome, effort) = find_plan(maze, grid, request)
     verdict: Verdict = match outcome {
       :no_path => if setbacks.is_empty() { :unsolvable } else { :unflyable }
       :gave_up => :gave_up
@@ -53,6 +55,19 @@ fn try_plans(
     }
 
     return Answer { verdict, effort, setbacks }
+  }
+}
+
+// With fewer marbles, a shape stands for too few arrangements to make up for its size.
+const min_marbles_for_shapes = 3
+
+// Only the search that visits each arrangement can ban a move from one, or stop at a count of them.
+fn find_plan(maze: Maze, grid: Grid, request: Request) -> (Outcome, Effort) {
+  is_plain = request.banned.is_empty() and request.max_arrangements is none
+  if is_plain and maze.marbles.size >= min_marbles_for_shapes {
+    shape_search.shortest_path(maze, grid, grid.unpack(request.goal))
+  } else {
+    search.shortest_path(grid, request)
   }
 }
 

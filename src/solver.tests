@@ -27,7 +27,7 @@ test "after a move fails, it takes the next shortest way" {
   grid = Grid.new(maze)
   request = Request { start: grid.pack(maze.starts()), goal: grid.pack(maze.goals()) }
   shortcut = Move { from: request.start, tilt: :east }
-  answer = try_plans(grid, request, plan => {
+  answer = try_plans(maze, grid, request, plan => {
     if plan.has(shortcut) { fail Setback { move: shortcut, number: 1, fault: :restless } }
     fly(maze, grid, usual, plan)
   })

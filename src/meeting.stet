@@ -1,0 +1,167 @@
+// Searches for the shortest way from both ends at once, with the marbles told apart. An arrangement
+// can be reached from a vast number of others, nearly all of which the start never leads to. So the
+// search from the goal keeps to the graph of shapes, and to those that are near enough to the
+// start.
+import ./grid { Tilt }
+import ./maze { Cell }
+import ./numbering { Numbering }
+import ./order { Order, compose, inverse }
+import ./shape_graph { Graph, Node, axis_of }
+import ./shapes { Axis, End, Lineup, tilt_toward }
+
+// A node, and the marble that's in each of its slots.
+type State = u64
+
+inline fn state_of(node: Node, marbles: Order) -> State { (u64(node) << 32) | u64(marbles) }
+inline fn node_of(state: State) -> Node { Int(state >> 32) }
+inline fn marbles_of(state: State) -> Order { u32.wrap(state) }
+
+fn find_states(graph: Graph, lineups: [(Axis, Lineup)]) -> List<State> {
+  lineups.filter_map(
+    ((axis, lineup)) => state_of(try graph.find(axis, lineup.shape), lineup.marbles)
+  )
+}
+
+// The states that one of the two searches has found. `ends[n]` of them are within n tilts of its
+// end.
+type Wave { states: Numbering, ends: List<Int> }
+
+fn Wave.new(first: [State]) -> Wave {
+  var wave = Wave { states: Numbering.new(), ends: [] }
+  wave.add_layer(first)
+  wave
+}
+
+fn Wave.depth(self) -> Int { @ends.size - 1 }
+
+fn Wave.frontier(self) -> [State] { @states.keys[(@ends.get(@ends.size - 2) else 0)..] }
+
+fn Wave.is_at(self, state: State, tilts: Int) -> Bool {
+  number = @states.find(state) else return false
+  (@ends.get(tilts - 1) else 0) <= number < @ends[tilts]
+}
+
+fn Wave.add_layer(edit self, states: [State]) {
+  for state in states { _ = @states.add(state) }
+  @ends.push(@states.size())
+}
+
+fn successors(graph: Graph, states: [State]) -> List<State> {
+  var found = List<State>()
+  for state in states {
+    node = node_of(state)
+    for end in 0..2 {
+      step = graph.shapes.after(axis_of(node), graph.shape(node), end) else continue
+      next = graph.find(1 - axis_of(node), step.shape) else panic("it's within the graph's radius")
+      found.push(state_of(next, compose(marbles_of(state), inverse(step.slots))))
+    }
+  }
+
+  found
+}
+
+// It leaves out the states whose shapes are more than `reach` tilts from the start.
+inline fn each_predecessor(graph: Graph, state: State, reach: Int, visit: fn(State, End)) {
+  graph.each_source(node_of(state), (source, end) => {
+    if graph.is_within(source, reach) {
+      visit(state_of(source, compose(marbles_of(state), graph.slots_after(source, end))), end)
+    }
+  })
+}
+
+fn predecessors(graph: Graph, states: [State], reach: Int) -> List<State> {
+  var found = List<State>()
+  for state in states {
+    each_predecessor(graph, state, reach, (before, _) => found.push(before))
+  }
+
+  found
+}
+
+// The search from the start is kept from one attempt to the next.
+pub type Meeting { start: List<Cell>, goal: List<Cell>, forward: Wave, backward: Wave }
+
+// The start and the goal have to differ.
+pub fn Meeting.new(graph: Graph, start: [Cell], goal: [Cell]) -> Meeting {
+  first =
+    find_states(graph, [(0, graph.shapes.lineup(0, start)), (1, graph.shapes.lineup(1, start))])
+  Meeting { start, goal, forward: Wave.new(first), backward: Wave.new([]) }
+}
+
+pub fn Meeting.size(self) -> Int { @forward.states.size() + @backward.states.size() }
+
+pub fn Meeting.byte_count(self) -> Int {
+  @forward.states.byte_count() + @backward.states.byte_count()
+}
+
+// Returns whether the two searches meet, before they hold more than `budget` states. If the graph
+// isn't complete, they only look for a way that it's sure to have all of.
+pub fn Meeting.attempt(edit self, graph: Graph, budget: Int) -> Bool {
+  longest = if graph.is_complete() { Int.max_value() } else { graph.radius() }
+  @backward = Wave.new(find_states(graph, graph.shapes.resting_lineups(@goal)))
+  var has_met = @backward.frontier().any(state => @forward.states.find(state) is not none)
+  while not has_met and @forward.depth() + @backward.depth() < longest and @size() <= budget {
+    (ahead, behind) = (@forward.frontier().size, @backward.frontier().size)
+    if ahead == 0 or behind == 0 { break }
+    if ahead <= behind {
+      @forward.add_layer(successors(graph, @forward.frontier()))
+      has_met = @forward.frontier().any(state => @backward.states.find(state) is not none)
+    } else {
+      reach = longest - @backward.depth() - 1
+      @backward.add_layer(predecessors(graph, @backward.frontier(), reach))
+      has_met = @backward.frontier().any(state => @forward.states.find(state) is not none)
+    }
+  }
+
+  has_met
+}
+
+// A tilt, and where the marbles are before it.
+pub data Leg { from: List<Cell>, tilt: Tilt }
+
+// Returns a shortest way, once the searches have met. Going back from the goal, `choose` is given
+// every last leg that a shortest way can have, and returns the position of one.
+pub fn Meeting.into_way(take self, graph: Graph, choose: fn([Leg]) -> Int) -> List<Leg> {
+  // The search from the start goes on to the goal, but only along the shortest ways.
+  var on_the_way = @forward.frontier().filter(state => @backward.is_at(state, @backward.depth()))
+  for left in reverse 0..@backward.depth() {
+    @forward.add_layer(successors(graph, on_the_way).filter(state => @backward.is_at(state, left)))
+    on_the_way = copy @forward.frontier()
+  }
+
+  var way = List<Leg>(), cells = copy @goal
+  for tilts in reverse 0..=@forward.depth() {
+    legs = @legs_into(graph, cells, tilts)
+    leg = legs[choose(legs)]
+    cells = leg.from
+    way.push(leg)
+  }
+
+  way.reverse()
+  way
+}
+
+// Returns the legs that end in these cells, and begin this many tilts from the start.
+fn Meeting.legs_into(self, graph: Graph, cells: [Cell], tilts: Int) -> List<Leg> {
+  var legs = List<Leg>()
+  for state in find_states(graph, graph.shapes.resting_lineups(cells)) {
+    if not @forward.is_at(state, tilts) { continue }
+    end = Int(cells_after(graph, state, 1) is some(next) and next == cells)
+    tilt = tilt_toward(axis_of(node_of(state)), end)
+    if tilts == 0 { legs.push(Leg { from: @start, tilt }) }
+    each_predecessor(graph, state, tilts - 1, (before, end_before) => {
+      if @forward.is_at(before, tilts - 1) {
+        from = cells_after(graph, before, end_before) else panic("an edge loses no marble")
+        legs.push(Leg { from, tilt })
+      }
+    })
+  }
+
+  legs
+}
+
+fn cells_after(graph: Graph, state: State, end: End) -> List<Cell>? {
+  node = node_of(state)
+  lineup = Lineup { shape: graph.shape(node), marbles: marbles_of(state) }
+  graph.shapes.cells_after(axis_of(node), lineup, end)
+}

@@ -1,0 +1,57 @@
+// Finds a shortest sequence of tilts by way of the marbles' shapes. It gives the answers that the
+// search in search.stet does, usually from a thousandth of the work, but it can't ban a move or
+// count arrangements as it goes.
+import ./census { Census }
+import ./grid { Grid }
+import ./maze { Cell, Maze }
+import ./meeting { Meeting }
+import ./search { Effort, Move, Outcome }
+import ./shape_graph { Graph }
+import ./shapes { Shapes }
+
+// A state of the meeting searches takes about as long to find as this many of the graph's nodes.
+const nodes_per_state = 4
+
+pub fn shortest_path(maze: Maze, grid: Grid, goal: [Cell]) -> (Outcome, Effort) {
+  start = maze.starts()
+  if start == goal { return (:found([]), Effort { arrangements: 1, bytes: 8 }) }
+  var graph = Graph.new(Shapes.new(maze), start)
+  var meeting = Meeting.new(graph, start, goal), next_attempt = 0
+
+  // The graph may be large enough long before it's complete. An attempt that fails is wasted, so
+  // the graph gets as much time before the next.
+  while not graph.is_complete() {
+    if graph.size() >= next_attempt {
+      if meeting.attempt(graph, budget: graph.size()) { return found(grid, graph, meeting) }
+      next_attempt = graph.size() + nodes_per_state * meeting.size()
+    }
+
+    graph.grow()
+  }
+
+  census = Census.of(graph, start)
+  is_solvable = graph.shapes.resting_lineups(goal).any(((axis, lineup)) => {
+    graph.find(axis, lineup.shape) is some(node) and census.has(node, lineup.marbles)
+  })
+
+  if not is_solvable {
+    bytes = graph.byte_count() + census.byte_count()
+    return (:no_path, Effort { arrangements: census.arrangements, bytes })
+  }
+
+  if not meeting.attempt(graph, budget: Int.max_value()) { panic("the census found a way") }
+  found(grid, graph, meeting)
+}
+
+fn found(grid: Grid, graph: Graph, take meeting: Meeting) -> (Outcome, Effort) {
+  effort = Effort {
+    arrangements: graph.size() + meeting.size(),
+    bytes: graph.byte_count() + meeting.byte_count(),
+  }
+
+  way = meeting.into_way(graph, legs => {
+    search.favorite(grid, legs.map(leg => grid.pack(leg.from)))
+  })
+
+  (:found(way.map(leg => Move { from: grid.pack(leg.from), tilt: leg.tilt })), effort)
+}

@@ -1,0 +1,39 @@
+import random
+import ./plain
+import ./samples { Crowded, Sample }
+import ./search { Request }
+
+// Random goals can seldom be reached, so this also tries the farthest arrangement, another that can
+// be reached, and that one with two marbles swapped.
+fn expect_same_answers(maze: Maze, seed: u32) {
+  grid = Grid.new(maze)
+  distances = plain.distances(maze, (_, _) => true)
+  var rng = random.new(seed)
+  picked = distances.key_at(rng.below(distances.size))
+  var swapped = copy picked
+  swapped.swap(0, rng.below(swapped.size))
+  for goal in [maze.goals(), copy distances.key_at(distances.size - 1), copy picked, swapped] {
+    (outcome, effort) = shortest_path(maze, grid, goal)
+    request = Request { start: grid.pack(maze.starts()), goal: grid.pack(goal) }
+    expect outcome == search.shortest_path(grid, request).0
+    match distances.get(goal) {
+      none => expect outcome == :no_path and effort.arrangements == distances.size
+      some(distance) => expect outcome is :found(path) and path.size == distance
+    }
+  }
+}
+
+test "it agrees with the plain search, and picks the same way as the other" (sample: Sample) {
+  set_time_limit(120s)
+  expect_same_answers(sample.maze(), sample.seed)
+}
+
+test "so it does on a crowded board" (crowded: Crowded) {
+  set_time_limit(120s)
+  expect_same_answers(crowded.maze(), crowded.seed)
+}
+
+test "marbles can't swap places in a lane, or cross a hole" {
+  maze = Maze.parse(each("aB . bA", "a O A"))
+  expect shortest_path(maze, Grid.new(maze), maze.goals()).0 == :no_path
+}
