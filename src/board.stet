@@ -1,6 +1,7 @@
 // The simulated board: its angle and its marbles, a tick at a time.
 import ./forces
-import ./geometry { Ball, cell_at, center_of, is_clear, is_open_between, is_over_hole }
+import ./geometry { Ball, cell_at, center_of, is_clear, is_open_between }
+import ./marbles { Marbles }
 import ./maze { Cell, Maze }
 import ./motors { Angle, MotorSpeed, level }
 import ./vector { Vector, zero }
@@ -12,38 +13,40 @@ pub type Board {
   pub readonly maze: Maze,
   pub readonly motor_speed: MotorSpeed,
   pub readonly angle: Angle,
-  pub readonly balls: List<Ball>,
+  pub readonly marbles: Marbles,
 }
 
 // The board starts level, with each marble still in the middle of its cell.
 pub fn Board.new(maze: Maze, motor_speed: MotorSpeed) -> Board {
   balls = maze.marbles.map(marble => Ball { position: center_of(marble.start), velocity: zero })
-  Board { maze, motor_speed, angle: level, balls }
+  Board { maze, motor_speed, angle: level, marbles: Marbles.new(maze, balls) }
 }
 
-// Lets a millisecond pass, with the motors turning toward the target.
+pub fn Board.balls(self) -> List<Ball> { @marbles.balls() }
+
+// Lets a millisecond pass, with the motors turning toward the target. The tests check that the
+// marbles move as `rolled` says.
 pub fn Board.tick(edit self, target: Angle) {
-  claim self == (old self).after_tick(target)
+  claim identical(self, (old self).after_tick(target))
   claim @angle == (old @angle).turned_toward(target, @motor_speed)
-  claim @balls.size == old @balls.size
-
-  // Every marble feels the board's one angle.
-  claim every i, ball in old @balls {
-    @balls[i] == moved(@maze, forces.gravity(@angle), ball, old @balls)
-  }
-
-  // No marble ends up in a wall, or passes through one on its way.
-  claim every i, ball in @balls {
-    is_clear(@maze, ball.position)
-      and is_open_between(@maze, (old @balls)[i].position, ball.position)
-  }
 
   @angle = @angle.turned_toward(target, @motor_speed)
-  @balls = rolled(@maze, @angle, @balls)
+  @marbles.roll(@maze, forces.gravity(@angle))
 }
 
-// Each marble's move depends only on where they all were before, so their order doesn't matter.
+// This is the plain version of a tick, which moves one marble at a time. Each marble's move depends
+// only on where they all were before, so their order doesn't matter.
 fn rolled(maze: Maze, angle: Angle, balls: [Ball]) -> List<Ball> {
+  claim result.size == balls.size
+
+  // Every marble feels the board's one angle.
+  claim every i, ball in balls { result[i] == moved(maze, forces.gravity(angle), ball, balls) }
+
+  // No marble ends up in a wall, or passes through one on its way.
+  claim every i, ball in result {
+    is_clear(maze, ball.position) and is_open_between(maze, balls[i].position, ball.position)
+  }
+
   pull = forces.gravity(angle)
   balls.map(ball => moved(maze, pull, ball, balls))
 }
@@ -54,31 +57,25 @@ fn moved(maze: Maze, pull: Vector, ball: Ball, balls: [Ball]) -> Ball {
 
 // Returns the first marble that's falling into a hole. A run has to ask after every tick.
 pub fn Board.fall(self) -> Fall? {
-  claim (result is none) == @is_safe()
-
-  for marble, ball in @balls {
+  if @marbles.in_hole_cells == 0 { return none }
+  for marble, ball in @balls() {
     if geometry.hole_under(@maze, ball.position) is some(hole) { return Fall { marble, hole } }
   }
 
   none
 }
 
-pub fn Board.cells(self) -> List<Cell> { @balls.map(ball => cell_at(ball.position)) }
+pub fn Board.cells(self) -> List<Cell> { @balls().map(ball => cell_at(ball.position)) }
 
 // Returns whether the board is level and would stay just as it is.
 pub fn Board.is_at_rest(self) -> Bool {
-  @angle == level
-    and @balls.all(ball => ball.velocity == zero)
-    and rolled(@maze, level, @balls) == @balls
-}
-
-// No marble is over a hole.
-pub spec fn Board.is_safe(self) -> Bool {
-  every ball in @balls { not is_over_hole(@maze, ball.position) }
+  @angle == level and @marbles.are_still() and rolled(@maze, level, @balls()) == @balls()
 }
 
 // Claims can't edit a board, so they use this in place of `tick`.
 pub fn Board.after_tick(self, target: Angle) -> Board {
+  var marbles = copy @marbles
   angle = @angle.turned_toward(target, @motor_speed)
-  Board { ..self, angle, balls: rolled(@maze, angle, @balls) }
+  marbles.roll(@maze, forces.gravity(angle))
+  Board { ..self, angle, marbles }
 }

@@ -1,6 +1,7 @@
 import ./geometry { cell_size, marble_radius }
 import ./motors { degree, max_slope }
-import ./samples { Sample }
+import ./plain
+import ./samples { Crowded, Sample }
 import ./vector { millimeter }
 
 fn east(degrees: Int) -> Angle { Angle { east: degrees * degree, south: 0 } }
@@ -24,9 +25,9 @@ test "a marble stays in its dimple until the board is steeper than the dimple's 
 test "a marble reaches the speed at which drag balances gravity" {
   var board = Board.new(Maze.parse("aA" + " .".repeat(99)), 1000)
   board.hold(east(15), 2000)
-  before = board.balls[0].position.x
+  before = board.balls()[0].position.x
   board.hold(east(15), 1000)
-  expect (board.balls[0].position.x - before - 459 * millimeter).abs() < 3 * millimeter
+  expect (board.balls()[0].position.x - before - 459 * millimeter).abs() < 3 * millimeter
 }
 
 test "marbles line up at a wall, and settle into their dimples when the board is level" {
@@ -52,8 +53,8 @@ test "marbles in identical rooms move as one" (targets: List<Angle>, speed: Moto
     for _ in 0..200 {
       board.tick(target)
       for i in 1..3 {
-        previous = board.balls[i - 1]
-        expect board.balls[i] == Ball { ..previous, position: previous.position.plus(room) }
+        previous = board.balls()[i - 1]
+        expect board.balls()[i] == Ball { ..previous, position: previous.position.plus(room) }
       }
     }
   }
@@ -70,11 +71,59 @@ test "however hard the board is shaken, marbles don't sink into each other" (
   for (east, south) in leans {
     for _ in 0..300 {
       board.tick(Angle { east: east * max_slope, south: south * max_slope })
-      for i, ball in board.balls {
-        for other in board.balls[..i] {
+      for i, ball in board.balls() {
+        for other in board.balls()[..i] {
           expect ball.position.minus(other.position).length() > 2 * marble_radius - millimeter
         }
       }
     }
   }
+}
+
+// Checks every tick against the plain version, and against the rules about walls and holes.
+fn expect_plain_ticks(maze: Maze, speed: MotorSpeed, targets: [Angle], ticks: Int) {
+  var board = Board.new(maze, speed)
+  for target in targets {
+    for _ in 0..ticks {
+      before = board.balls()
+      board.tick(target)
+      expected = rolled(maze, board.angle, before)
+      expect board.balls() == expected and board.marbles == Marbles.new(maze, expected)
+      for i, ball in board.balls() {
+        expect plain.misses_walls(maze, before[i].position, ball.position)
+      }
+
+      falling =
+        board.balls().find_where(ball => geometry.hole_under(maze, ball.position) is not none)
+      expect board.fall()?.marble == falling
+    }
+  }
+}
+
+test "marbles move side by side just as they do singly" (
+  sample: Sample,
+  leans: [(Lean, Lean); 3],
+  last: Angle,
+) {
+  set_time_limit(120s)
+  targets = leans.map(((east, south)) => Angle { east: east * max_slope, south: south * max_slope })
+  expect_plain_ticks(sample.maze(), 200, targets + [last], 150)
+}
+
+test "so they do in a crowd, as it's tilted all around and then leveled" {
+  set_time_limit(120s)
+  maze = Crowded { seed: each(u32(1), 2, 3), marbles: 8 }.maze()
+  slope = each(8 * degree, max_slope)
+  targets = [(1, 0), (0, 1), (-1, 1), (-1, 0), (0, -1), (0, 0)].map(((east, south)) => {
+    Angle { east: east * slope, south: south * slope }
+  })
+
+  expect_plain_ticks(maze, 60, targets, 400)
+}
+
+test "so they do at full speed, in the far corner of the largest board" {
+  set_time_limit(120s)
+  rows = "{". ".repeat(255)}\n".repeat(253) + ". ".repeat(240) + "aA bB . . . . . . . . # . . . .\n"
+  maze = Maze.parse(rows + ". ".repeat(240) + "cC . . . . . . . . . . . . . .")
+  expect_plain_ticks(maze, 1000, [east(15), Angle { east: max_slope, south: max_slope }], 600)
 }

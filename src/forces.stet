@@ -7,17 +7,17 @@ import ./vector { Vector, millimeter, zero }
 const rolling_gravity = 9807 * 5 / 7
 
 // Each cell has a dimple whose four sides slope at about 2 degrees, with a rounded bottom.
-const dimple_pull = 240
-const dimple_bottom_radius = millimeter
+pub const dimple_pull = 240
+pub const dimple_bottom_radius = millimeter
 
 // In each tick, a marble loses one part in `drag` of its speed, and then a fixed amount.
-const drag = 256
-const rolling_resistance = 20
+pub const drag = 256
+pub const rolling_resistance = 20
 
 // Marbles that touch push each other apart like a stiff, damped spring. These divide the overlap
 // and the closing speed.
-const contact_give = 8
-const contact_damping = 6
+pub const contact_give = 8
+pub const contact_damping = 6
 
 pub fn gravity(angle: Angle) -> Vector {
   Vector { x: pull_down(angle.east), y: pull_down(angle.south) }

@@ -11,7 +11,10 @@ pub const hole_radius = 10 * millimeter
 pub const max_step = 2 * millimeter
 
 // How much of its speed toward a wall a marble keeps when it bounces.
-const bounce_percent = 40
+pub const bounce_percent = 40
+
+// A bounce leaves a marble this far clear of the wall, to make up for rounding.
+pub const bounce_margin = 2
 
 // The position is that of the marble's center.
 pub data Ball { position: Vector, velocity: Vector }
@@ -49,9 +52,7 @@ pub fn roll(maze: Maze, ball: Ball) -> Ball {
 // `away` points from the nearest point of a wall to the marble's center.
 fn bounce(ball: Ball, away: Vector) -> Ball {
   distance = away.length()
-
-  // The two extra nanometers make up for rounding.
-  clear = away.scaled(marble_radius + 2, distance)
+  clear = away.scaled(marble_radius + bounce_margin, distance)
   speed_in = max(-ball.velocity.dot(away) / distance, 0)
   Ball {
     position: ball.position.minus(away).plus(clear),

@@ -126,5 +126,5 @@ fn Pilot.tick(edit self) -> Reading? {
   @now += 1
   @board.tick(command.target)
   if @board.fall() is some(fall) { fail Fault.fell(fall) }
-  @sensors.sense(@now, @board.balls)
+  @sensors.sense(@now, @board.balls())
 }

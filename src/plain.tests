@@ -1,7 +1,9 @@
 // Slow and obvious versions of the fast code, for tests to compare it with.
+import ./geometry { cell_at, cell_size, marble_radius }
 import ./grid { Tilt }
 import ./maze { Cell, Maze }
 import ./order { Order }
+import ./vector { Vector }
 
 // Moves any marble that can move by one cell, until none can. Returns none if a marble is lost.
 pub fn after_tilt(maze: Maze, cells: [Cell], tilt: Tilt) -> List<Cell>? {
@@ -54,4 +56,24 @@ pub fn closure(first: [Order], generators: [Order]) -> Set<Order> {
   }
 
   found
+}
+
+// Returns whether a marble that went from one point to another ends clear of the walls, and there's
+// no wall in any cell of the rectangle between the points.
+pub fn misses_walls(maze: Maze, from: Vector, to: Vector) -> Bool {
+  (first, last) = (cell_at(from), cell_at(to))
+  for row in min(first.row, last.row) - 1..=max(first.row, last.row) + 1 {
+    for column in min(first.column, last.column) - 1..=max(first.column, last.column) + 1 {
+      if maze.tile(Cell { row, column }) != :wall { continue }
+      is_between = min(first.row, last.row) <= row <= max(first.row, last.row)
+        and min(first.column, last.column) <= column <= max(first.column, last.column)
+      across = to.x - to.x.clamp(column * cell_size, (column + 1) * cell_size)
+      down = to.y - to.y.clamp(row * cell_size, (row + 1) * cell_size)
+      if is_between or across * across + down * down < marble_radius * marble_radius {
+        return false
+      }
+    }
+  }
+
+  true
 }

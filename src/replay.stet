@@ -32,7 +32,8 @@ pub fn Replay.run(maze: Maze, motor_speed: MotorSpeed, commands: [Command]) -> R
   var board = Board.new(maze, motor_speed), scenes = List<Scene>(), now = 0
   spec start = board
   for index, command in commands {
-    invariant board == after(start, commands[..index]) and loses_none(start, commands[..index])
+    invariant identical(board, after(start, commands[..index]))
+      and loses_none(start, commands[..index])
 
     scenes.push(play(edit board, command, now))
     now += command.ticks
@@ -44,7 +45,10 @@ pub fn Replay.run(maze: Maze, motor_speed: MotorSpeed, commands: [Command]) -> R
 }
 
 fn play(edit board: Board, command: Command, starts_at: Int) -> Scene {
-  claim if succeeds { board == held(old board, command.target, command.ticks) }
+  claim if succeeds {
+    identical(board, held(old board, command.target, command.ticks))
+  }
+
   claim if succeeds { stays_safe(old board, command.target, command.ticks) }
 
   var escapes = List<Escape>()
@@ -58,8 +62,11 @@ fn play(edit board: Board, command: Command, starts_at: Int) -> Scene {
 }
 
 fn note_escapes(edit escapes: List<Escape>, board: Board, now: Int) {
-  for marble, ball in board.balls {
-    approach = geometry.nearest_hole(board.maze, ball.position) else continue
+  var left = board.marbles.near_holes
+  while left != 0 {
+    marble = left.trailing_zeros()
+    left &= left - 1
+    approach = geometry.nearest_hole(board.maze, board.marbles.position(marble)) else continue
     keep_narrower(edit escapes, Escape { marble, hole: approach.hole, gap: approach.gap, at: now })
   }
 }
@@ -90,8 +97,8 @@ spec fn solves(start: Board, commands: [Command]) -> Bool {
   end = after(start, commands)
   loses_none(start, commands)
     and end.angle == level
-    and end.balls.size == start.maze.marbles.size
-    and every i, ball in end.balls {
+    and end.balls().size == start.maze.marbles.size
+    and every i, ball in end.balls() {
       ball.velocity == zero and is_in_cell(ball.position, start.maze.marbles[i].goal)
     }
 }
@@ -112,5 +119,5 @@ spec fn loses_none(start: Board, commands: [Command]) -> Bool {
 }
 
 spec fn stays_safe(start: Board, target: Angle, ticks: Int) -> Bool {
-  every tick in 1..=ticks { held(start, target, tick).is_safe() }
+  every tick in 1..=ticks { held(start, target, tick).fall() is none }
 }

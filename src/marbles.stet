@@ -1,0 +1,275 @@
+// All of a board's marbles, moved side by side in the lanes of a vector. It gives just what
+// forces.stet and geometry.stet do for one marble at a time.
+//
+// Vectors can't divide integers, so the whole nanometers are held in floats. Every number here is
+// an integer below 2^52. For those, a sum or a product is exact, and so is a quotient or a square
+// root once it's rounded toward zero.
+import ./forces
+import ./geometry { Ball, cell_at, cell_size, center_of, marble_radius, max_step }
+import ./maze { Cell, Maze, max_marbles }
+import ./vector { Vector }
+
+// There's a lane for each marble. Those that are left over hold a marble that never moves.
+pub type Row = [F64; max_marbles]
+type Marble = Int where 0 <= it < max_marbles
+
+const zeros: Row = [0.0; max_marbles]
+const half_cell = F64(cell_size / 2)
+const radius = F64(marble_radius)
+
+// How far a marble can be from its cell's center before it overlaps a wall beside the cell.
+const slack = half_cell - radius
+const no_wall = F64(cell_size)
+
+// The marbles along one axis. An offset is from the center of the marble's cell, and the limits
+// are the offsets at which it touches a wall.
+type Track {
+  centers: Row = zeros,
+  offsets: Row = zeros,
+  speeds: Row = zeros,
+  low_limits: Row = zeros,
+  high_limits: Row = zeros,
+}
+
+// Two marbles whose cells touch. `signs` has 1 in the first's lane and -1 in the second's.
+type Pair { first: Marble, second: Marble, signs: Row }
+
+pub type Marbles {
+  count: Int,
+  is_real: Row = zeros,  // 1 or 0
+  x: Track = Track {},
+  y: Track = Track {},
+
+  // The rest only changes when a marble enters another cell. For the cells to the northwest,
+  // northeast, southwest and southeast, `corners` has the radius squared if it's a wall, or else 0.
+  cells: [Cell; max_marbles] = [Cell { row: 0, column: 0 }; max_marbles],
+  corners: [Row; 4] = [zeros; 4],
+  pairs: List<Pair> = [],
+
+  // Each has a bit for each marble: whether its cell is a hole, and whether one is or touches it.
+  pub readonly in_hole_cells: u8 = 0,
+  pub readonly near_holes: u8 = 0,
+} where 0 <= count <= max_marbles
+
+pub fn Marbles.new(maze: Maze, balls: [Ball]) -> Marbles {
+  var marbles = Marbles { count: balls.size }
+  for marble, ball in balls {
+    marbles.is_real[marble] = 1.0
+    marbles.enter(maze, marble, cell_at(ball.position))
+    marbles.set_ball(marble, ball)
+  }
+
+  marbles.find_pairs()
+  marbles
+}
+
+pub inline fn Marbles.position(self, marble: Marble) -> Vector {
+  whole(@x.centers[marble] + @x.offsets[marble], @y.centers[marble] + @y.offsets[marble])
+}
+
+pub fn Marbles.balls(self) -> List<Ball> {
+  List.filled_by(@count, marble => {
+    Ball { position: @position(marble), velocity: whole(@x.speeds[marble], @y.speeds[marble]) }
+  })
+}
+
+// Returns each marble's x and y.
+pub inline fn Marbles.positions(self) -> (Row, Row) {
+  var x = zeros, y = zeros
+  for k in 0..max_marbles {
+    x[k] = @x.centers[k] + @x.offsets[k]
+    y[k] = @y.centers[k] + @y.offsets[k]
+  }
+
+  (x, y)
+}
+
+pub inline fn Marbles.are_still(self) -> Bool {
+  var moving = 0
+  for k in 0..max_marbles { moving |= Int((@x.speeds[k] != 0.0) | (@y.speeds[k] != 0.0)) }
+  moving == 0
+}
+
+inline fn whole(x: F64, y: F64) -> Vector {
+  (some(whole_x), some(whole_y)) =
+    (x.to_int(), y.to_int()) else panic("two marbles can't be at one point")
+  Vector { x: whole_x, y: whole_y }
+}
+
+// Moves the marbles by one tick, with the same pull on them all.
+pub simd fn Marbles.roll(edit self, maze: Maze, pull: Vector) {
+  var speed_x = @x.pulled(F64(pull.x), @is_real), speed_y = @y.pulled(F64(pull.y), @is_real)
+  for pair in @pairs {
+    (push_x, push_y) = @push(pair) else continue
+    for k in 0..max_marbles { speed_x[k] += pair.signs[k] * push_x }
+    for k in 0..max_marbles { speed_y[k] += pair.signs[k] * push_y }
+  }
+
+  for k in 0..max_marbles {
+    speed = (speed_x[k] * speed_x[k] + speed_y[k] * speed_y[k]).sqrt().trunc()
+    remaining = speed - F64(forces.rolling_resistance) - (speed * (1.0 / F64(forces.drag))).trunc()
+    (slowed_x, slowed_y) = (speed_x[k] * remaining / speed, speed_y[k] * remaining / speed)
+    speed_x[k] = if remaining <= 0.0 { 0.0 } else { slowed_x.trunc() }
+    speed_y[k] = if remaining <= 0.0 { 0.0 } else { slowed_y.trunc() }
+  }
+
+  unusual = @unusual_moves(speed_x, speed_y)
+  (before_x, before_y) = (@x.offsets, @y.offsets)
+  @x.advance(speed_x)
+  @y.advance(speed_y)
+  if unusual != 0 {
+    @move_singly(maze, unusual, before_x, before_y, speed_x, speed_y)
+  }
+}
+
+// Returns a constant fraction of a whole number below 2^40, rounded toward zero. The factor errs a
+// little on the large side, so that an exact answer can't come out just short.
+inline fn fraction(value: F64, numerator: Int, denominator: Int) -> F64 {
+  (value * (F64(numerator) / F64(denominator) * (1.0 + 16.0 * F64.epsilon()))).trunc()
+}
+
+// Returns the speeds after the board's pull and the dimples'.
+inline fn Track.pulled(self, pull: F64, is_real: Row) -> Row {
+  bottom = F64(forces.dimple_bottom_radius)
+  var speeds = zeros
+  for k in 0..max_marbles {
+    capped = if @offsets[k] < bottom { @offsets[k] } else { bottom }
+    outward = if capped > -bottom { capped } else { -bottom }
+    dimple = fraction(outward, forces.dimple_pull, forces.dimple_bottom_radius)
+    speeds[k] = @speeds[k] + pull * is_real[k] - dimple
+  }
+
+  speeds
+}
+
+// Returns the push on the first marble, which is the opposite of that on the second.
+inline fn Marbles.push(self, pair: Pair) -> (F64, F64)? {
+  (first, second, diameter) = (pair.first, pair.second, 2.0 * radius)
+  away_x = (@x.centers[first] - @x.centers[second]) + (@x.offsets[first] - @x.offsets[second])
+  away_y = (@y.centers[first] - @y.centers[second]) + (@y.offsets[first] - @y.offsets[second])
+  squared = away_x * away_x + away_y * away_y
+  if squared >= diameter * diameter { return none }
+  distance = squared.sqrt().trunc()
+  closing = (@x.speeds[second] - @x.speeds[first]) * away_x
+    + (@y.speeds[second] - @y.speeds[first]) * away_y
+  strength = fraction(diameter - distance, 1, forces.contact_give)
+    + (closing / (distance * F64(forces.contact_damping))).trunc()
+  force = if strength < 0.0 { 0.0 } else { strength }
+  ((away_x * force / distance).trunc(), (away_y * force / distance).trunc())
+}
+
+// Returns a bit for each marble that would reach its cell's edge, go too far in one step, or hit
+// the corner of a wall and not a side.
+inline fn Marbles.unusual_moves(self, speed_x: Row, speed_y: Row) -> u32 {
+  var unusual: u32 = 0
+  for k in 0..max_marbles {
+    (x, y) = (@x.offsets[k] + speed_x[k], @y.offsets[k] + speed_y[k])
+    (edge_x, edge_y) = (half_cell - x.abs(), half_cell - y.abs())
+    north_corner = if x < 0.0 { @corners[0][k] } else { @corners[1][k] }
+    south_corner = if x < 0.0 { @corners[2][k] } else { @corners[3][k] }
+    corner = if y < 0.0 { north_corner } else { south_corner }
+    is_usual = (edge_x > 0.0)
+      & (edge_y > 0.0)
+      & (edge_x * edge_x + edge_y * edge_y >= corner)
+      & (speed_x[k].abs() < F64(max_step / 2))
+      & (speed_y[k].abs() < F64(max_step / 2))
+    unusual |= if is_usual { 0 } else { u32(1) << k }
+  }
+
+  unusual
+}
+
+// Moves each marble at its speed, and bounces it off the side of a wall.
+inline fn Track.advance(edit self, speeds: Row) {
+  rest = slack - F64(geometry.bounce_margin)
+  for k in 0..max_marbles {
+    offset = @offsets[k] + speeds[k]
+    (is_low, is_high) = (offset < @low_limits[k], offset > @high_limits[k])
+    bounced = speeds[k] - fraction(speeds[k], 100 + geometry.bounce_percent, 100)
+    is_turned = (is_low & (speeds[k] < 0.0)) | (is_high & (speeds[k] > 0.0))
+    @speeds[k] = if is_turned { bounced } else { speeds[k] }
+    @offsets[k] = if is_low { -rest } else if is_high { rest } else { offset }
+  }
+}
+
+// Moves some marbles again, from their offsets before the tick.
+fn Marbles.move_singly(
+  edit self,
+  maze: Maze,
+  which: u32,
+  before_x: Row,
+  before_y: Row,
+  speed_x: Row,
+  speed_y: Row,
+) {
+  var left = which
+  while left != 0 {
+    marble = left.trailing_zeros()
+    left &= left - 1
+    position = whole(@x.centers[marble] + before_x[marble], @y.centers[marble] + before_y[marble])
+    ball = geometry.roll(maze, Ball { position, velocity: whole(speed_x[marble], speed_y[marble]) })
+    cell = cell_at(ball.position)
+    if cell != @cells[marble] {
+      @enter(maze, marble, cell)
+      @find_pairs()
+    }
+
+    @set_ball(marble, ball)
+  }
+}
+
+// The marble has to have entered the ball's cell.
+inline fn Marbles.set_ball(edit self, marble: Marble, ball: Ball) {
+  @x.offsets[marble] = F64(ball.position.x) - @x.centers[marble]
+  @y.offsets[marble] = F64(ball.position.y) - @y.centers[marble]
+  @x.speeds[marble] = F64(ball.velocity.x)
+  @y.speeds[marble] = F64(ball.velocity.y)
+}
+
+// Notes what's around a marble's new cell.
+fn Marbles.enter(edit self, maze: Maze, marble: Marble, cell: Cell) {
+  var is_wall = [[false; 3]; 3], is_near_hole = false
+  for row in 0..3 {
+    for column in 0..3 {
+      tile = maze.tile(Cell { row: cell.row + row - 1, column: cell.column + column - 1 })
+      is_wall[row][column] = tile == :wall
+      is_near_hole = is_near_hole or tile == :hole
+    }
+  }
+
+  @cells[marble] = cell
+  @x.enter(marble, center_of(cell).x, is_wall[1][0], is_wall[1][2])
+  @y.enter(marble, center_of(cell).y, is_wall[0][1], is_wall[2][1])
+
+  // A wall beside the cell is always nearer than the corner behind it.
+  for corner in 0..4 {
+    (row, column) = (2 * (corner / 2), 2 * (corner % 2))
+    is_exposed = is_wall[row][column] and not is_wall[1][column] and not is_wall[row][1]
+    @corners[corner][marble] = if is_exposed { radius * radius } else { 0.0 }
+  }
+
+  others = ~(u8(1) << marble)
+  @in_hole_cells = (@in_hole_cells & others) | (u8(maze.tile(cell) == :hole) << marble)
+  @near_holes = (@near_holes & others) | (u8(is_near_hole) << marble)
+}
+
+fn Track.enter(edit self, marble: Marble, center: Int, has_low_wall: Bool, has_high_wall: Bool) {
+  @centers[marble] = F64(center)
+  @low_limits[marble] = if has_low_wall { -slack } else { -no_wall }
+  @high_limits[marble] = if has_high_wall { slack } else { no_wall }
+}
+
+// A marble is smaller than a cell, so only these can touch.
+fn Marbles.find_pairs(edit self) {
+  @pairs.clear()
+  for second in 1..@count {
+    for first in 0..second {
+      rows_apart = (@cells[first].row - @cells[second].row).abs()
+      columns_apart = (@cells[first].column - @cells[second].column).abs()
+      if max(rows_apart, columns_apart) > 1 { continue }
+      var signs = zeros
+      (signs[first], signs[second]) = (1.0, -1.0)
+      @pairs.push(Pair { first, second, signs })
+    }
+  }
+}
