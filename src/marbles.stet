@@ -35,7 +35,7 @@ type Track {
 type Pair { first: Marble, second: Marble, signs: Row }
 
 pub type Marbles {
-  count: Int,
+  pub readonly count: Int,
   is_real: Row = zeros,  // 1 or 0
   x: Track = Track {},
   y: Track = Track {},
@@ -90,7 +90,7 @@ pub inline fn Marbles.are_still(self) -> Bool {
   moving == 0
 }
 
-inline fn whole(x: F64, y: F64) -> Vector {
+pub inline fn whole(x: F64, y: F64) -> Vector {
   (some(whole_x), some(whole_y)) =
     (x.to_int(), y.to_int()) else panic("two marbles can't be at one point")
   Vector { x: whole_x, y: whole_y }
@@ -124,7 +124,7 @@ pub simd fn Marbles.roll(edit self, maze: Maze, pull: Vector) {
 
 // Returns a constant fraction of a whole number below 2^40, rounded toward zero. The factor errs a
 // little on the large side, so that an exact answer can't come out just short.
-inline fn fraction(value: F64, numerator: Int, denominator: Int) -> F64 {
+pub inline fn fraction(value: F64, numerator: Int, denominator: Int) -> F64 {
   (value * (F64(numerator) / F64(denominator) * (1.0 + 16.0 * F64.epsilon()))).trunc()
 }
 

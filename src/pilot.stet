@@ -8,8 +8,9 @@ import ./maze { Cell, Maze }
 import ./motors { Angle, Command, MotorSpeed, Slope, degree, level }
 import ./sensors { Delay, Reading, Sensors }
 
-// The marbles have stopped once none has moved by more than this for that many ticks.
-const stillness_tolerance = 2 * sensors.resolution
+// The marbles have stopped once none has moved by more than this many times the sensors'
+// resolution, for that many ticks.
+const stillness_tolerance = 2
 const stillness_ticks = 200
 
 // This is several times what the slowest marble needs to cross the largest board.
@@ -92,7 +93,7 @@ fn compare(cells: [Cell], planned: [Cell]) {
 }
 
 // Commands an angle, and returns the cells in which the sensors show the marbles stopping.
-fn Pilot.hold(edit self, target: Angle) -> List<Cell> {
+simd fn Pilot.hold(edit self, target: Angle) -> List<Cell> {
   @commands.push(Command { target, ticks: 0 })
   while @board.angle != target { _ = @tick() }
 
@@ -102,9 +103,9 @@ fn Pilot.hold(edit self, target: Angle) -> List<Cell> {
   loop {
     reading = @tick() else continue
     if reading.taken_at < arrived_at { continue }
-    if still_since is some(first) and is_unmoved(first, reading) {
+    if still_since is some(first) and reading.is_near(first, stillness_tolerance) {
       if reading.taken_at - first.taken_at >= stillness_ticks {
-        return reading.positions.map(position => cell_at(position))
+        return List.filled_by(@board.marbles.count, marble => cell_at(reading.position(marble)))
       }
     } else {
       still_since = reading
@@ -112,19 +113,13 @@ fn Pilot.hold(edit self, target: Angle) -> List<Cell> {
   }
 }
 
-fn is_unmoved(before: Reading, after: Reading) -> Bool {
-  before.positions.size.all_below(marble => {
-    after.positions[marble].minus(before.positions[marble]).length() <= stillness_tolerance
-  })
-}
-
 // Keeps to the last command for one more tick, and returns the reading that arrives.
-fn Pilot.tick(edit self) -> Reading? {
+inline fn Pilot.tick(edit self) -> Reading? {
   edit command = @commands[@commands.size - 1]
   if command.ticks == max_hold_ticks { fail Fault.restless }
   command.ticks += 1
   @now += 1
   @board.tick(command.target)
   if @board.fall() is some(fall) { fail Fault.fell(fall) }
-  @sensors.sense(@now, @board.balls())
+  @sensors.sense(@now, @board.marbles)
 }

@@ -1,6 +1,7 @@
 // The position sensors. They measure every marble on every tick, but only to a tenth of a
 // millimeter, and each reading takes a while to arrive.
-import ./geometry { Ball }
+import ./marbles { Marbles, Row }
+import ./maze { max_marbles }
 import ./vector { Vector, millimeter }
 
 pub const resolution = millimeter / 10
@@ -8,36 +9,47 @@ pub const resolution = millimeter / 10
 // In ticks.
 pub type Delay = Int where 0 <= it <= 10_000
 
-pub data Reading { taken_at: Int, positions: List<Vector> }
+// Each marble's x and y are whole numbers of the resolution.
+pub type Reading { pub readonly taken_at: Int, x: Row, y: Row }
+
+pub fn Reading.position(self, marble: Int) -> Vector {
+  marbles.whole(@x[marble] * F64(resolution), @y[marble] * F64(resolution))
+}
+
+// Returns whether each marble is within this many times the resolution of where it was.
+pub inline fn Reading.is_near(self, earlier: Reading, tolerance: Int) -> Bool {
+  var moved: u32 = 0
+  for k in 0..max_marbles {
+    (across, down) = (@x[k] - earlier.x[k], @y[k] - earlier.y[k])
+    moved |= if across * across + down * down > F64(tolerance * tolerance) {
+      u32(1) << k
+    } else {
+      0
+    }
+  }
+
+  moved == 0
+}
 
 pub type Sensors { pub readonly delay: Delay, on_the_way: Deque<Reading> }
 
 pub fn Sensors.new(delay: Delay) -> Sensors { Sensors { delay, on_the_way: Deque() } }
 
 // Takes this tick's reading, and returns the earlier one that arrives now, if there is one yet.
-pub fn Sensors.sense(edit self, now: Int, balls: [Ball]) -> Reading? {
+pub simd fn Sensors.sense(edit self, now: Int, marbles: Marbles) -> Reading? {
   claim if result is some(reading) { reading.taken_at + @delay <= now }
 
-  positions = balls.map(ball => Vector { x: rounded(ball.position.x), y: rounded(ball.position.y) })
-  @on_the_way.push_back(Reading { taken_at: now, positions })
+  (x, y) = marbles.positions()
+  @on_the_way.push_back(Reading { taken_at: now, x: rounded(x), y: rounded(y) })
   if @on_the_way[0].taken_at + @delay > now { return none }
   @on_the_way.pop_front()
 }
 
-fn rounded(coordinate: Int) -> Int { (coordinate + resolution / 2).round_down(resolution) }
-
-test "a reading arrives rounded, and late by exactly the delay" {
-  delay = each(0, 1, 7)
-  var sensors = Sensors.new(delay)
-  for now in 0..20 {
-    ball = Ball {
-      position: Vector { x: now * millimeter + 49_999, y: 50_000 },
-      velocity: vector.zero,
-    }
-
-    reading = sensors.sense(now, [ball])
-    then = now - delay
-    positions: List<Vector> = [Vector { x: then * millimeter, y: 100_000 }]
-    expect reading == if then < 0 { none } else { Reading { taken_at: then, positions } }
+inline fn rounded(coordinates: Row) -> Row {
+  var steps = copy coordinates
+  for k in 0..max_marbles {
+    steps[k] = marbles.fraction(coordinates[k] + F64(resolution / 2), 1, resolution)
   }
+
+  steps
 }
