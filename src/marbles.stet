@@ -4,6 +4,7 @@
 // Vectors can't divide integers, so the whole nanometers are held in floats. Every number here is
 // an integer below 2^52. For those, a sum or a product is exact, and so is a quotient or a square
 // root once it's rounded toward zero.
+import cpu/simd512
 import ./forces
 import ./geometry { Ball, cell_at, cell_size, center_of, marble_radius, max_step }
 import ./maze { Cell, Maze, max_marbles }
@@ -98,6 +99,7 @@ pub inline fn whole(x: F64, y: F64) -> Vector {
 
 // Moves the marbles by one tick, with the same pull on them all.
 pub simd fn Marbles.roll(edit self, maze: Maze, pull: Vector) {
+  simd512.enable()
   var speed_x = @x.pulled(F64(pull.x), @is_real), speed_y = @y.pulled(F64(pull.y), @is_real)
   for pair in @pairs {
     (push_x, push_y) = @push(pair) else continue

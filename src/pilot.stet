@@ -50,36 +50,38 @@ pub fn Pilot.new(maze: Maze, hardware: Hardware) -> Pilot {
   }
 }
 
-// Makes a move in the quickest style that leaves the marbles in the planned cells. If none does, it
-// fails with the last style's fault, and the pilot is as it was.
-pub fn Pilot.make_move(edit self, tilt: Tilt, planned: [Cell]) -> Style {
-  for style in [Style.swing, Style.from_level] {
-    self = @rehearsed(tilt, style, planned) catch _ { continue }
-    return style
+// Returns the pilot as it would be after a move, and the quickest style from `first` on that the
+// sensors show leaving the marbles in the planned cells. If none does, it fails with the last's
+// fault.
+pub fn Pilot.tried(self, tilt: Tilt, planned: [Cell], first: Style = :swing) -> (Pilot, Style) {
+  for style in Style.all[Int(first)..Int(Style.gentle)] {
+    return (@rehearsed(tilt, style, planned) catch _ { continue }, style)
   }
 
-  self = @rehearsed(tilt, :gentle, planned)
-  :gentle
+  (@rehearsed(tilt, :gentle, planned), :gentle)
 }
 
-// Returns the pilot as it would be after the move.
 fn Pilot.rehearsed(self, tilt: Tilt, style: Style, planned: [Cell]) -> Pilot {
   var next = copy self
   if style.levels_first and @board.angle != level { _ = next.hold(level) }
   slope = if style.is_gentle { min(@slope, gentle_slope) } else { @slope }
   seen = next.hold(Angle { east: slope * tilt.column_step, south: slope * tilt.row_step })
   compare(seen, planned)
+  next
+}
 
-  // A marble that's wedged between others may leave its cell as soon as the tilt ends. That's this
-  // move's fault, so it mustn't be left for the next one to find.
-  var leveled = copy next
-  leveled.come_to_rest()
-  compare(leveled.board.cells(), planned)
+// Returns the pilot as it would be if the board were leveled now. A marble that's wedged between
+// others may leave its cell as soon as a tilt ends. That's the fault of the move that put it there,
+// so a move only counts once this has succeeded.
+pub fn Pilot.leveled(self, planned: [Cell]) -> Pilot {
+  var next = copy self
+  next.come_to_rest()
+  compare(next.board.cells(), planned)
   next
 }
 
 // Levels the board, and runs on until nothing moves.
-pub fn Pilot.come_to_rest(edit self) {
+fn Pilot.come_to_rest(edit self) {
   _ = @hold(level)
 
   // The controller has no more to decide, so this may look at the board itself.

@@ -2,6 +2,12 @@ import ./plain
 
 const usual = Hardware { slope: 8 * degree, motor_speed: 10, sensor_delay: 80 }
 
+fn Pilot.make_move(edit self, tilt: Tilt, planned: [Cell]) -> Style {
+  (moved, style) = plain.make_move(self, tilt, planned)
+  self = moved
+  style
+}
+
 // Makes the moves as the grid plans them, and returns the pilot and the style of each move.
 fn flown(drawing: Str, hardware: Hardware, tilts: [Tilt]) -> (Pilot, List<Style>) {
   maze = Maze.parse(drawing)

@@ -3,6 +3,7 @@ import ./geometry { cell_at, cell_size, marble_radius }
 import ./grid { Tilt }
 import ./maze { Cell, Maze }
 import ./order { Order }
+import ./pilot { Pilot, Style }
 import ./vector { Vector }
 
 // Moves any marble that can move by one cell, until none can. Returns none if a marble is lost.
@@ -76,4 +77,21 @@ pub fn misses_walls(maze: Maze, from: Vector, to: Vector) -> Bool {
   }
 
   true
+}
+
+// Makes a move in the quickest style that works, and checks it before going on. Returns the pilot
+// after it, and the style.
+pub fn make_move(
+  pilot: Pilot,
+  tilt: Tilt,
+  planned: [Cell],
+  first: Style = :swing,
+) -> (Pilot, Style) {
+  (moved, style) = pilot.tried(tilt, planned, first)
+  _ = moved.leveled(planned) catch fault {
+    slower = Style.all.get(Int(style) + 1) else fail fault
+    return make_move(pilot, tilt, planned, slower)
+  }
+
+  (moved, style)
 }

@@ -24,24 +24,42 @@ pub type Replay {
 
 pub type Rejection = fell(Fall) | not_at_rest | not_in_goals
 
-pub fn Replay.run(maze: Maze, motor_speed: MotorSpeed, commands: [Command]) -> Replay {
+// A run from the start that may yet be given more commands. There's a scene for each so far.
+pub type Run {
+  maze: Maze,
+  motor_speed: MotorSpeed,
+  board: Board,
+  pub readonly commands: List<Command> = [],
+  scenes: List<Scene> = [],
+}
+  claim identical(@board, after(Board.new(@maze, @motor_speed), @commands))
+  claim loses_none(Board.new(@maze, @motor_speed), @commands)
+
+pub fn Run.new(maze: Maze, motor_speed: MotorSpeed) -> Run {
+  claim result.maze == maze and result.motor_speed == motor_speed and result.commands.is_empty()
+
+  Run { maze, motor_speed, board: Board.new(maze, motor_speed) }
+}
+
+pub fn Run.add(edit self, command: Command) {
+  claim @maze == old @maze and @motor_speed == old @motor_speed
+  claim if succeeds { @commands == old @commands + [command] }
+
+  var board = copy @board
+  scene = play(edit board, command, @commands.sum(earlier => earlier.ticks))
+  @board = board
+  @commands.push(command)
+  @scenes.push(scene)
+}
+
+pub fn Run.finish(self) -> Replay {
   claim if succeeds {
-    result.maze == maze and result.motor_speed == motor_speed and result.commands == commands
+    result.maze == @maze and result.motor_speed == @motor_speed and result.commands == @commands
   }
 
-  var board = Board.new(maze, motor_speed), scenes = List<Scene>(), now = 0
-  spec start = board
-  for index, command in commands {
-    invariant identical(board, after(start, commands[..index]))
-      and loses_none(start, commands[..index])
-
-    scenes.push(play(edit board, command, now))
-    now += command.ticks
-  }
-
-  if not board.is_at_rest() { fail Rejection.not_at_rest }
-  if board.cells() != maze.goals() { fail Rejection.not_in_goals }
-  Replay { maze, motor_speed, commands, scenes }
+  if not @board.is_at_rest() { fail Rejection.not_at_rest }
+  if @board.cells() != @maze.goals() { fail Rejection.not_in_goals }
+  Replay { maze: @maze, motor_speed: @motor_speed, commands: @commands, scenes: @scenes }
 }
 
 fn play(edit board: Board, command: Command, starts_at: Int) -> Scene {

@@ -8,7 +8,9 @@ fn tilt(east: Int, south: Int, ticks: Size) -> Command {
 const rest = Command { target: level, ticks: 1500 }
 
 fn replay_of(drawing: Str, commands: [Command]) -> Replay {
-  Replay.run(Maze.parse(drawing), 100, commands)
+  var run = Run.new(Maze.parse(drawing), 100)
+  for command in commands { run.add(command) }
+  run.finish()
 }
 
 test "commands that solve the maze make a replay" {

@@ -1,10 +1,11 @@
 // Words the solver's answer for the puzzle maker.
+import ./flight { Setback }
 import ./maze { Cell, Maze }
 import ./motors { Angle, Slope, degree, level }
 import ./pilot { Fault, Hardware }
 import ./replay { Replay, Scene }
 import ./search { Effort }
-import ./solver { Answer, Setback }
+import ./solver { Answer }
 import ./vector { millimeter }
 
 const listed_escapes = 5

@@ -1,6 +1,6 @@
 // Mazes for the tests of every module.
 import random
-import ./maze { Maze, max_marbles }
+import ./maze { Cell, Maze, max_marbles }
 import ./order { Order }
 
 pub type Span = Int where 2 <= it <= 6
@@ -53,6 +53,23 @@ pub fn Crowded.maze(self) -> Maze {
 
   rng.shuffle(edit words)
   Maze.parse(words.chunks(columns).map(row => row.join(" ")).join("\n"))
+}
+
+pub fn with_goals(maze: Maze, goals: [Cell]) -> Maze {
+  var rows = maze.draw(maze.starts())
+    .lines()
+    .map(line => {
+      line.words().map(word => word.trim_chars(ascii_set("ABCDEFGH.")))
+    })
+    .map(row => row.map(word => "{word}"))
+
+  for marble, goal in goals {
+    rows[goal.row][goal.column].push_char(maze.marbles[marble].name.upper_ascii())
+  }
+
+  Maze.parse(
+    rows.map(row => row.map(word => if word == "" { "." } else { word }).join(" ")).join("\n")
+  )
 }
 
 // Returns an order that shuffles some of the first few places.

@@ -1,14 +1,12 @@
 // Puts the search and the simulation together. A plan that the grid allows may still fail on the
 // board, and then the move that failed is banned and the search starts again.
+import ./flight { Setback, fly }
 import ./grid { Grid }
 import ./maze { Maze }
-import ./pilot { Fault, Hardware, Pilot }
+import ./pilot { Hardware }
 import ./replay { Replay }
 import ./search { Effort, Move, Outcome, Request }
 import ./shape_search
-
-// A move that failed on the board. Its number is its place in its plan, from 1.
-pub data Setback { move: Move, number: Int, fault: Fault }
 
 pub type Verdict =
   | solved(Replay)
@@ -68,23 +66,5 @@ fn find_plan(maze: Maze, grid: Grid, request: Request) -> (Outcome, Effort) {
     shape_search.shortest_path(maze, grid, grid.unpack(request.goal))
   } else {
     search.shortest_path(grid, request)
-  }
-}
-
-fn fly(maze: Maze, grid: Grid, hardware: Hardware, plan: [Move]) -> Replay {
-  var pilot = Pilot.new(maze, hardware)
-  for index, move in plan {
-    planned = grid.after(move.from, move.tilt) else panic("a plan loses no marbles on the grid")
-    _ = pilot.make_move(move.tilt, grid.unpack(planned)) catch fault {
-      fail Setback { move, number: index + 1, fault }
-    }
-  }
-
-  if not plan.is_empty() {
-    pilot.come_to_rest() catch _ { panic("this was rehearsed with the last move") }
-  }
-
-  Replay.run(maze, hardware.motor_speed, pilot.commands) catch _ {
-    panic("the same commands always give the same run")
   }
 }

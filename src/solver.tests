@@ -41,20 +41,7 @@ type QuickSpeed = MotorSpeed where it >= 30
 // Returns the maze with its goals moved to an arrangement that's at most three tilts away.
 fn with_nearby_goals(maze: Maze) -> Maze {
   nearby = plain.distances(maze, (_, _) => true).filter((_, distance) => distance <= 3).keys()
-  var rows = maze.draw(maze.starts())
-    .lines()
-    .map(line => {
-      line.words().map(word => word.trim_chars(ascii_set("ABCD.")))
-    })
-    .map(row => row.map(word => "{word}"))
-
-  for marble, goal in nearby[nearby.size - 1] {
-    rows[goal.row][goal.column].push_char(maze.marbles[marble].name.upper_ascii())
-  }
-
-  Maze.parse(
-    rows.map(row => row.map(word => if word == "" { "." } else { word }).join(" ")).join("\n")
-  )
+  samples.with_goals(maze, nearby[nearby.size - 1])
 }
 
 test "a maze that can be solved is, in the fewest tilts" (

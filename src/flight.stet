@@ -1,0 +1,82 @@
+// Flies a plan on the simulated board, making each move in the quickest style that works.
+//
+// Three boards run at once. While one tries the next move, another checks that the last would
+// survive leveling, and a third replays the commands of the moves before that. If the check fails,
+// the next move is thrown away.
+import parallel
+import ./grid { Grid }
+import ./maze { Cell, Maze }
+import ./motors { Command }
+import ./pilot { Fault, Hardware, Pilot, Style }
+import ./replay { Replay, Run }
+import ./search { Move }
+
+// A move that failed on the board. Its number is its place in its plan, from 1.
+pub data Setback { move: Move, number: Int, fault: Fault }
+
+// A move that has been tried. If it was made, its leveling hasn't been checked.
+type Trial = made(Pilot, Style) | failed(Fault)
+
+type Check = passed(Pilot) | failed(Fault)
+
+pub fn fly(maze: Maze, grid: Grid, hardware: Hardware, plan: [Move]) -> Replay {
+  var run = Run.new(maze, hardware.motor_speed)
+  if plan.is_empty() { return finished(run, []) }
+  var pilot = Pilot.new(maze, hardware), index = 0
+  var trial = try_move(grid, pilot, plan[0], :swing)
+  loop {
+    move = plan[index]
+    (moved, style) = match take trial {
+      :made(moved, style) => (moved, style)
+      :failed(fault) => fail Setback { move, number: index + 1, fault }
+    }
+
+    (next_trial, (check, _)) = parallel.both_complete(
+      () => plan.get(index + 1).map(next => try_move(grid, moved, next, :swing)),
+      () => parallel.both_complete(
+        () => check_leveling(grid, moved, move),
+        () => catch_up(edit run, pilot.commands),
+      ),
+    )
+
+    match check {
+      :passed(leveled) => {
+        trial = next_trial else return finished(run, leveled.commands)
+        pilot = moved
+        index += 1
+      }
+      :failed(fault) => {
+        slower = Style.all.get(Int(style) + 1) else fail Setback { move, number: index + 1, fault }
+        trial = try_move(grid, pilot, move, slower)
+      }
+    }
+  }
+}
+
+fn planned_cells(grid: Grid, move: Move) -> List<Cell> {
+  grid.unpack(grid.after(move.from, move.tilt) else panic("a plan loses no marbles on the grid"))
+}
+
+fn try_move(grid: Grid, pilot: Pilot, move: Move, first: Style) -> Trial {
+  (moved, style) = pilot.tried(move.tilt, planned_cells(grid, move), first) catch fault {
+    return :failed(fault)
+  }
+
+  :made(moved, style)
+}
+
+fn check_leveling(grid: Grid, pilot: Pilot, move: Move) -> Check {
+  :passed(pilot.leveled(planned_cells(grid, move)) catch fault { return :failed(fault) })
+}
+
+// The run has had some of these commands already.
+fn catch_up(edit run: Run, commands: [Command]) {
+  for command in commands[run.commands.size..] {
+    run.add(command) catch _ { panic("the same commands always give the same run") }
+  }
+}
+
+fn finished(take run: Run, commands: [Command]) -> Replay {
+  catch_up(edit run, commands)
+  run.finish() catch _ { panic("the same commands always give the same run") }
+}

@@ -1,0 +1,68 @@
+import ./grid { Tilt }
+import ./motors { degree }
+import ./plain
+import ./samples { Crowded }
+
+// Returns the maze with its goals where the tilts leave the marbles, and the moves that lose none.
+fn planned(maze: Maze, tilts: [Tilt]) -> (Maze, List<Move>) {
+  grid = Grid.new(maze)
+  var plan = List<Move>(), from = grid.pack(maze.starts())
+  for tilt in tilts {
+    next = grid.after(from, tilt) else continue
+    plan.push(Move { from, tilt })
+    from = next
+  }
+
+  (samples.with_goals(maze, grid.unpack(from)), plan)
+}
+
+// Makes the moves one after another, and returns the commands or the first move that fails.
+fn plain_flight(maze: Maze, hardware: Hardware, plan: [Move]) -> (List<Command>, Setback?) {
+  grid = Grid.new(maze)
+  var pilot = Pilot.new(maze, hardware)
+  for index, move in plan {
+    pilot = (plain.make_move(pilot, move.tilt, planned_cells(grid, move)) catch fault {
+      return ([], Setback { move, number: index + 1, fault })
+    }).0
+  }
+
+  if plan.is_empty() { ([], none) } else { (pilot.leveled(maze.goals()).commands, none) }
+}
+
+fn expect_plain_flight(start: Maze, hardware: Hardware, tilts: [Tilt]) {
+  (maze, plan) = planned(start, tilts)
+  expected = plain_flight(maze, hardware, plan)
+  grid = Grid.new(maze)
+  replay = fly(maze, grid, hardware, plan) catch setback {
+    expect expected == ([], setback)
+    return
+  }
+
+  expect expected == (replay.commands, none)
+}
+
+type Degrees = Int where 1 <= it <= 15
+
+test "it gives the commands that one move at a time would" (
+  crowded: Crowded,
+  degrees: Degrees,
+  tilts: [Tilt; 3],
+) {
+  set_time_limit(300s)
+  hardware = Hardware { slope: degrees * degree, motor_speed: 500, sensor_delay: 10 }
+  expect_plain_flight(crowded.maze(), hardware, tilts)
+}
+
+test "a move that wouldn't survive leveling is made again, and so is the one after it" {
+  set_time_limit(120s)
+  start = Maze.parse("# . dD .\ncC . . bB\n. . aA .")
+  hardware = Hardware { slope: 13 * degree, motor_speed: 500, sensor_delay: 10 }
+  (maze, plan) = planned(start, [:south, :west])
+  grid = Grid.new(maze)
+  (first, _) = Pilot.new(maze, hardware).tried(:south, planned_cells(grid, plan[0]))
+  :made(second, :swing) = try_move(grid, first, plan[1], :swing) else panic("the swing looks right")
+  expect check_leveling(grid, second, plan[1]) is :failed(_)
+
+  expect_plain_flight(start, hardware, [:south, :west])
+  expect_plain_flight(start, hardware, [:south, :west, :north])
+}
