@@ -8,7 +8,7 @@ import ./group { Group }
 import ./maze { Cell }
 import ./order { Order, compose, identity, inverse }
 import ./order_sets { OrderSet, OrderSets }
-import ./shape_graph { Edge, Graph, Node, axis_of, no_edge, source_of }
+import ./shape_graph { Edge, Graph, Node, axis_of, end_of, no_edge, source_of }
 
 pub type Census {
   pub readonly arrangements: Int,
@@ -111,7 +111,7 @@ fn Census.shared_orders(edit self, graph: Graph, nodes: [u32], start_orders: [Or
     while edge != no_edge {
       source = source_of(node, edge)
       if @marks[source] == finished and @orders[source].is_everything() { return everything }
-      source_frame = compose(frame, graph.slots_after(source, Int(edge & 1)))
+      source_frame = compose(frame, graph.slots_after(source, end_of(edge)))
       if @marks[source] == finished {
         arrivals.push(@orders[source].shifted(inverse(source_frame)))
       } else if @marks[source] == unframed {
@@ -140,7 +140,8 @@ fn Census.shared_orders(edit self, graph: Graph, nodes: [u32], start_orders: [Or
 // same ones just when they join the same two nodes, since then one of them moves no marble.
 fn Census.arrangements_into(self, graph: Graph, node: Node) -> Int {
   var count = 0, previous = -1
-  graph.each_source(node, (source, _) => {
+  graph.each_edge(node, edge => {
+    source = source_of(node, edge)
     is_repeat = source == previous
       or (axis_of(node) == 1 and @marks[source] != finished and graph.has_edge(node, source))
     if not is_repeat { count += @store.size(@orders[source]) }

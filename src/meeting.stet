@@ -4,9 +4,9 @@
 // start.
 import ./grid { Tilt }
 import ./maze { Cell }
-import ./numbering { Numbering }
+import ./numbering { Numbering, batch_size }
 import ./order { Order, compose, inverse }
-import ./shape_graph { Graph, Node, axis_of }
+import ./shape_graph { Edge, Graph, Node, axis_of, end_of, no_edge, source_of }
 import ./shapes { Axis, End, Lineup, tilt_toward }
 
 // A node, and the marble that's in each of its slots.
@@ -42,11 +42,12 @@ fn Wave.is_at(self, state: State, tilts: Int) -> Bool {
 }
 
 fn Wave.add_layer(edit self, states: [State]) {
-  for state in states { _ = @states.add(state) }
+  var numbers = [u32(0); batch_size]
+  for batch in states.chunks(batch_size) { @states.add_all(batch, edit numbers[..batch.size]) }
   @ends.push(@states.size())
 }
 
-fn successors(graph: Graph, states: [State]) -> List<State> {
+simd fn successors(graph: Graph, states: [State]) -> List<State> {
   var found = List<State>()
   for state in states {
     node = node_of(state)
@@ -60,19 +61,40 @@ fn successors(graph: Graph, states: [State]) -> List<State> {
   found
 }
 
-// It leaves out the states whose shapes are more than `reach` tilts from the start.
-inline fn each_predecessor(graph: Graph, state: State, reach: Int, visit: fn(State, End)) {
-  graph.each_source(node_of(state), (source, end) => {
-    if graph.is_within(source, reach) {
-      visit(state_of(source, compose(marbles_of(state), graph.slots_after(source, end))), end)
-    }
-  })
+inline fn state_before(graph: Graph, state: State, edge: Edge) -> State {
+  source = source_of(node_of(state), edge)
+  state_of(source, compose(marbles_of(state), graph.slots_after(source, end_of(edge))))
 }
 
-fn predecessors(graph: Graph, states: [State], reach: Int) -> List<State> {
-  var found = List<State>()
-  for state in states {
-    each_predecessor(graph, state, reach, (before, _) => found.push(before))
+// It leaves out the states whose shapes are more than `reach` tilts from the start.
+//
+// Each state's edges are a linked list. Taking one step along all the lists in turn lets their
+// reads from memory overlap.
+simd fn predecessors(graph: Graph, states: [State], reach: Int) -> List<State> {
+  var found = List<State>(), cursors = List<(State, Edge)>(), kept = List<(State, Edge)>()
+  for batch in states.chunks(8 * batch_size) {
+    for state in batch { cursors.push((state, graph.last_edge(node_of(state)))) }
+    cursors.retain(((_, edge)) => edge != no_edge)
+    while not cursors.is_empty() {
+      var going = 0, count = kept.size
+      kept.grow_by(cursors.size, (0, no_edge))
+      for at in 0..cursors.size {
+        (state, edge) = cursors[at]
+        kept[count] = (state, edge)
+        count += Int(graph.is_within(source_of(node_of(state), edge), reach))
+        earlier = graph.edge_before(node_of(state), edge)
+        graph.prefetch_edge(node_of(state), earlier)
+        cursors[going] = (state, earlier)
+        going += Int(earlier != no_edge)
+      }
+
+      kept.truncate(count)
+      cursors.truncate(going)
+    }
+
+    for (state, edge) in kept { graph.prefetch_shape(source_of(node_of(state), edge)) }
+    for (state, edge) in kept { found.push(state_before(graph, state, edge)) }
+    kept.clear()
   }
 
   found
@@ -99,17 +121,17 @@ pub fn Meeting.byte_count(self) -> Int {
 pub fn Meeting.attempt(edit self, graph: Graph, budget: Int) -> Bool {
   longest = if graph.is_complete() { Int.max_value() } else { graph.radius() }
   @backward = Wave.new(find_states(graph, graph.shapes.resting_lineups(@goal)))
-  var has_met = @backward.frontier().any(state => @forward.states.find(state) is not none)
+  var has_met = @forward.states.has_any(@backward.frontier())
   while not has_met and @forward.depth() + @backward.depth() < longest and @size() <= budget {
     (ahead, behind) = (@forward.frontier().size, @backward.frontier().size)
     if ahead == 0 or behind == 0 { break }
     if ahead <= behind {
       @forward.add_layer(successors(graph, @forward.frontier()))
-      has_met = @forward.frontier().any(state => @backward.states.find(state) is not none)
+      has_met = @backward.states.has_any(@forward.frontier())
     } else {
       reach = longest - @backward.depth() - 1
       @backward.add_layer(predecessors(graph, @backward.frontier(), reach))
-      has_met = @backward.frontier().any(state => @forward.states.find(state) is not none)
+      has_met = @forward.states.has_any(@backward.frontier())
     }
   }
 
@@ -149,9 +171,10 @@ fn Meeting.legs_into(self, graph: Graph, cells: [Cell], tilts: Int) -> List<Leg>
     end = Int(cells_after(graph, state, 1) is some(next) and next == cells)
     tilt = tilt_toward(axis_of(node_of(state)), end)
     if tilts == 0 { legs.push(Leg { from: @start, tilt }) }
-    each_predecessor(graph, state, tilts - 1, (before, end_before) => {
-      if @forward.is_at(before, tilts - 1) {
-        from = cells_after(graph, before, end_before) else panic("an edge loses no marble")
+    graph.each_edge(node_of(state), edge => {
+      before = state_before(graph, state, edge)
+      if tilts > 0 and @forward.is_at(before, tilts - 1) {
+        from = cells_after(graph, before, end_of(edge)) else panic("an edge loses no marble")
         legs.push(Leg { from, tilt })
       }
     })

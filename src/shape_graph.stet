@@ -3,7 +3,7 @@
 // leads from a shape on one axis to a shape on the other.
 import parallel
 import ./maze { Cell }
-import ./numbering { Numbering }
+import ./numbering { Numbering, batch_size }
 import ./order { Order }
 import ./shapes { Axis, End, Shape, Shapes, no_shape }
 
@@ -31,13 +31,12 @@ pub type Graph { pub readonly shapes: Shapes, sides: List<Side> } where sides.si
 // A smaller layer is done sooner than other cores could be told about it.
 const min_shared_layer = 2048
 const shapes_per_job = 1024
-const lookahead = 24
 
 pub fn Graph.new(take shapes: Shapes, start: [Cell]) -> Graph {
   sides = List.filled_by(2, axis => {
-    var numbering = Numbering.new()
-    _ = numbering.add(shapes.lineup(axis, start).shape)
-    Side { shapes: numbering }
+    var first = Numbering.new(), numbers = [u32(0)]
+    first.add_all([shapes.lineup(axis, start).shape], edit numbers)
+    Side { shapes: first }
   })
 
   Graph { shapes, sides }
@@ -84,14 +83,24 @@ pub inline fn Graph.edge_before(self, node: Node, edge: Edge) -> Edge {
   @sides[axis_of(node)].earlier_edges[Int(edge)]
 }
 
+pub inline fn Graph.prefetch_edge(self, node: Node, edge: Edge) {
+  @sides[axis_of(node)].earlier_edges.prefetch(edge)
+}
+
+pub inline fn Graph.prefetch_shape(self, node: Node) {
+  @sides[axis_of(node)].shapes.keys.prefetch(node >> 1)
+}
+
+pub inline fn end_of(edge: Edge) -> End { Int(edge & 1) }
+
 // Returns the node that an edge into `node` starts from.
 pub inline fn source_of(node: Node, edge: Edge) -> Node { Int(edge | 1) - axis_of(node) }
 
 // Visits each tilt that leads to the node. Two from the same source come one after the other.
-pub inline fn Graph.each_source(self, node: Node, visit: fn(Node, End)) {
+pub inline fn Graph.each_edge(self, node: Node, visit: fn(Edge)) {
   var edge = @last_edge(node)
   while edge != no_edge {
-    visit(source_of(node, edge), Int(edge & 1))
+    visit(edge)
     edge = @edge_before(node, edge)
   }
 }
@@ -140,14 +149,19 @@ fn Side.frontier(self) -> [Shape] { @shapes.keys[(@ends.get(@ends.size - 2) else
 fn Side.take_in(edit self, arrivals: [Shape]) {
   first_edge = @earlier_edges.size
   @earlier_edges.grow_by(arrivals.size, no_edge)
-  for at, shape in arrivals {
-    if arrivals.get(at + lookahead) is some(coming) { @shapes.prefetch(coming) }
-    if shape == no_shape { continue }
-    (edge, number) = (u32(first_edge + at), @shapes.add(shape))
-    if number == @last_edges.size {
-      @last_edges.push(edge)
-    } else {
-      @earlier_edges[first_edge + at] = replace(edit @last_edges[number], edge)
+  var shapes = [u64(0); batch_size], edges = [no_edge; batch_size], numbers = [u32(0); batch_size]
+  for first in 0..arrivals.size by batch_size {
+    var count = 0
+    for at in first..min(first + batch_size, arrivals.size) {
+      (shapes[count], edges[count]) = (arrivals[at], u32(first_edge + at))
+      count += Int(arrivals[at] != no_shape)
+    }
+
+    @shapes.add_all(shapes[..count], edit numbers[..count])
+    @last_edges.grow_to(@shapes.size(), no_edge)
+    for number in numbers[..count] { @last_edges.prefetch(number) }
+    for at in 0..count {
+      @earlier_edges[edges[at]] = replace(edit @last_edges[numbers[at]], edges[at])
     }
   }
 

@@ -13,7 +13,8 @@ fn expect_every_edge(graph: Graph) {
   var listed = 0, possible = 0
   for node in 0..graph.node_limit() {
     if not graph.has(node) { continue }
-    graph.each_source(node, (source, end) => {
+    graph.each_edge(node, edge => {
+      (source, end) = (source_of(node, edge), end_of(edge))
       step = graph.shapes.after(axis_of(source), graph.shape(source), end)
       expect axis_of(source) != axis_of(node) and step?.shape == graph.shape(node)
       listed += 1

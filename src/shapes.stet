@@ -239,10 +239,12 @@ inline fn Shapes.block_after(self, axis: Axis, shapes: [Shape], edit next: [Shap
       crossing[turn] = rising
     }
 
+    // A lost marble's lane is too wide for its field, so it's cut to fit.
     var packed = [u64(0); block]
     for slot in 0..count {
       shift = slot * bits
-      for k in 0..block { packed[k] |= (u64(crossing[slot][k]) & mask) << shift }
+      field = mask << shift
+      for k in 0..block { packed[k] |= (u64(crossing[slot][k]) <<% shift) & field }
     }
 
     for k in 0..block {
