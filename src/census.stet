@@ -118,7 +118,7 @@ fn Census.shared_orders(edit self, graph: Graph, nodes: [u32], start_orders: [Or
         @marks[source] = framed
         @orders[source] = everything.shifted(source_frame)
       } else if loops.add(compose(source_frame, inverse(@orders[source].shift))) {
-        if loops.size() == @store.size(everything) { return everything }
+        if loops.size == @store.size(everything) { return everything }
       }
 
       edge = graph.edge_before(node, edge)

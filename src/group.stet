@@ -8,30 +8,34 @@ const absent: Order = 0
 
 // `steps[k][j]` is a member that leaves the places before k alone, and has j in place k. Every
 // member is one step from each level, composed. `generators[k]` make up level k and those after it.
-pub type Group { steps: [[Order; max_marbles]; max_marbles], generators: List<(Place, Order)> }
+pub type Group {
+  pub readonly size: Int = 1,
+  steps: Steps = first_steps(),
+  inverses: Steps = first_steps(),
+  generators: List<(Place, Order)> = [],
+}
 
-// It holds only the identity.
-pub fn Group.new() -> Group {
+type Steps = [[Order; max_marbles]; max_marbles]
+
+fn first_steps() -> Steps {
   var steps = [[absent; max_marbles]; max_marbles]
   for level in 0..max_marbles { steps[level][level] = identity }
-  Group { steps, generators: [] }
+  steps
 }
 
-pub fn Group.size(self) -> Int {
-  var size = 1
-  for level in @steps { size *= level.count(step => step != absent) }
-  size
-}
+// It holds only the identity.
+pub fn Group.new() -> Group { Group {} }
 
-pub fn Group.byte_count(self) -> Int { 4 * max_marbles * max_marbles + 16 * @generators.size }
+pub fn Group.byte_count(self) -> Int { 8 * max_marbles * max_marbles + 16 * @generators.size }
 
 pub fn Group.has(self, member: Order) -> Bool {
   var rest = member
   for level in 0..max_marbles {
     if rest == identity { break }
-    step = @steps[level][at(rest, level)]
-    if step == absent { return false }
-    rest = compose(inverse(step), rest)
+    if at(rest, level) == level { continue }
+    undo = @inverses[level][at(rest, level)]
+    if undo == absent { return false }
+    rest = compose(undo, rest)
   }
 
   true
@@ -56,13 +60,16 @@ fn Group.add_generator(edit self, level: Int, generator: Order) -> Bool {
 }
 
 fn Group.add_step(edit self, level: Place, step: Order) {
-  known = @steps[level][at(step, level)]
-  if known != absent {
-    _ = @add_generator(level + 1, compose(inverse(known), step))
+  undo = @inverses[level][at(step, level)]
+  if undo != absent {
+    _ = @add_generator(level + 1, compose(undo, step))
     return
   }
 
+  choices = @steps[level].count(known => known != absent)
+  @size = @size / choices * (choices + 1)
   @steps[level][at(step, level)] = step
+  @inverses[level][at(step, level)] = inverse(step)
   for index in 0..@generators.size {
     (generator_level, generator) = @generators[index]
     if generator_level == level { @add_step(level, compose(generator, step)) }

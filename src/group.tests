@@ -11,7 +11,7 @@ test "it has just the orders that its generators make" (seeds: [u16; 3], others:
   generators = seeds.map(seed => some_order(seed, 6))
   group = group_of(generators)
   expected = plain.closure([identity], generators)
-  expect group.size() == expected.size and group.members().sorted() == expected.keys().sorted()
+  expect group.size == expected.size and group.members().sorted() == expected.keys().sorted()
   for other in others.map(seed => some_order(seed, 6)) {
     expect group.has(other) == expected.has(other)
     leader = group.leader(other)
@@ -21,10 +21,10 @@ test "it has just the orders that its generators make" (seeds: [u16; 3], others:
 }
 
 test "a swap and a rotation make every order of eight" {
-  expect group_of([0x7654_3201, 0x0765_4321]).size() == 40_320
+  expect group_of([0x7654_3201, 0x0765_4321]).size == 40_320
 }
 
 test "rotations of three and of seven make only the even orders" {
   group = group_of([0x7654_3021, 0x1765_4320])
-  expect group.size() == 20_160 and not group.has(0x7654_3201)
+  expect group.size == 20_160 and not group.has(0x7654_3201)
 }

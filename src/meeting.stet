@@ -2,6 +2,7 @@
 // can be reached from a vast number of others, nearly all of which the start never leads to. So the
 // search from the goal keeps to the graph of shapes, and to those that are near enough to the
 // start.
+import parallel
 import ./grid { Tilt }
 import ./maze { Cell }
 import ./numbering { Numbering, batch_size }
@@ -28,7 +29,7 @@ type Wave { states: Numbering, ends: List<Int> }
 
 fn Wave.new(first: [State]) -> Wave {
   var wave = Wave { states: Numbering.new(), ends: [] }
-  wave.add_layer(first)
+  wave.add_layer([copy first])
   wave
 }
 
@@ -41,10 +42,20 @@ fn Wave.is_at(self, state: State, tilts: Int) -> Bool {
   (@ends.get(tilts - 1) else 0) <= number < @ends[tilts]
 }
 
-fn Wave.add_layer(edit self, states: [State]) {
+fn Wave.add_layer(edit self, parts: [List<State>]) {
   var numbers = [u32(0); batch_size]
-  for batch in states.chunks(batch_size) { @states.add_all(batch, edit numbers[..batch.size]) }
+  for part in parts {
+    for batch in part.chunks(batch_size) { @states.add_all(batch, edit numbers[..batch.size]) }
+  }
+
   @ends.push(@states.size())
+}
+
+const states_per_job = 512
+
+fn Wave.advance(edit self, neighbors: pure fn([State]) -> List<State>) {
+  jobs = @frontier().chunks(states_per_job).list()
+  @add_layer(if jobs.size > 1 { parallel.map(jobs, neighbors) } else { jobs.map(neighbors) })
 }
 
 simd fn successors(graph: Graph, states: [State]) -> List<State> {
@@ -71,33 +82,28 @@ inline fn state_before(graph: Graph, state: State, edge: Edge) -> State {
 // Each state's edges are a linked list. Taking one step along all the lists in turn lets their
 // reads from memory overlap.
 simd fn predecessors(graph: Graph, states: [State], reach: Int) -> List<State> {
-  var found = List<State>(), cursors = List<(State, Edge)>(), kept = List<(State, Edge)>()
-  for batch in states.chunks(8 * batch_size) {
-    for state in batch { cursors.push((state, graph.last_edge(node_of(state)))) }
-    cursors.retain(((_, edge)) => edge != no_edge)
-    while not cursors.is_empty() {
-      var going = 0, count = kept.size
-      kept.grow_by(cursors.size, (0, no_edge))
-      for at in 0..cursors.size {
-        (state, edge) = cursors[at]
-        kept[count] = (state, edge)
-        count += Int(graph.is_within(source_of(node_of(state), edge), reach))
-        earlier = graph.edge_before(node_of(state), edge)
-        graph.prefetch_edge(node_of(state), earlier)
-        cursors[going] = (state, earlier)
-        going += Int(earlier != no_edge)
-      }
-
-      kept.truncate(count)
-      cursors.truncate(going)
+  var cursors = List<(State, Edge)>(), kept = List<(State, Edge)>()
+  for state in states { cursors.push((state, graph.last_edge(node_of(state)))) }
+  cursors.retain(((_, edge)) => edge != no_edge)
+  while not cursors.is_empty() {
+    var going = 0, count = kept.size
+    kept.grow_by(cursors.size, (0, no_edge))
+    for at in 0..cursors.size {
+      (state, edge) = cursors[at]
+      kept[count] = (state, edge)
+      count += Int(graph.is_within(source_of(node_of(state), edge), reach))
+      earlier = graph.edge_before(node_of(state), edge)
+      graph.prefetch_edge(node_of(state), earlier)
+      cursors[going] = (state, earlier)
+      going += Int(earlier != no_edge)
     }
 
-    for (state, edge) in kept { graph.prefetch_shape(source_of(node_of(state), edge)) }
-    for (state, edge) in kept { found.push(state_before(graph, state, edge)) }
-    kept.clear()
+    kept.truncate(count)
+    cursors.truncate(going)
   }
 
-  found
+  for (state, edge) in kept { graph.prefetch_shape(source_of(node_of(state), edge)) }
+  kept.map(((state, edge)) => state_before(graph, state, edge))
 }
 
 // The search from the start is kept from one attempt to the next.
@@ -126,11 +132,11 @@ pub fn Meeting.attempt(edit self, graph: Graph, budget: Int) -> Bool {
     (ahead, behind) = (@forward.frontier().size, @backward.frontier().size)
     if ahead == 0 or behind == 0 { break }
     if ahead <= behind {
-      @forward.add_layer(successors(graph, @forward.frontier()))
+      @forward.advance(states => successors(graph, states))
       has_met = @backward.states.has_any(@forward.frontier())
     } else {
       reach = longest - @backward.depth() - 1
-      @backward.add_layer(predecessors(graph, @backward.frontier(), reach))
+      @backward.advance(states => predecessors(graph, states, reach))
       has_met = @forward.states.has_any(@backward.frontier())
     }
   }
@@ -147,7 +153,9 @@ pub fn Meeting.into_way(take self, graph: Graph, choose: fn([Leg]) -> Int) -> Li
   // The search from the start goes on to the goal, but only along the shortest ways.
   var on_the_way = @forward.frontier().filter(state => @backward.is_at(state, @backward.depth()))
   for left in reverse 0..@backward.depth() {
-    @forward.add_layer(successors(graph, on_the_way).filter(state => @backward.is_at(state, left)))
+    @forward.add_layer([
+      successors(graph, on_the_way).filter(state => @backward.is_at(state, left)),
+    ])
     on_the_way = copy @forward.frontier()
   }
 

@@ -2,6 +2,7 @@
 // and again with their places shuffled, so each is stored once, and each union is worked out once.
 import sorted/numbers
 import ./group { Group }
+import ./maze { max_marbles }
 import ./order { Order, compose, identity, inverse }
 
 // It stands for `compose(member, shift)`, for each member of a stored set.
@@ -66,10 +67,14 @@ pub fn OrderSets.union(edit self, one: OrderSet, other: OrderSet) -> OrderSet {
   key = (large.stored, small.stored, unshift)
   stored = @unions.get(key) else {
     shift = inverse(unshift)
-    added = @stored.key_at(small.stored).map(member => compose(member, shift))
-    known = @stored.key_at(large.stored)
-    is_inside = added.all(member => is_among(known, member))
-    joined = if is_inside { large.stored } else { @store(added + known) }
+    var added = composed(@stored.key_at(small.stored), shift)
+    keep_missing(edit added, @stored.key_at(large.stored))
+    joined = if added.is_empty() {
+      large.stored
+    } else {
+      @store(added + @stored.key_at(large.stored))
+    }
+
     @unions[key] = joined
     joined
   }
@@ -79,8 +84,8 @@ pub fn OrderSets.union(edit self, one: OrderSet, other: OrderSet) -> OrderSet {
 
 // Returns the set with each member composed with each member of the group.
 pub fn OrderSets.closure(edit self, set: OrderSet, group: Group) -> OrderSet {
-  if set.is_everything() or group.size() == 1 { return set }
-  if group.size() == @order_count { return @everything() }
+  if set.is_everything() or group.size == 1 { return set }
+  if group.size == @order_count { return @everything() }
   if @stored.value_at(set.stored) is some(symmetries) {
     unshift = inverse(set.shift)
     if group.all_generators(loop_order => {
@@ -93,7 +98,7 @@ pub fn OrderSets.closure(edit self, set: OrderSet, group: Group) -> OrderSet {
   var leaders = @stored.key_at(set.stored).map(member => group.leader(compose(member, set.shift)))
   numbers.sort_u32s(edit leaders)
   leaders.dedup()
-  if leaders.size * group.size() == @size(set) { return set }
+  if leaders.size * group.size == @size(set) { return set }
   in_group = group.members()
   members = leaders.flat_map(leader => in_group.map(member => compose(leader, member)))
   OrderSet { stored: @store(members, group), shift: identity }
@@ -134,9 +139,39 @@ fn is_symmetry(members: [Order], candidate: Order) -> Bool {
     if not is_among(members, compose(members[index], candidate)) { return false }
   }
 
-  var moved = members.map(member => compose(member, candidate))
+  var moved = composed(members, candidate)
   numbers.sort_u32s(edit moved)
   moved == members
+}
+
+simd fn composed(members: [Order], shift: Order) -> List<Order> {
+  var moved = List.filled(members.size, u32(0))
+  for place in 0..max_marbles {
+    (from, to) = (4 * order.at(shift, place), 4 * place)
+    for at, member in members { moved[at] |= ((member >> from) & 7) << to }
+  }
+
+  moved
+}
+
+// Removes the orders that are among the members.
+fn keep_missing(edit orders: List<Order>, members: [Order]) {
+  if orders.size * 16 < members.size {
+    orders.retain(wanted => not is_among(members, wanted))
+    return
+  }
+
+  numbers.sort_u32s(edit orders)
+  var kept = 0, next: Size = 0, member: Size = 0
+  while next < orders.size and member < members.size {
+    (wanted, known) = (orders[next], members[member])
+    orders[kept] = wanted
+    kept += Int(wanted < known)
+    next += Int(wanted <= known)
+    member += Int(known <= wanted)
+  }
+
+  orders.remove_range(kept, next)
 }
 
 fn is_among(members: [Order], wanted: Order) -> Bool {

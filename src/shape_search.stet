@@ -5,12 +5,16 @@ import ./census { Census }
 import ./grid { Grid }
 import ./maze { Cell, Maze }
 import ./meeting { Meeting }
+import ./order
 import ./search { Effort, Move, Outcome }
 import ./shape_graph { Graph }
 import ./shapes { Shapes }
 
 // A state of the meeting searches takes about as long to find as this many of the graph's nodes.
 const nodes_per_state = 4
+
+// A census may take as long as this many states do, for each order that the marbles could have.
+const states_per_order = 6
 
 pub fn shortest_path(maze: Maze, grid: Grid, goal: [Cell]) -> (Outcome, Effort) {
   start = maze.starts()
@@ -29,6 +33,10 @@ pub fn shortest_path(maze: Maze, grid: Grid, goal: [Cell]) -> (Outcome, Effort) 
     graph.grow()
   }
 
+  // The searches might go through every arrangement before they found that there's no way. A census
+  // tells that much sooner, so they first get only about as long as it would take.
+  budget = graph.size() + states_per_order * order.count(start.size)
+  if meeting.attempt(graph, budget) { return found(grid, graph, meeting) }
   census = Census.of(graph, start)
   is_solvable = graph.shapes.resting_lineups(goal).any(((axis, lineup)) => {
     graph.find(axis, lineup.shape) is some(node) and census.has(node, lineup.marbles)
