@@ -14,7 +14,7 @@ type BucketBits = Int where 1 <= it <= 28
 const max_keys_per_bucket = 11
 
 // `add_all` should be given about this many keys at a time.
-pub const batch_size = 128
+pub const batch_size = 512
 
 pub fn Numbering.new() -> Numbering {
   Numbering { keys: [], buckets: List.filled(2, [0; bucket_size]), bits: 1 }
@@ -81,7 +81,7 @@ pub simd fn Numbering.add_all(edit self, keys: [u64], edit numbers: [u32]) {
   require numbers.size == keys.size
 
   @make_room(@keys.size + keys.size)
-  for key in keys { @buckets.prefetch(@home(key)) }
+  for key in keys.first_items(lookahead) { @buckets.prefetch(@home(key)) }
 
   // Whether a key is new can't be predicted, so this doesn't branch on it. It takes the first slot
   // with the right tag to be the key's, and the next loop mends the few that weren't.
@@ -89,6 +89,7 @@ pub simd fn Numbering.add_all(edit self, keys: [u64], edit numbers: [u32]) {
   mask = @number_mask()
   @keys.grow_by(keys.size, 0)
   for at, key in keys {
+    if keys.get(at + lookahead) is some(coming) { @buckets.prefetch(@home(coming)) }
     tag = @tag(key)
     edit bucket = @buckets[@home(key)]
     first = (candidates(bucket, tag, mask) | (1 << (bucket_size - 1))).trailing_zeros()

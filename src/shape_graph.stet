@@ -1,7 +1,6 @@
 // The shapes that tilts can reach from the start, found by breadth-first search, and the tilts that
 // lead to each. Two tilts in a row along one axis do no more than the second alone, so each tilt
 // leads from a shape on one axis to a shape on the other.
-import parallel
 import ./maze { Cell }
 import ./numbering { Numbering, batch_size }
 import ./order { Order }
@@ -30,7 +29,6 @@ pub type Graph { pub readonly shapes: Shapes, sides: List<Side> } where sides.si
 
 // A smaller layer is done sooner than other cores could be told about it.
 const min_shared_layer = 2048
-const shapes_per_job = 1024
 
 pub fn Graph.new(take shapes: Shapes, start: [Cell]) -> Graph {
   sides = List.filled_by(2, axis => {
@@ -117,47 +115,35 @@ pub inline fn Graph.slots_after(self, source: Node, end: End) -> Order {
   step.slots
 }
 
-// Goes one tilt farther.
+// Goes one tilt farther, on a core for each axis.
 pub fn Graph.grow(edit self) {
-  if @sides.sum(side => side.frontier().size) < min_shared_layer {
-    arrivals = [@successors(1), @successors(0)]
-    for axis in 0..2 { @sides[axis].take_in(arrivals[axis]) }
+  frontiers = @sides.map(side => copy side.frontier())
+  if frontiers.sum(frontier => frontier.size) < min_shared_layer {
+    for axis in 0..2 { @sides[axis].take_in(@shapes, 1 - axis, frontiers[1 - axis]) }
   } else {
-    arrivals = parallel.filled_by(2, axis => @successors(1 - axis))
-    @sides.parallel_each((axis, edit side) => side.take_in(arrivals[axis]))
+    @sides.parallel_each((axis, edit side) => side.take_in(@shapes, 1 - axis, frontiers[1 - axis]))
   }
-}
-
-fn Graph.successors(self, axis: Axis) -> List<Shape> {
-  frontier = @sides[axis].frontier()
-  var next = List.filled(2 * frontier.size, u64(0))
-  if frontier.size < min_shared_layer {
-    @shapes.all_after(axis, frontier, edit next)
-  } else {
-    next.parallel_chunks(2 * shapes_per_job, (start, edit part) => {
-      @shapes.all_after(axis, frontier[start / 2..(start + part.size) / 2], edit part)
-    })
-  }
-
-  next
 }
 
 // Returns the shapes that haven't been tilted yet.
 fn Side.frontier(self) -> [Shape] { @shapes.keys[(@ends.get(@ends.size - 2) else 0)..] }
 
-// There's an arrival for each of the next edges, in order.
-fn Side.take_in(edit self, arrivals: [Shape]) {
-  first_edge = @earlier_edges.size
-  @earlier_edges.grow_by(arrivals.size, no_edge)
-  var shapes = [u64(0); batch_size], edges = [no_edge; batch_size], numbers = [u32(0); batch_size]
-  for first in 0..arrivals.size by batch_size {
+// Adds where the other side's frontier leads. Its edges are the next ones, in order.
+fn Side.take_in(edit self, tilting: Shapes, other_axis: Axis, frontier: [Shape]) {
+  var arrivals = [no_shape; batch_size], edges = [no_edge; batch_size]
+  var numbers = [u32(0); batch_size]
+  for sources in frontier.chunks(batch_size / 2) {
+    first_edge = @earlier_edges.size
+    @earlier_edges.grow_by(2 * sources.size, no_edge)
+    tilting.all_after(other_axis, sources, edit arrivals[..2 * sources.size])
     var count = 0
-    for at in first..min(first + batch_size, arrivals.size) {
-      (shapes[count], edges[count]) = (arrivals[at], u32(first_edge + at))
-      count += Int(arrivals[at] != no_shape)
+    for at in 0..2 * sources.size {
+      shape = arrivals[at]
+      (arrivals[count], edges[count]) = (shape, u32(first_edge + at))
+      count += Int(shape != no_shape)
     }
 
-    @shapes.add_all(shapes[..count], edit numbers[..count])
+    @shapes.add_all(arrivals[..count], edit numbers[..count])
     @last_edges.grow_to(@shapes.size(), no_edge)
     for number in numbers[..count] { @last_edges.prefetch(number) }
     for at in 0..count {

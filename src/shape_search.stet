@@ -11,7 +11,7 @@ import ./shape_graph { Graph }
 import ./shapes { Shapes }
 
 // A state of the meeting searches takes about as long to find as this many of the graph's nodes.
-const nodes_per_state = 4
+const nodes_per_state = 2
 
 // A census may take as long as this many states do, for each order that the marbles could have.
 const states_per_order = 6
