@@ -4,7 +4,7 @@
 import ./census { Census }
 import ./grid { Grid }
 import ./maze { Cell, Maze }
-import ./meeting { Meeting }
+import ./meeting { Meeting, finds_trades }
 import ./order
 import ./search { Effort, Move, Outcome }
 import ./shape_graph { Graph }
@@ -16,8 +16,23 @@ const nodes_per_state = 2
 // A census may take as long as this many states do, for each order that the marbles could have.
 const states_per_order = 6
 
-pub fn shortest_path(maze: Maze, grid: Grid, goal: [Cell]) -> (Outcome, Effort) {
+// A node takes about 30 bytes, which is only compact if it stands for several arrangements. With
+// fewer marbles it can't, and a graph of more nodes has to show that it does.
+const min_marbles = 3
+const usual_trusted_size = 1 << 18
+
+// Edges are numbered in 32 bits.
+const max_size = 1 << 30
+
+// Returns none if shapes don't suit the maze.
+pub fn shortest_path(
+  maze: Maze,
+  grid: Grid,
+  goal: [Cell],
+  trusted_size: Int = usual_trusted_size,
+) -> (Outcome, Effort)? {
   start = maze.starts()
+  if start.size < min_marbles { return none }
   if start == goal { return (:found([]), Effort { arrangements: 1, bytes: 8 }) }
   var graph = Graph.new(Shapes.new(maze), start)
   var meeting = Meeting.new(graph, start, goal), next_attempt = 0
@@ -30,7 +45,10 @@ pub fn shortest_path(maze: Maze, grid: Grid, goal: [Cell]) -> (Outcome, Effort) 
       next_attempt = graph.size() + nodes_per_state * meeting.size()
     }
 
+    is_trusted = graph.size() <= trusted_size
     graph.grow()
+    if is_trusted and graph.size() > trusted_size and not finds_trades(graph) { return none }
+    if graph.size() > max_size { return none }
   }
 
   // The searches might go through every arrangement before they found that there's no way. A census

@@ -56,15 +56,13 @@ fn try_plans(
   }
 }
 
-// With fewer marbles, a shape stands for too few arrangements to make up for its size.
-const min_marbles_for_shapes = 3
-
 // Only the search that visits each arrangement can ban a move from one, or stop at a count of them.
 fn find_plan(maze: Maze, grid: Grid, request: Request) -> (Outcome, Effort) {
-  is_plain = request.banned.is_empty() and request.max_arrangements is none
-  if is_plain and maze.marbles.size >= min_marbles_for_shapes {
-    shape_search.shortest_path(maze, grid, grid.unpack(request.goal))
-  } else {
-    search.shortest_path(grid, request)
+  if request.banned.is_empty() and request.max_arrangements is none {
+    if shape_search.shortest_path(maze, grid, grid.unpack(request.goal)) is some(result) {
+      return result
+    }
   }
+
+  search.shortest_path(grid, request)
 }
