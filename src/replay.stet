@@ -1,7 +1,7 @@
 // The last word on a solution: a fresh board is run from the start on the motor commands alone.
 // Only this module can make a Replay, so nothing can be announced without that run.
 import ./board { Board, Fall }
-import ./geometry { is_in_cell }
+import ./geometry { cell_at, is_in_cell }
 import ./maze { Cell, Maze }
 import ./motors { Angle, Command, MotorSpeed, level }
 import ./vector { zero }
@@ -19,8 +19,13 @@ pub type Replay {
   pub readonly motor_speed: MotorSpeed,
   pub readonly commands: List<Command>,
   pub readonly scenes: List<Scene>,
+  start: Board,
+  end: Board,
 }
-  claim solves(Board.new(@maze, @motor_speed), @commands)
+  // Run from a fresh board, the commands lose no marble on any tick, and leave the maze solved.
+  claim identical(@start, Board.new(@maze, @motor_speed))
+  claim identical(@end, after(@start, @commands)) and loses_none(@start, @commands)
+  claim is_solved(@end, @maze)
 
 pub type Rejection = fell(Fall) | not_at_rest | not_in_goals
 
@@ -28,17 +33,19 @@ pub type Rejection = fell(Fall) | not_at_rest | not_in_goals
 pub type Run {
   maze: Maze,
   motor_speed: MotorSpeed,
+  start: Board,
   board: Board,
   pub readonly commands: List<Command> = [],
   scenes: List<Scene> = [],
 }
-  claim identical(@board, after(Board.new(@maze, @motor_speed), @commands))
-  claim loses_none(Board.new(@maze, @motor_speed), @commands)
+  claim identical(@start, Board.new(@maze, @motor_speed))
+  claim identical(@board, after(@start, @commands)) and loses_none(@start, @commands)
 
 pub fn Run.new(maze: Maze, motor_speed: MotorSpeed) -> Run {
   claim result.maze == maze and result.motor_speed == motor_speed and result.commands.is_empty()
 
-  Run { maze, motor_speed, board: Board.new(maze, motor_speed) }
+  start = Board.new(maze, motor_speed)
+  Run { maze, motor_speed, start, board: start }
 }
 
 pub fn Run.add(edit self, command: Command) {
@@ -57,9 +64,21 @@ pub fn Run.finish(self) -> Replay {
     result.maze == @maze and result.motor_speed == @motor_speed and result.commands == @commands
   }
 
-  if not @board.is_at_rest() { fail Rejection.not_at_rest }
-  if @board.cells() != @maze.goals() { fail Rejection.not_in_goals }
-  Replay { maze: @maze, motor_speed: @motor_speed, commands: @commands, scenes: @scenes }
+  // `is_at_rest` looks at the speeds too, but in a form that the claim can't use.
+  balls = @board.balls()
+  if not @board.is_at_rest() or balls.any(ball => ball.velocity != zero) {
+    fail Rejection.not_at_rest
+  }
+
+  if balls.map(ball => cell_at(ball.position)) != @maze.goals() { fail Rejection.not_in_goals }
+  Replay {
+    maze: @maze,
+    motor_speed: @motor_speed,
+    commands: @commands,
+    scenes: @scenes,
+    start: @start,
+    end: @board,
+  }
 }
 
 fn play(edit board: Board, command: Command, starts_at: Int) -> Scene {
@@ -110,15 +129,12 @@ pub fn Replay.escapes(self) -> List<Escape> {
   escapes.sorted_by(escape => (escape.gap, escape.at))
 }
 
-// The commands lose no marble on any tick, and leave each at rest in its goal on a level board.
-spec fn solves(start: Board, commands: [Command]) -> Bool {
-  end = after(start, commands)
-  loses_none(start, commands)
-    and end.angle == level
-    and end.balls().size == start.maze.marbles.size
-    and every i, ball in end.balls() {
-      ball.velocity == zero and is_in_cell(ball.position, start.maze.marbles[i].goal)
-    }
+// Each marble is at rest in its goal, on a level board.
+spec fn is_solved(board: Board, maze: Maze) -> Bool {
+  balls = board.balls()
+  board.angle == level and balls.size == maze.marbles.size and every i, ball in balls {
+    ball.velocity == zero and is_in_cell(ball.position, maze.marbles[i].goal)
+  }
 }
 
 spec fn after(start: Board, commands: [Command]) -> Board {

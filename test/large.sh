@@ -4,11 +4,16 @@ set -eu
 mazes=$(dirname "$0")/../mazes
 
 # A plain search in another language gave the same count. Each arrangement gets under 6 bytes.
-code=0
-"$PROGRAM" "$mazes/unsolvable.txt" > out || code=$?
-[ "$code" = 1 ]
-bytes=$(sed -n 's/^The search kept 10,908,168 arrangements in \(.*\) bytes\.$/\1/p' out | tr -d ,)
-[ "$bytes" -lt $((6 * 10908168)) ]
+# With a limit, each is visited. Without one, they're counted by their shapes.
+for limit in --max-arrangements=20000000 ""; do
+  code=0
+  "$PROGRAM" $limit "$mazes/unsolvable.txt" > out || code=$?
+  [ "$code" = 1 ]
+  bytes=$(sed -n 's/^The search kept 10,908,168 arrangements in \(.*\) bytes\.$/\1/p' out | tr -d ,)
+  [ "$bytes" -lt $((6 * 10908168)) ]
+done
+
+[ "$bytes" -lt 1000000 ]
 
 # Four marbles cross an open board of 255 by 255 cells, at the gentlest tilt and the steepest.
 awk 'BEGIN {
