@@ -58,3 +58,9 @@ test "a large graph is kept if they do" {
       is some((:found(path), _))
     and path.size == 27
 }
+
+test "a way is found after the census, if the first attempts ran out of time" {
+  maze = Maze.parse(". a d D B\n. . . C #\n. . . b A\nc # # . .")
+  expect shortest_path(maze, Grid.new(maze), maze.goals()) is some((:found(path), _))
+    and path.size == 16
+}
