@@ -6,6 +6,11 @@
 - **What is the board like?** SPEC.md gives no sizes or materials. Here it's a grid of square cells,
   and a shallow dimple in each cell gives a marble a place to rest. The figures are plausible, but
   weren't measured on a real board.
+- **Does it matter which of several shortest plans is printed?** SPEC.md doesn't say, so here it
+  doesn't. The two searches pick the same one in a small maze. In a large one they may differ, as 3
+  of 72 random ones did, so `--max-arrangements` can change the plan, but not its length.
+- **Is an unsolvable maze's count worth waiting for?** Here it's always worked out. A goal that no
+  tilt could leave the marbles in might be refused at once, if the count weren't wanted.
 
 ## Rules that must always hold
 1. Every marble feels the same board angle on every tick.
@@ -15,7 +20,9 @@
 4. The motors never turn faster than their speed, and the controller never sees a marble sooner than
    the sensors' delay allows.
 5. A maze is called unsolvable only if no sequence of tilts solves it on the grid.
-6. The visited set never forgets or invents an arrangement, and takes only a few bytes for each.
+6. The visited set never forgets or invents an arrangement, and takes only a few bytes for each. A
+   shape takes about 30, and stands for all of its arrangements. Past 262,144 shapes, they're only
+   kept if marbles are seen to trade places.
 
 ## Other rules
 - "Unsolvable" is about whole tilts along one axis, held until the marbles stop. A diagonal or a
@@ -29,5 +36,7 @@
 - An escape is from the nearest hole in the eight cells around a marble, even if the marble is parked.
   The five narrowest are listed, one for each marble and hole, and gaps are rounded down.
 - "parked" means that a marble ended a tilt in the cell where it began.
+- For an unsolvable maze, "The search kept" counts every arrangement that can be reached. For a solved
+  one it counts what the search stored, which for the search by shapes is shapes and orders of them.
 - The search looks at `--max-arrangements` between batches, so it may visit more than that.
 - The same maze and options always give the same output.
