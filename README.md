@@ -83,15 +83,16 @@ worked on the simulated board, and 4 if output was lost.
      large maze whose marbles aren't seen to trade places. On four cores it visits about ten million
      arrangements a second.
 2. **Simulation** (geometry, forces, motors and board). It uses whole nanometers and ticks of 1 ms.
-   Cells and holes are 20 mm wide, marbles are 19 mm, and each cell has a shallow dimple. The marbles
-   are moved side by side in a vector (marbles), with the same whole numbers as a result.
+   Cells and holes are 20 mm wide, marbles are 19 mm, and each cell has a shallow dimple. The
+   marbles are moved side by side in a vector (marbles), with the same whole numbers as a result.
 3. **Control** (sensors, pilot, flight and solver). The controller holds each tilt until the sensors
    show that the marbles have stopped. If swinging straight to the next tilt goes wrong, it levels
-   the board first, and then tries a gentler slope. If that fails too, it searches without that move.
+   the board first, and then tries a gentler slope. If that fails too, it searches without that
+   move.
 4. **Replay** (replay and report). A fresh board is run on the motor commands alone.
 
 The twelve mazes in mazes/drafts have 6 to 8 marbles, on boards of 16 by 16 and 24 by 24. On four
-cores they take 2 to 40 ms each, 0.17 s in all, and at most 30 MB. A search that visits each
+cores they take 2 to 45 ms each, under 0.2 s in all, and at most 30 MB. A search that visits each
 arrangement meets 3 to 171 million in each, and takes 70 s in all and 1.5 GB.
 
 ## What's proved
@@ -101,15 +102,15 @@ These hold for every run that doesn't panic.
   solution by running it, and the proof is that the check can't be skipped or miss a tick. That the
   board reports every marble that's over a hole is only tested.
 - A motor turns toward its target, and never faster than its speed.
-- No sensor reading arrives until the delay has passed since its timestamp. That it shows the marbles
-  as they were at that time is only tested.
+- No sensor reading arrives until the delay has passed since its timestamp. That it shows the
+  marbles as they were at that time is only tested.
 
 These are proved of the plain version of a tick, which moves one marble at a time. The program runs
 the vector version, and that the two agree is only tested.
 - Every marble's move is worked out from the same board angle.
-- After a tick, no marble overlaps a wall, and there's no wall between where its center was and where
-  it is. The plain version checks this, and would panic if a bounce didn't clear the wall or a step
-  were too long. What's proved is that those checks are enough.
+- After a tick, no marble overlaps a wall, and there's no wall between where its center was and
+  where it is. The plain version checks this, and would panic if a bounce didn't clear the wall or a
+  step were too long. What's proved is that those checks are enough.
 
 ## What's only tested
 - That both searches find a shortest solution whenever there is one, that an unsolvable maze's count
@@ -117,6 +118,6 @@ the vector version, and that the two agree is only tested.
 - That the vector version of a tick gives just what the plain one does, keeps marbles out of the
   walls, and sees every fall.
 - That the forces are those of a rolling ball, and that marbles don't sink into each other.
-- That a plan can be flown, that flying it on three cores gives the commands that one would, and that
-  the controller isn't fooled by old readings.
+- That a plan can be flown, that flying it on three cores gives the commands that one would, and
+  that the controller isn't fooled by old readings.
 - Reading the maze, measuring the escapes, and printing the commands.

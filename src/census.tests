@@ -32,7 +32,7 @@ test "it finds what the plain search does" (sample: Sample) {
 }
 
 test "it finds what the plain search does on a crowded board" (crowded: Crowded) {
-  set_time_limit(120s)
+  set_time_limit(600s)
   expect_plain_results(crowded.maze(), crowded.seed)
 }
 

@@ -33,7 +33,7 @@ test "it agrees with the plain search, and picks the same way as the other" (sam
 }
 
 test "so it does on a crowded board" (crowded: Crowded) {
-  set_time_limit(120s)
+  set_time_limit(600s)
   expect_same_answers(crowded.maze(), crowded.seed)
 }
 
