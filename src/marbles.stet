@@ -1,14 +1,13 @@
 // All of a board's marbles, moved side by side in the lanes of a vector. It gives just what
 // forces.stet and geometry.stet do for one marble at a time.
 //
-// Vectors can't divide integers, so the whole nanometers are held in floats. Every number here is
-// an integer below 2^52. For those, a sum or a product is exact, and so is a quotient or a square
-// root once it's rounded toward zero.
+// The whole nanometers are held in floats, and whole.stet has the arithmetic that keeps them exact.
 import cpu/simd512
 import ./forces
 import ./geometry { Ball, cell_at, cell_size, center_of, marble_radius, max_step }
 import ./maze { Cell, Maze, max_marbles }
 import ./vector { Vector }
+import ./whole
 
 // There's a lane for each marble. Those that are left over hold a marble that never moves.
 pub type Row = [F64; max_marbles]
@@ -65,12 +64,15 @@ pub fn Marbles.new(maze: Maze, balls: [Ball]) -> Marbles {
 }
 
 pub inline fn Marbles.position(self, marble: Marble) -> Vector {
-  whole(@x.centers[marble] + @x.offsets[marble], @y.centers[marble] + @y.offsets[marble])
+  whole.vector(@x.centers[marble] + @x.offsets[marble], @y.centers[marble] + @y.offsets[marble])
 }
 
 pub fn Marbles.balls(self) -> List<Ball> {
   List.filled_by(@count, marble => {
-    Ball { position: @position(marble), velocity: whole(@x.speeds[marble], @y.speeds[marble]) }
+    Ball {
+      position: @position(marble),
+      velocity: whole.vector(@x.speeds[marble], @y.speeds[marble]),
+    }
   })
 }
 
@@ -91,15 +93,37 @@ pub inline fn Marbles.are_still(self) -> Bool {
   moving == 0
 }
 
-pub inline fn whole(x: F64, y: F64) -> Vector {
-  (some(whole_x), some(whole_y)) =
-    (x.to_int(), y.to_int()) else panic("two marbles can't be at one point")
-  Vector { x: whole_x, y: whole_y }
-}
-
 // Moves the marbles by one tick, with the same pull on them all.
 pub simd fn Marbles.roll(edit self, maze: Maze, pull: Vector) {
   simd512.enable()
+  (speed_x, speed_y) = @driven(pull)
+  if is_too_fast(speed_x, speed_y) { panic("drag limits a marble's speed") }
+  var step_x = zeros, step_y = zeros
+  for k in 0..max_marbles {
+    (step_x[k], step_y[k]) = after_friction(speed_x[k], speed_y[k])
+  }
+
+  unusual = @unusual_moves(step_x, step_y)
+  (before_x, before_y) = (@x.offsets, @y.offsets)
+  @x.advance(step_x)
+  @y.advance(step_y)
+  if unusual != 0 {
+    @move_singly(maze, unusual, before_x, before_y, step_x, step_y)
+  }
+}
+
+inline fn is_too_fast(speed_x: Row, speed_y: Row) -> Bool {
+  var fast: u32 = 0
+  for k in 0..max_marbles {
+    is_slow = (speed_x[k].abs() <= F64(max_step)) & (speed_y[k].abs() <= F64(max_step))
+    fast |= if is_slow { 0 } else { u32(1) << k }
+  }
+
+  fast != 0
+}
+
+// Returns the speeds after every force but friction.
+inline fn Marbles.driven(self, pull: Vector) -> (Row, Row) {
   var speed_x = @x.pulled(F64(pull.x), @is_real), speed_y = @y.pulled(F64(pull.y), @is_real)
   for pair in @pairs {
     (push_x, push_y) = @push(pair) else continue
@@ -107,27 +131,14 @@ pub simd fn Marbles.roll(edit self, maze: Maze, pull: Vector) {
     for k in 0..max_marbles { speed_y[k] += pair.signs[k] * push_y }
   }
 
-  for k in 0..max_marbles {
-    speed = (speed_x[k] * speed_x[k] + speed_y[k] * speed_y[k]).sqrt().trunc()
-    remaining = speed - F64(forces.rolling_resistance) - (speed * (1.0 / F64(forces.drag))).trunc()
-    (slowed_x, slowed_y) = (speed_x[k] * remaining / speed, speed_y[k] * remaining / speed)
-    speed_x[k] = if remaining <= 0.0 { 0.0 } else { slowed_x.trunc() }
-    speed_y[k] = if remaining <= 0.0 { 0.0 } else { slowed_y.trunc() }
-  }
-
-  unusual = @unusual_moves(speed_x, speed_y)
-  (before_x, before_y) = (@x.offsets, @y.offsets)
-  @x.advance(speed_x)
-  @y.advance(speed_y)
-  if unusual != 0 {
-    @move_singly(maze, unusual, before_x, before_y, speed_x, speed_y)
-  }
+  (speed_x, speed_y)
 }
 
-// Returns a constant fraction of a whole number below 2^40, rounded toward zero. The factor errs a
-// little on the large side, so that an exact answer can't come out just short.
-pub inline fn fraction(value: F64, numerator: Int, denominator: Int) -> F64 {
-  (value * (F64(numerator) / F64(denominator) * (1.0 + 16.0 * F64.epsilon()))).trunc()
+inline fn after_friction(x: F64, y: F64) -> (F64, F64) {
+  speed = whole.length(x, y)
+  remaining = speed - F64(forces.rolling_resistance) - whole.fraction(speed, 1, forces.drag)
+  (slowed_x, slowed_y) = (whole.scaled(x, remaining, speed), whole.scaled(y, remaining, speed))
+  (if remaining <= 0.0 { 0.0 } else { slowed_x }, if remaining <= 0.0 { 0.0 } else { slowed_y })
 }
 
 // Returns the speeds after the board's pull and the dimples'.
@@ -137,7 +148,7 @@ inline fn Track.pulled(self, pull: F64, is_real: Row) -> Row {
   for k in 0..max_marbles {
     capped = if @offsets[k] < bottom { @offsets[k] } else { bottom }
     outward = if capped > -bottom { capped } else { -bottom }
-    dimple = fraction(outward, forces.dimple_pull, forces.dimple_bottom_radius)
+    dimple = whole.fraction(outward, forces.dimple_pull, forces.dimple_bottom_radius)
     speeds[k] = @speeds[k] + pull * is_real[k] - dimple
   }
 
@@ -149,19 +160,19 @@ inline fn Marbles.push(self, pair: Pair) -> (F64, F64)? {
   (first, second, diameter) = (pair.first, pair.second, 2.0 * radius)
   away_x = (@x.centers[first] - @x.centers[second]) + (@x.offsets[first] - @x.offsets[second])
   away_y = (@y.centers[first] - @y.centers[second]) + (@y.offsets[first] - @y.offsets[second])
-  squared = away_x * away_x + away_y * away_y
-  if squared >= diameter * diameter { return none }
-  distance = squared.sqrt().trunc()
-  closing = (@x.speeds[second] - @x.speeds[first]) * away_x
-    + (@y.speeds[second] - @y.speeds[first]) * away_y
-  strength = fraction(diameter - distance, 1, forces.contact_give)
-    + (closing / (distance * F64(forces.contact_damping))).trunc()
+  if away_x * away_x + away_y * away_y > diameter * diameter - 0.5 { return none }
+  distance = whole.length(away_x, away_y)
+  if distance == 0.0 { panic("two marbles can't be at one point") }
+  (speed_x, speed_y) = (@x.speeds[second] - @x.speeds[first], @y.speeds[second] - @y.speeds[first])
+  closing_speed = whole.projection(speed_x, speed_y, away_x, away_y, distance)
+  strength = whole.fraction(diameter - distance, 1, forces.contact_give)
+    + whole.fraction(closing_speed, 1, forces.contact_damping)
   force = if strength < 0.0 { 0.0 } else { strength }
-  ((away_x * force / distance).trunc(), (away_y * force / distance).trunc())
+  (whole.scaled(away_x, force, distance), whole.scaled(away_y, force, distance))
 }
 
-// Returns a bit for each marble that would reach its cell's edge, go too far in one step, or hit
-// the corner of a wall and not a side.
+// Returns a bit for each marble that would reach its cell's edge, or hit the corner of a wall and
+// not a side.
 inline fn Marbles.unusual_moves(self, speed_x: Row, speed_y: Row) -> u32 {
   var unusual: u32 = 0
   for k in 0..max_marbles {
@@ -170,11 +181,7 @@ inline fn Marbles.unusual_moves(self, speed_x: Row, speed_y: Row) -> u32 {
     north_corner = if x < 0.0 { @corners[0][k] } else { @corners[1][k] }
     south_corner = if x < 0.0 { @corners[2][k] } else { @corners[3][k] }
     corner = if y < 0.0 { north_corner } else { south_corner }
-    is_usual = (edge_x > 0.0)
-      & (edge_y > 0.0)
-      & (edge_x * edge_x + edge_y * edge_y >= corner)
-      & (speed_x[k].abs() < F64(max_step / 2))
-      & (speed_y[k].abs() < F64(max_step / 2))
+    is_usual = (edge_x > 0.0) & (edge_y > 0.0) & (edge_x * edge_x + edge_y * edge_y >= corner)
     unusual |= if is_usual { 0 } else { u32(1) << k }
   }
 
@@ -187,7 +194,7 @@ inline fn Track.advance(edit self, speeds: Row) {
   for k in 0..max_marbles {
     offset = @offsets[k] + speeds[k]
     (is_low, is_high) = (offset < @low_limits[k], offset > @high_limits[k])
-    bounced = speeds[k] - fraction(speeds[k], 100 + geometry.bounce_percent, 100)
+    bounced = speeds[k] - whole.fraction(speeds[k], 100 + geometry.bounce_percent, 100)
     is_turned = (is_low & (speeds[k] < 0.0)) | (is_high & (speeds[k] > 0.0))
     @speeds[k] = if is_turned { bounced } else { speeds[k] }
     @offsets[k] = if is_low { -rest } else if is_high { rest } else { offset }
@@ -208,8 +215,10 @@ fn Marbles.move_singly(
   while left != 0 {
     marble = left.trailing_zeros()
     left &= left - 1
-    position = whole(@x.centers[marble] + before_x[marble], @y.centers[marble] + before_y[marble])
-    ball = geometry.roll(maze, Ball { position, velocity: whole(speed_x[marble], speed_y[marble]) })
+    position =
+      whole.vector(@x.centers[marble] + before_x[marble], @y.centers[marble] + before_y[marble])
+    velocity = whole.vector(speed_x[marble], speed_y[marble])
+    ball = geometry.roll(maze, Ball { position, velocity })
     cell = cell_at(ball.position)
     if cell != @cells[marble] {
       @enter(maze, marble, cell)

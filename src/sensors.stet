@@ -3,6 +3,7 @@
 import ./marbles { Marbles, Row }
 import ./maze { max_marbles }
 import ./vector { Vector, millimeter }
+import ./whole
 
 pub const resolution = millimeter / 10
 
@@ -13,7 +14,7 @@ pub type Delay = Int where 0 <= it <= 10_000
 pub type Reading { pub readonly taken_at: Int, x: Row, y: Row }
 
 pub fn Reading.position(self, marble: Int) -> Vector {
-  marbles.whole(@x[marble] * F64(resolution), @y[marble] * F64(resolution))
+  whole.vector(@x[marble], @y[marble]).scaled(resolution, 1)
 }
 
 // Returns whether each marble is within this many times the resolution of where it was.
@@ -48,7 +49,7 @@ pub simd fn Sensors.sense(edit self, now: Int, marbles: Marbles) -> Reading? {
 inline fn rounded(coordinates: Row) -> Row {
   var steps = copy coordinates
   for k in 0..max_marbles {
-    steps[k] = marbles.fraction(coordinates[k] + F64(resolution / 2), 1, resolution)
+    steps[k] = whole.fraction(coordinates[k] + F64(resolution / 2), 1, resolution)
   }
 
   steps
