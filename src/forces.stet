@@ -1,4 +1,6 @@
 // What speeds a marble up or slows it down, as a change in its velocity in one tick.
+part proofs/forces
+
 import ./geometry { Ball, cell_at, center_of, marble_radius }
 import ./motors { Angle, Slope }
 import ./vector { Vector, millimeter, zero }
@@ -32,8 +34,13 @@ fn pull_down(slope: Slope) -> Int {
 
 // Returns a marble's next velocity, given the board's pull and every marble's place.
 pub fn next_velocity(ball: Ball, pull: Vector, balls: [Ball]) -> Vector {
+  claim exact(result) == exact_velocity(ball, pull, balls)
+
   var velocity = ball.velocity.plus(pull).plus(dimple(ball.position))
-  for other in balls {
+  for done, other in balls {
+    invariant exact(velocity) == exact_pulled(ball, pull).plus(exact_pushes(ball, balls, done))
+
+    proof far_marbles_do_not_push(0, 0, 0, 0)
     if other != ball { velocity = velocity.plus(push(ball, other)) }
   }
 
@@ -41,6 +48,9 @@ pub fn next_velocity(ball: Ball, pull: Vector, balls: [Ball]) -> Vector {
 }
 
 fn dimple(position: Vector) -> Vector {
+  claim result.x == -exact_dimple(position.x.floor_mod(cell_size) - cell_size / 2)
+  claim result.y == -exact_dimple(position.y.floor_mod(cell_size) - cell_size / 2)
+
   inward = center_of(cell_at(position)).minus(position)
   Vector { x: dimple_side(inward.x), y: dimple_side(inward.y) }
 }
@@ -51,10 +61,23 @@ fn dimple_side(inward: Int) -> Int {
 
 // Returns the push that a marble gets from another.
 fn push(ball: Ball, other: Ball) -> Vector {
+  claim exact(result) == exact_push(ball, other)
+
   away = ball.position.minus(other.position)
+  spec (speed_x, speed_y) = (other.velocity.x - ball.velocity.x, other.velocity.y - ball.velocity.y)
   diameter = 2 * marble_radius
-  if away.x.abs() >= diameter or away.y.abs() >= diameter { return zero }
+  if away.x.abs() >= diameter or away.y.abs() >= diameter {
+    proof far_marbles_do_not_push(away.x, away.y, speed_x, speed_y)
+    return zero
+  }
+
   distance = away.length()
+  proof {
+    length_is_exact(away)
+    whole.length_bounds(away.x, away.y)
+    unfold exact_contact(away.x, away.y, speed_x, speed_y)
+  }
+
   if distance >= diameter { return zero }
   closing_speed = other.velocity.minus(ball.velocity).dot(away) / distance
   strength = (diameter - distance) / contact_give + closing_speed / contact_damping
@@ -62,7 +85,10 @@ fn push(ball: Ball, other: Ball) -> Vector {
 }
 
 fn after_friction(velocity: Vector) -> Vector {
+  claim exact(result) == exact_friction(exact(velocity))
+
   speed = velocity.length()
+  proof length_is_exact(velocity)
   remaining = speed - speed / drag - rolling_resistance
   if remaining > 0 { velocity.scaled(remaining, speed) } else { zero }
 }
