@@ -1,4 +1,6 @@
 // Where a marble is in relation to the walls and the holes, and how it bounces off a wall.
+part proofs/sides
+
 import ./maze { Cell, Maze }
 import ./vector { Vector, millimeter }
 
@@ -34,10 +36,20 @@ pub fn center_of(cell: Cell) -> Vector {
 pub fn roll(maze: Maze, ball: Ball) -> Ball {
   claim is_clear(maze, result.position)
   claim is_open_between(maze, ball.position, result.position)
+  claim rolls_by_axes(maze, ball, result)
 
   // In a corner, a marble can meet two walls.
   var next = Ball { ..ball, position: ball.position.plus(ball.velocity) }, bounces = 0
+  spec cell = cell_at(ball.position)
+  spec (x, y) = (eastward(cell, next), southward(cell, next))
   while overlapped_wall(maze, next.position) is some(away) {
+    invariant if is_usual(maze, cell, x.offset, y.offset) {
+      is_usual(maze, cell, eastward(cell, next).offset, southward(cell, next).offset)
+        and cell_at(next.position) == cell
+        and off_sides_x(maze, cell, eastward(cell, next)) == off_sides_x(maze, cell, x)
+        and off_sides_y(maze, cell, southward(cell, next)) == off_sides_y(maze, cell, y)
+    }
+
     if bounces == 2 { panic("a marble can touch at most two walls") }
     next = bounce(next, away)
     bounces += 1
@@ -51,6 +63,24 @@ pub fn roll(maze: Maze, ball: Ball) -> Ball {
 
 // `away` points from the nearest point of a wall to the marble's center.
 fn bounce(ball: Ball, away: Vector) -> Ball {
+  claim if away.y == 0 and 0 < away.x.abs() <= cell_size {
+    result.position.x == ball.position.x - away.x + toward(away.x) * (marble_radius + bounce_margin)
+      and result.velocity.x == turned(ball.velocity.x, away.x)
+      and result.position.y == ball.position.y
+      and result.velocity.y == ball.velocity.y
+  } by {
+    along_one_axis(away.x, ball.velocity.x)
+  }
+
+  claim if away.x == 0 and 0 < away.y.abs() <= cell_size {
+    result.position.y == ball.position.y - away.y + toward(away.y) * (marble_radius + bounce_margin)
+      and result.velocity.y == turned(ball.velocity.y, away.y)
+      and result.position.x == ball.position.x
+      and result.velocity.x == ball.velocity.x
+  } by {
+    along_one_axis(away.y, ball.velocity.y)
+  }
+
   distance = away.length()
   clear = away.scaled(marble_radius + bounce_margin, distance)
   speed_in = max(-ball.velocity.dot(away) / distance, 0)
@@ -63,6 +93,7 @@ fn bounce(ball: Ball, away: Vector) -> Ball {
 // If a marble here would overlap a wall, returns the vector to it from the nearest point of wall.
 fn overlapped_wall(maze: Maze, point: Vector) -> Vector? {
   claim if result is none { is_clear(maze, point) }
+  claim is_side_overlap(maze, point, result)
 
   // A marble is smaller than a cell, so it's within this cell and the three to its south and east.
   Cell { row, column } = cell_at(point.minus(Vector { x: marble_radius, y: marble_radius }))
@@ -75,6 +106,17 @@ fn overlapped_wall(maze: Maze, point: Vector) -> Vector? {
     proof four_cells_are_enough(maze, point, Cell { row, column })
   }
 
+  spec walls = [
+    Cell { row, column },
+    Cell { row, column: column + 1 },
+    Cell { row: row + 1, column },
+    Cell { row: row + 1, column: column + 1 },
+  ]
+
+  proof if walls.first_where(wall => is_overlap_with(maze, point, wall, nearest)) is some(wall) {
+    nearest_is_beside(maze, point, Cell { row, column }, wall, nearest)
+  }
+
   nearest
 }
 
@@ -82,6 +124,15 @@ fn nearer_wall(maze: Maze, point: Vector, cell: Cell, nearest: Vector?) -> Vecto
   claim if result is none {
     nearest is none and misses_wall(maze, point, cell.row, cell.column)
   }
+
+  claim reach(result) <= reach(nearest)
+  claim if maze.tile(cell) == :wall { reach(result) <= squared_gap(point, cell.row, cell.column) }
+  claim result == nearest
+    or (result is some(away)
+      and maze.tile(cell) == :wall
+      and reach(result) < reach(nearest)
+      and away.x == span_gap(point.x, cell.column)
+      and away.y == span_gap(point.y, cell.row))
 
   if maze.tile(cell) != :wall { return nearest }
   away = Vector { x: past_span(point.x, cell.column), y: past_span(point.y, cell.row) }
