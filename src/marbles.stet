@@ -2,6 +2,8 @@
 // forces.stet and geometry.stet do for one marble at a time.
 //
 // The whole nanometers are held in floats, and whole.stet has the arithmetic that keeps them exact.
+part proofs/lanes
+
 import cpu/simd512
 import ./forces
 import ./geometry { Ball, cell_at, cell_size, center_of, marble_radius, max_step }
@@ -17,9 +19,18 @@ const zeros: Row = [0.0; max_marbles]
 const half_cell = F64(cell_size / 2)
 const radius = F64(marble_radius)
 
-// How far a marble can be from its cell's center before it overlaps a wall beside the cell.
-const slack = half_cell - radius
-const no_wall = F64(cell_size)
+const slack = F64(geometry.slack)
+
+// The offset at which a marble touches a wall beside its cell, or one that it can't reach.
+inline fn limit(has_wall: Bool) -> F64 {
+  if has_wall { slack } else { F64(cell_size) }
+}
+
+// A marble may overlap a corner if the square of the distance to it is below this. It has room for
+// that square's rounding.
+inline fn corner_reach(is_wall: Bool) -> F64 {
+  if is_wall { F64(marble_radius * marble_radius + 1) } else { 0.0 }
+}
 
 // The marbles along one axis. An offset is from the center of the marble's cell, and the limits
 // are the offsets at which it touches a wall.
@@ -33,6 +44,10 @@ type Track {
 
 // Two marbles whose cells touch. `signs` has 1 in the first's lane and -1 in the second's.
 type Pair { first: Marble, second: Marble, signs: Row }
+  claim @first < @second
+  claim every k, sign in @signs {
+    sign == if k == @first { 1.0 } else if k == @second { -1.0 } else { 0.0 }
+  }
 
 pub type Marbles {
   pub readonly count: Int,
@@ -41,7 +56,7 @@ pub type Marbles {
   y: Track = Track {},
 
   // The rest only changes when a marble enters another cell. For the cells to the northwest,
-  // northeast, southwest and southeast, `corners` has the radius squared if it's a wall, or else 0.
+  // northeast, southwest and southeast, `corners` has the `corner_reach`.
   cells: [Cell; max_marbles] = [Cell { row: 0, column: 0 }; max_marbles],
   corners: [Row; 4] = [zeros; 4],
   pairs: List<Pair> = [],
@@ -52,9 +67,13 @@ pub type Marbles {
 } where 0 <= count <= max_marbles
 
 pub fn Marbles.new(maze: Maze, balls: [Ball]) -> Marbles {
+  claim result.is_on(maze) and result.are(balls)
+
   var marbles = Marbles { count: balls.size }
   for marble, ball in balls {
-    marbles.is_real[marble] = 1.0
+    invariant marbles.count == balls.size
+    invariant every k in 0..marble { marbles.is_sound(maze, k) and marbles.ball(k) == balls[k] }
+
     marbles.enter(maze, marble, cell_at(ball.position))
     marbles.set_ball(marble, ball)
   }
@@ -64,10 +83,19 @@ pub fn Marbles.new(maze: Maze, balls: [Ball]) -> Marbles {
 }
 
 pub inline fn Marbles.position(self, marble: Marble) -> Vector {
+  claim if @is_whole(marble) { result == @ball(marble).position } by {
+    position_is_whole(self, marble)
+  }
+
   whole.vector(@x.centers[marble] + @x.offsets[marble], @y.centers[marble] + @y.offsets[marble])
 }
 
 pub fn Marbles.balls(self) -> List<Ball> {
+  claim result.size == @count
+  claim every k, ball in result {
+    if @is_whole(k) { ball == @ball(k) }
+  }
+
   List.filled_by(@count, marble => {
     Ball {
       position: @position(marble),
@@ -231,50 +259,106 @@ fn Marbles.move_singly(
 
 // The marble has to have entered the ball's cell.
 inline fn Marbles.set_ball(edit self, marble: Marble, ball: Ball) {
-  @x.offsets[marble] = F64(ball.position.x) - @x.centers[marble]
-  @y.offsets[marble] = F64(ball.position.y) - @y.centers[marble]
-  @x.speeds[marble] = F64(ball.velocity.x)
-  @y.speeds[marble] = F64(ball.velocity.y)
+  require ball.velocity.x.abs() <= max_step, ball.velocity.y.abs() <= max_step
+  proved require 0 <= ball.position.x <= whole.max_coordinate,
+    0 <= ball.position.y <= whole.max_coordinate
+  proved require holds(@x.centers[marble], middle(cell_at(ball.position).column))
+  proved require holds(@y.centers[marble], middle(cell_at(ball.position).row))
+  claim @ball(marble) == ball and @x.is_sound(marble) and @y.is_sound(marble)
+  claim @has_same_lanes(old self, marble) and @has_same_cell(old self, marble)
+  claim identical(@pairs, old @pairs) and @cells == old @cells
+
+  @x.set(marble, ball.position.x, ball.velocity.x)
+  @y.set(marble, ball.position.y, ball.velocity.y)
+}
+
+inline fn Track.set(edit self, marble: Marble, position: Int, speed: Int) {
+  proved require is_whole(@centers[marble]), (position - int(@centers[marble])).abs() <= cell_size
+  proved require position.abs() <= whole.limit, speed.abs() <= max_step
+
+  proof {
+    whole.converts(speed)
+    whole.converts(position)
+    whole.subtracts(F64(position), @centers[marble])
+  }
+
+  @offsets[marble] = F64(position) - @centers[marble]
+  @speeds[marble] = F64(speed)
 }
 
 // Notes what's around a marble's new cell.
 fn Marbles.enter(edit self, maze: Maze, marble: Marble, cell: Cell) {
+  require maze.tile(cell) != :wall
+  claim @cells[marble] == cell and @knows_cell(maze, marble)
+  claim @has_same_lanes(old self, marble)
+
+  (is_wall, is_near_hole) = surroundings(maze, cell)
+  @is_real[marble] = 1.0
+  @cells[marble] = cell
+  @x.enter(marble, center_of(cell).x, is_wall[1][0], is_wall[1][2])
+  @y.enter(marble, center_of(cell).y, is_wall[0][1], is_wall[2][1])
+  @corners[0][marble] = corner_reach(is_exposed(is_wall, 0, 0))
+  @corners[1][marble] = corner_reach(is_exposed(is_wall, 0, 2))
+  @corners[2][marble] = corner_reach(is_exposed(is_wall, 2, 0))
+  @corners[3][marble] = corner_reach(is_exposed(is_wall, 2, 2))
+  proof sets_one_bit(@in_hole_cells, marble, maze.tile(cell) == :hole)
+  @in_hole_cells = with_bit(@in_hole_cells, marble, maze.tile(cell) == :hole)
+  @near_holes = with_bit(@near_holes, marble, is_near_hole)
+}
+
+// Whether each cell is a wall, in a square of nine.
+type Walls = [[Bool; 3]; 3]
+
+// Returns the walls around a cell, and whether any of those nine cells is a hole.
+inline fn surroundings(maze: Maze, cell: Cell) -> (Walls, Bool) {
+  claim every row in 0..3 {
+    every column in 0..3 {
+      result.0[row][column] == has_wall(maze, cell, row - 1, column - 1)
+    }
+  }
+
   var is_wall = [[false; 3]; 3], is_near_hole = false
   for row in 0..3 {
     for column in 0..3 {
-      tile = maze.tile(Cell { row: cell.row + row - 1, column: cell.column + column - 1 })
+      tile = maze.tile(Cell { row: cell.row + (row - 1), column: cell.column + (column - 1) })
       is_wall[row][column] = tile == :wall
       is_near_hole = is_near_hole or tile == :hole
     }
   }
 
-  @cells[marble] = cell
-  @x.enter(marble, center_of(cell).x, is_wall[1][0], is_wall[1][2])
-  @y.enter(marble, center_of(cell).y, is_wall[0][1], is_wall[2][1])
+  (is_wall, is_near_hole)
+}
 
-  // A wall beside the cell is always nearer than the corner behind it.
-  for corner in 0..4 {
-    (row, column) = (2 * (corner / 2), 2 * (corner % 2))
-    is_exposed = is_wall[row][column] and not is_wall[1][column] and not is_wall[row][1]
-    @corners[corner][marble] = if is_exposed { radius * radius } else { 0.0 }
-  }
+// A wall beside the cell is always nearer than the corner behind it.
+inline fn is_exposed(is_wall: Walls, row: Int, column: Int) -> Bool {
+  is_wall[row][column] and not is_wall[1][column] and not is_wall[row][1]
+}
 
-  others = ~(u8(1) << marble)
-  @in_hole_cells = (@in_hole_cells & others) | (u8(maze.tile(cell) == :hole) << marble)
-  @near_holes = (@near_holes & others) | (u8(is_near_hole) << marble)
+inline fn with_bit(bits: u8, marble: Marble, is_set: Bool) -> u8 {
+  (bits & ~(u8(1) << marble)) | (u8(is_set) << marble)
 }
 
 fn Track.enter(edit self, marble: Marble, center: Int, has_low_wall: Bool, has_high_wall: Bool) {
+  proved require 0 <= center <= whole.limit
+
+  proof whole.converts(center)
   @centers[marble] = F64(center)
-  @low_limits[marble] = if has_low_wall { -slack } else { -no_wall }
-  @high_limits[marble] = if has_high_wall { slack } else { no_wall }
+  @low_limits[marble] = -limit(has_low_wall)
+  @high_limits[marble] = limit(has_high_wall)
 }
 
 // A marble is smaller than a cell, so only these can touch.
 fn Marbles.find_pairs(edit self) {
+  claim are_all_pairs(@pairs, @cells, @count)
+  claim identical(self, Marbles { ..old self, pairs: @pairs })
+
   @pairs.clear()
   for second in 1..@count {
+    invariant are_all_pairs(@pairs, @cells, min(second, @count))
+
     for first in 0..second {
+      invariant are_pairs_so_far(@pairs, @cells, first, second)
+
       rows_apart = (@cells[first].row - @cells[second].row).abs()
       columns_apart = (@cells[first].column - @cells[second].column).abs()
       if max(rows_apart, columns_apart) > 1 { continue }
