@@ -2,7 +2,7 @@
 // forces.stet and geometry.stet do for one marble at a time.
 //
 // The whole nanometers are held in floats, and whole.stet has the arithmetic that keeps them exact.
-part proofs/lanes
+part proofs/lanes, proofs/pushes
 
 import cpu/simd512
 import ./forces
@@ -17,7 +17,7 @@ type Marble = Int where 0 <= it < max_marbles
 
 const zeros: Row = [0.0; max_marbles]
 const half_cell = F64(cell_size / 2)
-const radius = F64(marble_radius)
+const diameter = 2 * marble_radius
 
 const slack = F64(geometry.slack)
 
@@ -29,7 +29,7 @@ inline fn limit(has_wall: Bool) -> F64 {
 // A marble may overlap a corner if the square of the distance to it is below this. It has room for
 // that square's rounding.
 inline fn corner_reach(is_wall: Bool) -> F64 {
-  if is_wall { F64(marble_radius * marble_radius + 1) } else { 0.0 }
+  if is_wall { F64(marble_radius * marble_radius) - 0.5 } else { 0.0 }
 }
 
 // The marbles along one axis. An offset is from the center of the marble's cell, and the limits
@@ -124,7 +124,7 @@ pub inline fn Marbles.are_still(self) -> Bool {
 // Moves the marbles by one tick, with the same pull on them all.
 pub simd fn Marbles.roll(edit self, maze: Maze, pull: Vector) {
   simd512.enable()
-  (speed_x, speed_y) = @driven(pull)
+  (speed_x, speed_y) = @driven(maze, pull)
   if is_too_fast(speed_x, speed_y) { panic("drag limits a marble's speed") }
   var step_x = zeros, step_y = zeros
   for k in 0..max_marbles {
@@ -151,15 +151,65 @@ inline fn is_too_fast(speed_x: Row, speed_y: Row) -> Bool {
 }
 
 // Returns the speeds after every force but friction.
-inline fn Marbles.driven(self, pull: Vector) -> (Row, Row) {
-  var speed_x = @x.pulled(F64(pull.x), @is_real), speed_y = @y.pulled(F64(pull.y), @is_real)
-  for pair in @pairs {
+inline fn Marbles.driven(self, _maze: Maze, pull: Vector) -> (Row, Row) {
+  proved require @is_on(_maze), pull.x.abs() <= max_step, pull.y.abs() <= max_step
+  spec balls = @all()
+  claim every k in 0..@count {
+    hold(result.0[k], result.1[k], exact_driven(balls, k, pull), whole.limit)
+  } by {
+    all_pushes_are_listed(self, _maze, balls, k, @count)
+  }
+
+  var speed_x = @x.pulled(pull.x, @is_real), speed_y = @y.pulled(pull.y, @is_real)
+  prove every k in 0..@count {
+    hold(speed_x[k], speed_y[k], exact_pulled(balls[k], pull), 3 * max_step)
+      and listed_pushes(balls, @pairs[..0], k, @count) == Motion { x: 0, y: 0 }
+  } by {
+    prove @is_sound(_maze, k)
+    no_pairs_no_pushes(balls, @pairs[..0], k, @count)
+  }
+
+  for at, pair in @pairs {
+    invariant every k in 0..@count {
+      hold(
+        speed_x[k],
+        speed_y[k],
+        exact_pulled(balls[k], pull).plus(listed_pushes(balls, @pairs[..at], k, @count)),
+        (at + 2) * whole.max_speed,
+      )
+    }
+
+    spec push = exact_push(balls[pair.first], balls[pair.second])
+    prove every k in 0..@count {
+      listed_pushes(balls, @pairs[..at + 1], k, @count)
+        == listed_pushes(balls, @pairs[..at], k, @count)
+          .plus(Motion { x: share(pair, k, push.x), y: share(pair, k, push.y) })
+    } by {
+      one_more_pair(balls, @pairs, at, k, @count)
+    }
+
+    prove @is_sound(_maze, pair.first) and @is_sound(_maze, pair.second)
     (push_x, push_y) = @push(pair) else continue
-    for k in 0..max_marbles { speed_x[k] += pair.signs[k] * push_x }
-    for k in 0..max_marbles { speed_y[k] += pair.signs[k] * push_y }
+    speed_x = pair.pushed(speed_x, push_x)
+    speed_y = pair.pushed(speed_y, push_y)
   }
 
   (speed_x, speed_y)
+}
+
+inline fn Pair.pushed(self, speeds: Row, push: F64) -> Row {
+  proved require is_within(push, whole.max_speed)
+  claim every k, speed in speeds {
+    if is_within(speed, whole.limit - whole.max_speed) {
+      holds(result[k], int(speed) + share(self, k, int(push)))
+    }
+  } by {
+    whole.adds_signed(speed, @signs[k], push)
+  }
+
+  var pushed = zeros
+  for k in 0..max_marbles { pushed[k] = speeds[k] + @signs[k] * push }
+  pushed
 }
 
 inline fn after_friction(x: F64, y: F64) -> (F64, F64) {
@@ -170,33 +220,123 @@ inline fn after_friction(x: F64, y: F64) -> (F64, F64) {
 }
 
 // Returns the speeds after the board's pull and the dimples'.
-inline fn Track.pulled(self, pull: F64, is_real: Row) -> Row {
-  bottom = F64(forces.dimple_bottom_radius)
+inline fn Track.pulled(self, pull: Int, is_real: Row) -> Row {
+  proved require pull.abs() <= max_step
+  claim every k in 0..max_marbles {
+    if @is_sound(k) and is_real[k] == 1.0 {
+      holds(result[k], int(@speeds[k]) + pull - forces.exact_dimple(int(@offsets[k])))
+    }
+  } by {
+    whole.converts(pull)
+    whole.adds_signed(@speeds[k], is_real[k], F64(pull))
+    whole.subtracts(@speeds[k] + is_real[k] * F64(pull), dimple(@offsets[k]))
+  }
+
   var speeds = zeros
   for k in 0..max_marbles {
-    capped = if @offsets[k] < bottom { @offsets[k] } else { bottom }
-    outward = if capped > -bottom { capped } else { -bottom }
-    dimple = whole.fraction(outward, forces.dimple_pull, forces.dimple_bottom_radius)
-    speeds[k] = @speeds[k] + pull * is_real[k] - dimple
+    speeds[k] = @speeds[k] + is_real[k] * F64(pull) - dimple(@offsets[k])
   }
 
   speeds
 }
 
+inline fn dimple(offset: F64) -> F64 {
+  claim if is_whole(offset) { holds(result, forces.exact_dimple(int(offset))) }
+
+  (low, high) = (F64(-forces.dimple_bottom_radius), F64(forces.dimple_bottom_radius))
+  capped = if offset < high { offset } else { high }
+  outward = if capped > low { capped } else { low }
+  proof if is_whole(offset) {
+    whole.converts(forces.dimple_bottom_radius)
+    whole.converts(-forces.dimple_bottom_radius)
+    whole.compares(offset, high)
+    whole.compares(low, capped)
+  }
+
+  whole.fraction(outward, forces.dimple_pull, forces.dimple_bottom_radius)
+}
+
 // Returns the push on the first marble, which is the opposite of that on the second.
 inline fn Marbles.push(self, pair: Pair) -> (F64, F64)? {
-  (first, second, diameter) = (pair.first, pair.second, 2.0 * radius)
-  away_x = (@x.centers[first] - @x.centers[second]) + (@x.offsets[first] - @x.offsets[second])
-  away_y = (@y.centers[first] - @y.centers[second]) + (@y.offsets[first] - @y.offsets[second])
-  if away_x * away_x + away_y * away_y > diameter * diameter - 0.5 { return none }
-  distance = whole.length(away_x, away_y)
+  spec one = @ball(pair.first)
+  spec other = @ball(pair.second)
+  proved require @is_whole(pair.first), @is_whole(pair.second)
+  proved require (one.position.x - other.position.x).abs() <= 2 * cell_size
+  proved require (one.position.y - other.position.y).abs() <= 2 * cell_size
+  claim is_push(result, exact_push(one, other))
+
+  (away_x, speed_x) = @x.between(pair.first, pair.second)
+  (away_y, speed_y) = @y.between(pair.first, pair.second)
+  contact(away_x, away_y, speed_x, speed_y)
+}
+
+// Returns the way to the first marble from the second, and how fast the second is catching up.
+inline fn Track.between(self, first: Marble, second: Marble) -> (F64, F64) {
+  proved require @is_whole(first), @is_whole(second)
+  claim holds(result.0, @position(first) - @position(second))
+  claim holds(result.1, int(@speeds[second]) - int(@speeds[first]))
+
+  (cells, offsets) = (@centers[first] - @centers[second], @offsets[first] - @offsets[second])
+  proof {
+    whole.subtracts(@centers[first], @centers[second])
+    whole.subtracts(@offsets[first], @offsets[second])
+    whole.adds(cells, offsets)
+    whole.subtracts(@speeds[second], @speeds[first])
+  }
+
+  (cells + offsets, @speeds[second] - @speeds[first])
+}
+
+inline fn contact(x: F64, y: F64, speed_x: F64, speed_y: F64) -> (F64, F64)? {
+  proved require is_within(x, 2 * cell_size), is_within(y, 2 * cell_size)
+  proved require is_within(speed_x, whole.max_speed), is_within(speed_y, whole.max_speed)
+  claim is_push(result, exact_contact(int(x), int(y), int(speed_x), int(speed_y)))
+
+  proof {
+    unfold exact_contact(int(x), int(y), int(speed_x), int(speed_y))
+    whole.squares_compare(x, y, diameter * diameter)
+  }
+
+  if x * x + y * y >= F64(diameter * diameter) - 0.5 { return none }
+  distance = whole.length(x, y)
+  proof {
+    whole.length_bounds(int(x), int(y))
+    whole.equals(distance, 0)
+  }
+
   if distance == 0.0 { panic("two marbles can't be at one point") }
-  (speed_x, speed_y) = (@x.speeds[second] - @x.speeds[first], @y.speeds[second] - @y.speeds[first])
-  closing_speed = whole.projection(speed_x, speed_y, away_x, away_y, distance)
-  strength = whole.fraction(diameter - distance, 1, forces.contact_give)
-    + whole.fraction(closing_speed, 1, forces.contact_damping)
-  force = if strength < 0.0 { 0.0 } else { strength }
-  (whole.scaled(away_x, force, distance), whole.scaled(away_y, force, distance))
+  proof whole.projection_bounds(int(speed_x), int(speed_y), int(x), int(y), int(distance))
+  force = contact_force(distance, whole.projection(speed_x, speed_y, x, y, distance))
+  proof {
+    whole.scaling_shrinks(int(x), int(force), int(distance))
+    whole.scaling_shrinks(int(y), int(force), int(distance))
+  }
+
+  (whole.scaled(x, force, distance), whole.scaled(y, force, distance))
+}
+
+inline fn contact_force(distance: F64, closing_speed: F64) -> F64 {
+  proved require is_within(distance, diameter), is_within(closing_speed, 2 * whole.max_speed)
+  claim holds(
+    result,
+    max(
+      (diameter - int(distance)) / forces.contact_give
+        + int(closing_speed) / forces.contact_damping,
+      0,
+    ),
+  )
+
+  spring = whole.fraction(F64(diameter) - distance, 1, forces.contact_give)
+  damping = whole.fraction(closing_speed, 1, forces.contact_damping)
+  proof {
+    whole.converts(0)
+    whole.converts(diameter)
+    whole.subtracts(F64(diameter), distance)
+    whole.adds(spring, damping)
+    whole.compares(spring + damping, 0.0)
+  }
+
+  if spring + damping < 0.0 { 0.0 } else { spring + damping }
 }
 
 // Returns a bit for each marble that would reach its cell's edge, or hit the corner of a wall and

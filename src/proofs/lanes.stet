@@ -11,12 +11,15 @@ pub spec fn Marbles.is_on(self, maze: Maze) -> Bool {
 
 pub spec fn Marbles.ball(self, k: Marble) -> Ball {
   Ball {
-    position: Vector {
-      x: int(@x.centers[k]) + int(@x.offsets[k]),
-      y: int(@y.centers[k]) + int(@y.offsets[k]),
-    },
+    position: Vector { x: @x.position(k), y: @y.position(k) },
     velocity: Vector { x: int(@x.speeds[k]), y: int(@y.speeds[k]) },
   }
+}
+
+pub spec fn Marbles.all(self) -> [Ball] {
+  claim @are(result)
+
+  range_list(0, @count).map(k => @ball(k))
 }
 
 pub spec fn Marbles.are(self, balls: [Ball]) -> Bool {
@@ -126,12 +129,13 @@ spec fn are_pairs_so_far(
     }
 }
 
-pub spec fn Marbles.is_whole(self, k: Marble) -> Bool {
-  @x.is_sound(k)
-    and is_within(@x.centers[k], whole.max_coordinate - cell_size)
-    and @y.is_sound(k)
-    and is_within(@y.centers[k], whole.max_coordinate - cell_size)
+pub spec fn Marbles.is_whole(self, k: Marble) -> Bool { @x.is_whole(k) and @y.is_whole(k) }
+
+spec fn Track.is_whole(self, k: Marble) -> Bool {
+  @is_sound(k) and is_within(@centers[k], whole.max_coordinate - cell_size)
 }
+
+spec fn Track.position(self, k: Marble) -> Int { int(@centers[k]) + int(@offsets[k]) }
 
 proof fn position_is_whole(marbles: Marbles, k: Marble) {
   require marbles.is_whole(k)

@@ -55,6 +55,32 @@ pub proof fn subtracts(a: F64, b: F64) {
   equals(a - b, int(a) - int(b))
 }
 
+pub proof fn adds_signed(a: F64, sign: F64, b: F64) {
+  require is_whole(a), is_whole(b), int(a).abs() + int(b).abs() <= limit
+  require sign == 1.0 or sign == -1.0 or sign == 0.0
+  claim holds(
+    a + sign * b,
+    int(a) + if sign == 1.0 { int(b) } else if sign == -1.0 { -int(b) } else { 0 },
+  )
+
+  converts_back(b)
+  negates(b)
+  converts_back(-b)
+  signs_are_exact(sign, b)
+  equals(sign * b, if sign == 1.0 { int(b) } else if sign == -1.0 { -int(b) } else { 0 })
+  adds(a, sign * b)
+}
+
+proof fn signs_are_exact(sign: F64, value: F64) {
+  require value.abs() <= 3e12
+  claim if sign == 1.0 { sign * value == value }
+  claim if sign == 0.0 { sign * value == 0.0 }
+  claim if sign == -1.0 { sign * value == -value } by {
+    prove identical(sign, -1.0)
+    prove -1.0 * value == -value
+  }
+}
+
 pub proof fn negates(a: F64) {
   require is_whole(a)
   claim holds(-a, -int(a)), holds(a.abs(), int(a).abs())
@@ -115,8 +141,45 @@ type Length = Int where -max_length <= it <= max_length
 type Speed = Int where -max_speed <= it <= max_speed
 type Product = Int where -max_length * max_length <= it <= max_length * max_length
 
+pub proof fn squares_compare(x: F64, y: F64, square: Product) {
+  require is_within(x, 3 * max_length), is_within(y, 3 * max_length)
+  claim (x * x + y * y >= F64(square) - 0.5) == (int(x) * int(x) + int(y) * int(y) >= square)
+
+  if int(x) * int(x) + int(y) * int(y) <= max_length * max_length {
+    squares_are_near(x, y)
+    near_compares(x * x + y * y, int(x) * int(x) + int(y) * int(y), square)
+  } else {
+    converts_back(x)
+    converts_back(y)
+    large_squares(x, int(x), y, int(y))
+  }
+}
+
+proof fn near_compares(value: F64, n: Product, other: Product) {
+  require (value - F64(n)).abs() <= 0.3
+  claim (value >= F64(other) - 0.5) == (n >= other)
+}
+
+proof fn large_squares(x: F64, m: Int, y: F64, n: Int) {
+  require m.abs() <= 3 * max_length, n.abs() <= 3 * max_length
+  require x == F64(m), y == F64(n), m * m + n * n > max_length * max_length
+  claim x * x + y * y >= F64(max_length * max_length) + 0.5
+
+  square_is_near(x, m)
+  square_is_near(y, n)
+  sum_is_large(x * x, m * m, y * y, n * n)
+}
+
+proof fn sum_is_large(a: F64, m: Int, b: F64, n: Int) {
+  require 0 <= m <= 9 * max_length * max_length, 0 <= n <= 9 * max_length * max_length
+  require m + n > max_length * max_length
+  require (a - F64(m)).abs() <= 2.01 * epsilon * F64(m) + 0.001
+  require (b - F64(n)).abs() <= 2.01 * epsilon * F64(n) + 0.001
+  claim a + b >= F64(max_length * max_length) + 0.5
+}
+
 // A sum of two squares is near enough to tell which whole number it stands for.
-pub proof fn squares_are_near(x: F64, y: F64) {
+proof fn squares_are_near(x: F64, y: F64) {
   require is_within(x, max_length), is_within(y, max_length)
   require int(x) * int(x) + int(y) * int(y) <= max_length * max_length
   claim (x * x + y * y - F64(int(x) * int(x) + int(y) * int(y))).abs() <= 0.3
@@ -137,8 +200,8 @@ proof fn squares_of_numbers(x: F64, m: Length, y: F64, n: Length) {
 
 const epsilon = F64.epsilon()
 
-proof fn square_is_near(x: F64, m: Length) {
-  require x == F64(m)
+proof fn square_is_near(x: F64, m: Int) {
+  require m.abs() <= 3 * max_length, x == F64(m)
   claim (x * x - F64(m * m)).abs() <= 2.01 * epsilon * F64(m * m) + 0.001
 }
 
