@@ -15,6 +15,7 @@ pub type Board {
   pub readonly angle: Angle,
   pub readonly marbles: Marbles,
 }
+  claim @marbles.is_on(@maze)
 
 // The board starts level, with each marble still in the middle of its cell.
 pub fn Board.new(maze: Maze, motor_speed: MotorSpeed) -> Board {
@@ -24,11 +25,23 @@ pub fn Board.new(maze: Maze, motor_speed: MotorSpeed) -> Board {
 
 pub fn Board.balls(self) -> List<Ball> { @marbles.balls() }
 
-// Lets a millisecond pass, with the motors turning toward the target. The tests check that the
-// marbles move as `rolled` says.
+// Lets a millisecond pass, with the motors turning toward the target.
 pub fn Board.tick(edit self, target: Angle) {
+  spec before = (old self).balls()
   claim identical(self, (old self).after_tick(target))
+  claim @maze == old @maze and @motor_speed == old @motor_speed
   claim @angle == (old @angle).turned_toward(target, @motor_speed)
+  claim @balls().size == before.size
+
+  // Every marble feels the board's one angle, and moves just as it does in the plain version.
+  claim every i, ball in @balls() {
+    if moved(@maze, forces.gravity(@angle), before[i], before) returns plain { ball == plain }
+  }
+
+  // No marble ends up in a wall, or passes through one on its way.
+  claim every i, ball in @balls() {
+    is_clear(@maze, ball.position) and is_open_between(@maze, before[i].position, ball.position)
+  }
 
   @angle = @angle.turned_toward(target, @motor_speed)
   @marbles.roll(@maze, forces.gravity(@angle))

@@ -22,6 +22,8 @@ pub const contact_give = 8
 pub const contact_damping = 6
 
 pub fn gravity(angle: Angle) -> Vector {
+  claim result.x.abs() <= rolling_gravity and result.y.abs() <= rolling_gravity
+
   Vector { x: pull_down(angle.east), y: pull_down(angle.south) }
 }
 

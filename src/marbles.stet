@@ -2,7 +2,7 @@
 // forces.stet and geometry.stet do for one marble at a time.
 //
 // The whole nanometers are held in floats, and whole.stet has the arithmetic that keeps them exact.
-part proofs/lanes, proofs/pushes
+part proofs/lanes, proofs/pushes, proofs/moves
 
 import cpu/simd512
 import ./forces
@@ -92,6 +92,10 @@ pub inline fn Marbles.position(self, marble: Marble) -> Vector {
 
 pub fn Marbles.balls(self) -> List<Ball> {
   claim result.size == @count
+  claim every maze: Maze {
+    if @is_on(maze) { result == @all() }
+  }
+
   claim every k, ball in result {
     if @is_whole(k) { ball == @ball(k) }
   }
@@ -123,31 +127,69 @@ pub inline fn Marbles.are_still(self) -> Bool {
 
 // Moves the marbles by one tick, with the same pull on them all.
 pub simd fn Marbles.roll(edit self, maze: Maze, pull: Vector) {
-  simd512.enable()
-  (speed_x, speed_y) = @driven(maze, pull)
-  if is_too_fast(speed_x, speed_y) { panic("drag limits a marble's speed") }
-  var step_x = zeros, step_y = zeros
-  for k in 0..max_marbles {
-    (step_x[k], step_y[k]) = after_friction(speed_x[k], speed_y[k])
+  proved require @is_on(maze), pull.x.abs() <= max_step, pull.y.abs() <= max_step
+  spec before = (old self).all()
+  claim @is_on(maze) and @count == old @count
+
+  // Each marble moves just as the plain code would move it.
+  claim every k, ball in before {
+    if forces.next_velocity(ball, pull, before) returns velocity {
+      if geometry.roll(maze, Ball { ..ball, velocity }) returns plain { @ball(k) == plain }
+    }
   }
 
-  unusual = @unusual_moves(step_x, step_y)
-  (before_x, before_y) = (@x.offsets, @y.offsets)
-  @x.advance(step_x)
-  @y.advance(step_y)
-  if unusual != 0 {
-    @move_singly(maze, unusual, before_x, before_y, step_x, step_y)
+  claim every k, ball in before {
+    is_clear(maze, @ball(k).position) and is_open_between(maze, ball.position, @ball(k).position)
+  }
+
+  simd512.enable()
+  (speed_x, speed_y) = @next_speeds(maze, pull)
+  spec start = self
+  @move(maze, speed_x, speed_y)
+  prove every k, ball in before {
+    is_clear(maze, @ball(k).position)
+      and is_open_between(maze, ball.position, @ball(k).position)
+      and if geometry.roll(maze, start.ball_at_speed(k, speed_x[k], speed_y[k])) returns plain {
+        @ball(k) == plain
+      }
+  } by {
+    unfold is_rolled(maze, start.ball_at_speed(k, speed_x[k], speed_y[k]), @ball(k))
   }
 }
 
+inline fn Marbles.next_speeds(self, maze: Maze, pull: Vector) -> (Row, Row) {
+  proved require @is_on(maze), pull.x.abs() <= max_step, pull.y.abs() <= max_step
+  claim every k, ball in @all() {
+    hold(result.0[k], result.1[k], forces.exact_velocity(ball, pull, @all()), max_step)
+  }
+
+  (speed_x, speed_y) = @driven(maze, pull)
+  if is_too_fast(speed_x, speed_y) { panic("drag limits a marble's speed") }
+  var slowed_x = zeros, slowed_y = zeros
+  for k in 0..max_marbles {
+    (slowed_x[k], slowed_y[k]) = after_friction(speed_x[k], speed_y[k])
+  }
+
+  (slowed_x, slowed_y)
+}
+
 inline fn is_too_fast(speed_x: Row, speed_y: Row) -> Bool {
+  claim result or every k in 0..max_marbles { is_slow(speed_x[k]) and is_slow(speed_y[k]) }
+
   var fast: u32 = 0
   for k in 0..max_marbles {
-    is_slow = (speed_x[k].abs() <= F64(max_step)) & (speed_y[k].abs() <= F64(max_step))
-    fast |= if is_slow { 0 } else { u32(1) << k }
+    fast |= if is_slow(speed_x[k]) & is_slow(speed_y[k]) { 0 } else { u32(1) << k }
   }
 
   fast != 0
+}
+
+inline fn is_slow(speed: F64) -> Bool {
+  claim if result and is_whole(speed) { is_within(speed, max_step) } by {
+    whole.converts_back(speed)
+  }
+
+  speed.abs() <= F64(max_step)
 }
 
 // Returns the speeds after every force but friction.
@@ -213,8 +255,24 @@ inline fn Pair.pushed(self, speeds: Row, push: F64) -> Row {
 }
 
 inline fn after_friction(x: F64, y: F64) -> (F64, F64) {
+  claim if is_within(x, max_step) and is_within(y, max_step) {
+    hold(result.0, result.1, forces.exact_friction(Motion { x: int(x), y: int(y) }), max_step)
+  }
+
   speed = whole.length(x, y)
-  remaining = speed - F64(forces.rolling_resistance) - whole.fraction(speed, 1, forces.drag)
+  drag = whole.fraction(speed, 1, forces.drag)
+  remaining = speed - F64(forces.rolling_resistance) - drag
+  proof if is_within(x, max_step) and is_within(y, max_step) {
+    friction_is_bounded(int(x), int(y))
+    whole.length_bounds(int(x), int(y))
+    whole.converts(0)
+    whole.converts(forces.rolling_resistance)
+    whole.subtracts(speed, F64(forces.rolling_resistance))
+    whole.subtracts(speed - F64(forces.rolling_resistance), drag)
+    whole.compares(remaining, 0.0)
+    unfold forces.exact_friction(Motion { x: int(x), y: int(y) })
+  }
+
   (slowed_x, slowed_y) = (whole.scaled(x, remaining, speed), whole.scaled(y, remaining, speed))
   (if remaining <= 0.0 { 0.0 } else { slowed_x }, if remaining <= 0.0 { 0.0 } else { slowed_y })
 }
@@ -339,34 +397,123 @@ inline fn contact_force(distance: F64, closing_speed: F64) -> F64 {
   if spring + damping < 0.0 { 0.0 } else { spring + damping }
 }
 
+// Moves each marble at its new speed, and bounces it off any wall that's in the way.
+inline fn Marbles.move(edit self, maze: Maze, speed_x: Row, speed_y: Row) {
+  proved require @is_on(maze)
+  proved require every k in 0..@count {
+    is_within(speed_x[k], max_step) and is_within(speed_y[k], max_step)
+  }
+
+  claim @is_on(maze) and @count == old @count
+  claim every k in 0..@count {
+    is_rolled(maze, (old self).ball_at_speed(k, speed_x[k], speed_y[k]), @ball(k))
+  }
+
+  unusual = @unusual_moves(maze, speed_x, speed_y)
+  (before_x, before_y) = (@x.offsets, @y.offsets)
+  @x.advance(speed_x)
+  @y.advance(speed_y)
+  prove every k in 0..@count { @has_same_cell(old self, k) and @knows_cell(maze, k) }
+  prove every k in 0..@count {
+    if not has_bit(unusual, k) {
+      @is_sound(maze, k)
+        and is_rolled(maze, (old self).ball_at_speed(k, speed_x[k], speed_y[k]), @ball(k))
+    }
+  } by {
+    prove (old self).is_sound(maze, k)
+    usual_move_is_plain(maze, old self, self, k, speed_x[k], speed_y[k])
+  }
+
+  if unusual != 0 {
+    @move_singly(maze, unusual, before_x, before_y, speed_x, speed_y)
+  }
+}
+
 // Returns a bit for each marble that would reach its cell's edge, or hit the corner of a wall and
 // not a side.
-inline fn Marbles.unusual_moves(self, speed_x: Row, speed_y: Row) -> u32 {
+inline fn Marbles.unusual_moves(self, _maze: Maze, speed_x: Row, speed_y: Row) -> u32 {
+  proved require @is_on(_maze)
+  proved require every k in 0..@count {
+    is_within(speed_x[k], max_step) and is_within(speed_y[k], max_step)
+  }
+
+  claim every k in 0..@count {
+    has_bit(result, k) or @is_usual_move(_maze, k, speed_x[k], speed_y[k])
+  } by {
+    prove @is_sound(_maze, k)
+    whole.adds(@x.offsets[k], speed_x[k])
+    whole.adds(@y.offsets[k], speed_y[k])
+    stays_usual(self, _maze, k, @x.offsets[k] + speed_x[k], @y.offsets[k] + speed_y[k])
+  }
+
   var unusual: u32 = 0
   for k in 0..max_marbles {
-    (x, y) = (@x.offsets[k] + speed_x[k], @y.offsets[k] + speed_y[k])
-    (edge_x, edge_y) = (half_cell - x.abs(), half_cell - y.abs())
-    north_corner = if x < 0.0 { @corners[0][k] } else { @corners[1][k] }
-    south_corner = if x < 0.0 { @corners[2][k] } else { @corners[3][k] }
-    corner = if y < 0.0 { north_corner } else { south_corner }
-    is_usual = (edge_x > 0.0) & (edge_y > 0.0) & (edge_x * edge_x + edge_y * edge_y >= corner)
-    unusual |= if is_usual { 0 } else { u32(1) << k }
+    invariant every j in 0..k {
+      has_bit(unusual, j)
+        or @is_usual_place(j, @x.offsets[j] + speed_x[j], @y.offsets[j] + speed_y[j])
+    }
+
+    is_usual_place = @is_usual_place(k, @x.offsets[k] + speed_x[k], @y.offsets[k] + speed_y[k])
+    unusual |= if is_usual_place { 0 } else { u32(1) << k }
   }
 
   unusual
 }
 
+inline fn Marbles.is_usual_place(self, k: Marble, x: F64, y: F64) -> Bool {
+  (edge_x, edge_y) = (half_cell - x.abs(), half_cell - y.abs())
+  north_corner = if x < 0.0 { @corners[0][k] } else { @corners[1][k] }
+  south_corner = if x < 0.0 { @corners[2][k] } else { @corners[3][k] }
+  corner = if y < 0.0 { north_corner } else { south_corner }
+  (edge_x > 0.0) & (edge_y > 0.0) & (edge_x * edge_x + edge_y * edge_y >= corner)
+}
+
 // Moves each marble at its speed, and bounces it off the side of a wall.
 inline fn Track.advance(edit self, speeds: Row) {
-  rest = slack - F64(geometry.bounce_margin)
-  for k in 0..max_marbles {
-    offset = @offsets[k] + speeds[k]
-    (is_low, is_high) = (offset < @low_limits[k], offset > @high_limits[k])
-    bounced = speeds[k] - whole.fraction(speeds[k], 100 + geometry.bounce_percent, 100)
-    is_turned = (is_low & (speeds[k] < 0.0)) | (is_high & (speeds[k] > 0.0))
-    @speeds[k] = if is_turned { bounced } else { speeds[k] }
-    @offsets[k] = if is_low { -rest } else if is_high { rest } else { offset }
+  claim every k in 0..max_marbles {
+    if (old self).can_advance(k, speeds[k]) { @has_advanced(old self, k, speeds[k]) }
   }
+
+  claim identical(self, Track { ..old self, offsets: @offsets, speeds: @speeds })
+
+  for k in 0..max_marbles {
+    (@offsets[k], @speeds[k]) = advanced(@offsets[k], speeds[k], @low_limits[k], @high_limits[k])
+  }
+}
+
+// Returns the next offset and speed.
+inline fn advanced(before: F64, speed: F64, low: F64, high: F64) -> (F64, F64) {
+  spec is_valid =
+    is_within(before, cell_size / 2) and is_within(speed, max_step) and are_limits(low, high)
+  spec line = Line { offset: int(before) + int(speed), speed: int(speed) }.off_walls(
+    low == -slack,
+    high == slack,
+  )
+  claim if is_valid {
+    holds(result.0, line.offset) and holds(result.1, line.speed) and is_within(result.1, max_step)
+  }
+
+  rest = F64(geometry.slack - geometry.bounce_margin)
+  offset = before + speed
+  (is_low, is_high) = (offset < low, offset > high)
+  lost = whole.fraction(speed, 100 + geometry.bounce_percent, 100)
+  is_turned = (is_low & (speed < 0.0)) | (is_high & (speed > 0.0))
+  proof if is_valid {
+    whole.adds(before, speed)
+    whole.subtracts(speed, lost)
+    whole.converts(geometry.slack - geometry.bounce_margin)
+    whole.negates(rest)
+    whole.converts_back(offset)
+    whole.converts_back(speed)
+    prove is_low == (low == -slack and int(offset) < -geometry.slack)
+    prove is_high == (high == slack and int(offset) > geometry.slack)
+    prove (speed < 0.0) == (int(speed) < 0) and (speed > 0.0) == (int(speed) > 0)
+  }
+
+  (
+    if is_low { -rest } else if is_high { rest } else { offset },
+    if is_turned { speed - lost } else { speed },
+  )
 }
 
 // Moves some marbles again, from their offsets before the tick.
@@ -379,22 +526,74 @@ fn Marbles.move_singly(
   speed_x: Row,
   speed_y: Row,
 ) {
-  var left = which
-  while left != 0 {
-    marble = left.trailing_zeros()
-    left &= left - 1
-    position =
-      whole.vector(@x.centers[marble] + before_x[marble], @y.centers[marble] + before_y[marble])
-    velocity = whole.vector(speed_x[marble], speed_y[marble])
-    ball = geometry.roll(maze, Ball { position, velocity })
-    cell = cell_at(ball.position)
-    if cell != @cells[marble] {
-      @enter(maze, marble, cell)
-      @find_pairs()
+  proved require are_all_pairs(@pairs, @cells, @count)
+  proved require every k in 0..@count {
+    @knows_cell(maze, k)
+      and is_within(before_x[k], cell_size)
+      and is_within(before_y[k], cell_size)
+      and is_whole(speed_x[k])
+      and is_whole(speed_y[k])
+      and (has_bit(which, k) or @is_sound(maze, k))
+  }
+
+  claim @is_on(maze) and @count == old @count
+  claim every k in 0..@count {
+    if has_bit(which, k) {
+      is_rolled(
+        maze,
+        (old self).ball_of(k, before_x[k], before_y[k], speed_x[k], speed_y[k]),
+        @ball(k),
+      )
+    } else {
+      @ball(k) == (old self).ball(k)
+    }
+  }
+
+  for marble in 0..@count {
+    invariant @count == old @count and are_all_pairs(@pairs, @cells, @count)
+    invariant every k in 0..@count {
+      if k < marble and has_bit(which, k) {
+        @is_sound(maze, k)
+          and is_rolled(
+            maze,
+            (old self).ball_of(k, before_x[k], before_y[k], speed_x[k], speed_y[k]),
+            @ball(k),
+          )
+      } else {
+        @has_same_cell(old self, k) and @has_same_motion(old self, k)
+      }
     }
 
-    @set_ball(marble, ball)
+    if (which >> marble) & 1 == 0 { continue }
+    proof {
+      prove @knows_cell(maze, marble)
+      whole.adds(@x.centers[marble], before_x[marble])
+      whole.adds(@y.centers[marble], before_y[marble])
+    }
+
+    position =
+      whole.vector(@x.centers[marble] + before_x[marble], @y.centers[marble] + before_y[marble])
+    @move_one(maze, marble, Ball {
+      position,
+      velocity: whole.vector(speed_x[marble], speed_y[marble]),
+    })
   }
+}
+
+inline fn Marbles.move_one(edit self, maze: Maze, marble: Marble, from: Ball) {
+  proved require @knows_cell(maze, marble), are_all_pairs(@pairs, @cells, @count)
+  claim @is_sound(maze, marble) and is_rolled(maze, from, @ball(marble))
+  claim @has_same_lanes(old self, marble) and are_all_pairs(@pairs, @cells, @count)
+
+  ball = geometry.roll(maze, from)
+  proof unfold is_rolled(maze, from, ball)
+  cell = cell_at(ball.position)
+  if cell != @cells[marble] {
+    @enter(maze, marble, cell)
+    @find_pairs()
+  }
+
+  @set_ball(marble, ball)
 }
 
 // The marble has to have entered the ball's cell.
