@@ -1,6 +1,6 @@
 // The simulated board: its angle and its marbles, a tick at a time.
 import ./forces
-import ./geometry { Ball, cell_at, center_of, is_clear, is_open_between }
+import ./geometry { Ball, cell_at, center_of, is_clear, is_open_between, is_over_hole }
 import ./marbles { Marbles }
 import ./maze { Cell, Maze }
 import ./motors { Angle, MotorSpeed, level }
@@ -23,7 +23,11 @@ pub fn Board.new(maze: Maze, motor_speed: MotorSpeed) -> Board {
   Board { maze, motor_speed, angle: level, marbles: Marbles.new(maze, balls) }
 }
 
-pub fn Board.balls(self) -> List<Ball> { @marbles.balls() }
+pub fn Board.balls(self) -> List<Ball> {
+  claim result == @marbles.all()
+
+  @marbles.balls()
+}
 
 // Lets a millisecond pass, with the motors turning toward the target.
 pub fn Board.tick(edit self, target: Angle) {
@@ -70,12 +74,23 @@ fn moved(maze: Maze, pull: Vector, ball: Ball, balls: [Ball]) -> Ball {
 
 // Returns the first marble that's falling into a hole. A run has to ask after every tick.
 pub fn Board.fall(self) -> Fall? {
-  if @marbles.in_hole_cells == 0 { return none }
+  claim (result is none) == @is_safe()
+
+  if @marbles.in_hole_cells == 0 {
+    proof marbles.none_is_over_a_hole(@marbles, @maze)
+    return none
+  }
+
   for marble, ball in @balls() {
     if geometry.hole_under(@maze, ball.position) is some(hole) { return Fall { marble, hole } }
   }
 
   none
+}
+
+// No marble is over a hole.
+pub spec fn Board.is_safe(self) -> Bool {
+  every ball in @marbles.all() { not is_over_hole(@maze, ball.position) }
 }
 
 pub fn Board.cells(self) -> List<Cell> { @balls().map(ball => cell_at(ball.position)) }

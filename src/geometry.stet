@@ -256,7 +256,7 @@ proof fn four_cells_are_enough(maze: Maze, center: Vector, first: Cell) {
   }
 }
 
-proof fn only_own_hole_is_near(point: Vector) {
+pub proof fn only_own_hole_is_near(point: Vector) {
   claim every hole: Cell {
     if is_inside_rim(point, hole) { is_in_cell(point, hole) }
   } by {

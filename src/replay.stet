@@ -153,5 +153,5 @@ spec fn loses_none(start: Board, commands: [Command]) -> Bool {
 }
 
 spec fn stays_safe(start: Board, target: Angle, ticks: Int) -> Bool {
-  every tick in 1..=ticks { held(start, target, tick).fall() is none }
+  every tick in 1..=ticks { held(start, target, tick).is_safe() }
 }

@@ -152,3 +152,11 @@ proof fn sets_one_bit(bits: u8, marble: Marble, is_set: Bool) {
       == if k == marble { is_set } else { has_bit(bits, k) }
   }
 }
+
+pub proof fn none_is_over_a_hole(marbles: Marbles, maze: Maze) {
+  require marbles.is_on(maze), marbles.in_hole_cells == 0
+  claim every k, ball in marbles.all() { not geometry.is_over_hole(maze, ball.position) } by {
+    prove marbles.is_sound(maze, k)
+    geometry.only_own_hole_is_near(ball.position)
+  }
+}
