@@ -1,6 +1,6 @@
 // The simulated board: its angle and its marbles, a tick at a time.
 import ./forces
-import ./geometry { Ball, cell_at, center_of, is_clear, is_open_between, is_over_hole }
+import ./geometry { Ball, cell_at, center_of, is_clear, is_open_between, is_over_hole, middle }
 import ./marbles { Marbles }
 import ./maze { Cell, Maze }
 import ./motors { Angle, MotorSpeed, level }
@@ -19,6 +19,15 @@ pub type Board {
 
 // The board starts level, with each marble still in the middle of its cell.
 pub fn Board.new(maze: Maze, motor_speed: MotorSpeed) -> Board {
+  claim result.maze == maze and result.motor_speed == motor_speed and result.angle == level
+  claim result.marbles.count == maze.marbles.size
+  claim every i, ball in result.marbles.all() {
+    start = maze.marbles[i].start
+    ball.position.x == middle(start.column)
+      and ball.position.y == middle(start.row)
+      and ball.velocity == zero
+  }
+
   balls = maze.marbles.map(marble => Ball { position: center_of(marble.start), velocity: zero })
   Board { maze, motor_speed, angle: level, marbles: Marbles.new(maze, balls) }
 }

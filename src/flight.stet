@@ -20,6 +20,8 @@ type Trial = made(Pilot, Style) | failed(Fault)
 type Check = passed(Pilot) | failed(Fault)
 
 pub fn fly(maze: Maze, grid: Grid, hardware: Hardware, plan: [Move]) -> Replay {
+  claim if succeeds { result.is_of(maze, hardware.motor_speed) }
+
   var run = Run.new(maze, hardware.motor_speed)
   if plan.is_empty() { return finished(run, []) }
   var pilot = Pilot.new(maze, hardware), index = 0
@@ -71,12 +73,16 @@ fn check_leveling(grid: Grid, pilot: Pilot, move: Move) -> Check {
 
 // The run has had some of these commands already.
 fn catch_up(edit run: Run, commands: [Command]) {
+  claim run.maze == old run.maze and run.motor_speed == old run.motor_speed
+
   for command in commands[run.commands.size..] {
     run.add(command) catch _ { panic("the same commands always give the same run") }
   }
 }
 
 fn finished(take run: Run, commands: [Command]) -> Replay {
+  claim result.is_of(run.maze, run.motor_speed)
+
   catch_up(edit run, commands)
   run.finish() catch _ { panic("the same commands always give the same run") }
 }

@@ -49,6 +49,19 @@ fn complain(code: u8, message: Str) -> u8 {
 }
 
 fn main() -> u8 {
+  // What's printed is the answer for the maze that was read, and the motors that were asked for.
+  claim before report.describe(described, used, outcome, _) {
+    outcome.is_about(described, used)
+      and (any read_maze(_) returned drawn { drawn == described })
+      and any cli.read<Options>(_, _, _, _, _) returned asked {
+        asked.motor_speed == used.motor_speed
+      }
+  }
+
+  claim before io.write_stdout(printed) {
+    any report.describe returned text { printed == text.bytes }
+  }
+
   options = cli.read<Options>("tilt") catch e { return cli.report(e) }
   maze = read_maze(options.file) catch e { return complain(bad_input, "{e}") }
   hardware = Hardware {

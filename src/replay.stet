@@ -13,7 +13,6 @@ pub data Escape { marble: Int, hole: Cell, gap: Int, at: Int }
 // escape of each marble from each hole that it was next to.
 pub data Scene { starts_at: Int, cells: List<Cell>, escapes: List<Escape> }
 
-// There's a scene for each command.
 pub type Replay {
   pub readonly maze: Maze,
   pub readonly motor_speed: MotorSpeed,
@@ -26,13 +25,14 @@ pub type Replay {
   claim identical(@start, Board.new(@maze, @motor_speed))
   claim identical(@end, after(@start, @commands)) and loses_none(@start, @commands)
   claim is_solved(@end, @maze)
+  claim are_on_time(@scenes, @commands)
 
 pub type Rejection = fell(Fall) | not_at_rest | not_in_goals
 
-// A run from the start that may yet be given more commands. There's a scene for each so far.
+// A run from the start that may yet be given more commands.
 pub type Run {
-  maze: Maze,
-  motor_speed: MotorSpeed,
+  pub readonly maze: Maze,
+  pub readonly motor_speed: MotorSpeed,
   start: Board,
   board: Board,
   pub readonly commands: List<Command> = [],
@@ -40,6 +40,7 @@ pub type Run {
 }
   claim identical(@start, Board.new(@maze, @motor_speed))
   claim identical(@board, after(@start, @commands)) and loses_none(@start, @commands)
+  claim are_on_time(@scenes, @commands)
 
 pub fn Run.new(maze: Maze, motor_speed: MotorSpeed) -> Run {
   claim result.maze == maze and result.motor_speed == motor_speed and result.commands.is_empty()
@@ -87,6 +88,7 @@ fn play(edit board: Board, command: Command, starts_at: Int) -> Scene {
   }
 
   claim if succeeds { stays_safe(old board, command.target, command.ticks) }
+  claim if succeeds { result.starts_at == starts_at }
 
   var escapes = List<Escape>()
   for tick in 0..command.ticks {
@@ -129,11 +131,22 @@ pub fn Replay.escapes(self) -> List<Escape> {
   escapes.sorted_by(escape => (escape.gap, escape.at))
 }
 
+pub spec fn Replay.is_of(self, maze: Maze, motor_speed: MotorSpeed) -> Bool {
+  @maze == maze and @motor_speed == motor_speed
+}
+
 // Each marble is at rest in its goal, on a level board.
 spec fn is_solved(board: Board, maze: Maze) -> Bool {
   balls = board.balls()
   board.angle == level and balls.size == maze.marbles.size and every i, ball in balls {
     ball.velocity == zero and is_in_cell(ball.position, maze.marbles[i].goal)
+  }
+}
+
+// There's a scene for each command, and it starts when the commands before it end.
+spec fn are_on_time(scenes: [Scene], commands: [Command]) -> Bool {
+  scenes.size == commands.size and every i, scene in scenes {
+    scene.starts_at == commands[..i].sum(command => command.ticks)
   }
 }
 

@@ -17,7 +17,14 @@ pub type Verdict =
 // The effort is that of the last search.
 pub data Answer { verdict: Verdict, effort: Effort, setbacks: List<Setback> }
 
+// A solution is a run of this maze, with these motors.
+pub spec fn Answer.is_about(self, maze: Maze, hardware: Hardware) -> Bool {
+  if @verdict is :solved(replay) { replay.is_of(maze, hardware.motor_speed) }
+}
+
 pub fn solve(maze: Maze, hardware: Hardware, max_arrangements: Int? = none) -> Answer {
+  claim if succeeds { result.is_about(maze, hardware) }
+
   grid = Grid.new(maze)
   request = Request {
     start: grid.pack(maze.starts()),
