@@ -110,6 +110,14 @@ pub fn Marbles.balls(self) -> List<Ball> {
 
 // Returns each marble's x and y.
 pub inline fn Marbles.positions(self) -> (Row, Row) {
+  claim every k in 0..max_marbles {
+    if @is_whole(k) {
+      holds(result.0[k], @ball(k).position.x) and holds(result.1[k], @ball(k).position.y)
+    }
+  } by {
+    position_is_whole(self, k)
+  }
+
   var x = zeros, y = zeros
   for k in 0..max_marbles {
     x[k] = @x.centers[k] + @x.offsets[k]

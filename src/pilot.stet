@@ -38,11 +38,14 @@ pub type Pilot {
   board: Board,
   sensors: Sensors,
   slope: Slope,
-  now: Int = 0,
   pub readonly commands: List<Command> = [],
 }
+  claim every method { @sensors.delay == old @sensors.delay }
 
 pub fn Pilot.new(maze: Maze, hardware: Hardware) -> Pilot {
+  claim result.sensors.delay == hardware.sensor_delay
+  claim result.board.maze == maze and result.board.motor_speed == hardware.motor_speed
+
   Pilot {
     board: Board.new(maze, hardware.motor_speed),
     sensors: Sensors.new(hardware.sensor_delay),
@@ -96,11 +99,21 @@ fn compare(cells: [Cell], planned: [Cell]) {
 
 // Commands an angle, and returns the cells in which the sensors show the marbles stopping.
 simd fn Pilot.hold(edit self, target: Angle) -> List<Cell> {
+  // The cells come from a reading of the marbles as they were a whole delay ago.
+  claim if succeeds {
+    any Pilot.tick(_) returned some(seen) {
+      seen.taken_at > 0
+        and seen.taken_at == @sensors.now - @sensors.delay
+        and seen.shows(@sensors.history[seen.taken_at - 1])
+        and every marble, cell in result { cell == cell_at(seen.position(marble)) }
+    }
+  }
+
   @commands.push(Command { target, ticks: 0 })
   while @board.angle != target { _ = @tick() }
 
   // Readings that are still on their way show marbles that hadn't felt this angle yet.
-  arrived_at = @now
+  arrived_at = @sensors.now
   var still_since: Reading? = none
   loop {
     reading = @tick() else continue
@@ -117,11 +130,22 @@ simd fn Pilot.hold(edit self, target: Angle) -> List<Cell> {
 
 // Keeps to the last command for one more tick, and returns the reading that arrives.
 inline fn Pilot.tick(edit self) -> Reading? {
+  // The sensors measure the board once on each of its ticks.
+  claim if succeeds {
+    identical(@board, (old @board).after_tick(@commands[@commands.size - 1].target))
+      and @sensors.history == old @sensors.history + [@board.marbles.all()]
+  }
+
+  claim if succeeds and result is some(reading) {
+    reading.taken_at > 0
+      and reading.taken_at == @sensors.now - @sensors.delay
+      and reading.shows(@sensors.history[reading.taken_at - 1])
+  }
+
   edit command = @commands[@commands.size - 1]
   if command.ticks == max_hold_ticks { fail Fault.restless }
   command.ticks += 1
-  @now += 1
   @board.tick(command.target)
   if @board.fall() is some(fall) { fail Fault.fell(fall) }
-  @sensors.sense(@now, @board.marbles)
+  @sensors.sense(@board.marbles)
 }

@@ -35,7 +35,7 @@ test "a longer delay holds a tilt for exactly that much longer" {
   delay = each(1, 250, 3000)
   (prompt, _) = flown("a . . . A", Hardware { ..usual, sensor_delay: 0 }, [:east])
   (late, _) = flown("a . . . A", Hardware { ..usual, sensor_delay: delay }, [:east])
-  expect late.now == prompt.now + delay
+  expect late.sensors.now == prompt.sensors.now + delay
 }
 
 test "old readings of still marbles don't end a tilt early" {

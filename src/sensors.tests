@@ -1,4 +1,3 @@
-import ./geometry { Ball }
 import ./maze { Maze }
 
 fn marble_at(x: Int, y: Int) -> Marbles {
@@ -8,11 +7,11 @@ fn marble_at(x: Int, y: Int) -> Marbles {
 test "a reading arrives rounded, and late by exactly the delay" {
   delay = each(0, 1, 7)
   var sensors = Sensors.new(delay)
-  for now in 0..20 {
-    reading = sensors.sense(now, marble_at(now * millimeter + 49_999, 50_000))
+  for now in 1..=20 {
+    reading = sensors.sense(marble_at(now * millimeter + 49_999, 50_000))
     then = now - delay
     expect reading.map(arrived => (arrived.taken_at, arrived.position(0)))
-      == if then < 0 { none } else { (then, Vector { x: then * millimeter, y: 100_000 }) }
+      == if then < 1 { none } else { (then, Vector { x: then * millimeter, y: 100_000 }) }
   }
 }
 
@@ -20,8 +19,8 @@ test "readings are near if the distance between them is within the tolerance" {
   (across, down) = (each(-3..=3), each(-3..=3))
   var sensors = Sensors.new(0)
   (some(earlier), some(later)) = (
-    sensors.sense(0, marble_at(50 * resolution, 50 * resolution)),
-    sensors.sense(1, marble_at((50 + across) * resolution, (50 + down) * resolution)),
+    sensors.sense(marble_at(50 * resolution, 50 * resolution)),
+    sensors.sense(marble_at((50 + across) * resolution, (50 + down) * resolution)),
   ) else panic("there's no delay")
 
   distance = later.position(0).minus(earlier.position(0)).length()

@@ -132,7 +132,7 @@ spec fn are_pairs_so_far(
 pub spec fn Marbles.is_whole(self, k: Marble) -> Bool { @x.is_whole(k) and @y.is_whole(k) }
 
 spec fn Track.is_whole(self, k: Marble) -> Bool {
-  @is_sound(k) and is_within(@centers[k], whole.max_coordinate - cell_size)
+  @is_sound(k) and is_whole(@centers[k]) and middle(0) <= int(@centers[k]) <= middle(maze.max_side)
 }
 
 spec fn Track.position(self, k: Marble) -> Int { int(@centers[k]) + int(@offsets[k]) }
