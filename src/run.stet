@@ -97,7 +97,13 @@ pub fn Run.keys(self) -> List<u64> {
 }
 
 pub fn Run.byte_count(self) -> Int {
-  // A key takes three bytes, and one more for each two million in the gap before it, up to nine.
+  claim result == @bytes()
+
+  record_bytes + @gaps.size
+}
+
+// A key takes three bytes, and one more for each two million in the gap before it, up to nine.
+pub spec fn Run.bytes(self) -> Int {
   claim result <= overhead_bytes + max_gap_bytes * @size
   claim result <= overhead_bytes + 3 * @size + (@items[@size - 1] - @first) / (1 << 21) by {
     close_keys_are_short(@items, @size - 1)
@@ -110,3 +116,5 @@ pub const overhead_bytes = record_bytes + word_bytes
 
 // The size of a Run without its gaps.
 const record_bytes = 40
+
+pub spec fn keys_in(runs: [Run]) -> [u64] { runs.flat_map(each => each.items) }
