@@ -6,10 +6,12 @@
 //
 // No arrangement records its parent, since that would take more room than the arrangement itself.
 // The layers are kept instead, and the path is found by going through them again, backward.
+part proofs/search
+
 import parallel
 import ./grid { Arrangement, Grid, Tilt }
 import ./key_set { KeySet }
-import ./run { Run }
+import ./run { Run, is_ascending, keys_in }
 
 const shard_bits = 6
 const shard_count = 1 << shard_bits
@@ -42,42 +44,184 @@ type Layer = List<Run>
 type Shard { visited: KeySet, fresh: List<Run> = [], has_goal: Bool = false }
 
 type Search { shards: List<Shard>, layers: List<Layer>, visited_count: Int }
+  where shards.size == shard_count
+
+// Where these tilts leave the marbles, or none if one of them is banned or loses a marble.
+pub spec fn end_after(grid: Grid, request: Request, tilts: [Tilt]) -> Arrangement? {
+  tilt = tilts.last() else return request.start
+  from = try end_after(grid, request, tilts[..tilts.size - 1])
+  if request.banned.has(Move { from, tilt }) { none } else { grid.after(from, tilt) }
+}
+
+// Each move is allowed, and leads to where the next begins.
+pub spec fn is_way(
+  grid: Grid,
+  banned: Set<Move>,
+  start: Arrangement,
+  path: [Move],
+  goal: Arrangement,
+) -> Bool {
+  (path.first()?.from else goal) == start and every i, move in path {
+    not banned.has(move) and grid.after(move.from, move.tilt) == (path.get(i + 1)?.from else goal)
+  }
+}
+
+// There's only no path if no sequence of tilts reaches the goal, and none is shorter than a path
+// that's found.
+pub spec fn Outcome.is_right(self, grid: Grid, request: Request) -> Bool {
+  match self {
+    :no_path => every tilts: List<Tilt> { end_after(grid, request, tilts) != request.goal }
+    :found(path) => is_way(grid, request.banned, request.start, path, request.goal)
+      and every tilts: List<Tilt> {
+        tilts.size >= path.size or end_after(grid, request, tilts) != request.goal
+      }
+    :gave_up => request.max_arrangements is not none
+  }
+}
 
 pub fn shortest_path(
   grid: Grid,
   request: Request,
   min_batch: Int = usual_min_batch,
 ) -> (Outcome, Effort) {
+  claim result.0.is_right(grid, request)
+
   var search = Search.new(grid, request.start)
   outcome = search.explore(grid, request, min_batch)
   (outcome, search.effort())
 }
 
 fn Search.new(grid: Grid, start: Arrangement) -> Search {
+  claim result.layers.size == 1 and keys_in(result.layers[0]) == [start]
+  claim every key: u64 {
+    if is_visited(grid, result.shards, key) { key == start }
+  }
+
   var shards = List.filled_by(shard_count, _ => Shard { visited: KeySet.new() })
   _ = shards[shard_of(grid, start)].visited.add_all([start])
   Search { shards, layers: [[Run.of([start])]], visited_count: 1 }
 }
 
 fn Search.explore(edit self, grid: Grid, request: Request, min_batch: Int) -> Outcome {
+  proved require @layers.size == 1 and keys_in(@layers[0]) == [request.start]
+  proved require every key: u64 {
+    if is_visited(grid, @shards, key) { key == request.start }
+  }
+
+  claim result.is_right(grid, request)
+
   if request.start == request.goal { return :found([]) }
+
+  // These are the arrangements in every layer but the last.
+  spec var inner: [u64] = []
   loop {
+    invariant @layers.size > 0 and keys_in(@layers[0]) == [request.start]
+
+    spec known = inner + keys_in(@layers[@layers.size - 1])
+
+    invariant known.has(request.start) and not known.has(request.goal)
+    invariant has_all_within(grid, request, @layers.size - 1, known)
+    invariant all_lead_into(grid, request.banned, inner, known)
+    invariant every key: u64 {
+      if is_visited(grid, @shards, key) { known.has(key) }
+    }
+
     depth = @layers.size - 1
-    if @layers[depth].is_empty() { return :no_path }
-    @layers.push([])
-    var done = 0
-    while done < @layers[depth].size {
-      if request.max_arrangements is some(limit) and @visited_count > limit { return :gave_up }
-      wanted = max(min_batch, @visited_count / batches_per_set)
-      batch = first_runs(@layers[depth][done..], wanted)
-      done += batch.size
-      outboxes = parallel.map(batch, run => expand(grid, request.banned, run))
-      @take_in(outboxes, request.goal)
-      if @shards.any(shard => shard.has_goal) {
-        return :found(trace_back(grid, request, @layers[..depth + 1]))
+    spec before = inner + keys_in(@layers[depth])
+    if @layers[depth].is_empty() {
+      prove every tilts: List<Tilt> { end_after(grid, request, tilts) != request.goal } by {
+        closed_set_has_all(grid, request, inner, tilts)
+      }
+
+      return :no_path
+    }
+
+    spec layers = @layers
+    match @add_layer(grid, request, min_batch, proof_only(before)) {
+      :whole => {}
+      :has_goal => return :found(trace_back(grid, request, @layers[..depth + 1]))
+      :gave_up => return :gave_up
+    }
+
+    spec added = keys_in(@layers[depth + 1])
+    proof {
+      more_is_known(grid, request.banned, inner, before, before + added)
+      prove all_lead_into(grid, request.banned, before, before + added)
+      one_tilt_farther(grid, request, depth, before, added)
+    }
+
+    spec inner = before
+  }
+}
+
+// How far the search got with a layer.
+type Progress = whole | has_goal | gave_up
+
+// `known` has every arrangement that's been visited.
+fn Search.add_layer(
+  edit self,
+  grid: Grid,
+  request: Request,
+  min_batch: Int,
+  known: ProofOnly<List<u64>>,
+) -> Progress {
+  spec sources = keys_in((old @layers)[old @layers.size - 1])
+  proved require @layers.size > 0 and every key in sources { known.has(key) }
+  proved require every key: u64 {
+    if is_visited(grid, @shards, key) { known.has(key) }
+  }
+
+  claim @layers.size == old @layers.size + 1 and @layers[..old @layers.size] == old @layers
+  claim if result is :gave_up { request.max_arrangements is not none }
+  claim if result is :whole {
+    not keys_in(@layers[@layers.size - 1]).has(request.goal)
+      and all_lead_into(grid, request.banned, sources, known + keys_in(@layers[@layers.size - 1]))
+      and every key: u64 {
+        if is_visited(grid, @shards, key) { (known + keys_in(@layers[@layers.size - 1])).has(key) }
+      }
+  }
+
+  depth = @layers.size - 1
+  @layers.push([])
+  var done = 0
+  while done < @layers[depth].size {
+    invariant @layers.size == depth + 2
+      and @layers[..depth + 1] == old @layers
+      and 0 <= done <= @layers[depth].size
+    invariant not keys_in(@layers[depth + 1]).has(request.goal)
+    invariant all_lead_into(
+      grid,
+      request.banned,
+      keys_in(@layers[depth][..done]),
+      known + keys_in(@layers[depth + 1]),
+    )
+    invariant every key: u64 {
+      if is_visited(grid, @shards, key) { (known + keys_in(@layers[depth + 1])).has(key) }
+    }
+
+    if request.max_arrangements is some(limit) and @visited_count > limit { return :gave_up }
+    wanted = max(min_batch, @visited_count / batches_per_set)
+    batch = first_runs(@layers[depth][done..], wanted)
+    spec (earlier, runs, had) = (@layers[depth][..done], batch, known + keys_in(@layers[depth + 1]))
+    done += batch.size
+    prove @layers[depth][..done] == earlier + runs
+    outboxes = parallel.map(batch, run => expand(grid, request.banned, run))
+    if @take_in(grid, outboxes, request.goal) { return :has_goal }
+    spec has = known + keys_in(@layers[depth + 1])
+    proof more_is_known(grid, request.banned, keys_in(earlier), had, has)
+    prove every i, each in runs { all_lead_into(grid, request.banned, each.items, has) } by {
+      prove every from in each.items {
+        every tilt: Tilt { leads_into(grid, request.banned, from, tilt, has) }
+      } by {
+        prove has_sent(grid, request.banned, from, tilt, outboxes[i])
       }
     }
+
+    prove all_lead_into(grid, request.banned, keys_in(runs), has)
+    prove keys_in(earlier + runs) == keys_in(earlier) + keys_in(runs)
   }
+
+  :whole
 }
 
 // Returns the fewest runs that hold `wanted` keys, and at least one.
@@ -93,43 +237,135 @@ fn first_runs(runs: [Run], wanted: Int) -> [Run] {
 
 // Returns where a run's arrangements lead, in a list for each shard.
 simd fn expand(grid: Grid, banned: Set<Move>, run: Run) -> List<List<Arrangement>> {
+  claim every from in run.items {
+    every tilt: Tilt { has_sent(grid, banned, from, tilt, result) }
+  }
+
   var outbox = List.filled_by(shard_count, _ => List<Arrangement>())
-  for from in run.keys() {
-    each_move(grid, banned, from, (_, next) => outbox[shard_of(grid, next)].push(next))
+  for at, from in run.keys() {
+    invariant every earlier in run.items[..at] {
+      every tilt: Tilt { has_sent(grid, banned, earlier, tilt, outbox) }
+    }
+
+    spec before = outbox
+    for tried, tilt in Tilt.all {
+      invariant every key: u64 {
+        if is_sent(grid, before, key) { is_sent(grid, outbox, key) }
+      }
+
+      invariant every earlier: Tilt {
+        if Int(earlier) < tried { has_sent(grid, banned, from, earlier, outbox) }
+      }
+
+      next = moved(grid, banned, from, tilt) else continue
+      outbox[shard_of(grid, next)].push(next)
+    }
   }
 
   outbox
 }
 
-inline fn each_move(
-  grid: Grid,
-  banned: Set<Move>,
-  from: Arrangement,
-  visit: fn(Tilt, Arrangement),
-) {
-  for tilt in Tilt.all {
-    next = grid.after(from, tilt) else continue
-    if next == from { continue }
-    if banned.is_empty() or not banned.has(Move { from, tilt }) { visit(tilt, next) }
-  }
+// Returns none if the tilt is banned, loses a marble or moves none.
+inline fn moved(grid: Grid, banned: Set<Move>, from: Arrangement, tilt: Tilt) -> Arrangement? {
+  next = try grid.after(from, tilt)
+  if next == from or (not banned.is_empty() and banned.has(Move { from, tilt })) { return none }
+  next
 }
 
-// Adds the arrangements that are new to the visited set and the last layer.
-fn Search.take_in(edit self, outboxes: [List<List<Arrangement>>], goal: Arrangement) {
+// Adds the arrangements that are new to the visited set and the last layer, and returns whether the
+// goal is one of them.
+fn Search.take_in(
+  edit self,
+  _grid: Grid,
+  outboxes: [List<List<Arrangement>>],
+  goal: Arrangement,
+) -> Bool {
+  proved require @layers.size > 0
+  spec last = old @layers.size - 1
+  claim @layers.size == last + 1 and @layers[..last] == (old @layers)[..last]
+  claim every key in keys_in((old @layers)[last]) { keys_in(@layers[last]).has(key) }
+  claim if not result and keys_in(@layers[last]).has(goal) {
+    keys_in((old @layers)[last]).has(goal)
+  }
+
+  claim every outbox in outboxes {
+    every key: u64 {
+      if is_sent(_grid, outbox, key) { is_visited(_grid, @shards, key) }
+    }
+  }
+
+  claim every key: u64 {
+    if is_visited(_grid, @shards, key) {
+      is_visited(_grid, old @shards, key) or keys_in(@layers[last]).has(key)
+    }
+  }
+
   @shards.parallel_each((index, edit shard) => {
-    var arrivals = List<Arrangement>()
-    arrivals.reserve(outboxes.sum(outbox => outbox[index].size))
-    for outbox in outboxes { arrivals.extend(outbox[index]) }
-    fresh = shard.visited.add_all(arrivals)
-    shard.has_goal = fresh.has(goal)
-    shard.fresh = fresh.chunks(max_layer_run).map(keys => Run.of(keys))
+    invariant every i in 0..index { @shards[i].has_taken((old @shards)[i], outboxes, i, goal) }
+
+    shard.take_in(outboxes, index, goal)
   })
 
+  spec taken = @shards
   edit layer = @layers[@layers.size - 1]
-  for edit shard in @shards {
+  spec had = layer
+  for at, edit shard in @shards {
+    invariant every key in keys_in(had) { keys_in(layer).has(key) }
+    invariant every i in 0..at {
+      every key in keys_in(taken[i].fresh) { keys_in(layer).has(key) }
+    }
+
+    invariant if keys_in(layer).has(goal) {
+      keys_in(had).has(goal) or any i in 0..at { taken[i].has_goal }
+    }
+
+    invariant every i, each in @shards {
+      each.visited == taken[i].visited
+        and each.has_goal == taken[i].has_goal
+        and (i < at or each.fresh == taken[i].fresh)
+    }
+
     @visited_count += shard.fresh.sum(run => run.size)
     layer.append(shard.fresh.take())
   }
+
+  @shards.any(shard => shard.has_goal)
+}
+
+fn Shard.take_in(edit self, outboxes: [List<List<Arrangement>>], index: Int, goal: Arrangement) {
+  claim @has_taken(old self, outboxes, index, goal)
+
+  var arrivals = List<Arrangement>()
+  arrivals.reserve(outboxes.sum(outbox => outbox[index].size))
+  for at, outbox in outboxes {
+    invariant every earlier in outboxes[..at] {
+      if earlier.get(index) is some(keys) {
+        every key in keys { arrivals.has(key) }
+      }
+    }
+
+    arrivals.extend(outbox[index])
+  }
+
+  fresh = @visited.add_all(arrivals)
+  @has_goal = fresh.has(goal)
+  @fresh = layer_runs(fresh)
+}
+
+fn layer_runs(keys: [u64]) -> List<Run> {
+  proved require is_ascending(keys)
+  claim keys_in(result) == keys
+
+  var runs = List<Run>(), done = 0
+  while done < keys.size {
+    invariant 0 <= done <= keys.size and keys_in(runs) == keys[..done]
+
+    end = min(done + max_layer_run, keys.size)
+    runs.push(Run.of(keys[done..end]))
+    done = end
+  }
+
+  runs
 }
 
 // Only the key's upper half is hashed, so that keys which are close together stay together. The
@@ -141,16 +377,23 @@ inline fn shard_of(grid: Grid, key: Arrangement) -> Int {
 
 // Returns a move from each layer, the last of which reaches the goal.
 fn trace_back(grid: Grid, request: Request, layers: [Layer]) -> List<Move> {
+  proved require layers.size > 0 and keys_in(layers[0]) == [request.start]
+  claim result.size == layers.size
+    and is_way(grid, request.banned, request.start, result, request.goal)
+
   var path = List<Move>(), target = request.goal
-  for layer in reverse layers {
+  for at, layer in reverse layers {
+    invariant path.size == layers.size - at
+      and is_way(grid, request.banned, target, path, request.goal)
+    invariant at == layers.size or keys_in(layers[at]).has(target)
+
     candidates = parallel.map(layer, run => move_into(grid, request.banned, run, target))
     move = candidates.filter_map(found => found).first()
       else panic("every arrangement came from the layer before its own")
-    path.push(move)
+    path.insert(0, move)
     target = move.from
   }
 
-  path.reverse()
   path
 }
 
@@ -161,11 +404,15 @@ pub fn favorite(grid: Grid, candidates: [Arrangement]) -> Int {
 }
 
 simd fn move_into(grid: Grid, banned: Set<Move>, run: Run, target: Arrangement) -> Move? {
+  claim if result is some(move) {
+    run.items.has(move.from) and moved(grid, banned, move.from, move.tilt) == target
+  }
+
   var found: Move? = none
   for from in run.keys() {
-    each_move(grid, banned, from, (tilt, next) => {
-      if next == target { found = Move { from, tilt } }
-    })
+    for tilt in Tilt.all {
+      if moved(grid, banned, from, tilt) == target { found = Move { from, tilt } }
+    }
   }
 
   found
