@@ -18,7 +18,7 @@ const states_per_order = 6
 
 // A node takes about 30 bytes, which is only compact if it stands for several arrangements. With
 // fewer marbles it can't, and a graph of more nodes has to show that it does.
-const min_marbles = 3
+pub const min_marbles = 3
 const usual_trusted_size = 1 << 18
 
 // Edges are numbered in 32 bits.
@@ -31,6 +31,8 @@ pub fn shortest_path(
   goal: [Cell],
   trusted_size: Int = usual_trusted_size,
 ) -> (Outcome, Effort)? {
+  claim if maze.marbles.size < min_marbles { result is none }
+
   start = maze.starts()
   if start.size < min_marbles { return none }
   if start == goal { return (:found([]), Effort { arrangements: 1, bytes: 8 }) }

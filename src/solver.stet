@@ -22,16 +22,32 @@ pub spec fn Answer.is_about(self, maze: Maze, hardware: Hardware) -> Bool {
   if @verdict is :solved(replay) { replay.is_of(maze, hardware.motor_speed) }
 }
 
+spec fn never_uses_shapes(maze: Maze, max_arrangements: Int?) -> Bool {
+  max_arrangements is not none or maze.marbles.size < shape_search.min_marbles
+}
+
+// The request to take a maze's marbles from their starts to their goals, with no move banned.
+fn request_for(maze: Maze, grid: Grid, max_arrangements: Int?) -> Request {
+  claim result.start == grid.pack(maze.starts()) and result.goal == grid.pack(maze.goals())
+  claim result.banned.is_empty() and result.max_arrangements == max_arrangements
+
+  Request { start: grid.pack(maze.starts()), goal: grid.pack(maze.goals()), max_arrangements }
+}
+
 pub fn solve(maze: Maze, hardware: Hardware, max_arrangements: Int? = none) -> Answer {
   claim if succeeds { result.is_about(maze, hardware) }
 
-  grid = Grid.new(maze)
-  request = Request {
-    start: grid.pack(maze.starts()),
-    goal: grid.pack(maze.goals()),
-    max_arrangements,
+  // No sequence of tilts solves a maze that the compact search calls unsolvable.
+  claim if succeeds
+      and result.verdict is :unsolvable
+      and never_uses_shapes(maze, max_arrangements) {
+    if Grid.new(maze) returns grid {
+      Outcome.no_path.is_right(grid, request_for(maze, grid, max_arrangements))
+    }
   }
 
+  grid = Grid.new(maze)
+  request = request_for(maze, grid, max_arrangements)
   try_plans(maze, grid, request, plan => fly(maze, grid, hardware, plan))
 }
 
@@ -42,8 +58,22 @@ fn try_plans(
   take request: Request,
   attempt: fn([Move]) -> Replay fails Setback,
 ) -> Answer {
+  // A maze is only unsolvable if the first search, which bans no more moves, finds no path.
+  claim if result.verdict is :unsolvable {
+    any find_plan(searched, _, asked) returned (:no_path, _) {
+      searched == maze and identical(asked, request)
+    }
+  }
+
+  claim if result.verdict is :unsolvable and never_uses_shapes(maze, request.max_arrangements) {
+    Outcome.no_path.is_right(grid, request)
+  }
+
   var setbacks = List<Setback>()
+  spec first = request
   loop {
+    invariant if setbacks.is_empty() { identical(request, first) }
+
     (outcome, effort) = find_plan(maze, grid, request)
     verdict: Verdict = match outcome {
       :no_path => if setbacks.is_empty() { :unsolvable } else { :unflyable }
@@ -65,6 +95,10 @@ fn try_plans(
 
 // Only the search that visits each arrangement can ban a move from one, or stop at a count of them.
 fn find_plan(maze: Maze, grid: Grid, request: Request) -> (Outcome, Effort) {
+  claim if never_uses_shapes(maze, request.max_arrangements) or not request.banned.is_empty() {
+    result.0.is_right(grid, request)
+  }
+
   if request.banned.is_empty() and request.max_arrangements is none {
     if shape_search.shortest_path(maze, grid, grid.unpack(request.goal)) is some(result) {
       return result
