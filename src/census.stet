@@ -45,6 +45,13 @@ pub fn Census.of(graph: Graph, start: [Cell]) -> Census {
 // Returns whether the marbles can be in this order in the node's slots.
 pub fn Census.has(self, node: Node, marbles: Order) -> Bool { @store.has(@orders[node], marbles) }
 
+// Returns whether some sequence of one or more tilts leaves the marbles in these cells.
+pub fn Census.has_arrangement(self, graph: Graph, cells: [Cell]) -> Bool {
+  graph.shapes.resting_lineups(cells).any(((axis, lineup)) => {
+    graph.find(axis, lineup.shape) is some(node) and @has(node, lineup.marbles)
+  })
+}
+
 pub fn Census.byte_count(self) -> Int { @store.byte_count() + 8 * @orders.size + 4 * @marks.size }
 
 // This is Tarjan's algorithm. It follows edges backward, so it finds each component after all those

@@ -1,5 +1,5 @@
 import ./plain
-import ./samples { Sample }
+import ./samples { Large, Sample }
 
 fn tilted(drawing: Str, tilt: Tilt) -> Text? {
   maze = Maze.parse(drawing)
@@ -30,6 +30,10 @@ test "one cell of floor needs no bits" { expect tilted("aA", each(Tilt.all)) == 
 
 test "a tilt gives what the plain version gives" (sample: Sample, tilts: List<Tilt>) {
   expect_plain_results(sample.maze(), tilts)
+}
+
+test "so it does on a large board" (large: Large, tilts: [Tilt; 40]) {
+  expect_plain_results(large.maze(), tilts)
 }
 
 const eight_marbles = "aA bB cC dD eE fF gG hH . . . . . . . .\n"

@@ -80,3 +80,27 @@ pub fn some_order(seed: u16, places: Int) -> Order {
   for place, item in items { shuffled |= item << (4 * place) }
   shuffled
 }
+
+// The recipe for a maze of a puzzle maker's size, with each marble on its goal. Eight marbles have
+// room on any of these.
+pub type LargeSpan = Int where 7 <= it <= 16
+pub data Large { seed: u32, rows: LargeSpan, columns: LargeSpan, marbles: Crowd }
+
+pub fn Large.maze(self) -> Maze {
+  var rng = random.new(@seed)
+  (holes, wall_percent) = (rng.below(4), 10 + rng.below(30))
+  var words: List<Text> = List.filled_by(@rows * @columns, index => {
+    if index < @marbles {
+      "abcdefgh"[index..index + 1] + "ABCDEFGH"[index..index + 1]
+    } else if index < @marbles + holes {
+      "O"
+    } else if rng.below(100) < wall_percent {
+      "#"
+    } else {
+      "."
+    }
+  })
+
+  rng.shuffle(edit words)
+  Maze.parse(words.chunks(@columns).map(row => row.join(" ")).join("\n"))
+}

@@ -58,11 +58,7 @@ pub fn shortest_path(
   budget = graph.size() + states_per_order * order.count(start.size)
   if meeting.attempt(graph, budget) { return found(grid, graph, meeting) }
   census = Census.of(graph, start)
-  is_solvable = graph.shapes.resting_lineups(goal).any(((axis, lineup)) => {
-    graph.find(axis, lineup.shape) is some(node) and census.has(node, lineup.marbles)
-  })
-
-  if not is_solvable {
+  if not census.has_arrangement(graph, goal) {
     bytes = graph.byte_count() + census.byte_count()
     return (:no_path, Effort { arrangements: census.arrangements, bytes })
   }

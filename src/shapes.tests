@@ -1,6 +1,6 @@
 import random
 import ./plain
-import ./samples { Sample }
+import ./samples { Large, Sample }
 
 fn expect_plain_results(maze: Maze, arrangements: [List<Cell>]) {
   shapes = Shapes.new(maze)
@@ -34,6 +34,11 @@ fn scattered(maze: Maze, seed: u32) -> List<List<Cell>> {
 
 test "a tilt gives what the plain version gives" (sample: Sample) {
   expect_plain_results(sample.maze(), scattered(sample.maze(), sample.seed))
+}
+
+test "so it does on a large board" (large: Large) {
+  set_time_limit(120s)
+  expect_plain_results(large.maze(), scattered(large.maze(), large.seed))
 }
 
 test "eight marbles on 256 cells use all 64 bits" {
