@@ -11,6 +11,10 @@
   of 72 random ones did, so `--max-arrangements` can change the plan, but not its length.
 - **Is an unsolvable maze's count worth waiting for?** Here it's always worked out. A goal that no
   tilt could leave the marbles in might be refused at once, if the count weren't wanted.
+- **How few are rule 6's "few bytes"?** SPEC.md only says "compact". Here it's eight, with half a
+  megabyte to spare. A shape takes about 40 bytes, so the search by shapes can go over that if the
+  marbles share a floor but seldom trade places. The worst of 11,000 random mazes took 11 bytes each.
+  Keeping to eight there too would mean giving up shapes on mazes that they solve far sooner.
 
 ## Rules that must always hold
 1. Every marble feels the same board angle on every tick.
@@ -20,9 +24,7 @@
 4. The motors never turn faster than their speed, and the controller never sees a marble sooner than
    the sensors' delay allows.
 5. A maze is called unsolvable only if no sequence of tilts solves it on the grid.
-6. The visited set never forgets or invents an arrangement, and takes only a few bytes for each. A
-   shape takes about 30, and stands for all of its arrangements. Past 262,144 shapes, they're only
-   kept if marbles are seen to trade places.
+6. The visited set never forgets or invents an arrangement, and takes only a few bytes for each.
 
 ## Other rules
 - "Unsolvable" is about whole tilts along one axis, held until the marbles stop. A diagonal or a
@@ -39,5 +41,7 @@
 - For an unsolvable maze, "The search kept" counts every arrangement that can be reached. For a
   solved one it counts what the search stored, which for the search by shapes is shapes and orders
   of them.
+- The search by shapes is given up past 4,096 shapes if walls and holes allow the marbles fewer than
+  six orders, and past 65,536 if they aren't seen to trade places.
 - The search looks at `--max-arrangements` between batches, so it may visit more than that.
 - The same maze and options always give the same output.

@@ -2,7 +2,7 @@
 // search in search.stet does, usually from a thousandth of the work, but it can't ban a move or
 // count arrangements as it goes.
 import ./census { Census }
-import ./grid { Grid }
+import ./grid { Grid, Tilt }
 import ./maze { Cell, Maze }
 import ./meeting { Meeting, finds_trades }
 import ./order
@@ -16,10 +16,16 @@ const nodes_per_state = 2
 // A census may take as long as this many states do, for each order that the marbles could have.
 const states_per_order = 6
 
-// A node takes about 30 bytes, which is only compact if it stands for several arrangements. With
-// fewer marbles it can't, and a graph of more nodes has to show that it does.
+// A node takes about 40 bytes, which is only compact if it stands for several arrangements. With
+// fewer marbles it can't. Nor can it if walls and holes keep them apart, but that isn't worth
+// finding out for a small graph.
 pub const min_marbles = 3
-const usual_trusted_size = 1 << 18
+const min_orders = 6
+const small_size = 1 << 12
+
+// A graph of more nodes has to show that its marbles do trade places. In one of half this size,
+// they sometimes aren't seen to, though they go on to reach billions of arrangements.
+const usual_trusted_size = 1 << 16
 
 // Edges are numbered in 32 bits.
 const max_size = 1 << 30
@@ -47,9 +53,10 @@ pub fn shortest_path(
       next_attempt = graph.size() + nodes_per_state * meeting.size()
     }
 
-    is_trusted = graph.size() <= trusted_size
+    before = graph.size()
     graph.grow()
-    if is_trusted and graph.size() > trusted_size and not finds_trades(graph) { return none }
+    if before <= small_size < graph.size() and possible_orders(maze) < min_orders { return none }
+    if before <= trusted_size < graph.size() and not finds_trades(graph) { return none }
     if graph.size() > max_size { return none }
   }
 
@@ -65,6 +72,30 @@ pub fn shortest_path(
 
   if not meeting.attempt(graph, budget: Int.max_value()) { panic("the census found a way") }
   found(grid, graph, meeting)
+}
+
+// Marbles can only trade places with those that are on the same stretch of floor.
+fn possible_orders(maze: Maze) -> Int {
+  var orders = 1, left = maze.starts()
+  while left.first() is some(start) {
+    floor = connected_floor(maze, start)
+    orders *= order.count(left.count(cell => floor.has(cell)))
+    left.retain(cell => not floor.has(cell))
+  }
+
+  orders
+}
+
+fn connected_floor(maze: Maze, start: Cell) -> Set<Cell> {
+  var floor = Set.of([start]), waiting: List<Cell> = [start]
+  while waiting.pop() is some(cell) {
+    for tilt in Tilt.all {
+      next = Cell { row: cell.row + tilt.row_step, column: cell.column + tilt.column_step }
+      if maze.tile(next) == :floor and floor.add(next) { waiting.push(next) }
+    }
+  }
+
+  floor
 }
 
 fn found(grid: Grid, graph: Graph, take meeting: Meeting) -> (Outcome, Effort) {

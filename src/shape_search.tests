@@ -48,6 +48,12 @@ test "a large graph is given up if its marbles never trade places" {
   expect shortest_path(rooms, Grid.new(rooms), rooms.goals()) is some((:no_path, _))
 }
 
+test "only marbles that share a stretch of floor can be in another order" {
+  expect possible_orders(Maze.parse("aA # bB O cC")) == 1
+  expect possible_orders(Maze.parse("aA # bB # cC\n. . . # dD")) == 4
+  expect possible_orders(Maze.parse("aA # bB # cC\n. . . . .")) == 6
+}
+
 const draft: [u8] = embed "../mazes/drafts/16-7-in-27.txt"
 
 // Its layers are large enough to be shared among cores.

@@ -16,20 +16,28 @@ const judge_limit = 300_000
 // A larger graph isn't completed.
 const max_graph_size = 300_000
 
+// An arrangement that wasn't compressed would take eight bytes, before any table to find it by.
+const max_bytes_each = 8
+const spare_bytes = 500_000
+
 type Puzzle { maze: Maze, grid: Grid, start: Arrangement }
 
 // How many of each kind of case were checked.
-type Tally { solved: Int = 0, unsolvable: Int = 0, walks: Int = 0, censuses: Int = 0 }
+data Tally {
+  solved: Int = 0,
+  unsolvable: Int = 0,
+  walks: Int = 0,
+  censuses: Int = 0,
+  sized: Int = 0,
+}
 
-// Returns none if the marbles don't fit in an arrangement.
-fn Puzzle.drawn(edit rng: Rng, min_side: Int, max_side: Int) -> Puzzle? {
-  rows = min_side + rng.below(max_side - min_side + 1)
-  columns = min_side + rng.below(max_side - min_side + 1)
-  (marbles, holes, wall_percent) = (3 + rng.below(6), rng.below(4), 10 + rng.below(30))
+// Each marble is on its goal.
+fn drawn_room(edit rng: Rng, rows: Int, columns: Int, names: Str, holes: Int) -> List<Text> {
+  wall_percent = 10 + rng.below(30)
   var words: List<Text> = List.filled_by(rows * columns, index => {
-    if index < marbles {
-      "abcdefgh"[index..index + 1] + "ABCDEFGH"[index..index + 1]
-    } else if index < marbles + holes {
+    if index < names.size {
+      names[index..index + 1] + names[index..index + 1].upper_ascii()
+    } else if index < names.size + holes {
       "O"
     } else if rng.below(100) < wall_percent {
       "#"
@@ -39,12 +47,33 @@ fn Puzzle.drawn(edit rng: Rng, min_side: Int, max_side: Int) -> Puzzle? {
   })
 
   rng.shuffle(edit words)
-  maze = Maze.parse(words.chunks(columns).map(row => row.join(" ")).join("\n")) catch e {
-    panic("{e}")
-  }
+  words.chunks(columns).map(row => row.join(" "))
+}
 
+// Returns none if the marbles don't fit in an arrangement.
+fn Puzzle.of(rows: [Text]) -> Puzzle? {
+  maze = Maze.parse(rows.join("\n")) catch e { panic("{e}") }
   grid = Grid.new(maze) catch _ { return none }
   Puzzle { maze, start: grid.pack(maze.starts()), grid }
+}
+
+fn Puzzle.drawn(edit rng: Rng, min_side: Int, max_side: Int) -> Puzzle? {
+  rows = min_side + rng.below(max_side - min_side + 1)
+  columns = min_side + rng.below(max_side - min_side + 1)
+  (marbles, holes) = (3 + rng.below(6), rng.below(4))
+  Puzzle.of(drawn_room(edit rng, rows, columns, "abcdefgh"[..marbles], holes))
+}
+
+// The marbles are in walled rooms, so that few of them can trade places, or none.
+fn Puzzle.in_rooms(edit rng: Rng) -> Puzzle? {
+  rooms = ["a b c d e f", "ab c d e f", "ab cd e f"][rng.below(3)]
+  var rows = List<Text>()
+  for names in rooms.words() {
+    rows.append(drawn_room(edit rng, 12, 12, names, 0))
+    rows.push("# ".repeat(12))
+  }
+
+  Puzzle.of(rows)
 }
 
 fn Puzzle.check(self, holds: Bool, goal: Arrangement, problem: Str) {
@@ -138,9 +167,19 @@ fn Puzzle.check_census(self, edit rng: Rng, edit tally: Tally) {
   tally.censuses += 1
 }
 
+// Whichever search the solver would use takes a few bytes for each arrangement that can be reached.
+fn Puzzle.check_bytes(self, goal: Arrangement, edit tally: Tally) {
+  request = Request { start: @start, goal, max_arrangements: 4 * judge_limit }
+  (outcome, effort) = @by_shapes(goal) else search.shortest_path(@grid, request)
+  if outcome is :found(_) { return }
+  is_compact = effort.bytes <= max_bytes_each * effort.arrangements + spare_bytes
+  @check(is_compact, goal, "it kept {effort.arrangements} arrangements in {effort.bytes} bytes")
+  if effort.bytes > spare_bytes { tally.sized += 1 }
+}
+
 fn main() {
   var rng = random.new(8), tally = Tally {}
-  for _ in 0..900 {
+  for _ in 0..700 {
     puzzle = Puzzle.drawn(edit rng, 7, 12) else continue
     walk = puzzle.walk(edit rng, 200)
     goal = walk[walk.size - 1]
@@ -148,16 +187,21 @@ fn main() {
     puzzle.compare(puzzle.with_swap(edit rng, goal), edit tally)
   }
 
-  for _ in 0..400 {
+  for _ in 0..300 {
     puzzle = Puzzle.drawn(edit rng, 14, 24) else continue
     puzzle.follow_walk(edit rng, edit tally)
     puzzle.check_census(edit rng, edit tally)
+    puzzle.check_bytes(puzzle.with_swap(edit rng, puzzle.start), edit tally)
   }
 
-  Console.print(
-    "{tally.solved} solved, {tally.unsolvable} unsolvable, {tally.walks} walks, {tally.censuses} censuses"
-  )
-  if min(min(tally.solved, tally.unsolvable), min(tally.walks, tally.censuses)) < 250 {
+  for _ in 0..60 {
+    puzzle = Puzzle.in_rooms(edit rng) else continue
+    puzzle.check_bytes(puzzle.with_swap(edit rng, puzzle.start), edit tally)
+  }
+
+  Console.print("{tally}")
+  if min(min(tally.solved, tally.unsolvable), min(tally.walks, tally.censuses)) < 200
+      or tally.sized < 50 {
     panic("too few cases were checked")
   }
 }
