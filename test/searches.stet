@@ -13,7 +13,7 @@ import ../src/shapes { Shapes }
 // The compact search is stopped after this many arrangements.
 const judge_limit = 300_000
 
-// A larger graph isn't completed.
+// A census of a larger graph would take most of this script's time.
 const max_graph_size = 300_000
 
 // An arrangement that wasn't compressed would take eight bytes, before any table to find it by.
@@ -148,14 +148,18 @@ fn Puzzle.follow_walk(self, edit rng: Rng, edit tally: Tally) {
   }
 }
 
-// "Unsolvable" means that the goal isn't in the census, so all of a long walk has to be in it.
-fn Puzzle.check_census(self, edit rng: Rng, edit tally: Tally) {
+fn Puzzle.whole_graph(self) -> Graph? {
   var graph = Graph.new(Shapes.new(@maze), @maze.starts())
   while not graph.is_complete() {
-    if graph.size() > max_graph_size { return }
+    if graph.size() > max_graph_size { return none }
     graph.grow()
   }
 
+  graph
+}
+
+// "Unsolvable" means that the goal isn't in the census, so all of a long walk has to be in it.
+fn Puzzle.check_census(self, graph: Graph, edit rng: Rng, edit tally: Tally) {
   census = Census.of(graph, @maze.starts())
   for _ in 0..20 {
     for arrangement in @walk(edit rng, 200)[1..] {
@@ -190,7 +194,8 @@ fn main() {
   for _ in 0..300 {
     puzzle = Puzzle.drawn(edit rng, 14, 24) else continue
     puzzle.follow_walk(edit rng, edit tally)
-    puzzle.check_census(edit rng, edit tally)
+    graph = puzzle.whole_graph() else continue
+    puzzle.check_census(graph, edit rng, edit tally)
     puzzle.check_bytes(puzzle.with_swap(edit rng, puzzle.start), edit tally)
   }
 
