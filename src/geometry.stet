@@ -18,6 +18,9 @@ pub const bounce_percent = 40
 // A bounce leaves a marble this far clear of the wall, to make up for rounding.
 pub const bounce_margin = 2
 
+// How far a marble can be from its cell's center before it overlaps a wall beside the cell.
+pub const slack = cell_size / 2 - marble_radius
+
 // The position is that of the marble's center.
 pub data Ball { position: Vector, velocity: Vector }
 
@@ -177,6 +180,9 @@ pub fn hole_under(maze: Maze, point: Vector) -> Cell? {
     none
   }
 }
+
+// The middle of a row or a column.
+pub spec fn middle(index: Int) -> Int { index * cell_size + cell_size / 2 }
 
 pub spec fn is_in_cell(point: Vector, cell: Cell) -> Bool {
   cell.column * cell_size <= point.x < (cell.column + 1) * cell_size

@@ -66,6 +66,24 @@ pub type Marbles {
   pub readonly near_holes: u8 = 0,
 } where 0 <= count <= max_marbles
 
+// The marble that a lane stands for.
+pub spec fn Marbles.ball(self, k: Marble) -> Ball {
+  Ball {
+    position: Vector { x: @x.position(k), y: @y.position(k) },
+    velocity: Vector { x: int(@x.speeds[k]), y: int(@y.speeds[k]) },
+  }
+}
+
+pub spec fn Marbles.all(self) -> [Ball] {
+  claim @are(result)
+
+  range_list(0, @count).map(k => @ball(k))
+}
+
+pub spec fn Marbles.are(self, balls: [Ball]) -> Bool {
+  balls.size == @count and every k in 0..@count { balls[k] == @ball(k) }
+}
+
 pub fn Marbles.new(maze: Maze, balls: [Ball]) -> Marbles {
   claim result.is_on(maze) and result.are(balls)
 

@@ -9,23 +9,6 @@ pub spec fn Marbles.is_on(self, maze: Maze) -> Bool {
   are_all_pairs(@pairs, @cells, @count) and every k in 0..@count { @is_sound(maze, k) }
 }
 
-pub spec fn Marbles.ball(self, k: Marble) -> Ball {
-  Ball {
-    position: Vector { x: @x.position(k), y: @y.position(k) },
-    velocity: Vector { x: int(@x.speeds[k]), y: int(@y.speeds[k]) },
-  }
-}
-
-pub spec fn Marbles.all(self) -> [Ball] {
-  claim @are(result)
-
-  range_list(0, @count).map(k => @ball(k))
-}
-
-pub spec fn Marbles.are(self, balls: [Ball]) -> Bool {
-  balls.size == @count and every k in 0..@count { balls[k] == @ball(k) }
-}
-
 spec fn Marbles.is_sound(self, maze: Maze, k: Marble) -> Bool {
   @knows_cell(maze, k) and @x.is_sound(k) and @y.is_sound(k)
 }

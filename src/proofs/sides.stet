@@ -2,9 +2,6 @@
 // two axes separately, as the vector code does.
 part of geometry
 
-// How far a marble can be from its cell's center before it overlaps a wall beside the cell.
-pub const slack = cell_size / 2 - marble_radius
-
 // A marble along one axis. The offset is from the center of its cell.
 pub spec data Line { offset: Int, speed: Int }
 
@@ -20,8 +17,6 @@ pub spec fn Line.off_walls(self, has_low_wall: Bool, has_high_wall: Bool) -> Lin
     self
   }
 }
-
-pub spec fn middle(index: Int) -> Int { index * cell_size + cell_size / 2 }
 
 pub spec fn eastward(cell: Cell, ball: Ball) -> Line {
   Line { offset: ball.position.x - middle(cell.column), speed: ball.velocity.x }
