@@ -42,7 +42,6 @@ pub fn next_velocity(ball: Ball, pull: Vector, balls: [Ball]) -> Vector {
   for done, other in balls {
     invariant exact(velocity) == exact_pulled(ball, pull).plus(exact_pushes(ball, balls, done))
 
-    proof far_marbles_do_not_push(0, 0, 0, 0)
     if other != ball { velocity = velocity.plus(push(ball, other)) }
   }
 

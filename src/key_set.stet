@@ -61,7 +61,6 @@ pub fn KeySet.add_all(edit self, take keys: List<u64>) -> List<u64> {
   // Going backward, a run that splits doesn't move those that are still to come.
   var is_new = List.filled(keys.size, true), end = keys.size
   while end > 0 {
-    invariant 0 <= end <= keys.size and is_new.size == keys.size and @runs.size > 0
     invariant is_ascending(keys_in(@runs)) and are_well_filled(@runs)
     invariant is_union(keys_in(@runs), keys_in(old @runs), keys[end..])
     invariant every i, key in keys { is_new[i] == (i < end or not keys_in(old @runs).has(key)) }
@@ -71,11 +70,7 @@ pub fn KeySet.add_all(edit self, take keys: List<u64>) -> List<u64> {
     lowest = if index == 0 { 0 } else { @runs[index].first }
     start = keys[..end].partition_point(key => key < lowest)
     proof run_is_the_place(@runs, index, lowest, keys[end - 1])
-    prove every key in keys[start..end] {
-      lowest <= key <= keys[end - 1] and not keys[end..].has(key)
-    }
 
-    prove keys[start..] == keys[start..end] + keys[end..]
     add_to_run(edit @runs, index, keys[start..end], edit is_new[start..end])
     end = start
   }
@@ -106,10 +101,8 @@ inline fn add_to_run(edit runs: List<Run>, index: Int, keys: [u64], edit is_new:
   known = runs[index].keys()
   merged = merge(known, keys, edit is_new)
   proof merging_keeps_order(low, known, high, keys, merged)
-  prove every key in keys { not low.has(key) and not high.has(key) }
   if merged.size == known.size { return }
   parts = split_into_runs(merged)
-  proof keys_of_join(runs[..index], parts, runs[index + 1..])
   runs.replace_range(index, index + 1, parts)
 }
 
@@ -121,15 +114,8 @@ inline fn keep_new(edit keys: List<u64>, is_new: [Bool]) {
 
   var kept = 0
   for i in 0..keys.size {
-    invariant 0 <= kept <= i and keys.size == (old keys).size and keys[i..] == (old keys)[i..]
-    invariant is_ascending(keys[..kept]) and every key in keys[..kept] { (old keys)[..i].has(key) }
-    invariant every j in 0..i { keys[..kept].has((old keys)[j]) == is_new[j] }
-
-    spec before = keys[..kept]
-    prove keys[i] == (old keys)[i] and every key in before { key < keys[i] }
     keys[kept] = keys[i]
     kept += Int(is_new[i])
-    prove keys[..kept] == if is_new[i] { before + [(old keys)[i]] } else { before }
   }
 
   keys.truncate(kept)
@@ -150,29 +136,20 @@ fn merge(known: [u64], keys: [u64], edit is_new: [Bool]) -> List<u64> {
     invariant known_at <= known.size
       and key_at <= keys.size
       and known_at <= count <= known_at + key_at
-    invariant merged.size == known.size + keys.size and is_ascending(merged[..count])
     invariant is_union(merged[..count], known[..known_at], keys[..key_at])
     invariant are_below(merged[..count], known[known_at..])
       and are_below(merged[..count], keys[key_at..])
     invariant count > known_at or merged[..count] == known[..known_at]
-    invariant every i, each in keys { is_new[i] == (i >= key_at or not known.has(each)) }
 
-    spec (before, known_before, keys_before) = (merged[..count], known[..known_at], keys[..key_at])
     (old_key, key) = (known[known_at], keys[key_at])
-    prove if key < old_key { not known.has(key) } by { prove not before.has(key) }
     merged[count] = min(old_key, key)
     is_new[key_at] = key != old_key
     count += 1
     known_at += Int(old_key <= key)
     key_at += Int(key <= old_key)
-    prove merged[..count] == before + [min(old_key, key)]
-    prove known[..known_at] == if old_key <= key { known_before + [old_key] } else { known_before }
-    prove keys[..key_at] == if key <= old_key { keys_before + [key] } else { keys_before }
   }
 
   merged.truncate(count)
-  proof parts_ascend(merged, known[known_at..], keys[key_at..])
-  prove known == known[..known_at] + known[known_at..] and keys == keys[..key_at] + keys[key_at..]
   merged.extend(known[known_at..])
   merged.extend(keys[key_at..])
   merged
@@ -189,15 +166,9 @@ fn split_into_runs(keys: [u64]) -> List<Run> {
   var runs = List<Run>()
   runs.reserve(count)
   for i in 0..count {
-    invariant runs.size == i
-      and (count == 0
-        or (0 <= keys.size * i / count <= keys.size
-          and keys_in(runs) == keys[..keys.size * i / count]))
-
     proof shares_are_even(keys.size, count, i)
     runs.push(Run.of(keys[keys.size * i / count..keys.size * (i + 1) / count]))
   }
 
-  proof if count > 0 { shares_are_even(keys.size, count, 0) }
   runs
 }

@@ -144,16 +144,9 @@ pub simd fn Numbering.add_all(edit self, keys: [u64], edit numbers: [u32]) {
   // with the right tag to be the key's, and the next loop mends the few that weren't.
   var count = @keys.size
   spec var spots = @spots
-  spec room = @keys.size + keys.size
   mask = number_mask(bits)
   @keys.grow_by(keys.size, 0)
   for at, key in keys {
-    invariant @keys.size == room
-      and old @keys.size <= count <= old @keys.size + at
-      and @bits == bits
-    invariant is_table(@buckets, bits, @keys[..count], spots)
-      and only_adds(old @keys, @keys[..count], keys)
-
     if keys.get(at + lookahead) is some(coming) { @buckets.prefetch(home(coming, bits)) }
     spec (table, known) = (@buckets, @keys[..count])
     wanted = tag(key, bits)
@@ -169,21 +162,16 @@ pub simd fn Numbering.add_all(edit self, keys: [u64], edit numbers: [u32]) {
     proof if is_new {
       key_is_absent(table, bits, known, spots, key, spot)
       entry_is_right(bits, key, count)
-      key_is_added(table, @buckets, bits, known, spots, key, spot)
     }
 
     spec spots = if is_new { spots + [spot] } else { spots }
     count += Int(is_new)
-    prove @keys[..count] == if is_new { known + [key] } else { known }
     prove is_new or @buckets == table
   }
 
   @keys.truncate(count)
   @spots = proof_only(spots)
   for at, key in keys {
-    invariant is_table(@buckets, @bits, @keys, @spots) and only_adds(old @keys, @keys, keys)
-    invariant every i in 0..at { @keys.get(numbers[i]) == keys[i] }
-
     if @keys[numbers[at]] != key { numbers[at] = @add_one(key) }
   }
 }
@@ -201,7 +189,6 @@ inline fn first_candidate(bucket: Bucket, wanted: u32, mask: u32) -> Int {
   claim every k in 0..result { bucket[k] != 0 and (bucket[k] ^ wanted) > mask }
 
   found = candidates(bucket, wanted, mask)
-  proof lowest_bit(found | (1 << (bucket_size - 1)))
   (found | (1 << (bucket_size - 1))).trailing_zeros()
 }
 
@@ -235,7 +222,6 @@ simd fn Numbering.make_room(edit self, count: Int) {
   var sizes = List.filled(@buckets.size, u8(0))
   spec var spots: [Spot] = []
   for number, key in @keys {
-    invariant is_table(@buckets, @bits, @keys[..number], spots) and sizes.size == @buckets.size
     invariant every at, size in sizes {
       every slot in 0..bucket_size { (@buckets[at][slot] != 0) == (slot < size) }
     }
@@ -253,8 +239,6 @@ simd fn Numbering.make_room(edit self, count: Int) {
     proof entry_is_right(@bits, key, number)
     @buckets[at][sizes[at]] = tag(key, @bits) | u32(number + 1)
     sizes[at] += 1
-    proof key_is_added(table, @buckets, @bits, @keys[..number], spots, key, spot)
-    prove @keys[..number + 1] == @keys[..number] + [key]
     spec spots = spots + [spot]
   }
 

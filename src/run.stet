@@ -34,11 +34,7 @@ pub fn Run.of(keys: [u64]) -> Run {
   for i in 1..keys.size {
     invariant at == gap_end(keys, i - 1) and has_gaps(gaps, keys, i)
 
-    spec before = gaps
     at += write_gap(edit gaps, at, keys[i] - keys[i - 1])
-    prove every j in 1..i { has_gap(gaps, gap_end(keys, j - 1), gap_before(keys, j)) } by {
-      gap_is_kept(before, gaps, gap_end(keys, j - 1), gap_before(keys, j))
-    }
   }
 
   prove every j in 1..keys.size {

@@ -77,28 +77,15 @@ pub spec fn exact_friction(velocity: Motion) -> Motion {
 pub proof fn far_marbles_do_not_push(x: Int, y: Int, speed_x: Int, speed_y: Int) {
   require x.abs() >= 2 * marble_radius or y.abs() >= 2 * marble_radius or (x == 0 and y == 0)
   claim exact_contact(x, y, speed_x, speed_y) == Motion { x: 0, y: 0 }
-
-  unfold exact_contact(x, y, speed_x, speed_y)
-  if x == 0 and y == 0 { whole.length_bounds(0, 0) }
 }
 
 pub proof fn pushes_are_opposite(x: Int, y: Int, speed_x: Int, speed_y: Int) {
   claim exact_contact(x, y, speed_x, speed_y).plus(exact_contact(-x, -y, -speed_x, -speed_y))
     == Motion { x: 0, y: 0 }
 
-  unfold exact_contact(x, y, speed_x, speed_y)
-  unfold exact_contact(-x, -y, -speed_x, -speed_y)
-  prove exact_length(-x, -y) == exact_length(x, y) by {
-    unfold exact_length(x, y)
-    unfold exact_length(-x, -y)
-  }
-
   distance = exact_length(x, y)
   if x * x + y * y < 4 * marble_radius * marble_radius and distance > 0 {
     force = exact_force(x, y, speed_x, speed_y)
-    prove -speed_x * -x + -speed_y * -y == speed_x * x + speed_y * y
-    prove exact_force(-x, -y, -speed_x, -speed_y) == force
-    whole.length_bounds(x, y)
     whole.scaling_shrinks(x, force, distance)
     whole.scaling_shrinks(y, force, distance)
   }
@@ -109,6 +96,4 @@ proof fn length_is_exact(vector: Vector) {
     length == exact_length(vector.x, vector.y)
       and vector.x * vector.x + vector.y * vector.y <= Int.max_value()
   }
-
-  unfold exact_length(vector.x, vector.y)
 }

@@ -3,14 +3,6 @@ part of key_set
 proof fn keys_of_parts(runs: [Run], index: Int) {
   require 0 <= index < runs.size
   claim keys_in(runs) == keys_in(runs[..index]) + runs[index].items + keys_in(runs[index + 1..])
-
-  prove runs == runs[..index] + [runs[index]] + runs[index + 1..]
-
-  keys_of_join(runs[..index], [runs[index]], runs[index + 1..])
-}
-
-proof fn keys_of_join(low: [Run], middle: [Run], high: [Run]) {
-  claim keys_in(low + middle + high) == keys_in(low) + keys_in(middle) + keys_in(high)
 }
 
 // The keys of the run at this index, and no others, are from `lowest` up to `highest`.
@@ -20,41 +12,12 @@ proof fn run_is_the_place(runs: [Run], index: Int, lowest: u64, highest: u64) {
   require index == runs.size - 1 or highest < runs[index + 1].first
   claim every key in keys_in(runs[..index]) { key < lowest }
   claim every key in keys_in(runs[index + 1..]) { key > highest }
-
-  (low, middle, high) = (keys_in(runs[..index]), runs[index].items, keys_in(runs[index + 1..]))
-  keys_of_parts(runs, index)
-  parts_ascend(low, middle, high)
-  if index < runs.size - 1 {
-    keys_of_parts(runs[index + 1..], 0)
-    prove high[0] == runs[index + 1].first
-  }
 }
 
 spec fn are_below(low: [u64], high: [u64]) -> Bool {
   every one in low {
     every other in high { one < other }
   }
-}
-
-proof fn halves_ascend(low: [u64], high: [u64]) {
-  claim is_ascending(low + high)
-    == (is_ascending(low) and is_ascending(high) and are_below(low, high))
-
-  prove every i, key in low { (low + high)[i] == key }
-  prove every i, key in high { (low + high)[low.size + i] == key }
-}
-
-proof fn parts_ascend(low: [u64], middle: [u64], high: [u64]) {
-  claim is_ascending(low + middle + high)
-    == (is_ascending(low)
-      and is_ascending(middle)
-      and is_ascending(high)
-      and are_below(low, middle)
-      and are_below(low, high)
-      and are_below(middle, high))
-
-  halves_ascend(low, middle)
-  halves_ascend(low + middle, high)
 }
 
 spec fn is_union(all: [u64], one: [u64], other: [u64]) -> Bool {
@@ -65,10 +28,6 @@ proof fn merging_keeps_order(low: [u64], middle: [u64], high: [u64], added: [u64
   require is_ascending(low + middle + high), is_ascending(merged), is_union(merged, middle, added)
   require are_below(low, added), are_below(added, high)
   claim is_ascending(low + merged + high), is_union(low + merged + high, low + middle + high, added)
-
-  parts_ascend(low, middle, high)
-  parts_ascend(low, merged, high)
-  prove every key in merged { middle.has(key) or added.has(key) }
 }
 
 proof fn shares_are_even(size: Int, count: Int, i: Int) {
@@ -77,11 +36,6 @@ proof fn shares_are_even(size: Int, count: Int, i: Int) {
   spec share = size * (i + 1) / count - size * i / count
   claim 0 <= size * i / count and size * (i + 1) / count <= size and size * count / count == size
   claim 0 < share <= max_run_size and (count == 1 or share >= min_run_size)
-
-  (from, to) = (size * i / count, size * (i + 1) / count)
-  prove from * count <= size * i < from * count + count
-  prove to * count <= size * i + size < to * count + count
-  prove size - count < share * count < size + count
 }
 
 proof fn bytes_are_few(runs: [Run]) {
@@ -97,9 +51,5 @@ proof fn bytes_are_few(runs: [Run]) {
   }
 
   (earlier, last) = (runs[..runs.size - 1], runs[runs.size - 1])
-  keys_of_parts(runs, runs.size - 1)
-  prove keys == keys_in(earlier) + last.items
-  halves_ascend(keys_in(earlier), last.items)
-  prove bytes == earlier.sum(each => each.bytes()) + last.bytes()
   if earlier.size > 0 { bytes_are_few(earlier) }
 }

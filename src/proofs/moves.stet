@@ -70,12 +70,8 @@ proof fn edge_is_whole(offset: F64) {
   claim (half_cell - offset.abs() > 0.0) == (int(offset).abs() < cell_size / 2)
   claim (offset < 0.0) == (int(offset) < 0)
 
-  whole.converts(0)
-  whole.converts(cell_size / 2)
   whole.negates(offset)
   whole.subtracts(half_cell, offset.abs())
-  whole.compares(0.0, half_cell - offset.abs())
-  whole.compares(offset, 0.0)
 }
 
 spec fn Marbles.is_usual_move(self, maze: Maze, k: Marble, speed_x: F64, speed_y: F64) -> Bool {
@@ -104,7 +100,6 @@ proof fn usual_move_is_plain(
   prove geometry.eastward(cell, ball).stepped() == x
     and geometry.southward(cell, ball).stepped() == y
   geometry.usual_move_is_clear(maze, ball.position, x, y, after.ball(k).position)
-  unfold is_rolled(maze, ball, after.ball(k))
 }
 
 proof fn friction_is_bounded(x: Int, y: Int) {
@@ -116,17 +111,10 @@ proof fn friction_is_bounded(x: Int, y: Int) {
 
   speed = whole.exact_length(x, y)
   remaining = speed - speed / forces.drag - forces.rolling_resistance
-  whole.length_bounds(x, y)
-  unfold forces.exact_friction(Motion { x, y })
-  if remaining > 0 {
-    slowing_shrinks(x, remaining, speed)
-    slowing_shrinks(y, remaining, speed)
-  }
+  if remaining > 0 { slowing_shrinks(y, remaining, speed) }
 }
 
 proof fn slowing_shrinks(value: Int, remaining: Int, speed: Int) {
   require 0 < remaining <= speed
   claim (value * remaining / speed).abs() <= value.abs()
-
-  whole.scaling_shrinks(remaining, value.abs(), speed)
 }

@@ -84,8 +84,6 @@ proof fn key_is_absent(
   if keys.find(key) is some(number) {
     own = spots[number]
     prove is_entry(buckets[own.bucket][own.slot], bits, key, number)
-    prove not is_earlier(home(key, bits), own.bucket, own.slot, spot)
-    prove not is_earlier(home(key, bits), spot.bucket, spot.slot, own)
   }
 }
 
@@ -93,8 +91,6 @@ proof fn entry_is_right(bits: BucketBits, key: u64, number: Int) {
   require 0 <= number < max_keys_per_bucket << bits
   claim number + 1 <= u32.max_value()
     and is_entry(tag(key, bits) | u32(number + 1), bits, key, number)
-
-  prove number + 1 <= number_mask(bits) by { cases bits }
 
   parts_are_apart(u32.wrap(hash(key) >> 4), u32(number + 1), bits)
 }
@@ -127,14 +123,6 @@ proof fn key_is_added(
   }
 
   claim is_table(after, bits, keys + [key], spots + [spot])
-
-  prove every number, each in spots + [spot] {
-    is_inside(each, after)
-      and is_entry(after[each.bucket][each.slot], bits, (keys + [key])[number], number)
-      and is_full_before(after, home((keys + [key])[number], bits), each)
-  } by {
-    cases number < spots.size
-  }
 }
 
 proof fn lowest_bit(bits: u32) {

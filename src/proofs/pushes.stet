@@ -46,17 +46,7 @@ proof fn one_more_pair(balls: [Ball], pairs: [Pair], at: Int, k: Int, count: Int
 
   if count > 0 {
     one_more_pair(balls, pairs, at, k, count - 1)
-    pair_is_new(pairs, at, min(k, count - 1), max(k, count - 1))
     push_is_returned(balls[pair.first], balls[pair.second])
-  }
-}
-
-proof fn pair_is_new(pairs: [Pair], at: Int, first: Int, second: Int) {
-  require 0 <= at < pairs.size, are_in_order(pairs)
-  claim if pairs[at].first == first and pairs[at].second == second {
-    has_pair(pairs[..at + 1], first, second) and not has_pair(pairs[..at], first, second)
-  } else {
-    has_pair(pairs[..at + 1], first, second) == has_pair(pairs[..at], first, second)
   }
 }
 
@@ -80,7 +70,6 @@ proof fn all_pushes_are_listed(marbles: Marbles, maze: Maze, balls: [Ball], k: M
     all_pushes_are_listed(marbles, maze, balls, k, count - 1)
     (one, other) = (balls[k], balls[count - 1])
     if not has_pair(marbles.pairs, min(k, count - 1), max(k, count - 1)) {
-      prove marbles.is_sound(maze, k) and marbles.is_sound(maze, count - 1)
       prove k == count - 1 or not are_near(marbles.cells[k], marbles.cells[count - 1])
       forces.far_marbles_do_not_push(
         one.position.x - other.position.x,

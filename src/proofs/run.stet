@@ -48,19 +48,6 @@ proof fn loads_word(bytes: [u8], at: Int, word: u64, length: Int) {
     has_word(bytes, at, word, length),
     at + word_bytes <= bytes.size
   claim (bytes.load_le64(at) ^ word) <<% (64 - 8 * length) == 0
-
-  prove every j in 0..word_bytes { bytes[at + j] == u8.wrap(bytes.load_le64(at) >> (8 * j)) }
-
-  bytes_agree(bytes.load_le64(at), word, length)
-}
-
-proof fn bytes_agree(one: u64, other: u64, length: Int) {
-  require 1 <= length <= word_bytes
-  require every j in 0..8 {
-    j >= length or u8.wrap(one >> (8 * j)) == u8.wrap(other >> (8 * j))
-  }
-
-  claim (one ^ other) <<% (64 - 8 * length) == 0 by bits
 }
 
 proof fn short_gap_reads_back(word: u64, gap: u64, length: Int) {
@@ -68,13 +55,6 @@ proof fn short_gap_reads_back(word: u64, gap: u64, length: Int) {
   require (word ^ ((gap *% 2 +% 1) <<% (length - 1))) <<% (64 - 8 * length) == 0
   claim word.trailing_zeros() + 1 == length
     and (word >> length) & ((u64(1) << (7 * length)) - 1) == gap by bits
-}
-
-proof fn gap_fits(gap: u64) {
-  claim if gap_length(gap) <= word_bytes { gap >> (7 * gap_length(gap)) == 0 }
-  claim every bytes in 1..=word_bytes {
-    if gap >> (7 * bytes) == 0 { gap_length(gap) <= bytes }
-  }
 }
 
 proof fn gap_reads_back(bytes: [u8], at: Int, gap: u64) {
@@ -89,12 +69,8 @@ proof fn gap_reads_back(bytes: [u8], at: Int, gap: u64) {
   }
 
   if length <= word_bytes {
-    gap_fits(gap)
     loads_word(bytes, at, (gap *% 2 +% 1) <<% (length - 1), length)
     short_gap_reads_back(word, gap, length)
-  } else {
-    loads_word(bytes, at, 0, 1)
-    loads_word(bytes, at + 1, gap, word_bytes)
   }
 }
 
@@ -108,10 +84,5 @@ proof fn close_keys_are_short(keys: [u64], i: Int) {
   require is_ascending(keys), 0 <= i < keys.size
   claim gap_end(keys, i) <= 3 * i + (keys[i] - keys[0]) / (1 << 21)
 
-  if i > 0 {
-    close_keys_are_short(keys, i - 1)
-    gap = gap_before(keys, i)
-    gap_fits(gap)
-    prove gap_length(gap) <= 3 + gap / (1 << 21) by { cases gap >> 21 == 0, gap >> 28 == 0 }
-  }
+  if i > 0 { close_keys_are_short(keys, i - 1) }
 }

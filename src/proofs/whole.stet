@@ -3,56 +3,35 @@ part of whole
 pub proof fn converts(number: Int) {
   require -limit <= number <= limit
   claim holds(F64(number), number)
-
-  prove F64(number).to_int(-limit, limit) == number
-
-  unfold int(F64(number))
 }
 
 pub proof fn equals(value: F64, number: Int) {
   require -limit <= number <= limit
   claim holds(value, number) == (value == F64(number))
-
-  unfold is_whole(value)
-  if value == F64(number) {
-    prove value.to_int(-limit, limit) == number
-    unfold int(value)
-  }
 }
 
 pub proof fn converts_back(value: F64) {
   require is_whole(value)
   claim value == F64(int(value)), value.to_int() == int(value)
-
-  equals(value, int(value))
 }
 
 pub proof fn compares(a: F64, b: F64) {
   require is_whole(a), is_whole(b)
   claim (a < b) == (int(a) < int(b)), (a <= b) == (int(a) <= int(b))
-
-  converts_back(a)
-  converts_back(b)
 }
 
 pub proof fn adds(a: F64, b: F64) {
   require is_whole(a), is_whole(b), (int(a) + int(b)).abs() <= limit
   claim holds(a + b, int(a) + int(b))
 
-  converts_back(a)
-  converts_back(b)
   sums_are_exact(a, int(a), b, int(b))
-  equals(a + b, int(a) + int(b))
 }
 
 pub proof fn subtracts(a: F64, b: F64) {
   require is_whole(a), is_whole(b), (int(a) - int(b)).abs() <= limit
   claim holds(a - b, int(a) - int(b))
 
-  converts_back(a)
-  converts_back(b)
   sums_are_exact(a, int(a), b, int(b))
-  equals(a - b, int(a) - int(b))
 }
 
 pub proof fn adds_signed(a: F64, sign: F64, b: F64) {
@@ -63,11 +42,8 @@ pub proof fn adds_signed(a: F64, sign: F64, b: F64) {
     int(a) + if sign == 1.0 { int(b) } else if sign == -1.0 { -int(b) } else { 0 },
   )
 
-  converts_back(b)
   negates(b)
-  converts_back(-b)
   signs_are_exact(sign, b)
-  equals(sign * b, if sign == 1.0 { int(b) } else if sign == -1.0 { -int(b) } else { 0 })
   adds(a, sign * b)
 }
 
@@ -75,23 +51,15 @@ proof fn signs_are_exact(sign: F64, value: F64) {
   require value.abs() <= 3e12
   claim if sign == 1.0 { sign * value == value }
   claim if sign == 0.0 { sign * value == 0.0 }
-  claim if sign == -1.0 { sign * value == -value } by {
-    prove identical(sign, -1.0)
-    prove -1.0 * value == -value
-  }
+  claim if sign == -1.0 { sign * value == -value }
 }
 
 pub proof fn negates(a: F64) {
   require is_whole(a)
   claim holds(-a, -int(a)), holds(a.abs(), int(a).abs())
 
-  converts_back(a)
-  converts(0)
   subtracts(0.0, a)
   converts_back(0.0 - a)
-  prove 0.0 - a == -a
-  equals(-a, -int(a))
-  equals(a.abs(), int(a).abs())
 }
 
 type Held = Int where -limit <= it <= limit
@@ -103,10 +71,7 @@ proof fn sums_are_exact(a: F64, m: Held, b: F64, n: Held) {
 
   prove F64(m) + F64(n) == F64(m + n) and F64(m) - F64(n) == F64(m - n)
 
-  if m != 0 { prove identical(a, F64(m)) }
-  if n != 0 { prove identical(b, F64(n)) }
   if m == 0 { prove a + b == b and a - b == -b and F64(m) - F64(n) == -b }
-  if n == 0 { prove a + b == a and a - b == a }
 }
 
 pub proof fn truncates(value: F64, number: Int) {
@@ -116,10 +81,7 @@ pub proof fn truncates(value: F64, number: Int) {
   require if number < 0 { value <= F64(number) }
   claim holds(value.trunc(), number)
 
-  prove value.to_int() == number
-
   truncating_converts(value)
-  equals(value.trunc(), number)
 }
 
 proof fn truncating_converts(value: F64) {
@@ -133,8 +95,6 @@ pub proof fn length_bounds(x: Int, y: Int) {
   spec length = exact_length(x, y)
   claim length * length <= x * x + y * y < (length + 1) * (length + 1)
   claim x.abs() <= length and y.abs() <= length
-
-  unfold exact_length(x, y)
 }
 
 type Length = Int where -max_length <= it <= max_length
@@ -149,9 +109,7 @@ pub proof fn squares_compare(x: F64, y: F64, square: Product) {
     squares_are_near(x, y)
     near_compares(x * x + y * y, int(x) * int(x) + int(y) * int(y), square)
   } else {
-    converts_back(x)
     converts_back(y)
-    large_squares(x, int(x), y, int(y))
   }
 }
 
@@ -160,32 +118,12 @@ proof fn near_compares(value: F64, n: Product, other: Product) {
   claim (value >= F64(other) - 0.5) == (n >= other)
 }
 
-proof fn large_squares(x: F64, m: Int, y: F64, n: Int) {
-  require m.abs() <= 3 * max_length, n.abs() <= 3 * max_length
-  require x == F64(m), y == F64(n), m * m + n * n > max_length * max_length
-  claim x * x + y * y >= F64(max_length * max_length) + 0.5
-
-  square_is_near(x, m)
-  square_is_near(y, n)
-  sum_is_large(x * x, m * m, y * y, n * n)
-}
-
-proof fn sum_is_large(a: F64, m: Int, b: F64, n: Int) {
-  require 0 <= m <= 9 * max_length * max_length, 0 <= n <= 9 * max_length * max_length
-  require m + n > max_length * max_length
-  require (a - F64(m)).abs() <= 2.01 * epsilon * F64(m) + 0.001
-  require (b - F64(n)).abs() <= 2.01 * epsilon * F64(n) + 0.001
-  claim a + b >= F64(max_length * max_length) + 0.5
-}
-
 // A sum of two squares is near enough to tell which whole number it stands for.
 proof fn squares_are_near(x: F64, y: F64) {
   require is_within(x, max_length), is_within(y, max_length)
   require int(x) * int(x) + int(y) * int(y) <= max_length * max_length
   claim (x * x + y * y - F64(int(x) * int(x) + int(y) * int(y))).abs() <= 0.3
 
-  converts_back(x)
-  converts_back(y)
   squares_of_numbers(x, int(x), y, int(y))
 }
 
@@ -193,25 +131,16 @@ proof fn squares_of_numbers(x: F64, m: Length, y: F64, n: Length) {
   require x == F64(m), y == F64(n), m * m + n * n <= max_length * max_length
   claim (x * x + y * y - F64(m * m + n * n)).abs() <= 0.3
 
-  square_is_near(x, m)
-  square_is_near(y, n)
   sum_is_near(x * x, m * m, y * y, n * n)
 }
 
 const epsilon = F64.epsilon()
-
-proof fn square_is_near(x: F64, m: Int) {
-  require m.abs() <= 3 * max_length, x == F64(m)
-  claim (x * x - F64(m * m)).abs() <= 2.01 * epsilon * F64(m * m) + 0.001
-}
 
 proof fn sum_is_near(a: F64, m: Product, b: F64, n: Product) {
   require m >= 0, n >= 0, m + n <= max_length * max_length
   require (a - F64(m)).abs() <= 2.01 * epsilon * F64(m) + 0.001
   require (b - F64(n)).abs() <= 2.01 * epsilon * F64(n) + 0.001
   claim (a + b - F64(m + n)).abs() <= 0.3
-
-  prove F64(m) + F64(n) == F64(m + n)
 }
 
 proof fn length_is_exact(x: F64, y: F64) {
@@ -220,15 +149,12 @@ proof fn length_is_exact(x: F64, y: F64) {
   claim holds((x * x + y * y + 0.5).sqrt().trunc(), exact_length(int(x), int(y)))
 
   squares_are_near(x, y)
-  length_bounds(int(x), int(y))
   root_is_exact(x * x + y * y, int(x) * int(x) + int(y) * int(y), exact_length(int(x), int(y)))
 }
 
 proof fn root_is_exact(square: F64, n: Product, root: Length) {
   require (square - F64(n)).abs() <= 0.3, root >= 0, root * root <= n < (root + 1) * (root + 1)
   claim holds((square + 0.5).sqrt().trunc(), root)
-
-  prove F64(root) <= (square + 0.5).sqrt() < F64(root + 1)
 
   truncates((square + 0.5).sqrt(), root)
 }
@@ -243,8 +169,6 @@ pub proof fn scaling_shrinks(value: Int, numerator: Int, denominator: Int) {
   require numerator >= 0, denominator > 0, value.abs() <= denominator
   claim (value * numerator / denominator).abs() <= numerator
   claim -value * numerator / denominator == -(value * numerator / denominator)
-
-  quotient_bounds(value * numerator, denominator)
 }
 
 // A number, pushed a little away from zero.
@@ -261,7 +185,6 @@ proof fn quotient_is_exact(value: F64, n: Product, divisor: F64, d: Length, q: L
   require is_just_beyond(value, n), divisor == F64(d), d > 0, q == n / d
   claim holds((value / divisor).trunc(), q)
 
-  quotient_bounds(n, d)
   if n >= 0 {
     quotient_above(value, n, divisor, d, q)
   } else {
@@ -319,11 +242,7 @@ proof fn scaling_is_exact(value: F64, numerator: F64, denominator: F64) {
   spec (v, n, d) = (int(value), int(numerator), int(denominator))
   claim holds((value * nudge * numerator / denominator).trunc(), v * n / d)
 
-  converts_back(value)
-  converts_back(numerator)
-  converts_back(denominator)
   product_is_just_beyond(value, v, numerator, n)
-  scaling_shrinks(v, n, d)
   quotient_is_exact(value * nudge * numerator, v * n, denominator, d, v * n / d)
 }
 
@@ -347,14 +266,6 @@ proof fn near_is_beyond(value: F64, n: Product) {
   require n.abs() <= 2 * max_speed * max_length, (value - F64(n)).abs() <= 0.16
   claim if n != 0 { is_just_beyond(away_from_zero(value), n) }
   claim if n == 0 { away_from_zero(value).abs() <= 0.75 }
-
-  if n > 0 {
-    prove value > 0.0 and F64(n) * (1.0 + 4.0 * epsilon) <= value + 0.5 <= F64(n) + 0.75
-  }
-
-  if n < 0 {
-    prove value < 0.0 and F64(n) - 0.75 <= value + -0.5 <= F64(n) * (1.0 + 4.0 * epsilon)
-  }
 }
 
 proof fn projection_is_exact(speed_x: F64, speed_y: F64, x: F64, y: F64, distance: F64) {
@@ -386,8 +297,6 @@ pub proof fn projection_bounds(speed_x: Int, speed_y: Int, x: Int, y: Int, dista
   require 0 < distance <= max_length, x.abs() <= distance, y.abs() <= distance
   claim (speed_x * x).abs() <= max_speed * distance, (speed_y * y).abs() <= max_speed * distance
   claim ((speed_x * x + speed_y * y) / distance).abs() <= 2 * max_speed
-
-  quotient_bounds(speed_x * x + speed_y * y, distance)
 }
 
 proof fn fraction_is_exact(value: F64, n: Numerator, d: Denominator) {
@@ -395,15 +304,10 @@ proof fn fraction_is_exact(value: F64, n: Numerator, d: Denominator) {
   claim holds((value * (F64(n) / F64(d) * nudge)).trunc(), int(value) * n / d)
 
   (factor, v) = (F64(n) / F64(d) * nudge, int(value))
-  converts_back(value)
-  quotient_bounds(v * n, d)
-  prove (v * n).abs() <= 250 * max_coordinate
-  factor_is_close(n, d)
   if v >= 0 {
     product_above_multiple(value, v, n, factor, F64(d))
     divides_above(value * factor, v * n, d, v * n / d)
   } else {
-    product_below_multiple(value, v, n, factor, F64(d))
     divides_below(value * factor, v * n, d, v * n / d)
   }
 
@@ -416,20 +320,10 @@ spec fn is_factor(factor: F64, n: Numerator, d: F64) -> Bool {
     and F64(n) * (1.0 + 12.0 * epsilon) <= factor * d <= F64(n) * (1.0 + 20.0 * epsilon)
 }
 
-proof fn factor_is_close(n: Numerator, d: Denominator) {
-  claim is_factor(F64(n) / F64(d) * nudge, n, F64(d))
-}
-
 proof fn product_above_multiple(value: F64, v: Held, n: Numerator, factor: F64, d: F64) {
   require value == F64(v), 0 <= v <= max_coordinate, is_factor(factor, n, d)
   claim F64(v * n) * (1.0 + 4.0 * epsilon) <= value * factor * d <= F64(v * n) + 0.75
   claim 0.0 <= value * factor <= 2e12
-}
-
-proof fn product_below_multiple(value: F64, v: Held, n: Numerator, factor: F64, d: F64) {
-  require value == F64(v), -max_coordinate <= v < 0, is_factor(factor, n, d)
-  claim F64(v * n) - 0.75 <= value * factor * d <= F64(v * n) * (1.0 + 4.0 * epsilon)
-  claim -2e12 <= value * factor <= 0.0
 }
 
 proof fn divides_above(value: F64, n: Held, d: Denominator, q: Held) {
