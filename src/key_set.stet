@@ -141,6 +141,9 @@ fn merge(known: [u64], keys: [u64], edit is_new: [Bool]) -> List<u64> {
       and are_below(merged[..count], keys[key_at..])
     invariant count > known_at or merged[..count] == known[..known_at]
 
+    // A key that has been passed is new just if it wasn't known.
+    invariant every i, each in keys { is_new[i] == (i >= key_at or not known.has(each)) }
+
     (old_key, key) = (known[known_at], keys[key_at])
     merged[count] = min(old_key, key)
     is_new[key_at] = key != old_key

@@ -211,9 +211,7 @@ inline fn is_too_fast(speed_x: Row, speed_y: Row) -> Bool {
 }
 
 inline fn is_slow(speed: F64) -> Bool {
-  claim if result and is_whole(speed) { is_within(speed, max_step) } by {
-    whole.converts_back(speed)
-  }
+  claim if result and is_whole(speed) { is_within(speed, max_step) }
 
   speed.abs() <= F64(max_step)
 }
@@ -292,7 +290,6 @@ inline fn after_friction(x: F64, y: F64) -> (F64, F64) {
     friction_is_bounded(int(x), int(y))
     whole.length_bounds(int(x), int(y))
     whole.converts(0)
-    whole.converts(forces.rolling_resistance)
     whole.subtracts(speed, F64(forces.rolling_resistance))
     whole.subtracts(speed - F64(forces.rolling_resistance), drag)
     whole.compares(remaining, 0.0)
@@ -330,12 +327,6 @@ inline fn dimple(offset: F64) -> F64 {
   (low, high) = (F64(-forces.dimple_bottom_radius), F64(forces.dimple_bottom_radius))
   capped = if offset < high { offset } else { high }
   outward = if capped > low { capped } else { low }
-  proof if is_whole(offset) {
-    whole.converts(forces.dimple_bottom_radius)
-    whole.converts(-forces.dimple_bottom_radius)
-    whole.compares(offset, high)
-    whole.compares(low, capped)
-  }
 
   whole.fraction(outward, forces.dimple_pull, forces.dimple_bottom_radius)
 }
@@ -363,9 +354,7 @@ inline fn Track.between(self, first: Marble, second: Marble) -> (F64, F64) {
   (cells, offsets) = (@centers[first] - @centers[second], @offsets[first] - @offsets[second])
   proof {
     whole.subtracts(@centers[first], @centers[second])
-    whole.subtracts(@offsets[first], @offsets[second])
     whole.adds(cells, offsets)
-    whole.subtracts(@speeds[second], @speeds[first])
   }
 
   (cells + offsets, @speeds[second] - @speeds[first])
@@ -376,17 +365,11 @@ inline fn contact(x: F64, y: F64, speed_x: F64, speed_y: F64) -> (F64, F64)? {
   proved require is_within(speed_x, whole.max_speed), is_within(speed_y, whole.max_speed)
   claim is_push(result, exact_contact(int(x), int(y), int(speed_x), int(speed_y)))
 
-  proof {
-    unfold exact_contact(int(x), int(y), int(speed_x), int(speed_y))
-    whole.squares_compare(x, y, diameter * diameter)
-  }
+  proof { whole.squares_compare(x, y, diameter * diameter) }
 
   if x * x + y * y >= F64(diameter * diameter) - 0.5 { return none }
   distance = whole.length(x, y)
-  proof {
-    whole.length_bounds(int(x), int(y))
-    whole.equals(distance, 0)
-  }
+  proof { whole.length_bounds(int(x), int(y)) }
 
   if distance == 0.0 { panic("two marbles can't be at one point") }
   proof whole.projection_bounds(int(speed_x), int(speed_y), int(x), int(y), int(distance))
@@ -413,11 +396,8 @@ inline fn contact_force(distance: F64, closing_speed: F64) -> F64 {
   spring = whole.fraction(F64(diameter) - distance, 1, forces.contact_give)
   damping = whole.fraction(closing_speed, 1, forces.contact_damping)
   proof {
-    whole.converts(0)
-    whole.converts(diameter)
     whole.subtracts(F64(diameter), distance)
     whole.adds(spring, damping)
-    whole.compares(spring + damping, 0.0)
   }
 
   if spring + damping < 0.0 { 0.0 } else { spring + damping }
@@ -439,7 +419,6 @@ inline fn Marbles.move(edit self, maze: Maze, speed_x: Row, speed_y: Row) {
   (before_x, before_y) = (@x.offsets, @y.offsets)
   @x.advance(speed_x)
   @y.advance(speed_y)
-  prove every k in 0..@count { @has_same_cell(old self, k) and @knows_cell(maze, k) }
   prove every k in 0..@count {
     if not has_bit(unusual, k) {
       @is_sound(maze, k)
@@ -576,7 +555,6 @@ fn Marbles.move_singly(
   }
 
   for marble in 0..@count {
-    invariant @count == old @count and are_all_pairs(@pairs, @cells, @count)
     invariant every k in 0..@count {
       if k < marble and has_bit(which, k) {
         @is_sound(maze, k)
@@ -612,7 +590,6 @@ inline fn Marbles.move_one(edit self, maze: Maze, marble: Marble, from: Ball) {
   claim @has_same_lanes(old self, marble) and are_all_pairs(@pairs, @cells, @count)
 
   ball = geometry.roll(maze, from)
-  proof unfold is_rolled(maze, from, ball)
   cell = cell_at(ball.position)
   if cell != @cells[marble] {
     @enter(maze, marble, cell)
@@ -641,11 +618,7 @@ inline fn Track.set(edit self, marble: Marble, position: Int, speed: Int) {
   proved require is_whole(@centers[marble]), (position - int(@centers[marble])).abs() <= cell_size
   proved require position.abs() <= whole.limit, speed.abs() <= max_step
 
-  proof {
-    whole.converts(speed)
-    whole.converts(position)
-    whole.subtracts(F64(position), @centers[marble])
-  }
+  proof { whole.subtracts(F64(position), @centers[marble]) }
 
   @offsets[marble] = F64(position) - @centers[marble]
   @speeds[marble] = F64(speed)
@@ -666,7 +639,6 @@ fn Marbles.enter(edit self, maze: Maze, marble: Marble, cell: Cell) {
   @corners[1][marble] = corner_reach(is_exposed(is_wall, 0, 2))
   @corners[2][marble] = corner_reach(is_exposed(is_wall, 2, 0))
   @corners[3][marble] = corner_reach(is_exposed(is_wall, 2, 2))
-  proof sets_one_bit(@in_hole_cells, marble, maze.tile(cell) == :hole)
   @in_hole_cells = with_bit(@in_hole_cells, marble, maze.tile(cell) == :hole)
   @near_holes = with_bit(@near_holes, marble, is_near_hole)
 }
@@ -719,8 +691,6 @@ fn Marbles.find_pairs(edit self) {
 
   @pairs.clear()
   for second in 1..@count {
-    invariant are_all_pairs(@pairs, @cells, min(second, @count))
-
     for first in 0..second {
       invariant are_pairs_so_far(@pairs, @cells, first, second)
 

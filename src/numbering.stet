@@ -147,6 +147,10 @@ pub simd fn Numbering.add_all(edit self, keys: [u64], edit numbers: [u32]) {
   mask = number_mask(bits)
   @keys.grow_by(keys.size, 0)
   for at, key in keys {
+    // The table is right for the keys that have been counted, though some numbers may be wrong.
+    invariant is_table(@buckets, bits, @keys[..count], spots)
+      and only_adds(old @keys, @keys[..count], keys)
+
     if keys.get(at + lookahead) is some(coming) { @buckets.prefetch(home(coming, bits)) }
     spec (table, known) = (@buckets, @keys[..count])
     wanted = tag(key, bits)
@@ -162,6 +166,9 @@ pub simd fn Numbering.add_all(edit self, keys: [u64], edit numbers: [u32]) {
     proof if is_new {
       key_is_absent(table, bits, known, spots, key, spot)
       entry_is_right(bits, key, count)
+
+      // So the key can go in the free slot.
+      key_is_added(table, @buckets, bits, known, spots, key, spot)
     }
 
     spec spots = if is_new { spots + [spot] } else { spots }
@@ -222,6 +229,8 @@ simd fn Numbering.make_room(edit self, count: Int) {
   var sizes = List.filled(@buckets.size, u8(0))
   spec var spots: [Spot] = []
   for number, key in @keys {
+    // The new table is right for the keys that have been moved.
+    invariant is_table(@buckets, @bits, @keys[..number], spots) and sizes.size == @buckets.size
     invariant every at, size in sizes {
       every slot in 0..bucket_size { (@buckets[at][slot] != 0) == (slot < size) }
     }

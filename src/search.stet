@@ -115,13 +115,13 @@ fn Search.explore(edit self, grid: Grid, request: Request, min_batch: Int) -> Ou
   // These are the arrangements in every layer but the last.
   spec var inner: [u64] = []
   loop {
-    invariant @layers.size > 0 and keys_in(@layers[0]) == [request.start]
-
     spec known = inner + keys_in(@layers[@layers.size - 1])
 
     invariant known.has(request.start) and not known.has(request.goal)
-    invariant has_all_within(grid, request, @layers.size - 1, known)
     invariant all_lead_into(grid, request.banned, inner, known)
+
+    // The layers have all that's within this many tilts, and the visited set has no more.
+    invariant has_all_within(grid, request, @layers.size - 1, known)
     invariant every key: u64 {
       if is_visited(grid, @shards, key) { known.has(key) }
     }
@@ -144,11 +144,7 @@ fn Search.explore(edit self, grid: Grid, request: Request, min_batch: Int) -> Ou
     }
 
     spec added = keys_in(@layers[depth + 1])
-    proof {
-      more_is_known(grid, request.banned, inner, before, before + added)
-      prove all_lead_into(grid, request.banned, before, before + added)
-      one_tilt_farther(grid, request, depth, before, added)
-    }
+    proof one_tilt_farther(grid, request, depth, before, added)
 
     spec inner = before
   }
@@ -242,11 +238,7 @@ simd fn expand(grid: Grid, banned: Set<Move>, run: Run) -> List<List<Arrangement
   }
 
   var outbox = List.filled_by(shard_count, _ => List<Arrangement>())
-  for at, from in run.keys() {
-    invariant every earlier in run.items[..at] {
-      every tilt: Tilt { has_sent(grid, banned, earlier, tilt, outbox) }
-    }
-
+  for from in run.keys() {
     spec before = outbox
     for tried, tilt in Tilt.all {
       invariant every key: u64 {
@@ -308,21 +300,9 @@ fn Search.take_in(
 
   spec taken = @shards
   edit layer = @layers[@layers.size - 1]
-  spec had = layer
   for at, edit shard in @shards {
-    invariant every key in keys_in(had) { keys_in(layer).has(key) }
     invariant every i in 0..at {
       every key in keys_in(taken[i].fresh) { keys_in(layer).has(key) }
-    }
-
-    invariant if keys_in(layer).has(goal) {
-      keys_in(had).has(goal) or any i in 0..at { taken[i].has_goal }
-    }
-
-    invariant every i, each in @shards {
-      each.visited == taken[i].visited
-        and each.has_goal == taken[i].has_goal
-        and (i < at or each.fresh == taken[i].fresh)
     }
 
     @visited_count += shard.fresh.sum(run => run.size)
@@ -358,8 +338,6 @@ fn layer_runs(keys: [u64]) -> List<Run> {
 
   var runs = List<Run>(), done = 0
   while done < keys.size {
-    invariant 0 <= done <= keys.size and keys_in(runs) == keys[..done]
-
     end = min(done + max_layer_run, keys.size)
     runs.push(Run.of(keys[done..end]))
     done = end

@@ -94,7 +94,6 @@ inline fn rounded(coordinates: Row) -> Row {
       is_nearest(result[k], int(coordinate))
     }
   } by {
-    whole.converts(resolution / 2)
     whole.adds(coordinate, F64(resolution / 2))
   }
 

@@ -72,6 +72,7 @@ fn try_plans(
   var setbacks = List<Setback>()
   spec first = request
   loop {
+    // A move is only banned after a setback.
     invariant if setbacks.is_empty() { identical(request, first) }
 
     (outcome, effort) = find_plan(maze, grid, request)

@@ -129,13 +129,6 @@ proof fn position_is_whole(marbles: Marbles, k: Marble) {
   whole.adds(marbles.y.centers[k], marbles.y.offsets[k])
 }
 
-proof fn sets_one_bit(bits: u8, marble: Marble, is_set: Bool) {
-  claim every k in 0..max_marbles {
-    has_bit(with_bit(bits, marble, is_set), k)
-      == if k == marble { is_set } else { has_bit(bits, k) }
-  }
-}
-
 pub proof fn none_is_over_a_hole(marbles: Marbles, maze: Maze) {
   require marbles.is_on(maze), marbles.in_hole_cells == 0
   claim every k, ball in marbles.all() { not geometry.is_over_hole(maze, ball.position) } by {

@@ -108,13 +108,4 @@ proof fn friction_is_bounded(x: Int, y: Int) {
   claim whole.exact_length(x, y) <= whole.max_speed
   claim forces.exact_friction(Motion { x, y }).x.abs() <= max_step
   claim forces.exact_friction(Motion { x, y }).y.abs() <= max_step
-
-  speed = whole.exact_length(x, y)
-  remaining = speed - speed / forces.drag - forces.rolling_resistance
-  if remaining > 0 { slowing_shrinks(y, remaining, speed) }
-}
-
-proof fn slowing_shrinks(value: Int, remaining: Int, speed: Int) {
-  require 0 < remaining <= speed
-  claim (value * remaining / speed).abs() <= value.abs()
 }

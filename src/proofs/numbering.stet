@@ -91,17 +91,6 @@ proof fn entry_is_right(bits: BucketBits, key: u64, number: Int) {
   require 0 <= number < max_keys_per_bucket << bits
   claim number + 1 <= u32.max_value()
     and is_entry(tag(key, bits) | u32(number + 1), bits, key, number)
-
-  parts_are_apart(u32.wrap(hash(key) >> 4), u32(number + 1), bits)
-}
-
-proof fn parts_are_apart(high: u32, low: u32, bits: BucketBits) {
-  spec mask = number_mask(bits)
-  spec entry = (high & ~mask) | low
-
-  require 0 < low <= mask
-
-  claim entry != 0 and entry & mask == low and (entry ^ (high & ~mask)) <= mask by bits
 }
 
 proof fn key_is_added(

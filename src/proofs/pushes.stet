@@ -70,7 +70,6 @@ proof fn all_pushes_are_listed(marbles: Marbles, maze: Maze, balls: [Ball], k: M
     all_pushes_are_listed(marbles, maze, balls, k, count - 1)
     (one, other) = (balls[k], balls[count - 1])
     if not has_pair(marbles.pairs, min(k, count - 1), max(k, count - 1)) {
-      prove k == count - 1 or not are_near(marbles.cells[k], marbles.cells[count - 1])
       forces.far_marbles_do_not_push(
         one.position.x - other.position.x,
         one.position.y - other.position.y,

@@ -30,9 +30,6 @@ proof fn closed_set_has_all(grid: Grid, request: Request, known: [u64], tilts: [
 
   if tilts.last() is some(tilt) {
     closed_set_has_all(grid, request, known, tilts[..tilts.size - 1])
-    if end_after(grid, request, tilts[..tilts.size - 1]) is some(from) {
-      prove leads_into(grid, request.banned, from, tilt, known)
-    }
   }
 }
 
@@ -42,12 +39,6 @@ proof fn one_tilt_farther(grid: Grid, request: Request, count: Int, known: [u64]
   claim every tilts: List<Tilt> {
     if tilts.size <= count + 1 and end_after(grid, request, tilts) is some(end) {
       (known + layer).has(end)
-    }
-  } by {
-    if tilts.last() is some(tilt)
-        and end_after(grid, request, tilts[..tilts.size - 1]) is some(from) {
-      prove known.has(from)
-      prove leads_into(grid, request.banned, from, tilt, known + layer)
     }
   }
 }

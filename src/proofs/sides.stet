@@ -152,15 +152,11 @@ proof fn nearest_is_beside(maze: Maze, point: Vector, first: Cell, wall: Cell, o
   if is_usual(maze, cell, x, y) {
     (row, column) = (cell.row + toward(y), cell.column + toward(x))
     (across, down) = (span_gap(point.x, column), span_gap(point.y, row))
-    prove across.abs() == cell_size / 2 - x.abs() and down.abs() == cell_size / 2 - y.abs()
     if x.abs() > slack and has_wall(maze, cell, 0, toward(x)) {
-      prove maze.tile(Cell { row: cell.row, column }) == :wall
       prove reach(overlap) <= squared_gap(point, cell.row, column)
-      prove reach(overlap) <= across * across < marble_radius * marble_radius
     }
 
     if y.abs() > slack and has_wall(maze, cell, toward(y), 0) {
-      prove maze.tile(Cell { row, column: cell.column }) == :wall
       prove reach(overlap) <= squared_gap(point, row, cell.column)
       prove reach(overlap) <= down * down < marble_radius * marble_radius
     }
@@ -168,9 +164,7 @@ proof fn nearest_is_beside(maze: Maze, point: Vector, first: Cell, wall: Cell, o
     if overlap is some(away) {
       prove away.x.abs() < marble_radius and away.y.abs() < marble_radius
       prove wall.row == cell.row or (wall.row == row and y.abs() > slack)
-      prove wall.column == cell.column or (wall.column == column and x.abs() > slack)
       prove across * across > 0 and down * down > 0
-      prove wall.row == cell.row or wall.column == cell.column
     }
   }
 }
@@ -186,8 +180,6 @@ pub proof fn usual_move_is_clear(maze: Maze, from: Vector, x: Line, y: Line, to:
   claim is_clear(maze, to), is_open_between(maze, from, to)
 
   first = cell_at(Vector { x: to.x - marble_radius, y: to.y - marble_radius })
-  (offset_x, offset_y) = (to.x - middle(cell.column), to.y - middle(cell.row))
-  prove is_usual(maze, cell, offset_x, offset_y)
   prove every row in first.row..=first.row + 1 {
     every column in first.column..=first.column + 1 { misses_wall(maze, to, row, column) }
   } by {
@@ -208,7 +200,6 @@ proof fn usual_marble_misses(maze: Maze, cell: Cell, point: Vector, row: Int, co
 
   (across, down) = (span_gap(point.x, column), span_gap(point.y, row))
   if across.abs() >= marble_radius { squares_keep_order(marble_radius, across) }
-  if down.abs() >= marble_radius { squares_keep_order(marble_radius, down) }
   if across.abs() < marble_radius and down.abs() < marble_radius {
     prove row == cell.row
       or (row == cell.row + toward(y) and not has_wall(maze, cell, toward(y), 0))

@@ -108,8 +108,6 @@ pub proof fn squares_compare(x: F64, y: F64, square: Product) {
   if int(x) * int(x) + int(y) * int(y) <= max_length * max_length {
     squares_are_near(x, y)
     near_compares(x * x + y * y, int(x) * int(x) + int(y) * int(y), square)
-  } else {
-    converts_back(y)
   }
 }
 
@@ -185,23 +183,9 @@ proof fn quotient_is_exact(value: F64, n: Product, divisor: F64, d: Length, q: L
   require is_just_beyond(value, n), divisor == F64(d), d > 0, q == n / d
   claim holds((value / divisor).trunc(), q)
 
-  if n >= 0 {
-    quotient_above(value, n, divisor, d, q)
-  } else {
-    quotient_below(value, n, divisor, d, q)
-  }
+  if n >= 0 {} else { quotient_below(value, n, divisor, d, q) }
 
   truncates(value / divisor, q)
-}
-
-proof fn quotient_above(value: F64, n: Product, divisor: F64, d: Length, q: Length) {
-  require is_just_beyond(value, n),
-    n >= 0,
-    divisor == F64(d),
-    d > 0,
-    q >= 0,
-    q * d <= n < (q + 1) * d
-  claim F64(q) <= value / divisor < F64(q + 1)
 }
 
 proof fn quotient_below(value: F64, n: Product, divisor: F64, d: Length, q: Length) {
@@ -305,25 +289,12 @@ proof fn fraction_is_exact(value: F64, n: Numerator, d: Denominator) {
 
   (factor, v) = (F64(n) / F64(d) * nudge, int(value))
   if v >= 0 {
-    product_above_multiple(value, v, n, factor, F64(d))
     divides_above(value * factor, v * n, d, v * n / d)
   } else {
     divides_below(value * factor, v * n, d, v * n / d)
   }
 
   truncates(value * factor, v * n / d)
-}
-
-spec fn is_factor(factor: F64, n: Numerator, d: F64) -> Bool {
-  1.0 <= d <= 1e6
-    and 9e-7 <= factor <= 251.0
-    and F64(n) * (1.0 + 12.0 * epsilon) <= factor * d <= F64(n) * (1.0 + 20.0 * epsilon)
-}
-
-proof fn product_above_multiple(value: F64, v: Held, n: Numerator, factor: F64, d: F64) {
-  require value == F64(v), 0 <= v <= max_coordinate, is_factor(factor, n, d)
-  claim F64(v * n) * (1.0 + 4.0 * epsilon) <= value * factor * d <= F64(v * n) + 0.75
-  claim 0.0 <= value * factor <= 2e12
 }
 
 proof fn divides_above(value: F64, n: Held, d: Denominator, q: Held) {
