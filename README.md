@@ -80,11 +80,12 @@ worked on the simulated board, and 4 if output was lost.
    - **One arrangement at a time** (search, grid, key_set and run). It packs each into one word, and
      stores the gaps between sorted words, in about 5 bytes each. It's used with
      `--max-arrangements`, after a move has failed on the board, for one or two marbles, and for a
-     large maze whose marbles aren't seen to trade places. On four cores it visits about ten million
-     arrangements a second.
+     large maze whose marbles are kept apart or aren't seen to trade places. On four cores it visits
+     about ten million arrangements a second.
 2. **Simulation** (geometry, forces, motors and board). It uses whole nanometers and ticks of 1 ms.
    Cells and holes are 20 mm wide, marbles are 19 mm, and each cell has a shallow dimple. The
-   marbles are moved side by side in a vector (marbles), with the same whole numbers as a result.
+   marbles are moved side by side in a vector (marbles and whole), with the same whole numbers as a
+   result.
 3. **Control** (sensors, pilot, flight and solver). The controller holds each tilt until the sensors
    show that the marbles have stopped. If swinging straight to the next tilt goes wrong, it levels
    the board first, and then tries a gentler slope. If that fails too, it searches without that
@@ -96,28 +97,58 @@ cores they take 2 to 45 ms each, under 0.2 s in all, and at most 30 MB. A search
 arrangement meets 3 to 171 million in each, and takes 70 s in all and 1.5 GB.
 
 ## What's proved
-These hold for every run that doesn't panic.
-- A solution's commands, run on the simulated board from the start, end with the board level and
-  each marble still in its goal, and the board reports no fall on any tick. This is checked on every
-  solution by running it, and the proof is that the check can't be skipped or miss a tick. That the
-  board reports every marble that's over a hole is only tested.
-- A motor turns toward its target, and never faster than its speed.
-- No sensor reading arrives until the delay has passed since its timestamp. That it shows the
-  marbles as they were at that time is only tested.
+These hold for every run that doesn't panic. The longer proofs are in src/proofs.
 
-These are proved of the plain version of a tick, which moves one marble at a time. The program runs
-the vector version, and that the two agree is only tested.
-- Every marble's move is worked out from the same board angle.
+**The board**
+- On every tick, each marble moves just as it does in the plain version, which works out every
+  marble's move from the same board angle. This is proved of the vector code that the program runs,
+  floats and all, on any tick where the plain version wouldn't panic.
 - After a tick, no marble overlaps a wall, and there's no wall between where its center was and
-  where it is. The plain version checks this, and would panic if a bounce didn't clear the wall or a
-  step were too long. What's proved is that those checks are enough.
+  where it is. A marble that leaves its cell or meets a corner is checked as it moves, with a panic
+  if a bounce didn't clear the wall or a step was too long. What's proved there is that those checks
+  are enough.
+- The board reports a fall just when some marble's center is inside a hole's rim.
+- A new board is level, with each marble still in the middle of its starting cell.
+- A motor turns toward its target, and never faster than its speed.
+- A sensor reading arrives exactly the delay after its timestamp, and shows each marble as it was
+  then, to within 0.05 mm. The cells in which the controller sees a tilt end come from such a
+  reading. The simulation looks at the board itself to throw out a move that loses a marble, or that
+  wouldn't survive leveling.
+
+**A solution**
+- Its commands, run from a new board of the maze that was read and at the motor speed that was asked
+  for, leave no marble over a hole after any tick. They end with the board level and each marble
+  still in its goal. This is checked on every solution by running it, and the proof is that the
+  check can't be skipped or miss a tick. Turning those commands into text is only tested.
+
+**The search that visits one arrangement at a time**
+- It finds no path only if no sequence of tilts reaches the goal without a banned move. A path that
+  it finds does reach the goal, and none is shorter. So "Unsolvable" is right whenever there are one
+  or two marbles, or `--max-arrangements` is given. This takes `Grid.after` as what a tilt does.
+  That it does what the maze's walls and holes say is only tested.
+- With either search, a move that failed on the board never leads to "Unsolvable".
+
+**The visited sets**
+- Neither the compact set of arrangements nor the table of shapes ever forgets, repeats or invents
+  a key.
+- The compact set takes under 10 bytes a key, plus 48. It also takes under 4 bytes a key, plus 48,
+  plus one for each two million between its lowest key and its highest. Those are the bytes that it
+  counts, which leave out the allocator's and a batch's. The search has 64 such sets, and keeps each
+  arrangement a second time in its layers.
 
 ## What's only tested
-- That both searches find a shortest solution whenever there is one, that an unsolvable maze's count
-  is exact, and that the visited set is exact and compact. All are compared with plain versions.
-- That the vector version of a tick gives just what the plain one does, keeps marbles out of the
-  walls, and sees every fall.
-- That the forces are those of a rolling ball, and that marbles don't sink into each other.
-- That a plan can be flown, that flying it on three cores gives the commands that one would, and
-  that the controller isn't fooled by old readings.
+- **The search by shapes,** which gives most answers for three or more marbles: that its
+  "Unsolvable" is right, that it finds the fewest tilts, and that its count is exact. Small mazes
+  are compared with a plain search. test/searches.stet compares about 1,200 goals, on boards of up
+  to 12 by 12 with up to eight marbles, with the proved search. On boards of up to 24 by 24, it
+  checks that goals which were reached by random tilts are solved in no more.
+- That one tilt on the grid, or of a shape, gives what moving the marbles a cell at a time does, on
+  boards of up to 16 by 16 and a few larger ones.
+- That a whole search takes at most 8 bytes for each arrangement that can be reached, with half a
+  megabyte to spare, on several hundred drawn mazes. NOTES.md says where it can take more. That the
+  compact search's count is exact is only tested too.
+- That the forces are those of a rolling ball, that marbles don't sink into each other, and that the
+  simulation's checks never panic.
+- That a plan can be flown, with one tilt for each of its moves, that flying it on three cores gives
+  the commands that one would, and that the controller isn't fooled by old readings.
 - Reading the maze, measuring the escapes, and printing the commands.
