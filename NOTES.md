@@ -12,9 +12,9 @@
 - **Is an unsolvable maze's count worth waiting for?** Here it's always worked out. A goal that no
   tilt could leave the marbles in might be refused at once, if the count weren't wanted.
 - **How few are rule 6's "few bytes"?** SPEC.md only says "compact". Here it's eight, with half a
-  megabyte to spare. A shape takes about 40 bytes, so the search by shapes can go over that if the
-  marbles share a floor but seldom trade places. The worst of 11,000 random mazes took 11 bytes each.
-  Keeping to eight there too would mean giving up shapes on mazes that they solve far sooner.
+  megabyte to spare. A shape takes about 40 bytes, so the search by shapes could go over that in a
+  maze whose marbles share a floor but hardly ever trade places. None of thousands of random mazes
+  did. Ruling it out would mean giving up shapes on some mazes that they solve far sooner.
 
 ## Rules that must always hold
 1. Every marble feels the same board angle on every tick.

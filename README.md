@@ -124,15 +124,15 @@ These hold for every run that doesn't panic. The longer proofs are in src/proofs
 **The search that visits one arrangement at a time**
 - It finds no path only if no sequence of tilts reaches the goal without a banned move. A path that
   it finds does reach the goal, and none is shorter. So "Unsolvable" is right whenever there are one
-  or two marbles, or `--max-arrangements` is given. This takes `Grid.after` as what a tilt does.
-  That it does what the maze's walls and holes say is only tested.
+  or two marbles, or `--max-arrangements` is given. This takes the grid's word for what a tilt
+  does. That the grid follows the maze's walls and holes is only tested.
 - With either search, a move that failed on the board never leads to "Unsolvable".
 
 **The visited sets**
 - Neither the compact set of arrangements nor the table of shapes ever forgets, repeats or invents
   a key.
-- The compact set takes under 10 bytes a key, plus 48. It also takes under 4 bytes a key, plus 48,
-  plus one for each two million between its lowest key and its highest. Those are the bytes that it
+- The compact set takes at most 10 bytes a key, plus 48. It also takes at most 4 bytes a key, plus
+  48, plus one for each 2^21 between its lowest key and its highest. Those are the bytes that it
   counts, which leave out the allocator's and a batch's. The search has 64 such sets, and keeps each
   arrangement a second time in its layers.
 
