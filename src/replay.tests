@@ -49,3 +49,17 @@ test "the narrowest escapes come first" {
   expect nudged.map(escape => escape.gap).is_sorted()
   expect nudged.size == 2 and nudged.all(escape => 9 * millimeter < escape.gap < 9_800_000)
 }
+
+// Returns each escape's hole by its row and column, and its gap in hundredths of a millimeter.
+fn gaps(replay: Replay) -> List<(Int, Int, Int)> {
+  replay.escapes().map(escape => (escape.hole.row, escape.hole.column, escape.gap / 10_000))
+}
+
+test "a marble that's between two holes escapes from both" {
+  passing = replay_of(". O . .\na . . A\n. O . .", [tilt(8, 0, 1200), rest])
+  expect gaps(passing) == [(0, 1, 1000), (2, 1, 1000)]
+
+  // It later passes the second hole again, a little farther off.
+  leaving = replay_of(". . . A\nO a O #", [tilt(0, -8, 900), tilt(8, 0, 1200), rest])
+  expect gaps(leaving) == [(1, 0, 1000), (1, 2, 1000)]
+}
