@@ -1,5 +1,8 @@
 import ./motors { Angle, degree, level }
-import ./vector { millimeter }
+import ./pilot { Hardware }
+import ./samples { Sample }
+import ./solver
+import ./vector { Vector, millimeter }
 
 fn tilt(east: Int, south: Int, ticks: Size) -> Command {
   Command { target: Angle { east: east * degree, south: south * degree }, ticks }
@@ -62,4 +65,51 @@ test "a marble that's between two holes escapes from both" {
   // It later passes the second hole again, a little farther off.
   leaving = replay_of(". . . A\nO a O #", [tilt(0, -8, 900), tilt(8, 0, 1200), rest])
   expect gaps(leaving) == [(1, 0, 1000), (1, 2, 1000)]
+}
+
+// Returns an escape for every marble and every hole that's in or around its cell.
+fn escapes_now(board: Board, at: Int) -> List<Escape> {
+  var escapes = List<Escape>()
+  for marble, ball in board.balls() {
+    here = cell_at(ball.position)
+    for row in here.row - 1..=here.row + 1 {
+      for column in here.column - 1..=here.column + 1 {
+        hole = Cell { row, column }
+        if board.maze.tile(hole) != :hole { continue }
+        center = Vector { x: (20 * column + 10) * millimeter, y: (20 * row + 10) * millimeter }
+        gap = ball.position.minus(center).length() - 10 * millimeter
+        escapes.push(Escape { marble, hole, gap, at })
+      }
+    }
+  }
+
+  escapes
+}
+
+// Returns the narrowest for each marble and hole, and the earliest of those that tie.
+fn narrowest(escapes: [Escape]) -> Set<Escape> {
+  groups = escapes.group_by(escape => (escape.marble, escape.hole))
+  Set.of(groups.filter_map((_, group) => copy group.min_by(escape => (escape.gap, escape.at))))
+}
+
+test "no marble comes nearer to a hole beside it than its escape says" (sample: Sample) {
+  set_time_limit(300s)
+  maze = samples.with_nearby_goals(Maze.parse(sample.drawing().replace("# .", "O .")))
+  hardware = Hardware { slope: 8 * degree, motor_speed: 100, sensor_delay: 0 }
+  :solved(replay) = solver.solve(maze, hardware).verdict else panic("it wasn't solved")
+  var board = Board.new(maze, hardware.motor_speed), now = 0, whole_run = List<Escape>()
+  for index, command in replay.commands {
+    var scene = List<Escape>()
+    for _ in 0..command.ticks {
+      board.tick(command.target)
+      now += 1
+      scene.append(escapes_now(board, now))
+    }
+
+    expect Set.of(replay.scenes[index].escapes) == narrowest(scene)
+    whole_run.append(scene)
+  }
+
+  escapes = replay.escapes()
+  expect Set.of(escapes) == narrowest(whole_run) and escapes.map(escape => escape.gap).is_sorted()
 }

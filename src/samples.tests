@@ -2,6 +2,7 @@
 import random
 import ./maze { Cell, Maze, max_marbles }
 import ./order { Order }
+import ./plain
 
 pub type Span = Int where 2 <= it <= 6
 pub type MarbleCount = Int where 1 <= it <= 4
@@ -70,6 +71,12 @@ pub fn with_goals(maze: Maze, goals: [Cell]) -> Maze {
   Maze.parse(
     rows.map(row => row.map(word => if word == "" { "." } else { word }).join(" ")).join("\n")
   )
+}
+
+// Returns the maze with its goals moved to an arrangement that's at most three tilts away.
+pub fn with_nearby_goals(maze: Maze) -> Maze {
+  nearby = plain.distances(maze, (_, _) => true).filter((_, distance) => distance <= 3).keys()
+  with_goals(maze, nearby[nearby.size - 1])
 }
 
 // Returns an order that shuffles some of the first few places.

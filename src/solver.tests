@@ -38,12 +38,6 @@ test "after a move fails, it takes the next shortest way" {
 type Degrees = Int where 3 <= it <= 15
 type QuickSpeed = MotorSpeed where it >= 30
 
-// Returns the maze with its goals moved to an arrangement that's at most three tilts away.
-fn with_nearby_goals(maze: Maze) -> Maze {
-  nearby = plain.distances(maze, (_, _) => true).filter((_, distance) => distance <= 3).keys()
-  samples.with_goals(maze, nearby[nearby.size - 1])
-}
-
 test "a maze that can be solved is, in the fewest tilts" (
   sample: Sample,
   degrees: Degrees,
@@ -51,7 +45,7 @@ test "a maze that can be solved is, in the fewest tilts" (
   sensor_delay: u8,
 ) {
   set_time_limit(300s)
-  maze = with_nearby_goals(sample.maze())
+  maze = samples.with_nearby_goals(sample.maze())
   answer = solve(maze, Hardware { slope: degrees * degree, motor_speed, sensor_delay })
   :solved(replay) = answer.verdict else panic("it wasn't solved")
   expect tilt_count(replay) == plain.distances(maze, (_, _) => true).get(maze.goals())
