@@ -35,8 +35,8 @@
 - A move fails if one command is held for five simulated minutes and the marbles haven't stopped.
 - The marbles count as stopped once the sensors, which read to 0.1 mm, show none moving more than
   0.2 mm in 200 ms.
-- An escape is from the nearest hole in the eight cells around a marble, even if the marble is
-  parked. The five narrowest are listed, one for each marble and hole, and gaps are rounded down.
+- A marble escapes from every hole in the eight cells around it, even if it's parked. The five
+  narrowest escapes are listed, one for each marble and hole, and gaps are rounded down.
 - "parked" means that a marble ended a tilt in the cell where it began.
 - For an unsolvable maze, "The search kept" counts every arrangement that can be reached. For a
   solved one it counts what the search stored, which for the search by shapes is shapes and orders

@@ -150,21 +150,16 @@ fn past_span(coordinate: Int, index: Int) -> Int {
   coordinate - coordinate.clamp(index * cell_size, (index + 1) * cell_size)
 }
 
-// Returns the nearest hole in the point's own cell or the eight around it.
-pub fn nearest_hole(maze: Maze, point: Vector) -> Approach? {
+// Visits each hole in the point's own cell or the eight around it.
+pub inline fn each_hole_near(maze: Maze, point: Vector, visit: fn(Approach)) {
   here = cell_at(point)
-  var nearest: Approach? = none
   for row in here.row - 1..=here.row + 1 {
     for column in here.column - 1..=here.column + 1 {
       hole = Cell { row, column }
       if maze.tile(hole) != :hole { continue }
-      gap = point.minus(center_of(hole)).length() - hole_radius
-      if nearest is some(other) and other.gap <= gap { continue }
-      nearest = Approach { hole, gap }
+      visit(Approach { hole, gap: point.minus(center_of(hole)).length() - hole_radius })
     }
   }
-
-  nearest
 }
 
 // Returns the hole that a marble here would fall into. However fast it's going, it can't skip one.

@@ -60,9 +60,17 @@ test "a marble falls once its center is inside a hole's rim" {
   expect hole_under(maze, each(tenths(200, 100), tenths(210, 190))) is none
 }
 
-test "the gap is measured to the nearest hole's rim" {
+fn approaches(maze: Maze, point: Vector) -> List<Approach> {
+  var found = List<Approach>()
+  each_hole_near(maze, point, approach => found.push(approach))
+  found
+}
+
+test "the gap is measured to the rim of each hole that's near" {
   maze = Maze.parse("O a O . A")
-  expect nearest_hole(maze, tenths(320, 100))
-    == Approach { hole: Cell { row: 0, column: 2 }, gap: 8 * millimeter }
-  expect nearest_hole(maze, tenths(900, 100)) is none
+  expect approaches(maze, tenths(320, 100)) == [
+    Approach { hole: Cell { row: 0, column: 0 }, gap: 12 * millimeter },
+    Approach { hole: Cell { row: 0, column: 2 }, gap: 8 * millimeter },
+  ]
+  expect approaches(maze, tenths(900, 100)).is_empty()
 }

@@ -105,8 +105,9 @@ fn note_escapes(edit escapes: List<Escape>, board: Board, now: Int) {
   while left != 0 {
     marble = left.trailing_zeros()
     left &= left - 1
-    approach = geometry.nearest_hole(board.maze, board.marbles.position(marble)) else continue
-    keep_narrower(edit escapes, Escape { marble, hole: approach.hole, gap: approach.gap, at: now })
+    geometry.each_hole_near(board.maze, board.marbles.position(marble), near => {
+      keep_narrower(edit escapes, Escape { marble, hole: near.hole, gap: near.gap, at: now })
+    })
   }
 }
 

@@ -62,8 +62,8 @@ test "a marble that's between two holes escapes from both" {
   passing = replay_of(". O . .\na . . A\n. O . .", [tilt(8, 0, 1200), rest])
   expect gaps(passing) == [(0, 1, 1000), (2, 1, 1000)]
 
-  // It later passes the second hole again, a little farther off.
-  leaving = replay_of(". . . A\nO a O #", [tilt(0, -8, 900), tilt(8, 0, 1200), rest])
+  // It later passes the second hole again, half a millimeter farther off, along the north wall.
+  leaving = replay_of(". . . A\nO a O #", [tilt(0, -8, 900), tilt(8, -8, 1200), rest])
   expect gaps(leaving) == [(1, 0, 1000), (1, 2, 1000)]
 }
 
