@@ -9,6 +9,11 @@ test "a drawing gives the tiles, the starts and the goals" {
   expect maze.draw(maze.goals()) == "aA .  #\nO  .  bB\n"
 }
 
+test "a row ends at any kind of line end" {
+  drawing = ["a .", "", ". A  // The goal.", ". #"].join(each("\n", "\r\n", "\r"))
+  expect Maze.parse(drawing).draw([Cell { row: 0, column: 0 }]) == "a  .\n.  A\n.  #\n"
+}
+
 test "everything outside the drawing is wall" {
   (row, column) = each((-1, 0), (0, -1), (2, 0), (0, 2))
   expect Maze.parse("a .\n. A").tile(Cell { row, column }) == :wall
