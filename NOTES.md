@@ -27,6 +27,7 @@
 6. The visited set never forgets or invents an arrangement, and takes only a few bytes for each.
 
 ## Other rules
+- A row of a drawing ends at LF, CR LF or a lone CR.
 - "Unsolvable" is about whole tilts along one axis, held until the marbles stop. A diagonal or a
   timed flick might still solve such a maze.
 - A marble is lost as soon as its center is inside a hole's rim, however fast it's going.

@@ -57,10 +57,12 @@ pub ParseError is Shown {
   }
 }
 
+const line_ends = ascii_set("\r\n")
+
 // Reads a drawing with a word for each cell. Blank lines and // comments are skipped.
 pub fn Maze.parse(drawing: Str) -> Maze {
   var tiles = List<Tile>(), letters = Map<u8, Cell>(), rows = 0, columns = 0
-  for line in drawing.trim_prefix("\u{feff}").lines() {
+  for line in drawing.trim_prefix("\u{feff}").split_in(line_ends) {
     words = line.cut_text("//").0.words().list()
     if words.is_empty() { continue }
     if rows == max_side or words.size > max_side { fail ParseError.too_large }
