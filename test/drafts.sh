@@ -27,3 +27,9 @@ done <<END
 2808199377 24-6-in-43
 2963858210 24-6-unsolvable-3m
 END
+
+# A tilt that's too weak to move a marble is found out in well under a second.
+code=0
+timeout 10 "$PROGRAM" --tilt 2 "$drafts/16-8-in-47.txt" > out || code=$?
+[ "$code" = 3 ] || { echo "--tilt 2: exited with $code"; exit 1; }
+grep -q '^Not solved: the grid has a solution' out
