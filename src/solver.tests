@@ -35,6 +35,25 @@ test "after a move fails, it takes the next shortest way" {
   expect answer.setbacks.size == 1 and answer.verdict is :solved(replay) and tilt_count(replay) == 3
 }
 
+// Every plan after the first costs a search that visits each arrangement.
+test "a board that can't move a marble gets one plan, and no search past its start" (
+  sample: Sample,
+) {
+  set_time_limit(120s)
+  maze = samples.with_nearby_goals(sample.maze())
+  if maze.starts() == maze.goals() { return }
+  grid = Grid.new(maze)
+  weak = Hardware { ..usual, slope: each(1, 2) * degree }
+  var plans = 0
+  answer = try_plans(maze, grid, request_for(maze, grid, none), plan => {
+    plans += 1
+    fly(maze, grid, weak, plan)
+  })
+
+  expect answer.verdict is :unflyable
+  expect plans == 1 and answer.effort.arrangements == 1
+}
+
 type Degrees = Int where 3 <= it <= 15
 type QuickSpeed = MotorSpeed where it >= 30
 
