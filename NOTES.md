@@ -32,7 +32,8 @@
   timed flick might still solve such a maze.
 - A marble is lost as soon as its center is inside a hole's rim, however fast it's going.
 - A move counts only if the marbles would stay in their cells were the board leveled after it.
-- A move that fails in every style is banned from that arrangement for the rest of the run.
+- A move that fails in every style is banned from that arrangement for the rest of the run. If it's
+  a plan's first, the other first moves are tried too, and those that fail are banned and listed.
 - A move fails if one command is held for five simulated minutes and the marbles haven't stopped.
 - The marbles count as stopped once the sensors, which read to 0.1 mm, show none moving more than
   0.2 mm in 200 ms.

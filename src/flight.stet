@@ -4,7 +4,7 @@
 // survive leveling, and a third replays the commands of the moves before that. If the check fails,
 // the next move is thrown away.
 import parallel
-import ./grid { Grid }
+import ./grid { Grid, Tilt }
 import ./maze { Cell, Maze }
 import ./motors { Command }
 import ./pilot { Fault, Hardware, Pilot, Style }
@@ -53,6 +53,17 @@ pub fn fly(maze: Maze, grid: Grid, hardware: Hardware, plan: [Move]) -> Replay {
       }
     }
   }
+}
+
+// Returns the moves from the start that no style can make, whether or not a plan begins with them.
+pub fn failed_openings(maze: Maze, grid: Grid, hardware: Hardware) -> List<Setback> {
+  (pilot, from) = (Pilot.new(maze, hardware), grid.pack(maze.starts()))
+  Tilt.all.filter_map(tilt => {
+    if try grid.after(from, tilt) == from { return none }
+    move = Move { from, tilt }
+    :failed(fault) = try_move(grid, pilot, move, :swing) else return none
+    Setback { move, number: 1, fault }
+  })
 }
 
 fn planned_cells(grid: Grid, move: Move) -> List<Cell> {

@@ -1,6 +1,6 @@
 // Puts the search and the simulation together. A plan that the grid allows may still fail on the
 // board, and then the move that failed is banned and the search starts again.
-import ./flight { Setback, fly }
+import ./flight { Setback, failed_openings, fly }
 import ./grid { Grid }
 import ./maze { Maze }
 import ./pilot { Hardware }
@@ -48,13 +48,14 @@ pub fn solve(maze: Maze, hardware: Hardware, max_arrangements: Int? = none) -> A
 
   grid = Grid.new(maze)
   request = request_for(maze, grid, max_arrangements)
-  try_plans(maze, grid, request, plan => fly(maze, grid, hardware, plan))
+  try_plans(maze, grid, hardware, request, plan => fly(maze, grid, hardware, plan))
 }
 
 // Each plan that fails bans a move that the next can't use, so this ends.
 fn try_plans(
   maze: Maze,
   grid: Grid,
+  hardware: Hardware,
   take request: Request,
   attempt: fn([Move]) -> Replay fails Setback,
 ) -> Answer {
@@ -83,6 +84,14 @@ fn try_plans(
         replay = attempt(plan) catch setback {
           request.banned.add(setback.move)
           setbacks.push(setback)
+
+          // The other first moves may fail too, and it's far quicker to try them than to search.
+          if setback.number == 1 {
+            for other in failed_openings(maze, grid, hardware) {
+              if request.banned.add(other.move) { setbacks.push(other) }
+            }
+          }
+
           continue
         }
 

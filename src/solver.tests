@@ -27,7 +27,7 @@ test "after a move fails, it takes the next shortest way" {
   grid = Grid.new(maze)
   request = Request { start: grid.pack(maze.starts()), goal: grid.pack(maze.goals()) }
   shortcut = Move { from: request.start, tilt: :east }
-  answer = try_plans(maze, grid, request, plan => {
+  answer = try_plans(maze, grid, usual, request, plan => {
     if plan.has(shortcut) { fail Setback { move: shortcut, number: 1, fault: :restless } }
     fly(maze, grid, usual, plan)
   })
@@ -45,7 +45,7 @@ test "a board that can't move a marble gets one plan, and no search past its sta
   grid = Grid.new(maze)
   weak = Hardware { ..usual, slope: each(1, 2) * degree }
   var plans = 0
-  answer = try_plans(maze, grid, request_for(maze, grid, none), plan => {
+  answer = try_plans(maze, grid, weak, request_for(maze, grid, none), plan => {
     plans += 1
     fly(maze, grid, weak, plan)
   })
