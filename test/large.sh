@@ -15,6 +15,13 @@ done
 
 [ "$bytes" -lt 1000000 ]
 
+# The compact search gave this count too, but took half a minute and nearly 4 bytes for each.
+code=0
+"$PROGRAM" "$mazes/late-trades.txt" > out || code=$?
+[ "$code" = 1 ]
+bytes=$(sed -n 's/^The search kept 222,561,381 arrangements in \(.*\) bytes\.$/\1/p' out | tr -d ,)
+[ "$bytes" -lt $((2 * 222561381)) ] || { cat out; exit 1; }
+
 # Four marbles cross an open board of 255 by 255 cells, at the gentlest tilt and the steepest.
 awk 'BEGIN {
   for (row = 1; row <= 255; row++) {
