@@ -25,7 +25,7 @@ const small_size = 1 << 12
 
 // A graph of more nodes has to show that its marbles do trade places. In one of half this size,
 // they sometimes aren't seen to, though they go on to reach billions of arrangements.
-const usual_trusted_size = 1 << 16
+pub const usual_trusted_size = 1 << 16
 
 // Edges are numbered in 32 bits.
 const max_size = 1 << 30

@@ -61,7 +61,7 @@ fn try_plans(
 ) -> Answer {
   // A maze is only unsolvable if the first search, which bans no more moves, finds no path.
   claim if result.verdict is :unsolvable {
-    any find_plan(searched, _, asked) returned (:no_path, _) {
+    any find_plan(searched, _, asked, _) returned (:no_path, _) {
       searched == maze and identical(asked, request)
     }
   }
@@ -104,15 +104,19 @@ fn try_plans(
 }
 
 // Only the search that visits each arrangement can ban a move from one, or stop at a count of them.
-fn find_plan(maze: Maze, grid: Grid, request: Request) -> (Outcome, Effort) {
+pub fn find_plan(
+  maze: Maze,
+  grid: Grid,
+  request: Request,
+  trusted_size: Int = shape_search.usual_trusted_size,
+) -> (Outcome, Effort) {
   claim if never_uses_shapes(maze, request.max_arrangements) or not request.banned.is_empty() {
     result.0.is_right(grid, request)
   }
 
   if request.banned.is_empty() and request.max_arrangements is none {
-    if shape_search.shortest_path(maze, grid, grid.unpack(request.goal)) is some(result) {
-      return result
-    }
+    goal = grid.unpack(request.goal)
+    if shape_search.shortest_path(maze, grid, goal, trusted_size) is some(result) { return result }
   }
 
   search.shortest_path(grid, request)

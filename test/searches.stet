@@ -9,6 +9,7 @@ import ../src/search { Effort, Move, Outcome, Request }
 import ../src/shape_graph { Graph }
 import ../src/shape_search
 import ../src/shapes { Shapes }
+import ../src/solver
 
 // The compact search is stopped after this many arrangements.
 const judge_limit = 300_000
@@ -20,6 +21,12 @@ const max_graph_size = 300_000
 const max_bytes_each = 8
 const spare_bytes = 500_000
 
+// With so few shapes trusted, these mazes often seem not to suit them, as larger ones do with more.
+const few_shapes = 64
+
+// A shape takes about 40 bytes. The solver may do a few times as much work as the shapes would.
+const max_bytes_per_shape = 200
+
 type Puzzle { maze: Maze, grid: Grid, start: Arrangement }
 
 // How many of each kind of case were checked.
@@ -29,6 +36,7 @@ data Tally {
   walks: Int = 0,
   censuses: Int = 0,
   sized: Int = 0,
+  slow_starts: Int = 0,
 }
 
 // Each marble is on its goal.
@@ -79,7 +87,8 @@ fn Puzzle.in_rooms(edit rng: Rng) -> Puzzle? {
 fn Puzzle.check(self, holds: Bool, goal: Arrangement, problem: Str) {
   if holds { return }
   Console.print("{@maze.draw(@maze.starts())}\nThe goal was:\n{@maze.draw(@grid.unpack(goal))}")
-  panic("{problem}")
+  Console.print(problem)
+  panic("a check failed")
 }
 
 // Returns the start, and then where each of some random tilts leaves the marbles.
@@ -181,6 +190,23 @@ fn Puzzle.check_bytes(self, goal: Arrangement, edit tally: Tally) {
   if effort.bytes > spare_bytes { tally.sized += 1 }
 }
 
+// Even if shapes seem at first not to suit a maze, the answer is the one that they give, and the
+// solver doesn't go through millions of arrangements where thousands of shapes would do.
+fn Puzzle.check_slow_start(self, graph: Graph, goal: Arrangement, edit tally: Tally) {
+  (expected, by_shapes) = @by_shapes(goal) else return
+  (outcome, effort) = solver.find_plan(@maze, @grid, Request { start: @start, goal }, few_shapes)
+  if expected is :found(shortest) {
+    @check(outcome is :found(path) and path.size == shortest.size, goal, "the searches differ")
+    return
+  }
+
+  @check(outcome is :no_path, goal, "there's no way")
+  @check(effort.arrangements == by_shapes.arrangements, goal, "the count is wrong")
+  allowed = max(by_shapes.bytes, max_bytes_per_shape * graph.size() + spare_bytes)
+  @check(effort.bytes <= allowed, goal, "it took {effort.bytes} bytes for {graph.size()} shapes")
+  tally.slow_starts += 1
+}
+
 fn main() {
   var rng = random.new(8), tally = Tally {}
   for _ in 0..700 {
@@ -204,9 +230,20 @@ fn main() {
     puzzle.check_bytes(puzzle.with_swap(edit rng, puzzle.start), edit tally)
   }
 
+  for _ in 0..200 {
+    puzzle = Puzzle.drawn(edit rng, 10, 16) else continue
+    graph = puzzle.whole_graph() else continue
+
+    // A solver that did go through them all should fail in seconds.
+    if Census.of(graph, puzzle.maze.starts()).arrangements > 30_000_000 { continue }
+    walk = puzzle.walk(edit rng, 200)
+    puzzle.check_slow_start(graph, walk[walk.size - 1], edit tally)
+    puzzle.check_slow_start(graph, puzzle.with_swap(edit rng, puzzle.start), edit tally)
+  }
+
   Console.print("{tally}")
   if min(min(tally.solved, tally.unsolvable), min(tally.walks, tally.censuses)) < 200
-      or tally.sized < 50 {
+      or min(tally.sized, tally.slow_starts) < 50 {
     panic("too few cases were checked")
   }
 }
