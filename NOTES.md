@@ -44,6 +44,7 @@
   solved one it counts what the search stored, which for the search by shapes is shapes and orders
   of them.
 - The search by shapes is given up past 4,096 shapes if walls and holes allow the marbles fewer than
-  six orders, and past 65,536 if they aren't seen to trade places.
+  six orders. Past 65,536, if they aren't seen to trade places, it takes turns with the compact
+  search, and each turn goes four times as far. The count and the bytes are those of the last turn.
 - The search looks at `--max-arrangements` between batches, so it may visit more than that.
 - The same maze and options always give the same output.

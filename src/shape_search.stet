@@ -19,6 +19,7 @@ const states_per_order = 6
 // A node takes about 40 bytes, which is only compact if it stands for several arrangements. With
 // fewer marbles it can't. Nor can it if walls and holes keep them apart, but that isn't worth
 // finding out for a small graph.
+pub const min_arrangements_per_node = 6
 pub const min_marbles = 3
 const min_orders = 6
 const small_size = 1 << 12
@@ -30,7 +31,7 @@ pub const usual_trusted_size = 1 << 16
 // Edges are numbered in 32 bits.
 const max_size = 1 << 30
 
-// Returns none if shapes don't suit the maze.
+// Returns none if shapes don't suit the maze, or haven't been seen to by `trusted_size` nodes.
 pub fn shortest_path(
   maze: Maze,
   grid: Grid,
@@ -55,7 +56,7 @@ pub fn shortest_path(
 
     before = graph.size()
     graph.grow()
-    if before <= small_size < graph.size() and possible_orders(maze) < min_orders { return none }
+    if before <= small_size < graph.size() and not could_suit(maze) { return none }
     if before <= trusted_size < graph.size() and not finds_trades(graph) { return none }
     if graph.size() > max_size { return none }
   }
@@ -72,6 +73,13 @@ pub fn shortest_path(
 
   if not meeting.attempt(graph, budget: Int.max_value()) { panic("the census found a way") }
   found(grid, graph, meeting)
+}
+
+// Returns whether the marbles might have enough orders to make shapes compact.
+pub fn could_suit(maze: Maze) -> Bool {
+  claim if result { maze.marbles.size >= min_marbles }
+
+  maze.marbles.size >= min_marbles and possible_orders(maze) >= min_orders
 }
 
 // Marbles can only trade places with those that are on the same stretch of floor.

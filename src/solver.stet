@@ -115,9 +115,37 @@ pub fn find_plan(
   }
 
   if request.banned.is_empty() and request.max_arrangements is none {
-    goal = grid.unpack(request.goal)
-    if shape_search.shortest_path(maze, grid, goal, trusted_size) is some(result) { return result }
+    if search_by_turns(maze, grid, request, trusted_size) is some(result) { return result }
   }
 
   search.shortest_path(grid, request)
+}
+
+const growth_per_turn = 4
+
+// Marbles may only begin to trade places far from the start. So if shapes don't pay off, the
+// compact search gets a turn, and if that finds enough arrangements, more shapes are trusted.
+// Returns none if no number of shapes would suit the maze.
+fn search_by_turns(
+  maze: Maze,
+  grid: Grid,
+  request: Request,
+  first_size: Int,
+) -> (Outcome, Effort)? {
+  claim if maze.marbles.size < shape_search.min_marbles { result is none }
+
+  goal = grid.unpack(request.goal)
+  var trusted_size = first_size
+  loop {
+    if shape_search.shortest_path(maze, grid, goal, trusted_size) is some(result) { return result }
+    if not shape_search.could_suit(maze) { return none }
+    trusted_size *= growth_per_turn
+    (outcome, effort) = search.shortest_path(grid, Request {
+      start: request.start,
+      goal: request.goal,
+      max_arrangements: shape_search.min_arrangements_per_node * trusted_size,
+    })
+
+    if outcome is not :gave_up { return (outcome, effort) }
+  }
 }
