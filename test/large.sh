@@ -22,6 +22,13 @@ code=0
 bytes=$(sed -n 's/^The search kept 222,561,381 arrangements in \(.*\) bytes\.$/\1/p' out | tr -d ,)
 [ "$bytes" -lt $((2 * 222561381)) ] || { cat out; exit 1; }
 
+# Each of this maze's shapes stands for few arrangements, so shapes wouldn't be compact.
+code=0
+"$PROGRAM" "$mazes/few-trades.txt" > out || code=$?
+[ "$code" = 1 ]
+bytes=$(sed -n 's/^The search kept 586,140 arrangements in \(.*\) bytes\.$/\1/p' out | tr -d ,)
+[ "$bytes" -lt $((8 * 586140)) ] || { cat out; exit 1; }
+
 # Four marbles cross an open board of 255 by 255 cells, at the gentlest tilt and the steepest.
 awk 'BEGIN {
   for (row = 1; row <= 255; row++) {
