@@ -27,6 +27,9 @@ const few_shapes = 64
 // A shape takes about 40 bytes. The solver may do a few times as much work as the shapes would.
 const max_bytes_per_shape = 200
 
+// Shapes are trusted up to about this size before they have to be compact.
+const trusted_bytes = 4_000_000
+
 type Puzzle { maze: Maze, grid: Grid, start: Arrangement }
 
 // How many of each kind of case were checked.
@@ -37,6 +40,7 @@ data Tally {
   censuses: Int = 0,
   sized: Int = 0,
   slow_starts: Int = 0,
+  corridors: Int = 0,
 }
 
 // Each marble is on its goal.
@@ -82,6 +86,39 @@ fn Puzzle.in_rooms(edit rng: Rng) -> Puzzle? {
   }
 
   Puzzle.of(rows)
+}
+
+// Winding corridors join all of the floor, but leave the marbles few places to trade.
+fn Puzzle.in_corridors(edit rng: Rng) -> Puzzle? {
+  side = 31 + 2 * rng.below(17)
+  var words: List<Text> = List.filled(side * side, "#"), trail: List<(Int, Int)> = [(0, 0)]
+  words[0] = "."
+  while trail.last() is some((row, column)) {
+    ways = Tilt.all.filter(way => {
+      (next_row, next_column) = (row + 2 * way.row_step, column + 2 * way.column_step)
+      0 <= next_row < side
+        and 0 <= next_column < side
+        and words[next_row * side + next_column] == "#"
+    })
+
+    way = rng.choice(ways) else {
+      _ = trail.pop()
+      continue
+    }
+
+    for steps in 1..=2 {
+      words[(row + steps * way.row_step) * side + column + steps * way.column_step] = "."
+    }
+
+    trail.push((row + 2 * way.row_step, column + 2 * way.column_step))
+  }
+
+  floor = List.filled_by(words.size, index => index).filter(index => words[index] == ".")
+  for marble, index in rng.sample(floor, 3 + rng.below(3)) {
+    words[index] = ["aA", "bB", "cC", "dD", "eE"][marble]
+  }
+
+  Puzzle.of(words.chunks(side).map(row => row.join(" ")))
 }
 
 fn Puzzle.check(self, holds: Bool, goal: Arrangement, problem: Str) {
@@ -190,6 +227,15 @@ fn Puzzle.check_bytes(self, goal: Arrangement, edit tally: Tally) {
   if effort.bytes > spare_bytes { tally.sized += 1 }
 }
 
+// So does the solver itself, where shapes are many and each stands for few arrangements.
+fn Puzzle.check_solver_bytes(self, goal: Arrangement, edit tally: Tally) {
+  (outcome, effort) = solver.find_plan(@maze, @grid, Request { start: @start, goal })
+  if outcome is :found(_) { return }
+  is_compact = effort.bytes <= max_bytes_each * effort.arrangements + trusted_bytes
+  @check(is_compact, goal, "it kept {effort.arrangements} arrangements in {effort.bytes} bytes")
+  if effort.arrangements > 100_000 { tally.corridors += 1 }
+}
+
 // Even if shapes seem at first not to suit a maze, the answer is the one that they give, and the
 // solver doesn't go through millions of arrangements where thousands of shapes would do.
 fn Puzzle.check_slow_start(self, graph: Graph, goal: Arrangement, edit tally: Tally) {
@@ -241,9 +287,15 @@ fn main() {
     puzzle.check_slow_start(graph, puzzle.with_swap(edit rng, puzzle.start), edit tally)
   }
 
+  for _ in 0..300 {
+    puzzle = Puzzle.in_corridors(edit rng) else continue
+    if puzzle.whole_graph() is none { continue }
+    puzzle.check_solver_bytes(puzzle.with_swap(edit rng, puzzle.start), edit tally)
+  }
+
   Console.print("{tally}")
   if min(min(tally.solved, tally.unsolvable), min(tally.walks, tally.censuses)) < 200
-      or min(tally.sized, tally.slow_starts) < 50 {
+      or min(min(tally.sized, tally.slow_starts), tally.corridors) < 50 {
     panic("too few cases were checked")
   }
 }
