@@ -11,10 +11,11 @@
   of 72 random ones did, so `--max-arrangements` can change the plan, but not its length.
 - **Is an unsolvable maze's count worth waiting for?** Here it's always worked out. A goal that no
   tilt could leave the marbles in might be refused at once, if the count weren't wanted.
-- **How few are rule 6's "few bytes"?** SPEC.md only says "compact". Here it's eight, with half a
-  megabyte to spare. A shape takes about 40 bytes, so the search by shapes could go over that in a
-  maze whose marbles share a floor but hardly ever trade places. None of thousands of random mazes
-  did. Ruling it out would mean giving up shapes on some mazes that they solve far sooner.
+- **How few are rule 6's "few bytes"?** SPEC.md only says "compact". Here it's eight for each
+  arrangement that can be reached, with 4 MB to spare. That covers the first 65,536 shapes, at about
+  40 bytes each, and the 48 bytes or more that the compact search needs for each tilt of depth.
+  Shapes are checked once, when they pass that number. A maze whose marbles trade places freely near
+  the start and hardly at all beyond could still go over, though none has been found.
 
 ## Rules that must always hold
 1. Every marble feels the same board angle on every tick.
@@ -44,7 +45,8 @@
   solved one it counts what the search stored, which for the search by shapes is shapes and orders
   of them.
 - The search by shapes is given up past 4,096 shapes if walls and holes allow the marbles fewer than
-  six orders. Past 65,536, if they aren't seen to trade places, it takes turns with the compact
-  search, and each turn goes four times as far. The count and the bytes are those of the last turn.
+  six orders. Past 65,536, if they stand for fewer than six arrangements each, it takes turns with
+  the compact search, and each turn goes four times as far. The count and the bytes that are printed
+  are those of the last turn.
 - The search looks at `--max-arrangements` between batches, so it may visit more than that.
 - The same maze and options always give the same output.

@@ -1,5 +1,5 @@
-// Works out every arrangement that can be reached, from a complete graph of shapes, without
-// visiting them one by one.
+// Works out every arrangement that can be reached, from the graph of shapes, without visiting them
+// one by one.
 //
 // Each node gets the set of orders that the marbles can have in its slots. Nodes that can all reach
 // each other form a component, and share one set, shuffled to suit each. That set is what arrives
@@ -27,9 +27,8 @@ const finished: u32 = u32.max_value()
 // A node whose sources are being searched, the next edge to try, and its depth in Tarjan's stack.
 type Visit { node: u32, edge: Edge, depth: u32 }
 
+// If the graph isn't complete, it only has the arrangements that the graph's own edges lead to.
 pub fn Census.of(graph: Graph, start: [Cell]) -> Census {
-  require graph.is_complete()
-
   store = OrderSets.new(graph.shapes.marble_count)
   var census = Census {
     arrangements: Int(graph.shapes.resting_lineups(start).is_empty()),
@@ -47,6 +46,8 @@ pub fn Census.has(self, node: Node, marbles: Order) -> Bool { @store.has(@orders
 
 // Returns whether some sequence of one or more tilts leaves the marbles in these cells.
 pub fn Census.has_arrangement(self, graph: Graph, cells: [Cell]) -> Bool {
+  require graph.is_complete()
+
   graph.shapes.resting_lineups(cells).any(((axis, lineup)) => {
     graph.find(axis, lineup.shape) is some(node) and @has(node, lineup.marbles)
   })

@@ -36,6 +36,18 @@ test "it finds what the plain search does on a crowded board" (crowded: Crowded)
   expect_plain_results(crowded.maze(), crowded.seed)
 }
 
+test "part of a graph has all within its radius, and none that can't be reached" (sample: Sample) {
+  set_time_limit(120s)
+  maze = sample.maze()
+  distances = plain.distances(maze, (_, _) => true)
+  var graph = Graph.new(Shapes.new(maze), maze.starts())
+  while not graph.is_complete() {
+    graph.grow()
+    near = distances.count((_, distance) => distance <= graph.radius())
+    expect near <= Census.of(graph, maze.starts()).arrangements <= distances.size
+  }
+}
+
 test "it counts a start that no tilt can leave, or come back to" {
   expect_plain_results(Maze.parse(each("aA", "O aA O", ". aA .", "aA bB\ncC dD")), 0)
 }

@@ -106,29 +106,6 @@ simd fn predecessors(graph: Graph, states: [State], reach: Int) -> List<State> {
   kept.map(((state, edge)) => state_before(graph, state, edge))
 }
 
-const sampled_nodes = 32
-const states_per_sample = 2048
-
-// Returns whether a few of the graph's nodes show that marbles trade places. They do if going back
-// from one by different ways leads to some shape in two orders.
-pub fn finds_trades(graph: Graph) -> Bool {
-  for sample in 1..=sampled_nodes {
-    node = graph.node_limit() * sample / (sampled_nodes + 1)
-    if not graph.has(node) { continue }
-    var wave = Wave.new([state_of(node, order.identity)])
-    while not wave.frontier().is_empty() and wave.states.size() < states_per_sample {
-      reach = graph.radius() - wave.depth() - 1
-      wave.advance(states => predecessors(graph, states, reach))
-    }
-
-    if Set.of(wave.states.keys.map(state => node_of(state))).size < wave.states.size() {
-      return true
-    }
-  }
-
-  false
-}
-
 // The search from the start is kept from one attempt to the next.
 pub type Meeting { start: List<Cell>, goal: List<Cell>, forward: Wave, backward: Wave }
 

@@ -4,7 +4,7 @@
 import ./census { Census }
 import ./grid { Grid, Tilt }
 import ./maze { Cell, Maze }
-import ./meeting { Meeting, finds_trades }
+import ./meeting { Meeting }
 import ./order
 import ./search { Effort, Move, Outcome }
 import ./shape_graph { Graph }
@@ -24,8 +24,8 @@ pub const min_marbles = 3
 const min_orders = 6
 const small_size = 1 << 12
 
-// A graph of more nodes has to show that its marbles do trade places. In one of half this size,
-// they sometimes aren't seen to, though they go on to reach billions of arrangements.
+// A graph of more nodes has to show that it does stand for enough arrangements. Checking sooner
+// would often send a maze to the compact search just before its shapes began to pay off.
 pub const usual_trusted_size = 1 << 16
 
 // Edges are numbered in 32 bits.
@@ -57,7 +57,7 @@ pub fn shortest_path(
     before = graph.size()
     graph.grow()
     if before <= small_size < graph.size() and not could_suit(maze) { return none }
-    if before <= trusted_size < graph.size() and not finds_trades(graph) { return none }
+    if before <= trusted_size < graph.size() and not is_compact(graph, start) { return none }
     if graph.size() > max_size { return none }
   }
 
@@ -73,6 +73,10 @@ pub fn shortest_path(
 
   if not meeting.attempt(graph, budget: Int.max_value()) { panic("the census found a way") }
   found(grid, graph, meeting)
+}
+
+fn is_compact(graph: Graph, start: [Cell]) -> Bool {
+  Census.of(graph, start).arrangements >= min_arrangements_per_node * graph.size()
 }
 
 // Returns whether the marbles might have enough orders to make shapes compact.
