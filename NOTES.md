@@ -10,7 +10,13 @@
   doesn't. The two searches pick the same one in a small maze. In a large one they may differ, as 3
   of 72 random ones did, so `--max-arrangements` can change the plan, but not its length.
 - **Is an unsolvable maze's count worth waiting for?** Here it's always worked out. A goal that no
-  tilt could leave the marbles in might be refused at once, if the count weren't wanted.
+  tilt could leave the marbles in might be refused at once, if the count weren't wanted. With such a
+  goal, six marbles on a board of 31 by 31 took 36 s and 2.8 GB.
+- **Should a search stop before memory runs out?** Here it only stops if `--max-arrangements` is
+  given. Seven marbles on a board of 19 by 38 were still going after 40 s, in 8.6 GB.
+- **Is a move that fails on the board worth a slow search?** Only the compact search can go around
+  one, so a large maze would then take minutes. No move has been seen to fail in every style at a
+  tilt of 3 degrees or more.
 - **How few are rule 6's "few bytes"?** SPEC.md only says "compact". Here it's eight for each
   arrangement that can be reached, with 4 MB to spare. That covers the first 65,536 shapes, at about
   40 bytes each, and the 48 bytes or more that the compact search needs for each tilt of depth.

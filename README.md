@@ -52,7 +52,8 @@ comment. With no file, the maze is read from standard input.
 | `aB` | a marble that starts on a goal |
 
 A side can be 255 cells long. An arrangement has to fit in 64 bits, so five marbles can have 4,096
-cells of floor, six 1,024, seven 512 and eight 256.
+cells of floor, six 1,024, seven 512 and eight 256. Beyond about 24 by 24, a maze with several
+marbles may take minutes, or more memory than you have. `--max-arrangements` puts a limit on both.
 
 ## Options
     tmp/tilt --tilt 15 --motor-speed 20 --sensor-delay 250 --draw mazes/five.txt
@@ -100,20 +101,17 @@ arrangement meets 3 to 171 million in each, and takes 70 s in all and 1.5 GB.
 These hold for every run that doesn't panic. The longer proofs are in src/proofs.
 
 **The board**
-- On every tick, each marble moves just as it does in the plain version, which works out every
-  marble's move from the same board angle. This is proved of the vector code that the program runs,
-  floats and all, on any tick where the plain version wouldn't panic.
-- After a tick, no marble overlaps a wall, and there's no wall between where its center was and
-  where it is. A marble that leaves its cell or meets a corner is checked as it moves, with a panic
-  if a bounce didn't clear the wall or a step was too long. What's proved there is that those checks
-  are enough.
+- On every tick, every marble feels the same board angle. The fast code that moves them all at once
+  gives exactly what a plain version does, one marble at a time, unless that version would panic.
+- After a tick, no marble overlaps a wall or has passed through one. For a marble that leaves its
+  cell or meets a corner, this is checked on every tick, with a panic if it fails.
 - The board reports a fall just when some marble's center is inside a hole's rim.
 - A new board is level, with each marble still in the middle of its starting cell.
 - A motor turns toward its target, and never faster than its speed.
 - A sensor reading arrives exactly the delay after its timestamp, and shows each marble as it was
   then, to within 0.05 mm. The cells in which the controller sees a tilt end come from such a
-  reading. The simulation looks at the board itself to throw out a move that loses a marble, or that
-  wouldn't survive leveling.
+  reading. That the delay is the one that was asked for is only tested. The simulation looks at the
+  board itself to throw out a move that loses a marble, or that wouldn't survive leveling.
 
 **A solution**
 - Its commands, run from a new board of the maze that was read and at the motor speed that was asked
@@ -124,17 +122,16 @@ These hold for every run that doesn't panic. The longer proofs are in src/proofs
 **The search that visits one arrangement at a time**
 - It finds no path only if no sequence of tilts reaches the goal without a banned move. A path that
   it finds does reach the goal, and none is shorter. So "Unsolvable" is right whenever there are one
-  or two marbles, or `--max-arrangements` is given. This takes the grid's word for what a tilt
-  does. That the grid follows the maze's walls and holes is only tested.
+  or two marbles, or `--max-arrangements` is given. This takes the grid's word for where
+  the marbles start and end, and what a tilt does. That the grid follows the maze is only tested.
 - With either search, a move that failed on the board never leads to "Unsolvable".
 
 **The visited sets**
 - Neither the compact set of arrangements nor the table of shapes ever forgets, repeats or invents
   a key.
-- The compact set takes at most 10 bytes a key, plus 48. It also takes at most 4 bytes a key, plus
-  48, plus one for each 2^21 between its lowest key and its highest. Those are the bytes that it
-  counts, which leave out the allocator's and a batch's. The search has 64 such sets, and keeps each
-  arrangement a second time in its layers.
+- The compact set takes at most 10 bytes a key, plus 48, and about 4 if its keys are close together.
+  That isn't a limit on a whole search, which has 64 such sets, a second copy of each arrangement
+  and some working space.
 
 ## What's only tested
 - **The search by shapes,** which gives most answers for three or more marbles: that its
@@ -144,11 +141,13 @@ These hold for every run that doesn't panic. The longer proofs are in src/proofs
   checks that goals which were reached by random tilts are solved in no more.
 - That one tilt on the grid, or of a shape, gives what moving the marbles a cell at a time does, on
   boards of up to 16 by 16 and a few larger ones.
-- That a whole search takes at most 8 bytes for each arrangement that can be reached, with half a
-  megabyte to spare, on several hundred drawn mazes. NOTES.md says where it can take more. That the
-  compact search's count is exact is only tested too.
+- That a whole search of an unsolvable maze takes at most 8 bytes for each arrangement that can be
+  reached, with 4 MB to spare, on several hundred drawn mazes. NOTES.md says where it might take
+  more. That the compact search's count is exact is only tested too.
+- That the two searches give the right answer when they take turns, without far more work than the
+  shapes alone would need.
 - That the forces are those of a rolling ball, that marbles don't sink into each other, and that the
   simulation's checks never panic.
 - That a plan can be flown, with one tilt for each of its moves, that flying it on three cores gives
   the commands that one would, and that the controller isn't fooled by old readings.
-- Reading the maze, measuring the escapes, and printing the commands.
+- Reading the maze and the options, measuring the escapes, and printing the answer.
