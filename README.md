@@ -81,8 +81,8 @@ worked on the simulated board, and 4 if output was lost.
    - **One arrangement at a time** (search, grid, key_set and run). It packs each into one word, and
      stores the gaps between sorted words, in about 5 bytes each. It's used with
      `--max-arrangements`, after a move has failed on the board, for one or two marbles, and for a
-     large maze whose marbles are kept apart. If they only seldom trade places, the two searches take
-     turns (solver). On four cores it visits about ten million arrangements a second.
+     large maze whose marbles are kept apart. If they only seldom trade places, the two searches
+     take turns (solver). On four cores it visits about ten million arrangements a second.
 2. **Simulation** (geometry, forces, motors and board). It uses whole nanometers and ticks of 1 ms.
    Cells and holes are 20 mm wide, marbles are 19 mm, and each cell has a shallow dimple. The
    marbles are moved side by side in a vector (marbles and whole), with the same whole numbers as a

@@ -45,6 +45,16 @@ test "the commands solve the maze just as they're printed" with scenarios {
   })
 }
 
+test "a longer --sensor-delay holds a tilt for that much longer" with scenarios {
+  with_tool(() => {
+    starts = [50, 300].map(delay => {
+      printed_commands(run_command("--sensor-delay {delay}", input: "a . A").stdout)[1].0
+    })
+
+    expect starts[1] == starts[0] + 250
+  })
+}
+
 test "--draw shows the maze after each tilt" with scenarios {
   with_tool(() => {
     output = run_command("--draw", input: "a #\n. A").stdout
