@@ -63,6 +63,48 @@ test "--draw shows the maze after each tilt" with scenarios {
   })
 }
 
+// The first marble isn't a here, and the board is leveled between the two tilts.
+test "an escape names its marble, and --draw doesn't number a leveling" with scenarios {
+  with_tool(() => {
+    stdout = """
+      Solved in 2 tilts and 7.388 s, with motors that turn 10°/s and sensors 80 ms late.
+
+      c  .  #
+      .  .  O
+      .  .  O
+      .  C  O
+
+      time (s)   tilt  east (°)  south (°)  gap (mm)    c
+         0.000   east        15          0     17.93  1,2
+         1.780  level         0          0     17.93
+         3.694  south         0         15      9.99  4,2
+         5.474  level         0          0      9.99
+
+      After tilt 1, east:
+      .  c  #
+      .  .  O
+      .  .  O
+      .  C  O
+
+      After tilt 2, south:
+      .  .  #
+      .  .  O
+      .  .  O
+      .  cC O
+
+      Narrowest escapes, from a marble's center to a hole's rim:
+         9.99 mm  marble c at 7.061 s, by the hole at row 4, column 3
+         9.99 mm  marble c at 4.384 s, by the hole at row 2, column 3
+         9.99 mm  marble c at 4.526 s, by the hole at row 3, column 3
+
+      The search kept 4 arrangements in 290 bytes.
+
+      """
+    expect run_command("--tilt 15 --draw", input: "c . #\n. . O\n. . O\n. C O\n")
+      == CommandResult { stdout }
+  })
+}
+
 test "a maze with no solution exits with 1" with scenarios {
   with_tool(() => {
     stdout = "Unsolvable: no sequence of tilts puts every marble in its goal.\n\n"
