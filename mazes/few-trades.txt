@@ -21,7 +21,7 @@
 . # # # # # . # # # # # # # . # # # . # C # # # # # . # . # . # # # . # . # . # . # . # # # # # . # # # # # . # . # # # # # .
 . # . . . . . # . # . . . . . # . # . # . # . . . . . # . # . . . # . . . # . # . # . # . . . . . # . . . # . # . # . . . # .
 . # . # # # # # . # . # # # # # . # . # . # . # # # # # . # # # . # # # # # . # # # . # # # # # # # . # . # . # . # . # . # .
-. . . # . . . . . # . . . # . # . . D . . # . # . # . . . . . # . . . # . # . . . # . . . . . . . # . # . # . # . # . # . . .
+. . . # . . . . . # . . . # . # . . . . D # . # . # . . . . . # . . . # . # . . . # . . . . . . . # . # . # . # . # . # . . .
 . # # # . # # # # # # # . # . # . # # # # # . # . # . # # # . # # # . # . # # # . # . # # # # # . # . # . # . # . # . # # # .
 . # . . . # . . . . . # . # . . . # . . . . . # . # . # . # . . . # . . . # . . . # . # . . . . . # . # . # . . . # . . . # .
 . # # # . # . # # # . # . # . # # # . # # # # # . # . # B # # # . # # # . # . # # # # # . # # # # # . # . # # # . # # # . # .

@@ -17,7 +17,7 @@ O # . O . # . # . . # . . . . . . # . . . . . # . # . . # # # . . . . # # O . . 
 . # . . # . . # . . . . . # # # . # . . . . # . . . . . . . . . . . . . . . . . # # # . . . # # # # # . # # . # O # . . # # #
 # . . # . . . # . . . . . # . # . . . . . # . # O . . . . . . . . . . . . . . . . # # . . . . # . . . . . . # # . . . . . . #
 . # . . . . . . . . . . . . # . . # . . . . . . . . . . # # # . # # . # . . # . . . . . . . . . . . # . . # # # . . . # . . .
-. # . # . . # . . . # . . . # . . . . # . # # # # . . # # # . # . . . . # # . . . D # # . . . . . . # # . . . . . . . . # . #
+. # . # . . # . . . # . . . # . . . . # . # # # # . . # # # . # . . . . # # D . . . # # . . . . . . # # . . . . . . . . # . #
 # . . . . # . . . . . . . . . . # . # . . . # . # # # # O . . . . . # . . # . . . . . . . . . # # . # . # . . . # # . # . . #
 . # . . . # # # . . . . . . # . . . . # . # # . . # . . . O . . . . . . # . . . . O . . . . . # . . # . . . # . # . . # . . .
 # # # . . # . . . O . . . . # . . . . # # . # . . . # . . . # . . . . . # O . # . . # # . # . . . # . . . . . # # . . . . . .

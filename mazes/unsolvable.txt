@@ -2,15 +2,15 @@
 .  .  #  #  .  .  .  .  .  .  .  #  .  .  .  .
 .  .  .  .  #  #  F  f  .  .  a  .  .  #  e  #
 .  .  .  #  .  .  .  .  .  .  .  .  .  #  D  .
-.  .  .  .  .  .  B  .  .  .  .  .  .  .  .  .
+B  .  .  .  .  .  .  .  .  .  .  .  .  .  .  .
 .  #  .  .  .  .  .  .  .  .  .  .  .  O  .  .
 .  #  .  .  .  #  .  #  .  .  .  .  #  .  .  .
 .  .  .  .  #  .  #  .  #  .  #  .  #  .  .  #
 #  A  .  #  .  #  #  .  .  .  #  .  #  .  .  .
-.  .  .  .  .  E  .  .  #  .  .  #  .  .  .  #
+E  .  .  .  .  .  .  .  #  .  .  #  .  .  .  #
 .  .  .  .  #  .  #  #  #  #  #  .  .  .  .  .
 .  .  .  .  .  .  .  .  .  .  #  #  .  #  .  .
-#  #  .  .  C  .  .  .  .  .  .  .  d  .  b  #
+#  #  C  .  .  .  .  .  .  .  .  .  d  .  b  #
 .  .  #  #  .  .  .  .  .  .  .  .  #  .  #  .
 .  .  #  .  .  .  O  .  #  .  .  .  #  .  #  .
 .  .  .  .  #  #  #  .  .  .  .  #  .  .  .  .

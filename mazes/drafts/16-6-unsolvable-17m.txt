@@ -8,10 +8,10 @@ A  e  .  .  .  .  #  .  .  .  .  .  .  .  .  .
 #  .  .  #  #  .  #  .  #  #  .  f  .  .  .  O
 #  .  .  #  .  .  .  .  .  .  .  .  .  .  .  .
 .  .  .  .  .  .  .  .  .  .  #  .  .  .  .  .
-.  C  .  .  .  .  .  #  .  a  .  #  .  D  .  #
+C  .  .  .  .  .  .  #  .  a  .  #  D  .  .  #
 .  .  .  .  .  .  .  .  .  .  .  #  #  .  .  .
-.  #  .  .  .  #  .  .  #  .  F  .  .  .  .  .
-.  .  .  B  .  .  c  #  .  .  .  .  #  .  .  .
+.  #  .  .  .  #  .  .  #  F  .  .  .  .  .  .
+B  .  .  .  .  .  c  #  .  .  .  .  #  .  .  .
 .  .  #  O  #  .  .  .  .  .  .  .  .  .  .  .
-.  .  .  E  #  .  .  .  #  .  #  b  .  .  .  #
+E  .  .  .  #  .  .  .  #  .  #  b  .  .  .  #
 .  .  .  .  .  .  #  .  .  .  .  .  .  #  .  .

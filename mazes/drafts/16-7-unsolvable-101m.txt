@@ -1,6 +1,6 @@
 // Unsolvable, with 100,760,009 arrangements.
-#  .  O  .  A  .  .  .  .  .  .  #  .  #  .  #
-#  .  .  #  .  .  .  .  .  .  .  E  .  .  .  #
+#  .  O  .  .  .  .  .  .  .  A  #  .  #  .  #
+#  .  .  #  .  .  .  .  .  .  .  .  .  .  E  #
 .  .  .  .  .  .  #  .  .  .  .  #  .  .  .  .
 .  #  .  .  .  .  .  #  O  .  .  .  .  .  .  .
 #  .  #  .  .  .  .  .  #  .  O  .  .  .  #  .
@@ -8,8 +8,8 @@
 .  .  .  .  .  .  e  #  b  .  .  .  .  .  #  .
 .  .  .  #  .  .  .  .  .  .  .  .  .  .  #  G
 .  .  .  .  .  .  .  .  .  .  c  .  .  #  #  .
-#  .  #  #  .  .  D  .  .  .  .  .  .  .  .  .
-.  .  .  .  .  #  .  .  .  .  .  C  #  F  .  .
+#  .  #  #  .  .  .  .  .  .  .  .  .  .  .  D
+.  .  .  .  .  #  .  .  .  .  .  C  #  .  .  F
 .  .  #  #  .  .  .  #  #  .  .  .  .  .  .  .
 .  .  #  g  .  .  .  .  .  a  B  #  .  .  #  .
 #  .  #  #  .  .  .  #  .  #  .  .  .  .  #  .
