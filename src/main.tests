@@ -113,6 +113,57 @@ test "a maze with no solution exits with 1" with scenarios {
   })
 }
 
+test "goals that no tilt could end in are refused, with a reason for each tilt" with scenarios {
+  with_tool(() => {
+    stdout = """
+      Unsolvable: no tilt can leave every marble in its goal.
+        north: nothing stops marble d at row 4, column 4
+        east: nothing stops marble b at row 2, column 2
+        south: nothing stops marble d at row 4, column 4
+        west: nothing stops marble b at row 2, column 2
+
+      """
+    input = ". # . . .\n. B O . d\n. # . . .\nb . . D #\n. . . O .\n"
+    expect run_command(each("", "--max-arrangements 1"), input)
+      == CommandResult { exit_code: 1, stdout }
+  })
+}
+
+test "a goal is stopped by another, whichever marble would get there first" with scenarios {
+  with_tool(() => {
+    stdout = "Unsolvable: no sequence of tilts puts every marble in its goal.\n\n"
+      + "The search kept 14 arrangements in 1,109 bytes.\n"
+    expect run_command("", input: ". . . . #\na b B A #\n. . . . .\n")
+      == CommandResult { exit_code: 1, stdout }
+  })
+}
+
+test "a maze that starts solved is solved, though nothing stops its marble" with scenarios {
+  with_tool(() => {
+    stdout = """
+      Solved in 0 tilts and 0.000 s, with motors that turn 10°/s and sensors 80 ms late.
+
+      .  .  .
+      .  aA .
+      .  .  .
+
+      The search kept 1 arrangement in 96 bytes.
+
+      """
+    expect run_command("", input: ". . .\n. aA .\n. . .\n") == CommandResult { stdout }
+  })
+}
+
+test "a maze with too many marbles is bad input, though its goals are hopeless" with scenarios {
+  with_tool(() => {
+    floor = ". . . . . . . . . .\n"
+    input = "a b c d e f g h . .\n. A B C D E F G H .\n" + floor.repeat(24)
+    stderr =
+      "tilt: a maze with 8 marbles can have at most 256 cells of floor, and this one has 260\n"
+    expect run_command("", input) == CommandResult { exit_code: 2, stderr }
+  })
+}
+
 test "a maze that may yet have a solution exits with 3" with scenarios {
   with_tool(() => {
     limited = run_command("two --max-arrangements 3")
