@@ -1,7 +1,10 @@
 // These tests run the real main on a simulated machine.
 import server/scenarios { CommandResult, run_command, start_command }
 import ./board { Board }
+import ./grid { Tilt }
 import ./motors { Angle }
+import ./plain
+import ./samples { Sample }
 
 const two: [u8] = embed "../mazes/two.txt"
 const two_replay: [u8] = embed "../mazes/two.replay"
@@ -126,6 +129,39 @@ test "goals that no tilt could end in are refused, with a reason for each tilt" 
     input = ". # . . .\n. B O . d\n. # . . .\nb . . D #\n. . . O .\n"
     expect run_command(each("", "--max-arrangements 1"), input)
       == CommandResult { exit_code: 1, stdout }
+  })
+}
+
+// Returns the line for a tilt that would move a marble out of its goal. If it moves any of them, it
+// moves one that has no marble and no wall in front of it.
+fn loose_line(maze: Maze, tilt: Tilt) -> Text? {
+  goals = maze.goals()
+  if plain.after_tilt(maze, goals, tilt) == goals { return none }
+  loose = maze.marbles.filter(marble => {
+    next = plain.next_cell(marble.goal, tilt)
+    maze.tile(next) != :wall and not goals.has(next)
+  })
+
+  first = loose.min_by(marble => marble.name) else panic("some marble moved")
+  "  {tilt.name}: nothing stops marble {first.name} at {first.goal}\n"
+}
+
+// The tilt is too weak to move a marble, which keeps the simulation short.
+test "a maze is searched just if it starts solved, or a tilt could leave it solved" (sample: Sample)
+    with scenarios {
+  set_time_limit(120s)
+  maze = sample.maze()
+  lines = Tilt.all.filter_map(tilt => loose_line(maze, tilt))
+  with_tool(() => {
+    result = run_command("--tilt 1 --motor-speed 500", input: sample.drawing())
+    if lines.size < 4 or maze.starts() == maze.goals() {
+      expect result.stdout.contains("\nThe search kept ")
+      return
+    }
+
+    stdout = "Unsolvable: no tilt can leave every marble in its goal.\n" + lines.join("")
+    expect result == CommandResult { exit_code: 1, stdout }
+    expect not plain.distances(maze, (_, _) => true).has(maze.goals())
   })
 }
 

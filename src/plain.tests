@@ -6,20 +6,23 @@ import ./order { Order }
 import ./pilot { Pilot, Style }
 import ./vector { Vector }
 
+pub fn next_cell(cell: Cell, tilt: Tilt) -> Cell {
+  Cell { row, column } = cell
+  match tilt {
+    :north => Cell { row: row - 1, column }
+    :east => Cell { row, column: column + 1 }
+    :south => Cell { row: row + 1, column }
+    :west => Cell { row, column: column - 1 }
+  }
+}
+
 // Moves any marble that can move by one cell, until none can. Returns none if a marble is lost.
 pub fn after_tilt(maze: Maze, cells: [Cell], tilt: Tilt) -> List<Cell>? {
   var places = copy cells, has_moved = true
   while has_moved {
     has_moved = false
     for marble in 0..places.size {
-      Cell { row, column } = places[marble]
-      next = match tilt {
-        :north => Cell { row: row - 1, column }
-        :east => Cell { row, column: column + 1 }
-        :south => Cell { row: row + 1, column }
-        :west => Cell { row, column: column - 1 }
-      }
-
+      next = next_cell(places[marble], tilt)
       if maze.tile(next) == :hole { return none }
       if maze.tile(next) == :wall or places.has(next) { continue }
       places[marble] = next
