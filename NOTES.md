@@ -9,9 +9,6 @@
 - **Does it matter which of several shortest plans is printed?** SPEC.md doesn't say, so here it
   doesn't. The two searches pick the same one in a small maze. In a large one they may differ, as 3
   of 72 random ones did, so `--max-arrangements` can change the plan, but not its length.
-- **Is an unsolvable maze's count worth waiting for?** Here it's always worked out. A goal that no
-  tilt could leave the marbles in might be refused at once, if the count weren't wanted. With such a
-  goal, six marbles on a board of 31 by 31 took 36 s and 2.8 GB.
 - **Should a search stop before memory runs out?** Here it only stops if `--max-arrangements` is
   given. Seven marbles on a board of 19 by 38 were still going after 40 s, in 8.6 GB.
 - **Is a move that fails on the board worth a slow search?** Only the compact search can go around
@@ -47,9 +44,9 @@
 - A marble escapes from every hole in the eight cells around it, even if it's parked. The five
   narrowest escapes are listed, one for each marble and hole, and gaps are rounded down.
 - "parked" means that a marble ended a tilt in the cell where it began.
-- For an unsolvable maze, "The search kept" counts every arrangement that can be reached. For a
-  solved one it counts what the search stored, which for the search by shapes is shapes and orders
-  of them.
+- Hopeless goals are refused after bad input is, and whatever the options are. Any other unsolvable
+  maze is searched, and "The search kept" counts every arrangement that can be reached. For a solved
+  one it counts what the search stored, which for the search by shapes is shapes and orders of them.
 - The search by shapes is given up past 4,096 shapes if walls and holes allow the marbles fewer than
   six orders. Past 65,536, if they stand for fewer than six arrangements each, it takes turns with
   the compact search, and each turn goes four times as far. The count and the bytes that are printed

@@ -51,6 +51,18 @@ comment. With no file, the maze is read from standard input.
 | `A` to `H` | that marble's goal |
 | `aB` | a marble that starts on a goal |
 
+A goal is *stopped* for a tilt if the next cell that way is a wall, the frame or another goal. A hole
+stops nothing. If none of the four tilts has every goal stopped, and the maze doesn't start solved,
+its goals are hopeless. It's refused at once, with the first marble that each tilt wouldn't stop:
+
+```text
+Unsolvable: no tilt can leave every marble in its goal.
+  north: nothing stops marble b at row 34, column 29
+  east: nothing stops marble a at row 34, column 31
+  south: nothing stops marble a at row 34, column 31
+  west: nothing stops marble a at row 34, column 31
+```
+
 A side can be 255 cells long. An arrangement has to fit in 64 bits, so five marbles can have 4,096
 cells of floor, six 1,024, seven 512 and eight 256. Beyond about 24 by 24, a maze with several
 marbles may take minutes, or more memory than you have. `--max-arrangements` puts a limit on both.
@@ -118,6 +130,11 @@ These hold for every run that doesn't panic. The longer proofs are in src/proofs
   for, leave no marble over a hole after any tick. They end with the board level and each marble
   still in its goal. This is checked on every solution by running it, and the proof is that the
   check can't be skipped or miss a tick. Turning those commands into text is only tested.
+
+**Hopeless goals** (stops)
+- A maze is refused without a search just when it doesn't start solved, and no tilt has every goal
+  stopped. No sequence of tilts, rolling the marbles a cell at a time, solves such a maze. Which
+  marbles the message names is only tested.
 
 **The search that visits one arrangement at a time**
 - It finds no path only if no sequence of tilts reaches the goal without a banned move. A path that

@@ -85,7 +85,7 @@ fn find_lanes(maze: Maze, numbers: Map<Cell, u16>, tilt: Tilt) -> Lanes {
   Lanes { places, by_rank }
 }
 
-fn step(cell: Cell, tilt: Tilt, count: Int) -> Cell {
+pub fn step(cell: Cell, tilt: Tilt, count: Int) -> Cell {
   Cell { row: cell.row + count * tilt.row_step, column: cell.column + count * tilt.column_step }
 }
 

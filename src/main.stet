@@ -35,9 +35,9 @@ const bad_input = 2
 const lost_output = 4
 
 table exit_code(verdict: Verdict) -> u8 {
-  :solved(_)             => 0
-  :unsolvable            => 1
-  :unflyable or :gave_up => 3
+  :solved(_)                  => 0
+  :hopeless(_) or :unsolvable => 1
+  :unflyable or :gave_up      => 3
 }
 
 fn read_maze(file: cli.File?) -> Maze {

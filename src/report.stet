@@ -6,6 +6,7 @@ import ./pilot { Fault, Hardware }
 import ./replay { Replay, Scene }
 import ./search { Effort }
 import ./solver { Answer }
+import ./stops { LooseGoal }
 import ./vector { millimeter }
 
 const listed_escapes = 5
@@ -13,6 +14,7 @@ const listed_escapes = 5
 pub fn describe(maze: Maze, hardware: Hardware, answer: Answer, draws_each_tilt: Bool) -> Text {
   var sections: List<Text> = match answer.verdict {
     :solved(replay) => replay_sections(replay, hardware, draws_each_tilt)
+    :hopeless(loose) => [loose_goal_list(maze, loose)]
     :unsolvable => ["Unsolvable: no sequence of tilts puts every marble in its goal.\n"]
     :unflyable => ["Not solved: the grid has a solution, but none worked on the simulated board.\n"]
     :gave_up => ["Not solved: the search reached its limit, so there may still be a solution.\n"]
@@ -23,7 +25,7 @@ pub fn describe(maze: Maze, hardware: Hardware, answer: Answer, draws_each_tilt:
     sections.push("Moves that failed on the board:\n{lines.join("")}")
   }
 
-  sections.push(effort_line(answer.effort))
+  if answer.effort is some(effort) { sections.push(effort_line(effort)) }
   sections.join("\n")
 }
 
@@ -115,6 +117,15 @@ fn escape_list(replay: Replay) -> Text {
   }
 
   text
+}
+
+fn loose_goal_list(maze: Maze, loose: [LooseGoal]) -> Text {
+  lines = loose.map(each => {
+    marble = maze.marbles[each.marble]
+    "  {each.tilt.name}: nothing stops marble {marble.name} at {marble.goal}\n"
+  })
+
+  "Unsolvable: no tilt can leave every marble in its goal.\n{lines.join("")}"
 }
 
 fn setback_line(maze: Maze, setback: Setback) -> Text {

@@ -7,15 +7,17 @@ import ./pilot { Hardware }
 import ./replay { Replay }
 import ./search { Effort, Move, Outcome, Request }
 import ./shape_search
+import ./stops { LooseGoal }
 
 pub type Verdict =
   | solved(Replay)
-  | unsolvable  // The grid allows no plan at all.
-  | unflyable   // Every plan has a move that failed on the board.
-  | gave_up     // The search reached its limit.
+  | hopeless(List<LooseGoal>)  // No tilt could end in the goals.
+  | unsolvable                 // The grid allows no plan at all.
+  | unflyable                  // Every plan has a move that failed on the board.
+  | gave_up                    // The search reached its limit.
 
-// The effort is that of the last search.
-pub data Answer { verdict: Verdict, effort: Effort, setbacks: List<Setback> }
+// The effort is that of the last search, if there was one.
+pub data Answer { verdict: Verdict, effort: Effort? = none, setbacks: List<Setback> = [] }
 
 // A solution is a run of this maze, with these motors.
 pub spec fn Answer.is_about(self, maze: Maze, hardware: Hardware) -> Bool {
@@ -36,6 +38,9 @@ fn request_for(maze: Maze, grid: Grid, max_arrangements: Int?) -> Request {
 
 pub fn solve(maze: Maze, hardware: Hardware, max_arrangements: Int? = none) -> Answer {
   claim if succeeds { result.is_about(maze, hardware) }
+  claim if succeeds {
+    (result.verdict is :hopeless(_)) == (stops.why_hopeless(maze) is not none)
+  }
 
   // No sequence of tilts solves a maze that the compact search calls unsolvable.
   claim if succeeds
@@ -47,6 +52,7 @@ pub fn solve(maze: Maze, hardware: Hardware, max_arrangements: Int? = none) -> A
   }
 
   grid = Grid.new(maze)
+  if stops.why_hopeless(maze) is some(loose) { return Answer { verdict: :hopeless(loose) } }
   request = request_for(maze, grid, max_arrangements)
   try_plans(maze, grid, hardware, request, plan => fly(maze, grid, hardware, plan))
 }

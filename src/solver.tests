@@ -51,7 +51,7 @@ test "a board that can't move a marble gets one plan, and no search past its sta
   })
 
   expect answer.verdict is :unflyable
-  expect plans == 1 and answer.effort.arrangements == 1
+  expect plans == 1 and answer.effort?.arrangements == 1
 }
 
 type Degrees = Int where 3 <= it <= 15
@@ -70,8 +70,19 @@ test "a maze that can be solved is, in the fewest tilts" (
   expect tilt_count(replay) == plain.distances(maze, (_, _) => true).get(maze.goals())
 }
 
+// Many of these have hopeless goals, so the search is also tried without the check for those.
 test "a maze that can't be solved is called unsolvable" (sample: Sample) {
   maze = sample.maze()
   if plain.distances(maze, (_, _) => true).has(maze.goals()) { return }
-  expect solve(maze, usual).verdict is :unsolvable
+  grid = Grid.new(maze)
+  searched =
+    try_plans(maze, grid, usual, request_for(maze, grid, none), _ => panic("it has a plan"))
+  expect searched.verdict is :unsolvable
+
+  verdict = solve(maze, usual).verdict
+  if Tilt.all.any(tilt => plain.after_tilt(maze, maze.goals(), tilt) == maze.goals()) {
+    expect verdict is :unsolvable
+  } else {
+    expect verdict is :hopeless(_)
+  }
 }
