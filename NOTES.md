@@ -1,24 +1,8 @@
 # Notes
 
 ## Open questions
-- **Does a goal catch its marble?** SPEC.md doesn't say. Here a goal is only a mark on the floor, so
-  every marble has to be on its own goal at the same time, with the board level.
-- **What is the board like?** SPEC.md gives no sizes or materials. Here it's a grid of square cells,
-  and a shallow dimple in each cell gives a marble a place to rest. The figures are plausible, but
-  weren't measured on a real board.
-- **Does it matter which of several shortest plans is printed?** SPEC.md doesn't say, so here it
-  doesn't. The two searches pick the same one in a small maze. In a large one they may differ, as 3
-  of 72 random ones did, so `--max-arrangements` can change the plan, but not its length.
 - **Should a search stop before memory runs out?** Here it only stops if `--max-arrangements` is
   given. Seven marbles on a board of 19 by 38 were still going after 40 s, in 8.6 GB.
-- **Is a move that fails on the board worth a slow search?** Only the compact search can go around
-  one, so a large maze would then take minutes. No move has been seen to fail in every style at a
-  tilt of 3 degrees or more.
-- **How few are rule 6's "few bytes"?** SPEC.md only says "compact". Here it's eight for each
-  arrangement that can be reached, with 4 MB to spare. That covers the first 65,536 shapes, at about
-  40 bytes each, and the 48 bytes or more that the compact search needs for each tilt of depth.
-  Shapes are checked once, when they pass that number. A maze whose marbles trade places freely near
-  the start and hardly at all beyond could still go over, though none has been found.
 
 ## Rules that must always hold
 1. Every marble feels the same board angle on every tick.
@@ -28,16 +12,25 @@
 4. The motors never turn faster than their speed, and the controller never sees a marble sooner than
    the sensors' delay allows.
 5. A maze is called unsolvable only if no sequence of tilts solves it on the grid.
-6. The visited set never forgets or invents an arrangement, and takes only a few bytes for each.
+6. The visited set never forgets or invents an arrangement. It takes at most eight bytes for each
+   that can be reached, with 4 MB to spare. Testing that size is enough.
+7. The same maze and options always give the same output.
 
 ## Other rules
 - A row of a drawing ends at LF, CR LF or a lone CR.
+- A goal is only a mark on the floor, and doesn't catch its marble. Every marble has to be on its
+  own goal at the same time, with the board level.
+- The board's figures, which README.md gives, stay as they are.
+- Any shortest plan will do, if it's always the same one. In a large maze the two searches may pick
+  different ones, so `--max-arrangements` can change the plan, but not its length.
 - "Unsolvable" is about whole tilts along one axis, held until the marbles stop. A diagonal or a
   timed flick might still solve such a maze.
 - A marble is lost as soon as its center is inside a hole's rim, however fast it's going.
 - A move counts only if the marbles would stay in their cells were the board leveled after it.
 - A move that fails in every style is banned from that arrangement for the rest of the run. If it's
   a plan's first, the other first moves are tried too, and those that fail are banned and listed.
+- A move that fails on the board is worth the slow search. Only the compact search can go around
+  one, so a large maze may then take minutes.
 - A move fails if one command is held for five simulated minutes and the marbles haven't stopped.
 - The marbles count as stopped once the sensors, which read to 0.1 mm, show none moving more than
   0.2 mm in 200 ms.
@@ -52,4 +45,3 @@
   the compact search, and each turn goes four times as far. The count and the bytes that are printed
   are those of the last turn.
 - The search looks at `--max-arrangements` between batches, so it may visit more than that.
-- The same maze and options always give the same output.

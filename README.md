@@ -97,8 +97,8 @@ worked on the simulated board, and 4 if output was lost.
      take turns (solver). On four cores it visits about ten million arrangements a second.
 2. **Simulation** (geometry, forces, motors and board). It uses whole nanometers and ticks of 1 ms.
    Cells and holes are 20 mm wide, marbles are 19 mm, and each cell has a shallow dimple. The
-   marbles are moved side by side in a vector (marbles and whole), with the same whole numbers as a
-   result.
+   board's figures are plausible, but weren't measured on a real one. The marbles are moved side by
+   side in a vector (marbles and whole), with the same whole numbers as a result.
 3. **Control** (sensors, pilot, flight and solver). The controller holds each tilt until the sensors
    show that the marbles have stopped. If swinging straight to the next tilt goes wrong, it levels
    the board first, and then tries a gentler slope. If that fails too, it searches without that
@@ -159,8 +159,10 @@ These hold for every run that doesn't panic. The longer proofs are in src/proofs
 - That one tilt on the grid, or of a shape, gives what moving the marbles a cell at a time does, on
   boards of up to 16 by 16 and a few larger ones.
 - That a whole search of an unsolvable maze takes at most 8 bytes for each arrangement that can be
-  reached, with 4 MB to spare, on several hundred drawn mazes. NOTES.md says where it might take
-  more. That the compact search's count is exact is only tested too.
+  reached, with 4 MB to spare, on several hundred drawn mazes. Shapes are only checked as they pass
+  65,536, so a maze whose marbles trade places freely near the start and hardly at all beyond could
+  take more, though none has been found. That the compact search's count is exact is only tested
+  too.
 - That the two searches give the right answer when they take turns, without far more work than the
   shapes alone would need.
 - That the forces are those of a rolling ball, that marbles don't sink into each other, and that the
