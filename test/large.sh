@@ -47,3 +47,11 @@ for tilt in 3 15; do
   "$PROGRAM" --tilt "$tilt" --motor-speed 1 --sensor-delay 10000 wide > out
   grep -q '^Solved in 2 tilts' out
 done
+
+# This search can't finish in any memory that a test should take.
+code=0
+timeout 20 "$PROGRAM" --max-memory 100 "$mazes/big.txt" > out || code=$?
+[ "$code" = 3 ] || { echo "big.txt: exited with $code"; exit 1; }
+diff - out <<END
+Not solved: the search reached its memory limit of 100 MB, so there may still be a solution.
+END
