@@ -1,0 +1,137 @@
+#!/usr/bin/env python3
+# Runs the built program, $PROGRAM, on drawn mazes, and on inputs that are large in other ways. Its
+# peak resident memory, as the system counts it, has to stay within --max-memory.
+import collections, hashlib, os, pathlib, random, subprocess, sys
+
+MAZES = pathlib.Path(__file__).parent.parent / "mazes"
+MB = 1_000_000
+STEPS = [(-1, 0), (0, 1), (1, 0), (0, -1)]
+COMPACT = ["--max-arrangements", "1000000000000"]
+
+Result = collections.namedtuple("Result", "code digest gave_up peak")
+tally = collections.Counter()
+
+
+def check(holds, problem):
+    if not holds:
+        sys.exit(problem)
+
+
+# A child's peak is at least this script's own, so large inputs and outputs stay in files.
+def run(name, limit, options=(), cores=None):
+    command = [os.environ["PROGRAM"], "--max-memory", str(limit), *options, str(name)]
+    env = {**os.environ, "STET_CORES": str(cores)} if cores else None
+    with open("out", "wb") as out:
+        _, status, usage = os.wait4(subprocess.Popen(command, stdout=out, env=env).pid, 0)
+    code = os.waitstatus_to_exitcode(status)
+    peak = usage.ru_maxrss * (1 if sys.platform == "darwin" else 1024)
+    check(peak <= limit * MB, f"{command[1:]} took {peak} bytes")
+
+    message = (f"Not solved: the search reached its memory limit of {limit} MB, so there may "
+               "still be a solution.\n")
+    digest = hashlib.sha256()
+    with open("out", "rb") as out:
+        gave_up = out.read(200) == message.encode()
+        out.seek(0)
+        while piece := out.read(MB):
+            digest.update(piece)
+    check(code in ([3] if gave_up else [0, 1]), f"{command[1:]} exited with {code}")
+    return Result(code, digest.digest(), gave_up, peak)
+
+
+def write(name, rows, starts, goals):
+    words = [list(row) for row in rows]
+    for letters, cells in [("abcdefgh", starts), ("ABCDEFGH", goals)]:
+        for letter, (row, column) in zip(letters, cells):
+            words[row][column] = words[row][column].strip(".") + letter
+    pathlib.Path(name).write_text("".join(" ".join(row) + "\n" for row in words))
+
+
+# Returns where the marbles were if the tilt would lose one.
+def tilted(rows, cells, step):
+    moved = list(cells)
+    for marble in sorted(range(len(cells)), key=lambda m: -cells[m][0] * step[0] - cells[m][1] * step[1]):
+        while True:
+            row, column = moved[marble][0] + step[0], moved[marble][1] + step[1]
+            is_inside = 0 <= row < len(rows) and 0 <= column < len(rows)
+            if not is_inside or rows[row][column] == "#" or (row, column) in moved:
+                break
+            if rows[row][column] == "O":
+                return cells
+            moved[marble] = (row, column)
+    return moved
+
+
+# The board is about as large as its marbles allow. The goals are where random tilts end, and in
+# half of the mazes they're then shuffled, which may put them out of reach.
+def draw_maze(name, rng):
+    marbles, walls = rng.randint(3, 8), rng.uniform(0.05, 0.4)
+    most_floor = min(1 << (64 // marbles), 10_000)
+    side = int((most_floor / (1 - walls)) ** 0.5 * rng.uniform(0.6, 0.9))
+    rows = [["#" if rng.random() < walls else "." for _ in range(side)] for _ in range(side)]
+    for _ in range(rng.randint(0, 3)):
+        rows[rng.randrange(side)][rng.randrange(side)] = "O"
+    floor = [(row, column) for row in range(side) for column in range(side) if rows[row][column] == "."]
+    starts = goals = rng.sample(floor, marbles)
+    for _ in range(300):
+        goals = tilted(rows, goals, rng.choice(STEPS))
+    write(name, rows, starts, rng.sample(goals, marbles) if rng.random() < 0.5 else goals)
+
+
+# The limit only decides whether there's an answer. There is one if it's three times what the answer
+# takes, and the number of cores makes no difference.
+def check_limits(name, options):
+    tight = run(name, 100, options)
+    check(tight.digest == run(name, 100, options, cores=1).digest, f"{name} depends on the cores")
+    roomy = run(name, 250, options)
+    tally["gave up" if tight.gave_up else "answered"] += 1
+    check(tight.gave_up or tight.digest == roomy.digest, f"{name} depends on the limit")
+    if tight.gave_up and not roomy.gave_up:
+        enough = run(name, max(100, 3 * roomy.peak // MB + 1), options)
+        check(enough.digest == roomy.digest, f"{name} gave up, but only takes {roomy.peak} bytes")
+        tally["needed more"] += 1
+
+
+def check_searches():
+    for seed in range(40):
+        name = f"drawn-{seed}"
+        draw_maze(name, random.Random(seed))
+        check_limits(name, COMPACT if seed % 20 == 0 else [])
+    print(dict(tally))
+    check(min(tally["gave up"], tally["answered"]) >= 10 and tally["needed more"] >= 2, "too few cases")
+
+    # Here the two searches take turns, and so do the shapes and their census.
+    check(run(MAZES / "late-trades.txt", 200).gave_up, "late-trades.txt fit in 200 MB")
+
+
+def check_long_plans():
+    check(run(MAZES / "gears.txt", 100).gave_up, "a plan of 150,000 tilts fit in 100 MB")
+
+    # With two goals swapped, the search goes on for millions of tilts, one arrangement at a time.
+    swapped = (MAZES / "gears.txt").read_text().translate(str.maketrans("BC", "CB"))
+    pathlib.Path("deep").write_text(swapped)
+    check(run("deep", 100, COMPACT).gave_up, "millions of layers fit in 100 MB")
+
+
+# One marble winds through the largest board, so that there are 255 drawings of 195 KB each.
+def check_long_output():
+    gaps = ["#" * 254 + ".", "." + "#" * 254]
+    rows = [gaps[row // 2 % 2] if row % 2 else "." * 255 for row in range(255)]
+    write("winding", rows, [(0, 0)], [(254, 0)])
+    result = run("winding", 100, ["--draw", "--tilt", "15"])
+    check(result.code == 0 and os.path.getsize("out") > 45 * MB, "the drawings weren't printed")
+
+
+# Each input has 120 MB of one kind of padding.
+def check_long_input():
+    expected = run(MAZES / "two.txt", 100).digest
+    for before, filler, after in [(b"//", b"\xff ", b"\n"), (b"", b"\r\n", b""), (b"", b" \t", b"")]:
+        with open("padded", "wb") as padded:
+            padded.writelines([before, *[filler * MB] * 60, after, (MAZES / "two.txt").read_bytes()])
+        check(run("padded", 100).digest == expected, f"padding of {filler} changed the answer")
+
+
+check_searches()
+check_long_plans()
+check_long_output()
+check_long_input()
