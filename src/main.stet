@@ -2,9 +2,11 @@
 //
 // Reads a maze, solves it, and prints a replay of the solution.
 import cli
+import cores
 import io
 import system
 import ./maze { Maze }
+import ./memory { Megabytes, Room }
 import ./motors { MotorSpeed, degree, max_slope }
 import ./pilot { Hardware }
 import ./report
@@ -21,6 +23,7 @@ data Options {
   motor_speed: MotorSpeed = 10,  // how many degrees a motor turns in a second
   sensor_delay: Delay = 80,      // how many milliseconds late a position arrives
   max_arrangements: Limit?,      // give up once the search has visited more than this
+  max_memory: Megabytes = 4000,  // give up rather than take more millions of bytes than this
   draw: Bool,                    // draw the maze after each tilt
 }
 
@@ -28,16 +31,17 @@ Options is cli.Cli {
   file as "FILE",
   tilt as "--tilt DEGREES",
   motor_speed as "--motor-speed DEGREES",
-  sensor_delay as "--sensor-delay MS"
+  sensor_delay as "--sensor-delay MS",
+  max_memory as "--max-memory MB"
 }
 
 const bad_input = 2
 const lost_output = 4
 
 table exit_code(verdict: Verdict) -> u8 {
-  :solved(_)                  => 0
-  :hopeless(_) or :unsolvable => 1
-  :unflyable or :gave_up      => 3
+  :solved(_)                                  => 0
+  :hopeless(_) or :unsolvable                 => 1
+  :unflyable or :gave_up or :out_of_memory(_) => 3
 }
 
 fn read_maze(file: cli.File?) -> Maze {
@@ -63,6 +67,7 @@ fn main() -> u8 {
   }
 
   options = cli.read<Options>("tilt") catch e { return cli.report(e) }
+  cores.at_most(memory.max_cores(options.max_memory))
   maze = read_maze(options.file) catch e { return complain(bad_input, "{e}") }
   hardware = Hardware {
     slope: options.tilt * degree,
@@ -70,7 +75,8 @@ fn main() -> u8 {
     sensor_delay: options.sensor_delay,
   }
 
-  answer = solver.solve(maze, hardware, options.max_arrangements) catch e {
+  room = Room.of(options.max_memory)
+  answer = solver.solve(maze, hardware, room, options.max_arrangements) catch e {
     return complain(bad_input, "{e}")
   }
 

@@ -226,6 +226,43 @@ test "input that can't be used exits with 2" with scenarios {
   })
 }
 
+test "--max-memory is a whole number, and at least 100" with scenarios {
+  with_tool(() => {
+    for limit in ["99", "0", "-100", "100.5", "1e3", "1,000", "4G"] {
+      refused = run_command("--max-memory {limit}", input: "a . A\n")
+      expect refused.exit_code == 2 and refused.stdout == ""
+      expect refused.stderr.contains("max-memory")
+    }
+
+    for limit in [100, Int.max_value()] {
+      expect run_command("two --max-memory {limit}") == run_command("two")
+    }
+  })
+}
+
+test "a small maze is solved in the least memory" with scenarios {
+  with_tool(() => {
+    stdout = """
+      Solved in 1 tilt and 2.552 s, with motors that turn 10°/s and sensors 80 ms late.
+
+      .  .  .  .  #
+      a  b  A  B  #
+      .  .  .  .  .
+
+      time (s)   tilt  east (°)  south (°)  gap (mm)    a    b
+         0.000   east         8          0         -  2,3  2,4
+         1.200  level         0          0         -
+
+      No marble came next to a hole.
+
+      The search kept 4 arrangements in 384 bytes.
+
+      """
+    expect run_command("--max-memory 100", input: ". . . . #\na b A B #\n. . . . .\n")
+      == CommandResult { stdout }
+  })
+}
+
 test "output that's lost exits with 4" with scenarios {
   with_tool(() => {
     process = start_command("two")

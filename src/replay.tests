@@ -1,6 +1,6 @@
 import ./motors { Angle, degree, level }
 import ./pilot { Hardware }
-import ./samples { Sample }
+import ./samples { Sample, ample }
 import ./solver
 import ./vector { Vector, millimeter }
 
@@ -96,7 +96,7 @@ test "no marble comes nearer to a hole beside it than its escape says" (sample: 
   set_time_limit(300s)
   maze = samples.with_nearby_goals(Maze.parse(sample.drawing().replace("# .", "O .")))
   hardware = Hardware { slope: 8 * degree, motor_speed: 100, sensor_delay: 0 }
-  :solved(replay) = solver.solve(maze, hardware).verdict else panic("it wasn't solved")
+  :solved(replay) = solver.solve(maze, hardware, ample).verdict else panic("it wasn't solved")
   var board = Board.new(maze, hardware.motor_speed), now = 0, whole_run = List<Escape>()
   for index, command in replay.commands {
     var scene = List<Escape>()

@@ -18,6 +18,10 @@ pub fn describe(maze: Maze, hardware: Hardware, answer: Answer, draws_each_tilt:
     :unsolvable => ["Unsolvable: no sequence of tilts puts every marble in its goal.\n"]
     :unflyable => ["Not solved: the grid has a solution, but none worked on the simulated board.\n"]
     :gave_up => ["Not solved: the search reached its limit, so there may still be a solution.\n"]
+    :out_of_memory(limit) => [
+      "Not solved: the search reached its memory limit of {limit} MB, so there may still be a "
+        + "solution.\n",
+    ]
   }
 
   if not answer.setbacks.is_empty() {

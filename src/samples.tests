@@ -1,8 +1,15 @@
 // Mazes for the tests of every module.
 import random
 import ./maze { Cell, Maze, max_marbles }
+import ./memory { Room }
 import ./order { Order }
 import ./plain
+
+// No test needs as much as this.
+pub const ample = Room.of(4000)
+
+// Returns a room of just this many bytes, which is less than any limit gives.
+pub fn room_of(bytes: Int) -> Room { ample.less(ample.bytes - bytes) }
 
 pub type Span = Int where 2 <= it <= 6
 pub type MarbleCount = Int where 1 <= it <= 4

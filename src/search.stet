@@ -11,6 +11,7 @@ part proofs/search
 import parallel
 import ./grid { Arrangement, Grid, Tilt }
 import ./key_set { KeySet }
+import ./memory { Room }
 import ./run { Run, is_ascending, keys_in }
 
 const shard_bits = 6
@@ -23,6 +24,16 @@ const usual_min_batch = 1 << 17
 
 // One thread expands one run of a layer.
 const max_layer_run = 1 << 14
+
+// An arrangement leads to at most three others, since repeating a tilt moves nothing. Each of those
+// takes up to 16 bytes in an outbox, and 24 as it's sorted and stored. An outbox also has a list
+// for each shard, however short its run is.
+const batch_bytes_per_key = 3 * 40
+const batch_bytes_per_run = 56 * shard_count
+
+// Besides its runs' own bytes, a layer takes a list, which has spare room for as many runs again.
+const list_bytes = 24
+const spare_bytes_per_run = 48
 
 pub data Move { from: Arrangement, tilt: Tilt }
 
@@ -41,7 +52,13 @@ pub data Effort { arrangements: Int, bytes: Int }
 // Holds the arrangements that are first reached after some number of tilts.
 type Layer = List<Run>
 
-type Shard { visited: KeySet, fresh: List<Run> = [], has_goal: Bool = false }
+type Shard {
+  visited: KeySet,
+  fresh: List<Run> = [],
+  has_goal: Bool = false,
+  visited_bytes: Int = 0,  // These two are as of the last batch.
+  layer_bytes: Int = 0,    // of all the runs that have been fresh
+}
 
 type Search { shards: List<Shard>, layers: List<Layer>, visited_count: Int }
   where shards.size == shard_count
@@ -82,12 +99,13 @@ pub spec fn Outcome.is_right(self, grid: Grid, request: Request) -> Bool {
 pub fn shortest_path(
   grid: Grid,
   request: Request,
+  room: Room,
   min_batch: Int = usual_min_batch,
 ) -> (Outcome, Effort) {
-  claim result.0.is_right(grid, request)
+  claim if succeeds { result.0.is_right(grid, request) }
 
   var search = Search.new(grid, request.start)
-  outcome = search.explore(grid, request, min_batch)
+  outcome = search.explore(grid, request, room, min_batch)
   (outcome, search.effort())
 }
 
@@ -102,13 +120,13 @@ fn Search.new(grid: Grid, start: Arrangement) -> Search {
   Search { shards, layers: [[Run.of([start])]], visited_count: 1 }
 }
 
-fn Search.explore(edit self, grid: Grid, request: Request, min_batch: Int) -> Outcome {
+fn Search.explore(edit self, grid: Grid, request: Request, room: Room, min_batch: Int) -> Outcome {
   proved require @layers.size == 1 and keys_in(@layers[0]) == [request.start]
   proved require every key: u64 {
     if is_visited(grid, @shards, key) { key == request.start }
   }
 
-  claim result.is_right(grid, request)
+  claim if succeeds { result.is_right(grid, request) }
 
   if request.start == request.goal { return :found([]) }
 
@@ -137,7 +155,7 @@ fn Search.explore(edit self, grid: Grid, request: Request, min_batch: Int) -> Ou
     }
 
     spec layers = @layers
-    match @add_layer(grid, request, min_batch, proof_only(before)) {
+    match @add_layer(grid, request, room, min_batch, proof_only(before)) {
       :whole => {}
       :has_goal => return :found(trace_back(grid, request, @layers[..depth + 1]))
       :gave_up => return :gave_up
@@ -158,6 +176,7 @@ fn Search.add_layer(
   edit self,
   grid: Grid,
   request: Request,
+  room: Room,
   min_batch: Int,
   known: ProofOnly<List<u64>>,
 ) -> Progress {
@@ -168,8 +187,8 @@ fn Search.add_layer(
   }
 
   claim @layers.size == old @layers.size + 1 and @layers[..old @layers.size] == old @layers
-  claim if result is :gave_up { request.max_arrangements is not none }
-  claim if result is :whole {
+  claim if succeeds and result is :gave_up { request.max_arrangements is not none }
+  claim if succeeds and result is :whole {
     not keys_in(@layers[@layers.size - 1]).has(request.goal)
       and all_lead_into(grid, request.banned, sources, known + keys_in(@layers[@layers.size - 1]))
       and every key: u64 {
@@ -198,6 +217,7 @@ fn Search.add_layer(
     if request.max_arrangements is some(limit) and @visited_count > limit { return :gave_up }
     wanted = max(min_batch, @visited_count / batches_per_set)
     batch = first_runs(@layers[depth][done..], wanted)
+    room.need(@bytes_held() + bytes_to_expand(batch))
     spec (earlier, runs, had) = (@layers[depth][..done], batch, known + keys_in(@layers[depth + 1]))
     done += batch.size
     prove @layers[depth][..done] == earlier + runs
@@ -218,6 +238,14 @@ fn Search.add_layer(
   }
 
   :whole
+}
+
+fn Search.bytes_held(self) -> Int {
+  list_bytes * @layers.size + @shards.sum(shard => shard.visited_bytes + shard.layer_bytes)
+}
+
+fn bytes_to_expand(batch: [Run]) -> Int {
+  batch.sum(run => batch_bytes_per_run + batch_bytes_per_key * run.size)
 }
 
 // Returns the fewest runs that hold `wanted` keys, and at least one.
@@ -330,6 +358,9 @@ fn Shard.take_in(edit self, outboxes: [List<List<Arrangement>>], index: Int, goa
   fresh = @visited.add_all(arrivals)
   @has_goal = fresh.has(goal)
   @fresh = layer_runs(fresh)
+  if fresh.is_empty() { return }
+  @visited_bytes = @visited.byte_count()
+  @layer_bytes += @fresh.sum(run => run.byte_count() + spare_bytes_per_run)
 }
 
 fn layer_runs(keys: [u64]) -> List<Run> {

@@ -1,12 +1,12 @@
 import ./maze { Cell, Maze }
 import ./plain
-import ./samples { Sample }
+import ./samples { Sample, ample }
 
 fn outcome_of(drawing: Str, max_arrangements: Int? = none) -> Outcome {
   maze = Maze.parse(drawing)
   grid = Grid.new(maze)
   (start, goal) = (grid.pack(maze.starts()), grid.pack(maze.goals()))
-  shortest_path(grid, Request { start, goal, max_arrangements }).0
+  shortest_path(grid, Request { start, goal, max_arrangements }, ample).0
 }
 
 test "one marble can be another's stop" {
@@ -46,7 +46,8 @@ test "it agrees with the plain search" (
 
   for goal in [maze.goals(), reachable[Int(pick) % reachable.size]] {
     request = Request { start: grid.pack(maze.starts()), goal: grid.pack(goal), banned }
-    (outcome, effort) = shortest_path(grid, request, if has_small_batches { 1 } else { 1000 })
+    (outcome, effort) =
+      shortest_path(grid, request, ample, if has_small_batches { 1 } else { 1000 })
     distance = expected.get(goal) else {
       expect outcome == :no_path and effort.arrangements == expected.size
       continue

@@ -1,6 +1,6 @@
 import random
 import ./plain
-import ./samples { Crowded, Sample }
+import ./samples { Crowded, Sample, ample }
 import ./search { Request }
 
 // Random goals can seldom be reached, so this also tries the farthest arrangement, another that can
@@ -19,7 +19,7 @@ fn expect_same_answers(maze: Maze, seed: u32) {
     }
 
     request = Request { start: grid.pack(maze.starts()), goal: grid.pack(goal) }
-    expect outcome == search.shortest_path(grid, request).0
+    expect outcome == search.shortest_path(grid, request, ample).0
     match distances.get(goal) {
       none => expect outcome == :no_path and effort.arrangements == distances.size
       some(distance) => expect outcome is :found(path) and path.size == distance

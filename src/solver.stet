@@ -3,6 +3,7 @@
 import ./flight { Setback, failed_openings, fly }
 import ./grid { Grid }
 import ./maze { Maze }
+import ./memory { Megabytes, OutOfMemory, Room }
 import ./pilot { Hardware }
 import ./replay { Replay }
 import ./search { Effort, Move, Outcome, Request }
@@ -14,9 +15,10 @@ pub type Verdict =
   | hopeless(List<LooseGoal>)  // No tilt could end in the goals.
   | unsolvable                 // The grid allows no plan at all.
   | unflyable                  // Every plan has a move that failed on the board.
-  | gave_up                    // The search reached its limit.
+  | gave_up                    // The search reached its limit on arrangements.
+  | out_of_memory(Megabytes)   // Going on might have taken more than this.
 
-// The effort is that of the last search, if there was one.
+// The effort is that of the last search, if there was one and memory didn't run out.
 pub data Answer { verdict: Verdict, effort: Effort? = none, setbacks: List<Setback> = [] }
 
 // A solution is a run of this maze, with these motors.
@@ -36,7 +38,7 @@ fn request_for(maze: Maze, grid: Grid, max_arrangements: Int?) -> Request {
   Request { start: grid.pack(maze.starts()), goal: grid.pack(maze.goals()), max_arrangements }
 }
 
-pub fn solve(maze: Maze, hardware: Hardware, max_arrangements: Int? = none) -> Answer {
+pub fn solve(maze: Maze, hardware: Hardware, room: Room, max_arrangements: Int? = none) -> Answer {
   claim if succeeds { result.is_about(maze, hardware) }
   claim if succeeds {
     (result.verdict is :hopeless(_)) == (stops.why_hopeless(maze) is not none)
@@ -54,8 +56,11 @@ pub fn solve(maze: Maze, hardware: Hardware, max_arrangements: Int? = none) -> A
   grid = Grid.new(maze)
   if stops.why_hopeless(maze) is some(loose) { return Answer { verdict: :hopeless(loose) } }
   request = request_for(maze, grid, max_arrangements)
-  try_plans(maze, grid, hardware, request, plan => fly(maze, grid, hardware, plan))
+  try_plans(maze, grid, hardware, request, room, plan => fly(maze, grid, hardware, plan))
 }
+
+// This covers its ban, and its line in the report.
+const bytes_per_setback = 500
 
 // Each plan that fails bans a move that the next can't use, so this ends.
 fn try_plans(
@@ -63,11 +68,12 @@ fn try_plans(
   grid: Grid,
   hardware: Hardware,
   take request: Request,
+  room: Room,
   attempt: fn([Move]) -> Replay fails Setback,
 ) -> Answer {
   // A maze is only unsolvable if the first search, which bans no more moves, finds no path.
   claim if result.verdict is :unsolvable {
-    any find_plan(searched, _, asked, _) returned (:no_path, _) {
+    any find_plan(searched, _, asked, _, _) returned (:no_path, _) {
       searched == maze and identical(asked, request)
     }
   }
@@ -82,7 +88,15 @@ fn try_plans(
     // A move is only banned after a setback.
     invariant if setbacks.is_empty() { identical(request, first) }
 
-    (outcome, effort) = find_plan(maze, grid, request)
+    (outcome, effort) = find_plan(
+      maze,
+      grid,
+      request,
+      room.less(bytes_per_setback * setbacks.size),
+    ) catch OutOfMemory { limit } {
+      return Answer { verdict: :out_of_memory(limit), setbacks }
+    }
+
     verdict: Verdict = match outcome {
       :no_path => if setbacks.is_empty() { :unsolvable } else { :unflyable }
       :gave_up => :gave_up
@@ -114,17 +128,18 @@ pub fn find_plan(
   maze: Maze,
   grid: Grid,
   request: Request,
+  room: Room,
   trusted_size: Int = shape_search.usual_trusted_size,
 ) -> (Outcome, Effort) {
   claim if never_uses_shapes(maze, request.max_arrangements) or not request.banned.is_empty() {
-    result.0.is_right(grid, request)
+    if succeeds { result.0.is_right(grid, request) }
   }
 
   if request.banned.is_empty() and request.max_arrangements is none {
-    if search_by_turns(maze, grid, request, trusted_size) is some(result) { return result }
+    if search_by_turns(maze, grid, request, room, trusted_size) is some(result) { return result }
   }
 
-  search.shortest_path(grid, request)
+  search.shortest_path(grid, request, room)
 }
 
 const growth_per_turn = 4
@@ -136,9 +151,10 @@ fn search_by_turns(
   maze: Maze,
   grid: Grid,
   request: Request,
+  room: Room,
   first_size: Int,
 ) -> (Outcome, Effort)? {
-  claim if maze.marbles.size < shape_search.min_marbles { result is none }
+  claim if maze.marbles.size < shape_search.min_marbles { succeeds and result is none }
 
   goal = grid.unpack(request.goal)
   var trusted_size = first_size
@@ -146,12 +162,13 @@ fn search_by_turns(
     if shape_search.shortest_path(maze, grid, goal, trusted_size) is some(result) { return result }
     if not shape_search.could_suit(maze) { return none }
     trusted_size *= growth_per_turn
-    (outcome, effort) = search.shortest_path(grid, Request {
+    turn = Request {
       start: request.start,
       goal: request.goal,
       max_arrangements: shape_search.min_arrangements_per_node * trusted_size,
-    })
+    }
 
+    (outcome, effort) = search.shortest_path(grid, turn, room)
     if outcome is not :gave_up { return (outcome, effort) }
   }
 }

@@ -1,24 +1,26 @@
 import ./grid { Tilt }
 import ./motors { MotorSpeed, degree, level }
 import ./plain
-import ./samples { Sample }
+import ./report
+import ./samples { Sample, ample, room_of }
 
 const usual = Hardware { slope: 8 * degree, motor_speed: 10, sensor_delay: 80 }
 
 fn tilt_count(replay: Replay) -> Int { replay.commands.count(command => command.target != level) }
 
 test "a maze that starts solved needs no commands" {
-  expect solve(Maze.parse("aA O"), usual).verdict is :solved(replay) and replay.commands.is_empty()
+  expect solve(Maze.parse("aA O"), usual, ample).verdict is :solved(replay)
+    and replay.commands.is_empty()
 }
 
 test "a maze that the board can't solve isn't called unsolvable" {
-  answer = solve(Maze.parse("a .\n. A"), Hardware { ..usual, slope: 2 * degree })
+  answer = solve(Maze.parse("a .\n. A"), Hardware { ..usual, slope: 2 * degree }, ample)
   expect answer.verdict is :unflyable
   expect Set.of(answer.setbacks.map(setback => setback.move.tilt)) == Set.of([Tilt.east, :south])
 }
 
 test "a search that reaches its limit isn't called unsolvable" {
-  expect solve(Maze.parse("a .\n. A"), usual, max_arrangements: 1).verdict is :gave_up
+  expect solve(Maze.parse("a .\n. A"), usual, ample, max_arrangements: 1).verdict is :gave_up
 }
 
 // Moves seldom fail in every style, so this one is made to.
@@ -27,7 +29,7 @@ test "after a move fails, it takes the next shortest way" {
   grid = Grid.new(maze)
   request = Request { start: grid.pack(maze.starts()), goal: grid.pack(maze.goals()) }
   shortcut = Move { from: request.start, tilt: :east }
-  answer = try_plans(maze, grid, usual, request, plan => {
+  answer = try_plans(maze, grid, usual, request, ample, plan => {
     if plan.has(shortcut) { fail Setback { move: shortcut, number: 1, fault: :restless } }
     fly(maze, grid, usual, plan)
   })
@@ -45,7 +47,7 @@ test "a board that can't move a marble gets one plan, and no search past its sta
   grid = Grid.new(maze)
   weak = Hardware { ..usual, slope: each(1, 2) * degree }
   var plans = 0
-  answer = try_plans(maze, grid, weak, request_for(maze, grid, none), plan => {
+  answer = try_plans(maze, grid, weak, request_for(maze, grid, none), ample, plan => {
     plans += 1
     fly(maze, grid, weak, plan)
   })
@@ -65,7 +67,7 @@ test "a maze that can be solved is, in the fewest tilts" (
 ) {
   set_time_limit(300s)
   maze = samples.with_nearby_goals(sample.maze())
-  answer = solve(maze, Hardware { slope: degrees * degree, motor_speed, sensor_delay })
+  answer = solve(maze, Hardware { slope: degrees * degree, motor_speed, sensor_delay }, ample)
   :solved(replay) = answer.verdict else panic("it wasn't solved")
   expect tilt_count(replay) == plain.distances(maze, (_, _) => true).get(maze.goals())
 }
@@ -76,13 +78,35 @@ test "a maze that can't be solved is called unsolvable" (sample: Sample) {
   if plain.distances(maze, (_, _) => true).has(maze.goals()) { return }
   grid = Grid.new(maze)
   searched =
-    try_plans(maze, grid, usual, request_for(maze, grid, none), _ => panic("it has a plan"))
+    try_plans(maze, grid, usual, request_for(maze, grid, none), ample, _ => panic("it has a plan"))
   expect searched.verdict is :unsolvable
 
-  verdict = solve(maze, usual).verdict
+  verdict = solve(maze, usual, ample).verdict
   if Tilt.all.any(tilt => plain.after_tilt(maze, maze.goals(), tilt) == maze.goals()) {
     expect verdict is :unsolvable
   } else {
     expect verdict is :hopeless(_)
   }
+}
+
+test "the first limit that's reached decides why a search stops" {
+  maze = Maze.parse("a .\n. A")
+  expect solve(maze, usual, room_of(0), max_arrangements: 1).verdict is :out_of_memory(4000)
+
+  // There's room for the first batch, which passes the other limit, but not for the second.
+  expect solve(maze, usual, room_of(4000), max_arrangements: 1).verdict is :gave_up
+  expect solve(maze, usual, room_of(4000), max_arrangements: 3).verdict is :out_of_memory(_)
+}
+
+test "moves that failed are still listed when memory runs out" {
+  maze = Maze.parse("a . A")
+  grid = Grid.new(maze)
+  answer = try_plans(maze, grid, usual, request_for(maze, grid, none), room_of(4000), plan => {
+    fail Setback { move: plan[0], number: 1, fault: :restless }
+  })
+
+  expect report.describe(maze, usual, answer, false)
+    == "Not solved: the search reached its memory limit of 4000 MB, so there may still be a "
+      + "solution.\n\nMoves that failed on the board:\n"
+      + "  tilt 1, east: the marbles didn't come to rest\n"
 }

@@ -5,11 +5,15 @@ import random { Rng }
 import ../src/census { Census }
 import ../src/grid { Arrangement, Grid, Tilt }
 import ../src/maze { Maze }
+import ../src/memory { Room }
 import ../src/search { Effort, Move, Outcome, Request }
 import ../src/shape_graph { Graph }
 import ../src/shape_search
 import ../src/shapes { Shapes }
 import ../src/solver
+
+// No search here needs as much as this.
+const ample = Room.of(4000)
 
 // The compact search is stopped after this many arrangements.
 const judge_limit = 300_000
@@ -162,7 +166,7 @@ fn Puzzle.by_shapes(self, goal: Arrangement) -> (Outcome, Effort)? {
 
 fn Puzzle.compare(self, goal: Arrangement, edit tally: Tally) {
   request = Request { start: @start, goal, max_arrangements: judge_limit }
-  (expected, visited) = search.shortest_path(@grid, request)
+  (expected, visited) = search.shortest_path(@grid, request, ample)
   if expected is :gave_up { return }
   (outcome, effort) = @by_shapes(goal) else return
   if expected is :found(shortest) {
@@ -220,7 +224,7 @@ fn Puzzle.check_census(self, graph: Graph, edit rng: Rng, edit tally: Tally) {
 // Whichever search the solver would use takes a few bytes for each arrangement that can be reached.
 fn Puzzle.check_bytes(self, goal: Arrangement, edit tally: Tally) {
   request = Request { start: @start, goal, max_arrangements: 4 * judge_limit }
-  (outcome, effort) = @by_shapes(goal) else search.shortest_path(@grid, request)
+  (outcome, effort) = @by_shapes(goal) else search.shortest_path(@grid, request, ample)
   if outcome is :found(_) { return }
   is_compact = effort.bytes <= max_bytes_each * effort.arrangements + spare_bytes
   @check(is_compact, goal, "it kept {effort.arrangements} arrangements in {effort.bytes} bytes")
@@ -229,7 +233,7 @@ fn Puzzle.check_bytes(self, goal: Arrangement, edit tally: Tally) {
 
 // So does the solver itself, where shapes are many and each stands for few arrangements.
 fn Puzzle.check_solver_bytes(self, goal: Arrangement, edit tally: Tally) {
-  (outcome, effort) = solver.find_plan(@maze, @grid, Request { start: @start, goal })
+  (outcome, effort) = solver.find_plan(@maze, @grid, Request { start: @start, goal }, ample)
   if outcome is :found(_) { return }
   is_compact = effort.bytes <= max_bytes_each * effort.arrangements + trusted_bytes
   @check(is_compact, goal, "it kept {effort.arrangements} arrangements in {effort.bytes} bytes")
@@ -240,7 +244,8 @@ fn Puzzle.check_solver_bytes(self, goal: Arrangement, edit tally: Tally) {
 // solver doesn't go through millions of arrangements where thousands of shapes would do.
 fn Puzzle.check_slow_start(self, graph: Graph, goal: Arrangement, edit tally: Tally) {
   (expected, by_shapes) = @by_shapes(goal) else return
-  (outcome, effort) = solver.find_plan(@maze, @grid, Request { start: @start, goal }, few_shapes)
+  (outcome, effort) =
+    solver.find_plan(@maze, @grid, Request { start: @start, goal }, ample, few_shapes)
   if expected is :found(shortest) {
     @check(outcome is :found(path) and path.size == shortest.size, goal, "the searches differ")
     return

@@ -1,0 +1,43 @@
+// Keeps the whole program within --max-memory. Code that's about to grow first works out the most
+// that it could take, from the sizes of its own lists, and fails if that wouldn't fit. The system
+// is never asked, so a maze runs out of memory at the same point on every machine.
+
+pub const min_limit = 100
+pub type Megabytes = Int where it >= min_limit
+
+const megabyte = 1_000_000
+
+// This is for the program itself, and the tables of the largest maze.
+const fixed_bytes = 12 * megabyte
+
+// A quarter of the limit is kept for what can't be counted: freed memory that the allocator holds,
+// the old copy of a list that's growing, and each thread's own.
+const counted_bytes_per_megabyte = 750_000
+const megabytes_per_core = 25
+
+pub data OutOfMemory { limit: Megabytes }
+
+// The bytes that some part of the program may take.
+pub type Room { limit: Megabytes, pub readonly bytes: Int }
+
+pub fn Room.of(limit: Megabytes) -> Room {
+  // No machine has more than an Int can count.
+  counted = limit.checked_mul(counted_bytes_per_megabyte) else Int.max_value()
+  Room { limit, bytes: counted - fixed_bytes }
+}
+
+// More threads than this would take more than is kept for them.
+pub fn max_cores(limit: Megabytes) -> Int { limit / megabytes_per_core }
+
+// Fails unless this many bytes fit.
+pub inline fn Room.need(self, bytes: Int) {
+  claim fails == (bytes > @bytes)
+
+  if bytes > @bytes { fail OutOfMemory { limit: @limit } }
+}
+
+// Returns what's left after this many bytes, or fails if they don't fit.
+pub fn Room.less(self, bytes: Int) -> Room {
+  @need(bytes)
+  Room { limit: @limit, bytes: @bytes - bytes }
+}
