@@ -6,6 +6,7 @@
 // from earlier components, closed under the group of shuffles that the component's loops make.
 import ./group { Group }
 import ./maze { Cell }
+import ./memory { Room }
 import ./order { Order, compose, identity, inverse }
 import ./order_sets { OrderSet, OrderSets }
 import ./shape_graph { Edge, Graph, Node, axis_of, end_of, no_edge, source_of }
@@ -15,6 +16,7 @@ pub type Census {
   store: OrderSets,
   orders: List<OrderSet>,  // by node
   marks: List<u32>,        // by node
+  room: Room,              // for the store, and one component's arrivals
 }
 
 // A node's mark is `unseen`, then its depth in Tarjan's stack or that of the deepest node that it's
@@ -27,14 +29,18 @@ const finished: u32 = u32.max_value()
 // A node whose sources are being searched, the next edge to try, and its depth in Tarjan's stack.
 type Visit { node: u32, edge: Edge, depth: u32 }
 
-// If the graph isn't complete, it only has the arrangements that the graph's own edges lead to.
-pub fn Census.of(graph: Graph, start: [Cell]) -> Census {
+// If the graph isn't complete, it only has the arrangements that the graph's own edges lead to. The
+// room is for the graph too.
+pub fn Census.of(graph: Graph, start: [Cell], room: Room) -> Census {
+  // Each node has its orders and a mark, and may be on Tarjan's stack with a Visit.
+  rest = room.less(graph.bytes_held() + 12 * graph.node_limit() + 16 * graph.size())
   store = OrderSets.new(graph.shapes.marble_count)
   var census = Census {
     arrangements: Int(graph.shapes.resting_lineups(start).is_empty()),
     orders: List.filled(graph.node_limit(), store.everything()),
     marks: List.filled(graph.node_limit(), unseen),
     store,
+    room: rest,
   }
 
   census.add_components(graph, [0, 1].map(axis => graph.shapes.lineup(axis, start).marbles))
@@ -54,6 +60,8 @@ pub fn Census.has_arrangement(self, graph: Graph, cells: [Cell]) -> Bool {
 }
 
 pub fn Census.byte_count(self) -> Int { @store.byte_count() + 8 * @orders.size + 4 * @marks.size }
+
+pub fn Census.bytes_held(self) -> Int { @store.bytes_held + 8 * @orders.size + 4 * @marks.size }
 
 // This is Tarjan's algorithm. It follows edges backward, so it finds each component after all those
 // that lead to it.
@@ -122,6 +130,7 @@ fn Census.shared_orders(edit self, graph: Graph, nodes: [u32], start_orders: [Or
       source_frame = compose(frame, graph.slots_after(source, end_of(edge)))
       if @marks[source] == finished {
         arrivals.push(@orders[source].shifted(inverse(source_frame)))
+        @check_room(arrivals)
       } else if @marks[source] == unframed {
         @marks[source] = framed
         @orders[source] = everything.shifted(source_frame)
@@ -139,9 +148,15 @@ fn Census.shared_orders(edit self, graph: Graph, nodes: [u32], start_orders: [Or
   for arrival in arrivals {
     joined = @store.union(shared, arrival)
     if joined != shared { shared = @store.closure(joined, loops) }
+    @check_room(arrivals)
   }
 
   shared
+}
+
+// A set takes at most 161 KB, so it's soon enough to check after one has been stored.
+inline fn Census.check_room(self, arrivals: [OrderSet]) {
+  @room.need(@store.bytes_held + 8 * arrivals.size)
 }
 
 // Each edge stands for one arrangement for each of its source's orders. Two edges stand for the

@@ -1,14 +1,14 @@
 import random
 import ./maze { Maze }
 import ./plain
-import ./samples { Crowded, Sample }
+import ./samples { Crowded, Sample, ample }
 import ./shapes { Shapes }
 
 // Besides the count, it tries some arrangements that can be reached, with their marbles shuffled.
 fn expect_plain_results(maze: Maze, seed: u32) {
   var graph = Graph.new(Shapes.new(maze), maze.starts()), rng = random.new(seed)
   while not graph.is_complete() { graph.grow() }
-  census = Census.of(graph, maze.starts())
+  census = Census.of(graph, maze.starts(), ample)
   reachable = plain.distances(maze, (_, _) => true).keys()
   expect census.arrangements == reachable.size
 
@@ -44,7 +44,7 @@ test "part of a graph has all within its radius, and none that can't be reached"
   while not graph.is_complete() {
     graph.grow()
     near = distances.count((_, distance) => distance <= graph.radius())
-    expect near <= Census.of(graph, maze.starts()).arrangements <= distances.size
+    expect near <= Census.of(graph, maze.starts(), ample).arrangements <= distances.size
   }
 }
 

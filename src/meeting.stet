@@ -5,6 +5,7 @@
 import parallel
 import ./grid { Tilt }
 import ./maze { Cell }
+import ./memory { OutOfMemory, Room }
 import ./numbering { Numbering, batch_size }
 import ./order { Order, compose, inverse }
 import ./shape_graph { Edge, Graph, Node, axis_of, end_of, no_edge, source_of }
@@ -28,12 +29,14 @@ fn find_states(graph: Graph, lineups: [(Axis, Lineup)]) -> List<State> {
 type Wave { states: Numbering, ends: List<Int> }
 
 fn Wave.new(first: [State]) -> Wave {
-  var wave = Wave { states: Numbering.new(), ends: [] }
-  wave.add_layer([copy first])
-  wave
+  var states = Numbering.new(), numbers = List.filled(first.size, u32(0))
+  states.add_all(first, edit numbers)
+  Wave { ends: [states.size()], states }
 }
 
 fn Wave.depth(self) -> Int { @ends.size - 1 }
+
+fn Wave.bytes_held(self) -> Int { @states.byte_count() + 8 * @ends.size }
 
 fn Wave.frontier(self) -> [State] { @states.keys[(@ends.get(@ends.size - 2) else 0)..] }
 
@@ -42,10 +45,15 @@ fn Wave.is_at(self, state: State, tilts: Int) -> Bool {
   (@ends.get(tilts - 1) else 0) <= number < @ends[tilts]
 }
 
-fn Wave.add_layer(edit self, parts: [List<State>]) {
+// The room is for the whole wave and the parts.
+fn Wave.add_layer(edit self, parts: [List<State>], room: Room) {
+  rest = room.less(8 * parts.sum(part => part.size))
   var numbers = [u32(0); batch_size]
   for part in parts {
-    for batch in part.chunks(batch_size) { @states.add_all(batch, edit numbers[..batch.size]) }
+    for batch in part.chunks(batch_size) {
+      rest.need(@bytes_held() + @states.bytes_to_add(batch.size))
+      @states.add_all(batch, edit numbers[..batch.size])
+    }
   }
 
   @ends.push(@states.size())
@@ -53,12 +61,33 @@ fn Wave.add_layer(edit self, parts: [List<State>]) {
 
 const states_per_job = 512
 
-fn Wave.advance(edit self, neighbors: pure fn([State]) -> List<State>) {
+// The jobs may all run at once, so each gets an equal share of the room. Those that need more then
+// take turns with all that's left.
+fn Wave.advance(
+  edit self,
+  room: Room,
+  neighbors: pure fn([State], Room) -> List<State> fails OutOfMemory,
+) {
   jobs = @frontier().chunks(states_per_job).list()
-  @add_layer(if jobs.size > 1 { parallel.map(jobs, neighbors) } else { jobs.map(neighbors) })
+  var spare = room.less(@bytes_held())
+  if jobs.size == 1 { return @add_layer([neighbors(jobs[0], spare)], room) }
+  share = spare.share(jobs.size)
+  attempts = parallel.map(jobs, job => some(neighbors(job, share)) catch _ { none })
+  spare = spare.less(8 * attempts.sum(attempt => attempt?.size else 0))
+  var parts = List<List<State>>()
+  for at, attempt in take attempts {
+    parts.push(take attempt else {
+      part = neighbors(jobs[at], spare)
+      spare = spare.less(8 * part.size)
+      part
+    })
+  }
+
+  @add_layer(parts, room)
 }
 
-simd fn successors(graph: Graph, states: [State]) -> List<State> {
+simd fn successors(graph: Graph, states: [State], room: Room) -> List<State> {
+  room.need(2 * 8 * states.size)
   var found = List<State>()
   for state in states {
     node = node_of(state)
@@ -81,12 +110,15 @@ inline fn state_before(graph: Graph, state: State, edge: Edge) -> State {
 //
 // Each state's edges are a linked list. Taking one step along all the lists in turn lets their
 // reads from memory overlap.
-simd fn predecessors(graph: Graph, states: [State], reach: Int) -> List<State> {
+simd fn predecessors(graph: Graph, states: [State], reach: Int, room: Room) -> List<State> {
   var cursors = List<(State, Edge)>(), kept = List<(State, Edge)>()
   for state in states { cursors.push((state, graph.last_edge(node_of(state)))) }
   cursors.retain(((_, edge)) => edge != no_edge)
   while not cursors.is_empty() {
     var going = 0, count = kept.size
+
+    // Each that's kept takes 16 bytes here, and 8 in the result.
+    room.need(24 * (kept.size + cursors.size))
     kept.grow_by(cursors.size, (0, no_edge))
     for at in 0..cursors.size {
       (state, edge) = cursors[at]
@@ -122,9 +154,13 @@ pub fn Meeting.byte_count(self) -> Int {
   @forward.states.byte_count() + @backward.states.byte_count()
 }
 
+pub fn Meeting.bytes_held(self) -> Int { @forward.bytes_held() + @backward.bytes_held() }
+
 // Returns whether the two searches meet, before they hold more than `budget` states. If the graph
-// isn't complete, they only look for a way that it's sure to have all of.
-pub fn Meeting.attempt(edit self, graph: Graph, budget: Int) -> Bool {
+// isn't complete, they only look for a way that it's sure to have all of. The room is for the
+// graph and both searches.
+pub fn Meeting.attempt(edit self, graph: Graph, budget: Int, room: Room) -> Bool {
+  rest = room.less(graph.bytes_held())
   longest = if graph.is_complete() { Int.max_value() } else { graph.radius() }
   @backward = Wave.new(find_states(graph, graph.shapes.resting_lineups(@goal)))
   var has_met = @forward.states.has_any(@backward.frontier())
@@ -132,11 +168,17 @@ pub fn Meeting.attempt(edit self, graph: Graph, budget: Int) -> Bool {
     (ahead, behind) = (@forward.frontier().size, @backward.frontier().size)
     if ahead == 0 or behind == 0 { break }
     if ahead <= behind {
-      @forward.advance(states => successors(graph, states))
+      @forward.advance(rest.less(@backward.bytes_held()), (states, share) => {
+        successors(graph, states, share)
+      })
+
       has_met = @backward.states.has_any(@forward.frontier())
     } else {
       reach = longest - @backward.depth() - 1
-      @backward.advance(states => predecessors(graph, states, reach))
+      @backward.advance(rest.less(@forward.bytes_held()), (states, share) => {
+        predecessors(graph, states, reach, share)
+      })
+
       has_met = @forward.states.has_any(@backward.frontier())
     }
   }
@@ -147,21 +189,34 @@ pub fn Meeting.attempt(edit self, graph: Graph, budget: Int) -> Bool {
 // A tilt, and where the marbles are before it.
 pub data Leg { from: List<Cell>, tilt: Tilt }
 
+// This includes the move that the leg is packed into.
+fn leg_bytes(graph: Graph) -> Int { 48 + 16 * graph.shapes.marble_count }
+
 // Returns a shortest way, once the searches have met. Going back from the goal, `choose` is given
 // every last leg that a shortest way can have, and returns the position of one.
-pub fn Meeting.into_way(take self, graph: Graph, choose: fn([Leg]) -> Int) -> List<Leg> {
+pub fn Meeting.into_way(
+  take self,
+  graph: Graph,
+  room: Room,
+  choose: fn([Leg]) -> Int,
+) -> List<Leg> {
+  rest = room.less(graph.bytes_held() + @backward.bytes_held())
+  rest.need(@forward.bytes_held() + 8 * @forward.frontier().size)
+
   // The search from the start goes on to the goal, but only along the shortest ways.
   var on_the_way = @forward.frontier().filter(state => @backward.is_at(state, @backward.depth()))
   for left in reverse 0..@backward.depth() {
-    @forward.add_layer([
-      successors(graph, on_the_way).filter(state => @backward.is_at(state, left)),
-    ])
+    var next = successors(graph, on_the_way, rest.less(@forward.bytes_held() + 8 * on_the_way.size))
+    next.retain(state => @backward.is_at(state, left))
+    on_the_way = []
+    @forward.add_layer([next], rest)
     on_the_way = copy @forward.frontier()
   }
 
+  spare = rest.less(@forward.bytes_held() + leg_bytes(graph) * @forward.depth())
   var way = List<Leg>(), cells = copy @goal
   for tilts in reverse 0..=@forward.depth() {
-    legs = @legs_into(graph, cells, tilts)
+    legs = @legs_into(graph, cells, tilts, spare)
     leg = legs[choose(legs)]
     cells = leg.from
     way.push(leg)
@@ -172,7 +227,7 @@ pub fn Meeting.into_way(take self, graph: Graph, choose: fn([Leg]) -> Int) -> Li
 }
 
 // Returns the legs that end in these cells, and begin this many tilts from the start.
-fn Meeting.legs_into(self, graph: Graph, cells: [Cell], tilts: Int) -> List<Leg> {
+fn Meeting.legs_into(self, graph: Graph, cells: [Cell], tilts: Int, room: Room) -> List<Leg> {
   var legs = List<Leg>()
   for state in find_states(graph, graph.shapes.resting_lineups(cells)) {
     if not @forward.is_at(state, tilts) { continue }
@@ -184,6 +239,7 @@ fn Meeting.legs_into(self, graph: Graph, cells: [Cell], tilts: Int) -> List<Leg>
       if tilts > 0 and @forward.is_at(before, tilts - 1) {
         from = cells_after(graph, before, end_of(edge)) else panic("an edge loses no marble")
         legs.push(Leg { from, tilt })
+        room.need(leg_bytes(graph) * legs.size)
       }
     })
   }

@@ -41,3 +41,10 @@ pub fn Room.less(self, bytes: Int) -> Room {
   @need(bytes)
   Room { limit: @limit, bytes: @bytes - bytes }
 }
+
+// Returns one of this many equal parts.
+pub fn Room.share(self, parts: Int) -> Room {
+  require parts > 0
+
+  Room { limit: @limit, bytes: @bytes / parts }
+}

@@ -40,6 +40,13 @@ pub fn Numbering.size(self) -> Int { @keys.size }
 
 pub fn Numbering.byte_count(self) -> Int { 8 * @keys.size + 4 * bucket_size * @buckets.size }
 
+// Returns the most that adding this many keys could add to `byte_count`.
+pub fn Numbering.bytes_to_add(self, count: Int) -> Int {
+  var buckets = @buckets.size
+  while @keys.size + count > max_keys_per_bucket * buckets { buckets *= 2 }
+  8 * count + 4 * bucket_size * (buckets - @buckets.size)
+}
+
 // The factor is 2^64 over the golden ratio.
 inline fn hash(key: u64) -> u64 { (key ^ (key >> 32)) *% u64(0x9e37_79b9_7f4a_7c15) }
 

@@ -15,12 +15,17 @@ const everything: u32 = 0
 const min_symmetric_size = 16
 const symmetry_trials = 32
 
+// What a map takes for an entry, with its index and its spare room.
+const bytes_per_stored_set = 128
+const bytes_per_union = 48
+
 // Each stored set is a sorted list, with a group of orders that it's known to be unchanged by
 // composing with. That may not be all of them, since it only serves to save work.
 pub type OrderSets {
   order_count: Int,
   stored: Map<List<Order>, Box<Group>?>,
   unions: Map<(u32, u32, Order), u32> = Map(),
+  pub readonly bytes_held: Int = 0,
 }
 
 pub fn OrderSets.new(marble_count: Int) -> OrderSets {
@@ -76,6 +81,7 @@ pub fn OrderSets.union(edit self, one: OrderSet, other: OrderSet) -> OrderSet {
     }
 
     @unions[key] = joined
+    @bytes_held += bytes_per_union
     joined
   }
 
@@ -116,6 +122,7 @@ fn OrderSets.store(edit self, take members: List<Order>, known: Group = Group.ne
     some(Box.of(find_symmetries(members, known)))
   }
 
+  @bytes_held += bytes_per_stored_set + 4 * members.size + (symmetries?.byte_count() else 0)
   @stored.put(members, symmetries)
   u32(@stored.size - 1)
 }

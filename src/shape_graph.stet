@@ -59,6 +59,18 @@ pub fn Graph.byte_count(self) -> Int {
   )
 }
 
+// This has the `ends` too.
+pub fn Graph.bytes_held(self) -> Int { @byte_count() + 16 * @radius() }
+
+// Returns the most that `grow` could take. It copies each shape of a frontier, and gives it two
+// edges, each of which may lead to a new node.
+pub fn Graph.bytes_to_grow(self) -> Int {
+  [0, 1].sum(axis => {
+    edges = 2 * @sides[1 - axis].frontier().size
+    12 * edges + @sides[axis].shapes.bytes_to_add(edges)
+  })
+}
+
 pub inline fn Graph.find(self, axis: Axis, shape: Shape) -> Node? {
   2 * (try @sides[axis].shapes.find(shape)) + axis
 }
@@ -95,7 +107,7 @@ pub inline fn end_of(edge: Edge) -> End { Int(edge & 1) }
 pub inline fn source_of(node: Node, edge: Edge) -> Node { Int(edge | 1) - axis_of(node) }
 
 // Visits each tilt that leads to the node. Two from the same source come one after the other.
-pub inline fn Graph.each_edge(self, node: Node, visit: fn(Edge)) {
+pub inline fn Graph.each_edge<E>(self, node: Node, visit: fn(Edge) fails E) {
   var edge = @last_edge(node)
   while edge != no_edge {
     visit(edge)

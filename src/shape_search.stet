@@ -5,6 +5,7 @@ import ./census { Census }
 import ./grid { Grid, Tilt }
 import ./maze { Cell, Maze }
 import ./meeting { Meeting }
+import ./memory { Room }
 import ./order
 import ./search { Effort, Move, Outcome }
 import ./shape_graph { Graph }
@@ -36,9 +37,10 @@ pub fn shortest_path(
   maze: Maze,
   grid: Grid,
   goal: [Cell],
+  room: Room,
   trusted_size: Int = usual_trusted_size,
 ) -> (Outcome, Effort)? {
-  claim if maze.marbles.size < min_marbles { result is none }
+  claim if maze.marbles.size < min_marbles { succeeds and result is none }
 
   start = maze.starts()
   if start.size < min_marbles { return none }
@@ -50,33 +52,39 @@ pub fn shortest_path(
   // the graph gets as much time before the next.
   while not graph.is_complete() {
     if graph.size() >= next_attempt {
-      if meeting.attempt(graph, budget: graph.size()) { return found(grid, graph, meeting) }
+      if meeting.attempt(graph, graph.size(), room) { return found(grid, graph, meeting, room) }
       next_attempt = graph.size() + nodes_per_state * meeting.size()
     }
 
     before = graph.size()
+    room.need(graph.bytes_held() + meeting.bytes_held() + graph.bytes_to_grow())
     graph.grow()
     if before <= small_size < graph.size() and not could_suit(maze) { return none }
-    if before <= trusted_size < graph.size() and not is_compact(graph, start) { return none }
+    if before <= trusted_size < graph.size()
+        and not is_compact(graph, start, room.less(meeting.bytes_held())) {
+      return none
+    }
+
     if graph.size() > max_size { return none }
   }
 
   // The searches might go through every arrangement before they found that there's no way. A census
   // tells that much sooner, so they first get only about as long as it would take.
   budget = graph.size() + states_per_order * order.count(start.size)
-  if meeting.attempt(graph, budget) { return found(grid, graph, meeting) }
-  census = Census.of(graph, start)
+  if meeting.attempt(graph, budget, room) { return found(grid, graph, meeting, room) }
+  census = Census.of(graph, start, room.less(meeting.bytes_held()))
   if not census.has_arrangement(graph, goal) {
     bytes = graph.byte_count() + census.byte_count()
     return (:no_path, Effort { arrangements: census.arrangements, bytes })
   }
 
-  if not meeting.attempt(graph, budget: Int.max_value()) { panic("the census found a way") }
-  found(grid, graph, meeting)
+  rest = room.less(census.bytes_held())
+  if not meeting.attempt(graph, Int.max_value(), rest) { panic("the census found a way") }
+  found(grid, graph, meeting, rest)
 }
 
-fn is_compact(graph: Graph, start: [Cell]) -> Bool {
-  Census.of(graph, start).arrangements >= min_arrangements_per_node * graph.size()
+fn is_compact(graph: Graph, start: [Cell], room: Room) -> Bool {
+  Census.of(graph, start, room).arrangements >= min_arrangements_per_node * graph.size()
 }
 
 // Returns whether the marbles might have enough orders to make shapes compact.
@@ -110,13 +118,13 @@ fn connected_floor(maze: Maze, start: Cell) -> Set<Cell> {
   floor
 }
 
-fn found(grid: Grid, graph: Graph, take meeting: Meeting) -> (Outcome, Effort) {
+fn found(grid: Grid, graph: Graph, take meeting: Meeting, room: Room) -> (Outcome, Effort) {
   effort = Effort {
     arrangements: graph.size() + meeting.size(),
     bytes: graph.byte_count() + meeting.byte_count(),
   }
 
-  way = meeting.into_way(graph, legs => {
+  way = meeting.into_way(graph, room, legs => {
     search.favorite(grid, legs.map(leg => grid.pack(leg.from)))
   })
 

@@ -159,7 +159,10 @@ fn search_by_turns(
   goal = grid.unpack(request.goal)
   var trusted_size = first_size
   loop {
-    if shape_search.shortest_path(maze, grid, goal, trusted_size) is some(result) { return result }
+    if shape_search.shortest_path(maze, grid, goal, room, trusted_size) is some(result) {
+      return result
+    }
+
     if not shape_search.could_suit(maze) { return none }
     trusted_size *= growth_per_turn
     turn = Request {

@@ -110,3 +110,18 @@ test "moves that failed are still listed when memory runs out" {
       + "solution.\n\nMoves that failed on the board:\n"
       + "  tilt 1, east: the marbles didn't come to rest\n"
 }
+
+type Bytes = Int where 0 <= it <= 20_000
+
+// The goals are the farthest arrangement, and that with two marbles swapped.
+test "with little room, a search gives its usual answer or none" (sample: Sample, bytes: Bytes) {
+  set_time_limit(120s)
+  maze = sample.maze()
+  grid = Grid.new(maze)
+  reachable = plain.distances(maze, (_, _) => true)
+  var goal = copy reachable.key_at(reachable.size - 1)
+  if each(false, true) { goal.swap(0, goal.size - 1) }
+  request = Request { start: grid.pack(maze.starts()), goal: grid.pack(goal) }
+  cramped = find_plan(maze, grid, request, room_of(bytes)) catch OutOfMemory(_) { return }
+  expect cramped == find_plan(maze, grid, request, ample)
+}

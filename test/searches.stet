@@ -150,7 +150,7 @@ fn Puzzle.with_swap(self, edit rng: Rng, arrangement: Arrangement) -> Arrangemen
 
 // It checks each move of a path that's found.
 fn Puzzle.by_shapes(self, goal: Arrangement) -> (Outcome, Effort)? {
-  (outcome, effort) = try shape_search.shortest_path(@maze, @grid, @grid.unpack(goal))
+  (outcome, effort) = try shape_search.shortest_path(@maze, @grid, @grid.unpack(goal), ample)
   if outcome is :found(path) {
     var at = @start
     for move in path {
@@ -210,7 +210,7 @@ fn Puzzle.whole_graph(self) -> Graph? {
 
 // "Unsolvable" means that the goal isn't in the census, so all of a long walk has to be in it.
 fn Puzzle.check_census(self, graph: Graph, edit rng: Rng, edit tally: Tally) {
-  census = Census.of(graph, @maze.starts())
+  census = Census.of(graph, @maze.starts(), ample)
   for _ in 0..20 {
     for arrangement in @walk(edit rng, 200)[1..] {
       is_counted = census.has_arrangement(graph, @grid.unpack(arrangement))
@@ -286,7 +286,7 @@ fn main() {
     graph = puzzle.whole_graph() else continue
 
     // A solver that did go through them all should fail in seconds.
-    if Census.of(graph, puzzle.maze.starts()).arrangements > 30_000_000 { continue }
+    if Census.of(graph, puzzle.maze.starts(), ample).arrangements > 30_000_000 { continue }
     walk = puzzle.walk(edit rng, 200)
     puzzle.check_slow_start(graph, walk[walk.size - 1], edit tally)
     puzzle.check_slow_start(graph, puzzle.with_swap(edit rng, puzzle.start), edit tally)
