@@ -6,6 +6,7 @@
 import parallel
 import ./grid { Grid, Tilt }
 import ./maze { Cell, Maze }
+import ./memory { Room }
 import ./motors { Command }
 import ./pilot { Fault, Hardware, Pilot, Style }
 import ./replay { Replay, Run }
@@ -19,7 +20,7 @@ type Trial = made(Pilot, Style) | failed(Fault)
 
 type Check = passed(Pilot) | failed(Fault)
 
-pub fn fly(maze: Maze, grid: Grid, hardware: Hardware, plan: [Move]) -> Replay {
+pub fn fly(maze: Maze, grid: Grid, hardware: Hardware, plan: [Move], room: Room) -> Replay {
   claim if succeeds { result.is_of(maze, hardware.motor_speed) }
 
   var run = Run.new(maze, hardware.motor_speed)
@@ -27,6 +28,9 @@ pub fn fly(maze: Maze, grid: Grid, hardware: Hardware, plan: [Move]) -> Replay {
   var pilot = Pilot.new(maze, hardware), index = 0
   var trial = try_move(grid, pilot, plan[0], :swing)
   loop {
+    // Each move to come needs a command, so a plan that's far too long isn't begun.
+    commands = pilot.commands.size + plan.size - index
+    room.need(flight_bytes(hardware, commands, run.escape_count))
     move = plan[index]
     (moved, style) = match take trial {
       :made(moved, style) => (moved, style)
@@ -53,6 +57,13 @@ pub fn fly(maze: Maze, grid: Grid, hardware: Hardware, plan: [Move]) -> Replay {
       }
     }
   }
+}
+
+// Returns the most that a flight or its report takes, as measured. A command is in each pilot and
+// the replay, and has a scene and a row of the table. An escape is in the run, the replay and the
+// sorted list. Each pilot also has a reading for every tick of the sensors' delay.
+fn flight_bytes(hardware: Hardware, commands: Int, escapes: Int) -> Int {
+  1200 * commands + 120 * escapes + 1500 * hardware.sensor_delay
 }
 
 // Returns the moves from the start that no style can make, whether or not a plan begins with them.

@@ -1,7 +1,8 @@
 import ./grid { Tilt }
+import ./memory { OutOfMemory }
 import ./motors { degree }
 import ./plain
-import ./samples { Crowded }
+import ./samples { Crowded, ample, room_of }
 
 // Returns the maze with its goals where the tilts leave the marbles, and the moves that lose none.
 fn planned(maze: Maze, tilts: [Tilt]) -> (Maze, List<Move>) {
@@ -33,7 +34,7 @@ fn expect_plain_flight(start: Maze, hardware: Hardware, tilts: [Tilt]) {
   (maze, plan) = planned(start, tilts)
   expected = plain_flight(maze, hardware, plan)
   grid = Grid.new(maze)
-  replay = fly(maze, grid, hardware, plan) catch setback {
+  replay = fly(maze, grid, hardware, plan, ample) catch Setback(setback) {
     expect expected == ([], setback)
     return
   }
@@ -65,4 +66,20 @@ test "a move that wouldn't survive leveling is made again, and so is the one aft
 
   expect_plain_flight(start, hardware, [:south, :west])
   expect_plain_flight(start, hardware, [:south, :west, :north])
+}
+
+test "a flight needs room for its commands, and for its escapes" {
+  set_time_limit(120s)
+  hardware = Hardware { slope: 15 * degree, motor_speed: 500, sensor_delay: 0 }
+  fits = [(".", 4), (".", 40), ("O", 4)].map(((edge, tilts)) => {
+    start = Maze.parse("aA{" .".repeat(39)}\n" + "{edge} ".repeat(40))
+    (maze, plan) = planned(start, List.filled_by(tilts, at => [Tilt.east, :west][at % 2]))
+    _ = fly(maze, Grid.new(maze), hardware, plan, room_of(8000)) catch OutOfMemory(_) {
+      return false
+    }
+
+    true
+  })
+
+  expect fits == [true, false, false]
 }

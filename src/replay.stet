@@ -37,6 +37,7 @@ pub type Run {
   board: Board,
   pub readonly commands: List<Command> = [],
   scenes: List<Scene> = [],
+  pub readonly escape_count: Int = 0,  // in all of the scenes
 }
   claim identical(@start, Board.new(@maze, @motor_speed))
   claim identical(@board, after(@start, @commands)) and loses_none(@start, @commands)
@@ -55,6 +56,7 @@ pub fn Run.add(edit self, command: Command) {
 
   var board = copy @board
   scene = play(edit board, command, @commands.sum(earlier => earlier.ticks))
+  @escape_count += scene.escapes.size
   @board = board
   @commands.push(command)
   @scenes.push(scene)

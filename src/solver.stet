@@ -56,7 +56,14 @@ pub fn solve(maze: Maze, hardware: Hardware, room: Room, max_arrangements: Int? 
   grid = Grid.new(maze)
   if stops.why_hopeless(maze) is some(loose) { return Answer { verdict: :hopeless(loose) } }
   request = request_for(maze, grid, max_arrangements)
-  try_plans(maze, grid, hardware, request, room, plan => fly(maze, grid, hardware, plan))
+  try_plans(
+    maze,
+    grid,
+    hardware,
+    request,
+    room,
+    (plan, rest) => fly(maze, grid, hardware, plan, rest),
+  )
 }
 
 // This covers its ban, and its line in the report.
@@ -69,7 +76,7 @@ fn try_plans(
   hardware: Hardware,
   take request: Request,
   room: Room,
-  attempt: fn([Move]) -> Replay fails Setback,
+  attempt: fn([Move], Room) -> Replay fails Setback | OutOfMemory,
 ) -> Answer {
   // A maze is only unsolvable if the first search, which bans no more moves, finds no path.
   claim if result.verdict is :unsolvable {
@@ -88,20 +95,18 @@ fn try_plans(
     // A move is only banned after a setback.
     invariant if setbacks.is_empty() { identical(request, first) }
 
-    (outcome, effort) = find_plan(
-      maze,
-      grid,
-      request,
-      room.less(bytes_per_setback * setbacks.size),
-    ) catch OutOfMemory { limit } {
-      return Answer { verdict: :out_of_memory(limit), setbacks }
-    }
-
+    rest = room.less(bytes_per_setback * setbacks.size) catch e { return ran_out(e, setbacks) }
+    (outcome, effort) = find_plan(maze, grid, request, rest) catch e { return ran_out(e, setbacks) }
     verdict: Verdict = match outcome {
       :no_path => if setbacks.is_empty() { :unsolvable } else { :unflyable }
       :gave_up => :gave_up
       :found(plan) => {
-        replay = attempt(plan) catch setback {
+        replay = attempt(plan, rest) catch failure {
+          setback = match failure {
+            Setback(setback) => setback
+            OutOfMemory(e) => return ran_out(e, setbacks)
+          }
+
           request.banned.add(setback.move)
           setbacks.push(setback)
 
@@ -121,6 +126,10 @@ fn try_plans(
 
     return Answer { verdict, effort, setbacks }
   }
+}
+
+fn ran_out(failure: OutOfMemory, take setbacks: List<Setback>) -> Answer {
+  Answer { verdict: :out_of_memory(failure.limit), setbacks }
 }
 
 // Only the search that visits each arrangement can ban a move from one, or stop at a count of them.

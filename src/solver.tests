@@ -29,9 +29,9 @@ test "after a move fails, it takes the next shortest way" {
   grid = Grid.new(maze)
   request = Request { start: grid.pack(maze.starts()), goal: grid.pack(maze.goals()) }
   shortcut = Move { from: request.start, tilt: :east }
-  answer = try_plans(maze, grid, usual, request, ample, plan => {
+  answer = try_plans(maze, grid, usual, request, ample, (plan, room) => {
     if plan.has(shortcut) { fail Setback { move: shortcut, number: 1, fault: :restless } }
-    fly(maze, grid, usual, plan)
+    fly(maze, grid, usual, plan, room)
   })
 
   expect answer.setbacks.size == 1 and answer.verdict is :solved(replay) and tilt_count(replay) == 3
@@ -47,9 +47,9 @@ test "a board that can't move a marble gets one plan, and no search past its sta
   grid = Grid.new(maze)
   weak = Hardware { ..usual, slope: each(1, 2) * degree }
   var plans = 0
-  answer = try_plans(maze, grid, weak, request_for(maze, grid, none), ample, plan => {
+  answer = try_plans(maze, grid, weak, request_for(maze, grid, none), ample, (plan, room) => {
     plans += 1
-    fly(maze, grid, weak, plan)
+    fly(maze, grid, weak, plan, room)
   })
 
   expect answer.verdict is :unflyable
@@ -77,8 +77,14 @@ test "a maze that can't be solved is called unsolvable" (sample: Sample) {
   maze = sample.maze()
   if plain.distances(maze, (_, _) => true).has(maze.goals()) { return }
   grid = Grid.new(maze)
-  searched =
-    try_plans(maze, grid, usual, request_for(maze, grid, none), ample, _ => panic("it has a plan"))
+  searched = try_plans(
+    maze,
+    grid,
+    usual,
+    request_for(maze, grid, none),
+    ample,
+    (_, _) => panic("it has a plan"),
+  )
   expect searched.verdict is :unsolvable
 
   verdict = solve(maze, usual, ample).verdict
@@ -98,10 +104,16 @@ test "the first limit that's reached decides why a search stops" {
   expect solve(maze, usual, room_of(4000), max_arrangements: 3).verdict is :out_of_memory(_)
 }
 
+test "a plan that there's no room to fly isn't announced" {
+  maze = Maze.parse("a .\n. A")
+  expect solve(maze, usual, room_of(20_000)).verdict is :out_of_memory(_)
+  expect solve(maze, Hardware { ..usual, sensor_delay: 0 }, room_of(20_000)).verdict is :solved(_)
+}
+
 test "moves that failed are still listed when memory runs out" {
   maze = Maze.parse("a . A")
   grid = Grid.new(maze)
-  answer = try_plans(maze, grid, usual, request_for(maze, grid, none), room_of(4000), plan => {
+  answer = try_plans(maze, grid, usual, request_for(maze, grid, none), room_of(4000), (plan, _) => {
     fail Setback { move: plan[0], number: 1, fault: :restless }
   })
 
