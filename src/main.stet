@@ -62,8 +62,9 @@ fn main() -> u8 {
       }
   }
 
+  // Only `describe` can make a Report.
   claim before io.write_stdout(printed) {
-    any report.describe returned text { printed == text.bytes }
+    any report.Report.next_piece(_) returned some(piece) { printed == piece.bytes }
   }
 
   options = cli.read<Options>("tilt") catch e { return cli.report(e) }
@@ -80,8 +81,9 @@ fn main() -> u8 {
     return complain(bad_input, "{e}")
   }
 
-  io.write_stdout(report.describe(maze, hardware, answer, options.draw)) catch e {
-    return complain(lost_output, "output was lost: {e}")
+  var description = report.describe(maze, hardware, answer, options.draw)
+  while description.next_piece() is some(piece) {
+    io.write_stdout(piece) catch e { return complain(lost_output, "output was lost: {e}") }
   }
 
   exit_code(answer.verdict)

@@ -11,41 +11,65 @@ import ./vector { millimeter }
 
 const listed_escapes = 5
 
-pub fn describe(maze: Maze, hardware: Hardware, answer: Answer, draws_each_tilt: Bool) -> Text {
-  var sections: List<Text> = match answer.verdict {
+// A report's drawings could fill memory, so they're only made as it's read, a piece at a time.
+pub type Report { maze: Maze, sections: List<Section>, done: Size = 0 }
+
+// A drawing has its title, and where the marbles are.
+type Section = words(Text) | drawing(title: Text, places: List<Cell>)
+
+// Any report that would fit in a pipe is one piece.
+const min_piece_bytes = 1 << 20
+
+// Returns none once the whole report has been read.
+pub fn Report.next_piece(edit self) -> Text? {
+  var piece = ""
+  while piece.size < min_piece_bytes and @sections.get(@done) is some(section) {
+    if @done > 0 { piece.add("\n") }
+    match section {
+      :words(words) => piece.add(words)
+      :drawing(title, places) => piece.add("{title}\n{@maze.draw(places)}")
+    }
+
+    @done += 1
+  }
+
+  if piece.is_empty() { none } else { piece }
+}
+
+pub fn describe(maze: Maze, hardware: Hardware, answer: Answer, draws_each_tilt: Bool) -> Report {
+  var sections: List<Section> = match answer.verdict {
     :solved(replay) => replay_sections(replay, hardware, draws_each_tilt)
-    :hopeless(loose) => [loose_goal_list(maze, loose)]
-    :unsolvable => ["Unsolvable: no sequence of tilts puts every marble in its goal.\n"]
-    :unflyable => ["Not solved: the grid has a solution, but none worked on the simulated board.\n"]
-    :gave_up => ["Not solved: the search reached its limit, so there may still be a solution.\n"]
-    :out_of_memory(limit) => [
-      "Not solved: the search reached its memory limit of {limit} MB, so there may still be a "
-        + "solution.\n",
-    ]
+    :hopeless(loose) => [:words(loose_goal_list(maze, loose))]
+    :unsolvable => [:words("Unsolvable: no sequence of tilts puts every marble in its goal.\n")]
+    :unflyable => not_solved("the grid has a solution, but none worked on the simulated board")
+    :gave_up => not_solved("the search reached its limit, so there may still be a solution")
+    :out_of_memory(limit) => not_solved(
+      "the search reached its memory limit of {limit} MB, so there may still be a solution"
+    )
   }
 
   if not answer.setbacks.is_empty() {
     lines = answer.setbacks.map(setback => setback_line(maze, setback))
-    sections.push("Moves that failed on the board:\n{lines.join("")}")
+    sections.push(:words("Moves that failed on the board:\n{lines.join("")}"))
   }
 
-  if answer.effort is some(effort) { sections.push(effort_line(effort)) }
-  sections.join("\n")
+  if answer.effort is some(effort) { sections.push(:words(effort_line(effort))) }
+  Report { maze, sections }
 }
 
-fn replay_sections(replay: Replay, hardware: Hardware, draws_each_tilt: Bool) -> List<Text> {
+fn not_solved(reason: Str) -> List<Section> { [:words("Not solved: {reason}.\n")] }
+
+fn replay_sections(replay: Replay, hardware: Hardware, draws_each_tilt: Bool) -> List<Section> {
   maze = replay.maze
   tilts = replay.commands.count(command => command.target != level)
-  var sections: List<Text> = [
+  summary =
     "Solved in {tilts.with_noun("tilt")} and {seconds(replay.duration())} s, with motors that turn "
-      + "{replay.motor_speed}°/s and sensors {hardware.sensor_delay} ms late.\n",
-    maze.draw(maze.starts()),
-  ]
-
+      + "{replay.motor_speed}°/s and sensors {hardware.sensor_delay} ms late.\n"
+  var sections: List<Section> = [:words(summary), :words(maze.draw(maze.starts()))]
   if replay.commands.is_empty() { return sections }
-  sections.push(command_table(replay))
+  sections.push(:words(command_table(replay)))
   if draws_each_tilt { sections.append(drawings(replay)) }
-  sections.push(escape_list(replay))
+  sections.push(:words(escape_list(replay)))
   sections
 }
 
@@ -98,13 +122,13 @@ fn aligned(rows: [List<Text>]) -> Text {
   text
 }
 
-fn drawings(replay: Replay) -> List<Text> {
-  var sections = List<Text>()
+fn drawings(replay: Replay) -> List<Section> {
+  var sections = List<Section>()
   for index, scene in replay.scenes {
     target = replay.commands[index].target
     if target == level { continue }
     title = "After tilt {sections.size + 1}, {direction(target)}:"
-    sections.push("{title}\n{replay.maze.draw(scene.cells)}")
+    sections.push(:drawing(title, scene.cells))
   }
 
   sections

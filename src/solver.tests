@@ -117,7 +117,8 @@ test "moves that failed are still listed when memory runs out" {
     fail Setback { move: plan[0], number: 1, fault: :restless }
   })
 
-  expect report.describe(maze, usual, answer, false)
+  var description = report.describe(maze, usual, answer, false)
+  expect description.next_piece()
     == "Not solved: the search reached its memory limit of 4000 MB, so there may still be a "
       + "solution.\n\nMoves that failed on the board:\n"
       + "  tilt 1, east: the marbles didn't come to rest\n"
