@@ -5,7 +5,7 @@ import cli
 import cores
 import io
 import system
-import ./maze { Maze }
+import ./maze { Maze, Parser }
 import ./memory { Megabytes, Room }
 import ./motors { MotorSpeed, degree, max_slope }
 import ./pilot { Hardware }
@@ -45,7 +45,9 @@ table exit_code(verdict: Verdict) -> u8 {
 }
 
 fn read_maze(file: cli.File?) -> Maze {
-  Maze.parse(io.reader_or_stdin(file?.path()).read_all().utf8_lossy())
+  var parser = Parser.new()
+  for piece in io.reader_or_stdin(file?.path()) { parser.add(piece) }
+  parser.finish()
 }
 
 fn complain(code: u8, message: Str) -> u8 {

@@ -59,24 +59,75 @@ pub ParseError is Shown {
 
 const line_ends = ascii_set("\r\n")
 
-// Reads a drawing with a word for each cell. Blank lines and // comments are skipped.
-pub fn Maze.parse(drawing: Str) -> Maze {
-  var tiles = List<Tile>(), letters = Map<u8, Cell>(), rows = 0, columns = 0
-  for line in drawing.trim_prefix("\u{feff}").split_in(line_ends) {
-    words = line.cut_text("//").0.words().list()
-    if words.is_empty() { continue }
-    if rows == max_side or words.size > max_side { fail ParseError.too_large }
-    for column, word in words {
-      tiles.push(parse_cell(word, Cell { row: rows, column }, edit letters))
-    }
+// A word that's this long is wrong, even without a byte-order mark before it and a slash after it.
+const max_word_bytes = 8
 
-    if rows == 0 { columns = words.size }
-    if words.size != columns { fail ParseError.uneven_row(rows) }
-    rows += 1
+// Reads a drawing with a word for each cell. Blank lines and // comments are skipped. It takes the
+// drawing in pieces, and keeps so little of them that a drawing can be of any length.
+pub type Parser {
+  tiles: List<Tile> = [],
+  letters: Map<u8, Cell> = Map(),
+  rows: Int = 0,
+  columns: Int = 0,
+  words: List<Text> = [],  // of this line
+  word: List<u8> = [],
+  is_at_start: Bool = true,
+  is_in_comment: Bool = false,
+}
+
+pub fn Parser.new() -> Parser { Parser {} }
+
+pub fn Parser.add(edit self, piece: [u8]) {
+  for byte in piece {
+    if line_ends.has(byte) {
+      @end_line()
+    } else if @is_in_comment {
+      continue
+    } else if byte.is_space() {
+      @end_word()
+    } else if byte == '/' and @word.last() == '/' {
+      @word.pop()
+      @is_in_comment = true
+    } else {
+      @word.truncate(max_word_bytes - 1)
+      @word.push(byte)
+    }
+  }
+}
+
+fn Parser.end_word(edit self) {
+  mark = if replace(edit @is_at_start, false) { "\u{feff}" } else { "" }
+  if @word.is_empty() { return }
+  text = @word.take().into_text_lossy()
+  if text == mark { return }
+  if @rows == max_side or @words.size == max_side { fail ParseError.too_large }
+  @words.push(text.trim_prefix(mark))
+}
+
+fn Parser.end_line(edit self) {
+  @end_word()
+  @is_in_comment = false
+  if @words.is_empty() { return }
+  for column, word in @words {
+    @tiles.push(parse_cell(word, Cell { row: @rows, column }, edit @letters))
   }
 
-  marbles = pair_letters(letters)
-  Maze { rows, columns, tiles, marbles }
+  if @rows == 0 { @columns = @words.size }
+  if @words.size != @columns { fail ParseError.uneven_row(@rows) }
+  @words.clear()
+  @rows += 1
+}
+
+pub fn Parser.finish(take self) -> Maze {
+  @end_line()
+  marbles = pair_letters(@letters)
+  Maze { rows: @rows, columns: @columns, tiles: @tiles, marbles }
+}
+
+pub fn Maze.parse(drawing: Str) -> Maze {
+  var parser = Parser.new()
+  parser.add(drawing)
+  parser.finish()
 }
 
 // Returns the cell's tile, and notes where its letters are.

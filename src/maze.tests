@@ -48,3 +48,53 @@ test "a damaged drawing is read or refused" (sample: Sample, position: u8, new_b
   maze = Maze.parse(drawing.utf8_lossy()) catch _ { return }
   expect (maze.starts() + maze.goals()).all(cell => maze.tile(cell) == :floor)
 }
+
+fn outcome_of(drawing: [u8], piece_size: Int) -> Text {
+  var parser = Parser.new()
+  for piece in drawing.chunks(piece_size) {
+    parser.add(piece) catch e { return "{e}" }
+  }
+
+  maze = parser.finish() catch e { return "{e}" }
+  maze.draw(maze.starts())
+}
+
+// Splits the whole drawing into lines and words, and puts a ? for each word that can't be a cell.
+fn tidied(drawing: Str) -> Text {
+  lines = drawing.trim_prefix("\u{feff}").split_in(line_ends).map(line => {
+    line.cut_text("//").0.words().map(word => if word.size > 2 { "?" } else { word }).join(" ")
+  })
+
+  lines.join("\n")
+}
+
+const scraps: List<Text> = [
+  " ",
+  "\t",
+  "\u{b}",
+  "\u{c}",
+  "\r",
+  "\n",
+  "/",
+  "//",
+  " // é",
+  "\u{feff}",
+  "aA",
+  "........",
+  " .",
+]
+
+test "pieces of any size, spaces, comments and long words change nothing" (
+  sample: Sample,
+  insertions: List<(u8, u8)>,
+  piece_size: u8,
+) {
+  var drawing = sample.drawing().into_bytes()
+  if each(false, true) { drawing = concat(["\u{feff}", drawing]) }
+  for (position, pick) in insertions {
+    at = Int(position) % (drawing.size + 1)
+    drawing = concat([drawing[..at], scraps[Int(pick) % scraps.size], drawing[at..]])
+  }
+
+  expect outcome_of(drawing, Int(piece_size) + 1) == outcome_of(tidied(drawing.utf8_lossy()), 1000)
+}
