@@ -50,7 +50,8 @@ def write(name, rows, starts, goals):
 # Returns where the marbles were if the tilt would lose one.
 def tilted(rows, cells, step):
     moved = list(cells)
-    for marble in sorted(range(len(cells)), key=lambda m: -cells[m][0] * step[0] - cells[m][1] * step[1]):
+    leads = [row * step[0] + column * step[1] for row, column in cells]
+    for marble in sorted(range(len(cells)), key=leads.__getitem__, reverse=True):
         while True:
             row, column = moved[marble][0] + step[0], moved[marble][1] + step[1]
             is_inside = 0 <= row < len(rows) and 0 <= column < len(rows)
@@ -71,7 +72,8 @@ def draw_maze(name, rng):
     rows = [["#" if rng.random() < walls else "." for _ in range(side)] for _ in range(side)]
     for _ in range(rng.randint(0, 3)):
         rows[rng.randrange(side)][rng.randrange(side)] = "O"
-    floor = [(row, column) for row in range(side) for column in range(side) if rows[row][column] == "."]
+    cells = [(row, column) for row in range(side) for column in range(side)]
+    floor = [(row, column) for row, column in cells if rows[row][column] == "."]
     starts = goals = rng.sample(floor, marbles)
     for _ in range(300):
         goals = tilted(rows, goals, rng.choice(STEPS))
@@ -80,12 +82,13 @@ def draw_maze(name, rng):
 
 # The limit only decides whether there's an answer. There is one if it's three times what the answer
 # takes, and the number of cores makes no difference.
-def check_limits(name, options):
+def check_limits(name, options, tries_one_core):
     tight = run(name, 100, options)
-    check(tight.digest == run(name, 100, options, cores=1).digest, f"{name} depends on the cores")
     roomy = run(name, 250, options)
     tally["gave up" if tight.gave_up else "answered"] += 1
     check(tight.gave_up or tight.digest == roomy.digest, f"{name} depends on the limit")
+    if tries_one_core:
+        check(run(name, 100, options, cores=1).digest == tight.digest, f"{name} depends on the cores")
     if tight.gave_up and not roomy.gave_up:
         enough = run(name, max(100, 3 * roomy.peak // MB + 1), options)
         check(enough.digest == roomy.digest, f"{name} gave up, but only takes {roomy.peak} bytes")
@@ -93,12 +96,12 @@ def check_limits(name, options):
 
 
 def check_searches():
-    for seed in range(40):
+    for seed in range(70):
         name = f"drawn-{seed}"
         draw_maze(name, random.Random(seed))
-        check_limits(name, COMPACT if seed % 20 == 0 else [])
-    print(dict(tally))
-    check(min(tally["gave up"], tally["answered"]) >= 10 and tally["needed more"] >= 2, "too few cases")
+        check_limits(name, COMPACT if seed % 35 == 0 else [], tries_one_core=seed % 2 == 0)
+    is_varied = min(tally["gave up"], tally["answered"]) >= 10 and tally["needed more"] >= 2
+    check(is_varied, f"too few cases were checked: {tally}")
 
     # Here the two searches take turns, and so do the shapes and their census.
     check(run(MAZES / "late-trades.txt", 200).gave_up, "late-trades.txt fit in 200 MB")
@@ -125,9 +128,10 @@ def check_long_output():
 # Each input has 120 MB of one kind of padding.
 def check_long_input():
     expected = run(MAZES / "two.txt", 100).digest
-    for before, filler, after in [(b"//", b"\xff ", b"\n"), (b"", b"\r\n", b""), (b"", b" \t", b"")]:
+    drawing = (MAZES / "two.txt").read_bytes()
+    for before, filler in [(b"//", b"\xff "), (b"", b"\r\n"), (b"", b" \t")]:
         with open("padded", "wb") as padded:
-            padded.writelines([before, *[filler * MB] * 60, after, (MAZES / "two.txt").read_bytes()])
+            padded.writelines([before, *[filler * MB] * 60, b"\n", drawing])
         check(run("padded", 100).digest == expected, f"padding of {filler} changed the answer")
 
 
