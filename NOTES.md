@@ -1,8 +1,7 @@
 # Notes
 
 ## Open questions
-- **Should a search stop before memory runs out?** Here it only stops if `--max-arrangements` is
-  given. Seven marbles on a board of 19 by 38 were still going after 40 s, in 8.6 GB.
+None.
 
 ## Rules that must always hold
 1. Every marble feels the same board angle on every tick.
@@ -11,10 +10,14 @@
    every marble in its goal, without losing one.
 4. The motors never turn faster than their speed, and the controller never sees a marble sooner than
    the sensors' delay allows.
-5. A maze is called unsolvable only if no sequence of tilts solves it on the grid.
+5. A maze is called unsolvable only if no sequence of tilts solves it on the grid, and never because
+   memory ran short.
 6. The visited set never forgets or invents an arrangement. It takes at most eight bytes for each
    that can be reached, with 4 MB to spare. Testing that size is enough.
-7. The same maze and options always give the same output.
+7. The same maze and options always give the same output. Whether a search gives up never depends on
+   the machine, its cores or its free memory.
+8. The whole program never takes more memory than `--max-memory` allows. A maze that takes under a
+   third of that gets its answer.
 
 ## Other rules
 - A row of a drawing ends at LF, CR LF or a lone CR.
@@ -44,4 +47,10 @@
   six orders. Past 65,536, if they stand for fewer than six arrangements each, it takes turns with
   the compact search, and each turn goes four times as far. The count and the bytes that are printed
   are those of the last turn.
-- The search looks at `--max-arrangements` between batches, so it may visit more than that.
+- The search looks at `--max-arrangements` between batches, so it may visit more than that. If it
+  has passed that limit, and the next batch wouldn't fit in memory either, it names that limit.
+- `--max-memory` limits resident memory, and not address space. A value that doesn't fit in a signed
+  64-bit number is bad input.
+- The memory limit never changes an answer. A search that runs out doesn't hand over to the other.
+- A plan that's too long to fly and print within the limit, at over a kilobyte a tilt, gets the same
+  message as a search that ran out.

@@ -65,7 +65,7 @@ Unsolvable: no tilt can leave every marble in its goal.
 
 A side can be 255 cells long. An arrangement has to fit in 64 bits, so five marbles can have 4,096
 cells of floor, six 1,024, seven 512 and eight 256. Beyond about 24 by 24, a maze with several
-marbles may take minutes, or more memory than you have. `--max-arrangements` puts a limit on both.
+marbles may take minutes, or run into `--max-memory`.
 
 ## Options
     tmp/tilt --tilt 15 --motor-speed 20 --sensor-delay 250 --draw mazes/five.txt
@@ -76,10 +76,16 @@ marbles may take minutes, or more memory than you have. `--max-arrangements` put
 | `--motor-speed` | 10 | how many degrees a motor turns in a second |
 | `--sensor-delay` | 80 | how many milliseconds late a position arrives |
 | `--max-arrangements` | none | give up once the search has visited more than this. It makes a large search much slower |
+| `--max-memory` | 4000 | give up rather than let the whole program take more than this many millions of bytes, which is at least 100 |
 | `--draw` | | draw the maze after each tilt |
 
 It exits with 0 for a solution, 1 if there is none, 2 for bad input, 3 if it gave up or no plan
 worked on the simulated board, and 4 if output was lost.
+
+A run gives up as soon as its next step might not fit in `--max-memory`, which is usually at a half
+to four fifths of the limit. That's worked out from the sizes of its own lists (memory in src/), so
+it's the same on every machine. It uses at most one core for each 25 MB of the limit. With both
+limits, the message names the first that's reached.
 
 ## How it works
 1. **Search.** A tilt north, east, south or west rolls every marble until a wall or another marble
@@ -141,7 +147,8 @@ These hold for every run that doesn't panic. The longer proofs are in src/proofs
   it finds does reach the goal, and none is shorter. So "Unsolvable" is right whenever there are one
   or two marbles, or `--max-arrangements` is given. This takes the grid's word for where
   the marbles start and end, and what a tilt does. That the grid follows the maze is only tested.
-- With either search, a move that failed on the board never leads to "Unsolvable".
+- With either search, a move that failed on the board never leads to "Unsolvable". Nor does a search
+  that stops for lack of memory.
 
 **The visited sets**
 - Neither the compact set of arrangements nor the table of shapes ever forgets, repeats or invents
@@ -151,6 +158,10 @@ These hold for every run that doesn't panic. The longer proofs are in src/proofs
   and some working space.
 
 ## What's only tested
+- **The memory limit.** test/memory.py measures the whole program's peak on 70 drawn mazes, and on
+  a very deep search, a very long plan, long input and long output. It also checks that three times
+  a maze's peak is enough, and that the limit and the number of cores change no answer. The room
+  that's kept for the allocator was measured on Linux, with four cores.
 - **The search by shapes,** which gives most answers for three or more marbles: that its
   "Unsolvable" is right, that it finds the fewest tilts, and that its count is exact. Small mazes
   are compared with a plain search. test/searches.stet compares about 1,200 goals, on boards of up
