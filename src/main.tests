@@ -226,8 +226,10 @@ test "input that can't be used exits with 2" with scenarios {
   })
 }
 
-test "--max-memory is a whole number, and at least 100" with scenarios {
+test "--max-memory is a whole number, at least 100, and 4000 by default" with scenarios {
   with_tool(() => {
+    help = run_command("--help").stdout
+    expect help.lines().any(line => line.contains("--max-memory") and line.contains("(4000 by"))
     for limit in ["99", "0", "-100", "100.5", "1e3", "1,000", "4G"] {
       refused = run_command("--max-memory {limit}", input: "a . A\n")
       expect refused.exit_code == 2 and refused.stdout == ""

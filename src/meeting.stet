@@ -206,10 +206,10 @@ pub fn Meeting.into_way(
   // The search from the start goes on to the goal, but only along the shortest ways.
   var on_the_way = @forward.frontier().filter(state => @backward.is_at(state, @backward.depth()))
   for left in reverse 0..@backward.depth() {
-    var next = successors(graph, on_the_way, rest.less(@forward.bytes_held() + 8 * on_the_way.size))
+    free = rest.less(8 * on_the_way.size)
+    var next = successors(graph, on_the_way, free.less(@forward.bytes_held()))
     next.retain(state => @backward.is_at(state, left))
-    on_the_way = []
-    @forward.add_layer([next], rest)
+    @forward.add_layer([next], free)
     on_the_way = copy @forward.frontier()
   }
 

@@ -2,13 +2,11 @@
 // that it could take, from the sizes of its own lists, and fails if that wouldn't fit. The system
 // is never asked, so a maze runs out of memory at the same point on every machine.
 
-pub const min_limit = 100
-pub type Megabytes = Int where it >= min_limit
-
-const megabyte = 1_000_000
+// In millions of bytes.
+pub type Megabytes = Int where it >= 100
 
 // This is for the program itself, and the tables of the largest maze.
-const fixed_bytes = 12 * megabyte
+const fixed_bytes = 12_000_000
 
 // A quarter of the limit is kept for what can't be counted: freed memory that the allocator holds,
 // the old copy of a list that's growing, and each thread's own.

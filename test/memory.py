@@ -88,7 +88,8 @@ def check_limits(name, options, tries_one_core):
     tally["gave up" if tight.gave_up else "answered"] += 1
     check(tight.gave_up or tight.digest == roomy.digest, f"{name} depends on the limit")
     if tries_one_core:
-        check(run(name, 100, options, cores=1).digest == tight.digest, f"{name} depends on the cores")
+        alone = run(name, 100, options, cores=1)
+        check(alone.digest == tight.digest, f"{name} depends on the cores")
     if tight.gave_up and not roomy.gave_up:
         enough = run(name, max(100, 3 * roomy.peak // MB + 1), options)
         check(enough.digest == roomy.digest, f"{name} gave up, but only takes {roomy.peak} bytes")
