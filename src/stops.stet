@@ -37,8 +37,18 @@ fn is_stopped(maze: Maze, goals: [Cell], goal: Cell, tilt: Tilt) -> Bool {
   maze.tile(next) == :wall or goals.has(next)
 }
 
+// The claims don't use `step`, so that a slip there can't change them too.
+fn ahead(cell: Cell, tilt: Tilt) -> Cell {
+  match tilt {
+    :north => Cell { row: cell.row - 1, column: cell.column }
+    :east => Cell { row: cell.row, column: cell.column + 1 }
+    :south => Cell { row: cell.row + 1, column: cell.column }
+    :west => Cell { row: cell.row, column: cell.column - 1 }
+  }
+}
+
 spec fn can_roll(maze: Maze, cells: [Cell], cell: Cell, tilt: Tilt) -> Bool {
-  maze.tile(step(cell, tilt, 1)) != :wall and not cells.has(step(cell, tilt, 1))
+  maze.tile(ahead(cell, tilt)) != :wall and not cells.has(ahead(cell, tilt))
 }
 
 spec fn is_at_rest(maze: Maze, cells: [Cell], tilt: Tilt) -> Bool {
@@ -51,7 +61,7 @@ spec fn rolled(maze: Maze, cells: [Cell], tilt: Tilt, patience: Int) -> [Cell]? 
   claim if result is some(last) { is_at_rest(maze, last, tilt) }
 
   marble = cells.find_where(cell => can_roll(maze, cells, cell, tilt)) else return cells
-  next = step(cells[marble], tilt, 1)
+  next = ahead(cells[marble], tilt)
   if patience <= 0 or maze.tile(next) == :hole { return none }
   rolled(maze, cells[..marble] + [next] + cells[marble + 1..], tilt, patience - 1)
 }
