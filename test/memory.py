@@ -1,7 +1,7 @@
 #!/usr/bin/env python3
 # Runs the built program, $PROGRAM, on drawn mazes, and on inputs that are large in other ways. Its
 # peak resident memory, as the system counts it, has to stay within --max-memory.
-import collections, hashlib, os, pathlib, random, subprocess, sys
+import collections, hashlib, os, pathlib, random, sys
 
 MAZES = pathlib.Path(__file__).parent.parent / "mazes"
 MB = 1_000_000
@@ -20,9 +20,12 @@ def check(holds, problem):
 # A child's peak is at least this script's own, so large inputs and outputs stay in files.
 def run(name, limit, options=(), cores=None):
     command = [os.environ["PROGRAM"], "--max-memory", str(limit), *options, str(name)]
-    env = {**os.environ, "STET_CORES": str(cores)} if cores else None
+    env = {**os.environ, "STET_CORES": str(cores)} if cores else os.environ
     with open("out", "wb") as out:
-        _, status, usage = os.wait4(subprocess.Popen(command, stdout=out, env=env).pid, 0)
+        # Only wait4 tells the peak, and a subprocess.Popen may collect a quick child before it can.
+        to_out = (os.POSIX_SPAWN_DUP2, out.fileno(), 1)
+        child = os.posix_spawn(command[0], command, env, file_actions=[to_out])
+    _, status, usage = os.wait4(child, 0)
     code = os.waitstatus_to_exitcode(status)
     peak = usage.ru_maxrss * (1 if sys.platform == "darwin" else 1024)
     check(peak <= limit * MB, f"{command[1:]} took {peak} bytes")
