@@ -18,6 +18,11 @@ None.
    the machine, its cores or its free memory.
 8. The whole program never takes more memory than `--max-memory` allows. A maze that takes under a
    third of that gets its answer.
+9. A lap is said to last forever only if its printed commands, repeated any number of times after
+   the solution's, never go wrong.
+10. "No loop" is printed only if no tilts lead from the goals back to a point of the solution. A
+    limit never makes a lap go back to a later point than the earliest that can be reached.
+11. `--loop` never changes the solution that's printed.
 
 ## Other rules
 - A row of a drawing ends at LF, CR LF or a lone CR.
@@ -30,8 +35,9 @@ None.
   timed flick might still solve such a maze.
 - A marble is lost as soon as its center is inside a hole's rim, however fast it's going.
 - A move counts only if the marbles would stay in their cells were the board leveled after it.
-- A move that fails in every style is banned from that arrangement for the rest of the run. If it's
-  a plan's first, the other first moves are tried too, and those that fail are banned and listed.
+- A move that fails in every style is banned from that arrangement for the rest of the search for a
+  solution. If it's a plan's first, the other first moves are tried too, and those that fail are
+  banned and listed. A lap's way back ignores those bans, and adds none.
 - A move that fails on the board is worth the slow search. Only the compact search can go around
   one, so a large maze may then take minutes.
 - A move fails if one command is held for five simulated minutes and the marbles haven't stopped.
@@ -53,4 +59,11 @@ None.
   64-bit number is bad input.
 - The memory limit never changes an answer. A search that runs out doesn't hand over to the other.
 - A plan that's too long to fly and print within the limit, at over a kilobyte a tilt, gets the same
-  message as a search that ran out.
+  message as a search that ran out. So does a lap.
+- The solution is printed before the search for a lap begins.
+- If no tilt could stop every marble in its start, a lap doesn't search for the start, so ruling it
+  out never runs into a limit. Each other point that's tried gets a search of its own.
+- A lap's planned cells are checked on the board itself, and not through the sensors, on the last
+  tick of each tilt. Of its levelings, only the last has to end at rest.
+- The board is "exactly as it was" if every marble is in the same place, to the nanometer.
+- A lap's pauses don't count toward the five minutes that a command may be held.
