@@ -4,6 +4,7 @@
 // survive leveling, and a third replays the commands of the moves before that. If the check fails,
 // the next move is thrown away.
 import parallel
+import ./board { Board }
 import ./grid { Grid, Tilt }
 import ./maze { Cell, Maze }
 import ./memory { Room }
@@ -23,13 +24,36 @@ type Check = passed(Pilot) | failed(Fault)
 pub fn fly(maze: Maze, grid: Grid, hardware: Hardware, plan: [Move], room: Room) -> Replay {
   claim if succeeds { result.is_of(maze, hardware.motor_speed) }
 
-  var run = Run.new(maze, hardware.motor_speed)
-  if plan.is_empty() { return finished(run, []) }
-  var pilot = Pilot.new(maze, hardware), index = 0
+  fly_legs(Board.new(maze, hardware.motor_speed), grid, hardware, [plan], 0, room)
+}
+
+// Flies one plan after another, from a board that's at rest. After each, the board is leveled until
+// nothing moves, and then for `pause` more ticks.
+pub fn fly_legs(
+  start: Board,
+  grid: Grid,
+  hardware: Hardware,
+  legs: [[Move]],
+  pause: Size,
+  room: Room,
+) -> Replay {
+  claim if succeeds { identical(result.start, start) }
+
+  var run = Run.new(start)
+  for plan in legs { fly_leg(edit run, grid, hardware, plan, pause, room) }
+  run.finish() catch _ { panic("the same commands always give the same run") }
+}
+
+fn fly_leg(edit run: Run, grid: Grid, hardware: Hardware, plan: [Move], pause: Size, room: Room) {
+  claim identical(run.start, old run.start)
+
+  if plan.is_empty() { return }
+  earlier = run.commands.size
+  var pilot = Pilot.on(run.board, hardware), index = 0
   var trial = try_move(grid, pilot, plan[0], :swing)
   loop {
     // Each move to come needs a command, so a plan that's far too long isn't begun.
-    commands = pilot.commands.size + plan.size - index
+    commands = earlier + pilot.commands.size + plan.size - index
     room.need(flight_bytes(hardware, commands, run.escape_count))
     move = plan[index]
     (moved, style) = match take trial {
@@ -41,13 +65,13 @@ pub fn fly(maze: Maze, grid: Grid, hardware: Hardware, plan: [Move], room: Room)
       () => plan.get(index + 1).map(next => try_move(grid, moved, next, :swing)),
       () => parallel.both_complete(
         () => check_leveling(grid, moved, move),
-        () => catch_up(edit run, pilot.commands),
+        () => catch_up(edit run, earlier, pilot.commands),
       ),
     )
 
     match check {
       :passed(leveled) => {
-        trial = next_trial else return finished(run, leveled.commands)
+        trial = next_trial else return catch_up(edit run, earlier, paused(leveled.commands, pause))
         pilot = moved
         index += 1
       }
@@ -93,18 +117,17 @@ fn check_leveling(grid: Grid, pilot: Pilot, move: Move) -> Check {
   :passed(pilot.leveled(planned_cells(grid, move)) catch fault { return :failed(fault) })
 }
 
-// The run has had some of these commands already.
-fn catch_up(edit run: Run, commands: [Command]) {
-  claim run.maze == old run.maze and run.motor_speed == old run.motor_speed
+// The run has had `earlier` commands from other legs, and some of these already.
+fn catch_up(edit run: Run, earlier: Int, commands: [Command]) {
+  claim identical(run.start, old run.start)
 
-  for command in commands[run.commands.size..] {
+  for command in commands[run.commands.size - earlier..] {
     run.add(command) catch _ { panic("the same commands always give the same run") }
   }
 }
 
-fn finished(take run: Run, commands: [Command]) -> Replay {
-  claim result.is_of(run.maze, run.motor_speed)
-
-  catch_up(edit run, commands)
-  run.finish() catch _ { panic("the same commands always give the same run") }
+// Holds the last command for longer.
+fn paused(take commands: List<Command>, pause: Size) -> List<Command> {
+  commands[commands.size - 1].ticks += pause
+  commands
 }

@@ -83,3 +83,38 @@ test "a flight needs room for its commands, and for its escapes" {
 
   expect fits == [true, false, false]
 }
+
+type Delay = Int where 0 <= it <= 400
+
+// One pilot flies a whole plan here, with the readings that are still on their way after each leg.
+test "legs get the commands that one pilot would give, and a pause after each" (
+  crowded: Crowded,
+  tilts: [Tilt; 4],
+  sensor_delay: Delay,
+  pause: u8,
+) {
+  set_time_limit(300s)
+  hardware = Hardware { slope: 8 * degree, motor_speed: 500, sensor_delay }
+  (maze, plan) = planned(crowded.maze(), tilts)
+  if plan.size < 2 { return }
+  grid = Grid.new(maze)
+  legs = [plan[..plan.size / 2], plan[plan.size / 2..]]
+  flown = some(fly_legs(Board.new(maze, 500), grid, hardware, legs, pause, ample)) catch _ { none }
+
+  var pilot = Pilot.new(maze, hardware), levelings = List<Int>()
+  for leg in legs {
+    for move in leg {
+      pilot = (plain.make_move(pilot, move.tilt, planned_cells(grid, move)) catch _ {
+        expect flown is none
+        return
+      }).0
+    }
+
+    pilot = pilot.leveled(planned_cells(grid, leg[leg.size - 1]))
+    levelings.push(pilot.commands.size - 1)
+  }
+
+  var expected = copy pilot.commands
+  for at in levelings { expected[at].ticks += pause }
+  expect flown is some(replay) and replay.commands == expected
+}

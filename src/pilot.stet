@@ -33,7 +33,7 @@ pub table Style | levels_first: Bool | is_gentle: Bool {
 // Why a move didn't go as it does on the grid. A marble is given by its index.
 pub type Fault = fell(Fall) | strayed(marble: Int, cell: Cell) | restless
 
-// It holds every command that has been given since the start.
+// It holds every command that has been given since it took over the board.
 pub type Pilot {
   board: Board,
   sensors: Sensors,
@@ -46,11 +46,14 @@ pub fn Pilot.new(maze: Maze, hardware: Hardware) -> Pilot {
   claim result.sensors.delay == hardware.sensor_delay
   claim result.board.maze == maze and result.board.motor_speed == hardware.motor_speed
 
-  Pilot {
-    board: Board.new(maze, hardware.motor_speed),
-    sensors: Sensors.new(hardware.sensor_delay),
-    slope: hardware.slope,
-  }
+  Pilot.on(Board.new(maze, hardware.motor_speed), hardware)
+}
+
+// Takes over a board that's at rest. It needs no earlier readings, since `hold` would ignore them.
+pub fn Pilot.on(take board: Board, hardware: Hardware) -> Pilot {
+  claim result.sensors.delay == hardware.sensor_delay and identical(result.board, board)
+
+  Pilot { board, sensors: Sensors.new(hardware.sensor_delay), slope: hardware.slope }
 }
 
 // Returns the pilot as it would be after a move, and the quickest style from `first` on that the

@@ -1,4 +1,4 @@
-// The last word on a solution: a fresh board is run from the start on the motor commands alone.
+// The last word on a solution: a board is run from its start on the motor commands alone.
 // Only this module can make a Replay, so nothing can be announced without that run.
 import ./board { Board, Fall }
 import ./geometry { cell_at, is_in_cell }
@@ -14,44 +14,37 @@ pub data Escape { marble: Int, hole: Cell, gap: Int, at: Int }
 pub data Scene { starts_at: Int, cells: List<Cell>, escapes: List<Escape> }
 
 pub type Replay {
-  pub readonly maze: Maze,
-  pub readonly motor_speed: MotorSpeed,
+  pub readonly start: Board,
   pub readonly commands: List<Command>,
   pub readonly scenes: List<Scene>,
-  start: Board,
-  end: Board,
+  pub readonly end: Board,
 }
-  // Run from a fresh board, the commands lose no marble on any tick, and leave the maze solved.
-  claim identical(@start, Board.new(@maze, @motor_speed))
+  // Run from the start, the commands lose no marble on any tick, and leave the maze solved.
   claim identical(@end, after(@start, @commands)) and loses_none(@start, @commands)
-  claim is_solved(@end, @maze)
+  claim is_solved(@end, @start.maze)
   claim are_on_time(@scenes, @commands)
 
 pub type Rejection = fell(Fall) | not_at_rest | not_in_goals
 
 // A run from the start that may yet be given more commands.
 pub type Run {
-  pub readonly maze: Maze,
-  pub readonly motor_speed: MotorSpeed,
-  start: Board,
-  board: Board,
+  pub readonly start: Board,
+  pub readonly board: Board,
   pub readonly commands: List<Command> = [],
   scenes: List<Scene> = [],
   pub readonly escape_count: Int = 0,  // in all of the scenes
 }
-  claim identical(@start, Board.new(@maze, @motor_speed))
   claim identical(@board, after(@start, @commands)) and loses_none(@start, @commands)
   claim are_on_time(@scenes, @commands)
 
-pub fn Run.new(maze: Maze, motor_speed: MotorSpeed) -> Run {
-  claim result.maze == maze and result.motor_speed == motor_speed and result.commands.is_empty()
+pub fn Run.new(start: Board) -> Run {
+  claim identical(result.start, start) and result.commands.is_empty()
 
-  start = Board.new(maze, motor_speed)
-  Run { maze, motor_speed, start, board: start }
+  Run { start, board: start }
 }
 
 pub fn Run.add(edit self, command: Command) {
-  claim @maze == old @maze and @motor_speed == old @motor_speed
+  claim identical(@start, old @start)
   claim if succeeds { @commands == old @commands + [command] }
 
   var board = copy @board
@@ -64,7 +57,7 @@ pub fn Run.add(edit self, command: Command) {
 
 pub fn Run.finish(self) -> Replay {
   claim if succeeds {
-    result.maze == @maze and result.motor_speed == @motor_speed and result.commands == @commands
+    identical(result.start, @start) and result.commands == @commands
   }
 
   // `is_at_rest` looks at the speeds too, but in a form that the claim can't use.
@@ -73,15 +66,11 @@ pub fn Run.finish(self) -> Replay {
     fail Rejection.not_at_rest
   }
 
-  if balls.map(ball => cell_at(ball.position)) != @maze.goals() { fail Rejection.not_in_goals }
-  Replay {
-    maze: @maze,
-    motor_speed: @motor_speed,
-    commands: @commands,
-    scenes: @scenes,
-    start: @start,
-    end: @board,
+  if balls.map(ball => cell_at(ball.position)) != @start.maze.goals() {
+    fail Rejection.not_in_goals
   }
+
+  Replay { start: @start, commands: @commands, scenes: @scenes, end: @board }
 }
 
 fn play(edit board: Board, command: Command, starts_at: Int) -> Scene {
@@ -134,8 +123,9 @@ pub fn Replay.escapes(self) -> List<Escape> {
   escapes.sorted_by(escape => (escape.gap, escape.at))
 }
 
+// It starts from a fresh board.
 pub spec fn Replay.is_of(self, maze: Maze, motor_speed: MotorSpeed) -> Bool {
-  @maze == maze and @motor_speed == motor_speed
+  identical(@start, Board.new(maze, motor_speed))
 }
 
 // Each marble is at rest in its goal, on a level board.

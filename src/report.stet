@@ -60,11 +60,11 @@ pub fn describe(maze: Maze, hardware: Hardware, answer: Answer, draws_each_tilt:
 fn not_solved(reason: Str) -> List<Section> { [:words("Not solved: {reason}.\n")] }
 
 fn replay_sections(replay: Replay, hardware: Hardware, draws_each_tilt: Bool) -> List<Section> {
-  maze = replay.maze
+  maze = replay.start.maze
   tilts = replay.commands.count(command => command.target != level)
   summary =
     "Solved in {tilts.with_noun("tilt")} and {seconds(replay.duration())} s, with motors that turn "
-      + "{replay.motor_speed}°/s and sensors {hardware.sensor_delay} ms late.\n"
+      + "{replay.start.motor_speed}°/s and sensors {hardware.sensor_delay} ms late.\n"
   var sections: List<Section> = [:words(summary), :words(maze.draw(maze.starts()))]
   if replay.commands.is_empty() { return sections }
   sections.push(:words(command_table(replay)))
@@ -76,9 +76,9 @@ fn replay_sections(replay: Replay, hardware: Hardware, draws_each_tilt: Bool) ->
 // Has a row for each motor command: when it's given, the two angles, the narrowest escape while it
 // holds, and where each marble ends up.
 fn command_table(replay: Replay) -> Text {
-  names = replay.maze.marbles.map(marble => "{marble.name}")
+  names = replay.start.maze.marbles.map(marble => "{marble.name}")
   var rows: List<List<Text>> = [["time (s)", "tilt", "east (°)", "south (°)", "gap (mm)"] + names]
-  var before = replay.maze.starts()
+  var before = replay.start.cells()
   for index, scene in replay.scenes {
     target = replay.commands[index].target
     gap = scene.escapes.map(escape => escape.gap).min().map(least => millimeters(least)) else "-"
@@ -139,7 +139,7 @@ fn escape_list(replay: Replay) -> Text {
   if escapes.is_empty() { return "No marble came next to a hole.\n" }
   var text = "Narrowest escapes, from a marble's center to a hole's rim:\n"
   for escape in escapes.first_items(listed_escapes) {
-    name = replay.maze.marbles[escape.marble].name
+    name = replay.start.maze.marbles[escape.marble].name
     text.add("{millimeters(escape.gap).pad_start(7)} mm  marble {name} at {seconds(escape.at)} s, ")
     text.add("by the hole at {escape.hole}\n")
   }
