@@ -174,6 +174,12 @@ pub fn Maze.starts(self) -> List<Cell> { @marbles.map(marble => marble.start) }
 
 pub fn Maze.goals(self) -> List<Cell> { @marbles.map(marble => marble.goal) }
 
+// Returns the maze whose marbles start on these goals, and have to get back to these starts.
+pub fn Maze.reversed(self) -> Maze {
+  marbles = @marbles.map(marble => Marble { ..marble, start: marble.goal, goal: marble.start })
+  Maze { ..self, marbles }
+}
+
 // Draws the maze with its marbles in the given cells, in the form that `parse` reads.
 pub fn Maze.draw(self, places: [Cell]) -> Text {
   require places.size == @marbles.size

@@ -35,8 +35,16 @@ pub fn after_tilt(maze: Maze, cells: [Cell], tilt: Tilt) -> List<Cell>? {
 
 // Returns the fewest tilts that reach each arrangement, using only the moves that are allowed.
 pub fn distances(maze: Maze, is_allowed: fn([Cell], Tilt) -> Bool) -> Map<List<Cell>, Int> {
-  var found = Map.of_pairs([(maze.starts(), 0)]), queue = Deque<(List<Cell>, Int)>()
-  queue.push_back((maze.starts(), 0))
+  distances_from(maze, maze.starts(), is_allowed)
+}
+
+pub fn distances_from(
+  maze: Maze,
+  start: List<Cell>,
+  is_allowed: fn([Cell], Tilt) -> Bool,
+) -> Map<List<Cell>, Int> {
+  var found = Map.of_pairs([(start, 0)]), queue = Deque<(List<Cell>, Int)>()
+  queue.push_back((start, 0))
   while queue.pop_front() is some((cells, distance)) {
     for tilt in Tilt.all {
       next = after_tilt(maze, cells, tilt) else continue

@@ -1,0 +1,84 @@
+import ./grid { Tilt }
+import ./memory { OutOfMemory }
+import ./plain
+import ./samples { Crowded, Sample, ample, room_of }
+
+fn plan_of(maze: Maze) -> List<Move> {
+  grid = Grid.new(maze)
+  request = Request { start: grid.pack(maze.starts()), goal: grid.pack(maze.goals()) }
+  (:found(plan), _) = solver.find_plan(maze, grid, request, ample) else panic("it has no solution")
+  plan
+}
+
+fn way_back_of(drawing: Str, max_arrangements: Int? = none, room: Room = ample) -> WayBack {
+  maze = Maze.parse(drawing)
+  find(maze, Grid.new(maze), plan_of(maze), room, max_arrangements)
+}
+
+fn WayBack.tilts(self) -> (Int, List<Tilt>)? {
+  :found(point, moves) = self else return none
+  (point, moves.map(move => move.tilt))
+}
+
+test "it goes back to the start, though a later point is nearer" {
+  expect way_back_of("b . .\n# O B\n# # #\nd . D").tilts() == (0, [:north, :west])
+}
+
+test "it goes back to a later point if it can't reach the start" {
+  expect way_back_of(". a .\n# # A").tilts() == (1, [:north])
+}
+
+test "there's no way back if the maze starts solved, or no point can be reached" {
+  expect way_back_of(each("aA .", ". a A", ". . aB A\n. b . .\n. . . #\nO . # .")) == :no_way
+}
+
+test "a limit doesn't make it settle for a later point" {
+  drawing = "a . .\n# # .\n# # .\nA . ."
+  expect way_back_of(drawing, max_arrangements: 2) == :gave_up
+  expect way_back_of(drawing, max_arrangements: 3).tilts() == (0, [:east, :north, :west])
+  expect way_back_of(drawing, room: room_of(0)) fails OutOfMemory { .. }
+}
+
+test "a start that no tilt could end in is ruled out without a search" {
+  expect way_back_of(". . .\n. a A\n. . .", room: room_of(0)) == :no_way
+}
+
+// Returns the maze with its goals at an arrangement that can be reached.
+fn solvable(maze: Maze, pick: u16) -> Maze {
+  reachable = plain.distances(maze, (_, _) => true)
+  samples.with_goals(maze, reachable.key_at(reachable.size - 1 - Int(pick) % reachable.size))
+}
+
+// It looks up every point among all the arrangements that the goals lead to.
+fn expect_plain_way(maze: Maze, limit: u8) {
+  (grid, plan) = (Grid.new(maze), plan_of(maze))
+  points = plan.map(move => grid.unpack(move.from))
+  distances = plain.distances_from(maze, maze.goals(), (_, _) => true)
+  for max_arrangements in [none, some(Int(limit) + 1)] {
+    match find(maze, grid, plan, ample, max_arrangements) {
+      :no_way => expect not points.any(cells => distances.has(cells))
+      :gave_up => expect max_arrangements is some(most) and most < distances.size
+      :found(point, moves) => {
+        expect points.find_where(cells => distances.has(cells)) == point
+        expect moves.size == distances.get(points[point])
+        var cells = maze.goals()
+        for move in moves {
+          expect grid.unpack(move.from) == cells
+          cells = plain.after_tilt(maze, cells, move.tilt) else panic("a marble was lost")
+        }
+
+        expect cells == points[point]
+      }
+    }
+  }
+}
+
+test "it agrees with the plain search" (sample: Sample, pick: u16, limit: u8) {
+  set_time_limit(120s)
+  expect_plain_way(solvable(sample.maze(), pick), limit)
+}
+
+test "so it does on a crowded board" (crowded: Crowded, pick: u16, limit: u8) {
+  set_time_limit(600s)
+  expect_plain_way(solvable(crowded.maze(), pick), limit)
+}
