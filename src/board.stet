@@ -109,6 +109,13 @@ pub fn Board.is_at_rest(self) -> Bool {
   @angle == level and @marbles.are_still() and rolled(@maze, level, @balls()) == @balls()
 }
 
+// Returns whether the two are the same in every bit, so that any commands do the same to both.
+pub fn Board.is_identical_to(self, other: Board) -> Bool {
+  claim if result { identical(self, other) }
+
+  @marbles.is_identical_to(other.marbles) and self == other
+}
+
 // Claims can't edit a board, so they use this in place of `tick`.
 pub fn Board.after_tick(self, target: Angle) -> Board {
   var marbles = copy @marbles

@@ -151,6 +151,34 @@ pub inline fn Marbles.are_still(self) -> Bool {
   moving == 0
 }
 
+// Unlike `==`, this tells the two zeros of a float apart.
+pub fn Marbles.is_identical_to(self, other: Marbles) -> Bool {
+  claim if result { identical(self, other) }
+
+  self == other
+    and have_same_bits(@is_real, other.is_real)
+    and @x.is_identical_to(other.x)
+    and @y.is_identical_to(other.y)
+    and (every at, corner in @corners { have_same_bits(corner, other.corners[at]) })
+    and every at, pair in @pairs { have_same_bits(pair.signs, other.pairs[at].signs) }
+}
+
+fn Track.is_identical_to(self, other: Track) -> Bool {
+  claim if result { identical(self, other) }
+
+  have_same_bits(@centers, other.centers)
+    and have_same_bits(@offsets, other.offsets)
+    and have_same_bits(@speeds, other.speeds)
+    and have_same_bits(@low_limits, other.low_limits)
+    and have_same_bits(@high_limits, other.high_limits)
+}
+
+fn have_same_bits(one: Row, other: Row) -> Bool {
+  claim if result { identical(one, other) }
+
+  every k in 0..max_marbles { one[k].bits() == other[k].bits() }
+}
+
 // Moves the marbles by one tick, with the same pull on them all.
 pub simd fn Marbles.roll(edit self, maze: Maze, pull: Vector) {
   proved require @is_on(maze), pull.x.abs() <= max_step, pull.y.abs() <= max_step

@@ -60,17 +60,19 @@ pub fn Run.finish(self) -> Replay {
     identical(result.start, @start) and result.commands == @commands
   }
 
-  // `is_at_rest` looks at the speeds too, but in a form that the claim can't use.
-  balls = @board.balls()
-  if not @board.is_at_rest() or balls.any(ball => ball.velocity != zero) {
-    fail Rejection.not_at_rest
-  }
-
-  if balls.map(ball => cell_at(ball.position)) != @start.maze.goals() {
-    fail Rejection.not_in_goals
-  }
-
+  if why_unsolved(@board) is some(rejection) { fail rejection }
   Replay { start: @start, commands: @commands, scenes: @scenes, end: @board }
+}
+
+// Returns none if every marble is at rest in its goal.
+pub fn why_unsolved(board: Board) -> Rejection? {
+  claim if result is none { is_solved(board, board.maze) }
+
+  // `is_at_rest` looks at the speeds too, but in a form that the claim can't use.
+  balls = board.balls()
+  if not board.is_at_rest() or balls.any(ball => ball.velocity != zero) { return :not_at_rest }
+  if balls.map(ball => cell_at(ball.position)) != board.maze.goals() { return :not_in_goals }
+  none
 }
 
 fn play(edit board: Board, command: Command, starts_at: Int) -> Scene {
