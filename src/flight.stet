@@ -101,7 +101,7 @@ pub fn failed_openings(maze: Maze, grid: Grid, hardware: Hardware) -> List<Setba
   })
 }
 
-fn planned_cells(grid: Grid, move: Move) -> List<Cell> {
+pub fn planned_cells(grid: Grid, move: Move) -> List<Cell> {
   grid.unpack(grid.after(move.from, move.tilt) else panic("a plan loses no marbles on the grid"))
 }
 

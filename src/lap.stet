@@ -3,7 +3,7 @@
 //
 // Only this module can make a Lap, so none can be announced without those runs.
 import ./board { Board }
-import ./maze { Cell }
+import ./maze { Cell, Maze }
 import ./motors { Command, level }
 import ./replay { Replay }
 
@@ -18,6 +18,12 @@ pub type Lap {
   pub readonly first: Replay,
   pub readonly planned: List<List<Cell>>,
   pub readonly lasts_forever: Bool,
+}
+
+// Each lap's board is kept, with a byte for each tile and 3 KB for its marbles. Each move has up to
+// two commands, with their planned cells.
+pub fn bytes_to_check(maze: Maze, moves: Int) -> Int {
+  max_laps * (maze.rows * maze.columns + 3000) + (80 + 16 * maze.marbles.size) * moves
 }
 
 // A board that's back where it once was can only go through the same laps again.

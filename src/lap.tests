@@ -1,4 +1,3 @@
-import ./maze { Maze }
 import ./motors { Angle, degree }
 import ./replay { Run }
 

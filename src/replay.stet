@@ -112,6 +112,11 @@ fn keep_narrower(edit escapes: List<Escape>, escape: Escape) {
   }
 }
 
+// This leaves out the two boards.
+pub fn Replay.bytes_held(self) -> Int {
+  @scenes.sum(scene => 80 + 16 * scene.cells.size + 40 * scene.escapes.size)
+}
+
 // In ticks.
 pub fn Replay.duration(self) -> Int { @commands.sum(command => command.ticks) }
 

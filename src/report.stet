@@ -38,7 +38,7 @@ pub fn Report.next_piece(edit self) -> Text? {
 
 pub fn describe(maze: Maze, hardware: Hardware, answer: Answer, draws_each_tilt: Bool) -> Report {
   var sections: List<Section> = match answer.verdict {
-    :solved(replay) => replay_sections(replay, hardware, draws_each_tilt)
+    :solved(solution) => replay_sections(solution.replay, hardware, draws_each_tilt)
     :hopeless(loose) => [:words(loose_goal_list(maze, loose))]
     :unsolvable => [:words("Unsolvable: no sequence of tilts puts every marble in its goal.\n")]
     :unflyable => not_solved("the grid has a solution, but none worked on the simulated board")

@@ -36,6 +36,7 @@ const list_bytes = 24
 const spare_bytes_per_run = 48
 
 pub data Move { from: Arrangement, tilt: Tilt }
+pub const move_bytes = 16
 
 pub data Request {
   start: Arrangement,

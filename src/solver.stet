@@ -10,8 +10,13 @@ import ./search { Effort, Move, Outcome, Request }
 import ./shape_search
 import ./stops { LooseGoal }
 
+// A plan, and the run that carried it out.
+pub data Solution { plan: List<Move>, replay: Replay }
+
+pub fn Solution.bytes_held(self) -> Int { search.move_bytes * @plan.size + @replay.bytes_held() }
+
 pub type Verdict =
-  | solved(Replay)
+  | solved(Solution)
   | hopeless(List<LooseGoal>)  // No tilt could end in the goals.
   | unsolvable                 // The grid allows no plan at all.
   | unflyable                  // Every plan has a move that failed on the board.
@@ -23,7 +28,7 @@ pub data Answer { verdict: Verdict, effort: Effort? = none, setbacks: List<Setba
 
 // A solution is a run of this maze, with these motors.
 pub spec fn Answer.is_about(self, maze: Maze, hardware: Hardware) -> Bool {
-  if @verdict is :solved(replay) { replay.is_of(maze, hardware.motor_speed) }
+  if @verdict is :solved(solution) { solution.replay.is_of(maze, hardware.motor_speed) }
 }
 
 spec fn never_uses_shapes(maze: Maze, max_arrangements: Int?) -> Bool {
@@ -120,7 +125,7 @@ fn try_plans(
           continue
         }
 
-        :solved(replay)
+        :solved(Solution { plan, replay })
       }
     }
 

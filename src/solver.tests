@@ -6,11 +6,13 @@ import ./samples { Sample, ample, room_of }
 
 const usual = Hardware { slope: 8 * degree, motor_speed: 10, sensor_delay: 80 }
 
-fn tilt_count(replay: Replay) -> Int { replay.commands.count(command => command.target != level) }
+fn tilt_count(solution: Solution) -> Int {
+  solution.replay.commands.count(command => command.target != level)
+}
 
 test "a maze that starts solved needs no commands" {
-  expect solve(Maze.parse("aA O"), usual, ample).verdict is :solved(replay)
-    and replay.commands.is_empty()
+  expect solve(Maze.parse("aA O"), usual, ample).verdict is :solved(solution)
+    and solution.replay.commands.is_empty()
 }
 
 test "a maze that the board can't solve isn't called unsolvable" {
@@ -34,7 +36,9 @@ test "after a move fails, it takes the next shortest way" {
     fly(maze, grid, usual, plan, room)
   })
 
-  expect answer.setbacks.size == 1 and answer.verdict is :solved(replay) and tilt_count(replay) == 3
+  expect answer.setbacks.size == 1
+    and answer.verdict is :solved(solution)
+    and tilt_count(solution) == 3
 }
 
 // Every plan after the first costs a search that visits each arrangement.
@@ -68,8 +72,8 @@ test "a maze that can be solved is, in the fewest tilts" (
   set_time_limit(300s)
   maze = samples.with_nearby_goals(sample.maze())
   answer = solve(maze, Hardware { slope: degrees * degree, motor_speed, sensor_delay }, ample)
-  :solved(replay) = answer.verdict else panic("it wasn't solved")
-  expect tilt_count(replay) == plain.distances(maze, (_, _) => true).get(maze.goals())
+  :solved(solution) = answer.verdict else panic("it wasn't solved")
+  expect tilt_count(solution) == plain.distances(maze, (_, _) => true).get(maze.goals())
 }
 
 // Many of these have hopeless goals, so the search is also tried without the check for those.

@@ -6,14 +6,12 @@
 import ./grid { Arrangement, Grid }
 import ./maze { Maze }
 import ./memory { Room }
-import ./search { Move, Request }
+import ./search { Move, Request, move_bytes }
 import ./solver
 import ./stops
 
 // The point is given by its move's position in the plan.
 pub type WayBack = found(point: Size, moves: List<Move>) | no_way | gave_up
-
-const move_bytes = 16
 
 // No move is banned, even if it failed on the board on the way to the solution.
 fn request_for(maze: Maze, grid: Grid, point: Arrangement, max_arrangements: Int?) -> Request {

@@ -1,0 +1,84 @@
+// Makes a lap out of a solution: back from the goals to one of its points, and on to the goals
+// again. Unlike the solver, it tries only one plan.
+import ./flight { Setback, fly_legs, planned_cells }
+import ./grid { Grid }
+import ./lap { Lap, WentWrong }
+import ./maze { Cell }
+import ./memory { Megabytes, OutOfMemory, Room }
+import ./motors { Command, level }
+import ./pilot { Hardware }
+import ./search { Move }
+import ./solver { Solution }
+import ./way_back
+
+// In ticks.
+pub type Pause = Int where 500 <= it <= 60_000
+
+// The lap takes up the solution at its tilt `from_tilt`, which counts from 1.
+pub data Loop { lap: Lap, tilts_back: Int, from_tilt: Int }
+
+pub type Verdict =
+  | looped(Loop)
+  | no_way_back
+  | went_wrong(lap: Int)
+  | gave_up                   // A search reached its limit on arrangements.
+  | out_of_memory(Megabytes)  // Going on might have taken more than this.
+
+// The room is for the solution too.
+pub fn find_loop(
+  solution: Solution,
+  hardware: Hardware,
+  pause: Pause,
+  room: Room,
+  max_arrangements: Int? = none,
+) -> Verdict {
+  try_loop(solution, hardware, pause, room, max_arrangements) catch failure {
+    match failure {
+      Setback(_) => :went_wrong(1)
+      WentWrong(wrong) => :went_wrong(wrong.lap)
+      OutOfMemory(e) => :out_of_memory(e.limit)
+    }
+  }
+}
+
+fn try_loop(
+  solution: Solution,
+  hardware: Hardware,
+  pause: Pause,
+  room: Room,
+  max_arrangements: Int?,
+) -> Verdict {
+  board = solution.replay.end
+  grid = Grid.new(board.maze) catch _ { panic("a maze that was solved has a grid") }
+  rest = room.less(solution.bytes_held())
+  match way_back.find(board.maze, grid, solution.plan, rest, max_arrangements) {
+    :no_way => :no_way_back
+    :gave_up => :gave_up
+    :found(point, back) => {
+      onward = solution.plan[point..]
+      spare = rest.less(lap.bytes_to_check(board.maze, back.size + onward.size))
+      first = fly_legs(board, grid, hardware, [back[..], onward], pause, spare)
+      planned = cells_by_command(grid, back + onward, first.commands)
+      :looped(Loop {
+        lap: Lap.checked(first, planned),
+        tilts_back: back.size,
+        from_tilt: point + 1,
+      })
+    }
+  }
+}
+
+// Each move has one command that tilts the board. A leveling gets no cells.
+fn cells_by_command(grid: Grid, moves: [Move], commands: [Command]) -> List<List<Cell>> {
+  var planned = List<List<Cell>>(), made = 0
+  for command in commands {
+    if command.target == level {
+      planned.push([])
+    } else {
+      planned.push(planned_cells(grid, moves[made]))
+      made += 1
+    }
+  }
+
+  planned
+}

@@ -1,0 +1,83 @@
+import ./board { Board }
+import ./grid { Tilt }
+import ./maze { Maze }
+import ./motors { degree }
+import ./plain
+import ./samples { Sample, ample, room_of }
+
+const usual = Hardware { slope: 8 * degree, motor_speed: 10, sensor_delay: 80 }
+
+fn solution_of(maze: Maze, hardware: Hardware) -> Solution? {
+  :solved(solution) = solver.solve(maze, hardware, ample).verdict else return none
+  solution
+}
+
+fn usual_solution(drawing: Str) -> Solution {
+  solution_of(Maze.parse(drawing), usual) else panic("it wasn't solved")
+}
+
+test "a longer pause holds two levelings for that much longer, and changes nothing else" {
+  solution = usual_solution("a . A")
+  [short, long] = [500, 60_000].map(pause => {
+    :looped(found) = find_loop(solution, usual, pause, ample) else panic("it has a lap")
+    copy found.lap.first.commands
+  }) else panic("there are two")
+
+  expect short.map(command => command.target.east / degree) == [-8, 0, 8, 0]
+  expect long == short.map(command => {
+    Command { ..command, ticks: command.ticks + if command.target == level { 59_500 } else { 0 } }
+  })
+}
+
+test "a tilt that fails in every style is lap 1 going wrong" {
+  weak = Hardware { ..usual, slope: degree }
+  expect find_loop(usual_solution("a . A"), weak, 500, ample) is :went_wrong(1)
+}
+
+test "a lap needs room for its search, and for its flight and its check" {
+  solution = usual_solution("a . A")
+  expect find_loop(solution, usual, 500, room_of(each(0, 300_000))) is :out_of_memory(4000)
+  expect find_loop(solution, usual, 500, room_of(1_000_000)) is :looped(_)
+}
+
+fn tilt_of(command: Command) -> Tilt? {
+  (east, south) = (command.target.east.sign(), command.target.south.sign())
+  Tilt.all.filter(tilt => tilt.column_step == east and tilt.row_step == south).first()
+}
+
+// Runs the commands, and expects each tilt to do what it does a cell at a time.
+fn expect_right(edit board: Board, commands: [Command]) {
+  var cells = board.cells()
+  for command in commands {
+    for _ in 0..command.ticks {
+      board.tick(command.target)
+      expect board.fall() is none
+    }
+
+    tilt = tilt_of(command) else continue
+    cells = plain.after_tilt(board.maze, cells, tilt) else panic("a marble was lost")
+    expect board.cells() == cells
+  }
+
+  expect board.is_at_rest() and board.cells() == board.maze.goals()
+}
+
+type Degrees = Int where 3 <= it <= 15
+
+test "a lap follows the solution, and goes right again and again" (
+  sample: Sample,
+  degrees: Degrees,
+) {
+  set_time_limit(600s)
+  maze = samples.with_nearby_goals(sample.maze())
+  hardware = Hardware { slope: degrees * degree, motor_speed: 500, sensor_delay: 10 }
+  solution = solution_of(maze, hardware) else return
+  :looped(found) = find_loop(solution, hardware, 500, ample) else return
+  commands = found.lap.first.commands
+  tilts = commands.filter_map(command => tilt_of(command))
+  expect tilts[found.tilts_back..] == solution.plan[found.from_tilt - 1..].map(move => move.tilt)
+
+  var board = Board.new(maze, hardware.motor_speed)
+  expect_right(edit board, solution.replay.commands)
+  for _ in 0..3 { expect_right(edit board, commands) }
+}
