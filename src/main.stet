@@ -1,15 +1,16 @@
 // tilt [OPTIONS] [FILE]
 //
-// Reads a maze, solves it, and prints a replay of the solution.
+// Reads a maze, solves it, and prints a replay of the solution, and of a lap if it's asked to.
 import cli
 import cores
 import io
 import system
+import ./looper { Pause }
 import ./maze { Maze, Parser }
 import ./memory { Megabytes, Room }
 import ./motors { MotorSpeed, degree, max_slope }
 import ./pilot { Hardware }
-import ./report
+import ./report { Report }
 import ./sensors { Delay }
 import ./solver { Verdict }
 
@@ -18,22 +19,28 @@ type Limit = Int where it >= 1
 
 // Finds the tilts that roll every marble of a maze to its goal, and checks them by simulation.
 data Options {
-  file: cli.File?,               // the maze's drawing, or standard input if it's left out
-  tilt: Degrees = 8,             // the angle of a full tilt
+  file: cli.File?,  // the maze's drawing, or standard input if it's left out
+  tilt: Degrees = 8,  // the angle of a full tilt
   motor_speed: MotorSpeed = 10,  // how many degrees a motor turns in a second
-  sensor_delay: Delay = 80,      // how many milliseconds late a position arrives
-  max_arrangements: Limit?,      // give up once the search has visited more than this
+  sensor_delay: Delay = 80,  // how many milliseconds late a position arrives
+  max_arrangements: Limit?,  // give up once the search has visited more than this
   max_memory: Megabytes = 4000,  // give up rather than take more millions of bytes than this
-  draw: Bool,                    // draw the maze after each tilt
-}
+  draw: Bool,  // draw the maze after each tilt
+  loops: Bool,  // also find a lap that can be repeated after the solution
+  pause: Pause?,  // how many milliseconds each of a lap's pauses is (2000 by default)
+} where loops or pause is none, "--pause needs --loop"
 
 Options is cli.Cli {
   file as "FILE",
   tilt as "--tilt DEGREES",
   motor_speed as "--motor-speed DEGREES",
   sensor_delay as "--sensor-delay MS",
-  max_memory as "--max-memory MB"
+  max_memory as "--max-memory MB",
+  loops as "--loop",
+  pause as "--pause MS"
 }
+
+const usual_pause = 2000
 
 const bad_input = 2
 const lost_output = 4
@@ -42,6 +49,12 @@ table exit_code(verdict: Verdict) -> u8 {
   :solved(_)                                  => 0
   :hopeless(_) or :unsolvable                 => 1
   :unflyable or :gave_up or :out_of_memory(_) => 3
+}
+
+table loop_exit_code(verdict: looper.Verdict) -> u8 {
+  :looped(_)                                      => 0
+  :no_way_back                                    => 1
+  :went_wrong(_) or :gave_up or :out_of_memory(_) => 3
 }
 
 fn read_maze(file: cli.File?) -> Maze {
@@ -54,6 +67,18 @@ fn complain(code: u8, message: Str) -> u8 {
   io.report(code, "tilt: {system.unquoted_line(message)}")
 }
 
+// Returns false if output was lost.
+fn print(take description: Report) -> Bool {
+  while description.next_piece() is some(piece) {
+    io.write_stdout(piece) catch e {
+      _ = complain(lost_output, "output was lost: {e}")
+      return false
+    }
+  }
+
+  true
+}
+
 fn main() -> u8 {
   // What's printed is the answer for the maze that was read, and the motors that were asked for.
   claim before report.describe(described, used, outcome, _) {
@@ -64,7 +89,7 @@ fn main() -> u8 {
       }
   }
 
-  // Only `describe` can make a Report.
+  // Only `describe` and `describe_loop` can make a Report.
   claim before io.write_stdout(printed) {
     any report.Report.next_piece(_) returned some(piece) { printed == piece.bytes }
   }
@@ -83,10 +108,12 @@ fn main() -> u8 {
     return complain(bad_input, "{e}")
   }
 
-  var description = report.describe(maze, hardware, answer, options.draw)
-  while description.next_piece() is some(piece) {
-    io.write_stdout(piece) catch e { return complain(lost_output, "output was lost: {e}") }
-  }
+  if not print(report.describe(maze, hardware, answer, options.draw)) { return lost_output }
+  if not options.loops { return exit_code(answer.verdict) }
+  :solved(solution) = answer.verdict else return exit_code(answer.verdict)
 
-  exit_code(answer.verdict)
+  pause = options.pause else usual_pause
+  verdict = looper.find_loop(solution, hardware, pause, room, options.max_arrangements)
+  if not print(report.describe_loop(maze, verdict, options.draw)) { return lost_output }
+  loop_exit_code(verdict)
 }

@@ -1,5 +1,7 @@
 // Words the solver's answer for the puzzle maker.
 import ./flight { Setback }
+import ./lap { max_laps }
+import ./looper { Loop }
 import ./maze { Cell, Maze }
 import ./motors { Angle, Slope, degree, level }
 import ./pilot { Fault, Hardware }
@@ -12,7 +14,12 @@ import ./vector { millimeter }
 const listed_escapes = 5
 
 // A report's drawings could fill memory, so they're only made as it's read, a piece at a time.
-pub type Report { maze: Maze, sections: List<Section>, done: Size = 0 }
+pub type Report {
+  maze: Maze,
+  sections: List<Section>,
+  follows_another: Bool = false,
+  done: Size = 0,
+}
 
 // A drawing has its title, and where the marbles are.
 type Section = words(Text) | drawing(title: Text, places: List<Cell>)
@@ -24,7 +31,7 @@ const min_piece_bytes = 1 << 20
 pub fn Report.next_piece(edit self) -> Text? {
   var piece = ""
   while piece.size < min_piece_bytes and @sections.get(@done) is some(section) {
-    if @done > 0 { piece.add("\n") }
+    if @done > 0 or @follows_another { piece.add("\n") }
     match section {
       :words(words) => piece.add(words)
       :drawing(title, places) => piece.add("{title}\n{@maze.draw(places)}")
@@ -67,8 +74,49 @@ fn replay_sections(replay: Replay, hardware: Hardware, draws_each_tilt: Bool) ->
       + "{replay.start.motor_speed}°/s and sensors {hardware.sensor_delay} ms late.\n"
   var sections: List<Section> = [:words(summary), :words(maze.draw(maze.starts()))]
   if replay.commands.is_empty() { return sections }
-  sections.push(:words(command_table(replay)))
-  if draws_each_tilt { sections.append(drawings(replay)) }
+  sections.append(run_sections(replay, "tilt", draws_each_tilt))
+  sections
+}
+
+// It follows the solution's report, so it begins with a blank line.
+pub fn describe_loop(maze: Maze, verdict: looper.Verdict, draws_each_tilt: Bool) -> Report {
+  sections: List<Section> = match verdict {
+    :looped(found) => loop_sections(found, draws_each_tilt)
+    :no_way_back => [
+      :words("No loop: no tilts lead from the goals back to an earlier point of the solution.\n"),
+    ]
+    :went_wrong(lap) => not_looped("lap {lap} went wrong on the simulated board")
+    :gave_up => not_looped("the search reached its limit, so there may still be a way back")
+    :out_of_memory(limit) => not_looped(
+      "the search reached its memory limit of {limit} MB, so there may still be a way back"
+    )
+  }
+
+  Report { maze, sections, follows_another: true }
+}
+
+fn not_looped(reason: Str) -> List<Section> { [:words("Not looped: {reason}.\n")] }
+
+fn loop_sections(found: Loop, draws_each_tilt: Bool) -> List<Section> {
+  first = found.lap.first
+  summary =
+    "A lap takes {seconds(first.duration())} s: {found.tilts_back.with_noun("tilt")} back, and "
+      + "then the solution from tilt {found.from_tilt}.\n"
+  var sections: List<Section> = [:words(summary)]
+  sections.append(run_sections(first, "lap tilt", draws_each_tilt))
+  sections.push(:words(endurance_line(found.lap.lasts_forever)))
+  sections
+}
+
+fn endurance_line(lasts_forever: Bool) -> Text {
+  if lasts_forever { return "The lap can be repeated forever.\n" }
+  "The lap ran {max_laps} times without a fault, but isn't known to last forever.\n"
+}
+
+// The noun is what a drawing's title calls a tilt.
+fn run_sections(replay: Replay, noun: Str, draws_each_tilt: Bool) -> List<Section> {
+  var sections: List<Section> = [:words(command_table(replay))]
+  if draws_each_tilt { sections.append(drawings(replay, noun)) }
   sections.push(:words(escape_list(replay)))
   sections
 }
@@ -122,12 +170,12 @@ fn aligned(rows: [List<Text>]) -> Text {
   text
 }
 
-fn drawings(replay: Replay) -> List<Section> {
+fn drawings(replay: Replay, noun: Str) -> List<Section> {
   var sections = List<Section>()
   for index, scene in replay.scenes {
     target = replay.commands[index].target
     if target == level { continue }
-    title = "After tilt {sections.size + 1}, {direction(target)}:"
+    title = "After {noun} {sections.size + 1}, {direction(target)}:"
     sections.push(:drawing(title, scene.cells))
   }
 
