@@ -391,16 +391,17 @@ fn trace_back(grid: Grid, request: Request, layers: [Layer]) -> List<Move> {
   claim result.size == layers.size
     and is_way(grid, request.banned, request.start, result, request.goal)
 
-  var path = List<Move>(), target = request.goal
+  // Every one of these moves is replaced, from the last to the first.
+  var path = List.filled(layers.size, Move { from: 0, tilt: :north }), target = request.goal
   for at, layer in reverse layers {
-    invariant path.size == layers.size - at
-      and is_way(grid, request.banned, target, path, request.goal)
+    invariant path.size == layers.size
+      and is_way(grid, request.banned, target, path[at..], request.goal)
     invariant at == layers.size or keys_in(layers[at]).has(target)
 
     candidates = parallel.map(layer, run => move_into(grid, request.banned, run, target))
     move = candidates.filter_map(found => found).first()
       else panic("every arrangement came from the layer before its own")
-    path.insert(0, move)
+    path[at] = move
     target = move.from
   }
 
