@@ -174,9 +174,14 @@ pub fn Maze.starts(self) -> List<Cell> { @marbles.map(marble => marble.start) }
 
 pub fn Maze.goals(self) -> List<Cell> { @marbles.map(marble => marble.goal) }
 
-// Returns the maze whose marbles start on these goals, and have to get back to these starts.
-pub fn Maze.reversed(self) -> Maze {
-  marbles = @marbles.map(marble => Marble { ..marble, start: marble.goal, goal: marble.start })
+// Returns the same walls and holes, with other starts and goals on their floor.
+pub fn Maze.with_ends(self, starts: [Cell], goals: [Cell]) -> Maze {
+  require starts.size == @marbles.size, goals.size == @marbles.size
+
+  marbles = List.filled_by(@marbles.size, at => {
+    Marble { name: @marbles[at].name, start: starts[at], goal: goals[at] }
+  })
+
   Maze { ..self, marbles }
 }
 

@@ -23,7 +23,7 @@ fn request_for(maze: Maze, grid: Grid, point: Arrangement, max_arrangements: Int
 
 pub fn find(maze: Maze, grid: Grid, plan: [Move], room: Room, max_arrangements: Int?) -> WayBack {
   // Tilts lead to every later point, but the start may be where none could stop the marbles.
-  backward = maze.reversed()
+  backward = maze.with_ends(starts: maze.goals(), goals: maze.starts())
   first = Int(stops.why_hopeless(backward) is not none)
 
   // No point before `low` can be reached, and `way` leads to `high`, which is the goals at first.

@@ -11,6 +11,7 @@ import ../src/shape_graph { Graph }
 import ../src/shape_search
 import ../src/shapes { Shapes }
 import ../src/solver
+import ../src/way_back
 
 // No search here needs as much as this.
 const ample = Room.of(4000)
@@ -45,6 +46,8 @@ data Tally {
   sized: Int = 0,
   slow_starts: Int = 0,
   corridors: Int = 0,
+  ways_back: Int = 0,
+  dead_ends: Int = 0,
 }
 
 // Each marble is on its goal.
@@ -183,6 +186,23 @@ fn Puzzle.compare(self, goal: Arrangement, edit tally: Tally) {
   }
 }
 
+// Unless it's given a limit, the search for a way back from a solution goes by shapes.
+fn Puzzle.compare_ways_back(self, goal: Arrangement, edit tally: Tally) {
+  (:found(plan), _) = @by_shapes(goal) else return
+  maze = @maze.with_ends(@maze.starts(), @grid.unpack(goal))
+  expected = way_back.find(maze, @grid, plan, ample, judge_limit)
+  if expected is :gave_up { return }
+  way = way_back.find(maze, @grid, plan, ample, none)
+  if expected is :found(earliest, shortest) {
+    is_same = way is :found(point, moves) and point == earliest and moves.size == shortest.size
+    @check(is_same, goal, "it's not the shortest way to the earliest point")
+    tally.ways_back += 1
+  } else {
+    @check(way is :no_way, goal, "there's no way back")
+    tally.dead_ends += 1
+  }
+}
+
 // The end of a walk can be reached, and the first part of a shortest way is a shortest way too.
 fn Puzzle.follow_walk(self, edit rng: Rng, edit tally: Tally) {
   walk = @walk(edit rng, 80)
@@ -298,9 +318,16 @@ fn main() {
     puzzle.check_solver_bytes(puzzle.with_swap(edit rng, puzzle.start), edit tally)
   }
 
+  for _ in 0..400 {
+    puzzle = Puzzle.drawn(edit rng, 7, 12) else continue
+    walk = puzzle.walk(edit rng, 5 + rng.below(60))
+    puzzle.compare_ways_back(walk[walk.size - 1], edit tally)
+  }
+
   Console.print("{tally}")
   if min(min(tally.solved, tally.unsolvable), min(tally.walks, tally.censuses)) < 200
-      or min(min(tally.sized, tally.slow_starts), tally.corridors) < 50 {
+      or min(min(tally.sized, tally.slow_starts), tally.corridors) < 50
+      or min(tally.ways_back, tally.dead_ends) < 50 {
     panic("too few cases were checked")
   }
 }
