@@ -1,0 +1,31 @@
+#!/usr/bin/env python3
+# Runs the built program, $PROGRAM, with --loop. Its peak resident memory has to stay within
+# --max-memory through all of its searches, and the lap's flight and check.
+import os, random
+from peaks import MB, check, check_limits, draw_maze, run, tally, write
+
+# Each of these mazes is solved in 100 MB, and with its lap takes about half of that or more.
+SEEDS = [2, 9, 11, 25, 37, 40, 43, 45, 52, 65]
+
+
+def check_searches():
+    for seed in SEEDS:
+        name = f"drawn-{seed}"
+        draw_maze(name, random.Random(seed))
+        check(run(name, 100).code == 0, f"{name} wasn't solved")
+        check_limits(name, ["--loop"], tries_one_core=seed % 2 == 0)
+    is_varied = min(tally["gave up"], tally["answered"]) >= 3 and tally["needed more"] >= 2
+    check(is_varied, f"too few cases were checked: {tally}")
+
+
+# One marble winds through the largest board, back, and through again, with a drawing for each tilt.
+def check_long_output():
+    gaps = ["#" * 254 + ".", "." + "#" * 254]
+    rows = [gaps[row // 2 % 2] if row % 2 else "." * 255 for row in range(255)]
+    write("winding", rows, [(0, 0)], [(254, 0)])
+    result = run("winding", 100, ["--loop", "--pause", "60000", "--draw", "--tilt", "15"])
+    check(result.code == 0 and os.path.getsize("out") > 135 * MB, "the drawings weren't printed")
+
+
+check_searches()
+check_long_output()
