@@ -24,6 +24,11 @@ pub type Verdict =
   | gave_up                   // A search reached its limit on arrangements.
   | out_of_memory(Megabytes)  // Going on might have taken more than this.
 
+// A lap begins on the very board that the solution left.
+pub spec fn Verdict.follows(self, solution: Solution) -> Bool {
+  if self is :looped(found) { identical(found.lap.first.start, solution.replay.end) }
+}
+
 // The room is for the solution too.
 pub fn find_loop(
   solution: Solution,
@@ -32,6 +37,13 @@ pub fn find_loop(
   room: Room,
   max_arrangements: Int? = none,
 ) -> Verdict {
+  claim result.follows(solution)
+  claim if result is :no_way_back {
+    any way_back.find(maze, _, plan, _, _) returned :no_way {
+      maze == solution.replay.end.maze and plan == solution.plan
+    }
+  }
+
   try_loop(solution, hardware, pause, room, max_arrangements) catch failure {
     match failure {
       Setback(_) => :went_wrong(1)

@@ -89,6 +89,13 @@ fn main() -> u8 {
       }
   }
 
+  // A lap is only printed after the solution that it follows.
+  claim before report.describe_loop(_, found, _) {
+    any report.describe(_, _, outcome, _) returned _ {
+      outcome.verdict is :solved(printed) and found.follows(printed)
+    }
+  }
+
   // Only `describe` and `describe_loop` can make a Report.
   claim before io.write_stdout(printed) {
     any report.Report.next_piece(_) returned some(piece) { printed == piece.bytes }

@@ -34,6 +34,7 @@ pub type Run {
   scenes: List<Scene> = [],
   pub readonly escape_count: Int = 0,  // in all of the scenes
 }
+  claim @board.maze == @start.maze
   claim identical(@board, after(@start, @commands)) and loses_none(@start, @commands)
   claim are_on_time(@scenes, @commands)
 
@@ -76,6 +77,7 @@ pub fn why_unsolved(board: Board) -> Rejection? {
 }
 
 fn play(edit board: Board, command: Command, starts_at: Int) -> Scene {
+  claim board.maze == old board.maze
   claim if succeeds {
     identical(board, held(old board, command.target, command.ticks))
   }
@@ -136,7 +138,7 @@ pub spec fn Replay.is_of(self, maze: Maze, motor_speed: MotorSpeed) -> Bool {
 }
 
 // Each marble is at rest in its goal, on a level board.
-spec fn is_solved(board: Board, maze: Maze) -> Bool {
+pub spec fn is_solved(board: Board, maze: Maze) -> Bool {
   balls = board.balls()
   board.angle == level and balls.size == maze.marbles.size and every i, ball in balls {
     ball.velocity == zero and is_in_cell(ball.position, maze.marbles[i].goal)
@@ -150,21 +152,21 @@ spec fn are_on_time(scenes: [Scene], commands: [Command]) -> Bool {
   }
 }
 
-spec fn after(start: Board, commands: [Command]) -> Board {
+pub spec fn after(start: Board, commands: [Command]) -> Board {
   last = commands.last() else return start
   held(after(start, commands[..commands.size - 1]), last.target, last.ticks)
 }
 
-spec fn held(start: Board, target: Angle, ticks: Int) -> Board {
+pub spec fn held(start: Board, target: Angle, ticks: Int) -> Board {
   if ticks <= 0 { start } else { held(start, target, ticks - 1).after_tick(target) }
 }
 
-spec fn loses_none(start: Board, commands: [Command]) -> Bool {
+pub spec fn loses_none(start: Board, commands: [Command]) -> Bool {
   last = commands.last() else return true
   earlier = commands[..commands.size - 1]
   loses_none(start, earlier) and stays_safe(after(start, earlier), last.target, last.ticks)
 }
 
-spec fn stays_safe(start: Board, target: Angle, ticks: Int) -> Bool {
+pub spec fn stays_safe(start: Board, target: Angle, ticks: Int) -> Bool {
   every tick in 1..=ticks { held(start, target, tick).is_safe() }
 }
