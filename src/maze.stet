@@ -177,6 +177,8 @@ pub fn Maze.goals(self) -> List<Cell> { @marbles.map(marble => marble.goal) }
 // Returns the same walls and holes, with other starts and goals on their floor.
 pub fn Maze.with_ends(self, starts: [Cell], goals: [Cell]) -> Maze {
   require starts.size == @marbles.size, goals.size == @marbles.size
+  claim result.starts() == starts and result.goals() == goals
+  claim result.rows == @rows and result.columns == @columns and result.tiles == @tiles
 
   marbles = List.filled_by(@marbles.size, at => {
     Marble { name: @marbles[at].name, start: starts[at], goal: goals[at] }

@@ -31,7 +31,7 @@ pub spec fn Answer.is_about(self, maze: Maze, hardware: Hardware) -> Bool {
   if @verdict is :solved(solution) { solution.replay.is_of(maze, hardware.motor_speed) }
 }
 
-spec fn never_uses_shapes(maze: Maze, max_arrangements: Int?) -> Bool {
+pub spec fn never_uses_shapes(maze: Maze, max_arrangements: Int?) -> Bool {
   max_arrangements is not none or maze.marbles.size < shape_search.min_marbles
 }
 
