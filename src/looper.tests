@@ -1,4 +1,5 @@
 import ./board { Board }
+import ./geometry { Ball }
 import ./grid { Tilt }
 import ./maze { Maze }
 import ./motors { degree }
@@ -64,12 +65,8 @@ fn expect_right(edit board: Board, commands: [Command]) {
 
 type Degrees = Int where 3 <= it <= 15
 
-test "a lap follows the solution, and goes right again and again" (
-  sample: Sample,
-  degrees: Degrees,
-) {
-  set_time_limit(600s)
-  maze = samples.with_nearby_goals(sample.maze())
+// A lap that lasts forever gets two more runs after the marbles are back where they once were.
+fn expect_plain_laps(maze: Maze, degrees: Degrees) {
   hardware = Hardware { slope: degrees * degree, motor_speed: 500, sensor_delay: 10 }
   solution = solution_of(maze, hardware) else return
   :looped(found) = find_loop(solution, hardware, 500, ample) else return
@@ -77,7 +74,29 @@ test "a lap follows the solution, and goes right again and again" (
   tilts = commands.filter_map(command => tilt_of(command))
   expect tilts[found.tilts_back..] == solution.plan[found.from_tilt - 1..].map(move => move.tilt)
 
-  var board = Board.new(maze, hardware.motor_speed)
+  var board = Board.new(maze, hardware.motor_speed), earlier = List<List<Ball>>()
   expect_right(edit board, solution.replay.commands)
-  for _ in 0..3 { expect_right(edit board, commands) }
+  while earlier.size < 100 and not earlier.has(board.balls()) {
+    earlier.push(board.balls())
+    expect_right(edit board, commands)
+  }
+
+  expect found.lap.lasts_forever == earlier.has(board.balls())
+  if found.lap.lasts_forever {
+    for _ in 0..2 { expect_right(edit board, commands) }
+  }
+}
+
+test "a lap follows the solution, and lasts forever just if the marbles' places repeat" (
+  sample: Sample,
+  degrees: Degrees,
+) {
+  set_time_limit(600s)
+  expect_plain_laps(samples.with_nearby_goals(sample.maze()), degrees)
+}
+
+test "so it does where the marbles jostle each other" {
+  set_time_limit(300s)
+  drawing = each("eE b # #\ncC B . d\nA D . a", "# . . A\n. . aC #\nb . . B\nc . . .\n. . . #")
+  expect_plain_laps(Maze.parse(drawing), each(5, 8, 12))
 }
