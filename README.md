@@ -78,14 +78,59 @@ marbles may take minutes, or run into `--max-memory`.
 | `--max-arrangements` | none | give up once the search has visited more than this. It makes a large search much slower |
 | `--max-memory` | 4000 | give up rather than let the whole program take more than this many millions of bytes, which is at least 100 |
 | `--draw` | | draw the maze after each tilt |
+| `--loop` | | also find a lap that can be repeated after the solution |
+| `--pause` | 2000 | how many milliseconds each of a lap's two pauses is, from 500 to 60000. It needs `--loop` |
 
 It exits with 0 for a solution, 1 if there is none, 2 for bad input, 3 if it gave up or no plan
-worked on the simulated board, and 4 if output was lost.
+worked on the simulated board, and 4 if output was lost. With `--loop`, a solved maze's 0, 1 or 3
+says the same of its lap.
 
 A run gives up as soon as its next step might not fit in `--max-memory`, which is usually at a half
 to four fifths of the limit. That's worked out from the sizes of its own lists (memory in src/), so
 it's the same on every machine. It uses at most one core for each 25 MB of the limit. With both
 limits, the message names the first that's reached.
+
+## Repeating the demonstration
+With `--loop`, the solution is followed by a *lap*, whose commands can be given again and again.
+`tmp/tilt --loop mazes/two.txt` adds:
+
+```text
+A lap takes 17.436 s: 1 tilt back, and then the solution from tilt 2.
+
+time (s)   tilt  east (°)  south (°)  gap (mm)       a       b
+   0.000   west        -8          0     17.93  parked     1,1
+   1.224  level         0          0     17.93
+   4.438  north         0         -8      9.99     1,2  parked
+   …
+  14.222  level         0          0     18.15
+
+Narrowest escapes, from a marble's center to a hole's rim:
+   9.11 mm  marble b at 10.649 s, by the hole at row 4, column 1
+   …
+
+The lap can be repeated forever.
+```
+
+A solution's *points* are its start, and where each tilt but the last leaves the marbles. A lap goes
+from the goals to the earliest point that tilts can reach, in the fewest tilts, and then makes the
+solution's remaining tilts. After each half, it levels the board until nothing moves, and pauses.
+Its times count from its own beginning, and its gaps and escapes are the first lap's.
+
+Marbles seldom rest in quite the same spot twice, so the lap is run up to 100 times on the board that
+the solution left. It *goes wrong* if it loses a marble, if a tilt ends with one outside its planned
+cell, or unless it ends with them all at rest in their goals. The last line is one of these:
+
+| It begins | Meaning | Exit |
+|-|-|-|
+| `The lap can be repeated forever` | a lap left the board exactly as it had been before | 0 |
+| `The lap ran 100 times` | none went wrong, but the board never repeated | 0 |
+| `No loop` | no point can be reached, or the maze starts solved | 1 |
+| `Not looped: lap 12 went wrong` | no other way back is tried. A tilt that fails in every style counts as lap 1 | 3 |
+| `Not looped: the search reached` | a limit stopped it, and it won't settle for a later point | 3 |
+
+`--max-arrangements` limits each search separately, and `--max-memory` covers the whole run. Ruling
+out a point takes a search of all that the goals lead to, and several may have to be ruled out. The
+drafts get their laps in 0.1 to 4 s, but with `--max-arrangements` they can take many minutes.
 
 ## How it works
 1. **Search.** A tilt north, east, south or west rolls every marble until a wall or another marble
@@ -110,6 +155,9 @@ limits, the message names the first that's reached.
    the board first, and then tries a gentler slope. If that fails too, it searches without that
    move.
 4. **Replay** (replay and report). A fresh board is run on the motor commands alone.
+5. **Laps** (looper, way_back and lap). Every point after one that can be reached can be too, so a
+   binary search finds the earliest, with one of the searches above for each that it tries. The lap
+   is flown like a solution, and then its commands alone are run until the board repeats.
 
 The twelve mazes in mazes/drafts have 6 to 8 marbles, on boards of 16 by 16 and 24 by 24. On four
 cores they take 2 to 45 ms each, under 0.2 s in all, and at most 30 MB. A search that visits each
@@ -137,6 +185,17 @@ These hold for every run that doesn't panic. The longer proofs are in src/proofs
   still in its goal. This is checked on every solution by running it, and the proof is that the
   check can't be skipped or miss a tick. Turning those commands into text is only tested.
 
+**A lap**
+- It begins on the very board that the printed solution left, and none of its first 100 runs goes
+  wrong. If it lasts forever, no run ever does, however many there are. This is checked on every lap
+  by running it, and the proof is that the check misses no tick, and that a board which repeats
+  settles every later run. That the cells it checks are the plan's, and turning its commands and
+  "forever" into text, are only tested.
+- With one or two marbles, or with `--max-arrangements`, there's "No loop" only if no tilts lead
+  back to a point. A way back that's found is a shortest one, and no earlier point can be reached.
+  This takes the grid's word as the search does, and leaves out ways of about 2^48 tilts or more.
+  A start that's ruled out with no search has the proof for hopeless goals.
+
 **Hopeless goals** (stops)
 - A maze is refused without a search just when it doesn't start solved, and no tilt has every goal
   stopped. No sequence of tilts, rolling the marbles a cell at a time, solves such a maze. Which
@@ -160,13 +219,18 @@ These hold for every run that doesn't panic. The longer proofs are in src/proofs
 ## What's only tested
 - **The memory limit.** test/memory.py measures the whole program's peak on 70 drawn mazes, and on
   a very deep search, a very long plan, long input and long output. It also checks that three times
-  a maze's peak is enough, and that the limit and the number of cores change no answer. The room
-  that's kept for the allocator was measured on Linux, with four cores.
+  a maze's peak is enough, and that the limit and the number of cores change no answer.
+  test/lap_memory.py does the same with `--loop`, on ten mazes and long output. The room that's kept
+  for the allocator was measured on Linux, with four cores.
 - **The search by shapes,** which gives most answers for three or more marbles: that its
   "Unsolvable" is right, that it finds the fewest tilts, and that its count is exact. Small mazes
   are compared with a plain search. test/searches.stet compares about 1,200 goals, on boards of up
   to 12 by 12 with up to eight marbles, with the proved search. On boards of up to 24 by 24, it
   checks that goals which were reached by random tilts are solved in no more.
+- **The way back by shapes,** and so most of the answers of "No loop" for three or more marbles.
+  Small mazes are compared with a plain search, and about 300 larger ones with the proved search.
+- That `--loop` doesn't change the solution, that a lap is flown like one and pauses as long as it
+  should, and that "forever" is printed whenever the board repeats.
 - That one tilt on the grid, or of a shape, gives what moving the marbles a cell at a time does, on
   boards of up to 16 by 16 and a few larger ones.
 - That a whole search of an unsolvable maze takes at most 8 bytes for each arrangement that can be
