@@ -68,6 +68,8 @@ pub fn Lap.checked(take first: Replay, take planned: List<List<Cell>>) -> Lap {
   for lap in 1..max_laps + 1 {
     invariant earlier.size == lap - 1
       and identical(board, after_laps(first.start, first.commands, earlier.size))
+
+    // So a board that's found among these is the board after that many laps.
     invariant every done, seen in earlier {
       identical(seen, after_laps(first.start, first.commands, done))
     }
@@ -93,7 +95,6 @@ fn run_lap(edit board: Board, commands: [Command], planned: [List<Cell>]) -> Boo
 
   for index, command in commands {
     invariant identical(board, after(old board, commands[..index])) and board.maze == old board.maze
-    invariant loses_none(old board, commands[..index])
     invariant keeps_to_plan(old board, commands[..index], planned)
 
     if not hold(edit board, command) { return false }

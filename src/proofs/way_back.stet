@@ -35,6 +35,7 @@ proof fn earlier_are_out_of_reach(grid: Grid, goals: Arrangement, plan: [Move], 
     prove every tilts: List<Tilt> {
       if tilts.size < (1 << 48) - plan.size + point { end_from(grid, goals, tilts) != before.from }
     } by {
+      // One more tilt would lead on to the next point.
       prove (tilts + [before.tilt])[..tilts.size] == tilts
       prove end_from(grid, goals, tilts + [before.tilt]) != plan[point].from
     }
