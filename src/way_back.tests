@@ -1,3 +1,4 @@
+import random
 import ./grid { Tilt }
 import ./memory { OutOfMemory }
 import ./plain
@@ -43,10 +44,14 @@ test "a start that no tilt could end in is ruled out without a search" {
   expect way_back_of(". . .\n. a A\n. . .", room: room_of(0)) == :no_way
 }
 
-// Returns the maze with its goals at an arrangement that can be reached.
-fn solvable(maze: Maze, pick: u16) -> Maze {
-  reachable = plain.distances(maze, (_, _) => true)
-  samples.with_goals(maze, reachable.key_at(reachable.size - 1 - Int(pick) % reachable.size))
+// Returns the maze with its goals where some random tilts leave the marbles.
+fn solvable(maze: Maze, seed: u16) -> Maze {
+  var rng = random.new(seed), cells = maze.starts()
+  for _ in 0..rng.below(200) {
+    cells = plain.after_tilt(maze, cells, Tilt.all[rng.below(4)]) else continue
+  }
+
+  samples.with_goals(maze, cells)
 }
 
 // It looks up every point among all the arrangements that the goals lead to.
@@ -73,12 +78,12 @@ fn expect_plain_way(maze: Maze, limit: u8) {
   }
 }
 
-test "it agrees with the plain search" (sample: Sample, pick: u16, limit: u8) {
+test "it agrees with the plain search" (sample: Sample, seed: u16, limit: u8) {
   set_time_limit(120s)
-  expect_plain_way(solvable(sample.maze(), pick), limit)
+  expect_plain_way(solvable(sample.maze(), seed), limit)
 }
 
-test "so it does on a crowded board" (crowded: Crowded, pick: u16, limit: u8) {
+test "so it does on a crowded board" (crowded: Crowded, seed: u16, limit: u8) {
   set_time_limit(600s)
-  expect_plain_way(solvable(crowded.maze(), pick), limit)
+  expect_plain_way(solvable(crowded.maze(), seed), limit)
 }
