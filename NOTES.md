@@ -1,7 +1,12 @@
 # Notes
 
 ## Open questions
-None.
+- What should happen if `--step`'s longer commands no longer solve the maze? Marbles that touch keep
+  jostling, so a longer tilt can change what follows. Rule 3 outranks the rounding, so for now the
+  answer is "Not solved", with the reason and exit 3. That includes a last leveling that ends before
+  the marbles are at rest. It isn't given extra steps, and no other plan is tried.
+- Should `--step` print a lap that goes wrong without it, but works once it's rounded? For now it
+  does: a lap's verdict is about its rounded commands alone.
 
 ## Rules that must always hold
 1. Every marble feels the same board angle on every tick.
@@ -23,6 +28,9 @@ None.
 10. "No loop" is printed only if no tilts lead from the goals back to a point of the solution. A
     limit never makes a lap go back to a later point than the earliest that can be reached.
 11. `--loop` never changes the solution that's printed.
+12. Every printed command lasts a whole number of `--step`'s steps.
+13. Without `--step`, or with `--step 1`, no command is lengthened. A maze that isn't solved then
+    gets just the same answer with any step.
 
 ## Other rules
 - A row of a drawing ends at LF, CR LF or a lone CR.
@@ -66,4 +74,9 @@ None.
 - A lap's planned cells are checked on the board itself, and not through the sensors, on the last
   tick of each tilt. Of its levelings, only the last has to end at rest.
 - The board is "exactly as it was" if every marble is in the same place, to the nanometer.
-- A lap's pauses don't count toward the five minutes that a command may be held.
+- A lap's pauses, and what `--step` adds, don't count toward the five minutes that a command may be
+  held.
+- With `--step`, the cells, gaps and escapes that are printed come from a run of the rounded
+  commands. That run has to fit in `--max-memory` too.
+- A lap's commands are chosen on the board that the unrounded solution leaves. Once they're rounded,
+  they're checked on the board that the printed solution leaves.
