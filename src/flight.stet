@@ -83,11 +83,14 @@ fn fly_leg(edit run: Run, grid: Grid, hardware: Hardware, plan: [Move], pause: S
   }
 }
 
-// Returns the most that a flight or its report takes, as measured. A command is in each pilot and
-// the replay, and has a scene and a row of the table. An escape is in the run, the replay and the
-// sorted list. Each pilot also has a reading for every tick of the sensors' delay.
+// Returns the most that a run or its report takes, as measured. A command is in each pilot and the
+// replay, and has a scene and a row of the table. An escape is in the run, the replay and the
+// sorted list.
+pub fn run_bytes(commands: Int, escapes: Int) -> Int { 1200 * commands + 120 * escapes }
+
+// Each pilot also has a reading for every tick of the sensors' delay.
 fn flight_bytes(hardware: Hardware, commands: Int, escapes: Int) -> Int {
-  1200 * commands + 120 * escapes + 1500 * hardware.sensor_delay
+  run_bytes(commands, escapes) + 1500 * hardware.sensor_delay
 }
 
 // Returns the moves from the start that no style can make, whether or not a plan begins with them.

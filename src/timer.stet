@@ -1,0 +1,32 @@
+// A timer can only hold a command for a whole number of its steps. Marbles that touch keep jostling
+// while a tilt is held, so longer commands may not do what the shorter ones did.
+import ./board { Board }
+import ./flight
+import ./memory { Room }
+import ./motors { Command }
+import ./replay { Replay, Run }
+
+// In ticks.
+pub type Step = Int where 1 <= it <= 1000
+
+// Lengthens each of a flight's commands to the next whole step, and runs them from `start`.
+pub fn replay_in_steps(take flown: Replay, start: Board, step: Step, room: Room) -> Replay {
+  claim if succeeds { identical(result.start, start) }
+
+  commands = flown.commands.map(command => rounded_up(command, step))
+  if commands == flown.commands and start.is_identical_to(flown.start) { return flown }
+
+  // There may only be room for one run.
+  drop(flown)
+  var run = Run.new(start)
+  for command in commands {
+    room.need(flight.run_bytes(commands.size, run.escape_count))
+    run.add(command)
+  }
+
+  run.finish()
+}
+
+fn rounded_up(command: Command, step: Step) -> Command {
+  Command { ..command, ticks: command.ticks.round_up(step) }
+}
