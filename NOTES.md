@@ -77,6 +77,7 @@
 - A lap's pauses, and what `--step` adds, don't count toward the five minutes that a command may be
   held.
 - With `--step`, the cells, gaps and escapes that are printed come from a run of the rounded
-  commands. That run has to fit in `--max-memory` too.
+  commands. That run has to fit in `--max-memory` too. A solution may stray from its plan in it, so
+  long as it loses no marble and ends at rest in the goals. A lap may not.
 - A lap's commands are chosen on the board that the unrounded solution leaves. Once they're rounded,
   they're checked on the board that the printed solution leaves.

@@ -13,6 +13,7 @@ import ./pilot { Hardware }
 import ./report { Report }
 import ./sensors { Delay }
 import ./solver { Verdict }
+import ./timer { Step }
 
 type Degrees = Int where 1 <= it <= max_slope / degree
 type Limit = Int where it >= 1
@@ -25,6 +26,7 @@ data Options {
   sensor_delay: Delay = 80,  // how many milliseconds late a position arrives
   max_arrangements: Limit?,  // give up once the search has visited more than this
   max_memory: Megabytes = 4000,  // give up rather than take more millions of bytes than this
+  step: Step = 1,  // round each command's length up to a multiple of this many milliseconds
   draw: Bool,  // draw the maze after each tilt
   loops: Bool,  // also find a lap that can be repeated after the solution
   pause: Pause?,  // how many milliseconds each of a lap's pauses is (2000 by default)
@@ -36,6 +38,7 @@ Options is cli.Cli {
   motor_speed as "--motor-speed DEGREES",
   sensor_delay as "--sensor-delay MS",
   max_memory as "--max-memory MB",
+  step as "--step MS",
   loops as "--loop",
   pause as "--pause MS"
 }
@@ -46,9 +49,9 @@ const bad_input = 2
 const lost_output = 4
 
 table exit_code(verdict: Verdict) -> u8 {
-  :solved(_)                                  => 0
-  :hopeless(_) or :unsolvable                 => 1
-  :unflyable or :gave_up or :out_of_memory(_) => 3
+  :solved(_)                  => 0
+  :hopeless(_) or :unsolvable => 1
+  :unflyable or :spoiled(_, _) or :gave_up or :out_of_memory(_) => 3
 }
 
 table loop_exit_code(verdict: looper.Verdict) -> u8 {
@@ -111,10 +114,11 @@ fn main() -> u8 {
   }
 
   room = Room.of(options.max_memory)
-  answer = solver.solve(maze, hardware, room, options.max_arrangements) catch e {
+  unrounded = solver.solve(maze, hardware, room, options.max_arrangements) catch e {
     return complain(bad_input, "{e}")
   }
 
+  answer = unrounded.in_steps(options.step, room)
   if not print(report.describe(maze, hardware, answer, options.draw)) { return lost_output }
   if not options.loops { return exit_code(answer.verdict) }
   :solved(solution) = answer.verdict else return exit_code(answer.verdict)

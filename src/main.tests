@@ -2,7 +2,7 @@
 import server/scenarios { CommandResult, run_command, start_command }
 import ./board { Board }
 import ./grid { Tilt }
-import ./motors { Angle }
+import ./motors { Angle, Command }
 import ./plain
 import ./samples { Sample }
 
@@ -477,5 +477,186 @@ test "--loop never changes the solution" (sample: Sample) with scenarios {
     added = lap_of("--motor-speed 500", maze.draw(maze.starts()), "--pause 500")
     opening = ["A lap takes ", "No loop: ", "", "Not looped: lap "][added.exit_code]
     expect added.exit_code != 2 and added.stdout.starts_with(opening)
+  })
+}
+
+test "--step rounds each command up, and the times and escapes follow" with scenarios {
+  with_tool(() => {
+    stdout = """
+      Solved in 8 tilts and 12.700 s, with motors that turn 10°/s and sensors 80 ms late.
+
+      b  .  B  #  .
+      .  .  #  .  O
+      O  .  .  .  .
+      O  .  .  #  .
+      #  A  .  a  .
+
+      time (s)   tilt  east (°)  south (°)  gap (mm)       a       b
+         0.000   west        -8          0     17.93     5,2  parked
+         1.300  north         0         -8      9.11     1,2  parked
+         2.900   east         8          0         -     1,3     1,2
+         4.100  south         0          8      9.71  parked     5,2
+         5.700   west        -8          0     17.80     1,1  parked
+         7.000  north         0         -8      9.11  parked     1,2
+         8.600   east         8          0         -     1,2     1,3
+         9.800  south         0          8      9.71     5,2  parked
+        11.400  level         0          0     18.15
+
+      Narrowest escapes, from a marble's center to a hole's rim:
+         9.11 mm  marble b at 7.694 s, by the hole at row 4, column 1
+         9.11 mm  marble a at 1.994 s, by the hole at row 4, column 1
+         9.81 mm  marble a at 2.126 s, by the hole at row 3, column 1
+         9.81 mm  marble b at 7.826 s, by the hole at row 3, column 1
+
+      The search kept 11 arrangements in 774 bytes.
+
+      """
+    expect run_command("--step 100 two") == CommandResult { stdout }
+  })
+}
+
+test "--step leaves a command that's already a whole number of steps" with scenarios {
+  with_tool(() => {
+    input = "b . .\n# O B\n# # #\nd . D\n"
+    stdout = """
+      Solved in 2 tilts and 3.157 s, with motors that turn 20°/s and sensors 150 ms late.
+
+      b  .  .
+      #  O  B
+      #  #  #
+      d  .  D
+
+      time (s)   tilt  east (°)  south (°)  gap (mm)    b       d
+         0.000   east        12          0     10.00  1,3     4,3
+         1.043  south         0         12      9.80  2,3  parked
+         2.086  level         0          0     10.00
+
+      After tilt 1, east:
+      .  .  b
+      #  O  B
+      #  #  #
+      .  .  dD
+
+      After tilt 2, south:
+      .  .  .
+      #  O  bB
+      #  #  #
+      .  .  dD
+
+      Narrowest escapes, from a marble's center to a hole's rim:
+         9.80 mm  marble b at 1.823 s, by the hole at row 2, column 2
+
+      The search kept 3 arrangements in 241 bytes.
+
+      """
+    expect run_command("--step 7 --tilt 12 --motor-speed 20 --sensor-delay 150 --draw", input)
+      == CommandResult { stdout }
+  })
+}
+
+test "--step is a whole number from 1 to 1000, and 1 by default" with scenarios {
+  with_tool(() => {
+    for step in ["0", "1001", "-100", "0.5", "1e2", "100ms"] {
+      refused = run_command("--step {step}", input: "a . A\n")
+      expect refused.exit_code == 2 and refused.stdout == "" and refused.stderr.contains("--step")
+    }
+
+    expect run_command("two --step 1") == CommandResult { stdout: two_replay.utf8_lossy() }
+  })
+}
+
+test "--step changes nothing for a maze that isn't solved, or needs no commands" with scenarios {
+  (options, input) = each(
+    ("", "a O A"),
+    ("", "a . .\n. A .\n. . ."),
+    ("--tilt 1", "a . A"),
+    ("--max-arrangements 1", "a .\n. A"),
+    ("", "a . B"),
+    ("", "aA ."),
+  )
+  with_tool(() => {
+    expect run_command("--step 100 {options}", input) == run_command(options, input)
+  })
+}
+
+test "a solution that rounding spoils isn't announced" with scenarios {
+  (options, input, reason) = each(
+    ("", ". O cB eC\n. . d aD\n. . b E\n# . # A", "marble b fell into the hole at row 1, column 2"),
+    ("--tilt 12", "bC d c\nfB eD gG\naF E A", "the marbles didn't all end in their goals"),
+    ("--tilt 15", "cA aE eD\nC fF dH\ngG bB h", "the marbles hadn't come to rest by the end"),
+  )
+  with_tool(() => {
+    unrounded = run_command(options, input)
+    effort = unrounded.stdout.lines().last() else panic("nothing was printed")
+    stdout = "Not solved: with the commands rounded up to steps of 100 ms, {reason}.\n\n{effort}\n"
+    expect unrounded.exit_code == 0
+    expect run_command("{options} --step 100 {each("", "--loop")}", input)
+      == CommandResult { exit_code: 3, stdout }
+
+    var board = Board.new(Maze.parse(input), 10)
+    expect not solves(edit board, plainly_rounded(timed_commands(unrounded.stdout), 100))
+    if board.fall() is some(fall) {
+      expect reason.starts_with("marble {board.maze.marbles[fall.marble].name} fell")
+    }
+  })
+}
+
+// Marble e gets to its goal a tilt later than it was planned to.
+test "the table shows where the rounded commands leave the marbles" with scenarios {
+  with_tool(() => {
+    result = run_command("--tilt 12 --step 1000", input: "# # A D\nO . a dE\nc # . eB\n. . b C")
+    expect result.exit_code == 0
+    expect result.stdout.contains("1,4     2,3\n  11.000   east")
+    expect result.stdout.contains("parked     2,4\n  14.000  level")
+  })
+}
+
+// Reads the commands back from a report that has one table, and its total in the first line.
+fn timed_commands(output: Str) -> List<Command> {
+  total = output.words().first_where(word => word.contains("."))?.replace(".", "").to_int()
+  rows = printed_commands(output)
+  List.filled_by(rows.size, index => {
+    ends_at = rows.get(index + 1)?.0 else total else panic("{output}")
+    Command { target: rows[index].1, ticks: ends_at - rows[index].0 }
+  })
+}
+
+// Lengthens each command a tick at a time.
+fn plainly_rounded(commands: [Command], step: Step) -> List<Command> {
+  commands.map(command => {
+    var ticks = command.ticks
+    while ticks % step != 0 { ticks += 1 }
+    Command { ..command, ticks }
+  })
+}
+
+// Returns whether the commands lose no marble, and leave them all at rest in their goals.
+fn solves(edit board: Board, commands: [Command]) -> Bool {
+  for command in commands {
+    for _ in 0..command.ticks {
+      board.tick(command.target)
+      if board.fall() is not none { return false }
+    }
+  }
+
+  board.is_at_rest() and board.cells() == board.maze.goals()
+}
+
+test "the usual commands are printed rounded up, just if they then solve the maze" (
+  sample: Sample,
+  step: Step,
+) with scenarios {
+  set_time_limit(300s)
+  maze = samples.with_nearby_goals(sample.maze())
+  input = maze.draw(maze.starts())
+  with_tool(() => {
+    expected = plainly_rounded(timed_commands(run_command("--motor-speed 500", input).stdout), step)
+    result = run_command("--motor-speed 500 --step {step}", input)
+    var board = Board.new(maze, 500)
+    if solves(edit board, expected) {
+      expect result.exit_code == 0 and timed_commands(result.stdout) == expected
+    } else {
+      expect result.exit_code == 3 and result.stdout.starts_with("Not solved: with the commands")
+    }
   })
 }

@@ -5,7 +5,7 @@ import ./looper { Loop }
 import ./maze { Cell, Maze }
 import ./motors { Angle, Slope, degree, level }
 import ./pilot { Fault, Hardware }
-import ./replay { Replay, Scene }
+import ./replay { Rejection, Replay, Scene }
 import ./search { Effort }
 import ./solver { Answer }
 import ./stops { LooseGoal }
@@ -49,6 +49,8 @@ pub fn describe(maze: Maze, hardware: Hardware, answer: Answer, draws_each_tilt:
     :hopeless(loose) => [:words(loose_goal_list(maze, loose))]
     :unsolvable => [:words("Unsolvable: no sequence of tilts puts every marble in its goal.\n")]
     :unflyable => not_solved("the grid has a solution, but none worked on the simulated board")
+    :spoiled(step, why) =>
+      not_solved("with the commands rounded up to steps of {step} ms, {rejection_text(maze, why)}")
     :gave_up => not_solved("the search reached its limit, so there may still be a solution")
     :out_of_memory(limit) => not_solved(
       "the search reached its memory limit of {limit} MB, so there may still be a solution"
@@ -213,6 +215,14 @@ fn fault_text(maze: Maze, fault: Fault) -> Text {
     :fell(fall) => "marble {maze.marbles[fall.marble].name} fell into the hole at {fall.hole}"
     :strayed(marble, cell) => "marble {maze.marbles[marble].name} stopped off its plan, at {cell}"
     :restless => "the marbles didn't come to rest"
+  }
+}
+
+fn rejection_text(maze: Maze, rejection: Rejection) -> Text {
+  match rejection {
+    :fell(fall) => fault_text(maze, :fell(fall))
+    :not_at_rest => "the marbles hadn't come to rest by the end"
+    :not_in_goals => "the marbles didn't all end in their goals"
   }
 }
 

@@ -1,17 +1,19 @@
 // Puts the search and the simulation together. A plan that the grid allows may still fail on the
 // board, and then the move that failed is banned and the search starts again.
+import ./board { Board }
 import ./flight { Setback, failed_openings, fly }
 import ./grid { Grid }
 import ./maze { Maze }
 import ./memory { Megabytes, OutOfMemory, Room }
 import ./pilot { Hardware }
-import ./replay { Replay }
+import ./replay { Rejection, Replay }
 import ./search { Effort, Move, Outcome, Request }
 import ./shape_search
 import ./stops { LooseGoal }
+import ./timer { Step }
 
-// A plan, and the run that carried it out.
-pub data Solution { plan: List<Move>, replay: Replay }
+// A plan, the run that carried it out, and the board that it left before any command was rounded.
+pub data Solution { plan: List<Move>, replay: Replay, unrounded_end: Board }
 
 pub fn Solution.bytes_held(self) -> Int { search.move_bytes * @plan.size + @replay.bytes_held() }
 
@@ -20,6 +22,7 @@ pub type Verdict =
   | hopeless(List<LooseGoal>)  // No tilt could end in the goals.
   | unsolvable                 // The grid allows no plan at all.
   | unflyable                  // Every plan has a move that failed on the board.
+  | spoiled(Step, Rejection)   // The solution failed once it was rounded up to this step.
   | gave_up                    // The search reached its limit on arrangements.
   | out_of_memory(Megabytes)   // Going on might have taken more than this.
 
@@ -125,7 +128,7 @@ fn try_plans(
           continue
         }
 
-        :solved(Solution { plan, replay })
+        :solved(Solution { plan, unrounded_end: replay.end, replay })
       }
     }
 
@@ -135,6 +138,34 @@ fn try_plans(
 
 fn ran_out(failure: OutOfMemory, take setbacks: List<Setback>) -> Answer {
   Answer { verdict: :out_of_memory(failure.limit), setbacks }
+}
+
+// Returns the answer for a timer that counts in steps. No other plan is tried if rounding spoils
+// this one, since the tilts have to stay the same.
+pub fn Answer.in_steps(take self, step: Step, room: Room) -> Answer {
+  Answer { verdict, effort, setbacks } = take self
+  match take verdict {
+    :solved(solution) => {
+      rounded = solution.in_steps(
+        step,
+        room.less(bytes_per_setback * setbacks.size),
+      ) catch failure {
+        return match failure {
+          Rejection(why) => Answer { verdict: :spoiled(step, why), effort, setbacks }
+          OutOfMemory(e) => ran_out(e, setbacks)
+        }
+      }
+
+      Answer { verdict: :solved(rounded), effort, setbacks }
+    }
+    unsolved => Answer { verdict: unsolved, effort, setbacks }
+  }
+}
+
+fn Solution.in_steps(take self, step: Step, room: Room) -> Solution {
+  Solution { plan, replay, unrounded_end } = take self
+  start = copy replay.start
+  Solution { plan, replay: timer.replay_in_steps(replay, start, step, room), unrounded_end }
 }
 
 // Only the search that visits each arrangement can ban a move from one, or stop at a count of them.

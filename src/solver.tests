@@ -142,3 +142,9 @@ test "with little room, a search gives its usual answer or none" (sample: Sample
   cramped = find_plan(maze, grid, request, room_of(bytes)) catch OutOfMemory(_) { return }
   expect cramped == find_plan(maze, grid, request, ample)
 }
+
+test "an answer that there's no room to round isn't announced, and a step of 1 needs no room" {
+  answer = solve(Maze.parse("a . A"), usual, ample)
+  expect answer.in_steps(100, room_of(0)).verdict is :out_of_memory(4000)
+  expect answer.in_steps(1, room_of(0)).verdict is :solved(_)
+}
