@@ -7,8 +7,10 @@ import ./maze { Cell }
 import ./memory { Megabytes, OutOfMemory, Room }
 import ./motors { Command, level }
 import ./pilot { Hardware }
+import ./replay { Rejection }
 import ./search { Move }
 import ./solver { Solution }
+import ./timer { Step }
 import ./way_back
 
 // In ticks.
@@ -36,6 +38,7 @@ pub fn find_loop(
   pause: Pause,
   room: Room,
   max_arrangements: Int? = none,
+  step: Step = 1,
 ) -> Verdict {
   claim result.follows(solution)
   claim if result is :no_way_back {
@@ -44,9 +47,9 @@ pub fn find_loop(
     }
   }
 
-  try_loop(solution, hardware, pause, room, max_arrangements) catch failure {
+  try_loop(solution, hardware, pause, room, max_arrangements, step) catch failure {
     match failure {
-      Setback(_) => :went_wrong(1)
+      Setback(_) | Rejection(_) => :went_wrong(1)
       WentWrong(wrong) => :went_wrong(wrong.lap)
       OutOfMemory(e) => :out_of_memory(e.limit)
     }
@@ -59,6 +62,7 @@ fn try_loop(
   pause: Pause,
   room: Room,
   max_arrangements: Int?,
+  step: Step,
 ) -> Verdict {
   board = solution.replay.end
   grid = Grid.new(board.maze) catch _ { panic("a maze that was solved has a grid") }
@@ -69,7 +73,10 @@ fn try_loop(
     :found(point, back) => {
       onward = solution.plan[point..]
       spare = rest.less(lap.bytes_to_check(board.maze, back.size + onward.size))
-      first = fly_legs(board, grid, hardware, [back[..], onward], pause, spare)
+
+      // The commands are chosen as if nothing were rounded, so that the step only lengthens them.
+      flown = fly_legs(solution.unrounded_end, grid, hardware, [back[..], onward], pause, spare)
+      first = timer.replay_in_steps(flown, board, step, spare)
       planned = cells_by_command(grid, back + onward, first.commands)
       :looped(Loop {
         lap: Lap.checked(first, planned),

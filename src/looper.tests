@@ -8,8 +8,9 @@ import ./samples { Sample, ample, room_of }
 
 const usual = Hardware { slope: 8 * degree, motor_speed: 10, sensor_delay: 80 }
 
-fn solution_of(maze: Maze, hardware: Hardware) -> Solution? {
-  :solved(solution) = solver.solve(maze, hardware, ample).verdict else return none
+fn solution_of(maze: Maze, hardware: Hardware, step: Step = 1) -> Solution? {
+  :solved(solution) =
+    solver.solve(maze, hardware, ample).in_steps(step, ample).verdict else return none
   solution
 }
 
@@ -66,10 +67,10 @@ fn expect_right(edit board: Board, commands: [Command]) {
 type Degrees = Int where 3 <= it <= 15
 
 // A lap that lasts forever gets two more runs after the marbles are back where they once were.
-fn expect_plain_laps(maze: Maze, degrees: Degrees) {
+fn expect_plain_laps(maze: Maze, degrees: Degrees, step: Step = 1) {
   hardware = Hardware { slope: degrees * degree, motor_speed: 500, sensor_delay: 10 }
-  solution = solution_of(maze, hardware) else return
-  :looped(found) = find_loop(solution, hardware, 500, ample) else return
+  solution = solution_of(maze, hardware, step) else return
+  :looped(found) = find_loop(solution, hardware, 500, ample, step: step) else return
   commands = found.lap.first.commands
   tilts = commands.filter_map(command => tilt_of(command))
   expect tilts[found.tilts_back..] == solution.plan[found.from_tilt - 1..].map(move => move.tilt)
@@ -99,4 +100,22 @@ test "so it does where the marbles jostle each other" {
   set_time_limit(300s)
   drawing = each("eE b # #\ncC B . d\nA D . a", "# . . A\n. . aC #\nb . . B\nc . . .\n. . . #")
   expect_plain_laps(Maze.parse(drawing), each(5, 8, 12))
+}
+
+test "so it does when the commands are rounded" (sample: Sample, degrees: Degrees, step: Step) {
+  set_time_limit(600s)
+  expect_plain_laps(samples.with_nearby_goals(sample.maze()), degrees, step)
+}
+
+test "a lap in steps has the usual lap's commands, though the solution left another board" {
+  set_time_limit(120s)
+  maze = Maze.parse(each("B a b\nA cD d\n# C eE", "eE b # #\ncC B . d\nA D . a"))
+  step = each(7, 100)
+  unrounded = solution_of(maze, usual) else panic("it wasn't solved")
+  rounded = solution_of(maze, usual, step) else panic("it was spoiled")
+  :looped(usual_loop) = find_loop(unrounded, usual, 500, ample) else panic("it has a lap")
+  :looped(found) = find_loop(rounded, usual, 500, ample, step: step) else panic("it has a lap")
+  expect not rounded.replay.end.is_identical_to(unrounded.replay.end)
+  expect found.lap.first.start.is_identical_to(rounded.replay.end)
+  expect found.lap.first.commands == plain.rounded_up(usual_loop.lap.first.commands, step)
 }

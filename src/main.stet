@@ -124,7 +124,8 @@ fn main() -> u8 {
   :solved(solution) = answer.verdict else return exit_code(answer.verdict)
 
   pause = options.pause else usual_pause
-  verdict = looper.find_loop(solution, hardware, pause, room, options.max_arrangements)
+  verdict =
+    looper.find_loop(solution, hardware, pause, room, options.max_arrangements, options.step)
   if not print(report.describe_loop(maze, verdict, options.draw)) { return lost_output }
   loop_exit_code(verdict)
 }

@@ -2,6 +2,7 @@
 import ./geometry { cell_at, cell_size, marble_radius }
 import ./grid { Tilt }
 import ./maze { Cell, Maze }
+import ./motors { Command }
 import ./order { Order }
 import ./pilot { Pilot, Style }
 import ./vector { Vector }
@@ -105,4 +106,13 @@ pub fn make_move(
   }
 
   (moved, style)
+}
+
+// Lengthens each command a tick at a time.
+pub fn rounded_up(commands: [Command], step: Int) -> List<Command> {
+  commands.map(command => {
+    var ticks = command.ticks
+    while ticks % step != 0 { ticks += 1 }
+    Command { ..command, ticks }
+  })
 }
