@@ -31,6 +31,11 @@ pub spec fn Verdict.follows(self, solution: Solution) -> Bool {
   if self is :looped(found) { identical(found.lap.first.start, solution.replay.end) }
 }
 
+// Each of a lap's commands lasts a whole number of steps.
+pub spec fn Verdict.is_in_steps(self, step: Step) -> Bool {
+  if self is :looped(found) { timer.can_keep(found.lap.first.commands, step) }
+}
+
 // The room is for the solution too.
 pub fn find_loop(
   solution: Solution,
@@ -40,7 +45,7 @@ pub fn find_loop(
   max_arrangements: Int? = none,
   step: Step = 1,
 ) -> Verdict {
-  claim result.follows(solution)
+  claim result.follows(solution) and result.is_in_steps(step)
   claim if result is :no_way_back {
     any way_back.find(maze, _, plan, _, _) returned :no_way {
       maze == solution.replay.end.maze and plan == solution.plan

@@ -92,6 +92,21 @@ fn main() -> u8 {
       }
   }
 
+  // It's the solver's answer, which knows nothing of the step, rounded to the step that was asked
+  // for.
+  claim before report.describe(_, _, outcome, _) {
+    any solver.solve(_, _, _, _) returned solved {
+      any cli.read<Options>(_, _, _, _, _) returned asked {
+        outcome.is_rounding_of(solved, asked.step)
+      }
+    }
+  }
+
+  // A lap is in whole steps too.
+  claim before report.describe_loop(_, found, _) {
+    any cli.read<Options>(_, _, _, _, _) returned asked { found.is_in_steps(asked.step) }
+  }
+
   // A lap is only printed after the solution that it follows.
   claim before report.describe_loop(_, found, _) {
     any report.describe(_, _, outcome, _) returned _ {

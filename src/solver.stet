@@ -34,6 +34,21 @@ pub spec fn Answer.is_about(self, maze: Maze, hardware: Hardware) -> Bool {
   if @verdict is :solved(solution) { solution.replay.is_of(maze, hardware.motor_speed) }
 }
 
+// An answer that isn't a solution stays just as it is. A solution's commands are rounded up, or
+// else the answer says why they couldn't be.
+pub spec fn Answer.is_rounding_of(self, unrounded: Answer, step: Step) -> Bool {
+  :solved(flown) = unrounded.verdict else return identical(self, unrounded)
+  :solved(solution) = @verdict else return @verdict is :spoiled(_, _) | :out_of_memory(_)
+  solution.is_rounding_of(flown, step)
+}
+
+pub spec fn Solution.is_rounding_of(self, flown: Solution, step: Step) -> Bool {
+  @plan == flown.plan
+    and identical(@replay.start, flown.replay.start)
+    and timer.can_keep(@replay.commands, step)
+    and timer.are_lengthened(@replay.commands, flown.replay.commands, step)
+}
+
 pub spec fn never_uses_shapes(maze: Maze, max_arrangements: Int?) -> Bool {
   max_arrangements is not none or maze.marbles.size < shape_search.min_marbles
 }
@@ -143,6 +158,8 @@ fn ran_out(failure: OutOfMemory, take setbacks: List<Setback>) -> Answer {
 // Returns the answer for a timer that counts in steps. No other plan is tried if rounding spoils
 // this one, since the tilts have to stay the same.
 pub fn Answer.in_steps(take self, step: Step, room: Room) -> Answer {
+  claim result.is_rounding_of(self, step)
+
   Answer { verdict, effort, setbacks } = take self
   match take verdict {
     :solved(solution) => {
@@ -163,6 +180,8 @@ pub fn Answer.in_steps(take self, step: Step, room: Room) -> Answer {
 }
 
 fn Solution.in_steps(take self, step: Step, room: Room) -> Solution {
+  claim if succeeds { result.is_rounding_of(self, step) }
+
   Solution { plan, replay, unrounded_end } = take self
   start = copy replay.start
   Solution { plan, replay: timer.replay_in_steps(replay, start, step, room), unrounded_end }

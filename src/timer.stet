@@ -9,9 +9,23 @@ import ./replay { Replay, Run }
 // In ticks.
 pub type Step = Int where 1 <= it <= 1000
 
+// Every command lasts a whole number of steps.
+pub spec fn can_keep(commands: [Command], step: Step) -> Bool {
+  every command in commands { command.ticks % step == 0 }
+}
+
+// The angles are the same, none is cut short, and none is held for a whole step longer.
+pub spec fn are_lengthened(longer: [Command], commands: [Command], step: Step) -> Bool {
+  longer.size == commands.size and every i, command in commands {
+    longer[i].target == command.target and command.ticks <= longer[i].ticks < command.ticks + step
+  }
+}
+
 // Lengthens each of a flight's commands to the next whole step, and runs them from `start`.
 pub fn replay_in_steps(take flown: Replay, start: Board, step: Step, room: Room) -> Replay {
   claim if succeeds { identical(result.start, start) }
+  claim if succeeds { are_lengthened(result.commands, flown.commands, step) }
+  claim if succeeds { can_keep(result.commands, step) }
 
   commands = flown.commands.map(command => rounded_up(command, step))
   if commands == flown.commands and start.is_identical_to(flown.start) { return flown }
