@@ -107,9 +107,11 @@ test "so it does when the commands are rounded" (sample: Sample, degrees: Degree
   expect_plain_laps(samples.with_nearby_goals(sample.maze()), degrees, step)
 }
 
+// In the last maze, a pilot would choose other commands on that board.
 test "a lap in steps has the usual lap's commands, though the solution left another board" {
   set_time_limit(120s)
-  maze = Maze.parse(each("B a b\nA cD d\n# C eE", "eE b # #\ncC B . d\nA D . a"))
+  maze =
+    Maze.parse(each("B a b\nA cD d\n# C eE", "eE b # #\ncC B . d\nA D . a", "B D #\n. c aC\nb d A"))
   step = each(7, 100)
   unrounded = solution_of(maze, usual) else panic("it wasn't solved")
   rounded = solution_of(maze, usual, step) else panic("it was spoiled")
