@@ -23,8 +23,11 @@ def check_long_output():
     gaps = ["#" * 254 + ".", "." + "#" * 254]
     rows = [gaps[row // 2 % 2] if row % 2 else "." * 255 for row in range(255)]
     write("winding", rows, [(0, 0)], [(254, 0)])
-    result = run("winding", 100, ["--loop", "--pause", "60000", "--draw", "--tilt", "15"])
-    check(result.code == 0 and os.path.getsize("out") > 135 * MB, "the drawings weren't printed")
+    options = ["--loop", "--pause", "60000", "--draw", "--tilt", "15"]
+    for rounding in [[], ["--step", "1000"]]:
+        result = run("winding", 100, options + rounding)
+        is_whole = result.code == 0 and os.path.getsize("out") > 135 * MB
+        check(is_whole, f"the drawings weren't printed with {options + rounding}")
 
 
 check_searches()
