@@ -77,13 +77,14 @@ marbles may take minutes, or run into `--max-memory`.
 | `--sensor-delay` | 80 | how many milliseconds late a position arrives |
 | `--max-arrangements` | none | give up once the search has visited more than this. It makes a large search much slower |
 | `--max-memory` | 4000 | give up rather than let the whole program take more than this many millions of bytes, which is at least 100 |
+| `--step` | 1 | round each command's length up to a multiple of this many milliseconds, from 1 to 1000 |
 | `--draw` | | draw the maze after each tilt |
 | `--loop` | | also find a lap that can be repeated after the solution |
 | `--pause` | 2000 | how many milliseconds each of a lap's two pauses is, from 500 to 60000. It needs `--loop` |
 
-It exits with 0 for a solution, 1 if there is none, 2 for bad input, 3 if it gave up or no plan
-worked on the simulated board, and 4 if output was lost. With `--loop`, a solved maze's 0, 1 or 3
-says the same of its lap.
+It exits with 0 for a solution, 1 if there is none, 2 for bad input, 3 if it gave up, no plan
+worked on the simulated board or rounding spoiled the solution, and 4 if output was lost. With
+`--loop`, a solved maze's 0, 1 or 3 says the same of its lap.
 
 A run gives up as soon as its next step might not fit in `--max-memory`, which is usually at a half
 to four fifths of the limit. That's worked out from the sizes of its own lists (memory in src/), so
@@ -132,6 +133,22 @@ cell, or unless it ends with them all at rest in their goals. The last line is o
 out a point takes a search of all that the goals lead to, and several may have to be ruled out. The
 drafts get their laps in 0.1 to 4 s, but with `--max-arrangements` they can take many minutes.
 
+## Times for a coarse timer
+`--step` takes the commands that would be printed without it, and lengthens each to the next whole
+number of steps. With `--step 100`, commands of 1.224 s, 1.555 s and 1.200 s last 1.300 s, 1.600 s and
+1.200 s. A lap's pause and its leveling are rounded as one command.
+
+Marbles that touch keep jostling while a tilt is held, so longer commands can end differently. The
+rounded commands are run again, and the cells, gaps, escapes and a lap's last line all come from
+that run. If it loses a marble, or doesn't end with them all at rest in their goals, no solution is
+printed, and the exit is 3:
+
+```text
+Not solved: with the commands rounded up to steps of 100 ms, marble b fell into the hole at row 1, column 2.
+```
+
+That happened to about one in 500 small, crowded mazes. Another `--step` or `--tilt` may work.
+
 ## How it works
 1. **Search.** A tilt north, east, south or west rolls every marble until a wall or another marble
    stops it. There are two searches, and both find the fewest tilts.
@@ -154,7 +171,8 @@ drafts get their laps in 0.1 to 4 s, but with `--max-arrangements` they can take
    show that the marbles have stopped. If swinging straight to the next tilt goes wrong, it levels
    the board first, and then tries a gentler slope. If that fails too, it searches without that
    move.
-4. **Replay** (replay and report). A fresh board is run on the motor commands alone.
+4. **Replay** (replay and report). A fresh board is run on the motor commands alone. If `--step`
+   lengthens any, another is run on the rounded ones (timer).
 5. **Laps** (looper, way_back and lap). Every point after one that can be reached can be too, so a
    binary search finds the earliest, with one of the searches above for each that it tries. The lap
    is flown like a solution, and then its commands alone are run until the board repeats.
@@ -196,6 +214,13 @@ These hold for every run that doesn't panic. The longer proofs are in src/proofs
   This takes the grid's word as the search does, and leaves out ways of about 2^48 tilts or more.
   A start that's ruled out with no search has the proof for hopeless goals.
 
+**Steps** (timer)
+- Every command of a solution or a lap lasts a whole number of the steps that were asked for.
+- A solution's commands have the angles that the solver chose, which knows nothing of the step. None
+  is cut short, or held for a whole step longer. What's said above of a solution and a lap is said
+  of the rounded commands.
+- An answer that isn't a solution is the same with any step.
+
 **Hopeless goals** (stops)
 - A maze is refused without a search just when it doesn't start solved, and no tilt has every goal
   stopped. No sequence of tilts, rolling the marbles a cell at a time, solves such a maze. Which
@@ -220,8 +245,8 @@ These hold for every run that doesn't panic. The longer proofs are in src/proofs
 - **The memory limit.** test/memory.py measures the whole program's peak on 70 drawn mazes, and on
   a very deep search, a very long plan, long input and long output. It also checks that three times
   a maze's peak is enough, and that the limit and the number of cores change no answer.
-  test/lap_memory.py does the same with `--loop`, on ten mazes and long output. The room that's kept
-  for the allocator was measured on Linux, with four cores.
+  test/lap_memory.py does the same with `--loop`, on ten mazes and long output, which it also tries
+  with `--step`. The room that's kept for the allocator was measured on Linux, with four cores.
 - **The search by shapes,** which gives most answers for three or more marbles: that its
   "Unsolvable" is right, that it finds the fewest tilts, and that its count is exact. Small mazes
   are compared with a plain search. test/searches.stet compares about 1,200 goals, on boards of up
@@ -231,6 +256,8 @@ These hold for every run that doesn't panic. The longer proofs are in src/proofs
   Small mazes are compared with a plain search, and about 300 larger ones with the proved search.
 - That `--loop` doesn't change the solution, that a lap is flown like one and pauses as long as it
   should, and that "forever" is printed whenever the board repeats.
+- That a lap's rounded commands are those of the lap without `--step`, that a solution is only
+  refused if its rounded commands fail or memory runs out, and that `--step 1` changes no answer.
 - That one tilt on the grid, or of a shape, gives what moving the marbles a cell at a time does, on
   boards of up to 16 by 16 and a few larger ones.
 - That a whole search of an unsolvable maze takes at most 8 bytes for each arrangement that can be
