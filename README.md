@@ -147,7 +147,8 @@ printed, and the exit is 3:
 Not solved: with the commands rounded up to steps of 100 ms, marble b fell into the hole at row 1, column 2.
 ```
 
-That happened to about one in 500 small, crowded mazes. Another `--step` or `--tilt` may work.
+In drawn mazes of up to 16 by 16, that happened to about one in 70 with `--step 100`, and one in 25 to
+30 with `--step 1000`. Another `--step` or `--tilt` may work.
 
 ## How it works
 1. **Search.** A tilt north, east, south or west rolls every marble until a wall or another marble
@@ -182,7 +183,14 @@ cores they take 2 to 45 ms each, under 0.2 s in all, and at most 30 MB. A search
 arrangement meets 3 to 171 million in each, and takes 70 s in all and 1.5 GB.
 
 ## What's proved
-These hold for every run that doesn't panic. The longer proofs are in src/proofs.
+These hold for every run that doesn't panic. The longer proofs are in src/proofs. The rules below
+share three gaps, which only tests cover:
+- The proofs are about the answer before it's turned into text. They don't cover the printed words
+  and times, or the exit code.
+- The searches work on a *grid*, a table of what each tilt does. Their proofs assume that it follows
+  the maze.
+- No proof says that the printed tilts are the ones that a search found. So a printed solution or
+  lap is proved to work, but not to take the fewest tilts, or to go back to the earliest point.
 
 **The board**
 - On every tick, every marble feels the same board angle. The fast code that moves them all at once
@@ -190,7 +198,7 @@ These hold for every run that doesn't panic. The longer proofs are in src/proofs
 - After a tick, no marble overlaps a wall or has passed through one. For a marble that leaves its
   cell or meets a corner, this is checked on every tick, with a panic if it fails.
 - The board reports a fall just when some marble's center is inside a hole's rim.
-- A new board is level, with each marble still in the middle of its starting cell.
+- A new board is level, with each marble motionless in the middle of its starting cell.
 - A motor turns toward its target, and never faster than its speed.
 - A sensor reading arrives exactly the delay after its timestamp, and shows each marble as it was
   then, to within 0.05 mm. The cells in which the controller sees a tilt end come from such a
@@ -198,28 +206,27 @@ These hold for every run that doesn't panic. The longer proofs are in src/proofs
   board itself to throw out a move that loses a marble, or that wouldn't survive leveling.
 
 **A solution**
-- Its commands, run from a new board of the maze that was read and at the motor speed that was asked
-  for, leave no marble over a hole after any tick. They end with the board level and each marble
-  still in its goal. This is checked on every solution by running it, and the proof is that the
-  check can't be skipped or miss a tick. Turning those commands into text is only tested.
+- Its commands lose no marble, and end with the board level and each marble motionless in its goal.
+  That's on a new board of your maze, at the motor speed that you asked for. This is checked on
+  every solution by running it, and the proof is that the check can't be skipped or miss a tick.
 
 **A lap**
 - It begins on the very board that the printed solution left, and none of its first 100 runs goes
   wrong. If it lasts forever, no run ever does, however many there are. This is checked on every lap
   by running it, and the proof is that the check misses no tick, and that a board which repeats
-  settles every later run. That the cells it checks are the plan's, and turning its commands and
-  "forever" into text, are only tested.
+  settles every later run. That the cells it checks are the plan's is only tested.
 - With one or two marbles, or with `--max-arrangements`, there's "No loop" only if no tilts lead
-  back to a point. A way back that's found is a shortest one, and no earlier point can be reached.
-  This takes the grid's word as the search does, and leaves out ways of about 2^48 tilts or more.
-  A start that's ruled out with no search has the proof for hopeless goals.
+  back to a point. The way back that the search finds is a shortest one, and no earlier point can be
+  reached. This leaves out ways of about 2^48 tilts or more. If the start is ruled out with no
+  search, that rests on the proof for hopeless goals, below.
 
 **Steps** (timer)
 - Every command of a solution or a lap lasts a whole number of the steps that were asked for.
-- A solution's commands have the angles that the solver chose, which knows nothing of the step. None
-  is cut short, or held for a whole step longer. What's said above of a solution and a lap is said
-  of the rounded commands.
-- An answer that isn't a solution is the same with any step.
+- Rounding changes none of a solution's angles. It cuts no command short, and adds less than a step
+  to each. For a lap, that's only tested.
+- The rules above for a solution and a lap hold for the rounded commands.
+- If the solver finds no solution before rounding, the answer is the same with any step. If it does
+  find one, rounding may still turn it into "Not solved".
 
 **Hopeless goals** (stops)
 - A maze is refused without a search just when it doesn't start solved, and no tilt has every goal
@@ -227,19 +234,18 @@ These hold for every run that doesn't panic. The longer proofs are in src/proofs
   marbles the message names is only tested.
 
 **The search that visits one arrangement at a time**
-- It finds no path only if no sequence of tilts reaches the goal without a banned move. A path that
-  it finds does reach the goal, and none is shorter. So "Unsolvable" is right whenever there are one
-  or two marbles, or `--max-arrangements` is given. This takes the grid's word for where
-  the marbles start and end, and what a tilt does. That the grid follows the maze is only tested.
+- Unless a limit stops it, it finds a way to the goals if there is one, and no way is shorter. Ways
+  that use a move which has failed on the board don't count.
+- "Unsolvable" is right whenever there are one or two marbles, or `--max-arrangements` is given.
 - With either search, a move that failed on the board never leads to "Unsolvable". Nor does a search
-  that stops for lack of memory.
+  that reports running out of memory. That the search by shapes always reports it is only tested.
 
 **The visited sets**
 - Neither the compact set of arrangements nor the table of shapes ever forgets, repeats or invents
-  a key.
-- The compact set takes at most 10 bytes a key, plus 48, and about 4 if its keys are close together.
-  That isn't a limit on a whole search, which has 64 such sets, a second copy of each arrangement
-  and some working space.
+  an entry.
+- By its own count, the compact set takes at most 10 bytes an arrangement, plus 48, and about 4 if
+  the arrangements are much alike. That isn't a limit on a whole search, which has 64 such sets, a
+  second copy of each arrangement and some working space.
 
 ## What's only tested
 - **The memory limit.** test/memory.py measures the whole program's peak on 70 drawn mazes, and on
@@ -261,10 +267,10 @@ These hold for every run that doesn't panic. The longer proofs are in src/proofs
 - That one tilt on the grid, or of a shape, gives what moving the marbles a cell at a time does, on
   boards of up to 16 by 16 and a few larger ones.
 - That a whole search of an unsolvable maze takes at most 8 bytes for each arrangement that can be
-  reached, with 4 MB to spare, on several hundred drawn mazes. Shapes are only checked as they pass
-  65,536, so a maze whose marbles trade places freely near the start and hardly at all beyond could
-  take more, though none has been found. That the compact search's count is exact is only tested
-  too.
+  reached, with 4 MB to spare, on several hundred drawn mazes. It isn't always so. A maze whose
+  marbles trade places freely near the start, and hardly at all beyond, can take 19 bytes for each
+  (bug 1 in REVIEWS.md).
+- That the compact search's count of arrangements is exact.
 - That the two searches give the right answer when they take turns, without far more work than the
   shapes alone would need.
 - That the forces are those of a rolling ball, that marbles don't sink into each other, and that the
