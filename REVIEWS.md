@@ -82,3 +82,73 @@ README.md or NOTES.md allows each of these. In the mazes below, `/` ends a row.
    --sensor-delay 0`, goals 18,750 tilts away on the board of mazes/gears.txt took 2 s, 75,000 took
    15 s, 150,000 took 65 s, and 300,000 were stopped after 330 s. It isn't listed as a bug, since no
    wooden maze is likely to need such a plan.
+
+## 2027-01-09, second review, at 362f423
+Two bugs were found: `--loop` can take more memory than `--max-memory` allows, and the compact search
+can break rule 6. No wrong plan, wrong verdict or panic was seen. The code is as it was for the
+first review, so bug 1 is still open.
+
+### What was tried
+- About 4,500 large mazes with `--loop` and `--max-memory` from 100 to 300, with their peaks measured.
+  Some were run again on one core, or with three times their peak, and printed the same.
+- About 11,000 mazes of three to eight marbles, with both searches: rooms, corridors, tiled and
+  symmetric boards, many holes, and just as much floor as is allowed. In the 9,966 that both
+  finished, the verdicts, plan lengths and unsolvable counts agreed.
+- 66,000 mazes, many with long lanes and rows of up to eight marbles, at tilts from 3 to 15, in search
+  of a move that fails in every style. There was none, so going around one wasn't seen.
+- 2,000 mazes like the drafts, with `--loop`. None reached a limit, and the slowest took 18 s.
+- Very deep searches, odd and repeated options, UTF-16, input that comes a byte at a time, and a
+  slow output pipe that doesn't block.
+
+### Bug 2: `--loop` takes 145 MB with `--max-memory 120`
+**Input.** Run `/usr/bin/time -v tilt --loop --max-memory 120` on what this Python prints. It's a
+randomly drawn maze with three marbles.
+
+```python
+import random
+r = random.Random(1579)
+r.getrandbits(352)
+G = [["#" if r.random() < .3 else "." for _ in range(149)] for _ in range(149)]
+cells = [(128, 37), (99, 140), (105, 106), (123, 40), (81, 145), (106, 103)]
+for letter, (y, x) in zip("abcABC", cells): G[y][x] = letter
+for row in G: print(*row)
+```
+
+**Right answer.** A peak of at most 120,000,000 bytes, whether it finishes or says "Not looped: the
+search reached its memory limit". Rule 8 says that the whole program never takes more, and README.md
+says that the limit covers the whole run with `--loop`.
+
+**What it did.** It printed the solution and "No loop", with exit 1 and no warning, after about 21 s.
+Its peak resident memory was 141 to 147 MB in four runs on four cores, and 137 MB on one core. With
+`--max-memory 130` it took 145 MB, and without `--loop` it takes 8 MB.
+
+One of the 4,500 drawn mazes went over: five marbles on 58 by 58, which took 104 MB of 100. On that
+board and six others that came close, 14 of 144 other starts and goals went over, by up to 21%. The
+maze above is the worst of those. No run without `--loop` was seen to go over.
+
+### Bug 3: the compact search keeps up to 50 bytes an arrangement, where rule 6 allows 8
+Unlike bug 1, this is in the search that visits one arrangement at a time, so `--max-arrangements`
+is no way around it. Both mazes are already in mazes/.
+
+**Input.**
+
+    tr BC CB < mazes/gears.txt | tilt
+    tilt --max-arrangements 1000000000 mazes/drafts/16-8-unsolvable-68m.txt
+
+**Right answer.** "Unsolvable", in at most eight bytes an arrangement and 4 MB, by rule 6. That's
+43,207,168 bytes for the first, and 548,361,056 for the second.
+
+**What it did.** Both are called unsolvable, but it prints:
+
+    The search kept 4,900,896 arrangements in 247,775,063 bytes.
+    The search kept 68,045,132 arrangements in 554,078,534 bytes.
+
+The first peaks at 466 MB, and with `--max-memory 700` it gives up, with exit 3. The second is only 1%
+over, but it's one of the owner's drafts. A drawn maze of 28 by 28 with seven marbles also broke the
+rule with `--max-arrangements`, at 11 bytes each. README.md names only bug 1's kind of maze as an
+exception, and says that this search takes "about 5 bytes each".
+
+### For the owner to decide
+6. **Boards smaller than 24 by 24 can run into the default memory limit.** README.md warns only of
+   those "beyond about 24 by 24". Of four drawn boards of 20 by 20 with eight marbles and 256 cells of
+   floor, picked for reaching a limit of 1000 MB, two also gave up at 4000 MB, after about 30 s.
