@@ -1,13 +1,5 @@
 # Notes
 
-## Open questions
-- What should happen if `--step`'s longer commands no longer solve the maze? Marbles that touch keep
-  jostling, so a longer tilt can change what follows. Rule 3 outranks the rounding, so for now the
-  answer is "Not solved", with the reason and exit 3. That includes a last leveling that ends before
-  the marbles are at rest. It isn't given extra steps, and no other plan is tried.
-- Should `--step` print a lap that goes wrong without it, but works once it's rounded? For now it
-  does: a lap's verdict is about its rounded commands alone.
-
 ## Rules that must always hold
 1. Every marble feels the same board angle on every tick.
 2. No marble passes through a wall.
@@ -81,3 +73,7 @@
   long as it loses no marble and ends at rest in the goals. A lap may not.
 - A lap's commands are chosen on the board that the unrounded solution leaves. Once they're rounded,
   they're checked on the board that the printed solution leaves.
+- A solution that rounding spoils is refused, with the reason and exit 3. It gets no extra steps,
+  even if its last leveling only ends too soon, and no other plan is tried.
+- A lap is judged by its rounded commands alone, so one that goes wrong without `--step` may be
+  printed with it.
