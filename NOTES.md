@@ -23,6 +23,7 @@
 12. Every printed command lasts a whole number of `--step`'s steps.
 13. Without `--step`, or with `--step 1`, no command is lengthened. A maze that isn't solved then
     gets just the same answer with any step.
+14. A solution that rounding takes off its plan is never printed without the warning.
 
 ## Other rules
 - A row of a drawing ends at LF, CR LF or a lone CR.
@@ -71,6 +72,7 @@
 - With `--step`, the cells, gaps and escapes that are printed come from a run of the rounded
   commands. That run has to fit in `--max-memory` too. A solution may stray from its plan in it, so
   long as it loses no marble and ends at rest in the goals. A lap may not.
+- The warning is only about where tilts end. A leveling may end with a marble in another cell.
 - A lap's commands are chosen on the board that the unrounded solution leaves. Once they're rounded,
   they're checked on the board that the printed solution leaves.
 - A solution that rounding spoils is refused, with the reason and exit 3. It gets no extra steps,

@@ -150,6 +150,14 @@ Not solved: with the commands rounded up to steps of 100 ms, marble b fell into 
 In drawn mazes of up to 16 by 16, that happened to about one in 70 with `--step 100`, and one in 25 to
 30 with `--step 1000`. Another `--step` or `--tilt` may work.
 
+If the rounded commands do solve the maze, but a tilt ends with a marble in another cell than it does
+without `--step`, there's a line under "Solved in". It names the first such tilt, not counting the
+levelings, and that tilt's first such marble. The exit code is the same:
+
+```text
+Warning: with steps of 100 ms, tilt 5 leaves marble a off its plan, so this solution may depend on luck.
+```
+
 ## How it works
 1. **Search.** A tilt north, east, south or west rolls every marble until a wall or another marble
    stops it. There are two searches, and both find the fewest tilts.
@@ -224,6 +232,9 @@ share three gaps, which only tests cover:
 - Every command of a solution or a lap lasts a whole number of the steps that were asked for.
 - Rounding changes none of a solution's angles. It cuts no command short, and adds less than a step
   to each. For a lap, that's only tested.
+- A solution is marked for the warning just if its table has a tilt that ends in other cells than in
+  the unrounded one. That those are the board's cells, which tilt and marble are named, and that the
+  line is printed, are only tested.
 - The rules above for a solution and a lap hold for the rounded commands.
 - If the solver finds no solution before rounding, the answer is the same with any step. If it does
   find one, rounding may still turn it into "Not solved".

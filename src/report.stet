@@ -7,8 +7,9 @@ import ./motors { Angle, Slope, degree, level }
 import ./pilot { Fault, Hardware }
 import ./replay { Rejection, Replay, Scene }
 import ./search { Effort }
-import ./solver { Answer }
+import ./solver { Answer, Solution }
 import ./stops { LooseGoal }
+import ./timer { Stray }
 import ./vector { millimeter }
 
 const listed_escapes = 5
@@ -45,7 +46,7 @@ pub fn Report.next_piece(edit self) -> Text? {
 
 pub fn describe(maze: Maze, hardware: Hardware, answer: Answer, draws_each_tilt: Bool) -> Report {
   var sections: List<Section> = match answer.verdict {
-    :solved(solution) => replay_sections(solution.replay, hardware, draws_each_tilt)
+    :solved(solution) => solution_sections(solution, hardware, draws_each_tilt)
     :hopeless(loose) => [:words(loose_goal_list(maze, loose))]
     :unsolvable => [:words("Unsolvable: no sequence of tilts puts every marble in its goal.\n")]
     :unflyable => not_solved("the grid has a solution, but none worked on the simulated board")
@@ -68,16 +69,27 @@ pub fn describe(maze: Maze, hardware: Hardware, answer: Answer, draws_each_tilt:
 
 fn not_solved(reason: Str) -> List<Section> { [:words("Not solved: {reason}.\n")] }
 
-fn replay_sections(replay: Replay, hardware: Hardware, draws_each_tilt: Bool) -> List<Section> {
+fn solution_sections(
+  solution: Solution,
+  hardware: Hardware,
+  draws_each_tilt: Bool,
+) -> List<Section> {
+  replay = solution.replay
   maze = replay.start.maze
   tilts = replay.commands.count(command => command.target != level)
   summary =
     "Solved in {tilts.with_noun("tilt")} and {seconds(replay.duration())} s, with motors that turn "
       + "{replay.start.motor_speed}°/s and sensors {hardware.sensor_delay} ms late.\n"
-  var sections: List<Section> = [:words(summary), :words(maze.draw(maze.starts()))]
+  warning = solution.stray.map(stray => warning_line(maze, stray)) else ""
+  var sections: List<Section> = [:words(summary + warning), :words(maze.draw(maze.starts()))]
   if replay.commands.is_empty() { return sections }
   sections.append(run_sections(replay, "tilt", draws_each_tilt))
   sections
+}
+
+fn warning_line(maze: Maze, stray: Stray) -> Text {
+  "Warning: with steps of {stray.step} ms, tilt {stray.tilt} leaves marble "
+    + "{maze.marbles[stray.marble].name} off its plan, so this solution may depend on luck.\n"
 }
 
 // It follows the solution's report, so it begins with a blank line.

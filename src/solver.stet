@@ -5,15 +5,21 @@ import ./flight { Setback, failed_openings, fly }
 import ./grid { Grid }
 import ./maze { Maze }
 import ./memory { Megabytes, OutOfMemory, Room }
+import ./motors { level }
 import ./pilot { Hardware }
 import ./replay { Rejection, Replay }
 import ./search { Effort, Move, Outcome, Request }
 import ./shape_search
 import ./stops { LooseGoal }
-import ./timer { Step }
+import ./timer { Step, Stray }
 
 // A plan, the run that carried it out, and the board that it left before any command was rounded.
-pub data Solution { plan: List<Move>, replay: Replay, unrounded_end: Board }
+pub data Solution {
+  plan: List<Move>,
+  replay: Replay,
+  unrounded_end: Board,
+  stray: Stray? = none,  // where rounding first took it off its plan
+}
 
 pub fn Solution.bytes_held(self) -> Int { search.move_bytes * @plan.size + @replay.bytes_held() }
 
@@ -47,6 +53,13 @@ pub spec fn Solution.is_rounding_of(self, flown: Solution, step: Step) -> Bool {
     and identical(@replay.start, flown.replay.start)
     and timer.can_keep(@replay.commands, step)
     and timer.are_lengthened(@replay.commands, flown.replay.commands, step)
+    and (@stray is none) == tilts_end_alike(@replay, flown.replay)
+}
+
+spec fn tilts_end_alike(one: Replay, other: Replay) -> Bool {
+  every i, command in one.commands {
+    command.target == level or one.scenes[i].cells == other.scenes[i].cells
+  }
 }
 
 pub spec fn never_uses_shapes(maze: Maze, max_arrangements: Int?) -> Bool {
@@ -182,9 +195,11 @@ pub fn Answer.in_steps(take self, step: Step, room: Room) -> Answer {
 fn Solution.in_steps(take self, step: Step, room: Room) -> Solution {
   claim if succeeds { result.is_rounding_of(self, step) }
 
-  Solution { plan, replay, unrounded_end } = take self
+  Solution { plan, replay, unrounded_end, .. } = take self
   start = copy replay.start
-  Solution { plan, replay: timer.replay_in_steps(replay, start, step, room), unrounded_end }
+  cells = replay.scenes.map(scene => copy scene.cells)
+  rounded = timer.replay_in_steps(replay, start, step, room)
+  Solution { plan, stray: timer.first_stray(rounded, cells, step), replay: rounded, unrounded_end }
 }
 
 // Only the search that visits each arrangement can ban a move from one, or stop at a count of them.

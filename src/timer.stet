@@ -2,8 +2,9 @@
 // while a tilt is held, so longer commands may not do what the shorter ones did.
 import ./board { Board }
 import ./flight
+import ./maze { Cell }
 import ./memory { Room }
-import ./motors { Command }
+import ./motors { Command, level }
 import ./replay { Replay, Run }
 
 // In ticks.
@@ -39,6 +40,32 @@ pub fn replay_in_steps(take flown: Replay, start: Board, step: Step, room: Room)
   }
 
   run.finish()
+}
+
+// With this step, a tilt left a marble in another cell than it does unrounded. Tilts count from 1,
+// without the levelings, and the marble is given by its index.
+pub data Stray { step: Step, tilt: Int, marble: Int }
+
+// Returns the first marble of the first tilt that's out of place. `unrounded` has the cells that
+// each command left the marbles in before it was rounded.
+pub fn first_stray(rounded: Replay, unrounded: [List<Cell>], step: Step) -> Stray? {
+  require unrounded.size == rounded.commands.size
+  claim (result is none) == every i, command in rounded.commands {
+    command.target == level or rounded.scenes[i].cells == unrounded[i]
+  }
+
+  var tilt = 0
+  for index, command in rounded.commands {
+    if command.target == level { continue }
+    tilt += 1
+    cells = rounded.scenes[index].cells
+    if cells == unrounded[index] { continue }
+    var marble = 0
+    while cells[marble] == unrounded[index][marble] { marble += 1 }
+    return Stray { step, tilt, marble }
+  }
+
+  none
 }
 
 fn rounded_up(command: Command, step: Step) -> Command {
