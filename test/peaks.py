@@ -58,13 +58,25 @@ def tilted(rows, cells, step):
     for marble in sorted(range(len(cells)), key=leads.__getitem__, reverse=True):
         while True:
             row, column = moved[marble][0] + step[0], moved[marble][1] + step[1]
-            is_inside = 0 <= row < len(rows) and 0 <= column < len(rows)
+            is_inside = 0 <= row < len(rows) and 0 <= column < len(rows[0])
             if not is_inside or rows[row][column] == "#" or (row, column) in moved:
                 break
             if rows[row][column] == "O":
                 return cells
             moved[marble] = (row, column)
     return moved
+
+
+# Returns the board of gears.txt, the starts of some of its marbles, and where they are after this
+# many clockwise tilts. They only return to their starts after thousands of tilts, or millions.
+def gears(marbles, tilts):
+    lines = [line.split() for line in (MAZES / "gears.txt").read_text().splitlines()[2:]]
+    rows = [[word if word in "#O" else "." for word in line] for line in lines]
+    cells = {word[0]: (row, at) for row, line in enumerate(lines) for at, word in enumerate(line)}
+    starts = goals = [cells[marble] for marble in marbles]
+    for tilt in range(1, tilts + 1):
+        goals = tilted(rows, goals, STEPS[tilt % 4])
+    return rows, starts, goals
 
 
 # The board is about as large as its marbles allow. The goals are where random tilts end, and in
