@@ -9,6 +9,9 @@ import ./vector { zero }
 // How near a marble, given by its index, came to a hole, and at which tick.
 pub data Escape { marble: Int, hole: Cell, gap: Int, at: Int }
 
+// One escape for each marble and hole, by the marble's index and the hole's row and column.
+type Narrowest = Map<(u8, u8, u8), Escape>
+
 // What happened during one command. It has the cells where the marbles ended up, and the narrowest
 // escape of each marble from each hole that it was next to.
 pub data Scene { starts_at: Int, cells: List<Cell>, escapes: List<Escape> }
@@ -85,17 +88,17 @@ fn play(edit board: Board, command: Command, starts_at: Int) -> Scene {
   claim if succeeds { stays_safe(old board, command.target, command.ticks) }
   claim if succeeds { result.starts_at == starts_at }
 
-  var escapes = List<Escape>()
+  var escapes = Narrowest()
   for tick in 0..command.ticks {
     board.tick(command.target)
     if board.fall() is some(fall) { fail Rejection.fell(fall) }
     note_escapes(edit escapes, board, starts_at + tick + 1)
   }
 
-  Scene { starts_at, cells: board.cells(), escapes }
+  Scene { starts_at, cells: board.cells(), escapes: escapes.values() }
 }
 
-fn note_escapes(edit escapes: List<Escape>, board: Board, now: Int) {
+fn note_escapes(edit escapes: Narrowest, board: Board, now: Int) {
   var left = board.marbles.near_holes
   while left != 0 {
     marble = left.trailing_zeros()
@@ -106,12 +109,11 @@ fn note_escapes(edit escapes: List<Escape>, board: Board, now: Int) {
   }
 }
 
-// Keeps one escape for each marble and hole: the narrowest, or the earliest of those that tie.
-fn keep_narrower(edit escapes: List<Escape>, escape: Escape) {
-  match escapes.find_where(kept => kept.marble == escape.marble and kept.hole == escape.hole) {
-    none => escapes.push(escape)
-    some(index) => if escape.gap < escapes[index].gap { escapes[index] = escape }
-  }
+// Of escapes that tie, the earliest is kept.
+fn keep_narrower(edit escapes: Narrowest, escape: Escape) {
+  key = (u8(escape.marble), u8(escape.hole.row), u8(escape.hole.column))
+  edit kept = escapes.get_or_insert(key, escape)
+  if escape.gap < kept.gap { kept = escape }
 }
 
 // This leaves out the two boards.
@@ -124,12 +126,12 @@ pub fn Replay.duration(self) -> Int { @commands.sum(command => command.ticks) }
 
 // Returns each marble's narrowest escape from each hole in the whole run, narrowest first.
 pub fn Replay.escapes(self) -> List<Escape> {
-  var escapes = List<Escape>()
+  var escapes = Narrowest()
   for scene in @scenes {
     for escape in scene.escapes { keep_narrower(edit escapes, escape) }
   }
 
-  escapes.sorted_by(escape => (escape.gap, escape.at))
+  escapes.values().sorted_by(escape => (escape.gap, escape.at))
 }
 
 // It starts from a fresh board.

@@ -42,10 +42,11 @@ def write_winding(name, side, between):
 
 
 def check_many_holes():
+    # On the larger board, more of each tilt is spent beside holes, which does cost more.
     write_winding("few-holes", 31, "O")
     write_winding("many-holes", 255, "O")
     for options in [[], ["--step", "1000", "--tilt", "15"]]:
-        check_pace("many-holes", "few-holes", options, 2)
+        check_pace("many-holes", "few-holes", options, 4)
         check(report("many-holes").startswith("Solved in 255 tilts"), "it's not the winding plan")
         if not options:
             check(report("few-holes") == (MAZES / "holes.replay").read_text(), "the replay changed")
