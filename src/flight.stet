@@ -48,44 +48,48 @@ fn fly_leg(edit run: Run, grid: Grid, hardware: Hardware, plan: [Move], pause: S
   claim identical(run.start, old run.start)
 
   if plan.is_empty() { return }
-  earlier = run.commands.size
   var pilot = Pilot.on(run.board, hardware), index = 0
   var trial = try_move(grid, pilot, plan[0], :swing)
+
+  // These are the last move's commands, if the run hasn't had them yet.
+  var pending = List<Command>()
   loop {
     // Each move to come needs a command, so a plan that's far too long isn't begun.
-    commands = earlier + pilot.commands.size + plan.size - index
+    commands = run.commands.size + pending.size + plan.size - index
     room.need(flight_bytes(hardware, commands, run.escape_count))
     move = plan[index]
-    (moved, style) = match take trial {
+    var (moved, style) = match take trial {
       :made(moved, style) => (moved, style)
       :failed(fault) => fail Setback { move, number: index + 1, fault }
     }
 
+    given = moved.take_commands()
     (next_trial, (check, _)) = parallel.both_complete(
       () => plan.get(index + 1).map(next => try_move(grid, moved, next, :swing)),
       () => parallel.both_complete(
         () => check_leveling(grid, moved, move),
-        () => catch_up(edit run, earlier, pilot.commands),
+        () => catch_up(edit run, pending),
       ),
     )
 
     match check {
       :passed(leveled) => {
-        trial = next_trial else return catch_up(edit run, earlier, paused(leveled.commands, pause))
+        trial = next_trial else return catch_up(edit run, given + paused(leveled.commands, pause))
+        pending = given
         pilot = moved
         index += 1
       }
       :failed(fault) => {
         slower = Style.all.get(Int(style) + 1) else fail Setback { move, number: index + 1, fault }
         trial = try_move(grid, pilot, move, slower)
+        pending.clear()
       }
     }
   }
 }
 
-// Returns the most that a run or its report takes, as measured. A command is in each pilot and the
-// replay, and has a scene and a row of the table. An escape is in the run, the replay and the
-// sorted list.
+// Returns the most that a run or its report takes, as measured. A command is in the run and the
+// replay, and has a scene and a row of the table. An escape is in both too, and the sorted list.
 pub fn run_bytes(commands: Int, escapes: Int) -> Int { 1200 * commands + 120 * escapes }
 
 // Each pilot also has a reading for every tick of the sensors' delay.
@@ -120,11 +124,10 @@ fn check_leveling(grid: Grid, pilot: Pilot, move: Move) -> Check {
   :passed(pilot.leveled(planned_cells(grid, move)) catch fault { return :failed(fault) })
 }
 
-// The run has had `earlier` commands from other legs, and some of these already.
-fn catch_up(edit run: Run, earlier: Int, commands: [Command]) {
+fn catch_up(edit run: Run, commands: [Command]) {
   claim identical(run.start, old run.start)
 
-  for command in commands[run.commands.size - earlier..] {
+  for command in commands {
     run.add(command) catch _ { panic("the same commands always give the same run") }
   }
 }

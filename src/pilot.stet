@@ -33,7 +33,7 @@ pub table Style | levels_first: Bool | is_gentle: Bool {
 // Why a move didn't go as it does on the grid. A marble is given by its index.
 pub type Fault = fell(Fall) | strayed(marble: Int, cell: Cell) | restless
 
-// It holds every command that has been given since it took over the board.
+// It holds the commands that it has given, until they're taken.
 pub type Pilot {
   board: Board,
   sensors: Sensors,
@@ -55,6 +55,9 @@ pub fn Pilot.on(take board: Board, hardware: Hardware) -> Pilot {
 
   Pilot { board, sensors: Sensors.new(hardware.sensor_delay), slope: hardware.slope }
 }
+
+// A pilot is copied for each thing that it tries, so it mustn't carry a long flight's commands.
+pub fn Pilot.take_commands(edit self) -> List<Command> { @commands.take() }
 
 // Returns the pilot as it would be after a move, and the quickest style from `first` on that the
 // sensors show leaving the marbles in the planned cells. If none does, it fails with the last's

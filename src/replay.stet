@@ -35,11 +35,12 @@ pub type Run {
   pub readonly board: Board,
   pub readonly commands: List<Command> = [],
   scenes: List<Scene> = [],
+  duration: Int = 0,                   // in ticks
   pub readonly escape_count: Int = 0,  // in all of the scenes
 }
   claim @board.maze == @start.maze
   claim identical(@board, after(@start, @commands)) and loses_none(@start, @commands)
-  claim are_on_time(@scenes, @commands)
+  claim are_on_time(@scenes, @commands) and @duration == @commands.sum(command => command.ticks)
 
 pub fn Run.new(start: Board) -> Run {
   claim identical(result.start, start) and result.commands.is_empty()
@@ -52,7 +53,8 @@ pub fn Run.add(edit self, command: Command) {
   claim if succeeds { @commands == old @commands + [command] }
 
   var board = copy @board
-  scene = play(edit board, command, @commands.sum(earlier => earlier.ticks))
+  scene = play(edit board, command, @duration)
+  @duration += command.ticks
   @escape_count += scene.escapes.size
   @board = board
   @commands.push(command)
