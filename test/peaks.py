@@ -1,5 +1,5 @@
 # Draws mazes, and measures the peak resident memory of the built program, $PROGRAM, on them.
-import collections, hashlib, os, pathlib, random, sys
+import collections, hashlib, os, pathlib, random, re, sys
 
 MAZES = pathlib.Path(__file__).parent.parent / "mazes"
 MB = 1_000_000
@@ -41,6 +41,19 @@ def run(name, limit, options=(), cores=None):
             digest.update(piece)
     check(code in ([3] if gave_up else [0, 1]), f"{command[1:]} exited with {code}")
     return Result(code, digest.digest(), gave_up, peak)
+
+
+# Returns the last run's first line, and how many arrangements its search kept in how many bytes.
+def last_report():
+    text = pathlib.Path("out").read_text()
+    kept = re.search(r"The search kept (.*) arrangements? in (.*) bytes", text)
+    return text.partition("\n")[0], *[int(figure.replace(",", "")) for figure in kept.groups()]
+
+
+# This is rule 6 in NOTES.md.
+def check_size(name, size, reachable):
+    most = 8 * reachable + 4 * MB
+    check(size <= most, f"{name} kept {size:,} bytes, where {most:,} is the most")
 
 
 def write(name, rows, starts, goals):
