@@ -1,0 +1,65 @@
+#!/usr/bin/env python3
+# Runs the built program, $PROGRAM, on mazes whose searches are hard to keep compact. Solved or not,
+# a search may keep eight bytes for each arrangement that can be reached, and 4 MB more.
+import random
+from peaks import COMPACT, STEPS, check, check_size, gears, last_report, run, tilted, write
+
+
+# The maze is searched with a goal that's walled in, which counts all that can be reached, and then
+# with its own goals. Returns the count, and the number of tilts.
+def check_searches(name, rows, starts, goals, options):
+    width = len(rows[0])
+    rows = [*rows, "#" * width, "." + "#" * (width - 1)]
+    pocket = (len(rows) - 1, 0)
+    write(name, rows, starts, goals)
+    check(run(name, 4000, options).code == 0, f"{name} wasn't solved")
+    summary, _, solved_size = last_report()
+
+    # The marble that a tilt takes farthest is no other's stop, so the goals aren't hopeless.
+    for marble in range(len(goals)):
+        write(name, rows, starts, [*goals[:marble], pocket, *goals[marble + 1 :]])
+        check(run(name, 4000, options).code == 1, f"{name} isn't unsolvable")
+        if "kept" in open("out").read():
+            break
+    _, reachable, size = last_report()
+    check_size(f"{name}, unsolvable,", size, reachable)
+    check_size(f"{name}, solved,", solved_size, reachable)
+    return reachable, int(summary.split()[2].replace(",", ""))
+
+
+def walk(rows, cells, rng):
+    for _ in range(1000):
+        cells = tilted(rows, cells, rng.choice(STEPS))
+    return cells
+
+
+# There's as much floor as the marbles allow, so that arrangements have few bits in common.
+def draw_wide(rng, marbles, most_floor):
+    side = int((most_floor / rng.uniform(0.6, 0.85)) ** 0.5) + 1
+    cells = [(row, column) for row in range(side) for column in range(side)]
+    floor = rng.sample(cells, most_floor - 1)
+    rows = [["#"] * side for _ in range(side)]
+    for index, (row, column) in enumerate(floor):
+        rows[row][column] = "O" if marbles <= index < marbles + 3 else "."
+    return rows, floor[:marbles], walk(rows, floor[:marbles], rng)
+
+
+# Few of these keep enough for their size to matter, so the seeds were picked from several hundred.
+def check_wide_searches():
+    for seed in [139, 351]:
+        rng = random.Random(seed)
+        marbles = rng.randint(7, 8)
+        maze = draw_wide(rng, marbles, 1 << (64 // marbles))
+        reachable, tilts = check_searches(f"wide-{seed}", *maze, COMPACT)
+        check(check_searches(f"wide-{seed}", *maze, []) == (reachable, tilts), "the searches differ")
+
+
+# Each tilt leads to just one new arrangement.
+def check_deep_searches():
+    for marbles in ["abcdef", "abdefg", "acefg"]:
+        _, tilts = check_searches(f"gears-{marbles}", *gears(marbles, 2000), [])
+        check(tilts == 2000, f"gears-{marbles} took {tilts} tilts")
+
+
+check_deep_searches()
+check_wide_searches()
