@@ -168,7 +168,9 @@ Warning: with steps of 100 ms, tilt 5 leaves marble a off its plan, so this solu
      there's no way, the arrangements that can be reached are counted exactly, from the orders that
      the marbles can have in each shape (census, order_sets and group).
    - **One arrangement at a time** (search, grid, key_set and run). It packs each into one word, and
-     stores the gaps between sorted words, in about 5 bytes each. It's used with
+     stores the gaps between sorted words, in about 3 bytes each. It keeps them again by their
+     distance from the start, to trace the path back. Past eight bytes each in all, it forgets the
+     nearest of those, and searches again for that part of the path. It's used with
      `--max-arrangements`, after a move has failed on the board, for one or two marbles, and for a
      large maze whose marbles are kept apart. If they only seldom trade places, the two searches
      take turns (solver). On four cores it visits about ten million arrangements a second.
@@ -246,7 +248,8 @@ share three gaps, which only tests cover:
 
 **The search that visits one arrangement at a time**
 - Unless a limit stops it, it finds a way to the goals if there is one, and no way is shorter. Ways
-  that use a move which has failed on the board don't count.
+  that use a move which has failed on the board don't count. If it has to search again for part of
+  the way, the way's length is checked every time.
 - "Unsolvable" is right whenever there are one or two marbles, or `--max-arrangements` is given.
 - With either search, a move that failed on the board never leads to "Unsolvable". Nor does a search
   that reports running out of memory. That the search by shapes always reports it is only tested.

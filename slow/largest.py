@@ -7,8 +7,8 @@ sys.path.append(str(pathlib.Path(__file__).parent.parent / "test"))
 from peaks import COMPACT, MAZES, check, check_size, last_report, run
 
 
-def check_unsolvable(name, options, reachable):
-    check(run(name, 4000, options).code == 1, f"{name} isn't unsolvable")
+def check_unsolvable(name, limit, options, reachable):
+    check(run(name, limit, options).code == 1, f"{name} isn't unsolvable")
     _, count, size = last_report()
     check(count == reachable, f"{name} has {count} arrangements")
     check_size(name, size, reachable)
@@ -16,8 +16,8 @@ def check_unsolvable(name, options, reachable):
 
 swapped = (MAZES / "gears.txt").read_text().translate(str.maketrans("BC", "CB"))
 pathlib.Path("deep").write_text(swapped)
-check_unsolvable("deep", [], 4_900_896)
-check_unsolvable(MAZES / "drafts/16-8-unsolvable-68m.txt", COMPACT, 68_045_132)
+check_unsolvable("deep", 100, [], 4_900_896)
+check_unsolvable(MAZES / "drafts/16-8-unsolvable-68m.txt", 4000, COMPACT, 68_045_132)
 
 run(MAZES / "gears.txt", 4000)
 check(last_report()[0].startswith("Solved in 150,000 tilts and 222674.513 s"), "gears.txt changed")

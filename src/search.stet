@@ -5,7 +5,8 @@
 // There are no locks, and the answer is the same on any number of cores.
 //
 // No arrangement records its parent, since that would take more room than the arrangement itself.
-// The layers are kept instead, and the path is found by going through them again, backward.
+// The layers are kept instead, and the path is found by going through them again, backward. If even
+// they grow too large, the oldest are forgotten, and that part of the path is searched for again.
 part proofs/search
 
 import parallel
@@ -50,6 +51,20 @@ pub type Outcome = found(List<Move>) | no_path | gave_up
 // The bytes are those of the visited set and the layers together.
 pub data Effort { arrangements: Int, bytes: Int }
 
+const max_bytes_each = 8
+const usual_spare_bytes = 4_000_000
+
+// Returns the most that any search may keep, if this many arrangements can be reached.
+pub fn max_bytes(arrangements: Int, spare_bytes: Int = usual_spare_bytes) -> Int {
+  max_bytes_each * arrangements + spare_bytes
+}
+
+// Tests lower these, so that a small maze is searched as a large one is.
+pub data Tuning { min_batch: Int = usual_min_batch, spare_bytes: Int = usual_spare_bytes }
+
+// Once layers have to be forgotten, one part in this many of the room is freed at a time.
+const parts_to_forget = 16
+
 // Holds the arrangements that are first reached after some number of tilts.
 type Layer = List<Run>
 
@@ -57,12 +72,22 @@ type Shard {
   visited: KeySet,
   fresh: List<Run> = [],
   has_goal: Bool = false,
-  visited_bytes: Int = 0,  // These two are as of the last batch.
-  layer_bytes: Int = 0,    // of all the runs that have been fresh
+  visited_bytes: Int = 0,  // as of the last batch
 }
 
-type Search { shards: List<Shard>, layers: List<Layer>, visited_count: Int }
-  where shards.size == shard_count
+// A waypoint was alone in a forgotten layer, so every path to a later layer goes through it.
+type Search {
+  shards: List<Shard>,
+  visited_count: Int,
+  layers: List<Layer>,
+  run_count: Int,  // in the layers
+  run_bytes: Int,
+  forgotten: Size = 0,  // how many layers came before those
+  waypoints: List<Arrangement> = [],
+} where shards.size == shard_count
+
+// Returns how many tilts the last layer is from the start.
+fn Search.depth(self) -> Int { @forgotten + @layers.size - 1 }
 
 // Where these tilts leave the marbles, or none if one of them is banned or loses a marble.
 pub spec fn end_after(grid: Grid, request: Request, tilts: [Tilt]) -> Arrangement? {
@@ -101,76 +126,94 @@ pub fn shortest_path(
   grid: Grid,
   request: Request,
   room: Room,
-  min_batch: Int = usual_min_batch,
+  tuning: Tuning = Tuning {},
 ) -> (Outcome, Effort) {
   claim if succeeds { result.0.is_right(grid, request) }
 
   var search = Search.new(grid, request.start)
-  outcome = search.explore(grid, request, room, min_batch)
-  (outcome, search.effort())
+  progress = search.explore(grid, request, room, tuning)
+  effort = search.effort()
+  match progress {
+    :whole => (:no_path, effort)
+    :has_goal => (:found(search.into_path(grid, request, room, tuning)), effort)
+    :gave_up => (:gave_up, effort)
+  }
 }
 
 fn Search.new(grid: Grid, start: Arrangement) -> Search {
-  claim result.layers.size == 1 and keys_in(result.layers[0]) == [start]
+  claim result.layers.size == 1 and keys_in(result.layers[0]) == [start] and result.forgotten == 0
   claim every key: u64 {
     if is_visited(grid, result.shards, key) { key == start }
   }
 
   var shards = List.filled_by(shard_count, _ => Shard { visited: KeySet.new() })
   _ = shards[shard_of(grid, start)].visited.add_all([start])
-  Search { shards, layers: [[Run.of([start])]], visited_count: 1 }
+  first = Run.of([start])
+  Search {
+    shards,
+    visited_count: 1,
+    run_count: 1,
+    run_bytes: first.byte_count(),
+    layers: [[first]],
+  }
 }
 
-fn Search.explore(edit self, grid: Grid, request: Request, room: Room, min_batch: Int) -> Outcome {
-  proved require @layers.size == 1 and keys_in(@layers[0]) == [request.start]
+// How far the search got with a layer, or with all of them.
+type Progress = whole | has_goal | gave_up
+
+fn Search.explore(edit self, grid: Grid, request: Request, room: Room, tuning: Tuning) -> Progress {
+  proved require @layers.size == 1 and keys_in(@layers[0]) == [request.start] and @forgotten == 0
   proved require every key: u64 {
     if is_visited(grid, @shards, key) { key == request.start }
   }
 
-  claim if succeeds { result.is_right(grid, request) }
+  claim if succeeds and result is :whole { Outcome.no_path.is_right(grid, request) }
+  claim if succeeds and result is :gave_up { request.max_arrangements is not none }
+  claim if succeeds and result is :has_goal {
+    every tilts: List<Tilt> {
+      tilts.size >= @depth() or end_after(grid, request, tilts) != request.goal
+    }
+  }
 
-  if request.start == request.goal { return :found([]) }
+  if request.start == request.goal { return :has_goal }
 
   // These are the arrangements in every layer but the last.
   spec var inner: [u64] = []
   loop {
     spec known = inner + keys_in(@layers[@layers.size - 1])
 
+    invariant @layers.size > 0
     invariant known.has(request.start) and not known.has(request.goal)
     invariant all_lead_into(grid, request.banned, inner, known)
 
-    // The layers have all that's within this many tilts, and the visited set has no more.
-    invariant has_all_within(grid, request, @layers.size - 1, known)
+    // The layers have had all that's within this many tilts, and the visited set has no more.
+    invariant has_all_within(grid, request, @depth(), known)
     invariant every key: u64 {
       if is_visited(grid, @shards, key) { known.has(key) }
     }
 
-    depth = @layers.size - 1
-    spec before = inner + keys_in(@layers[depth])
-    if @layers[depth].is_empty() {
+    spec (depth, before) = (@depth(), inner + keys_in(@layers[@layers.size - 1]))
+    if @layers[@layers.size - 1].is_empty() {
       prove every tilts: List<Tilt> { end_after(grid, request, tilts) != request.goal } by {
         closed_set_has_all(grid, request, inner, tilts)
       }
 
-      return :no_path
+      return :whole
     }
 
-    spec layers = @layers
-    match @add_layer(grid, request, room, min_batch, proof_only(before)) {
-      :whole => {}
-      :has_goal => return :found(trace_back(grid, request, @layers[..depth + 1]))
-      :gave_up => return :gave_up
-    }
+    progress = @add_layer(grid, request, room, tuning, proof_only(before))
 
-    spec added = keys_in(@layers[depth + 1])
+    // The goal is traced back through the layer before its own.
+    needed = if progress is :has_goal { 2 } else { 1 }
+    @forget_layers(needed, tuning.spare_bytes)
+    if progress is not :whole { return progress }
+
+    spec added = keys_in(@layers[@layers.size - 1])
     proof one_tilt_farther(grid, request, depth, before, added)
 
     spec inner = before
   }
 }
-
-// How far the search got with a layer.
-type Progress = whole | has_goal | gave_up
 
 // `known` has every arrangement that's been visited.
 fn Search.add_layer(
@@ -178,7 +221,7 @@ fn Search.add_layer(
   grid: Grid,
   request: Request,
   room: Room,
-  min_batch: Int,
+  tuning: Tuning,
   known: ProofOnly<List<u64>>,
 ) -> Progress {
   spec sources = keys_in((old @layers)[old @layers.size - 1])
@@ -188,6 +231,7 @@ fn Search.add_layer(
   }
 
   claim @layers.size == old @layers.size + 1 and @layers[..old @layers.size] == old @layers
+  claim @forgotten == old @forgotten
   claim if succeeds and result is :gave_up { request.max_arrangements is not none }
   claim if succeeds and result is :whole {
     not keys_in(@layers[@layers.size - 1]).has(request.goal)
@@ -216,7 +260,7 @@ fn Search.add_layer(
     }
 
     if request.max_arrangements is some(limit) and @visited_count > limit { return :gave_up }
-    wanted = max(min_batch, @visited_count / batches_per_set)
+    wanted = max(tuning.min_batch, @visited_count / batches_per_set)
     batch = first_runs(@layers[depth][done..], wanted)
     room.need(@bytes_held() + bytes_to_expand(batch))
     spec (earlier, runs, had) = (@layers[depth][..done], batch, known + keys_in(@layers[depth + 1]))
@@ -241,8 +285,33 @@ fn Search.add_layer(
   :whole
 }
 
+// Forgets the oldest layers if the search has outgrown `max_bytes`, but not the last few that are
+// needed.
+fn Search.forget_layers(edit self, needed: Int, spare_bytes: Int) {
+  require 1 <= needed <= @layers.size
+  claim @depth() == (old self).depth() and @shards == old @shards
+  claim @layers.size > 0 and @layers[@layers.size - 1] == (old @layers)[old @layers.size - 1]
+
+  allowed = max_bytes(@visited_count, spare_bytes)
+  if @bytes_kept() <= spare_bytes or @bytes_held() <= allowed { return }
+  var count = 0
+  while count < @layers.size - needed
+      and @bytes_held() - list_bytes * count > allowed - allowed / parts_to_forget {
+    @run_count -= @layers[count].size
+    @run_bytes -= @layers[count].sum(run => run.byte_count())
+    count += 1
+  }
+
+  lone = @layers[..count].find_where(layer => layer.sum(run => run.size) == 1)
+  if lone is some(at) { @waypoints.push(@layers[at][0].first) }
+  @layers.remove_range(0, count)
+  @forgotten += count
+}
+
+fn Search.bytes_kept(self) -> Int { @run_bytes + @shards.sum(shard => shard.visited_bytes) }
+
 fn Search.bytes_held(self) -> Int {
-  list_bytes * @layers.size + @shards.sum(shard => shard.visited_bytes + shard.layer_bytes)
+  @bytes_kept() + list_bytes * @layers.size + spare_bytes_per_run * @run_count
 }
 
 fn bytes_to_expand(batch: [Run]) -> Int {
@@ -304,6 +373,7 @@ fn Search.take_in(
   proved require @layers.size > 0
   spec last = old @layers.size - 1
   claim @layers.size == last + 1 and @layers[..last] == (old @layers)[..last]
+  claim @forgotten == old @forgotten
   claim every key in keys_in((old @layers)[last]) { keys_in(@layers[last]).has(key) }
   claim if not result and keys_in(@layers[last]).has(goal) {
     keys_in((old @layers)[last]).has(goal)
@@ -335,6 +405,8 @@ fn Search.take_in(
     }
 
     @visited_count += shard.fresh.sum(run => run.size)
+    @run_count += shard.fresh.size
+    @run_bytes += shard.fresh.sum(run => run.byte_count())
     layer.append(shard.fresh.take())
   }
 
@@ -359,9 +431,7 @@ fn Shard.take_in(edit self, outboxes: [List<List<Arrangement>>], index: Int, goa
   fresh = @visited.add_all(arrivals)
   @has_goal = fresh.has(goal)
   @fresh = layer_runs(fresh)
-  if fresh.is_empty() { return }
-  @visited_bytes = @visited.byte_count()
-  @layer_bytes += @fresh.sum(run => run.byte_count() + spare_bytes_per_run)
+  if not fresh.is_empty() { @visited_bytes = @visited.byte_count() }
 }
 
 fn layer_runs(keys: [u64]) -> List<Run> {
@@ -385,18 +455,54 @@ inline fn shard_of(grid: Grid, key: Arrangement) -> Int {
   Int((upper_half *% u64(0x9e37_79b9_7f4a_7c15)) >> (64 - shard_bits))
 }
 
+// Returns a path to the goal, which is in the last layer. Where layers were forgotten, it searches
+// from each waypoint to the next.
+fn Search.into_path(
+  take self,
+  grid: Grid,
+  request: Request,
+  room: Room,
+  tuning: Tuning,
+) -> List<Move> {
+  claim if succeeds {
+    result.size == @depth() and is_way(grid, request.banned, request.start, result, request.goal)
+  }
+
+  Search { shards, layers, forgotten, waypoints, .. } = take self
+  drop(shards)
+  ending = trace_back(grid, request, layers[..layers.size - 1])
+  drop(layers)
+
+  // The path is copied as it grows.
+  rest = room.less(2 * move_bytes * (forgotten + ending.size))
+  var path = List<Move>(), stretch = Request { ..request, max_arrangements: none }
+  for goal in waypoints + [ending.first()?.from else request.goal] {
+    invariant stretch.banned == request.banned
+    invariant is_way(grid, request.banned, request.start, path, stretch.start)
+
+    if goal == stretch.start { continue }
+    stretch.goal = goal
+    (outcome, _) = shortest_path(grid, stretch, rest, tuning)
+    :found(part) = take outcome else panic("the first search came this way")
+    path.append(part)
+    stretch.start = goal
+  }
+
+  if path.size != forgotten { panic("a path has a move from each layer") }
+  path.append(ending)
+  path
+}
+
 // Returns a move from each layer, the last of which reaches the goal.
 fn trace_back(grid: Grid, request: Request, layers: [Layer]) -> List<Move> {
-  proved require layers.size > 0 and keys_in(layers[0]) == [request.start]
   claim result.size == layers.size
-    and is_way(grid, request.banned, request.start, result, request.goal)
+    and is_way(grid, request.banned, result.first()?.from else request.goal, result, request.goal)
 
   // Every one of these moves is replaced, from the last to the first.
   var path = List.filled(layers.size, Move { from: 0, tilt: :north }), target = request.goal
   for at, layer in reverse layers {
     invariant path.size == layers.size
       and is_way(grid, request.banned, target, path[at..], request.goal)
-    invariant at == layers.size or keys_in(layers[at]).has(target)
 
     candidates = parallel.map(layer, run => move_into(grid, request.banned, run, target))
     move = candidates.filter_map(found => found).first()

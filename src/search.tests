@@ -25,12 +25,16 @@ test "it gives up once it has visited more than the limit" {
   expect outcome_of("a .\n. A", max_arrangements: 3) is :found(_)
 }
 
+// With so little to spare, a search may forget all of its layers, or some, or none.
+type SpareBytes = Int where 0 <= it <= 6000
+
 // Random goals can seldom be reached, so this also picks one that can.
 test "it agrees with the plain search" (
   sample: Sample,
   pick: u16,
   bans: List<(u16, Tilt)>,
   has_small_batches: Bool,
+  spare_bytes: SpareBytes,
 ) {
   set_time_limit(120s)
   maze = sample.maze()
@@ -46,8 +50,8 @@ test "it agrees with the plain search" (
 
   for goal in [maze.goals(), reachable[Int(pick) % reachable.size]] {
     request = Request { start: grid.pack(maze.starts()), goal: grid.pack(goal), banned }
-    (outcome, effort) =
-      shortest_path(grid, request, ample, if has_small_batches { 1 } else { 1000 })
+    min_batch = if has_small_batches { 1 } else { 1000 }
+    (outcome, effort) = shortest_path(grid, request, ample, Tuning { min_batch, spare_bytes })
     distance = expected.get(goal) else {
       expect outcome == :no_path and effort.arrangements == expected.size
       continue
@@ -57,6 +61,16 @@ test "it agrees with the plain search" (
     expect path.size == distance and not path.any(move => banned.has(move))
     expect end_of(maze, grid, path) == goal
   }
+}
+
+test "a path is found again through layers that were forgotten" {
+  maze = Maze.parse(". a d D B\n. . . C #\n. . . b A\nc # # . .")
+  grid = Grid.new(maze)
+  request = Request { start: grid.pack(maze.starts()), goal: grid.pack(maze.goals()) }
+  (_, whole) = shortest_path(grid, request, ample)
+  (outcome, effort) = shortest_path(grid, request, ample, Tuning { spare_bytes: each(0, 5000) })
+  expect effort.arrangements == whole.arrangements and effort.bytes < whole.bytes
+  expect outcome is :found(path) and path.size == 16 and end_of(maze, grid, path) == maze.goals()
 }
 
 fn end_of(maze: Maze, grid: Grid, path: [Move]) -> List<Cell> {

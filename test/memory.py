@@ -1,8 +1,8 @@
 #!/usr/bin/env python3
 # Runs the built program, $PROGRAM, on drawn mazes, and on inputs that are large in other ways. Its
 # peak resident memory, as the system counts it, has to stay within --max-memory.
-import os, pathlib, random
-from peaks import COMPACT, MAZES, MB, check, check_limits, draw_maze, run, tally, write
+import os, random
+from peaks import COMPACT, MAZES, MB, check, check_limits, draw_maze, gears, run, tally, write
 
 
 def check_searches():
@@ -20,10 +20,10 @@ def check_searches():
 def check_long_plans():
     check(run(MAZES / "gears.txt", 100).gave_up, "a plan of 150,000 tilts fit in 100 MB")
 
-    # With two goals swapped, the search goes on for millions of tilts, one arrangement at a time.
-    swapped = (MAZES / "gears.txt").read_text().translate(str.maketrans("BC", "CB"))
-    pathlib.Path("deep").write_text(swapped)
-    check(run("deep", 100, COMPACT).gave_up, "millions of layers fit in 100 MB")
+    # With two goals swapped, the search goes on for 612,612 tilts, one arrangement at a time.
+    rows, starts, goals = gears("abdefg", 4)
+    write("deep", rows, starts, [goals[1], goals[0], *goals[2:]])
+    check(run("deep", 100, COMPACT).code == 1, "the layers didn't fit in 100 MB")
 
 
 # One marble winds through the largest board, so that there are 255 drawings of 195 KB each.
