@@ -44,6 +44,40 @@ def draw_wide(rng, marbles, most_floor):
     return rows, floor[:marbles], walk(rows, floor[:marbles], rng)
 
 
+# A first tilt north sends all three marbles into one room, where they trade places freely. A first
+# tilt east sends each into a larger room of its own. Returns the marbles' starts, and the cells
+# where that tilt leaves them.
+def draw_rooms(rng):
+    rows = [["#"] * 66 for _ in range(155)]
+
+    def add_room(top, left, side):
+        for row in rows[top : top + side]:
+            row[left : left + side] = ["#" if rng.random() < 0.2 else "." for _ in range(side)]
+
+    add_room(0, 0, 30)
+    starts = [(31 + 41 * marble, 1 + 2 * marble) for marble in range(3)]
+    for top, column in starts:
+        for row in rows[27:top]:
+            row[column] = "."
+        rows[top][column - 1 : 9] = "O" + "." * (9 - column)
+        rows[top + 1][column] = "O"
+        add_room(top, 26, 40)
+        for stair in range(16):
+            rows[top + stair + 1][8 + stair : 10 + stair] = ".."
+        rows[top + 16][25:28] = "..."
+    return rows, starts, [(top, 8) for top, _ in starts]
+
+
+# This is bug 1 in REVIEWS.md.
+def check_small_search_in_little_memory():
+    rows, starts, (a, b, c) = draw_rooms(random.Random(9))
+    write("rooms", rows, starts, [b, a, c])
+    check(run("rooms", 100).code == 1, "the rooms didn't fit in 100 MB")
+    _, count, size = last_report()
+    check(count == 4_265_011, f"the rooms have {count} arrangements")
+    check_size("rooms", size, count)
+
+
 # Few of these keep enough for their size to matter, so the seeds were picked from several hundred.
 def check_wide_searches():
     for seed in [139, 351]:
@@ -61,5 +95,6 @@ def check_deep_searches():
         check(tilts == 2000, f"gears-{marbles} took {tilts} tilts")
 
 
+check_small_search_in_little_memory()
 check_deep_searches()
 check_wide_searches()
