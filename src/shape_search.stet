@@ -42,6 +42,11 @@ pub fn shortest_path(
 ) -> (Outcome, Effort)? {
   claim if maze.marbles.size < min_marbles { succeeds and result is none }
 
+  // Shapes never call a maze unsolvable from more than eight bytes an arrangement and 4 MB.
+  claim if succeeds and result is some((:no_path, effort)) {
+    effort.bytes <= 8 * effort.arrangements + 4_000_000
+  }
+
   start = maze.starts()
   if start.size < min_marbles { return none }
   if start == goal { return (:found([]), Effort { arrangements: 1, bytes: 8 }) }

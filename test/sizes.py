@@ -78,6 +78,16 @@ def check_small_search_in_little_memory():
     check_size("rooms", size, count)
 
 
+# The goals are far into the separate rooms.
+def check_rooms():
+    for seed in range(12):
+        rng = random.Random(seed)
+        rows, starts, cells = draw_rooms(rng)
+        for stair in range(34):
+            cells = tilted(rows, cells, STEPS[2 - stair % 2])
+        check_searches(f"rooms-{seed}", rows, starts, walk(rows, cells, rng), [])
+
+
 # Few of these keep enough for their size to matter, so the seeds were picked from several hundred.
 def check_wide_searches():
     for seed in [139, 351]:
@@ -96,5 +106,6 @@ def check_deep_searches():
 
 
 check_small_search_in_little_memory()
+check_rooms()
 check_deep_searches()
 check_wide_searches()
