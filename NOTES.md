@@ -52,8 +52,12 @@
   one it counts what the search stored, which for the search by shapes is shapes and orders of them.
 - The search by shapes is given up past 4,096 shapes if walls and holes allow the marbles fewer than
   six orders. Past 65,536, if they stand for fewer than six arrangements each, it takes turns with
-  the compact search, and each turn goes four times as far. The count and the bytes that are printed
-  are those of the last turn.
+  the compact search, and each turn goes four times as far. That's checked again whenever the shapes
+  outgrow rule 6 for the arrangements counted so far. An answer by shapes that would break rule 6 is
+  left to the compact search too. The count and the bytes that are printed are those of the last
+  turn.
+- The bytes in "The search kept" are what it held at its end. They leave out layers that it forgot,
+  and working space. A search that keeps under 4 MB forgets nothing.
 - The search looks at `--max-arrangements` between batches, so it may visit more than that. If it
   has passed that limit, and the next batch wouldn't fit in memory either, it names that limit.
 - `--max-memory` limits resident memory, and not address space. A value that doesn't fit in a signed

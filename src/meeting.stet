@@ -139,7 +139,7 @@ simd fn predecessors(graph: Graph, states: [State], reach: Int, room: Room) -> L
 }
 
 // The search from the start is kept from one attempt to the next.
-pub type Meeting { start: List<Cell>, goal: List<Cell>, forward: Wave, backward: Wave }
+pub type Meeting { pub readonly start: List<Cell>, goal: List<Cell>, forward: Wave, backward: Wave }
 
 // The start and the goal have to differ.
 pub fn Meeting.new(graph: Graph, start: [Cell], goal: [Cell]) -> Meeting {

@@ -7,7 +7,7 @@ import ./maze { Cell, Maze }
 import ./meeting { Meeting }
 import ./memory { Room }
 import ./order
-import ./search { Effort, Move, Outcome }
+import ./search { Effort, Move, Outcome, max_bytes }
 import ./shape_graph { Graph }
 import ./shapes { Shapes }
 
@@ -29,10 +29,14 @@ const small_size = 1 << 12
 // would often send a maze to the compact search just before its shapes began to pay off.
 pub const usual_trusted_size = 1 << 16
 
+// A state of the meeting searches takes at least this much.
+const min_state_bytes = 13
+
 // Edges are numbered in 32 bits.
 const max_size = 1 << 30
 
-// Returns none if shapes don't suit the maze, or haven't been seen to by `trusted_size` nodes.
+// Returns none if shapes don't suit the maze, or haven't been seen to by `trusted_size` nodes. They
+// may suit only its nearer parts, so they're checked again whenever they outgrow the last count.
 pub fn shortest_path(
   maze: Maze,
   grid: Grid,
@@ -53,11 +57,17 @@ pub fn shortest_path(
   var graph = Graph.new(Shapes.new(maze), start)
   var meeting = Meeting.new(graph, start, goal), next_attempt = 0
 
+  // At least this many arrangements can be reached, by the last census. It's 0 before the first.
+  var counted = 0
+
   // The graph may be large enough long before it's complete. An attempt that fails is wasted, so
   // the graph gets as much time before the next.
   while not graph.is_complete() {
     if graph.size() >= next_attempt {
-      if meeting.attempt(graph, graph.size(), room) { return found(grid, graph, meeting, room) }
+      if meeting.attempt(graph, graph.size(), room) {
+        return found(grid, graph, meeting, counted, room)
+      }
+
       next_attempt = graph.size() + nodes_per_state * meeting.size()
     }
 
@@ -65,9 +75,9 @@ pub fn shortest_path(
     room.need(graph.bytes_held() + meeting.bytes_held() + graph.bytes_to_grow())
     graph.grow()
     if before <= small_size < graph.size() and not could_suit(maze) { return none }
-    if before <= trusted_size < graph.size()
-        and not is_compact(graph, start, room.less(meeting.bytes_held())) {
-      return none
+    if graph.size() > trusted_size and (counted == 0 or graph.byte_count() > max_bytes(counted)) {
+      counted = Census.of(graph, start, room.less(meeting.bytes_held())).arrangements
+      if counted < min_arrangements_per_node * graph.size() { return none }
     }
 
     if graph.size() > max_size { return none }
@@ -76,20 +86,23 @@ pub fn shortest_path(
   // The searches might go through every arrangement before they found that there's no way. A census
   // tells that much sooner, so they first get only about as long as it would take.
   budget = graph.size() + states_per_order * order.count(start.size)
-  if meeting.attempt(graph, budget, room) { return found(grid, graph, meeting, room) }
+  if meeting.attempt(graph, budget, room) { return found(grid, graph, meeting, counted, room) }
   census = Census.of(graph, start, room.less(meeting.bytes_held()))
+  allowed = max_bytes(census.arrangements)
   if not census.has_arrangement(graph, goal) {
     bytes = graph.byte_count() + census.byte_count()
+    if bytes > allowed { return none }
     return (:no_path, Effort { arrangements: census.arrangements, bytes })
   }
 
   rest = room.less(census.bytes_held())
-  if not meeting.attempt(graph, Int.max_value(), rest) { panic("the census found a way") }
-  found(grid, graph, meeting, rest)
-}
+  max_states = (allowed - graph.byte_count()) / min_state_bytes
+  if meeting.attempt(graph, max_states, rest) {
+    return found(grid, graph, meeting, census.arrangements, rest)
+  }
 
-fn is_compact(graph: Graph, start: [Cell], room: Room) -> Bool {
-  Census.of(graph, start, room).arrangements >= min_arrangements_per_node * graph.size()
+  if meeting.size() <= max_states { panic("the census found a way") }
+  none
 }
 
 // Returns whether the marbles might have enough orders to make shapes compact.
@@ -123,10 +136,22 @@ fn connected_floor(maze: Maze, start: Cell) -> Set<Cell> {
   floor
 }
 
-fn found(grid: Grid, graph: Graph, take meeting: Meeting, room: Room) -> (Outcome, Effort) {
+// Returns none if the way took more to find than a search may keep.
+fn found(
+  grid: Grid,
+  graph: Graph,
+  take meeting: Meeting,
+  counted: Int,
+  room: Room,
+) -> (Outcome, Effort)? {
   effort = Effort {
     arrangements: graph.size() + meeting.size(),
     bytes: graph.byte_count() + meeting.byte_count(),
+  }
+
+  if effort.bytes > max_bytes(counted) {
+    census = Census.of(graph, meeting.start, room.less(meeting.bytes_held()))
+    if effort.bytes > max_bytes(census.arrangements) { return none }
   }
 
   way = meeting.into_way(graph, room, legs => {
