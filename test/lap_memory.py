@@ -18,6 +18,15 @@ def check_searches():
     check(is_varied, f"too few cases were checked: {tally}")
 
 
+# This is bug 2 in REVIEWS.md. Its lap takes five searches, and each takes three turns with shapes.
+def check_many_searches():
+    rng = random.Random(1579)
+    rng.getrandbits(352)
+    rows = [["#" if rng.random() < 0.3 else "." for _ in range(149)] for _ in range(149)]
+    write("turns", rows, [(128, 37), (99, 140), (105, 106)], [(123, 40), (81, 145), (106, 103)])
+    run("turns", 120, ["--loop"])
+
+
 # One marble winds through the largest board, back, and through again, with a drawing for each tilt.
 def check_long_output():
     gaps = ["#" * 254 + ".", "." + "#" * 254]
@@ -30,5 +39,6 @@ def check_long_output():
         check(is_whole, f"the drawings weren't printed with {options + rounding}")
 
 
+check_many_searches()
 check_searches()
 check_long_output()
