@@ -62,6 +62,8 @@
   has passed that limit, and the next batch wouldn't fit in memory either, it names that limit.
 - `--max-memory` limits resident memory, and not address space. A value that doesn't fit in a signed
   64-bit number is bad input.
+- Each search by shapes leaves less of `--max-memory` for later searches: a quarter of what it held,
+  up to the size of the largest search in all. So a lap may run out though each search would fit.
 - The memory limit never changes an answer. A search that runs out doesn't hand over to the other.
 - A plan that's too long to fly and print within the limit, at over a kilobyte a tilt, gets the same
   message as a search that ran out. So does a lap.

@@ -46,3 +46,27 @@ pub fn Room.share(self, parts: Int) -> Room {
 
   Room { limit: @limit, bytes: @bytes / parts }
 }
+
+// The allocator keeps some of the large lists that a search by shapes frees, and can't reuse them
+// all. So over a run of searches, the program's size creeps up from that of the largest. As
+// measured, each adds up to a quarter of what it held, and the size at most doubles.
+pub type Leftovers { largest: Int = 0, bytes: Int = 0 }
+
+const parts_per_leftover = 4
+
+pub fn Leftovers.new() -> Leftovers { Leftovers {} }
+
+// Notes what a compact search held. Its memory is in small blocks, which are reused.
+pub fn Leftovers.add_compact(edit self, held: Int) { @largest = max(@largest, held) }
+
+pub fn Leftovers.add_shapes(edit self, held: Int) {
+  @largest = max(@largest, held)
+  @bytes = min(@bytes + held / parts_per_leftover, @largest)
+}
+
+// Returns what's left for the next search. Even a small one may add to the largest so far, so it
+// fails unless that would still fit.
+pub fn Room.after(self, leftovers: Leftovers) -> Room {
+  @need(leftovers.largest + leftovers.bytes)
+  @less(leftovers.bytes)
+}

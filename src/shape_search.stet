@@ -5,7 +5,7 @@ import ./census { Census }
 import ./grid { Grid, Tilt }
 import ./maze { Cell, Maze }
 import ./meeting { Meeting }
-import ./memory { Room }
+import ./memory { Leftovers, Room }
 import ./order
 import ./search { Effort, Move, Outcome, max_bytes }
 import ./shape_graph { Graph }
@@ -35,6 +35,11 @@ const min_state_bytes = 13
 // Edges are numbered in 32 bits.
 const max_size = 1 << 30
 
+// At least `counted` arrangements can be reached, by the last census. It's 0 before the first.
+type Search { graph: Graph, meeting: Meeting, counted: Int = 0, census_bytes: Int = 0 }
+
+type Finding = met | no_way(Effort) | unsuited
+
 // Returns none if shapes don't suit the maze, or haven't been seen to by `trusted_size` nodes. They
 // may suit only its nearer parts, so they're checked again whenever they outgrow the last count.
 pub fn shortest_path(
@@ -42,6 +47,7 @@ pub fn shortest_path(
   grid: Grid,
   goal: [Cell],
   room: Room,
+  edit leftovers: Leftovers,
   trusted_size: Int = usual_trusted_size,
 ) -> (Outcome, Effort)? {
   claim if maze.marbles.size < min_marbles { succeeds and result is none }
@@ -54,55 +60,93 @@ pub fn shortest_path(
   start = maze.starts()
   if start.size < min_marbles { return none }
   if start == goal { return (:found([]), Effort { arrangements: 1, bytes: 8 }) }
-  var graph = Graph.new(Shapes.new(maze), start)
-  var meeting = Meeting.new(graph, start, goal), next_attempt = 0
+  rest = room.after(leftovers)
+  graph = Graph.new(Shapes.new(maze), start)
+  var search = Search { meeting: Meeting.new(graph, start, goal), graph }
+  finding = search.explore(maze, goal, rest, trusted_size)
+  leftovers.add_shapes(search.bytes_held())
+  match finding {
+    :met => search.into_path(grid, rest)
+    :no_way(effort) => (:no_path, effort)
+    :unsuited => none
+  }
+}
 
-  // At least this many arrangements can be reached, by the last census. It's 0 before the first.
-  var counted = 0
-
+fn Search.explore(edit self, maze: Maze, goal: [Cell], room: Room, trusted_size: Int) -> Finding {
   // The graph may be large enough long before it's complete. An attempt that fails is wasted, so
   // the graph gets as much time before the next.
-  while not graph.is_complete() {
-    if graph.size() >= next_attempt {
-      if meeting.attempt(graph, graph.size(), room) {
-        return found(grid, graph, meeting, counted, room)
-      }
-
-      next_attempt = graph.size() + nodes_per_state * meeting.size()
+  var next_attempt = 0
+  while not @graph.is_complete() {
+    if @graph.size() >= next_attempt {
+      if @meeting.attempt(@graph, @graph.size(), room) { return @met_if_compact(room) }
+      next_attempt = @graph.size() + nodes_per_state * @meeting.size()
     }
 
-    before = graph.size()
-    room.need(graph.bytes_held() + meeting.bytes_held() + graph.bytes_to_grow())
-    graph.grow()
-    if before <= small_size < graph.size() and not could_suit(maze) { return none }
-    if graph.size() > trusted_size and (counted == 0 or graph.byte_count() > max_bytes(counted)) {
-      counted = Census.of(graph, start, room.less(meeting.bytes_held())).arrangements
-      if counted < min_arrangements_per_node * graph.size() { return none }
+    before = @graph.size()
+    room.need(@graph.bytes_held() + @meeting.bytes_held() + @graph.bytes_to_grow())
+    @graph.grow()
+    if before <= small_size < @graph.size() and not could_suit(maze) { return :unsuited }
+    if @graph.size() > trusted_size
+        and (@counted == 0 or @graph.byte_count() > max_bytes(@counted)) {
+      _ = @take_census(room)
+      if @counted < min_arrangements_per_node * @graph.size() { return :unsuited }
     }
 
-    if graph.size() > max_size { return none }
+    if @graph.size() > max_size { return :unsuited }
   }
 
   // The searches might go through every arrangement before they found that there's no way. A census
   // tells that much sooner, so they first get only about as long as it would take.
-  budget = graph.size() + states_per_order * order.count(start.size)
-  if meeting.attempt(graph, budget, room) { return found(grid, graph, meeting, counted, room) }
-  census = Census.of(graph, start, room.less(meeting.bytes_held()))
+  budget = @graph.size() + states_per_order * order.count(goal.size)
+  if @meeting.attempt(@graph, budget, room) { return @met_if_compact(room) }
+  census = @take_census(room)
   allowed = max_bytes(census.arrangements)
-  if not census.has_arrangement(graph, goal) {
-    bytes = graph.byte_count() + census.byte_count()
-    if bytes > allowed { return none }
-    return (:no_path, Effort { arrangements: census.arrangements, bytes })
+  if not census.has_arrangement(@graph, goal) {
+    bytes = @graph.byte_count() + census.byte_count()
+    if bytes > allowed { return :unsuited }
+    return :no_way(Effort { arrangements: census.arrangements, bytes })
   }
 
-  rest = room.less(census.bytes_held())
-  max_states = (allowed - graph.byte_count()) / min_state_bytes
-  if meeting.attempt(graph, max_states, rest) {
-    return found(grid, graph, meeting, census.arrangements, rest)
+  max_states = (allowed - @graph.byte_count()) / min_state_bytes
+  if @meeting.attempt(@graph, max_states, room.less(census.bytes_held())) {
+    return @met_if_compact(room)
   }
 
-  if meeting.size() <= max_states { panic("the census found a way") }
-  none
+  if @meeting.size() <= max_states { panic("the census found a way") }
+  :unsuited
+}
+
+fn Search.take_census(edit self, room: Room) -> Census {
+  census = Census.of(@graph, @meeting.start, room.less(@meeting.bytes_held()))
+  @counted = census.arrangements
+  @census_bytes = census.bytes_held()
+  census
+}
+
+// The way may have taken more to find than a search may keep.
+fn Search.met_if_compact(edit self, room: Room) -> Finding {
+  bytes = @effort().bytes
+  if bytes > max_bytes(@counted) { _ = @take_census(room) }
+  if bytes > max_bytes(@counted) { :unsuited } else { :met }
+}
+
+fn Search.effort(self) -> Effort {
+  Effort {
+    arrangements: @graph.size() + @meeting.size(),
+    bytes: @graph.byte_count() + @meeting.byte_count(),
+  }
+}
+
+fn Search.bytes_held(self) -> Int { @graph.bytes_held() + @meeting.bytes_held() + @census_bytes }
+
+fn Search.into_path(take self, grid: Grid, room: Room) -> (Outcome, Effort) {
+  effort = @effort()
+  Search { graph, meeting, .. } = take self
+  way = meeting.into_way(graph, room, legs => {
+    search.favorite(grid, legs.map(leg => grid.pack(leg.from)))
+  })
+
+  (:found(way.map(leg => Move { from: grid.pack(leg.from), tilt: leg.tilt })), effort)
 }
 
 // Returns whether the marbles might have enough orders to make shapes compact.
@@ -134,29 +178,4 @@ fn connected_floor(maze: Maze, start: Cell) -> Set<Cell> {
   }
 
   floor
-}
-
-// Returns none if the way took more to find than a search may keep.
-fn found(
-  grid: Grid,
-  graph: Graph,
-  take meeting: Meeting,
-  counted: Int,
-  room: Room,
-) -> (Outcome, Effort)? {
-  effort = Effort {
-    arrangements: graph.size() + meeting.size(),
-    bytes: graph.byte_count() + meeting.byte_count(),
-  }
-
-  if effort.bytes > max_bytes(counted) {
-    census = Census.of(graph, meeting.start, room.less(meeting.bytes_held()))
-    if effort.bytes > max_bytes(census.arrangements) { return none }
-  }
-
-  way = meeting.into_way(graph, room, legs => {
-    search.favorite(grid, legs.map(leg => grid.pack(leg.from)))
-  })
-
-  (:found(way.map(leg => Move { from: grid.pack(leg.from), tilt: leg.tilt })), effort)
 }

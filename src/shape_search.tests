@@ -3,6 +3,15 @@ import ./plain
 import ./samples { Crowded, Sample, ample }
 import ./search { Request }
 
+fn by_shapes(
+  maze: Maze,
+  goal: [Cell],
+  trusted_size: Int = usual_trusted_size,
+) -> (Outcome, Effort)? {
+  var leftovers = Leftovers.new()
+  shortest_path(maze, Grid.new(maze), goal, ample, edit leftovers, trusted_size)
+}
+
 // Random goals can seldom be reached, so this also tries the farthest arrangement, another that can
 // be reached, and that one with two marbles swapped.
 fn expect_same_answers(maze: Maze, seed: u32) {
@@ -13,7 +22,7 @@ fn expect_same_answers(maze: Maze, seed: u32) {
   var swapped = copy picked
   swapped.swap(0, rng.below(swapped.size))
   for goal in [maze.goals(), copy distances.key_at(distances.size - 1), copy picked, swapped] {
-    (outcome, effort) = shortest_path(maze, grid, goal, ample) else {
+    (outcome, effort) = by_shapes(maze, goal) else {
       expect maze.marbles.size < min_marbles
       continue
     }
@@ -39,13 +48,13 @@ test "so it does on a crowded board" (crowded: Crowded) {
 
 test "marbles can't swap places in a lane, or cross a hole" {
   maze = Maze.parse(each("aB . bA # cC", "a O A # bB # cC"))
-  expect shortest_path(maze, Grid.new(maze), maze.goals(), ample)?.0 == :no_path
+  expect by_shapes(maze, maze.goals())?.0 == :no_path
 }
 
 test "a large graph is given up if its marbles never trade places" {
   rooms = Maze.parse("a . . # b . . # c . #\n# A . # . B # # . C .\n. . . # . . . # # . .")
-  expect shortest_path(rooms, Grid.new(rooms), rooms.goals(), ample, trusted_size: 10) is none
-  expect shortest_path(rooms, Grid.new(rooms), rooms.goals(), ample) is some((:no_path, _))
+  expect by_shapes(rooms, rooms.goals(), trusted_size: 10) is none
+  expect by_shapes(rooms, rooms.goals()) is some((:no_path, _))
 }
 
 test "only marbles that share a stretch of floor can be in another order" {
@@ -60,13 +69,11 @@ const draft: [u8] = embed "../mazes/drafts/16-7-in-27.txt"
 test "a large graph is kept if they do" {
   set_time_limit(120s)
   maze = Maze.parse(draft.utf8_lossy())
-  expect shortest_path(maze, Grid.new(maze), maze.goals(), ample, trusted_size: 10_000)
-      is some((:found(path), _))
+  expect by_shapes(maze, maze.goals(), trusted_size: 10_000) is some((:found(path), _))
     and path.size == 27
 }
 
 test "a way is found after the census, if the first attempts ran out of time" {
   maze = Maze.parse(". a d D B\n. . . C #\n. . . b A\nc # # . .")
-  expect shortest_path(maze, Grid.new(maze), maze.goals(), ample) is some((:found(path), _))
-    and path.size == 16
+  expect by_shapes(maze, maze.goals()) is some((:found(path), _)) and path.size == 16
 }

@@ -4,7 +4,7 @@ import ./board { Board }
 import ./flight { Setback, failed_openings, fly }
 import ./grid { Grid }
 import ./maze { Maze }
-import ./memory { Megabytes, OutOfMemory, Room }
+import ./memory { Leftovers, Megabytes, OutOfMemory, Room }
 import ./motors { level }
 import ./pilot { Hardware }
 import ./replay { Rejection, Replay }
@@ -18,6 +18,7 @@ pub data Solution {
   plan: List<Move>,
   replay: Replay,
   unrounded_end: Board,
+  leftovers: Leftovers,  // of the searches for it
   stray: Stray? = none,  // where rounding first took it off its plan
 }
 
@@ -116,7 +117,7 @@ fn try_plans(
 ) -> Answer {
   // A maze is only unsolvable if the first search, which bans no more moves, finds no path.
   claim if result.verdict is :unsolvable {
-    any find_plan(searched, _, asked, _, _) returned (:no_path, _) {
+    any find_plan(searched, _, asked, _, _, _) returned (:no_path, _) {
       searched == maze and identical(asked, request)
     }
   }
@@ -125,14 +126,17 @@ fn try_plans(
     Outcome.no_path.is_right(grid, request)
   }
 
-  var setbacks = List<Setback>()
+  var setbacks = List<Setback>(), leftovers = Leftovers.new()
   spec first = request
   loop {
     // A move is only banned after a setback.
     invariant if setbacks.is_empty() { identical(request, first) }
 
     rest = room.less(bytes_per_setback * setbacks.size) catch e { return ran_out(e, setbacks) }
-    (outcome, effort) = find_plan(maze, grid, request, rest) catch e { return ran_out(e, setbacks) }
+    (outcome, effort) = find_plan(maze, grid, request, rest, edit leftovers) catch e {
+      return ran_out(e, setbacks)
+    }
+
     verdict: Verdict = match outcome {
       :no_path => if setbacks.is_empty() { :unsolvable } else { :unflyable }
       :gave_up => :gave_up
@@ -156,7 +160,7 @@ fn try_plans(
           continue
         }
 
-        :solved(Solution { plan, unrounded_end: replay.end, replay })
+        :solved(Solution { plan, unrounded_end: replay.end, replay, leftovers })
       }
     }
 
@@ -195,11 +199,12 @@ pub fn Answer.in_steps(take self, step: Step, room: Room) -> Answer {
 fn Solution.in_steps(take self, step: Step, room: Room) -> Solution {
   claim if succeeds { result.is_rounding_of(self, step) }
 
-  Solution { plan, replay, unrounded_end, .. } = take self
+  Solution { plan, replay, unrounded_end, leftovers, .. } = take self
   start = copy replay.start
   cells = replay.scenes.map(scene => copy scene.cells)
   rounded = timer.replay_in_steps(replay, start, step, room)
-  Solution { plan, stray: timer.first_stray(rounded, cells, step), replay: rounded, unrounded_end }
+  stray = timer.first_stray(rounded, cells, step)
+  Solution { plan, replay: rounded, unrounded_end, leftovers, stray }
 }
 
 // Only the search that visits each arrangement can ban a move from one, or stop at a count of them.
@@ -208,6 +213,7 @@ pub fn find_plan(
   grid: Grid,
   request: Request,
   room: Room,
+  edit leftovers: Leftovers,
   trusted_size: Int = shape_search.usual_trusted_size,
 ) -> (Outcome, Effort) {
   claim if never_uses_shapes(maze, request.max_arrangements) or not request.banned.is_empty() {
@@ -215,10 +221,23 @@ pub fn find_plan(
   }
 
   if request.banned.is_empty() and request.max_arrangements is none {
-    if search_by_turns(maze, grid, request, room, trusted_size) is some(result) { return result }
+    if search_by_turns(maze, grid, request, room, edit leftovers, trusted_size) is some(result) {
+      return result
+    }
   }
 
-  search.shortest_path(grid, request, room)
+  search_compactly(grid, request, room, edit leftovers)
+}
+
+fn search_compactly(
+  grid: Grid,
+  request: Request,
+  room: Room,
+  edit leftovers: Leftovers,
+) -> (Outcome, Effort) {
+  (outcome, effort) = search.shortest_path(grid, request, room.after(leftovers))
+  leftovers.add_compact(effort.bytes)
+  (outcome, effort)
 }
 
 const growth_per_turn = 4
@@ -231,6 +250,7 @@ fn search_by_turns(
   grid: Grid,
   request: Request,
   room: Room,
+  edit leftovers: Leftovers,
   first_size: Int,
 ) -> (Outcome, Effort)? {
   claim if maze.marbles.size < shape_search.min_marbles { succeeds and result is none }
@@ -238,7 +258,8 @@ fn search_by_turns(
   goal = grid.unpack(request.goal)
   var trusted_size = first_size
   loop {
-    if shape_search.shortest_path(maze, grid, goal, room, trusted_size) is some(result) {
+    if shape_search.shortest_path(maze, grid, goal, room, edit leftovers, trusted_size)
+        is some(result) {
       return result
     }
 
@@ -250,7 +271,7 @@ fn search_by_turns(
       max_arrangements: shape_search.min_arrangements_per_node * trusted_size,
     }
 
-    (outcome, effort) = search.shortest_path(grid, turn, room)
+    (outcome, effort) = search_compactly(grid, turn, room, edit leftovers)
     if outcome is not :gave_up { return (outcome, effort) }
   }
 }

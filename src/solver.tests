@@ -139,8 +139,22 @@ test "with little room, a search gives its usual answer or none" (sample: Sample
   var goal = copy reachable.key_at(reachable.size - 1)
   if each(false, true) { goal.swap(0, goal.size - 1) }
   request = Request { start: grid.pack(maze.starts()), goal: grid.pack(goal) }
-  cramped = find_plan(maze, grid, request, room_of(bytes)) catch OutOfMemory(_) { return }
-  expect cramped == find_plan(maze, grid, request, ample)
+  cramped = first_plan(maze, request, room_of(bytes)) catch OutOfMemory(_) { return }
+  expect cramped == first_plan(maze, request, ample)
+}
+
+fn first_plan(maze: Maze, request: Request, room: Room) -> (Outcome, Effort) {
+  var leftovers = Leftovers.new()
+  find_plan(maze, Grid.new(maze), request, room, edit leftovers)
+}
+
+test "a search leaves less room for the next, if it went by shapes" {
+  maze = Maze.parse(". a d D B\n. . . C #\n. . . b A\nc # # . .")
+  grid = Grid.new(maze)
+  max_arrangements = each(none, some(1_000_000))
+  var leftovers = Leftovers.new()
+  _ = find_plan(maze, grid, request_for(maze, grid, max_arrangements), ample, edit leftovers)
+  expect (ample.after(leftovers).bytes < ample.bytes) == (max_arrangements is none)
 }
 
 test "an answer that there's no room to round isn't announced, and a step of 1 needs no room" {

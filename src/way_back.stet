@@ -7,7 +7,7 @@ part proofs/way_back
 
 import ./grid { Arrangement, Grid, Tilt }
 import ./maze { Maze }
-import ./memory { Room }
+import ./memory { Leftovers, Room }
 import ./search { Move, Outcome, Request, end_after, is_way, move_bytes }
 import ./solver
 import ./stops
@@ -55,7 +55,14 @@ spec fn WayBack.is_right(self, grid: Grid, goals: Arrangement, plan: [Move], fir
   }
 }
 
-pub fn find(maze: Maze, grid: Grid, plan: [Move], room: Room, max_arrangements: Int?) -> WayBack {
+pub fn find(
+  maze: Maze,
+  grid: Grid,
+  plan: [Move],
+  room: Room,
+  earlier: Leftovers,
+  max_arrangements: Int?,
+) -> WayBack {
   require every i in 1..plan.size {
     grid.after(plan[i - 1].from, plan[i - 1].tilt) == plan[i].from
   }
@@ -80,7 +87,7 @@ pub fn find(maze: Maze, grid: Grid, plan: [Move], room: Room, max_arrangements: 
   var low = first, high = plan.size, way = List<Move>()
 
   // The earliest comes first. A later one may be farther off, and past a limit that it's within.
-  var point = first
+  var point = first, leftovers = earlier
   while low < high {
     invariant 0 <= high <= plan.size and 0 <= low and (low >= high or low <= point < high)
     invariant if solver.never_uses_shapes(maze, max_arrangements) {
@@ -90,7 +97,8 @@ pub fn find(maze: Maze, grid: Grid, plan: [Move], room: Room, max_arrangements: 
 
     // No move is banned, even if it failed on the board on the way to the solution.
     request = Request { start: goals, goal: plan[point].from, max_arrangements }
-    (outcome, _) = solver.find_plan(backward, grid, request, room.less(move_bytes * way.size))
+    rest = room.less(move_bytes * way.size)
+    (outcome, _) = solver.find_plan(backward, grid, request, rest, edit leftovers)
     proof if solver.never_uses_shapes(maze, max_arrangements) {
       outcome_is_right(grid, request, outcome)
       if outcome is :no_path { earlier_are_out_of_reach(grid, goals, plan, point) }

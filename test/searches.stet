@@ -5,7 +5,7 @@ import random { Rng }
 import ../src/census { Census }
 import ../src/grid { Arrangement, Grid, Tilt }
 import ../src/maze { Maze }
-import ../src/memory { Room }
+import ../src/memory { Leftovers, Room }
 import ../src/search { Effort, Move, Outcome, Request }
 import ../src/shape_graph { Graph }
 import ../src/shape_search
@@ -153,7 +153,9 @@ fn Puzzle.with_swap(self, edit rng: Rng, arrangement: Arrangement) -> Arrangemen
 
 // It checks each move of a path that's found.
 fn Puzzle.by_shapes(self, goal: Arrangement) -> (Outcome, Effort)? {
-  (outcome, effort) = try shape_search.shortest_path(@maze, @grid, @grid.unpack(goal), ample)
+  var leftovers = Leftovers.new()
+  (outcome, effort) =
+    try shape_search.shortest_path(@maze, @grid, @grid.unpack(goal), ample, edit leftovers)
   if outcome is :found(path) {
     var at = @start
     for move in path {
@@ -165,6 +167,12 @@ fn Puzzle.by_shapes(self, goal: Arrangement) -> (Outcome, Effort)? {
   }
 
   (outcome, effort)
+}
+
+fn Puzzle.by_solver(self, goal: Arrangement, trusted_size: Int) -> (Outcome, Effort) {
+  var leftovers = Leftovers.new()
+  request = Request { start: @start, goal }
+  solver.find_plan(@maze, @grid, request, ample, edit leftovers, trusted_size)
 }
 
 fn Puzzle.compare(self, goal: Arrangement, edit tally: Tally) {
@@ -190,9 +198,9 @@ fn Puzzle.compare(self, goal: Arrangement, edit tally: Tally) {
 fn Puzzle.compare_ways_back(self, goal: Arrangement, edit tally: Tally) {
   (:found(plan), _) = @by_shapes(goal) else return
   maze = @maze.with_ends(@maze.starts(), @grid.unpack(goal))
-  expected = way_back.find(maze, @grid, plan, ample, judge_limit)
+  expected = way_back.find(maze, @grid, plan, ample, Leftovers.new(), judge_limit)
   if expected is :gave_up { return }
-  way = way_back.find(maze, @grid, plan, ample, none)
+  way = way_back.find(maze, @grid, plan, ample, Leftovers.new(), none)
   if expected is :found(earliest, shortest) {
     is_same = way is :found(point, moves) and point == earliest and moves.size == shortest.size
     @check(is_same, goal, "it's not the shortest way to the earliest point")
@@ -253,7 +261,7 @@ fn Puzzle.check_bytes(self, goal: Arrangement, edit tally: Tally) {
 
 // So does the solver itself, where shapes are many and each stands for few arrangements.
 fn Puzzle.check_solver_bytes(self, goal: Arrangement, edit tally: Tally) {
-  (outcome, effort) = solver.find_plan(@maze, @grid, Request { start: @start, goal }, ample)
+  (outcome, effort) = @by_solver(goal, shape_search.usual_trusted_size)
   if outcome is :found(_) { return }
   is_compact = effort.bytes <= max_bytes_each * effort.arrangements + trusted_bytes
   @check(is_compact, goal, "it kept {effort.arrangements} arrangements in {effort.bytes} bytes")
@@ -264,8 +272,7 @@ fn Puzzle.check_solver_bytes(self, goal: Arrangement, edit tally: Tally) {
 // solver doesn't go through millions of arrangements where thousands of shapes would do.
 fn Puzzle.check_slow_start(self, graph: Graph, goal: Arrangement, edit tally: Tally) {
   (expected, by_shapes) = @by_shapes(goal) else return
-  (outcome, effort) =
-    solver.find_plan(@maze, @grid, Request { start: @start, goal }, ample, few_shapes)
+  (outcome, effort) = @by_solver(goal, few_shapes)
   if expected is :found(shortest) {
     @check(outcome is :found(path) and path.size == shortest.size, goal, "the searches differ")
     return
