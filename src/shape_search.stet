@@ -35,8 +35,14 @@ const min_state_bytes = 13
 // Edges are numbered in 32 bits.
 const max_size = 1 << 30
 
-// At least `counted` arrangements can be reached, by the last census. It's 0 before the first.
-type Search { graph: Graph, meeting: Meeting, counted: Int = 0, census_bytes: Int = 0 }
+// The last census found that at least `counted` arrangements can be reached.
+type Search {
+  graph: Graph,
+  meeting: Meeting,
+  counted: Int = 0,
+  census_nodes: Int = 0,
+  census_bytes: Int = 0,
+}
 
 type Finding = met | no_way(Effort) | unsuited
 
@@ -87,7 +93,7 @@ fn Search.explore(edit self, maze: Maze, goal: [Cell], room: Room, trusted_size:
     @graph.grow()
     if before <= small_size < @graph.size() and not could_suit(maze) { return :unsuited }
     if @graph.size() > trusted_size
-        and (@counted == 0 or @graph.byte_count() > max_bytes(@counted)) {
+        and (before <= trusted_size or not @finds_enough_nearby(@graph.byte_count(), room)) {
       _ = @take_census(room)
       if @counted < min_arrangements_per_node * @graph.size() { return :unsuited }
     }
@@ -118,15 +124,38 @@ fn Search.explore(edit self, maze: Maze, goal: [Cell], room: Room, trusted_size:
 
 fn Search.take_census(edit self, room: Room) -> Census {
   census = Census.of(@graph, @meeting.start, room.less(@meeting.bytes_held()))
-  @counted = census.arrangements
-  @census_bytes = census.bytes_held()
+  @note_census(census, @graph.size())
   census
+}
+
+fn Search.note_census(edit self, census: Census, nodes: Int) {
+  (@counted, @census_nodes, @census_bytes) = (census.arrangements, nodes, census.bytes_held())
+}
+
+// Returns whether the nearer half of the graph stands for enough arrangements to keep this much. A
+// census takes several times as long as its graph did, and a small part is often enough, so it's
+// worth making ever larger parts anew.
+fn Search.finds_enough_nearby(edit self, bytes: Int, room: Room) -> Bool {
+  while bytes > max_bytes(@counted) {
+    size = max(2 * @census_nodes, small_size)
+    if 2 * size > @graph.size() { return false }
+    rest = room.less(@graph.bytes_held() + @meeting.bytes_held())
+    var part = Graph.new(@graph.shapes, @meeting.start)
+    while part.size() < size {
+      rest.need(part.bytes_held() + part.bytes_to_grow())
+      part.grow()
+    }
+
+    @note_census(Census.of(part, @meeting.start, rest), part.size())
+  }
+
+  true
 }
 
 // The way may have taken more to find than a search may keep.
 fn Search.met_if_compact(edit self, room: Room) -> Finding {
   bytes = @effort().bytes
-  if bytes > max_bytes(@counted) { _ = @take_census(room) }
+  if not @finds_enough_nearby(bytes, room) { _ = @take_census(room) }
   if bytes > max_bytes(@counted) { :unsuited } else { :met }
 }
 
