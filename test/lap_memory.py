@@ -6,7 +6,7 @@ from peaks import MB, STEPS, check, check_limits, draw_maze, run, tally, tilted,
 
 # Each of these mazes is solved in 150 MB, and all but two in 100. With its lap, it takes about 50 or
 # more.
-SEEDS = [2, 9, 11, 25, 37, 40, 43, 45, 52, 65]
+SEEDS = [2, 9, 11, 25, 37, 40, 43, 45, 52, 65, 102, 165]
 
 
 def check_searches():
