@@ -78,14 +78,16 @@ def check_small_search_in_little_memory():
     check_size("rooms", size, count)
 
 
-# The goals are far into the separate rooms.
+# The goals are far into the separate rooms. The last maze's are so far that finding them by shapes
+# would take too much.
 def check_rooms():
-    for seed in range(12):
+    for seed, walks in [*[(seed, 1) for seed in range(12)], (1, 8)]:
         rng = random.Random(seed)
         rows, starts, cells = draw_rooms(rng)
         for stair in range(34):
             cells = tilted(rows, cells, STEPS[2 - stair % 2])
-        check_searches(f"rooms-{seed}", rows, starts, walk(rows, cells, rng), [])
+        goals = [walk(rows, cells, rng) for _ in range(walks)][-1]
+        check_searches(f"rooms-{seed}", rows, starts, goals, [])
 
 
 # Few of these keep enough for their size to matter, so the seeds were picked from several hundred.
