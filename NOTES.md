@@ -1,5 +1,10 @@
 # Notes
 
+## Open questions
+- Should mazes/gears.txt print the same size as before? The ticket asks for the same report, but lets
+  a search of over 4 MB print other figures. For now its last line has 2,758,194 bytes in place of
+  8,059,554, since the search can't yet know that enough can be reached to keep so much.
+
 ## Rules that must always hold
 1. Every marble feels the same board angle on every tick.
 2. No marble passes through a wall.
@@ -75,6 +80,7 @@
 - The board is "exactly as it was" if every marble is in the same place, to the nanometer.
 - A lap's pauses, and what `--step` adds, don't count toward the five minutes that a command may be
   held.
+- The time to fly and report a plan grows in step with its ticks.
 - With `--step`, the cells, gaps and escapes that are printed come from a run of the rounded
   commands. That run has to fit in `--max-memory` too. A solution may stray from its plan in it, so
   long as it loses no marble and ends at rest in the goals. A lap may not.

@@ -64,8 +64,9 @@ Unsolvable: no tilt can leave every marble in its goal.
 ```
 
 A side can be 255 cells long. An arrangement has to fit in 64 bits, so five marbles can have 4,096
-cells of floor, six 1,024, seven 512 and eight 256. Beyond about 24 by 24, a maze with several
-marbles may take minutes, or run into `--max-memory`.
+cells of floor, six 1,024, seven 512 and eight 256. A maze with several marbles may take minutes, or
+run into `--max-memory`, from about 20 by 20. Of 42 drawn boards of that size with eight marbles, six
+gave up at the default limit.
 
 ## Options
     tmp/tilt --tilt 15 --motor-speed 20 --sensor-delay 250 --draw mazes/five.txt
@@ -86,10 +87,10 @@ It exits with 0 for a solution, 1 if there is none, 2 for bad input, 3 if it gav
 worked on the simulated board or rounding spoiled the solution, and 4 if output was lost. With
 `--loop`, a solved maze's 0, 1 or 3 says the same of its lap.
 
-A run gives up as soon as its next step might not fit in `--max-memory`, which is usually at a half
-to four fifths of the limit. That's worked out from the sizes of its own lists (memory in src/), so
-it's the same on every machine. It uses at most one core for each 25 MB of the limit. With both
-limits, the message names the first that's reached.
+A run gives up as soon as its next step might not fit in `--max-memory`, which is usually at two
+to four fifths of the limit. That's worked out from the sizes of its own lists, and of those that
+earlier searches freed (memory in src/), so it's the same on every machine. It uses at most one core
+for each 25 MB of the limit. With both limits, the message names the first that's reached.
 
 ## Repeating the demonstration
 With `--loop`, the solution is followed by a *lap*, whose commands can be given again and again.
@@ -259,14 +260,18 @@ share three gaps, which only tests cover:
   an entry.
 - By its own count, the compact set takes at most 10 bytes an arrangement, plus 48, and about 4 if
   the arrangements are much alike. That isn't a limit on a whole search, which has 64 such sets, a
-  second copy of each arrangement and some working space.
+  second copy of many arrangements and some working space.
+- When the search by shapes finds that there's no way, it reports at most 8 bytes for each
+  arrangement that it counted, and 4 MB more. This is checked on every such answer, and one that
+  fails is left to the other search.
 
 ## What's only tested
 - **The memory limit.** test/memory.py measures the whole program's peak on 70 drawn mazes, and on
   a very deep search, a very long plan, long input and long output. It also checks that three times
   a maze's peak is enough, and that the limit and the number of cores change no answer.
-  test/lap_memory.py does the same with `--loop`, on ten mazes and long output, which it also tries
-  with `--step`. The room that's kept for the allocator was measured on Linux, with four cores.
+  test/lap_memory.py does the same with `--loop`, on 18 mazes and long output, which it also tries
+  with `--step`. The room that's kept for the allocator, and for what it holds on to after a search,
+  was measured on Linux, with four cores.
 - **The search by shapes,** which gives most answers for three or more marbles: that its
   "Unsolvable" is right, that it finds the fewest tilts, and that its count is exact. Small mazes
   are compared with a plain search. test/searches.stet compares about 1,200 goals, on boards of up
@@ -280,10 +285,14 @@ share three gaps, which only tests cover:
   refused if its rounded commands fail or memory runs out, and that `--step 1` changes no answer.
 - That one tilt on the grid, or of a shape, gives what moving the marbles a cell at a time does, on
   boards of up to 16 by 16 and a few larger ones.
-- That a whole search of an unsolvable maze takes at most 8 bytes for each arrangement that can be
-  reached, with 4 MB to spare, on several hundred drawn mazes. It isn't always so. A maze whose
-  marbles trade places freely near the start, and hardly at all beyond, can take 19 bytes for each
-  (bug 1 in REVIEWS.md).
+- **The size of a whole search:** at most 8 bytes for each arrangement that can be reached, with 4 MB
+  to spare, apart from the case that's proved above. test/searches.stet tries several hundred drawn
+  mazes. test/sizes.py tries very deep ones, very wide ones and ones whose marbles only trade places
+  near the start, both solved and unsolvable. No maze is known to break the rule. The size is the one
+  that's printed, which leaves out working space: a batch of arrangements, or the searches that try
+  to meet before shapes call a maze unsolvable. `--max-memory` does count those.
+- That the time to fly and report a plan grows in step with its ticks, up to 80,000 tilts and 31,000
+  holes (test/long_runs.py).
 - That the compact search's count of arrangements is exact.
 - That the two searches give the right answer when they take turns, without far more work than the
   shapes alone would need.
@@ -292,3 +301,6 @@ share three gaps, which only tests cover:
 - That a plan can be flown, with one tilt for each of its moves, that flying it on three cores gives
   the commands that one would, and that the controller isn't fooled by old readings.
 - Reading the maze and the options, measuring the escapes, and printing the answer.
+
+slow/largest.py has the cases that take too long for the gate. Run it in an empty folder, with the
+built program's path in `PROGRAM`.
