@@ -1,9 +1,9 @@
 # Notes
 
 ## Open questions
-- Should mazes/gears.txt print the same size as before? The ticket asks for the same report, but lets
-  a search of over 4 MB print other figures. For now its last line has 2,758,194 bytes in place of
-  8,059,554, since the search can't yet know that enough can be reached to keep so much.
+- Should mazes/gears.txt print the same size as before? The ticket asks for the same report, but
+  lets a search of over 4 MB print other figures. For now its last line has 2,758,194 bytes in place
+  of 8,059,554, since the search can't yet know that enough can be reached to keep so much.
 
 ## Rules that must always hold
 1. Every marble feels the same board angle on every tick.

@@ -269,7 +269,7 @@ share three gaps, which only tests cover:
 - **The memory limit.** test/memory.py measures the whole program's peak on 70 drawn mazes, and on
   a very deep search, a very long plan, long input and long output. It also checks that three times
   a maze's peak is enough, and that the limit and the number of cores change no answer.
-  test/lap_memory.py does the same with `--loop`, on 18 mazes and long output, which it also tries
+  test/lap_memory.py does the same with `--loop`, on 13 mazes and long output, which it also tries
   with `--step`. The room that's kept for the allocator, and for what it holds on to after a search,
   was measured on Linux, with four cores.
 - **The search by shapes,** which gives most answers for three or more marbles: that its
@@ -302,5 +302,5 @@ share three gaps, which only tests cover:
   the commands that one would, and that the controller isn't fooled by old readings.
 - Reading the maze and the options, measuring the escapes, and printing the answer.
 
-slow/largest.py has the cases that take too long for the gate. Run it in an empty folder, with the
-built program's path in `PROGRAM`.
+The scripts in slow/ have the largest searches and five more laps, which take too long for the gate.
+Run each in an empty folder, with the built program's path in `PROGRAM`.

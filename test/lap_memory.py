@@ -2,10 +2,9 @@
 # Runs the built program, $PROGRAM, with --loop. Its peak resident memory has to stay within
 # --max-memory through all of its searches, and the lap's flight and check.
 import os, random
-from peaks import MB, STEPS, check, check_limits, draw_maze, run, tally, tilted, write
+from peaks import MB, check, check_limits, draw_maze, run, tally, write
 
-# Each of these mazes is solved in 150 MB, and all but two in 100. With its lap, it takes about 50 or
-# more.
+# All but two of these mazes are solved in 100 MB. With its lap, each takes about 50 or more.
 SEEDS = [2, 9, 11, 25, 37, 40, 43, 45, 52, 65, 102, 165]
 
 
@@ -28,29 +27,6 @@ def check_many_searches():
     run("turns", 120, ["--loop"])
 
 
-# The board has as many walls as make its search largest, and tilts seldom lead far back.
-def draw_long_lap(name, rng):
-    marbles, walls = rng.randint(3, 8), rng.uniform(0.2, 0.36)
-    most_floor = [16_000, 5_000, 2_400, 1024, 512, 256][marbles - 3]
-    floor_cells = int(min(most_floor, 1 << (64 // marbles)) * rng.uniform(0.6, 1))
-    side = int((floor_cells / (1 - walls)) ** 0.5)
-    floor = rng.sample([(row, at) for row in range(side) for at in range(side)], floor_cells)
-    rows = [["#"] * side for _ in range(side)]
-    for row, column in floor:
-        rows[row][column] = "."
-    starts = goals = floor[:marbles]
-    for _ in range(rng.choice([40, 100, 300])):
-        goals = tilted(rows, goals, rng.choice(STEPS))
-    write(name, rows, starts, goals)
-
-
-# Each of these laps takes several searches that nearly fill 100 MB. They were picked from 1,300.
-def check_long_laps():
-    for seed in [135, 288, 914, 1007, 1128]:
-        draw_long_lap(f"long-{seed}", random.Random(seed))
-        check_limits(f"long-{seed}", ["--loop"], tries_one_core=False)
-
-
 # One marble winds through the largest board, back, and through again, with a drawing for each tilt.
 def check_long_output():
     gaps = ["#" * 254 + ".", "." + "#" * 254]
@@ -65,5 +41,4 @@ def check_long_output():
 
 check_many_searches()
 check_searches()
-check_long_laps()
 check_long_output()

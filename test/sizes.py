@@ -96,8 +96,8 @@ def check_wide_searches():
         rng = random.Random(seed)
         marbles = rng.randint(7, 8)
         maze = draw_wide(rng, marbles, 1 << (64 // marbles))
-        reachable, tilts = check_searches(f"wide-{seed}", *maze, COMPACT)
-        check(check_searches(f"wide-{seed}", *maze, []) == (reachable, tilts), "the searches differ")
+        expected = check_searches(f"wide-{seed}", *maze, COMPACT)
+        check(check_searches(f"wide-{seed}", *maze, []) == expected, "the searches differ")
 
 
 # Each tilt leads to just one new arrangement.
