@@ -18,7 +18,8 @@ def check_searches():
     check(is_varied, f"too few cases were checked: {tally}")
 
 
-# This is bug 2 in REVIEWS.md. Its lap takes five searches, and each takes three turns with shapes.
+# This lap takes five searches, and each takes three turns with shapes. Each turn fits the limit, but
+# what they all leave in the allocator would take the program past it, if that weren't counted.
 def check_many_searches():
     rng = random.Random(1579)
     rng.getrandbits(352)

@@ -68,7 +68,8 @@ def draw_rooms(rng):
     return rows, starts, [(top, 8) for top, _ in starts]
 
 
-# This is bug 1 in REVIEWS.md.
+# Shapes pay off in the shared room, near the start, and not in the separate rooms beyond. A search
+# that judged them only once would keep 19 bytes an arrangement, and run out of this limit.
 def check_small_search_in_little_memory():
     rows, starts, (a, b, c) = draw_rooms(random.Random(9))
     write("rooms", rows, starts, [b, a, c])
