@@ -1073,3 +1073,104 @@ test "a last leveling that ends too soon gets no extra steps" with scenarios {
     expect run_command("--step 100", input) == CommandResult { exit_code: 3, stdout }
   })
 }
+
+test "a move that a full tilt would spoil is made gently, from level" with scenarios {
+  with_tool(() => {
+    input = "aA E .\nC . .\nB . .\nD . .\nc . .\n. . b\n. d e\n. . .\n"
+    stdout = """
+      Solved in 2 tilts and 7.708 s, with motors that turn 10°/s and sensors 80 ms late.
+
+      aA E  .
+      C  .  .
+      B  .  .
+      D  .  .
+      c  .  .
+      .  .  b
+      .  d  e
+      .  .  .
+
+      time (s)   tilt  east (°)  south (°)  gap (mm)       a    b       c    d    e
+         0.000   west       -15          0         -  parked  6,1  parked  7,1  7,2
+         1.780  level         0          0         -
+         3.832  north         0         -3         -  parked  3,1     2,1  4,1  1,2
+         6.366  level         0          0         -
+
+      No marble came next to a hole.
+
+      The search kept 10 arrangements in 632 bytes.
+
+      """
+    expect run_command("--tilt 15", input) == CommandResult { stdout }
+  })
+}
+
+test "each first move that fails on the board is listed" with scenarios {
+  with_tool(() => {
+    input = "a . .\n. # .\nb A B\n"
+    stdout = """
+      Not solved: the grid has a solution, but none worked on the simulated board.
+
+      Moves that failed on the board:
+        tilt 1, south: marble a stopped off its plan, at row 1, column 1
+        tilt 1, north: marble b stopped off its plan, at row 3, column 1
+        tilt 1, east: marble a stopped off its plan, at row 1, column 1
+
+      The search kept 1 arrangement in 96 bytes.
+
+      """
+    expect run_command("--tilt 2", input) == CommandResult { exit_code: 3, stdout }
+  })
+}
+
+test "a search may visit more than --max-arrangements before it gives up" with scenarios {
+  with_tool(() => {
+    input = "a .\n. A\n"
+    stdout = """
+      Not solved: the search reached its limit, so there may still be a solution.
+
+      The search kept 3 arrangements in 241 bytes.
+
+      """
+    expect run_command("--max-arrangements 2", input) == CommandResult { exit_code: 3, stdout }
+  })
+}
+
+test "a solution that rounding spoils gets no lap" with scenarios {
+  with_tool(() => {
+    input = ". O cB eC\n. . d aD\n. . b E\n# . # A\n"
+    stdout = """
+      Not solved: with the commands rounded up to steps of 100 ms, marble b fell into the hole at row 1, column 2.
+
+      The search kept 11 arrangements in 656 bytes.
+
+      """
+    expect run_command("--step 100 --loop", input) == CommandResult { exit_code: 3, stdout }
+  })
+}
+
+test "a drawing may have a byte-order mark, comments, tabs and any line ends" with scenarios {
+  with_tool(() => {
+    input = "\u{feff}// Already solved.\r\n\r\nbB\t. // The first row.\r.  O\n"
+    stdout = """
+      Solved in 0 tilts and 0.000 s, with motors that turn 10°/s and sensors 80 ms late.
+
+      bB .
+      .  O
+
+      The search kept 1 arrangement in 96 bytes.
+
+      No loop: no tilts lead from the goals back to an earlier point of the solution.
+
+      """
+    expect run_command("--loop", input) == CommandResult { exit_code: 1, stdout }
+  })
+}
+
+test "one cell of floor too many is bad input" with scenarios {
+  with_tool(() => {
+    input = "aA bB cC dD eE fF gG hH\n" + ". . . . . . . .\n".repeat(31) + ". # # # # # # #\n"
+    stderr =
+      "tilt: a maze with 8 marbles can have at most 256 cells of floor, and this one has 257\n"
+    expect run_command("", input) == CommandResult { exit_code: 2, stderr }
+  })
+}

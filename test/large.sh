@@ -28,6 +28,21 @@ code=0
 [ "$code" = 1 ]
 bytes=$(sed -n 's/^The search kept 586,140 arrangements in \(.*\) bytes\.$/\1/p' out | tr -d ,)
 [ "$bytes" -lt $((8 * 586140)) ] || { cat out; exit 1; }
+diff - out <<END
+Unsolvable: no sequence of tilts puts every marble in its goal.
+
+The search kept 586,140 arrangements in 2,620,323 bytes.
+END
+
+# This search is very deep, but the least memory is enough for it.
+code=0
+"$PROGRAM" --max-memory 100 "$mazes/swapped-gears.txt" > out || code=$?
+[ "$code" = 1 ] || { echo "swapped-gears.txt: exited with $code"; exit 1; }
+diff - out <<END
+Unsolvable: no sequence of tilts puts every marble in its goal.
+
+The search kept 87,516 arrangements in 2,293,622 bytes.
+END
 
 # Four marbles cross an open board of 255 by 255 cells, at the gentlest tilt and the steepest.
 awk 'BEGIN {
