@@ -29,11 +29,17 @@ const finished: u32 = u32.max_value()
 // A node whose sources are being searched, the next edge to try, and its depth in Tarjan's stack.
 type Visit { node: u32, edge: Edge, depth: u32 }
 
+// A node has an OrderSet, which is two u32s, and a mark, which is one. While the census is taken,
+// it may also be on Tarjan's stack, as one u32, and have a Visit, which is three.
+const order_set_bytes = 8
+const bytes_per_node = order_set_bytes + 4
+const bytes_per_stacked_node = 4 + 12
+
 // If the graph isn't complete, it only has the arrangements that the graph's own edges lead to. The
 // room is for the graph too.
 pub fn Census.of(graph: Graph, start: [Cell], room: Room) -> Census {
-  // Each node has its orders and a mark, and may be on Tarjan's stack with a Visit.
-  rest = room.less(graph.bytes_held() + 12 * graph.node_limit() + 16 * graph.size())
+  node_bytes = bytes_per_node * graph.node_limit() + bytes_per_stacked_node * graph.size()
+  rest = room.less(graph.bytes_held() + node_bytes)
   store = OrderSets.new(graph.shapes.marble_count)
   var census = Census {
     arrangements: Int(graph.shapes.resting_lineups(start).is_empty()),
@@ -59,9 +65,9 @@ pub fn Census.has_arrangement(self, graph: Graph, cells: [Cell]) -> Bool {
   })
 }
 
-pub fn Census.byte_count(self) -> Int { @store.byte_count() + 8 * @orders.size + 4 * @marks.size }
+pub fn Census.bytes_kept(self) -> Int { @store.bytes_kept() + bytes_per_node * @orders.size }
 
-pub fn Census.bytes_held(self) -> Int { @store.bytes_held + 8 * @orders.size + 4 * @marks.size }
+pub fn Census.bytes_held(self) -> Int { @store.bytes_held + bytes_per_node * @orders.size }
 
 // This is Tarjan's algorithm. It follows edges backward, so it finds each component after all those
 // that lead to it.
@@ -156,7 +162,7 @@ fn Census.shared_orders(edit self, graph: Graph, nodes: [u32], start_orders: [Or
 
 // A set takes at most 161 KB, so it's soon enough to check after one has been stored.
 inline fn Census.check_room(self, arrivals: [OrderSet]) {
-  @room.need(@store.bytes_held + 8 * arrivals.size)
+  @room.need(@store.bytes_held + order_set_bytes * arrivals.size)
 }
 
 // Each edge stands for one arrangement for each of its source's orders. Two edges stand for the

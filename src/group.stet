@@ -26,7 +26,7 @@ fn first_steps() -> Steps {
 // It holds only the identity.
 pub fn Group.new() -> Group { Group {} }
 
-pub fn Group.byte_count(self) -> Int { 8 * max_marbles * max_marbles + 16 * @generators.size }
+pub fn Group.bytes_kept(self) -> Int { 8 * max_marbles * max_marbles + 16 * @generators.size }
 
 pub fn Group.has(self, member: Order) -> Bool {
   var rest = member

@@ -26,7 +26,7 @@ pub fn KeySet.new() -> KeySet {
   KeySet {}
 }
 
-pub fn KeySet.byte_count(self) -> Int {
+pub fn KeySet.bytes_kept(self) -> Int {
   // A key takes under ten bytes. On average it's under four, and one more for each two million in
   // the mean gap between keys.
   spec keys = @keys()
@@ -36,7 +36,7 @@ pub fn KeySet.byte_count(self) -> Int {
   }
 
   proof if @runs.size > 0 { bytes_are_few(@runs) }
-  @runs.sum(each => each.byte_count())
+  @runs.sum(each => each.bytes_kept())
 }
 
 // Adds the keys, and returns the ones that are new, in ascending order.

@@ -36,7 +36,7 @@ fn Wave.new(first: [State]) -> Wave {
 
 fn Wave.depth(self) -> Int { @ends.size - 1 }
 
-fn Wave.bytes_held(self) -> Int { @states.byte_count() + 8 * @ends.size }
+fn Wave.bytes_held(self) -> Int { @states.bytes_kept() + 8 * @ends.size }
 
 fn Wave.frontier(self) -> [State] { @states.keys[(@ends.get(@ends.size - 2) else 0)..] }
 
@@ -150,8 +150,8 @@ pub fn Meeting.new(graph: Graph, start: [Cell], goal: [Cell]) -> Meeting {
 
 pub fn Meeting.size(self) -> Int { @forward.states.size() + @backward.states.size() }
 
-pub fn Meeting.byte_count(self) -> Int {
-  @forward.states.byte_count() + @backward.states.byte_count()
+pub fn Meeting.bytes_kept(self) -> Int {
+  @forward.states.bytes_kept() + @backward.states.bytes_kept()
 }
 
 pub fn Meeting.bytes_held(self) -> Int { @forward.bytes_held() + @backward.bytes_held() }

@@ -1,6 +1,15 @@
 // Keeps the whole program within --max-memory. Code that's about to grow first works out the most
 // that it could take, from the sizes of its own lists, and fails if that wouldn't fit. The system
 // is never asked, so a maze runs out of memory at the same point on every machine.
+//
+// A structure has up to two sizes, which have the same names in every module:
+// - `bytes_kept` is what it stores. A search's total is printed after "The search kept", and is
+//   limited by `max_bytes_kept`.
+// - `bytes_held` is what it takes out of a Room. That's what it keeps, and its bookkeeping and
+//   spare room too. A structure with too little of those to count only has `bytes_kept`.
+//
+// Both are estimates, but they're part of the program's answers. Changing a figure in one changes
+// what's printed, or which runs give up at a limit.
 
 // In millions of bytes.
 pub type Megabytes = Int where it >= 100
@@ -12,6 +21,15 @@ const fixed_bytes = 12_000_000
 // the old copy of a list that's growing, and each thread's own.
 const counted_bytes_per_megabyte = 750_000
 const megabytes_per_core = 25
+
+const max_bytes_each = 8
+pub const usual_spare_bytes = 4_000_000
+
+// Returns the most that either search may keep, if this many arrangements can be reached. This is
+// rule 6 in NOTES.md.
+pub fn max_bytes_kept(arrangements: Int, spare_bytes: Int = usual_spare_bytes) -> Int {
+  max_bytes_each * arrangements + spare_bytes
+}
 
 pub data OutOfMemory { limit: Megabytes }
 

@@ -38,9 +38,9 @@ pub fn Numbering.new() -> Numbering {
 
 pub fn Numbering.size(self) -> Int { @keys.size }
 
-pub fn Numbering.byte_count(self) -> Int { 8 * @keys.size + 4 * bucket_size * @buckets.size }
+pub fn Numbering.bytes_kept(self) -> Int { 8 * @keys.size + 4 * bucket_size * @buckets.size }
 
-// Returns the most that adding this many keys could add to `byte_count`.
+// Returns the most that adding this many keys could add to `bytes_kept`.
 pub fn Numbering.bytes_to_add(self, count: Int) -> Int {
   var buckets = @buckets.size
   while @keys.size + count > max_keys_per_bucket * buckets { buckets *= 2 }

@@ -53,10 +53,10 @@ pub fn OrderSets.has(self, set: OrderSet, member: Order) -> Bool {
   set.is_everything() or is_among(@stored.key_at(set.stored), compose(member, inverse(set.shift)))
 }
 
-pub fn OrderSets.byte_count(self) -> Int {
+pub fn OrderSets.bytes_kept(self) -> Int {
   var bytes = 16 * @unions.size
   for members, symmetries in @stored {
-    bytes += 4 * members.size + (symmetries?.byte_count() else 0)
+    bytes += 4 * members.size + (symmetries?.bytes_kept() else 0)
   }
 
   bytes
@@ -122,7 +122,7 @@ fn OrderSets.store(edit self, take members: List<Order>, known: Group = Group.ne
     some(Box.of(find_symmetries(members, known)))
   }
 
-  @bytes_held += bytes_per_stored_set + 4 * members.size + (symmetries?.byte_count() else 0)
+  @bytes_held += bytes_per_stored_set + 4 * members.size + (symmetries?.bytes_kept() else 0)
   @stored.put(members, symmetries)
   u32(@stored.size - 1)
 }

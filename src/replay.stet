@@ -118,9 +118,18 @@ fn keep_narrower(edit escapes: Narrowest, escape: Escape) {
   if escape.gap < kept.gap { kept = escape }
 }
 
-// This leaves out the two boards.
+// An Int takes 8 bytes, and a list 24 besides its items. A Command is three Ints, a Scene one and
+// two lists, a Cell two Ints, and an Escape five.
+const command_bytes = 3 * 8
+const scene_bytes = 8 + 2 * 24
+const cell_bytes = 2 * 8
+const escape_bytes = 5 * 8
+
+// There's a command for each scene. This leaves out the two boards.
 pub fn Replay.bytes_held(self) -> Int {
-  @scenes.sum(scene => 80 + 16 * scene.cells.size + 40 * scene.escapes.size)
+  @scenes.sum(scene => {
+    command_bytes + scene_bytes + cell_bytes * scene.cells.size + escape_bytes * scene.escapes.size
+  })
 }
 
 // In ticks.

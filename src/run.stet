@@ -92,7 +92,7 @@ pub fn Run.keys(self) -> List<u64> {
   keys
 }
 
-pub fn Run.byte_count(self) -> Int {
+pub fn Run.bytes_kept(self) -> Int {
   claim result == @bytes()
 
   record_bytes + @gaps.size

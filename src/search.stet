@@ -12,7 +12,7 @@ part proofs/search
 import parallel
 import ./grid { Arrangement, Grid, Tilt }
 import ./key_set { KeySet }
-import ./memory { Room }
+import ./memory { Room, max_bytes_kept, usual_spare_bytes }
 import ./run { Run, is_ascending, keys_in }
 
 const shard_bits = 6
@@ -48,16 +48,8 @@ pub data Request {
 
 pub type Outcome = found(List<Move>) | no_path | gave_up
 
-// The bytes are those of the visited set and the layers together.
+// What a search kept, at its end.
 pub data Effort { arrangements: Int, bytes: Int }
-
-const max_bytes_each = 8
-const usual_spare_bytes = 4_000_000
-
-// Returns the most that any search may keep, if this many arrangements can be reached.
-pub fn max_bytes(arrangements: Int, spare_bytes: Int = usual_spare_bytes) -> Int {
-  max_bytes_each * arrangements + spare_bytes
-}
 
 // Tests lower these, so that a small maze is searched as a large one is.
 pub data Tuning { min_batch: Int = usual_min_batch, spare_bytes: Int = usual_spare_bytes }
@@ -153,7 +145,7 @@ fn Search.new(grid: Grid, start: Arrangement) -> Search {
     shards,
     visited_count: 1,
     run_count: 1,
-    run_bytes: first.byte_count(),
+    run_bytes: first.bytes_kept(),
     layers: [[first]],
   }
 }
@@ -285,20 +277,20 @@ fn Search.add_layer(
   :whole
 }
 
-// Forgets the oldest layers if the search has outgrown `max_bytes`, but not the last few that are
-// needed.
+// Forgets the oldest layers if the search has outgrown `max_bytes_kept`, but not the last few
+// that are needed.
 fn Search.forget_layers(edit self, needed: Int, spare_bytes: Int) {
   require 1 <= needed <= @layers.size
   claim @depth() == (old self).depth() and @shards == old @shards
   claim @layers.size > 0 and @layers[@layers.size - 1] == (old @layers)[old @layers.size - 1]
 
-  allowed = max_bytes(@visited_count, spare_bytes)
+  allowed = max_bytes_kept(@visited_count, spare_bytes)
   if @bytes_kept() <= spare_bytes or @bytes_held() <= allowed { return }
   var count = 0
   while count < @layers.size - needed
       and @bytes_held() - list_bytes * count > allowed - allowed / parts_to_forget {
     @run_count -= @layers[count].size
-    @run_bytes -= @layers[count].sum(run => run.byte_count())
+    @run_bytes -= @layers[count].sum(run => run.bytes_kept())
     count += 1
   }
 
@@ -406,7 +398,7 @@ fn Search.take_in(
 
     @visited_count += shard.fresh.sum(run => run.size)
     @run_count += shard.fresh.size
-    @run_bytes += shard.fresh.sum(run => run.byte_count())
+    @run_bytes += shard.fresh.sum(run => run.bytes_kept())
     layer.append(shard.fresh.take())
   }
 
@@ -431,7 +423,7 @@ fn Shard.take_in(edit self, outboxes: [List<List<Arrangement>>], index: Int, goa
   fresh = @visited.add_all(arrivals)
   @has_goal = fresh.has(goal)
   @fresh = layer_runs(fresh)
-  if not fresh.is_empty() { @visited_bytes = @visited.byte_count() }
+  if not fresh.is_empty() { @visited_bytes = @visited.bytes_kept() }
 }
 
 fn layer_runs(keys: [u64]) -> List<Run> {
@@ -536,7 +528,7 @@ simd fn move_into(grid: Grid, banned: Set<Move>, run: Run, target: Arrangement) 
 }
 
 fn Search.effort(self) -> Effort {
-  set_bytes = @shards.sum(shard => shard.visited.byte_count())
-  layer_bytes = @layers.sum(layer => layer.sum(run => run.byte_count()))
+  set_bytes = @shards.sum(shard => shard.visited.bytes_kept())
+  layer_bytes = @layers.sum(layer => layer.sum(run => run.bytes_kept()))
   Effort { arrangements: @visited_count, bytes: set_bytes + layer_bytes }
 }

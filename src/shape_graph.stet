@@ -53,14 +53,14 @@ pub fn Graph.node_limit(self) -> Int { 2 * max(@sides[0].shapes.size(), @sides[1
 
 pub fn Graph.has(self, node: Node) -> Bool { node >> 1 < @sides[axis_of(node)].shapes.size() }
 
-pub fn Graph.byte_count(self) -> Int {
+pub fn Graph.bytes_kept(self) -> Int {
   @sides.sum(
-    side => side.shapes.byte_count() + 4 * (side.last_edges.size + side.earlier_edges.size)
+    side => side.shapes.bytes_kept() + 4 * (side.last_edges.size + side.earlier_edges.size)
   )
 }
 
-// This has the `ends` too.
-pub fn Graph.bytes_held(self) -> Int { @byte_count() + 16 * @radius() }
+// Each side also has an Int in its `ends` for each tilt.
+pub fn Graph.bytes_held(self) -> Int { @bytes_kept() + 16 * @radius() }
 
 // Returns the most that `grow` could take. It copies each shape of a frontier, and gives it two
 // edges, each of which may lead to a new node.

@@ -5,9 +5,9 @@ import ./census { Census }
 import ./grid { Grid, Tilt }
 import ./maze { Cell, Maze }
 import ./meeting { Meeting }
-import ./memory { Leftovers, Room }
+import ./memory { Leftovers, Room, max_bytes_kept }
 import ./order
-import ./search { Effort, Move, Outcome, max_bytes }
+import ./search { Effort, Move, Outcome }
 import ./shape_graph { Graph }
 import ./shapes { Shapes }
 
@@ -93,7 +93,7 @@ fn Search.explore(edit self, maze: Maze, goal: [Cell], room: Room, trusted_size:
     @graph.grow()
     if before <= small_size < @graph.size() and not could_suit(maze) { return :unsuited }
     if @graph.size() > trusted_size
-        and (before <= trusted_size or not @finds_enough_nearby(@graph.byte_count(), room)) {
+        and (before <= trusted_size or not @finds_enough_nearby(@graph.bytes_kept(), room)) {
       _ = @take_census(room)
       if @counted < min_arrangements_per_node * @graph.size() { return :unsuited }
     }
@@ -106,14 +106,14 @@ fn Search.explore(edit self, maze: Maze, goal: [Cell], room: Room, trusted_size:
   budget = @graph.size() + states_per_order * order.count(goal.size)
   if @meeting.attempt(@graph, budget, room) { return @met_if_compact(room) }
   census = @take_census(room)
-  allowed = max_bytes(census.arrangements)
+  allowed = max_bytes_kept(census.arrangements)
   if not census.has_arrangement(@graph, goal) {
-    bytes = @graph.byte_count() + census.byte_count()
+    bytes = @graph.bytes_kept() + census.bytes_kept()
     if bytes > allowed { return :unsuited }
     return :no_way(Effort { arrangements: census.arrangements, bytes })
   }
 
-  max_states = (allowed - @graph.byte_count()) / min_state_bytes
+  max_states = (allowed - @graph.bytes_kept()) / min_state_bytes
   if @meeting.attempt(@graph, max_states, room.less(census.bytes_held())) {
     return @met_if_compact(room)
   }
@@ -136,7 +136,7 @@ fn Search.note_census(edit self, census: Census, nodes: Int) {
 // census takes several times as long as its graph did, and a small part is often enough, so it's
 // worth making ever larger parts anew.
 fn Search.finds_enough_nearby(edit self, bytes: Int, room: Room) -> Bool {
-  while bytes > max_bytes(@counted) {
+  while bytes > max_bytes_kept(@counted) {
     size = max(2 * @census_nodes, small_size)
     if 2 * size > @graph.size() { return false }
     rest = room.less(@graph.bytes_held() + @meeting.bytes_held())
@@ -156,13 +156,13 @@ fn Search.finds_enough_nearby(edit self, bytes: Int, room: Room) -> Bool {
 fn Search.met_if_compact(edit self, room: Room) -> Finding {
   bytes = @effort().bytes
   if not @finds_enough_nearby(bytes, room) { _ = @take_census(room) }
-  if bytes > max_bytes(@counted) { :unsuited } else { :met }
+  if bytes > max_bytes_kept(@counted) { :unsuited } else { :met }
 }
 
 fn Search.effort(self) -> Effort {
   Effort {
     arrangements: @graph.size() + @meeting.size(),
-    bytes: @graph.byte_count() + @meeting.byte_count(),
+    bytes: @graph.bytes_kept() + @meeting.bytes_kept(),
   }
 }
 
