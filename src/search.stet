@@ -64,8 +64,11 @@ type Shard {
   visited: KeySet,
   fresh: List<Run> = [],
   has_goal: Bool = false,
-  visited_bytes: Int = 0,  // as of the last batch
+  visited_bytes: Int = 0,  // as of its last `measure`
 }
+
+// This goes through all of the set's runs, so it's too slow to do whenever a size is needed.
+fn Shard.measure(edit self) { @visited_bytes = @visited.bytes_kept() }
 
 // A waypoint was alone in a forgotten layer, so every path to a later layer goes through it.
 type Search {
@@ -124,7 +127,10 @@ pub fn shortest_path(
 
   var search = Search.new(grid, request.start)
   progress = search.explore(grid, request, room, tuning)
-  effort = search.effort()
+
+  // A shard is measured when a batch adds to it, which may never have happened to the start's.
+  search.shards[shard_of(grid, request.start)].measure()
+  effort = Effort { arrangements: search.visited_count, bytes: search.bytes_kept() }
   match progress {
     :whole => (:no_path, effort)
     :has_goal => (:found(search.into_path(grid, request, room, tuning)), effort)
@@ -300,6 +306,7 @@ fn Search.forget_layers(edit self, needed: Int, spare_bytes: Int) {
   @forgotten += count
 }
 
+// These come from running totals, since a deep search needs them after each of millions of layers.
 fn Search.bytes_kept(self) -> Int { @run_bytes + @shards.sum(shard => shard.visited_bytes) }
 
 fn Search.bytes_held(self) -> Int {
@@ -423,7 +430,7 @@ fn Shard.take_in(edit self, outboxes: [List<List<Arrangement>>], index: Int, goa
   fresh = @visited.add_all(arrivals)
   @has_goal = fresh.has(goal)
   @fresh = layer_runs(fresh)
-  if not fresh.is_empty() { @visited_bytes = @visited.bytes_kept() }
+  if not fresh.is_empty() { @measure() }
 }
 
 fn layer_runs(keys: [u64]) -> List<Run> {
@@ -525,10 +532,4 @@ simd fn move_into(grid: Grid, banned: Set<Move>, run: Run, target: Arrangement) 
   }
 
   found
-}
-
-fn Search.effort(self) -> Effort {
-  set_bytes = @shards.sum(shard => shard.visited.bytes_kept())
-  layer_bytes = @layers.sum(layer => layer.sum(run => run.bytes_kept()))
-  Effort { arrangements: @visited_count, bytes: set_bytes + layer_bytes }
 }

@@ -73,6 +73,23 @@ test "a path is found again through layers that were forgotten" {
   expect outcome is :found(path) and path.size == 16 and end_of(maze, grid, path) == maze.goals()
 }
 
+test "the running totals are those of the visited set, and of the layers that are left" (
+  sample: Sample,
+  spare_bytes: SpareBytes,
+) {
+  set_time_limit(120s)
+  maze = sample.maze()
+  grid = Grid.new(maze)
+  request = Request { start: grid.pack(maze.starts()), goal: grid.pack(maze.goals()) }
+  tuning = Tuning { min_batch: 1, spare_bytes }
+  var search = Search.new(grid, request.start)
+  _ = search.explore(grid, request, ample, tuning)
+  runs = search.layers.join([])
+  bytes = search.shards.sum(shard => shard.visited.bytes_kept()) + runs.sum(run => run.bytes_kept())
+  expect shortest_path(grid, request, ample, tuning).1.bytes == bytes
+  expect search.run_count == runs.size
+}
+
 fn end_of(maze: Maze, grid: Grid, path: [Move]) -> List<Cell> {
   var cells = maze.starts()
   for move in path {
