@@ -36,7 +36,7 @@ pub spec fn Verdict.is_in_steps(self, step: Step) -> Bool {
   if self is :looped(found) { timer.can_keep(found.lap.first.commands, step) }
 }
 
-// The room is for the solution too.
+// The room is the one that the solution was searched for in, and has to hold the solution too.
 pub fn find_loop(
   solution: Solution,
   hardware: Hardware,
@@ -47,7 +47,7 @@ pub fn find_loop(
 ) -> Verdict {
   claim result.follows(solution) and result.is_in_steps(step)
   claim if result is :no_way_back {
-    any way_back.find(maze, _, plan, _, _, _) returned :no_way {
+    any way_back.find(maze, _, plan, _, _) returned :no_way {
       maze == solution.replay.end.maze and plan == solution.plan
     }
   }
@@ -71,8 +71,8 @@ fn try_loop(
 ) -> Verdict {
   board = solution.replay.end
   grid = Grid.new(board.maze) catch _ { panic("a maze that was solved has a grid") }
-  rest = room.less(solution.bytes_held())
-  match way_back.find(board.maze, grid, solution.plan, rest, solution.leftovers, max_arrangements) {
+  var rest = room.less(solution.bytes_held())
+  match way_back.find(board.maze, grid, solution.plan, edit rest, max_arrangements) {
     :no_way => :no_way_back
     :gave_up => :gave_up
     :found(point, back) => {

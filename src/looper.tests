@@ -10,7 +10,7 @@ const usual = Hardware { slope: 8 * degree, motor_speed: 10, sensor_delay: 80 }
 
 fn solution_of(maze: Maze, hardware: Hardware, step: Step = 1) -> Solution? {
   :solved(solution) =
-    solver.solve(maze, hardware, ample).in_steps(step, ample).verdict else return none
+    solver.answer_of(maze, hardware).in_steps(step, ample).verdict else return none
   solution
 }
 

@@ -128,8 +128,8 @@ fn main() -> u8 {
     sensor_delay: options.sensor_delay,
   }
 
-  room = Room.of(options.max_memory)
-  unrounded = solver.solve(maze, hardware, room, options.max_arrangements) catch e {
+  var room = Room.of(options.max_memory)
+  unrounded = solver.solve(maze, hardware, edit room, options.max_arrangements) catch e {
     return complain(bad_input, "{e}")
   }
 

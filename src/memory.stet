@@ -33,8 +33,14 @@ pub fn max_bytes_kept(arrangements: Int, spare_bytes: Int = usual_spare_bytes) -
 
 pub data OutOfMemory { limit: Megabytes }
 
-// The bytes that some part of the program may take.
-pub type Room { limit: Megabytes, pub readonly bytes: Int }
+// The bytes that some part of the program may take. A room also remembers the searches that were
+// made in it, since they leave less for later ones. So a function that searches edits its room.
+pub type Room {
+  limit: Megabytes,
+  pub readonly bytes: Int,
+  largest_search: Int = 0,
+  leftover_bytes: Int = 0,
+}
 
 pub fn Room.of(limit: Megabytes) -> Room {
   // No machine has more than an Int can count.
@@ -55,36 +61,47 @@ pub inline fn Room.need(self, bytes: Int) {
 // Returns what's left after this many bytes, or fails if they don't fit.
 pub fn Room.less(self, bytes: Int) -> Room {
   @need(bytes)
-  Room { limit: @limit, bytes: @bytes - bytes }
+  Room { ..self, bytes: @bytes - bytes }
 }
 
 // Returns one of this many equal parts.
 pub fn Room.share(self, parts: Int) -> Room {
   require parts > 0
 
-  Room { limit: @limit, bytes: @bytes / parts }
+  Room { ..self, bytes: @bytes / parts }
+}
+
+// Does some work in what's left after this many bytes, or fails if they don't fit. Unlike a room
+// from `less`, it remembers the searches that the work makes.
+pub inline fn Room.beside<T>(
+  edit self,
+  bytes: Int,
+  work: fn(edit Room) -> T fails OutOfMemory,
+) -> T {
+  var rest = @less(bytes)
+  answer = work(edit rest)
+  self = Room { ..rest, bytes: @bytes }
+  answer
 }
 
 // The allocator keeps some of the large lists that a search by shapes frees, and can't reuse them
 // all. So over a run of searches, the program's size creeps up from that of the largest. As
 // measured, each adds up to a quarter of what it held, and the size at most doubles.
-pub type Leftovers { largest: Int = 0, bytes: Int = 0 }
-
 const parts_per_leftover = 4
 
-pub fn Leftovers.new() -> Leftovers { Leftovers {} }
+pub fn Room.note_shape_search(edit self, held: Int) {
+  @largest_search = max(@largest_search, held)
+  @leftover_bytes = min(@leftover_bytes + held / parts_per_leftover, @largest_search)
+}
 
-// Notes what a compact search held. Its memory is in small blocks, which are reused.
-pub fn Leftovers.add_compact(edit self, held: Int) { @largest = max(@largest, held) }
-
-pub fn Leftovers.add_shapes(edit self, held: Int) {
-  @largest = max(@largest, held)
-  @bytes = min(@bytes + held / parts_per_leftover, @largest)
+// A compact search's memory is in small blocks, which are reused.
+pub fn Room.note_compact_search(edit self, kept: Int) {
+  @largest_search = max(@largest_search, kept)
 }
 
 // Returns what's left for the next search. Even a small one may add to the largest so far, so it
 // fails unless that would still fit.
-pub fn Room.after(self, leftovers: Leftovers) -> Room {
-  @need(leftovers.largest + leftovers.bytes)
-  @less(leftovers.bytes)
+pub fn Room.for_search(self) -> Room {
+  @need(@largest_search + @leftover_bytes)
+  @less(@leftover_bytes)
 }

@@ -1,6 +1,6 @@
 import ./motors { Angle, degree, level }
 import ./pilot { Hardware }
-import ./samples { Sample, ample }
+import ./samples { Sample }
 import ./solver
 import ./vector { Vector, millimeter }
 
@@ -96,7 +96,7 @@ test "no marble comes nearer to a hole beside it than its escape says" (sample: 
   set_time_limit(300s)
   maze = samples.with_nearby_goals(Maze.parse(sample.drawing().replace("# .", "O .")))
   hardware = Hardware { slope: 8 * degree, motor_speed: 100, sensor_delay: 0 }
-  :solved(solution) = solver.solve(maze, hardware, ample).verdict else panic("it wasn't solved")
+  :solved(solution) = solver.answer_of(maze, hardware).verdict else panic("it wasn't solved")
   replay = solution.replay
   var board = Board.new(maze, hardware.motor_speed), now = 0, whole_run = List<Escape>()
   for index, command in replay.commands {

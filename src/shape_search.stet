@@ -5,7 +5,7 @@ import ./census { Census }
 import ./grid { Grid, Tilt }
 import ./maze { Cell, Maze }
 import ./meeting { Meeting }
-import ./memory { Leftovers, Room, max_bytes_kept }
+import ./memory { Room, max_bytes_kept }
 import ./order
 import ./search { Effort, Move, Outcome }
 import ./shape_graph { Graph }
@@ -52,8 +52,7 @@ pub fn shortest_path(
   maze: Maze,
   grid: Grid,
   goal: [Cell],
-  room: Room,
-  edit leftovers: Leftovers,
+  edit room: Room,
   trusted_size: Int = usual_trusted_size,
 ) -> (Outcome, Effort)? {
   claim if maze.marbles.size < min_marbles { succeeds and result is none }
@@ -66,11 +65,11 @@ pub fn shortest_path(
   start = maze.starts()
   if start.size < min_marbles { return none }
   if start == goal { return (:found([]), Effort { arrangements: 1, bytes: 8 }) }
-  rest = room.after(leftovers)
+  rest = room.for_search()
   graph = Graph.new(Shapes.new(maze), start)
   var search = Search { meeting: Meeting.new(graph, start, goal), graph }
   finding = search.explore(maze, goal, rest, trusted_size)
-  leftovers.add_shapes(search.bytes_held())
+  room.note_shape_search(search.bytes_held())
   match finding {
     :met => search.into_path(grid, rest)
     :no_way(effort) => (:no_path, effort)

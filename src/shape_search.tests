@@ -8,8 +8,8 @@ fn by_shapes(
   goal: [Cell],
   trusted_size: Int = usual_trusted_size,
 ) -> (Outcome, Effort)? {
-  var leftovers = Leftovers.new()
-  shortest_path(maze, Grid.new(maze), goal, ample, edit leftovers, trusted_size)
+  var room = ample
+  shortest_path(maze, Grid.new(maze), goal, edit room, trusted_size)
 }
 
 // Random goals can seldom be reached, so this also tries the farthest arrangement, another that can

@@ -4,7 +4,7 @@ import ./board { Board }
 import ./flight { Setback, failed_openings, fly }
 import ./grid { Grid }
 import ./maze { Maze }
-import ./memory { Leftovers, Megabytes, OutOfMemory, Room }
+import ./memory { Megabytes, OutOfMemory, Room }
 import ./motors { level }
 import ./pilot { Hardware }
 import ./replay { Rejection, Replay }
@@ -18,7 +18,6 @@ pub data Solution {
   plan: List<Move>,
   replay: Replay,
   unrounded_end: Board,
-  leftovers: Leftovers,  // of the searches for it
   stray: Stray? = none,  // where rounding first took it off its plan
 }
 
@@ -75,7 +74,12 @@ fn request_for(maze: Maze, grid: Grid, max_arrangements: Int?) -> Request {
   Request { start: grid.pack(maze.starts()), goal: grid.pack(maze.goals()), max_arrangements }
 }
 
-pub fn solve(maze: Maze, hardware: Hardware, room: Room, max_arrangements: Int? = none) -> Answer {
+pub fn solve(
+  maze: Maze,
+  hardware: Hardware,
+  edit room: Room,
+  max_arrangements: Int? = none,
+) -> Answer {
   claim if succeeds { result.is_about(maze, hardware) }
   claim if succeeds {
     (result.verdict is :hopeless(_)) == (stops.why_hopeless(maze) is not none)
@@ -98,7 +102,7 @@ pub fn solve(maze: Maze, hardware: Hardware, room: Room, max_arrangements: Int? 
     grid,
     hardware,
     request,
-    room,
+    edit room,
     (plan, rest) => fly(maze, grid, hardware, plan, rest),
   )
 }
@@ -112,12 +116,12 @@ fn try_plans(
   grid: Grid,
   hardware: Hardware,
   take request: Request,
-  room: Room,
+  edit room: Room,
   attempt: fn([Move], Room) -> Replay fails Setback | OutOfMemory,
 ) -> Answer {
   // A maze is only unsolvable if the first search, which bans no more moves, finds no path.
   claim if result.verdict is :unsolvable {
-    any find_plan(searched, _, asked, _, _, _) returned (:no_path, _) {
+    any find_plan(searched, _, asked, _, _) returned (:no_path, _) {
       searched == maze and identical(asked, request)
     }
   }
@@ -126,14 +130,16 @@ fn try_plans(
     Outcome.no_path.is_right(grid, request)
   }
 
-  var setbacks = List<Setback>(), leftovers = Leftovers.new()
+  var setbacks = List<Setback>()
   spec first = request
   loop {
     // A move is only banned after a setback.
     invariant if setbacks.is_empty() { identical(request, first) }
 
-    rest = room.less(bytes_per_setback * setbacks.size) catch e { return ran_out(e, setbacks) }
-    (outcome, effort) = find_plan(maze, grid, request, rest, edit leftovers) catch e {
+    listed = bytes_per_setback * setbacks.size
+    (outcome, effort) = room.beside(listed, (edit rest) => {
+      find_plan(maze, grid, request, edit rest)
+    }) catch e {
       return ran_out(e, setbacks)
     }
 
@@ -141,7 +147,7 @@ fn try_plans(
       :no_path => if setbacks.is_empty() { :unsolvable } else { :unflyable }
       :gave_up => :gave_up
       :found(plan) => {
-        replay = attempt(plan, rest) catch failure {
+        replay = attempt(plan, room.less(listed)) catch failure {
           setback = match failure {
             Setback(setback) => setback
             OutOfMemory(e) => return ran_out(e, setbacks)
@@ -160,7 +166,7 @@ fn try_plans(
           continue
         }
 
-        :solved(Solution { plan, unrounded_end: replay.end, replay, leftovers })
+        :solved(Solution { plan, unrounded_end: replay.end, replay })
       }
     }
 
@@ -199,12 +205,12 @@ pub fn Answer.in_steps(take self, step: Step, room: Room) -> Answer {
 fn Solution.in_steps(take self, step: Step, room: Room) -> Solution {
   claim if succeeds { result.is_rounding_of(self, step) }
 
-  Solution { plan, replay, unrounded_end, leftovers, .. } = take self
+  Solution { plan, replay, unrounded_end, .. } = take self
   start = copy replay.start
   cells = replay.scenes.map(scene => copy scene.cells)
   rounded = timer.replay_in_steps(replay, start, step, room)
   stray = timer.first_stray(rounded, cells, step)
-  Solution { plan, replay: rounded, unrounded_end, leftovers, stray }
+  Solution { plan, replay: rounded, unrounded_end, stray }
 }
 
 // Only the search that visits each arrangement can ban a move from one, or stop at a count of them.
@@ -212,8 +218,7 @@ pub fn find_plan(
   maze: Maze,
   grid: Grid,
   request: Request,
-  room: Room,
-  edit leftovers: Leftovers,
+  edit room: Room,
   trusted_size: Int = shape_search.usual_trusted_size,
 ) -> (Outcome, Effort) {
   claim if never_uses_shapes(maze, request.max_arrangements) or not request.banned.is_empty() {
@@ -221,22 +226,17 @@ pub fn find_plan(
   }
 
   if request.banned.is_empty() and request.max_arrangements is none {
-    if search_by_turns(maze, grid, request, room, edit leftovers, trusted_size) is some(result) {
+    if search_by_turns(maze, grid, request, edit room, trusted_size) is some(result) {
       return result
     }
   }
 
-  search_compactly(grid, request, room, edit leftovers)
+  search_compactly(grid, request, edit room)
 }
 
-fn search_compactly(
-  grid: Grid,
-  request: Request,
-  room: Room,
-  edit leftovers: Leftovers,
-) -> (Outcome, Effort) {
-  (outcome, effort) = search.shortest_path(grid, request, room.after(leftovers))
-  leftovers.add_compact(effort.bytes)
+fn search_compactly(grid: Grid, request: Request, edit room: Room) -> (Outcome, Effort) {
+  (outcome, effort) = search.shortest_path(grid, request, room.for_search())
+  room.note_compact_search(effort.bytes)
   (outcome, effort)
 }
 
@@ -249,8 +249,7 @@ fn search_by_turns(
   maze: Maze,
   grid: Grid,
   request: Request,
-  room: Room,
-  edit leftovers: Leftovers,
+  edit room: Room,
   first_size: Int,
 ) -> (Outcome, Effort)? {
   claim if maze.marbles.size < shape_search.min_marbles { succeeds and result is none }
@@ -258,8 +257,7 @@ fn search_by_turns(
   goal = grid.unpack(request.goal)
   var trusted_size = first_size
   loop {
-    if shape_search.shortest_path(maze, grid, goal, room, edit leftovers, trusted_size)
-        is some(result) {
+    if shape_search.shortest_path(maze, grid, goal, edit room, trusted_size) is some(result) {
       return result
     }
 
@@ -271,7 +269,7 @@ fn search_by_turns(
       max_arrangements: shape_search.min_arrangements_per_node * trusted_size,
     }
 
-    (outcome, effort) = search_compactly(grid, turn, room, edit leftovers)
+    (outcome, effort) = search_compactly(grid, turn, edit room)
     if outcome is not :gave_up { return (outcome, effort) }
   }
 }

@@ -6,32 +6,51 @@ import ./samples { Sample, ample, room_of }
 
 const usual = Hardware { slope: 8 * degree, motor_speed: 10, sensor_delay: 80 }
 
+pub fn answer_of(
+  maze: Maze,
+  hardware: Hardware,
+  take room: Room = ample,
+  max_arrangements: Int? = none,
+) -> Answer {
+  solve(maze, hardware, edit room, max_arrangements)
+}
+
+// Tries plans for the maze's own goals, with a stand-in for the flight.
+fn answer_with(
+  maze: Maze,
+  hardware: Hardware,
+  take room: Room,
+  attempt: fn([Move], Room) -> Replay fails Setback | OutOfMemory,
+) -> Answer {
+  grid = Grid.new(maze)
+  try_plans(maze, grid, hardware, request_for(maze, grid, none), edit room, attempt)
+}
+
 fn tilt_count(solution: Solution) -> Int {
   solution.replay.commands.count(command => command.target != level)
 }
 
 test "a maze that starts solved needs no commands" {
-  expect solve(Maze.parse("aA O"), usual, ample).verdict is :solved(solution)
+  expect answer_of(Maze.parse("aA O"), usual).verdict is :solved(solution)
     and solution.replay.commands.is_empty()
 }
 
 test "a maze that the board can't solve isn't called unsolvable" {
-  answer = solve(Maze.parse("a .\n. A"), Hardware { ..usual, slope: 2 * degree }, ample)
+  answer = answer_of(Maze.parse("a .\n. A"), Hardware { ..usual, slope: 2 * degree })
   expect answer.verdict is :unflyable
   expect Set.of(answer.setbacks.map(setback => setback.move.tilt)) == Set.of([Tilt.east, :south])
 }
 
 test "a search that reaches its limit isn't called unsolvable" {
-  expect solve(Maze.parse("a .\n. A"), usual, ample, max_arrangements: 1).verdict is :gave_up
+  expect answer_of(Maze.parse("a .\n. A"), usual, max_arrangements: 1).verdict is :gave_up
 }
 
 // Moves seldom fail in every style, so this one is made to.
 test "after a move fails, it takes the next shortest way" {
   maze = Maze.parse("a . A\n. # .\n. . .")
   grid = Grid.new(maze)
-  request = Request { start: grid.pack(maze.starts()), goal: grid.pack(maze.goals()) }
-  shortcut = Move { from: request.start, tilt: :east }
-  answer = try_plans(maze, grid, usual, request, ample, (plan, room) => {
+  shortcut = Move { from: grid.pack(maze.starts()), tilt: :east }
+  answer = answer_with(maze, usual, ample, (plan, room) => {
     if plan.has(shortcut) { fail Setback { move: shortcut, number: 1, fault: :restless } }
     fly(maze, grid, usual, plan, room)
   })
@@ -51,7 +70,7 @@ test "a board that can't move a marble gets one plan, and no search past its sta
   grid = Grid.new(maze)
   weak = Hardware { ..usual, slope: each(1, 2) * degree }
   var plans = 0
-  answer = try_plans(maze, grid, weak, request_for(maze, grid, none), ample, (plan, room) => {
+  answer = answer_with(maze, weak, ample, (plan, room) => {
     plans += 1
     fly(maze, grid, weak, plan, room)
   })
@@ -71,7 +90,7 @@ test "a maze that can be solved is, in the fewest tilts" (
 ) {
   set_time_limit(300s)
   maze = samples.with_nearby_goals(sample.maze())
-  answer = solve(maze, Hardware { slope: degrees * degree, motor_speed, sensor_delay }, ample)
+  answer = answer_of(maze, Hardware { slope: degrees * degree, motor_speed, sensor_delay })
   :solved(solution) = answer.verdict else panic("it wasn't solved")
   expect tilt_count(solution) == plain.distances(maze, (_, _) => true).get(maze.goals())
 }
@@ -80,18 +99,9 @@ test "a maze that can be solved is, in the fewest tilts" (
 test "a maze that can't be solved is called unsolvable" (sample: Sample) {
   maze = sample.maze()
   if plain.distances(maze, (_, _) => true).has(maze.goals()) { return }
-  grid = Grid.new(maze)
-  searched = try_plans(
-    maze,
-    grid,
-    usual,
-    request_for(maze, grid, none),
-    ample,
-    (_, _) => panic("it has a plan"),
-  )
-  expect searched.verdict is :unsolvable
+  expect answer_with(maze, usual, ample, (_, _) => panic("it has a plan")).verdict is :unsolvable
 
-  verdict = solve(maze, usual, ample).verdict
+  verdict = answer_of(maze, usual).verdict
   if Tilt.all.any(tilt => plain.after_tilt(maze, maze.goals(), tilt) == maze.goals()) {
     expect verdict is :unsolvable
   } else {
@@ -101,23 +111,23 @@ test "a maze that can't be solved is called unsolvable" (sample: Sample) {
 
 test "the first limit that's reached decides why a search stops" {
   maze = Maze.parse("a .\n. A")
-  expect solve(maze, usual, room_of(0), max_arrangements: 1).verdict is :out_of_memory(4000)
+  expect answer_of(maze, usual, room_of(0), max_arrangements: 1).verdict is :out_of_memory(4000)
 
   // There's room for the first batch, which passes the other limit, but not for the second.
-  expect solve(maze, usual, room_of(4000), max_arrangements: 1).verdict is :gave_up
-  expect solve(maze, usual, room_of(4000), max_arrangements: 3).verdict is :out_of_memory(_)
+  expect answer_of(maze, usual, room_of(4000), max_arrangements: 1).verdict is :gave_up
+  expect answer_of(maze, usual, room_of(4000), max_arrangements: 3).verdict is :out_of_memory(_)
 }
 
 test "a plan that there's no room to fly isn't announced" {
   maze = Maze.parse("a .\n. A")
-  expect solve(maze, usual, room_of(20_000)).verdict is :out_of_memory(_)
-  expect solve(maze, Hardware { ..usual, sensor_delay: 0 }, room_of(20_000)).verdict is :solved(_)
+  expect answer_of(maze, usual, room_of(20_000)).verdict is :out_of_memory(_)
+  expect answer_of(maze, Hardware { ..usual, sensor_delay: 0 }, room_of(20_000)).verdict
+    is :solved(_)
 }
 
 test "moves that failed are still listed when memory runs out" {
   maze = Maze.parse("a . A")
-  grid = Grid.new(maze)
-  answer = try_plans(maze, grid, usual, request_for(maze, grid, none), room_of(4000), (plan, _) => {
+  answer = answer_with(maze, usual, room_of(4000), (plan, _) => {
     fail Setback { move: plan[0], number: 1, fault: :restless }
   })
 
@@ -143,22 +153,27 @@ test "with little room, a search gives its usual answer or none" (sample: Sample
   expect cramped == first_plan(maze, request, ample)
 }
 
-fn first_plan(maze: Maze, request: Request, room: Room) -> (Outcome, Effort) {
-  var leftovers = Leftovers.new()
-  find_plan(maze, Grid.new(maze), request, room, edit leftovers)
+fn first_plan(maze: Maze, request: Request, take room: Room) -> (Outcome, Effort) {
+  find_plan(maze, Grid.new(maze), request, edit room)
 }
 
 test "a search leaves less room for the next, if it went by shapes" {
   maze = Maze.parse(". a d D B\n. . . C #\n. . . b A\nc # # . .")
   grid = Grid.new(maze)
   max_arrangements = each(none, some(1_000_000))
-  var leftovers = Leftovers.new()
-  _ = find_plan(maze, grid, request_for(maze, grid, max_arrangements), ample, edit leftovers)
-  expect (ample.after(leftovers).bytes < ample.bytes) == (max_arrangements is none)
+  var room = ample
+  _ = find_plan(maze, grid, request_for(maze, grid, max_arrangements), edit room)
+  expect (room.for_search().bytes < ample.bytes) == (max_arrangements is none)
+}
+
+test "the solver's searches leave less room for a lap's" {
+  var room = ample
+  _ = solve(Maze.parse("a b c . . .\n. . . A B C"), usual, edit room)
+  expect room.bytes == ample.bytes and room.for_search().bytes < ample.bytes
 }
 
 test "an answer that there's no room to round isn't announced, and a step of 1 needs no room" {
-  answer = solve(Maze.parse("a . A"), usual, ample)
+  answer = answer_of(Maze.parse("a . A"), usual)
   expect answer.in_steps(100, room_of(0)).verdict is :out_of_memory(4000)
   expect answer.in_steps(1, room_of(0)).verdict is :solved(_)
 }

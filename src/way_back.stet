@@ -7,7 +7,7 @@ part proofs/way_back
 
 import ./grid { Arrangement, Grid, Tilt }
 import ./maze { Maze }
-import ./memory { Leftovers, Room }
+import ./memory { Room }
 import ./search { Move, Outcome, Request, end_after, is_way, move_bytes }
 import ./solver
 import ./stops
@@ -59,8 +59,7 @@ pub fn find(
   maze: Maze,
   grid: Grid,
   plan: [Move],
-  room: Room,
-  earlier: Leftovers,
+  edit room: Room,
   max_arrangements: Int?,
 ) -> WayBack {
   require every i in 1..plan.size {
@@ -87,7 +86,7 @@ pub fn find(
   var low = first, high = plan.size, way = List<Move>()
 
   // The earliest comes first. A later one may be farther off, and past a limit that it's within.
-  var point = first, leftovers = earlier
+  var point = first
   while low < high {
     invariant 0 <= high <= plan.size and 0 <= low and (low >= high or low <= point < high)
     invariant if solver.never_uses_shapes(maze, max_arrangements) {
@@ -97,8 +96,10 @@ pub fn find(
 
     // No move is banned, even if it failed on the board on the way to the solution.
     request = Request { start: goals, goal: plan[point].from, max_arrangements }
-    rest = room.less(move_bytes * way.size)
-    (outcome, _) = solver.find_plan(backward, grid, request, rest, edit leftovers)
+    (outcome, _) = room.beside(move_bytes * way.size, (edit rest) => {
+      solver.find_plan(backward, grid, request, edit rest)
+    })
+
     proof if solver.never_uses_shapes(maze, max_arrangements) {
       outcome_is_right(grid, request, outcome)
       if outcome is :no_path { earlier_are_out_of_reach(grid, goals, plan, point) }

@@ -7,15 +7,15 @@ import ./samples { Crowded, Sample, ample, room_of }
 fn plan_of(maze: Maze) -> List<Move> {
   grid = Grid.new(maze)
   request = Request { start: grid.pack(maze.starts()), goal: grid.pack(maze.goals()) }
-  var leftovers = Leftovers.new()
+  var room = ample
   (:found(plan), _) =
-    solver.find_plan(maze, grid, request, ample, edit leftovers) else panic("it has no solution")
+    solver.find_plan(maze, grid, request, edit room) else panic("it has no solution")
   plan
 }
 
-fn way_back_of(drawing: Str, max_arrangements: Int? = none, room: Room = ample) -> WayBack {
+fn way_back_of(drawing: Str, max_arrangements: Int? = none, take room: Room = ample) -> WayBack {
   maze = Maze.parse(drawing)
-  find(maze, Grid.new(maze), plan_of(maze), room, Leftovers.new(), max_arrangements)
+  find(maze, Grid.new(maze), plan_of(maze), edit room, max_arrangements)
 }
 
 fn WayBack.tilts(self) -> (Int, List<Tilt>)? {
@@ -62,7 +62,8 @@ fn expect_plain_way(maze: Maze, limit: u8) {
   points = plan.map(move => grid.unpack(move.from))
   distances = plain.distances_from(maze, maze.goals(), (_, _) => true)
   for max_arrangements in [none, some(Int(limit) + 1)] {
-    match find(maze, grid, plan, ample, Leftovers.new(), max_arrangements) {
+    var room = ample
+    match find(maze, grid, plan, edit room, max_arrangements) {
       :no_way => expect not points.any(cells => distances.has(cells))
       :gave_up => expect max_arrangements is some(most) and most < distances.size
       :found(point, moves) => {

@@ -5,13 +5,13 @@ import random { Rng }
 import ../src/census { Census }
 import ../src/grid { Arrangement, Grid, Tilt }
 import ../src/maze { Maze }
-import ../src/memory { Leftovers, Room }
+import ../src/memory { Room }
 import ../src/search { Effort, Move, Outcome, Request }
 import ../src/shape_graph { Graph }
 import ../src/shape_search
 import ../src/shapes { Shapes }
 import ../src/solver
-import ../src/way_back
+import ../src/way_back { WayBack }
 
 // No search here needs as much as this.
 const ample = Room.of(4000)
@@ -153,9 +153,8 @@ fn Puzzle.with_swap(self, edit rng: Rng, arrangement: Arrangement) -> Arrangemen
 
 // It checks each move of a path that's found.
 fn Puzzle.by_shapes(self, goal: Arrangement) -> (Outcome, Effort)? {
-  var leftovers = Leftovers.new()
-  (outcome, effort) =
-    try shape_search.shortest_path(@maze, @grid, @grid.unpack(goal), ample, edit leftovers)
+  var room = ample
+  (outcome, effort) = try shape_search.shortest_path(@maze, @grid, @grid.unpack(goal), edit room)
   if outcome is :found(path) {
     var at = @start
     for move in path {
@@ -170,9 +169,9 @@ fn Puzzle.by_shapes(self, goal: Arrangement) -> (Outcome, Effort)? {
 }
 
 fn Puzzle.by_solver(self, goal: Arrangement, trusted_size: Int) -> (Outcome, Effort) {
-  var leftovers = Leftovers.new()
+  var room = ample
   request = Request { start: @start, goal }
-  solver.find_plan(@maze, @grid, request, ample, edit leftovers, trusted_size)
+  solver.find_plan(@maze, @grid, request, edit room, trusted_size)
 }
 
 fn Puzzle.compare(self, goal: Arrangement, edit tally: Tally) {
@@ -194,13 +193,18 @@ fn Puzzle.compare(self, goal: Arrangement, edit tally: Tally) {
   }
 }
 
+fn Puzzle.way_back(self, maze: Maze, plan: [Move], max_arrangements: Int?) -> WayBack {
+  var room = ample
+  way_back.find(maze, @grid, plan, edit room, max_arrangements)
+}
+
 // Unless it's given a limit, the search for a way back from a solution goes by shapes.
 fn Puzzle.compare_ways_back(self, goal: Arrangement, edit tally: Tally) {
   (:found(plan), _) = @by_shapes(goal) else return
   maze = @maze.with_ends(@maze.starts(), @grid.unpack(goal))
-  expected = way_back.find(maze, @grid, plan, ample, Leftovers.new(), judge_limit)
+  expected = @way_back(maze, plan, judge_limit)
   if expected is :gave_up { return }
-  way = way_back.find(maze, @grid, plan, ample, Leftovers.new(), none)
+  way = @way_back(maze, plan, none)
   if expected is :found(earliest, shortest) {
     is_same = way is :found(point, moves) and point == earliest and moves.size == shortest.size
     @check(is_same, goal, "it's not the shortest way to the earliest point")
