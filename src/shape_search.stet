@@ -21,7 +21,7 @@ const states_per_order = 6
 // fewer marbles it can't. Nor can it if walls and holes keep them apart, but that isn't worth
 // finding out for a small graph.
 pub const min_arrangements_per_node = 6
-pub const min_marbles = 3
+const min_marbles = 3
 const min_orders = 6
 const small_size = 1 << 12
 

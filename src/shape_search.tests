@@ -23,7 +23,7 @@ fn expect_same_answers(maze: Maze, seed: u32) {
   swapped.swap(0, rng.below(swapped.size))
   for goal in [maze.goals(), copy distances.key_at(distances.size - 1), copy picked, swapped] {
     (outcome, effort) = by_shapes(maze, goal) else {
-      expect maze.marbles.size < min_marbles
+      expect maze.marbles.size <= 2
       continue
     }
 

@@ -7,9 +7,9 @@ import ./maze { Maze }
 import ./memory { Megabytes, OutOfMemory, Room }
 import ./motors { level }
 import ./pilot { Hardware }
+import ./planner { find_plan, never_uses_shapes }
 import ./replay { Rejection, Replay }
 import ./search { Effort, Move, Outcome, Request }
-import ./shape_search
 import ./stops { LooseGoal }
 import ./timer { Step, Stray }
 
@@ -60,10 +60,6 @@ spec fn tilts_end_alike(one: Replay, other: Replay) -> Bool {
   every i, command in one.commands {
     command.target == level or one.scenes[i].cells == other.scenes[i].cells
   }
-}
-
-pub spec fn never_uses_shapes(maze: Maze, max_arrangements: Int?) -> Bool {
-  max_arrangements is not none or maze.marbles.size < shape_search.min_marbles
 }
 
 // The request to take a maze's marbles from their starts to their goals, with no move banned.
@@ -211,65 +207,4 @@ fn Solution.in_steps(take self, step: Step, room: Room) -> Solution {
   rounded = timer.replay_in_steps(replay, start, step, room)
   stray = timer.first_stray(rounded, cells, step)
   Solution { plan, replay: rounded, unrounded_end, stray }
-}
-
-// Only the search that visits each arrangement can ban a move from one, or stop at a count of them.
-pub fn find_plan(
-  maze: Maze,
-  grid: Grid,
-  request: Request,
-  edit room: Room,
-  trusted_size: Int = shape_search.usual_trusted_size,
-) -> (Outcome, Effort) {
-  claim if never_uses_shapes(maze, request.max_arrangements) or not request.banned.is_empty() {
-    if succeeds { result.0.is_right(grid, request) }
-  }
-
-  if request.banned.is_empty() and request.max_arrangements is none {
-    if search_by_turns(maze, grid, request, edit room, trusted_size) is some(result) {
-      return result
-    }
-  }
-
-  search_compactly(grid, request, edit room)
-}
-
-fn search_compactly(grid: Grid, request: Request, edit room: Room) -> (Outcome, Effort) {
-  (outcome, effort) = search.shortest_path(grid, request, room.for_search())
-  room.note_compact_search(effort.bytes)
-  (outcome, effort)
-}
-
-const growth_per_turn = 4
-
-// Marbles may only begin to trade places far from the start. So if shapes don't pay off, the
-// compact search gets a turn, and if that finds enough arrangements, more shapes are trusted.
-// Returns none if no number of shapes would suit the maze.
-fn search_by_turns(
-  maze: Maze,
-  grid: Grid,
-  request: Request,
-  edit room: Room,
-  first_size: Int,
-) -> (Outcome, Effort)? {
-  claim if maze.marbles.size < shape_search.min_marbles { succeeds and result is none }
-
-  goal = grid.unpack(request.goal)
-  var trusted_size = first_size
-  loop {
-    if shape_search.shortest_path(maze, grid, goal, edit room, trusted_size) is some(result) {
-      return result
-    }
-
-    if not shape_search.could_suit(maze) { return none }
-    trusted_size *= growth_per_turn
-    turn = Request {
-      start: request.start,
-      goal: request.goal,
-      max_arrangements: shape_search.min_arrangements_per_node * trusted_size,
-    }
-
-    (outcome, effort) = search_compactly(grid, turn, edit room)
-    if outcome is not :gave_up { return (outcome, effort) }
-  }
 }

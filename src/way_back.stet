@@ -8,8 +8,8 @@ part proofs/way_back
 import ./grid { Arrangement, Grid, Tilt }
 import ./maze { Maze }
 import ./memory { Room }
+import ./planner
 import ./search { Move, Outcome, Request, end_after, is_way, move_bytes }
-import ./solver
 import ./stops
 
 // The point is given by its move's position in the plan.
@@ -66,12 +66,12 @@ pub fn find(
     grid.after(plan[i - 1].from, plan[i - 1].tilt) == plan[i].from
   }
 
-  claim if succeeds and result is :gave_up and solver.never_uses_shapes(maze, max_arrangements) {
+  claim if succeeds and result is :gave_up and planner.never_uses_shapes(maze, max_arrangements) {
     max_arrangements is not none
   }
 
   // The start is only left out if `why_hopeless` shows that no tilts lead there.
-  claim if succeeds and solver.never_uses_shapes(maze, max_arrangements) {
+  claim if succeeds and planner.never_uses_shapes(maze, max_arrangements) {
     is_hopeless = stops.why_hopeless(maze.with_ends(maze.goals(), maze.starts())) is not none
     result.is_right(grid, grid.pack(maze.goals()), plan, if is_hopeless { 1 } else { 0 })
   }
@@ -89,7 +89,7 @@ pub fn find(
   var point = first
   while low < high {
     invariant 0 <= high <= plan.size and 0 <= low and (low >= high or low <= point < high)
-    invariant if solver.never_uses_shapes(maze, max_arrangements) {
+    invariant if planner.never_uses_shapes(maze, max_arrangements) {
       are_out_of_reach(grid, goals, plan, first, low)
         and (high == plan.size or is_shortest(grid, goals, way, plan[high].from))
     }
@@ -97,10 +97,10 @@ pub fn find(
     // No move is banned, even if it failed on the board on the way to the solution.
     request = Request { start: goals, goal: plan[point].from, max_arrangements }
     (outcome, _) = room.beside(move_bytes * way.size, (edit rest) => {
-      solver.find_plan(backward, grid, request, edit rest)
+      planner.find_plan(backward, grid, request, edit rest)
     })
 
-    proof if solver.never_uses_shapes(maze, max_arrangements) {
+    proof if planner.never_uses_shapes(maze, max_arrangements) {
       outcome_is_right(grid, request, outcome)
       if outcome is :no_path { earlier_are_out_of_reach(grid, goals, plan, point) }
     }

@@ -9,7 +9,7 @@ fn plan_of(maze: Maze) -> List<Move> {
   request = Request { start: grid.pack(maze.starts()), goal: grid.pack(maze.goals()) }
   var room = ample
   (:found(plan), _) =
-    solver.find_plan(maze, grid, request, edit room) else panic("it has no solution")
+    planner.find_plan(maze, grid, request, edit room) else panic("it has no solution")
   plan
 }
 

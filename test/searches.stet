@@ -6,11 +6,11 @@ import ../src/census { Census }
 import ../src/grid { Arrangement, Grid, Tilt }
 import ../src/maze { Maze }
 import ../src/memory { Room }
+import ../src/planner
 import ../src/search { Effort, Move, Outcome, Request }
 import ../src/shape_graph { Graph }
 import ../src/shape_search
 import ../src/shapes { Shapes }
-import ../src/solver
 import ../src/way_back { WayBack }
 
 // No search here needs as much as this.
@@ -29,7 +29,7 @@ const spare_bytes = 500_000
 // With so few shapes trusted, these mazes often seem not to suit them, as larger ones do with more.
 const few_shapes = 64
 
-// A shape takes about 40 bytes. The solver may do a few times as much work as the shapes would.
+// A shape takes about 40 bytes. The planner may do a few times as much work as the shapes would.
 const max_bytes_per_shape = 200
 
 // Shapes are trusted up to about this size before they have to be compact.
@@ -168,10 +168,10 @@ fn Puzzle.by_shapes(self, goal: Arrangement) -> (Outcome, Effort)? {
   (outcome, effort)
 }
 
-fn Puzzle.by_solver(self, goal: Arrangement, trusted_size: Int) -> (Outcome, Effort) {
+fn Puzzle.by_planner(self, goal: Arrangement, trusted_size: Int) -> (Outcome, Effort) {
   var room = ample
   request = Request { start: @start, goal }
-  solver.find_plan(@maze, @grid, request, edit room, trusted_size)
+  planner.find_plan(@maze, @grid, request, edit room, trusted_size)
 }
 
 fn Puzzle.compare(self, goal: Arrangement, edit tally: Tally) {
@@ -253,7 +253,8 @@ fn Puzzle.check_census(self, graph: Graph, edit rng: Rng, edit tally: Tally) {
   tally.censuses += 1
 }
 
-// Whichever search the solver would use takes a few bytes for each arrangement that can be reached.
+// Whichever search the planner would use takes a few bytes for each arrangement that can be
+// reached.
 fn Puzzle.check_bytes(self, goal: Arrangement, edit tally: Tally) {
   request = Request { start: @start, goal, max_arrangements: 4 * judge_limit }
   (outcome, effort) = @by_shapes(goal) else search.shortest_path(@grid, request, ample)
@@ -263,9 +264,9 @@ fn Puzzle.check_bytes(self, goal: Arrangement, edit tally: Tally) {
   if effort.bytes > spare_bytes { tally.sized += 1 }
 }
 
-// So does the solver itself, where shapes are many and each stands for few arrangements.
-fn Puzzle.check_solver_bytes(self, goal: Arrangement, edit tally: Tally) {
-  (outcome, effort) = @by_solver(goal, shape_search.usual_trusted_size)
+// So does the planner itself, where shapes are many and each stands for few arrangements.
+fn Puzzle.check_planner_bytes(self, goal: Arrangement, edit tally: Tally) {
+  (outcome, effort) = @by_planner(goal, shape_search.usual_trusted_size)
   if outcome is :found(_) { return }
   is_compact = effort.bytes <= max_bytes_each * effort.arrangements + trusted_bytes
   @check(is_compact, goal, "it kept {effort.arrangements} arrangements in {effort.bytes} bytes")
@@ -273,10 +274,10 @@ fn Puzzle.check_solver_bytes(self, goal: Arrangement, edit tally: Tally) {
 }
 
 // Even if shapes seem at first not to suit a maze, the answer is the one that they give, and the
-// solver doesn't go through millions of arrangements where thousands of shapes would do.
+// planner doesn't go through millions of arrangements where thousands of shapes would do.
 fn Puzzle.check_slow_start(self, graph: Graph, goal: Arrangement, edit tally: Tally) {
   (expected, by_shapes) = @by_shapes(goal) else return
-  (outcome, effort) = @by_solver(goal, few_shapes)
+  (outcome, effort) = @by_planner(goal, few_shapes)
   if expected is :found(shortest) {
     @check(outcome is :found(path) and path.size == shortest.size, goal, "the searches differ")
     return
@@ -316,7 +317,7 @@ fn main() {
     puzzle = Puzzle.drawn(edit rng, 10, 16) else continue
     graph = puzzle.whole_graph() else continue
 
-    // A solver that did go through them all should fail in seconds.
+    // A planner that did go through them all should fail in seconds.
     if Census.of(graph, puzzle.maze.starts(), ample).arrangements > 30_000_000 { continue }
     walk = puzzle.walk(edit rng, 200)
     puzzle.check_slow_start(graph, walk[walk.size - 1], edit tally)
@@ -326,7 +327,7 @@ fn main() {
   for _ in 0..300 {
     puzzle = Puzzle.in_corridors(edit rng) else continue
     if puzzle.whole_graph() is none { continue }
-    puzzle.check_solver_bytes(puzzle.with_swap(edit rng, puzzle.start), edit tally)
+    puzzle.check_planner_bytes(puzzle.with_swap(edit rng, puzzle.start), edit tally)
   }
 
   for _ in 0..400 {
