@@ -1,5 +1,6 @@
 // Makes a lap out of a solution: back from the goals to one of its points, and on to the goals
 // again. Unlike the solver, it tries only one plan.
+import ./answer { Solution }
 import ./flight { Setback, fly_legs, planned_cells }
 import ./grid { Grid }
 import ./lap { Lap, WentWrong }
@@ -9,7 +10,6 @@ import ./motors { Command, level }
 import ./pilot { Hardware }
 import ./replay { Rejection }
 import ./search { Move }
-import ./solver { Solution }
 import ./timer { Step }
 import ./way_back
 

@@ -4,13 +4,15 @@ import ./grid { Tilt }
 import ./maze { Maze }
 import ./motors { degree }
 import ./plain
+import ./rounding
 import ./samples { Sample, ample, room_of }
+import ./solver
 
 const usual = Hardware { slope: 8 * degree, motor_speed: 10, sensor_delay: 80 }
 
 fn solution_of(maze: Maze, hardware: Hardware, step: Step = 1) -> Solution? {
   :solved(solution) =
-    solver.answer_of(maze, hardware).in_steps(step, ample).verdict else return none
+    rounding.in_steps(solver.answer_of(maze, hardware), step, ample).verdict else return none
   solution
 }
 

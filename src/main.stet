@@ -5,14 +5,16 @@ import cli
 import cores
 import io
 import system
+import ./answer { Verdict }
 import ./looper { Pause }
 import ./maze { Maze, Parser }
 import ./memory { Megabytes, Room }
 import ./motors { MotorSpeed, degree, max_slope }
 import ./pilot { Hardware }
 import ./report { Report }
+import ./rounding
 import ./sensors { Delay }
-import ./solver { Verdict }
+import ./solver
 import ./timer { Step }
 
 type Degrees = Int where 1 <= it <= max_slope / degree
@@ -97,7 +99,7 @@ fn main() -> u8 {
   claim before report.describe(_, _, outcome, _) {
     any solver.solve(_, _, _, _) returned solved {
       any cli.read<Options>(_, _, _, _, _) returned asked {
-        outcome.is_rounding_of(solved, asked.step)
+        rounding.is_rounding_of(outcome, solved, asked.step)
       }
     }
   }
@@ -133,7 +135,7 @@ fn main() -> u8 {
     return complain(bad_input, "{e}")
   }
 
-  answer = unrounded.in_steps(options.step, room)
+  answer = rounding.in_steps(unrounded, options.step, room)
   if not print(report.describe(maze, hardware, answer, options.draw)) { return lost_output }
   if not options.loops { return exit_code(answer.verdict) }
   :solved(solution) = answer.verdict else return exit_code(answer.verdict)

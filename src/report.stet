@@ -1,4 +1,5 @@
 // Words the solver's answer for the puzzle maker.
+import ./answer { Answer, Solution }
 import ./flight { Setback }
 import ./lap { max_laps }
 import ./looper { Loop }
@@ -7,7 +8,6 @@ import ./motors { Angle, Slope, degree, level }
 import ./pilot { Fault, Hardware }
 import ./replay { Rejection, Replay, Scene }
 import ./search { Effort }
-import ./solver { Answer, Solution }
 import ./stops { LooseGoal }
 import ./timer { Stray }
 import ./vector { millimeter }

@@ -4,7 +4,7 @@ import ./plain
 import ./report
 import ./samples { Sample, ample, room_of }
 
-const usual = Hardware { slope: 8 * degree, motor_speed: 10, sensor_delay: 80 }
+pub const usual = Hardware { slope: 8 * degree, motor_speed: 10, sensor_delay: 80 }
 
 pub fn answer_of(
   maze: Maze,
@@ -142,10 +142,4 @@ test "the solver's searches leave less room for a lap's" {
   var room = ample
   _ = solve(Maze.parse("a b c . . .\n. . . A B C"), usual, edit room)
   expect room.bytes == ample.bytes and room.for_search().bytes < ample.bytes
-}
-
-test "an answer that there's no room to round isn't announced, and a step of 1 needs no room" {
-  answer = answer_of(Maze.parse("a . A"), usual)
-  expect answer.in_steps(100, room_of(0)).verdict is :out_of_memory(4000)
-  expect answer.in_steps(1, room_of(0)).verdict is :solved(_)
 }
