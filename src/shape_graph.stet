@@ -2,6 +2,7 @@
 // lead to each. Two tilts in a row along one axis do no more than the second alone, so each tilt
 // leads from a shape on one axis to a shape on the other.
 import ./maze { Cell }
+import ./memory { Room }
 import ./numbering { Numbering, batch_size }
 import ./order { Order }
 import ./shapes { Axis, End, Shape, Shapes, no_shape }
@@ -64,7 +65,7 @@ pub fn Graph.bytes_held(self) -> Int { @bytes_kept() + 16 * @radius() }
 
 // Returns the most that `grow` could take. It copies each shape of a frontier, and gives it two
 // edges, each of which may lead to a new node.
-pub fn Graph.bytes_to_grow(self) -> Int {
+fn Graph.bytes_to_grow(self) -> Int {
   [0, 1].sum(axis => {
     edges = 2 * @sides[1 - axis].frontier().size
     12 * edges + @sides[axis].shapes.bytes_to_add(edges)
@@ -135,6 +136,12 @@ pub fn Graph.grow(edit self) {
   } else {
     @sides.parallel_each((axis, edit side) => side.take_in(@shapes, 1 - axis, frontiers[1 - axis]))
   }
+}
+
+// Fails if the graph might not fit once it had grown.
+pub fn Graph.grow_within(edit self, room: Room) {
+  room.need(@bytes_held() + @bytes_to_grow())
+  @grow()
 }
 
 // Returns the shapes that haven't been tilted yet.

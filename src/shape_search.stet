@@ -1,6 +1,9 @@
 // Finds a shortest sequence of tilts by way of the marbles' shapes. It gives the answers that the
 // search in search.stet does, usually from a thousandth of the work, but it can't ban a move or
-// count arrangements as it goes.
+// stop at a number of arrangements.
+//
+// Shapes are only compact if each stands for several arrangements. So the search counts those as it
+// needs to, and gives shapes up if the graph isn't worth growing, or if the answer keeps too much.
 import ./census { Census }
 import ./grid { Grid, Tilt }
 import ./maze { Cell, Maze }
@@ -35,14 +38,33 @@ const min_state_bytes = 13
 // Edges are numbered in 32 bits.
 const max_size = 1 << 30
 
-// The last census found that at least `counted` arrangements can be reached.
-type Search {
-  graph: Graph,
-  meeting: Meeting,
-  counted: Int = 0,
-  census_nodes: Int = 0,
-  census_bytes: Int = 0,
+// A census of a graph with this many nodes found that at least this many arrangements can be
+// reached. The graph was the search's own as it then stood, or else only its nearer part.
+type Count {
+  arrangements: Int = 0,
+  nodes: Int = 0,
+  is_of_whole_graph: Bool = false,
+  bytes_held: Int = 0,  // by the census
 }
+
+fn Count.of(census: Census, graph: Graph, is_of_whole_graph: Bool) -> Count {
+  Count {
+    arrangements: census.arrangements,
+    nodes: graph.size(),
+    is_of_whole_graph,
+    bytes_held: census.bytes_held(),
+  }
+}
+
+fn Count.allows(self, bytes: Int) -> Bool { bytes <= max_bytes_kept(@arrangements) }
+
+// A part of the graph can't show this, since marbles may only begin to trade places farther out.
+fn Count.shows_too_few(self) -> Bool {
+  @is_of_whole_graph and @arrangements < min_arrangements_per_node * @nodes
+}
+
+// The count is from the last census, if there has been one.
+type Search { graph: Graph, meeting: Meeting, count: Count = Count {} }
 
 type Finding = met | no_way(Effort) | unsuited
 
@@ -68,94 +90,103 @@ pub fn shortest_path(
   rest = room.for_search()
   graph = Graph.new(Shapes.new(maze), start)
   var search = Search { meeting: Meeting.new(graph, start, goal), graph }
-  finding = search.explore(maze, goal, rest, trusted_size)
+  finding = search.grow_and_meet(maze, rest, trusted_size) else search.settle(goal, rest)
+  if finding is :met { search.count = search.count_for(search.effort().bytes, rest) }
   room.note_shape_search(search.bytes_held())
+
+  // An answer that took more than a search may keep is left to the compact search too.
   match finding {
-    :met => search.into_path(grid, rest)
-    :no_way(effort) => (:no_path, effort)
-    :unsuited => none
+    :met if search.count.allows(search.effort().bytes) => search.into_path(grid, rest)
+    :no_way(effort) if effort.bytes <= max_bytes_kept(effort.arrangements) => (:no_path, effort)
+    :met | :no_way(_) | :unsuited => none
   }
 }
 
-fn Search.explore(edit self, maze: Maze, goal: [Cell], room: Room, trusted_size: Int) -> Finding {
-  // The graph may be large enough long before it's complete. An attempt that fails is wasted, so
-  // the graph gets as much time before the next.
+// Grows the graph, which may be large enough for the searches to meet long before it's complete.
+// Returns none if it gets complete first.
+fn Search.grow_and_meet(edit self, maze: Maze, room: Room, trusted_size: Int) -> Finding? {
   var next_attempt = 0
   while not @graph.is_complete() {
     if @graph.size() >= next_attempt {
-      if @meeting.attempt(@graph, @graph.size(), room) { return @met_if_compact(room) }
+      if @meeting.attempt(@graph, @graph.size(), room) { return :met }
+
+      // An attempt that fails is wasted, so the graph gets as much time before the next.
       next_attempt = @graph.size() + nodes_per_state * @meeting.size()
     }
 
-    before = @graph.size()
-    room.need(@graph.bytes_held() + @meeting.bytes_held() + @graph.bytes_to_grow())
-    @graph.grow()
-    if before <= small_size < @graph.size() and not could_suit(maze) { return :unsuited }
-    if @graph.size() > trusted_size
-        and (before <= trusted_size or not @finds_enough_nearby(@graph.bytes_kept(), room)) {
-      _ = @take_census(room)
-      if @counted < min_arrangements_per_node * @graph.size() { return :unsuited }
-    }
-
-    if @graph.size() > max_size { return :unsuited }
+    size_before = @graph.size()
+    @graph.grow_within(room.less(@meeting.bytes_held()))
+    @count = @count_after_growth(size_before, trusted_size, room)
+    if not @is_worth_growing(maze, size_before) { return :unsuited }
   }
 
+  none
+}
+
+// `could_suit` goes over the floor, and its answer never changes, so it's only asked once.
+fn Search.is_worth_growing(self, maze: Maze, size_before: Int) -> Bool {
+  if size_before <= small_size < @graph.size() and not could_suit(maze) { return false }
+  not @count.shows_too_few() and @graph.size() <= max_size
+}
+
+// Finds out whether there's a way through a graph that's complete.
+fn Search.settle(edit self, goal: [Cell], room: Room) -> Finding {
   // The searches might go through every arrangement before they found that there's no way. A census
   // tells that much sooner, so they first get only about as long as it would take.
   budget = @graph.size() + states_per_order * order.count(goal.size)
-  if @meeting.attempt(@graph, budget, room) { return @met_if_compact(room) }
-  census = @take_census(room)
-  allowed = max_bytes_kept(census.arrangements)
+  if @meeting.attempt(@graph, budget, room) { return :met }
+  census = @whole_census(room)
+  @count = Count.of(census, @graph, is_of_whole_graph: true)
   if not census.has_arrangement(@graph, goal) {
     bytes = @graph.bytes_kept() + census.bytes_kept()
-    if bytes > allowed { return :unsuited }
     return :no_way(Effort { arrangements: census.arrangements, bytes })
   }
 
-  max_states = (allowed - @graph.bytes_kept()) / min_state_bytes
-  if @meeting.attempt(@graph, max_states, room.less(census.bytes_held())) {
-    return @met_if_compact(room)
-  }
-
+  // There is a way, but the searches are stopped once they're sure to keep too much.
+  max_states = (max_bytes_kept(census.arrangements) - @graph.bytes_kept()) / min_state_bytes
+  if @meeting.attempt(@graph, max_states, room.less(census.bytes_held())) { return :met }
   if @meeting.size() <= max_states { panic("the census found a way") }
   :unsuited
 }
 
-fn Search.take_census(edit self, room: Room) -> Census {
-  census = Census.of(@graph, @meeting.start, room.less(@meeting.bytes_held()))
-  @note_census(census, @graph.size())
-  census
+// Returns the count to judge the graph by, now that it has grown from `size_before`.
+fn Search.count_after_growth(self, size_before: Int, trusted_size: Int, room: Room) -> Count {
+  if @graph.size() <= trusted_size { return @count }
+
+  // A graph that has just outgrown its trust is counted whole. `count_for` could pass it on the
+  // bytes that any search has to spare, and so put off a turn that the compact search should get.
+  if size_before <= trusted_size { return @whole_count(room) }
+  @count_for(@graph.bytes_kept(), room)
 }
 
-fn Search.note_census(edit self, census: Census, nodes: Int) {
-  (@counted, @census_nodes, @census_bytes) = (census.arrangements, nodes, census.bytes_held())
-}
-
-// Returns whether the nearer half of the graph stands for enough arrangements to keep this much. A
-// census takes several times as long as its graph did, and a small part is often enough, so it's
-// worth making ever larger parts anew.
-fn Search.finds_enough_nearby(edit self, bytes: Int, room: Room) -> Bool {
-  while bytes > max_bytes_kept(@counted) {
-    size = max(2 * @census_nodes, small_size)
-    if 2 * size > @graph.size() { return false }
-    rest = room.less(@graph.bytes_held() + @meeting.bytes_held())
-    var part = Graph.new(@graph.shapes, @meeting.start)
-    while part.size() < size {
-      rest.need(part.bytes_held() + part.bytes_to_grow())
-      part.grow()
-    }
-
-    @note_census(Census.of(part, @meeting.start, rest), part.size())
+// Returns a count that allows this many bytes, or failing that, the whole graph's. A census takes
+// several times as long as its graph did, and the nearer shapes are often enough. So if the last
+// count won't do, it first tries ever larger parts, up to half of the graph.
+fn Search.count_for(self, bytes: Int, room: Room) -> Count {
+  var count = @count
+  while not count.allows(bytes) {
+    size = max(2 * count.nodes, small_size)
+    if 2 * size > @graph.size() { return @whole_count(room) }
+    count = @nearer_count(size, room)
   }
 
-  true
+  count
 }
 
-// The way may have taken more to find than a search may keep.
-fn Search.met_if_compact(edit self, room: Room) -> Finding {
-  bytes = @effort().bytes
-  if not @finds_enough_nearby(bytes, room) { _ = @take_census(room) }
-  if bytes > max_bytes_kept(@counted) { :unsuited } else { :met }
+// Builds a second graph, of at least this many of the nearest shapes, and counts that.
+fn Search.nearer_count(self, size: Int, room: Room) -> Count {
+  rest = room.less(@graph.bytes_held() + @meeting.bytes_held())
+  var part = Graph.new(@graph.shapes, @meeting.start)
+  while part.size() < size { part.grow_within(rest) }
+  Count.of(Census.of(part, @meeting.start, rest), part, is_of_whole_graph: false)
+}
+
+fn Search.whole_count(self, room: Room) -> Count {
+  Count.of(@whole_census(room), @graph, is_of_whole_graph: true)
+}
+
+fn Search.whole_census(self, room: Room) -> Census {
+  Census.of(@graph, @meeting.start, room.less(@meeting.bytes_held()))
 }
 
 fn Search.effort(self) -> Effort {
@@ -165,7 +196,9 @@ fn Search.effort(self) -> Effort {
   }
 }
 
-fn Search.bytes_held(self) -> Int { @graph.bytes_held() + @meeting.bytes_held() + @census_bytes }
+fn Search.bytes_held(self) -> Int {
+  @graph.bytes_held() + @meeting.bytes_held() + @count.bytes_held
+}
 
 fn Search.into_path(take self, grid: Grid, room: Room) -> (Outcome, Effort) {
   effort = @effort()
