@@ -16,10 +16,14 @@ import ./search { Move }
 // A move that failed on the board. Its number is its place in its plan, from 1.
 pub data Setback { move: Move, number: Int, fault: Fault }
 
-// A move that has been tried. If it was made, its leveling hasn't been checked.
-type Trial = made(Pilot, Style) | failed(Fault)
+// A move that the sensors saw go right, though its leveling hasn't been checked. Its commands have
+// been taken out of the pilot that made it.
+type Made { pilot: Pilot, style: Style, commands: List<Command> }
 
-type Check = passed(Pilot) | failed(Fault)
+type Trial = made(Made) | failed(Fault)
+
+// A check that passes has the commands that leveled the board.
+type Check = passed(List<Command>) | failed(Fault)
 
 pub fn fly(maze: Maze, grid: Grid, hardware: Hardware, plan: [Move], room: Room) -> Replay {
   claim if succeeds { result.is_of(maze, hardware.motor_speed) }
@@ -44,48 +48,51 @@ pub fn fly_legs(
   run.finish() catch _ { panic("the same commands always give the same run") }
 }
 
+// A move's commands stay with its trial until its check has passed. Then they wait in `unplayed`,
+// and the run takes them while the next move is checked. No pilot here holds any.
 fn fly_leg(edit run: Run, grid: Grid, hardware: Hardware, plan: [Move], pause: Size, room: Room) {
   claim identical(run.start, old run.start)
 
   if plan.is_empty() { return }
-  var pilot = Pilot.on(run.board, hardware), index = 0
-  var trial = try_move(grid, pilot, plan[0], :swing)
 
-  // These are the last move's commands, if the run hasn't had them yet.
-  var pending = List<Command>()
-  loop {
+  // These are as the last move that passed left them.
+  var pilot = Pilot.on(run.board, hardware), unplayed = List<Command>(), leveling = List<Command>()
+
+  // The trial is of the move at this index, and is none once every move has passed.
+  var index = 0, waiting = some(try_move(grid, pilot, plan[0], :swing))
+  while waiting.take() is some(trial) {
     // Each move to come needs a command, so a plan that's far too long isn't begun.
-    commands = run.commands.size + pending.size + plan.size - index
-    room.need(flight_bytes(hardware, commands, run.escape_count))
+    command_count = run.commands.size + unplayed.size + plan.size - index
+    room.need(flight_bytes(hardware, command_count, run.escape_count))
     move = plan[index]
-    var (moved, style) = match take trial {
-      :made(moved, style) => (moved, style)
+    made = match take trial {
+      :made(made) => made
       :failed(fault) => fail Setback { move, number: index + 1, fault }
     }
 
-    given = moved.take_commands()
     (next_trial, (check, _)) = parallel.both_complete(
-      () => plan.get(index + 1).map(next => try_move(grid, moved, next, :swing)),
+      () => plan.get(index + 1).map(next => try_move(grid, made.pilot, next, :swing)),
       () => parallel.both_complete(
-        () => check_leveling(grid, moved, move),
-        () => catch_up(edit run, pending),
+        () => check_leveling(grid, made.pilot, move),
+        () => play_all(edit run, unplayed.take()),
       ),
     )
 
-    match check {
-      :passed(leveled) => {
-        trial = next_trial else return catch_up(edit run, given + paused(leveled.commands, pause))
-        pending = given
-        pilot = moved
-        index += 1
+    match take check {
+      :passed(commands) => {
+        (pilot, unplayed, leveling) = (made.pilot, made.commands, commands)
+        (index, waiting) = (index + 1, next_trial)
       }
       :failed(fault) => {
-        slower = Style.all.get(Int(style) + 1) else fail Setback { move, number: index + 1, fault }
-        trial = try_move(grid, pilot, move, slower)
-        pending.clear()
+        slower = Style.all.get(Int(made.style) + 1)
+          else fail Setback { move, number: index + 1, fault }
+        waiting = try_move(grid, pilot, move, slower)
       }
     }
   }
+
+  // The other moves' levelings were only checks, but the last one ends the leg.
+  play_all(edit run, unplayed + paused(leveling, pause))
 }
 
 // Returns the most that a run or its report takes, as measured. A command is in the run and the
@@ -113,18 +120,20 @@ pub fn planned_cells(grid: Grid, move: Move) -> List<Cell> {
 }
 
 fn try_move(grid: Grid, pilot: Pilot, move: Move, first: Style) -> Trial {
-  (moved, style) = pilot.tried(move.tilt, planned_cells(grid, move), first) catch fault {
+  var (moved, style) = pilot.tried(move.tilt, planned_cells(grid, move), first) catch fault {
     return :failed(fault)
   }
 
-  :made(moved, style)
+  commands = moved.take_commands()
+  :made(Made { pilot: moved, style, commands })
 }
 
 fn check_leveling(grid: Grid, pilot: Pilot, move: Move) -> Check {
-  :passed(pilot.leveled(planned_cells(grid, move)) catch fault { return :failed(fault) })
+  var leveled = pilot.leveled(planned_cells(grid, move)) catch fault { return :failed(fault) }
+  :passed(leveled.take_commands())
 }
 
-fn catch_up(edit run: Run, commands: [Command]) {
+fn play_all(edit run: Run, commands: [Command]) {
   claim identical(run.start, old run.start)
 
   for command in commands {

@@ -61,8 +61,8 @@ test "a move that wouldn't survive leveling is made again, and so is the one aft
   (maze, plan) = planned(start, [:south, :west])
   grid = Grid.new(maze)
   (first, _) = Pilot.new(maze, hardware).tried(:south, planned_cells(grid, plan[0]))
-  :made(second, :swing) = try_move(grid, first, plan[1], :swing) else panic("the swing looks right")
-  expect check_leveling(grid, second, plan[1]) is :failed(_)
+  :made(second) = try_move(grid, first, plan[1], :swing) else panic("the swing looks right")
+  expect second.style == :swing and check_leveling(grid, second.pilot, plan[1]) is :failed(_)
 
   expect_plain_flight(start, hardware, [:south, :west])
   expect_plain_flight(start, hardware, [:south, :west, :north])
