@@ -10,7 +10,7 @@ import ./maze { Cell, Maze }
 import ./memory { Room }
 import ./motors { Command }
 import ./pilot { Fault, Hardware, Pilot, Style }
-import ./replay { Replay, Run }
+import ./replay { Playback, Replay }
 import ./search { Move }
 
 // A move that failed on the board. Its number is its place in its plan, from 1.
@@ -43,27 +43,36 @@ pub fn fly_legs(
 ) -> Replay {
   claim if succeeds { identical(result.start, start) }
 
-  var run = Run.new(start)
-  for plan in legs { fly_leg(edit run, grid, hardware, plan, pause, room) }
-  run.finish() catch _ { panic("the same commands always give the same run") }
+  var playback = Playback.new(start)
+  for plan in legs { fly_leg(edit playback, grid, hardware, plan, pause, room) }
+  playback.finish() catch _ { panic("the same commands always give the same run") }
 }
 
 // A move's commands stay with its trial until its check has passed. Then they wait in `unplayed`,
-// and the run takes them while the next move is checked. No pilot here holds any.
-fn fly_leg(edit run: Run, grid: Grid, hardware: Hardware, plan: [Move], pause: Size, room: Room) {
-  claim identical(run.start, old run.start)
+// and the playback takes them while the next move is checked. No pilot here holds any.
+fn fly_leg(
+  edit playback: Playback,
+  grid: Grid,
+  hardware: Hardware,
+  plan: [Move],
+  pause: Size,
+  room: Room,
+) {
+  claim identical(playback.start, old playback.start)
 
   if plan.is_empty() { return }
 
   // These are as the last move that passed left them.
-  var pilot = Pilot.on(run.board, hardware), unplayed = List<Command>(), leveling = List<Command>()
+  var pilot = Pilot.on(playback.board, hardware)
+  var unplayed = List<Command>()
+  var leveling = List<Command>()
 
   // The trial is of the move at this index, and is none once every move has passed.
   var index = 0, waiting = some(try_move(grid, pilot, plan[0], :swing))
   while waiting.take() is some(trial) {
     // Each move to come needs a command, so a plan that's far too long isn't begun.
-    command_count = run.commands.size + unplayed.size + plan.size - index
-    room.need(flight_bytes(hardware, command_count, run.escape_count))
+    command_count = playback.commands.size + unplayed.size + plan.size - index
+    room.need(flight_bytes(hardware, command_count, playback.escape_count))
     move = plan[index]
     made = match take trial {
       :made(made) => made
@@ -74,7 +83,7 @@ fn fly_leg(edit run: Run, grid: Grid, hardware: Hardware, plan: [Move], pause: S
       () => plan.get(index + 1).map(next => try_move(grid, made.pilot, next, :swing)),
       () => parallel.both_complete(
         () => check_leveling(grid, made.pilot, move),
-        () => play_all(edit run, unplayed.take()),
+        () => play_all(edit playback, unplayed.take()),
       ),
     )
 
@@ -92,16 +101,17 @@ fn fly_leg(edit run: Run, grid: Grid, hardware: Hardware, plan: [Move], pause: S
   }
 
   // The other moves' levelings were only checks, but the last one ends the leg.
-  play_all(edit run, unplayed + paused(leveling, pause))
+  play_all(edit playback, unplayed + paused(leveling, pause))
 }
 
-// Returns the most that a run or its report takes, as measured. A command is in the run and the
-// replay, and has a scene and a row of the table. An escape is in both too, and the sorted list.
-pub fn run_bytes(commands: Int, escapes: Int) -> Int { 1200 * commands + 120 * escapes }
+// Returns the most that a playback or its report takes, as measured. A command is in the playback
+// and the replay, and has a scene and a row of the table. An escape is in both too, and the sorted
+// list.
+pub fn playback_bytes(commands: Int, escapes: Int) -> Int { 1200 * commands + 120 * escapes }
 
 // Each pilot also has a reading for every tick of the sensors' delay.
 fn flight_bytes(hardware: Hardware, commands: Int, escapes: Int) -> Int {
-  run_bytes(commands, escapes) + 1500 * hardware.sensor_delay
+  playback_bytes(commands, escapes) + 1500 * hardware.sensor_delay
 }
 
 // Returns the moves from the start that no style can make, whether or not a plan begins with them.
@@ -133,11 +143,11 @@ fn check_leveling(grid: Grid, pilot: Pilot, move: Move) -> Check {
   :passed(leveled.take_commands())
 }
 
-fn play_all(edit run: Run, commands: [Command]) {
-  claim identical(run.start, old run.start)
+fn play_all(edit playback: Playback, commands: [Command]) {
+  claim identical(playback.start, old playback.start)
 
   for command in commands {
-    run.add(command) catch _ { panic("the same commands always give the same run") }
+    playback.add(command) catch _ { panic("the same commands always give the same run") }
   }
 }
 

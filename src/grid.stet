@@ -68,7 +68,7 @@ pub fn Grid.new(maze: Maze) -> Grid {
 fn find_lanes(maze: Maze, numbers: Map<Cell, u16>, tilt: Tilt) -> Lanes {
   var places = List.filled(numbers.size, Place { rank: 0, bottom: lost }), by_rank = List<u16>()
   for lowest, _ in numbers {
-    bottom = match maze.tile(step(lowest, tilt, 1)) {
+    bottom = match maze.tile(cell_toward(lowest, tilt)) {
       :floor => continue
       :wall => u16(by_rank.size)
       :hole => lost
@@ -78,14 +78,15 @@ fn find_lanes(maze: Maze, numbers: Map<Cell, u16>, tilt: Tilt) -> Lanes {
     while numbers.get(cell) is some(number) {
       places[number] = Place { rank: u16(by_rank.size), bottom }
       by_rank.push(number)
-      cell = step(cell, tilt, -1)
+      cell = cell_toward(cell, tilt, -1)
     }
   }
 
   Lanes { places, by_rank }
 }
 
-pub fn step(cell: Cell, tilt: Tilt, count: Int) -> Cell {
+// Returns the cell that's this many cells down the slope, or up it if the count is negative.
+pub fn cell_toward(cell: Cell, tilt: Tilt, count: Int = 1) -> Cell {
   Cell { row: cell.row + count * tilt.row_step, column: cell.column + count * tilt.column_step }
 }
 

@@ -1,5 +1,5 @@
 import ./motors { Angle, degree }
-import ./replay { Run }
+import ./replay { Playback }
 
 fn tilt(east: Int, south: Int, ticks: Size) -> Command {
   Command { target: Angle { east: east * degree, south: south * degree }, ticks }
@@ -8,9 +8,9 @@ fn tilt(east: Int, south: Int, ticks: Size) -> Command {
 const rest = Command { target: level, ticks: 1500 }
 
 fn first_lap(drawing: Str, commands: [Command]) -> Replay {
-  var run = Run.new(Board.new(Maze.parse(drawing), 100))
-  for command in commands { run.add(command) }
-  run.finish()
+  var playback = Playback.new(Board.new(Maze.parse(drawing), 100))
+  for command in commands { playback.add(command) }
+  playback.finish()
 }
 
 // There's one marble, in the first row.

@@ -92,9 +92,10 @@ simd fn successors(graph: Graph, states: [State], room: Room) -> List<State> {
   for state in states {
     node = node_of(state)
     for end in 0..2 {
-      step = graph.shapes.after(axis_of(node), graph.shape(node), end) else continue
-      next = graph.find(1 - axis_of(node), step.shape) else panic("it's within the graph's radius")
-      found.push(state_of(next, compose(marbles_of(state), inverse(step.slots))))
+      tilted = graph.shapes.after(axis_of(node), graph.shape(node), end) else continue
+      next =
+        graph.find(1 - axis_of(node), tilted.shape) else panic("it's within the graph's radius")
+      found.push(state_of(next, compose(marbles_of(state), inverse(tilted.slots))))
     }
   }
 
@@ -187,19 +188,19 @@ pub fn Meeting.attempt(edit self, graph: Graph, budget: Int, room: Room) -> Bool
 }
 
 // A tilt, and where the marbles are before it.
-pub data Leg { from: List<Cell>, tilt: Tilt }
+pub data UnpackedMove { from: List<Cell>, tilt: Tilt }
 
-// This includes the move that the leg is packed into.
-fn leg_bytes(graph: Graph) -> Int { 48 + 16 * graph.shapes.marble_count }
+// This includes the Move that it's later packed into.
+fn bytes_per_move(graph: Graph) -> Int { 48 + 16 * graph.shapes.marble_count }
 
 // Returns a shortest way, once the searches have met. Going back from the goal, `choose` is given
-// every last leg that a shortest way can have, and returns the position of one.
+// every last move that a shortest way can have, and returns the position of one.
 pub fn Meeting.into_way(
   take self,
   graph: Graph,
   room: Room,
-  choose: fn([Leg]) -> Int,
-) -> List<Leg> {
+  choose: fn([UnpackedMove]) -> Int,
+) -> List<UnpackedMove> {
   rest = room.less(graph.bytes_held() + @backward.bytes_held())
   rest.need(@forward.bytes_held() + 8 * @forward.frontier().size)
 
@@ -213,38 +214,44 @@ pub fn Meeting.into_way(
     on_the_way = copy @forward.frontier()
   }
 
-  spare = rest.less(@forward.bytes_held() + leg_bytes(graph) * @forward.depth())
-  var way = List<Leg>(), cells = copy @goal
+  spare = rest.less(@forward.bytes_held() + bytes_per_move(graph) * @forward.depth())
+  var way = List<UnpackedMove>(), cells = copy @goal
   for tilts in reverse 0..=@forward.depth() {
-    legs = @legs_into(graph, cells, tilts, spare)
-    leg = legs[choose(legs)]
-    cells = leg.from
-    way.push(leg)
+    moves = @moves_into(graph, cells, tilts, spare)
+    move = moves[choose(moves)]
+    cells = move.from
+    way.push(move)
   }
 
   way.reverse()
   way
 }
 
-// Returns the legs that end in these cells, and begin this many tilts from the start.
-fn Meeting.legs_into(self, graph: Graph, cells: [Cell], tilts: Int, room: Room) -> List<Leg> {
-  var legs = List<Leg>()
+// Returns the moves that end in these cells, and begin this many tilts from the start.
+fn Meeting.moves_into(
+  self,
+  graph: Graph,
+  cells: [Cell],
+  tilts: Int,
+  room: Room,
+) -> List<UnpackedMove> {
+  var moves = List<UnpackedMove>()
   for state in find_states(graph, graph.shapes.resting_lineups(cells)) {
     if not @forward.is_at(state, tilts) { continue }
     end = Int(cells_after(graph, state, 1) is some(next) and next == cells)
     tilt = tilt_toward(axis_of(node_of(state)), end)
-    if tilts == 0 { legs.push(Leg { from: @start, tilt }) }
+    if tilts == 0 { moves.push(UnpackedMove { from: @start, tilt }) }
     graph.each_edge(node_of(state), edge => {
       before = state_before(graph, state, edge)
       if tilts > 0 and @forward.is_at(before, tilts - 1) {
         from = cells_after(graph, before, end_of(edge)) else panic("an edge loses no marble")
-        legs.push(Leg { from, tilt })
-        room.need(leg_bytes(graph) * legs.size)
+        moves.push(UnpackedMove { from, tilt })
+        room.need(bytes_per_move(graph) * moves.size)
       }
     })
   }
 
-  legs
+  moves
 }
 
 fn cells_after(graph: Graph, state: State, end: End) -> List<Cell>? {

@@ -29,8 +29,8 @@ pub type Replay {
 
 pub type Rejection = fell(Fall) | not_at_rest | not_in_goals
 
-// A run from the start that may yet be given more commands.
-pub type Run {
+// A board that's being run on commands from its start, and may yet be given more.
+pub type Playback {
   pub readonly start: Board,
   pub readonly board: Board,
   pub readonly commands: List<Command> = [],
@@ -42,13 +42,13 @@ pub type Run {
   claim identical(@board, after(@start, @commands)) and loses_none(@start, @commands)
   claim are_on_time(@scenes, @commands) and @duration == @commands.sum(command => command.ticks)
 
-pub fn Run.new(start: Board) -> Run {
+pub fn Playback.new(start: Board) -> Playback {
   claim identical(result.start, start) and result.commands.is_empty()
 
-  Run { start, board: start }
+  Playback { start, board: start }
 }
 
-pub fn Run.add(edit self, command: Command) {
+pub fn Playback.add(edit self, command: Command) {
   claim identical(@start, old @start)
   claim if succeeds { @commands == old @commands + [command] }
 
@@ -61,7 +61,7 @@ pub fn Run.add(edit self, command: Command) {
   @scenes.push(scene)
 }
 
-pub fn Run.finish(self) -> Replay {
+pub fn Playback.finish(self) -> Replay {
   claim if succeeds {
     identical(result.start, @start) and result.commands == @commands
   }

@@ -11,9 +11,9 @@ fn tilt(east: Int, south: Int, ticks: Size) -> Command {
 const rest = Command { target: level, ticks: 1500 }
 
 fn replay_of(drawing: Str, commands: [Command]) -> Replay {
-  var run = Run.new(Board.new(Maze.parse(drawing), 100))
-  for command in commands { run.add(command) }
-  run.finish()
+  var playback = Playback.new(Board.new(Maze.parse(drawing), 100))
+  for command in commands { playback.add(command) }
+  playback.finish()
 }
 
 test "commands that solve the maze make a replay" {

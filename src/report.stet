@@ -83,7 +83,7 @@ fn solution_sections(
   warning = solution.stray.map(stray => warning_line(maze, stray)) else ""
   var sections: List<Section> = [:words(summary + warning), :words(maze.draw(maze.starts()))]
   if replay.commands.is_empty() { return sections }
-  sections.append(run_sections(replay, "tilt", draws_each_tilt))
+  sections.append(replay_sections(replay, "tilt", draws_each_tilt))
   sections
 }
 
@@ -117,7 +117,7 @@ fn loop_sections(found: Loop, draws_each_tilt: Bool) -> List<Section> {
     "A lap takes {seconds(first.duration())} s: {found.tilts_back.with_noun("tilt")} back, and "
       + "then the solution from tilt {found.from_tilt}.\n"
   var sections: List<Section> = [:words(summary)]
-  sections.append(run_sections(first, "lap tilt", draws_each_tilt))
+  sections.append(replay_sections(first, "lap tilt", draws_each_tilt))
   sections.push(:words(endurance_line(found.lap.lasts_forever)))
   sections
 }
@@ -128,7 +128,7 @@ fn endurance_line(lasts_forever: Bool) -> Text {
 }
 
 // The noun is what a drawing's title calls a tilt.
-fn run_sections(replay: Replay, noun: Str, draws_each_tilt: Bool) -> List<Section> {
+fn replay_sections(replay: Replay, noun: Str, draws_each_tilt: Bool) -> List<Section> {
   var sections: List<Section> = [:words(command_table(replay))]
   if draws_each_tilt { sections.append(drawings(replay, noun)) }
   sections.push(:words(escape_list(replay)))

@@ -124,8 +124,8 @@ pub inline fn Graph.has_edge(self, source: Node, node: Node) -> Bool {
 
 // Returns the slot that an edge takes each of its source's marbles to.
 pub inline fn Graph.slots_after(self, source: Node, end: End) -> Order {
-  step = @shapes.after(axis_of(source), @shape(source), end) else panic("an edge loses no marble")
-  step.slots
+  tilted = @shapes.after(axis_of(source), @shape(source), end) else panic("an edge loses no marble")
+  tilted.slots
 }
 
 // Goes one tilt farther, on a core for each axis.

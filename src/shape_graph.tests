@@ -15,8 +15,8 @@ fn expect_every_edge(graph: Graph) {
     if not graph.has(node) { continue }
     graph.each_edge(node, edge => {
       (source, end) = (source_of(node, edge), end_of(edge))
-      step = graph.shapes.after(axis_of(source), graph.shape(source), end)
-      expect axis_of(source) != axis_of(node) and step?.shape == graph.shape(node)
+      tilted = graph.shapes.after(axis_of(source), graph.shape(source), end)
+      expect axis_of(source) != axis_of(node) and tilted?.shape == graph.shape(node)
       listed += 1
     })
 

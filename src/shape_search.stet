@@ -5,7 +5,7 @@
 // Shapes are only compact if each stands for several arrangements. So the search counts those as it
 // needs to, and gives shapes up if the graph isn't worth growing, or if the answer keeps too much.
 import ./census { Census }
-import ./grid { Grid, Tilt }
+import ./grid { Grid, Tilt, cell_toward }
 import ./maze { Cell, Maze }
 import ./meeting { Meeting }
 import ./memory { Room, max_bytes_kept }
@@ -203,11 +203,11 @@ fn Search.bytes_held(self) -> Int {
 fn Search.into_path(take self, grid: Grid, room: Room) -> (Outcome, Effort) {
   effort = @effort()
   Search { graph, meeting, .. } = take self
-  way = meeting.into_way(graph, room, legs => {
-    search.favorite(grid, legs.map(leg => grid.pack(leg.from)))
+  way = meeting.into_way(graph, room, moves => {
+    search.favorite(grid, moves.map(move => grid.pack(move.from)))
   })
 
-  (:found(way.map(leg => Move { from: grid.pack(leg.from), tilt: leg.tilt })), effort)
+  (:found(way.map(move => Move { from: grid.pack(move.from), tilt: move.tilt })), effort)
 }
 
 // Returns whether the marbles might have enough orders to make shapes compact.
@@ -233,7 +233,7 @@ fn connected_floor(maze: Maze, start: Cell) -> Set<Cell> {
   var floor = Set.of([start]), waiting: List<Cell> = [start]
   while waiting.pop() is some(cell) {
     for tilt in Tilt.all {
-      next = Cell { row: cell.row + tilt.row_step, column: cell.column + tilt.column_step }
+      next = cell_toward(cell, tilt)
       if maze.tile(next) == :floor and floor.add(next) { waiting.push(next) }
     }
   }

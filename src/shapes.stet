@@ -1,7 +1,7 @@
 // The maze as the quick search sees it. Where a tilt leaves the marbles depends only on how many
 // are in each lane along the tilt's axis, and not on where in the lane they are or which is which.
 // That much is a *shape*. A large maze's millions of arrangements have only thousands of shapes.
-import ./grid { Tilt }
+import ./grid { Tilt, cell_toward }
 import ./maze { Cell, Maze, max_marbles }
 import ./order { Order }
 
@@ -26,7 +26,7 @@ pub const no_shape: Shape = u64.max_value()
 pub data Lineup { shape: Shape, marbles: Order }
 
 // A shape on the other axis, and the slot there that each marble of the old shape is in.
-pub data Step { shape: Shape, slots: Order }
+pub data Tilted { shape: Shape, slots: Order }
 
 // Where a marble stops, as seen from the other axis. Its lane is in the upper half, and its spot in
 // the lower.
@@ -92,12 +92,7 @@ fn Lanes.new(maze: Maze, axis: Axis, lanes: [List<Cell>], crossing: [Landing]) -
     tilt = tilt_toward(axis, end)
     for lane in lanes {
       stops = if end == 0 { copy lane } else { lane.reversed() }
-      beyond = Cell {
-        row: stops[0].row + tilt.row_step,
-        column: stops[0].column + tilt.column_step,
-      }
-
-      is_lost = maze.tile(beyond) == :hole
+      is_lost = maze.tile(cell_toward(stops[0], tilt)) == :hole
       for cell in stops {
         landings[end].push(
           if is_lost { lost } else { crossing[cell.row * maze.columns + cell.column] }
@@ -115,8 +110,8 @@ pub fn Shapes.lineup(self, axis: Axis, cells: [Cell]) -> Lineup {
     places[marble] = @places[axis][cell.row * @columns + cell.column]
   }
 
-  step = @sorted(places)
-  Lineup { shape: step.shape, marbles: order.inverse(step.slots) }
+  tilted = @sorted(places)
+  Lineup { shape: tilted.shape, marbles: order.inverse(tilted.slots) }
 }
 
 // Returns the lineups that some tilt turns into this arrangement, with their axes.
@@ -143,7 +138,7 @@ pub fn Shapes.cells_after(self, axis: Axis, lineup: Lineup, end: End) -> List<Ce
 }
 
 // Returns none if the tilt would lose a marble.
-pub inline fn Shapes.after(self, axis: Axis, shape: Shape, end: End) -> Step? {
+pub inline fn Shapes.after(self, axis: Axis, shape: Shape, end: End) -> Tilted? {
   landings = @landings(axis, shape, end)
   var lost_count = 0
   for landing in landings { lost_count += Int(landing == lost) }
@@ -168,7 +163,7 @@ inline fn Shapes.landings(self, axis: Axis, shape: Shape, end: End) -> [Landing;
 
 inline fn Shapes.slot_mask(self) -> u64 { (u64(1) << @slot_bits) - 1 }
 
-inline fn Shapes.sorted(self, landings: [Landing; max_marbles]) -> Step {
+inline fn Shapes.sorted(self, landings: [Landing; max_marbles]) -> Tilted {
   var ranks = [u32(0); max_marbles]
   for other in 0..max_marbles {
     for slot in 0..max_marbles { ranks[slot] += u32(landings[other] < landings[slot]) }
@@ -180,7 +175,7 @@ inline fn Shapes.sorted(self, landings: [Landing; max_marbles]) -> Step {
     slots ^= (ranks[slot] ^ u32(slot)) << (4 * slot)
   }
 
-  Step { shape, slots }
+  Tilted { shape, slots }
 }
 
 const block = 16

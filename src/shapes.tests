@@ -14,10 +14,10 @@ fn expect_plain_results(maze: Maze, arrangements: [List<Cell>]) {
         expect shapes.cells_after(axis, lineup, end) == expected
         next = expected.map(cells => shapes.lineup(1 - axis, cells))
         expect all_next[2 * index + end] == (next?.shape else no_shape)
-        expect next == shapes.after(axis, lineup.shape, end).map(step => {
+        expect next == shapes.after(axis, lineup.shape, end).map(tilted => {
           Lineup {
-            shape: step.shape,
-            marbles: order.compose(lineup.marbles, order.inverse(step.slots)),
+            shape: tilted.shape,
+            marbles: order.compose(lineup.marbles, order.inverse(tilted.slots)),
           }
         })
       }

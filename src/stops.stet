@@ -1,6 +1,6 @@
 // A tilt leaves each marble against a wall or another marble. So unless some tilt has something to
 // stop a marble in every goal, a maze can be refused without a search.
-import ./grid { Tilt, step }
+import ./grid { Tilt, cell_toward }
 import ./maze { Cell, Maze }
 
 // The first marble, by its index, that a tilt wouldn't stop in its goal.
@@ -33,11 +33,11 @@ pub fn why_hopeless(maze: Maze) -> List<LooseGoal>? {
 
 // A hole stops nothing.
 fn is_stopped(maze: Maze, goals: [Cell], goal: Cell, tilt: Tilt) -> Bool {
-  next = step(goal, tilt, 1)
+  next = cell_toward(goal, tilt)
   maze.tile(next) == :wall or goals.has(next)
 }
 
-// The claims don't use `step`, so that a slip there can't change them too.
+// The claims don't use `cell_toward`, so that a slip there can't change them too.
 fn ahead(cell: Cell, tilt: Tilt) -> Cell {
   match tilt {
     :north => Cell { row: cell.row - 1, column: cell.column }

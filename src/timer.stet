@@ -5,7 +5,7 @@ import ./flight
 import ./maze { Cell }
 import ./memory { Room }
 import ./motors { Command, level }
-import ./replay { Replay, Run }
+import ./replay { Playback, Replay }
 
 // In ticks.
 pub type Step = Int where 1 <= it <= 1000
@@ -31,15 +31,15 @@ pub fn replay_in_steps(take flown: Replay, start: Board, step: Step, room: Room)
   commands = flown.commands.map(command => rounded_up(command, step))
   if commands == flown.commands and start.is_identical_to(flown.start) { return flown }
 
-  // There may only be room for one run.
+  // There may only be room for one playback.
   drop(flown)
-  var run = Run.new(start)
+  var playback = Playback.new(start)
   for command in commands {
-    room.need(flight.run_bytes(commands.size, run.escape_count))
-    run.add(command)
+    room.need(flight.playback_bytes(commands.size, playback.escape_count))
+    playback.add(command)
   }
 
-  run.finish()
+  playback.finish()
 }
 
 // With this step, a tilt left a marble in another cell than it does unrounded. Tilts count from 1,

@@ -10,9 +10,9 @@ fn tilt(east: Int, south: Int, ticks: Size) -> Command {
 fn board_of(drawing: Str) -> Board { Board.new(Maze.parse(drawing), 100) }
 
 fn replay_of(drawing: Str, commands: [Command]) -> Replay {
-  var run = Run.new(board_of(drawing))
-  for command in commands { run.add(command) }
-  run.finish()
+  var playback = Playback.new(board_of(drawing))
+  for command in commands { playback.add(command) }
+  playback.finish()
 }
 
 const corner = "a . .\n. . A"
