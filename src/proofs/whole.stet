@@ -5,11 +5,6 @@ pub proof fn converts(number: Int) {
   claim holds(F64(number), number)
 }
 
-pub proof fn equals(value: F64, number: Int) {
-  require -limit <= number <= limit
-  claim holds(value, number) == (value == F64(number))
-}
-
 pub proof fn converts_back(value: F64) {
   require is_whole(value)
   claim value == F64(int(value)), value.to_int() == int(value)
@@ -155,12 +150,6 @@ proof fn root_is_exact(square: F64, n: Product, root: Length) {
   claim holds((square + 0.5).sqrt().trunc(), root)
 
   truncates((square + 0.5).sqrt(), root)
-}
-
-pub proof fn quotient_bounds(n: Int, d: Int) {
-  require d > 0
-  claim if n >= 0 { 0 <= n / d <= n and n / d * d <= n < (n / d + 1) * d }
-  claim if n <= 0 { n <= n / d <= 0 and (n / d - 1) * d < n <= n / d * d }
 }
 
 pub proof fn scaling_shrinks(value: Int, numerator: Int, denominator: Int) {
