@@ -9,7 +9,7 @@ fn expect_plain_results(maze: Maze, seed: u32) {
   var graph = Graph.new(Shapes.new(maze), maze.starts()), rng = random.new(seed)
   while not graph.is_complete() { graph.grow() }
   census = Census.of(graph, maze.starts(), ample)
-  reachable = plain.distances(maze, (_, _) => true).keys()
+  reachable = plain.distances(maze).keys()
   expect census.arrangements == reachable.size
 
   for axis in 0..2 {
@@ -39,7 +39,7 @@ test "it finds what the plain search does on a crowded board" (crowded: Crowded)
 test "part of a graph has all within its radius, and none that can't be reached" (sample: Sample) {
   set_time_limit(120s)
   maze = sample.maze()
-  distances = plain.distances(maze, (_, _) => true)
+  distances = plain.distances(maze)
   var graph = Graph.new(Shapes.new(maze), maze.starts())
   while not graph.is_complete() {
     graph.grow()

@@ -3,6 +3,7 @@ import ./memory { OutOfMemory }
 import ./motors { degree }
 import ./plain
 import ./samples { Crowded, ample, room_of }
+import ./simulated { Degrees }
 
 // Returns the maze with its goals where the tilts leave the marbles, and the moves that lose none.
 fn planned(maze: Maze, tilts: [Tilt]) -> (Maze, List<Move>) {
@@ -41,8 +42,6 @@ fn expect_plain_flight(start: Maze, hardware: Hardware, tilts: [Tilt]) {
 
   expect expected == (replay.commands, none)
 }
-
-type Degrees = Int where 1 <= it <= 15
 
 test "it gives the commands that one move at a time would" (
   crowded: Crowded,

@@ -1,17 +1,4 @@
-import ./motors { Angle, degree }
-import ./replay { Playback }
-
-fn tilt(east: Int, south: Int, ticks: Size) -> Command {
-  Command { target: Angle { east: east * degree, south: south * degree }, ticks }
-}
-
-const rest = Command { target: level, ticks: 1500 }
-
-fn first_lap(drawing: Str, commands: [Command]) -> Replay {
-  var playback = Playback.new(Board.new(Maze.parse(drawing), 100))
-  for command in commands { playback.add(command) }
-  playback.finish()
-}
+import ./simulated { board_of, replay_of, rest, tilt }
 
 // There's one marble, in the first row.
 fn in_columns(columns: [Int]) -> List<List<Cell>> {
@@ -21,18 +8,18 @@ fn in_columns(columns: [Int]) -> List<List<Cell>> {
 const there_and_back: List<Command> = [tilt(-8, 0, 900), rest, tilt(8, 0, 900), rest]
 
 test "a lap that leaves the board as an earlier one did lasts forever" {
-  lap = Lap.checked(first_lap(". . aA", there_and_back), in_columns([0, 0, 2, 2]))
+  lap = Lap.checked(replay_of(". . aA", there_and_back), in_columns([0, 0, 2, 2]))
   expect lap.lasts_forever and not lap.first.end.is_identical_to(lap.first.start)
 }
 
 test "a lap goes wrong if a tilt ends off its plan, but a leveling may" {
-  first = first_lap(". . aA", there_and_back)
+  first = replay_of(". . aA", there_and_back)
   expect Lap.checked(first, in_columns(each([1, 0, 2, 2], [0, 0, 1, 2]))) fails WentWrong { lap: 1 }
   expect Lap.checked(first, in_columns([0, 1, 2, 1])).lasts_forever
 }
 
 fn goes_right_once(drawing: Str, commands: [Command], columns: [Int]) -> Bool {
-  var board = Board.new(Maze.parse(drawing), 100)
+  var board = board_of(drawing)
   run_lap(edit board, commands, in_columns(columns))
 }
 

@@ -6,9 +6,8 @@ import ./motors { degree }
 import ./plain
 import ./rounding
 import ./samples { Sample, ample, room_of }
+import ./simulated { RollingDegrees, usual }
 import ./solver
-
-const usual = Hardware { slope: 8 * degree, motor_speed: 10, sensor_delay: 80 }
 
 fn solution_of(maze: Maze, hardware: Hardware, step: Step = 1) -> Solution? {
   :solved(solution) =
@@ -66,10 +65,8 @@ fn expect_right(edit board: Board, commands: [Command]) {
   expect board.is_at_rest() and board.cells() == board.maze.goals()
 }
 
-type Degrees = Int where 3 <= it <= 15
-
 // A lap that lasts forever gets two more runs after the marbles are back where they once were.
-fn expect_plain_laps(maze: Maze, degrees: Degrees, step: Step = 1) {
+fn expect_plain_laps(maze: Maze, degrees: RollingDegrees, step: Step = 1) {
   hardware = Hardware { slope: degrees * degree, motor_speed: 500, sensor_delay: 10 }
   solution = solution_of(maze, hardware, step) else return
   :looped(found) = find_loop(solution, hardware, 500, ample, step: step) else return
@@ -92,7 +89,7 @@ fn expect_plain_laps(maze: Maze, degrees: Degrees, step: Step = 1) {
 
 test "a lap follows the solution, and lasts forever just if the marbles' places repeat" (
   sample: Sample,
-  degrees: Degrees,
+  degrees: RollingDegrees,
 ) {
   set_time_limit(600s)
   expect_plain_laps(samples.with_nearby_goals(sample.maze()), degrees)
@@ -104,7 +101,11 @@ test "so it does where the marbles jostle each other" {
   expect_plain_laps(Maze.parse(drawing), each(5, 8, 12))
 }
 
-test "so it does when the commands are rounded" (sample: Sample, degrees: Degrees, step: Step) {
+test "so it does when the commands are rounded" (
+  sample: Sample,
+  degrees: RollingDegrees,
+  step: Step,
+) {
   set_time_limit(600s)
   expect_plain_laps(samples.with_nearby_goals(sample.maze()), degrees, step)
 }

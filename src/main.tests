@@ -161,7 +161,7 @@ test "a maze is searched just if it starts solved, or a tilt could leave it solv
 
     stdout = "Unsolvable: no tilt can leave every marble in its goal.\n" + lines.join("")
     expect result == CommandResult { exit_code: 1, stdout }
-    expect not plain.distances(maze, (_, _) => true).has(maze.goals())
+    expect not plain.distances(maze).has(maze.goals())
   })
 }
 

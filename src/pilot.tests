@@ -1,6 +1,5 @@
 import ./plain
-
-const usual = Hardware { slope: 8 * degree, motor_speed: 10, sensor_delay: 80 }
+import ./simulated { usual }
 
 fn Pilot.make_move(edit self, tilt: Tilt, planned: [Cell]) -> Style {
   (moved, style) = plain.make_move(self, tilt, planned)

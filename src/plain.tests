@@ -34,22 +34,25 @@ pub fn after_tilt(maze: Maze, cells: [Cell], tilt: Tilt) -> List<Cell>? {
   places
 }
 
-// Returns the fewest tilts that reach each arrangement, using only the moves that are allowed.
-pub fn distances(maze: Maze, is_allowed: fn([Cell], Tilt) -> Bool) -> Map<List<Cell>, Int> {
-  distances_from(maze, maze.starts(), is_allowed)
+// A tilt, and where the marbles are before it.
+pub type Ban = (List<Cell>, Tilt)
+
+// Returns the fewest tilts that reach each arrangement, without any move that's banned.
+pub fn distances(maze: Maze, bans: Set<Ban> = Set()) -> Map<List<Cell>, Int> {
+  distances_from(maze, maze.starts(), bans)
 }
 
 pub fn distances_from(
   maze: Maze,
   start: List<Cell>,
-  is_allowed: fn([Cell], Tilt) -> Bool,
+  bans: Set<Ban> = Set(),
 ) -> Map<List<Cell>, Int> {
   var found = Map.of_pairs([(start, 0)]), queue = Deque<(List<Cell>, Int)>()
   queue.push_back((start, 0))
   while queue.pop_front() is some((cells, distance)) {
     for tilt in Tilt.all {
       next = after_tilt(maze, cells, tilt) else continue
-      if found.has(next) or not is_allowed(cells, tilt) { continue }
+      if found.has(next) or bans.has((cells, tilt)) { continue }
       found[next] = distance + 1
       queue.push_back((next, distance + 1))
     }

@@ -9,7 +9,7 @@ test "with little room, a search gives its usual answer or none" (sample: Sample
   set_time_limit(120s)
   maze = sample.maze()
   grid = Grid.new(maze)
-  reachable = plain.distances(maze, (_, _) => true)
+  reachable = plain.distances(maze)
   var goal = copy reachable.key_at(reachable.size - 1)
   if each(false, true) { goal.swap(0, goal.size - 1) }
   request = Request { start: grid.pack(maze.starts()), goal: grid.pack(goal) }

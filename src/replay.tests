@@ -1,20 +1,9 @@
-import ./motors { Angle, degree, level }
+import ./motors { degree }
 import ./pilot { Hardware }
 import ./samples { Sample }
+import ./simulated { replay_of, rest, tilt }
 import ./solver
 import ./vector { Vector, millimeter }
-
-fn tilt(east: Int, south: Int, ticks: Size) -> Command {
-  Command { target: Angle { east: east * degree, south: south * degree }, ticks }
-}
-
-const rest = Command { target: level, ticks: 1500 }
-
-fn replay_of(drawing: Str, commands: [Command]) -> Replay {
-  var playback = Playback.new(Board.new(Maze.parse(drawing), 100))
-  for command in commands { playback.add(command) }
-  playback.finish()
-}
 
 test "commands that solve the maze make a replay" {
   replay = replay_of("a . .\n. . A", [tilt(8, 0, 900), tilt(0, 8, 800), rest])

@@ -1,6 +1,7 @@
 import ./maze { Maze }
 import ./samples { room_of }
-import ./solver { answer_of, usual }
+import ./simulated { usual }
+import ./solver { answer_of }
 
 test "an answer that there's no room to round isn't announced, and a step of 1 needs no room" {
   answer = answer_of(Maze.parse("a . A"), usual)

@@ -82,7 +82,7 @@ pub fn with_goals(maze: Maze, goals: [Cell]) -> Maze {
 
 // Returns the maze with its goals moved to an arrangement that's at most three tilts away.
 pub fn with_nearby_goals(maze: Maze) -> Maze {
-  nearby = plain.distances(maze, (_, _) => true).filter((_, distance) => distance <= 3).keys()
+  nearby = plain.distances(maze).filter((_, distance) => distance <= 3).keys()
   with_goals(maze, nearby[nearby.size - 1])
 }
 

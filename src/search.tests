@@ -39,15 +39,10 @@ test "it agrees with the plain search" (
   set_time_limit(120s)
   maze = sample.maze()
   grid = Grid.new(maze)
-  reachable = plain.distances(maze, (_, _) => true).keys()
-  banned = Set.of(bans.map(((at, tilt)) => {
-    Move { from: grid.pack(reachable[Int(at) % reachable.size]), tilt }
-  }))
-
-  expected = plain.distances(maze, (cells, tilt) => {
-    not banned.has(Move { from: grid.pack(cells), tilt })
-  })
-
+  reachable = plain.distances(maze).keys()
+  plain_bans = bans.map(((at, tilt)) => (copy reachable[Int(at) % reachable.size], tilt))
+  banned = Set.of(plain_bans.map(((cells, tilt)) => Move { from: grid.pack(cells), tilt }))
+  expected = plain.distances(maze, Set.of(plain_bans))
   for goal in [maze.goals(), reachable[Int(pick) % reachable.size]] {
     request = Request { start: grid.pack(maze.starts()), goal: grid.pack(goal), banned }
     min_batch = if has_small_batches { 1 } else { 1000 }

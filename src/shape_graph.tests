@@ -33,7 +33,7 @@ test "it has the shapes of the plain search's arrangements, at their distances" 
   maze = sample.maze()
   graph = whole_graph(maze)
   var nearest = Map<Node, Int>()
-  for cells, distance in plain.distances(maze, (_, _) => true) {
+  for cells, distance in plain.distances(maze) {
     for axis in 0..2 {
       node = graph.find(axis, graph.shapes.lineup(axis, cells).shape) else panic("it's missing")
       _ = nearest.get_or_insert(node, distance)

@@ -16,7 +16,7 @@ fn by_shapes(
 // be reached, and that one with two marbles swapped.
 fn expect_same_answers(maze: Maze, seed: u32) {
   grid = Grid.new(maze)
-  distances = plain.distances(maze, (_, _) => true)
+  distances = plain.distances(maze)
   var rng = random.new(seed)
   picked = distances.key_at(rng.below(distances.size))
   var swapped = copy picked

@@ -3,8 +3,7 @@ import ./motors { MotorSpeed, degree, level }
 import ./plain
 import ./report
 import ./samples { Sample, ample, room_of }
-
-pub const usual = Hardware { slope: 8 * degree, motor_speed: 10, sensor_delay: 80 }
+import ./simulated { RollingDegrees, usual }
 
 pub fn answer_of(
   maze: Maze,
@@ -79,12 +78,11 @@ test "a board that can't move a marble gets one plan, and no search past its sta
   expect plans == 1 and answer.effort?.arrangements == 1
 }
 
-type Degrees = Int where 3 <= it <= 15
 type QuickSpeed = MotorSpeed where it >= 30
 
 test "a maze that can be solved is, in the fewest tilts" (
   sample: Sample,
-  degrees: Degrees,
+  degrees: RollingDegrees,
   motor_speed: QuickSpeed,
   sensor_delay: u8,
 ) {
@@ -92,13 +90,13 @@ test "a maze that can be solved is, in the fewest tilts" (
   maze = samples.with_nearby_goals(sample.maze())
   answer = answer_of(maze, Hardware { slope: degrees * degree, motor_speed, sensor_delay })
   :solved(solution) = answer.verdict else panic("it wasn't solved")
-  expect tilt_count(solution) == plain.distances(maze, (_, _) => true).get(maze.goals())
+  expect tilt_count(solution) == plain.distances(maze).get(maze.goals())
 }
 
 // Many of these have hopeless goals, so the search is also tried without the check for those.
 test "a maze that can't be solved is called unsolvable" (sample: Sample) {
   maze = sample.maze()
-  if plain.distances(maze, (_, _) => true).has(maze.goals()) { return }
+  if plain.distances(maze).has(maze.goals()) { return }
   expect answer_with(maze, usual, ample, (_, _) => panic("it has a plan")).verdict is :unsolvable
 
   verdict = answer_of(maze, usual).verdict

@@ -1,19 +1,6 @@
-import ./maze { Maze }
 import ./memory { OutOfMemory }
-import ./motors { Angle, degree }
 import ./samples { ample, room_of }
-
-fn tilt(east: Int, south: Int, ticks: Size) -> Command {
-  Command { target: Angle { east: east * degree, south: south * degree }, ticks }
-}
-
-fn board_of(drawing: Str) -> Board { Board.new(Maze.parse(drawing), 100) }
-
-fn replay_of(drawing: Str, commands: [Command]) -> Replay {
-  var playback = Playback.new(board_of(drawing))
-  for command in commands { playback.add(command) }
-  playback.finish()
-}
+import ./simulated { board_of, replay_of, tilt }
 
 const corner = "a . .\n. . A"
 const around_corner: List<Command> = [tilt(8, 0, 1224), tilt(0, 8, 1555), tilt(0, 0, 1200)]

@@ -60,7 +60,7 @@ fn solvable(maze: Maze, seed: u16) -> Maze {
 fn expect_plain_way(maze: Maze, limit: u8) {
   (grid, plan) = (Grid.new(maze), plan_of(maze))
   points = plan.map(move => grid.unpack(move.from))
-  distances = plain.distances_from(maze, maze.goals(), (_, _) => true)
+  distances = plain.distances_from(maze, maze.goals())
   for max_arrangements in [none, some(Int(limit) + 1)] {
     var room = ample
     match find(maze, grid, plan, edit room, max_arrangements) {
