@@ -83,29 +83,20 @@ test "a flight needs room for its commands, and for its escapes" {
   expect fits == [true, false, false]
 }
 
-type Delay = Int where 0 <= it <= 400
-
 // One pilot flies a whole plan here, with the readings that are still on their way after each leg.
-test "legs get the commands that one pilot would give, and a pause after each" (
-  crowded: Crowded,
-  tilts: [Tilt; 4],
-  sensor_delay: Delay,
-  pause: u8,
-) {
-  set_time_limit(300s)
-  hardware = Hardware { slope: 8 * degree, motor_speed: 500, sensor_delay }
-  (maze, plan) = planned(crowded.maze(), tilts)
-  if plan.size < 2 { return }
+// Returns whether it could.
+fn check_two_legs(maze: Maze, hardware: Hardware, plan: [Move], pause: Size) -> Bool {
   grid = Grid.new(maze)
   legs = [plan[..plan.size / 2], plan[plan.size / 2..]]
-  flown = some(fly_legs(Board.new(maze, 500), grid, hardware, legs, pause, ample)) catch _ { none }
+  start = Board.new(maze, hardware.motor_speed)
+  flown = some(fly_legs(start, grid, hardware, legs, pause, ample)) catch _ { none }
 
   var pilot = Pilot.new(maze, hardware), levelings = List<Int>()
   for leg in legs {
     for move in leg {
       pilot = (plain.make_move(pilot, move.tilt, planned_cells(grid, move)) catch _ {
         expect flown is none
-        return
+        return false
       }).0
     }
 
@@ -116,4 +107,27 @@ test "legs get the commands that one pilot would give, and a pause after each" (
   var expected = copy pilot.commands
   for at in levelings { expected[at].ticks += pause }
   expect flown is some(replay) and replay.commands == expected
+  true
+}
+
+type Delay = Int where 0 <= it <= 400
+
+test "legs get the commands that one pilot would give, and a pause after each" (
+  crowded: Crowded,
+  tilts: [Tilt; 4],
+  sensor_delay: Delay,
+  pause: u8,
+) {
+  set_time_limit(300s)
+  hardware = Hardware { slope: 8 * degree, motor_speed: 500, sensor_delay }
+  (maze, plan) = planned(crowded.maze(), tilts)
+  if plan.size >= 2 { _ = check_two_legs(maze, hardware, plan, pause) }
+}
+
+// Moves hardly ever fail at 8 degrees. This tilt is too weak, but only the second leg moves a
+// marble.
+test "legs aren't flown if one pilot couldn't fly them" {
+  hardware = Hardware { slope: 2 * degree, motor_speed: 500, sensor_delay: 10 }
+  (maze, plan) = planned(Maze.parse("aA . ."), [:west, :east])
+  expect not check_two_legs(maze, hardware, plan, 0)
 }

@@ -130,24 +130,35 @@ test "the table shows where the rounded commands leave the marbles" with scenari
   })
 }
 
+// Returns whether the usual commands still solve the maze once they're rounded up.
+fn check_rounding(maze: Maze, step: Step) -> Bool {
+  input = maze.draw(maze.starts())
+  expected = plain.rounded_up(timed_commands(run_command("--motor-speed 500", input).stdout), step)
+  result = run_command("--motor-speed 500 --step {step}", input)
+  var board = Board.new(maze, 500)
+  is_solved = solves(edit board, expected)
+  if is_solved {
+    expect result.exit_code == 0 and timed_commands(result.stdout) == expected
+  } else {
+    expect result.exit_code == 3 and result.stdout.starts_with("Not solved: with the commands")
+  }
+
+  is_solved
+}
+
 test "the usual commands are printed rounded up, just if they then solve the maze" (
   sample: Sample,
   step: Step,
 ) with scenarios {
   set_time_limit(300s)
   maze = samples.with_nearby_goals(sample.maze())
-  input = maze.draw(maze.starts())
-  with_tool(() => {
-    expected =
-      plain.rounded_up(timed_commands(run_command("--motor-speed 500", input).stdout), step)
-    result = run_command("--motor-speed 500 --step {step}", input)
-    var board = Board.new(maze, 500)
-    if solves(edit board, expected) {
-      expect result.exit_code == 0 and timed_commands(result.stdout) == expected
-    } else {
-      expect result.exit_code == 3 and result.stdout.starts_with("Not solved: with the commands")
-    }
-  })
+  with_tool(() => { _ = check_rounding(maze, step) })
+}
+
+// A sample's few marbles hardly ever jostle enough for this.
+test "they aren't printed for a crowded maze that they no longer solve" with scenarios {
+  maze = Maze.parse("dD B bC #\ne aE cA gG\n. h F H\nf . # #\n")
+  with_tool(() => { expect not check_rounding(maze, 1000) })
 }
 
 test "a solution that rounding spoils isn't announced" with scenarios {
