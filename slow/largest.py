@@ -4,7 +4,9 @@
 import pathlib, sys
 
 sys.path.append(str(pathlib.Path(__file__).parent.parent / "test"))
-from peaks import COMPACT, MAZES, check, check_size, last_report, run
+from checks import check
+from drawing import MAZES
+from peaks import COMPACT, check_size, last_report, run
 
 
 def check_unsolvable(name, limit, options, reachable):

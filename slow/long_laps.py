@@ -4,7 +4,8 @@
 import pathlib, random, sys
 
 sys.path.append(str(pathlib.Path(__file__).parent.parent / "test"))
-from peaks import STEPS, check_limits, tilted, write
+from drawing import STEPS, tilted, write
+from peaks import check_limits
 
 
 # The board has as many walls as make its search largest, and tilts seldom lead far back.

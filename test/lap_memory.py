@@ -2,7 +2,9 @@
 # Runs the built program, $PROGRAM, with --loop. Its peak resident memory has to stay within
 # --max-memory through all of its searches, and the lap's flight and check.
 import os, random
-from peaks import MB, check, check_limits, draw_maze, run, tally, write
+from checks import check, tally
+from drawing import draw_maze, write
+from peaks import MB, check_limits, run
 
 # All but two of these mazes are solved in 100 MB. With its lap, each takes about 50 or more.
 SEEDS = [2, 9, 11, 25, 37, 40, 43, 45, 52, 65, 102, 165]

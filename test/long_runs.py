@@ -2,7 +2,8 @@
 # Runs the built program, $PROGRAM, on plans that have many tilts, or pass many holes. A tick of
 # a long run may take hardly longer than a tick of a short one.
 import os, pathlib, statistics
-from peaks import MAZES, check, gears, write
+from checks import check
+from drawing import MAZES, gears, write
 
 
 # Runs the program on one core, so that it spends no time waiting for another.

@@ -2,7 +2,8 @@
 # Runs the built program, $PROGRAM, on small crowded mazes, with and without --step. A solution has
 # a warning just if the drawings of its tilts differ, and the warning names the first difference.
 import os, random, subprocess
-from peaks import STEPS, check, tally, tilted, write
+from checks import check, tally
+from drawing import STEPS, tilted, write
 
 # Only about one maze in 400 works by luck, so these were picked from 12,000.
 LUCKY = [765, 1240, 1544, 1825, 2478, 3129, 3834, 4194, 4375, 4555, 4801, 5148, 6305, 6832, 7331]

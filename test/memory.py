@@ -2,7 +2,9 @@
 # Runs the built program, $PROGRAM, on drawn mazes, and on inputs that are large in other ways. Its
 # peak resident memory, as the system counts it, has to stay within --max-memory.
 import os, random
-from peaks import COMPACT, MAZES, MB, check, check_limits, draw_maze, gears, run, tally, write
+from checks import check, tally
+from drawing import MAZES, draw_maze, gears, write
+from peaks import COMPACT, MB, check_limits, run
 
 
 def check_searches():

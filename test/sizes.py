@@ -2,7 +2,9 @@
 # Runs the built program, $PROGRAM, on mazes whose searches are hard to keep compact. Solved or not,
 # a search may keep eight bytes for each arrangement that can be reached, and 4 MB more.
 import random
-from peaks import COMPACT, STEPS, check, check_size, gears, last_report, run, tilted, write
+from checks import check
+from drawing import STEPS, gears, tilted, write
+from peaks import COMPACT, check_size, last_report, run
 
 
 # The maze is searched with a goal that's walled in, which counts all that can be reached, and then
