@@ -4,7 +4,7 @@
 import pathlib, random, sys
 
 sys.path.append(str(pathlib.Path(__file__).parent.parent / "test"))
-from drawing import STEPS, tilted, write
+from drawing import scatter_floor, walk, write
 from peaks import check_limits
 
 
@@ -14,14 +14,9 @@ def draw_long_lap(name, rng):
     most_floor = [16_000, 5_000, 2_400, 1024, 512, 256][marbles - 3]
     floor_cells = int(min(most_floor, 1 << (64 // marbles)) * rng.uniform(0.6, 1))
     side = int((floor_cells / (1 - walls)) ** 0.5)
-    floor = rng.sample([(row, at) for row in range(side) for at in range(side)], floor_cells)
-    rows = [["#"] * side for _ in range(side)]
-    for row, column in floor:
-        rows[row][column] = "."
-    starts = goals = floor[:marbles]
-    for _ in range(rng.choice([40, 100, 300])):
-        goals = tilted(rows, goals, rng.choice(STEPS))
-    write(name, rows, starts, goals)
+    rows, floor = scatter_floor(rng, side, floor_cells)
+    starts = floor[:marbles]
+    write(name, rows, starts, walk(rng, rows, starts, rng.choice([40, 100, 300])))
 
 
 # Each of these laps takes several searches that nearly fill 100 MB. They were picked from 1,300.

@@ -1,4 +1,7 @@
 # Draws mazes for the scripts. A board is a list of rows, and a cell is a row and a column.
+#
+# Several scripts picked their seeds for the mazes that they give. So a change to which random
+# numbers are drawn here, or to their order, would quietly lose those mazes.
 import pathlib
 
 MAZES = pathlib.Path(__file__).parent.parent / "mazes"
@@ -11,6 +14,29 @@ def write(name, rows, starts, goals):
         for letter, (row, column) in zip(letters, cells):
             words[row][column] = words[row][column].strip(".") + letter
     pathlib.Path(name).write_text("".join(" ".join(row) + "\n" for row in words))
+
+
+def all_cells(side):
+    return [(row, column) for row in range(side) for column in range(side)]
+
+
+# Returns a square board that's wall apart from these cells.
+def with_floor(side, floor):
+    rows = [["#"] * side for _ in range(side)]
+    for row, column in floor:
+        rows[row][column] = "."
+    return rows
+
+
+# Returns a square board, each cell of which has this chance of being a wall.
+def scatter_walls(rng, side, chance):
+    return with_floor(side, [cell for cell in all_cells(side) if rng.random() >= chance])
+
+
+# Returns a square board with just this many cells of floor, and those cells in a random order.
+def scatter_floor(rng, side, count):
+    floor = rng.sample(all_cells(side), count)
+    return with_floor(side, floor), floor
 
 
 # Returns where the marbles were if the tilt would lose one.
@@ -27,6 +53,21 @@ def tilted(rows, cells, step):
                 return cells
             moved[marble] = (row, column)
     return moved
+
+
+# Returns where this many random tilts leave the marbles.
+def walk(rng, rows, cells, tilts):
+    for _ in range(tilts):
+        cells = tilted(rows, cells, rng.choice(STEPS))
+    return cells
+
+
+# Returns the largest board, and the start and the goal of one marble that winds through all of it
+# in 255 tilts.
+def winding():
+    gaps = ["#" * 254 + ".", "." + "#" * 254]
+    rows = [gaps[row // 2 % 2] if row % 2 else "." * 255 for row in range(255)]
+    return rows, [(0, 0)], [(254, 0)]
 
 
 # Returns the board of gears.txt, the starts of some of its marbles, and where they are after this
@@ -47,12 +88,10 @@ def draw_maze(name, rng):
     marbles, walls = rng.randint(3, 8), rng.uniform(0.05, 0.4)
     most_floor = min(1 << (64 // marbles), 10_000)
     side = int((most_floor / (1 - walls)) ** 0.5 * rng.uniform(0.6, 0.9))
-    rows = [["#" if rng.random() < walls else "." for _ in range(side)] for _ in range(side)]
+    rows = scatter_walls(rng, side, walls)
     for _ in range(rng.randint(0, 3)):
         rows[rng.randrange(side)][rng.randrange(side)] = "O"
-    cells = [(row, column) for row in range(side) for column in range(side)]
-    floor = [(row, column) for row, column in cells if rows[row][column] == "."]
-    starts = goals = rng.sample(floor, marbles)
-    for _ in range(300):
-        goals = tilted(rows, goals, rng.choice(STEPS))
+    floor = [(row, column) for row, column in all_cells(side) if rows[row][column] == "."]
+    starts = rng.sample(floor, marbles)
+    goals = walk(rng, rows, starts, 300)
     write(name, rows, starts, rng.sample(goals, marbles) if rng.random() < 0.5 else goals)

@@ -3,7 +3,7 @@
 # --max-memory through all of its searches, and the lap's flight and check.
 import os, random
 from checks import check, tally
-from drawing import draw_maze, write
+from drawing import draw_maze, scatter_walls, winding, write
 from peaks import MB, check_limits, run
 
 # All but two of these mazes are solved in 100 MB. With its lap, each takes about 50 or more.
@@ -20,21 +20,19 @@ def check_searches():
     check(is_varied, f"too few cases were checked: {tally}")
 
 
-# This lap takes five searches, and each takes three turns with shapes. Each turn fits the limit, but
-# what they all leave in the allocator would take the program past it, if that weren't counted.
+# This lap takes five searches, and each takes three turns with shapes. Each turn fits the limit,
+# but what they all leave in the allocator would take the program past it, if that weren't counted.
 def check_many_searches():
     rng = random.Random(1579)
     rng.getrandbits(352)
-    rows = [["#" if rng.random() < 0.3 else "." for _ in range(149)] for _ in range(149)]
+    rows = scatter_walls(rng, 149, 0.3)
     write("turns", rows, [(128, 37), (99, 140), (105, 106)], [(123, 40), (81, 145), (106, 103)])
     run("turns", 120, ["--loop"])
 
 
 # One marble winds through the largest board, back, and through again, with a drawing for each tilt.
 def check_long_output():
-    gaps = ["#" * 254 + ".", "." + "#" * 254]
-    rows = [gaps[row // 2 % 2] if row % 2 else "." * 255 for row in range(255)]
-    write("winding", rows, [(0, 0)], [(254, 0)])
+    write("winding", *winding())
     options = ["--loop", "--pause", "60000", "--draw", "--tilt", "15"]
     for rounding in [[], ["--step", "1000"]]:
         result = run("winding", 100, options + rounding)

@@ -3,7 +3,7 @@
 # a warning just if the drawings of its tilts differ, and the warning names the first difference.
 import os, random, subprocess
 from checks import check, tally
-from drawing import STEPS, tilted, write
+from drawing import all_cells, walk, with_floor, write
 
 # Only about one maze in 400 works by luck, so these were picked from 12,000.
 LUCKY = [765, 1240, 1544, 1825, 2478, 3129, 3834, 4194, 4375, 4555, 4801, 5148, 6305, 6832, 7331]
@@ -29,14 +29,11 @@ def places(sections):
 for seed in [*range(500), *LUCKY]:
     rng = random.Random(seed)
     side, step = rng.randint(4, 5), rng.choice([10, 100, 1000])
-    cells = [(row, column) for row in range(side) for column in range(side)]
+    cells = all_cells(side)
     rng.shuffle(cells)
-    walls = cells[:side]
-    rows = [["#" if (row, at) in walls else "." for at in range(side)] for row in range(side)]
-    starts = goals = cells[side : side + rng.randint(4, 8)]
-    for _ in range(40):
-        goals = tilted(rows, goals, rng.choice(STEPS))
-    write("maze", rows, starts, goals)
+    floor = cells[side:]
+    rows, starts = with_floor(side, floor), floor[: rng.randint(4, 8)]
+    write("maze", rows, starts, walk(rng, rows, starts, 40))
     usual, rounded = solution([]), solution(["--step", str(step)])
     if not rounded:
         continue

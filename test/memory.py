@@ -3,7 +3,7 @@
 # peak resident memory, as the system counts it, has to stay within --max-memory.
 import os, random
 from checks import check, tally
-from drawing import MAZES, draw_maze, gears, write
+from drawing import MAZES, draw_maze, gears, winding, write
 from peaks import COMPACT, MB, check_limits, run
 
 
@@ -30,9 +30,7 @@ def check_long_plans():
 
 # One marble winds through the largest board, so that there are 255 drawings of 195 KB each.
 def check_long_output():
-    gaps = ["#" * 254 + ".", "." + "#" * 254]
-    rows = [gaps[row // 2 % 2] if row % 2 else "." * 255 for row in range(255)]
-    write("winding", rows, [(0, 0)], [(254, 0)])
+    write("winding", *winding())
     result = run("winding", 100, ["--draw", "--tilt", "15"])
     check(result.code == 0 and os.path.getsize("out") > 45 * MB, "the drawings weren't printed")
 

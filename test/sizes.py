@@ -3,7 +3,7 @@
 # a search may keep eight bytes for each arrangement that can be reached, and 4 MB more.
 import random
 from checks import check
-from drawing import STEPS, gears, tilted, write
+from drawing import STEPS, gears, scatter_floor, scatter_walls, tilted, walk, write
 from peaks import COMPACT, check_size, last_report, run
 
 
@@ -29,21 +29,13 @@ def check_searches(name, rows, starts, goals, options):
     return reachable, int(summary.split()[2].replace(",", ""))
 
 
-def walk(rows, cells, rng):
-    for _ in range(1000):
-        cells = tilted(rows, cells, rng.choice(STEPS))
-    return cells
-
-
 # There's as much floor as the marbles allow, so that arrangements have few bits in common.
 def draw_wide(rng, marbles, most_floor):
     side = int((most_floor / rng.uniform(0.6, 0.85)) ** 0.5) + 1
-    cells = [(row, column) for row in range(side) for column in range(side)]
-    floor = rng.sample(cells, most_floor - 1)
-    rows = [["#"] * side for _ in range(side)]
-    for index, (row, column) in enumerate(floor):
-        rows[row][column] = "O" if marbles <= index < marbles + 3 else "."
-    return rows, floor[:marbles], walk(rows, floor[:marbles], rng)
+    rows, floor = scatter_floor(rng, side, most_floor - 1)
+    for row, column in floor[marbles : marbles + 3]:
+        rows[row][column] = "O"
+    return rows, floor[:marbles], walk(rng, rows, floor[:marbles], 1000)
 
 
 # A first tilt north sends all three marbles into one room, where they trade places freely. A first
@@ -53,8 +45,8 @@ def draw_rooms(rng):
     rows = [["#"] * 66 for _ in range(155)]
 
     def add_room(top, left, side):
-        for row in rows[top : top + side]:
-            row[left : left + side] = ["#" if rng.random() < 0.2 else "." for _ in range(side)]
+        for row, tiles in zip(rows[top:], scatter_walls(rng, side, 0.2)):
+            row[left : left + side] = tiles
 
     add_room(0, 0, 30)
     starts = [(31 + 41 * marble, 1 + 2 * marble) for marble in range(3)]
@@ -89,7 +81,7 @@ def check_rooms():
         rows, starts, cells = draw_rooms(rng)
         for stair in range(34):
             cells = tilted(rows, cells, STEPS[2 - stair % 2])
-        goals = [walk(rows, cells, rng) for _ in range(walks)][-1]
+        goals = [walk(rng, rows, cells, 1000) for _ in range(walks)][-1]
         check_searches(f"rooms-{seed}", rows, starts, goals, [])
 
 
