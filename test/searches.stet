@@ -1,6 +1,11 @@
-// Tries the search by shapes on drawn mazes that are too large for the tests in src/, which aren't
+// Tries the searches on drawn mazes that are too large for the tests in src/, which aren't
 // optimized. The compact search is proved, so it's the judge wherever it can finish. Beyond that,
-// a goal is made by tilting at random, so there's known to be a way.
+// a goal is made by tilting at random, so there's known to be a way. It checks that:
+// - shapes give the compact search's verdict, number of tilts and count of arrangements
+// - no random walk is shorter than a way by shapes, or leaves the arrangements of the census
+// - a search that finds no way keeps few bytes for each arrangement, as rule 6 in NOTES.md asks
+// - taking turns with the compact search changes no answer, and doesn't keep far more
+// - a lap's way back by shapes goes to the same point as the compact search's, in as few tilts
 import random { Rng }
 import ../src/census { Census }
 import ../src/grid { Arrangement, Grid, Tilt }
