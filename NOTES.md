@@ -14,7 +14,8 @@
 7. The same maze and options always give the same output, whatever the machine, its cores or its
    free memory. So a maze with several shortest plans always gets the same one.
 8. The whole program never takes more memory than `--max-memory` allows. That limit only decides
-   whether there's an answer, and never which. A maze that takes under a third of it gets its answer.
+   whether there's an answer, and never which. A maze that takes under a third of it gets its
+   answer.
 9. A lap is said to last forever only if its printed commands, repeated any number of times after
    the solution's, never go wrong.
 10. "No loop" is printed only if no tilts lead from the goals back to a point of the solution. A
@@ -37,9 +38,11 @@
 - A marble is lost as soon as its center is inside a hole's rim, however fast it's going.
 - The marbles count as stopped once the sensors, which read to 0.1 mm, show none moving more than
   0.2 mm in 200 ms.
-- A move fails if the marbles wouldn't stay in their cells were the board leveled after it, or if one
-  command is held for five simulated minutes and they haven't stopped. A lap's pauses, and what
+- A move fails if the marbles wouldn't stay in their cells were the board leveled after it, or if
+  one command is held for five simulated minutes and they haven't stopped. A lap's pauses, and what
   `--step` adds, don't count toward those minutes.
+- If swinging straight to the next tilt fails, the controller levels the board first, and then tries
+  a gentler slope. Those are a move's three styles.
 - A move that fails in every style is banned from that arrangement for the rest of the search for a
   solution, even if the compact search then takes minutes to go around it. If it's a plan's first,
   the other first moves are tried too, and those that fail are banned and listed. A lap's way back
@@ -60,12 +63,14 @@
   bytes leave out any layers that it forgot. A search that keeps under 4 MB forgets nothing.
 
 ### The limits
-- The search looks at `--max-arrangements` between batches, so it may visit more than that. If it
-  has passed that limit, and the next batch wouldn't fit in memory either, it names that limit.
-- `--max-memory` limits resident memory, and not address space. The program uses at most one core for
-  each 25 MB of it.
-- A search that runs out of memory doesn't hand over to the other. A plan or a lap that's too long to
-  fly, round and print, at over a kilobyte a tilt, gets the same message as a search that ran out.
+- The search looks at `--max-arrangements` between batches, so it may visit more than that. The
+  message names the first limit that's reached, or this one if it has been passed and the next
+  batch wouldn't fit in memory either.
+- `--max-memory` limits resident memory, and not address space. The program uses at most one core
+  for each 25 MB of it.
+- A search that runs out of memory doesn't hand over to the other. A plan or a lap that's too long
+  to fly, round and print, at over a kilobyte a tilt, gets the same message as a search that ran
+  out.
 - Each search by shapes leaves less of `--max-memory` for later searches: a quarter of what it held,
   up to the size of the largest search in all. So a lap may run out though each search would fit.
 
@@ -83,4 +88,5 @@
   and no other plan is tried.
 - A lap's commands are chosen on the board that the unrounded solution leaves. Once they're rounded,
   they're checked on the board that the printed solution leaves, and a lap may not stray from its
-  plan there. Only that check counts, so a lap that goes wrong without `--step` may be printed with it.
+  plan there. Only that check counts, so a lap that goes wrong without `--step` may be printed with
+  it.
